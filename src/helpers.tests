@@ -1,0 +1,15 @@
+import ./census { Census }
+
+pub const heading = "page,line,household,forename,surname,relation,sex,age,birthplace\n"
+
+pub const sample_1851: Str = embed "../sample/1851.csv"
+pub const sample_1861: Str = embed "../sample/1861.csv"
+
+// Each row starts at its household. They're all on page 1, and a row's line is its position.
+pub fn census_text(rows: [Str]) -> Text {
+  var text: Text = heading
+  for line, row in rows { text.add("1,{line},{row}\n") }
+  text
+}
+
+pub fn census_of(rows: [Str]) -> Census { census.parse(census_text(rows)) }
