@@ -1,0 +1,29 @@
+expect key("O'Brien") == "obrien" and key("Nether-Wick, Wessex") == "netherwickwessex"
+expect key("BRONTË") == "bronte" and key("Иванов") == "иванов"
+expect ["", "?", "Sm?th", "[illegible]", "J.", "J. H.", "123"].all(name => key(name) is none)
+
+expect forename_key("Wm. H.") == "william" and forename_key("Polly Anne") == "maryann"
+expect key("Will") == "will"
+
+fn overlap_of(a: Str, b: Str) -> Overlap { Signature(a).overlap(Signature(b)) }
+
+expect overlap_of("smith", "smith") == Overlap { common: 6, differing: 0 }
+expect overlap_of("smith", "smyth") == Overlap { common: 4, differing: 4 }
+expect overlap_of("clark", "clarke") == Overlap { common: 5, differing: 3 }
+expect overlap_of("smith", "brown") == Overlap { common: 0, differing: 12 }
+
+test "overlaps count the slots that two signatures have" (a: Text, b: Text) {
+  ours = Signature(a).slots()
+  theirs = Signature(b).slots()
+  common = ours.count(slot => theirs.has(slot))
+  expect overlap_of(a, b) == Overlap { common, differing: ours.size + theirs.size - 2 * common }
+}
+
+test "a very long name has no more pairs than the scan has room for" {
+  var name = ""
+  for first in 0..26 {
+    for second in 0..26 { name.add("{Char(u8(97 + first))}{Char(u8(97 + second))}") }
+  }
+
+  expect 50 < Signature(name).slots().size <= max_pairs
+}
