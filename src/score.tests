@@ -1,0 +1,42 @@
+import ./helpers { census_of }
+import ./profile { Profiles }
+import ./spelling { Signature }
+
+fn named(key: Str) -> Name { Name { signature: Signature(key), weight: 20 } }
+
+fn surname_points(a: Str, b: Str) -> Int { name_points(named(a), named(b), unlike_surname) }
+
+expect surname_points("pennifold", "pennifold") == 20
+expect surname_points("pennifold", "pennyfold") == 15
+expect surname_points("smith", "smyth") == 10
+expect surname_points("hall", "hill") == 5
+expect surname_points("lee", "lea") == 0
+expect surname_points("smith", "brown") == -12
+
+// With only these two people in the county, every name weighs 2 points.
+fn score_of(earlier: Str, later: Str) -> Int {
+  profiles = Profiles(census_of(["1,{earlier}"]), census_of(["1,{later}"]))
+  pair(profiles.earlier[0], profiles.later[0])
+}
+
+const ann = "Ann,Lee,Daur,F,15,Wick"
+
+test "each field adds its part" {
+  expect score_of(ann, "Ann,Lee,Daur,F,25,Wick") == 2 + 2 + 2 + 8 + 2
+  expect score_of(ann, "Ruth,Lee,Daur,F,25,Wick") == -14 + 2 + 2 + 8 + 2
+  expect score_of(ann, "Ann,Moss,Daur,F,25,Wick") == 2 - 12 + 2 + 8 + 2
+  expect score_of(ann, "Ann,Lee,Daur,M,25,Wick") == 2 + 2 - 12 + 8 + 2
+  expect score_of(ann, "Ann,Lee,Daur,F,23,Wick") == 2 + 2 + 2 + 4 + 2
+  expect score_of(ann, "Ann,Lee,Daur,F,130,Wick") == 2 + 2 + 2 - 32 + 2
+  expect score_of(ann, "Ann,Lee,Daur,F,25,Saltby") == 2 + 2 + 2 + 8 - 8
+}
+
+test "a woman's new surname costs little only if she has become a wife" {
+  expect score_of(ann, "Ann,Moss,Wife,F,25,Wick") == 2 - 2 + 2 + 8 + 2
+  expect score_of("Ann,Lee,Wife,F,15,Wick", "Ann,Moss,Wife,F,25,Wick") == 2 - 12 + 2 + 8 + 2
+}
+
+test "illegible fields score nothing, even against each other" {
+  expect score_of(ann, "?,?,?,?,?,?") == 0 and score_of("?,?,?,?,?,?", "?,?,?,?,?,?") == 0
+  expect score_of(ann, "Ann,L?e,Daur,F,25,Wick") == 2 + 0 + 2 + 8 + 2
+}
