@@ -96,9 +96,7 @@ fn Probes.new(earlier: [Profile]) -> Probes {
 }
 
 // Numbers values in the order that they're first seen.
-fn number_of<T: Key + Copy>(edit numbers: Map<T, u32>, value: T) -> u32 {
-  from value
-
+fn number_of<T: Key + Plain>(edit numbers: Map<T, u32>, value: T) -> u32 {
   next = u32(numbers.size)
   numbers.get_or_insert(value, next)
 }

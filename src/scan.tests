@@ -1,4 +1,5 @@
 import random { Rng }
+import /test/county
 import ./helpers { sample_1851, sample_1861 }
 import ./profile { Weight }
 import ./spelling { Signature }
@@ -96,5 +97,11 @@ test "the highest and lowest scores fit in a byte" {
 
 test "the samples" {
   profiles = Profiles(census.parse(sample_1851), census.parse(sample_1861))
+  expect shortlist(profiles, no_floor) == plain_shortlist(profiles, no_floor)
+}
+
+test "an invented county" {
+  invented = county.invent(1, 300)
+  profiles = Profiles(census.parse(invented.earlier.text), census.parse(invented.later.text))
   expect shortlist(profiles, no_floor) == plain_shortlist(profiles, no_floor)
 }
