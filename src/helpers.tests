@@ -1,4 +1,5 @@
 import ./census { Census }
+import ./county { County }
 
 pub const heading = "page,line,household,forename,surname,relation,sex,age,birthplace\n"
 
@@ -13,3 +14,7 @@ pub fn census_text(rows: [Str]) -> Text {
 }
 
 pub fn census_of(rows: [Str]) -> Census { census.parse(census_text(rows)) }
+
+pub fn county_of(earlier: [Str], later: [Str]) -> County {
+  County(census_of(earlier), census_of(later))
+}

@@ -1,5 +1,5 @@
 import random { Rng }
-import /test/county
+import /test/invented
 import ./helpers { sample_1851, sample_1861 }
 import ./profile { Weight }
 import ./spelling { Signature }
@@ -101,7 +101,7 @@ test "the samples" {
 }
 
 test "an invented county" {
-  invented = county.invent(1, 300)
-  profiles = Profiles(census.parse(invented.earlier.text), census.parse(invented.later.text))
+  county = invented.county(1, 300)
+  profiles = Profiles(census.parse(county.earlier.text), census.parse(county.later.text))
   expect shortlist(profiles, no_floor) == plain_shortlist(profiles, no_floor)
 }

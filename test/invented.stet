@@ -7,16 +7,16 @@ pub const lines_per_page = 25
 // `identities` has a number for each row, which is the same for one person in both censuses.
 pub data Transcript { text: Text, identities: List<Int> }
 
-pub data County { earlier: Transcript, later: Transcript }
+pub data Transcripts { earlier: Transcript, later: Transcript }
 
-pub fn invent(seed: Int, population: Size) -> County {
+pub fn county(seed: Int, population: Size) -> Transcripts {
   var world = World { rng: random.new(seed), population }, homes = List<Home>()
   while world.next_identity < population { homes.push(world.new_home()) }
 
   earlier = world.transcribe(homes)
   var later_homes = world.ten_years_on(homes)
   world.rng.shuffle(edit later_homes)
-  County { earlier, later: world.transcribe(later_homes) }
+  Transcripts { earlier, later: world.transcribe(later_homes) }
 }
 
 type Resident {

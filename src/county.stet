@@ -1,0 +1,38 @@
+// Both censuses, and how much evidence a link needs among that many people.
+import ./census { Census, Person }
+import ./profile { Profiles, years_apart }
+
+// A pair is a close rival of another unless it's at least this many points behind.
+pub const rival_margin = 6
+
+pub type County {
+  pub readonly earlier: Census,
+  pub readonly later: Census,
+  pub readonly profiles: Profiles,
+
+  // The least score for a link to be proposed.
+  pub readonly link_points: Int,
+}
+
+pub fn County.new(take earlier: Census, take later: Census) -> County {
+  profiles = Profiles(earlier, later)
+  link_points = link_points_among(max(earlier.people.size, later.people.size))
+  County { earlier, later, profiles, link_points }
+}
+
+// The least score for a pair to go to review. Every close rival of a link has this much.
+pub fn County.review_points(self) -> Int { @link_points - rival_margin }
+
+// The least score that one pair needs, by itself, for two households to be compared.
+pub fn County.shortlist_points(self) -> Int { @link_points - 14 }
+
+// A link has to overcome the odds against two people picked at random, with 4 to 1 to spare. Even
+// among a handful of people, an age and a sex aren't enough.
+fn link_points_among(population: Size) -> Int {
+  max(profile.points_for_odds(max(population, 1), 1) + 4, 14)
+}
+
+// For someone in the later census. A year is allowed for a baby's age to have drifted.
+pub fn is_born_since(person: Person) -> Bool { person.age is some(age) and age < years_apart - 1 }
+
+expect link_points_among(0) == 14 and link_points_among(1024) == 24
