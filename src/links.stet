@@ -1,0 +1,61 @@
+// Chooses the links from among the candidates.
+import ./county { rival_margin }
+import ./housemates { Candidate }
+
+// Each map goes from a person's position to that of the same person in the other census.
+pub type Links {
+  pub readonly later_of: Map<Size, Size> = Map(),
+  pub readonly earlier_of: Map<Size, Size> = Map(),
+}
+  // Nobody is linked to two people in the other census, since each map is the other's inverse.
+  claim every earlier, later in @later_of { @earlier_of.get(later) == earlier }
+  claim every later, earlier in @earlier_of { @later_of.get(earlier) == later }
+
+pub fn Links.new() -> Links { Links {} }
+
+pub fn Links.has(self, earlier: Size, later: Size) -> Bool { @later_of.get(earlier) == later }
+
+// Returns true if neither person is linked yet.
+pub fn Links.are_free(self, earlier: Size, later: Size) -> Bool {
+  not @later_of.has(earlier) and not @earlier_of.has(later)
+}
+
+pub fn Links.add(edit self, earlier: Size, later: Size) {
+  require @are_free(earlier, later)
+
+  @later_of[earlier] = later
+  @earlier_of[later] = earlier
+}
+
+// Returns true if a pair may be linked when it has no rival. A shared surname, birthplace and
+// household aren't enough, or a second wife would be taken for the first.
+pub fn is_convincing(pair: Candidate, link_points: Int) -> Bool {
+  pair.points() >= link_points and pair.own_points > 0
+}
+
+// Links each convincing pair that has no close rival. The best go first, so a rival drops out once
+// it has lost its other person to a better link.
+pub fn choose(candidates: [Candidate], link_points: Int) -> Links {
+  by_earlier = candidates.group_by(pair => pair.earlier)
+  by_later = candidates.group_by(pair => pair.later)
+
+  var links = Links()
+  for pair in candidates.sorted_by(pair => -pair.points()) {
+    if not is_convincing(pair, link_points) or not links.are_free(pair.earlier, pair.later) {
+      continue
+    }
+
+    is_contested = by_earlier[pair.earlier].any(other => is_rival(other, pair, links))
+      or by_later[pair.later].any(other => is_rival(other, pair, links))
+    if not is_contested { links.add(pair.earlier, pair.later) }
+  }
+
+  links
+}
+
+// For two pairs that share a person.
+fn is_rival(other: Candidate, pair: Candidate, links: Links) -> Bool {
+  (other.earlier != pair.earlier or other.later != pair.later)
+    and other.points() > pair.points() - rival_margin
+    and links.are_free(other.earlier, other.later)
+}

@@ -1,0 +1,52 @@
+fn scoring(earlier: Size, later: Size, points: Int) -> Candidate {
+  Candidate { earlier, later, own_points: 10, family_points: points - 10 }
+}
+
+fn chosen(candidates: [Candidate]) -> List<(Size, Size)> {
+  choose(candidates, 30).later_of.map((earlier, later) => (earlier, later)).sorted()
+}
+
+expect chosen([scoring(0, 0, 30), scoring(1, 1, 29)]) == [(0, 0)]
+
+test "a rival blocks a link until it's 6 points behind" {
+  (earlier, later) = each((Size(0), Size(1)), (Size(1), Size(0)))
+  expect chosen([scoring(0, 0, 30), scoring(earlier, later, 30)]) == []
+  expect chosen([scoring(0, 0, 30), scoring(earlier, later, 25)]) == []
+  expect chosen([scoring(0, 0, 30), scoring(earlier, later, 24)]) == [(0, 0)]
+}
+
+test "a rival who is clearly someone else doesn't block a link" {
+  expect chosen([scoring(0, 0, 40), scoring(1, 0, 45), scoring(1, 1, 60)]) == [(0, 0), (1, 1)]
+}
+
+test "a second wife isn't linked to the first, however well the household matches" {
+  expect chosen([
+    Candidate { earlier: 0, later: 0, own_points: -4, family_points: 40, support: 40 },
+  ]) == []
+}
+
+type Few = Int where 0 <= it < 4
+type Points = Int where 24 <= it <= 48
+
+// Links any pair that deserves it, in no particular order, until there are none.
+fn plain_choice(candidates: [Candidate]) -> List<(Size, Size)> {
+  var open = copy candidates, linked = List<(Size, Size)>()
+  while open.first_where(pair => is_clear_winner(pair, open)) is some(found) {
+    winner = copy found
+    linked.push((winner.earlier, winner.later))
+    open.retain(pair => pair.earlier != winner.earlier and pair.later != winner.later)
+  }
+
+  linked.sorted()
+}
+
+fn is_clear_winner(pair: Candidate, open: [Candidate]) -> Bool {
+  others = open.filter(other => (other.earlier == pair.earlier) != (other.later == pair.later))
+  pair.points() >= 30 and others.all(other => other.points() + 6 <= pair.points())
+}
+
+test "matches a plain choice, in any order" (scores: Map<(Few, Few), Points>) {
+  candidates = scores.map((people, points) => scoring(people.0, people.1, points))
+  expect chosen(candidates) == plain_choice(candidates)
+  expect chosen(candidates.reversed()) == plain_choice(candidates)
+}
