@@ -129,9 +129,7 @@ type Tile {
   birthplace: NameColumn = NameColumn {},
   born: Bytes = no_bytes,
   sex: Bytes = no_bytes,
-
-  // The least that a surname scores against an earlier woman who may have married.
-  least_for_bride: Row = no_points,
+  may_be_bride: Bytes = no_bytes,
   first: Size,  // the position of the person in the first lane
   size: Size,
 }
@@ -145,11 +143,7 @@ fn Tile.new(people: [Profile], first: Size) -> Tile {
     tile.birthplace.set(vector, lane, profile.birthplace)
     tile.born[vector][lane] = profile.born else illegible
     tile.sex[vector][lane] = sex_code(profile.sex)
-    tile.least_for_bride[vector][lane] = if profile.may_be_bride {
-      score.surname_by_marriage
-    } else {
-      score.unlike_surname
-    }
+    tile.may_be_bride[vector][lane] = u8(Int(profile.may_be_bride))
   }
 
   tile
@@ -252,7 +246,11 @@ simd fn Worker.add_hits(edit self, probes: Probes, tile: Tile, floor: i8) {
       score_name(name, tile.surname, score.unlike_surname, edit surname_rows[0])
       for v in 0..vectors {
         for k in 0..lanes {
-          surname_rows[1][v][k] = max(surname_rows[0][v][k], tile.least_for_bride[v][k])
+          surname_rows[1][v][k] = if tile.may_be_bride[v][k] == 1 {
+            0
+          } else {
+            surname_rows[0][v][k]
+          }
         }
       }
     }

@@ -11,9 +11,6 @@ pub const unlike_sex = -12
 
 pub const same_sex = 2
 
-// The most that a change of surname costs a woman who may have married.
-pub const surname_by_marriage = -2
-
 // The points for birth years that are 0, 1, 2 and so on apart. The last is for any wider gap, and
 // outweighs the rarest forename, since sons were named after their fathers.
 pub const points_by_gap: [i8; 16] = [
@@ -33,9 +30,10 @@ pub inline fn own_points(earlier: Profile, later: Profile) -> Int {
 
 // The part of a score that a whole family tends to share.
 pub inline fn family_points(earlier: Profile, later: Profile) -> Int {
+  // A bride takes her husband's surname, so it says nothing about her even if it's like her old
+  // one.
   may_have_married = earlier.may_be_bride and later.may_be_bride
-  unlike = if may_have_married { surname_by_marriage } else { unlike_surname }
-  name_points(earlier.surname, later.surname, unlike)
+  (if may_have_married { 0 } else { name_points(earlier.surname, later.surname, unlike_surname) })
     + name_points(earlier.birthplace, later.birthplace, unlike_birthplace)
 }
 

@@ -31,8 +31,9 @@ test "each field adds its part" {
   expect score_of(ann, "Ann,Lee,Daur,F,25,Saltby") == 2 + 2 + 2 + 8 - 8
 }
 
-test "a woman's new surname costs little only if she has become a wife" {
-  expect score_of(ann, "Ann,Moss,Wife,F,25,Wick") == 2 - 2 + 2 + 8 + 2
+test "a woman's surname doesn't count if she has become a wife" {
+  expect score_of(ann, "Ann,Moss,Wife,F,25,Wick") == 2 + 0 + 2 + 8 + 2
+  expect score_of(ann, "Ann,Lee,Wife,F,25,Wick") == 2 + 0 + 2 + 8 + 2
   expect score_of("Ann,Lee,Wife,F,15,Wick", "Ann,Moss,Wife,F,25,Wick") == 2 - 12 + 2 + 8 + 2
 }
 
