@@ -48,7 +48,7 @@ const no_bytes: Bytes = [[0; lanes]; vectors]
 const no_points: Row = [[0; lanes]; vectors]
 
 // An earlier name, ready for the scan. An illegible one has no slots.
-type ProbeName { slots: List<u8> = [], weight: u8 = 0 }
+type ProbeName { slots: List<u16> = [], weight: u8 = 0 }
 
 data Vitals { born: Year?, sex: Sex? }
 

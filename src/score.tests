@@ -7,8 +7,8 @@ fn named(key: Str) -> Name { Name { signature: Signature(key), weight: 20 } }
 fn surname_points(a: Str, b: Str) -> Int { name_points(named(a), named(b), unlike_surname) }
 
 expect surname_points("pennifold", "pennifold") == 20
-expect surname_points("pennifold", "pennyfold") == 15
-expect surname_points("smith", "smyth") == 10
+expect surname_points("pennifold", "pennefold") == 15
+expect surname_points("smith", "smeth") == 10
 expect surname_points("hall", "hill") == 5
 expect surname_points("lee", "lea") == 0
 expect surname_points("smith", "brown") == -12

@@ -72,34 +72,49 @@ fn forenames_by_form() -> Map<Text, Text> {
   by_form
 }
 
-pub const slot_count = 256
+const symbol_count = 22
+
+// Letters that enumerators swapped freely count as one, which leaves few enough for every pair to
+// have a slot of its own. Symbol 0 is the start or the end of a name.
+const symbols: [Str; symbol_count] = [
+  "", "a", "b", "ckqx", "d", "e", "f", "g", "h", "iy", "j", "l", "m", "n", "o", "p", "r", "sz", "t",
+  "u", "v", "w",
+]
+
+pub const slot_count = symbol_count * symbol_count
+const word_count = (slot_count + 63) / 64
+
+// Letters of other alphabets share the symbols of this one.
+fn symbol_of(letter: Char) -> Int {
+  symbols.find_where(alike => alike.chars.any(each => each == letter))
+    else (1 + Int(letter) % (symbol_count - 1))
+}
 
 // The scan does its sums in bytes, and needs room for four times this.
 pub const max_pairs = 63
 
 // The set of neighbouring letters in a name, counting its start and its end as a letter. So "ann"
-// has _a, an, nn and n_. Each pair is hashed to one of 256 slots, which is a bit here.
-pub type Signature { bits: [u64; 4] }
+// has _a, an, nn and n_. Each pair has a slot, which is a bit here.
+pub type Signature { bits: [u64; word_count] }
 
 pub fn Signature.new(key: Str) -> Signature {
-  var bits = [u64(0); 4], previous = 0
-  letters = key.char_list().first_items(max_pairs - 1).map(letter => 1 + Int(letter) % 26)
-  for letter in letters + [0] {
-    slot = (previous * 27 + letter) % slot_count
+  var bits = [u64(0); word_count], previous = 0
+  for symbol in key.char_list().first_items(max_pairs - 1).map(symbol_of) + [0] {
+    slot = previous * symbol_count + symbol
     bits[slot / 64] |= u64(1) << (slot % 64)
-    previous = letter
+    previous = symbol
   }
 
   Signature { bits }
 }
 
 // Returns the slots that are set, in order.
-pub fn Signature.slots(self) -> List<u8> {
-  var slots = List<u8>()
+pub fn Signature.slots(self) -> List<u16> {
+  var slots = List<u16>()
   for at, word in @bits {
     var rest = word
     while rest != 0 {
-      slots.push(u8(at * 64 + rest.trailing_zeros()))
+      slots.push(u16(at * 64 + rest.trailing_zeros()))
       rest &= rest - 1
     }
   }
@@ -112,7 +127,7 @@ pub data Overlap { common: Int, differing: Int }
 
 pub inline fn Signature.overlap(self, other: Signature) -> Overlap {
   var common = 0, differing = 0
-  for at in 0..4 {
+  for at in 0..word_count {
     common += (@bits[at] & other.bits[at]).count_ones()
     differing += (@bits[at] ^ other.bits[at]).count_ones()
   }

@@ -8,9 +8,26 @@ expect key("Will") == "will"
 fn overlap_of(a: Str, b: Str) -> Overlap { Signature(a).overlap(Signature(b)) }
 
 expect overlap_of("smith", "smith") == Overlap { common: 6, differing: 0 }
-expect overlap_of("smith", "smyth") == Overlap { common: 4, differing: 4 }
+expect overlap_of("smith", "smyth") == Overlap { common: 6, differing: 0 }
+expect overlap_of("smith", "smeth") == Overlap { common: 4, differing: 4 }
+expect overlap_of("dinah", "sarah") == Overlap { common: 2, differing: 8 }
 expect overlap_of("clark", "clarke") == Overlap { common: 5, differing: 3 }
 expect overlap_of("smith", "brown") == Overlap { common: 0, differing: 12 }
+
+type Letter = u8 where 'a' <= it <= 'z'
+
+fn plain_pairs(name: Str) -> Set<Text> {
+  merged = name.replace("k", "c").replace("q", "c").replace("x", "c").replace("y", "i")
+  padded = "_{merged.replace("z", "s").first_bytes(62)}_"
+  Set.of(List.filled_by(padded.size - 1, at => copy padded[at..at + 2]))
+}
+
+test "overlaps count exactly the pairs of letters" (first: List<Letter>, second: List<Letter>) {
+  (a, b) = (first.map(c => "{Char(c)}").join(""), second.map(c => "{Char(c)}").join(""))
+  (ours, theirs) = (plain_pairs(a), plain_pairs(b))
+  common = ours.intersection(theirs).size
+  expect overlap_of(a, b) == Overlap { common, differing: ours.size + theirs.size - 2 * common }
+}
 
 test "overlaps count the slots that two signatures have" (a: Text, b: Text) {
   ours = Signature(a).slots()
@@ -25,5 +42,6 @@ test "a very long name has no more pairs than the scan has room for" {
     for second in 0..26 { name.add("{Char(u8(97 + first))}{Char(u8(97 + second))}") }
   }
 
-  expect 50 < Signature(name).slots().size <= max_pairs
+  expect Signature(name).slots().size == plain_pairs(name).size
+  expect plain_pairs(name).size <= max_pairs
 }
