@@ -12,13 +12,14 @@ pub type Role = head | wife | relative | unrelated
 // Where someone is written in the enumerator's book.
 pub data Reference { page: Text, line: Int }
 
-// Names and birthplaces are as they were transcribed. Any other field is none if it's illegible.
+// The texts are as they were transcribed. The fields after them are none if they're illegible.
 pub data Person {
   reference: Reference,
   household: Size,  // a position in `Census.households`
   forename: Text,
   surname: Text,
   birthplace: Text,
+  relation: Text,
   role: Role?,
   sex: Sex?,
   age: Age?,
@@ -96,6 +97,7 @@ fn read_person(sheet: Sheet, reference: Reference, household: Size) -> Person {
     forename: sheet.cell("forename"),
     surname: sheet.cell("surname"),
     birthplace: sheet.cell("birthplace"),
+    relation: sheet.cell("relation"),
     role: parse_role(sheet.cell("relation")),
     sex: read_sex(sheet),
     age: read_age(sheet),

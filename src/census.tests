@@ -18,6 +18,7 @@ test "reads people and their households" {
     forename: "Eliza",
     surname: "Smith",
     birthplace: "Ashcombe",
+    relation: "Wife",
     role: :wife,
     sex: :female,
     age: 35,

@@ -4,11 +4,15 @@ import ./housemates { Candidate }
 import ./links { Links }
 import ./scan
 
-pub data Linkage { candidates: List<Candidate>, links: Links }
+pub data Linkage {
+  links: Links,
+  linked: List<Candidate>,  // the links with their scores, in the order of the earlier census
+}
 
 pub fn link(county: County) -> Linkage {
   shortlist = scan.shortlist(county.profiles, i8(county.shortlist_points()))
   candidates = housemates.candidates(county, shortlist)
   chosen = links.choose(candidates, county.link_points)
-  Linkage { candidates, links: chosen }
+  linked = candidates.filter(pair => chosen.has(pair.earlier, pair.later))
+  Linkage { links: chosen, linked: linked.sorted_by(pair => pair.earlier) }
 }

@@ -2,14 +2,23 @@ import cli
 import io
 import system
 import ./census { Census }
+import ./county { County }
+import ./linkage
+import ./report
 
 // Links the people of two censuses that were taken ten years apart.
-data Options { earlier: cli.File, later: cli.File }
+data Options {
+  earlier: cli.File,
+  later: cli.File,
+  out: cli.File,  // the folder for the results
+}
 
-Options is cli.Cli { earlier as "EARLIER", later as "LATER" }
+Options is cli.Cli {
+  earlier as "EARLIER", later as "LATER", out as "-o --out FOLDER"
+}
 
 // Why a run stopped, in words for the user.
-type Failure = bad_input(Text)
+type Failure = bad_input(Text) | not_saved(Text)
 
 fn read_text(path: Path) -> Text {
   io.read_text(path) catch e { fail Failure.bad_input("{e}") }
@@ -20,10 +29,17 @@ fn read_census(path: Path) -> Census {
   census.parse(text) catch e { fail Failure.bad_input("{path}:{e.file_line}: {e.message}") }
 }
 
+fn save_results(folder: Path, files: [(Str, Text)]) {
+  io.make_folders(folder)
+  for (name, text) in files { io.save("{folder}/{name}", text) }
+}
+
 fn run(options: Options) {
-  earlier = read_census(options.earlier.path())
-  later = read_census(options.later.path())
-  Console.print("people: {earlier.people.size} earlier, {later.people.size} later")
+  county = County(read_census(options.earlier.path()), read_census(options.later.path()))
+  found = linkage.link(county)
+  files = [("links.csv", report.links_csv(county, found))]
+  save_results(options.out.path(), files) catch e { fail Failure.not_saved("{e}") }
+  Console.print(report.summary(county, found))
 }
 
 fn report_error(exit_code: u8, message: Str) -> u8 {
@@ -35,6 +51,7 @@ fn main() -> u8 {
   run(options) catch failure {
     return match failure {
       :bad_input(message) => report_error(2, message)
+      :not_saved(message) => report_error(3, message)
     }
   }
 

@@ -1,0 +1,80 @@
+// Writes the results as CSV files, for volunteers to open in a spreadsheet.
+import csv { ColumnFormat, Writer }
+import ./census { Census, Person }
+import ./county { County, is_born_since }
+import ./housemates { Candidate }
+import ./linkage { Linkage }
+
+pub fn links_csv(county: County, linkage: Linkage) -> Text {
+  var out = new_writer(pair_columns)
+  for pair in linkage.linked {
+    write_pair(edit out, county, pair)
+    out.end_row()
+  }
+
+  finished(out)
+}
+
+pub fn summary(county: County, linkage: Linkage) -> Text {
+  var born_since = 0
+  for later, person in county.later.people {
+    if is_born_since(person) and not linkage.links.earlier_of.has(later) { born_since += 1 }
+  }
+
+  """
+    people: {county.earlier.people.size} earlier, {county.later.people.size} later, of whom {born_since} were born since
+    links: {linkage.linked.size} proposed, with a score of at least {county.link_points}
+    """
+}
+
+const pair_columns: [Text] = [
+  "earlier_page", "earlier_line", "earlier_household", "earlier_entry", "later_page", "later_line",
+  "later_household", "later_entry", "pair_score", "from_housemates", "score",
+]
+
+fn write_pair(edit out: Writer, county: County, pair: Candidate) {
+  write_person(edit out, county.earlier, pair.earlier)
+  write_person(edit out, county.later, pair.later)
+  for points in [pair.pair_points(), pair.support, pair.points()] { out.write_cell("{points}") }
+}
+
+fn write_person(edit out: Writer, census: Census, position: Size) {
+  person = census.people[position]
+  out.write_cell(person.reference.page)
+  out.write_cell("{person.reference.line}")
+  out.write_cell(census.households[person.household].label)
+  out.write_cell(entry(person))
+}
+
+// Such as "John Smith, Head, M, 41, Ashcombe".
+fn entry(person: Person) -> Text {
+  sex = match person.sex {
+    some(:male) => "M"
+    some(:female) => "F"
+    none => "?"
+  }
+
+  age = if person.age is some(years) { "{years}" } else { "?" }
+  "{name(person)}, {shown(person.relation)}, {sex}, {age}, {shown(person.birthplace)}"
+}
+
+fn name(person: Person) -> Text { "{shown(person.forename)} {shown(person.surname)}" }
+
+fn shown(field: Str) -> Str {
+  if field.is_empty() { "?" } else { field }
+}
+
+// A page or a household such as 3/4 is marked as text, or a spreadsheet would make it a date.
+fn new_writer(columns: [Text]) -> Writer {
+  formats = columns.map(column => {
+    is_label = column.ends_with("_page") or column.ends_with("_household")
+    if is_label { ColumnFormat.words } else { ColumnFormat.general }
+  })
+
+  var out = Writer.for_people(',', formats, line_ending: :lf)
+  out.write_row(columns)
+  out
+}
+
+// Excel needs the byte-order mark to show accents.
+fn finished(take out: Writer) -> Text { "\u{feff}{out.take_text()}" }
