@@ -1,5 +1,6 @@
 import ./census { Census }
 import ./county { County }
+import ./housemates { Candidate }
 
 pub const heading = "page,line,household,forename,surname,relation,sex,age,birthplace\n"
 
@@ -17,4 +18,8 @@ pub fn census_of(rows: [Str]) -> Census { census.parse(census_text(rows)) }
 
 pub fn county_of(earlier: [Str], later: [Str]) -> County {
   County(census_of(earlier), census_of(later))
+}
+
+pub fn scoring(earlier: Size, later: Size, points: Int) -> Candidate {
+  Candidate { earlier, later, own_points: 10, family_points: points - 10 }
 }

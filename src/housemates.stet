@@ -26,6 +26,10 @@ pub data Candidate {
 pub fn Candidate.pair_points(self) -> Int { @own_points + @family_points }
 pub fn Candidate.points(self) -> Int { @pair_points() + @support }
 
+// A shared surname, birthplace and household aren't enough for a link, or a second wife would be
+// taken for the first.
+pub fn Candidate.is_borne_out(self) -> Bool { @own_points > 0 }
+
 // Returns the pairs that score enough for review, once their housemates are counted.
 pub fn candidates(county: County, shortlist: [Hit]) -> List<Candidate> {
   earlier = Circles(county.earlier, _ => true)

@@ -2,11 +2,13 @@
 import ./county { County }
 import ./housemates { Candidate }
 import ./links { Links }
+import ./review { Case }
 import ./scan
 
 pub data Linkage {
   links: Links,
   linked: List<Candidate>,  // the links with their scores, in the order of the earlier census
+  cases: List<Case>,
 }
 
 pub fn link(county: County) -> Linkage {
@@ -14,5 +16,9 @@ pub fn link(county: County) -> Linkage {
   candidates = housemates.candidates(county, shortlist)
   chosen = links.choose(candidates, county.link_points)
   linked = candidates.filter(pair => chosen.has(pair.earlier, pair.later))
-  Linkage { links: chosen, linked: linked.sorted_by(pair => pair.earlier) }
+  Linkage {
+    links: chosen,
+    linked: linked.sorted_by(pair => pair.earlier),
+    cases: review.cases(review.open_pairs(candidates, chosen)),
+  }
 }

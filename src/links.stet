@@ -27,30 +27,37 @@ pub fn Links.add(edit self, earlier: Size, later: Size) {
   @earlier_of[later] = earlier
 }
 
-// Returns true if a pair may be linked when it has no rival. A shared surname, birthplace and
-// household aren't enough, or a second wife would be taken for the first.
-pub fn is_convincing(pair: Candidate, link_points: Int) -> Bool {
-  pair.points() >= link_points and pair.own_points > 0
-}
-
 // Links each convincing pair that has no close rival. The best go first, so a rival drops out once
 // it has lost its other person to a better link.
 pub fn choose(candidates: [Candidate], link_points: Int) -> Links {
-  by_earlier = candidates.group_by(pair => pair.earlier)
-  by_later = candidates.group_by(pair => pair.later)
-
+  rivals = Rivals(candidates)
   var links = Links()
   for pair in candidates.sorted_by(pair => -pair.points()) {
-    if not is_convincing(pair, link_points) or not links.are_free(pair.earlier, pair.later) {
-      continue
+    is_convincing = pair.points() >= link_points and pair.is_borne_out()
+    if is_convincing
+        and links.are_free(pair.earlier, pair.later)
+        and not rivals.contest(pair, links) {
+      links.add(pair.earlier, pair.later)
     }
-
-    is_contested = by_earlier[pair.earlier].any(other => is_rival(other, pair, links))
-      or by_later[pair.later].any(other => is_rival(other, pair, links))
-    if not is_contested { links.add(pair.earlier, pair.later) }
   }
 
   links
+}
+
+// The candidates that each person is in.
+pub type Rivals { by_earlier: Map<Size, List<Candidate>>, by_later: Map<Size, List<Candidate>> }
+
+pub fn Rivals.new(candidates: [Candidate]) -> Rivals {
+  Rivals {
+    by_earlier: candidates.group_by(pair => pair.earlier),
+    by_later: candidates.group_by(pair => pair.later),
+  }
+}
+
+// Returns true if one of the candidates, `pair`, has a close rival whose people are both unlinked.
+pub fn Rivals.contest(self, pair: Candidate, links: Links) -> Bool {
+  @by_earlier[pair.earlier].any(other => is_rival(other, pair, links))
+    or @by_later[pair.later].any(other => is_rival(other, pair, links))
 }
 
 // For two pairs that share a person.

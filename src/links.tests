@@ -1,6 +1,4 @@
-fn scoring(earlier: Size, later: Size, points: Int) -> Candidate {
-  Candidate { earlier, later, own_points: 10, family_points: points - 10 }
-}
+import ./helpers { scoring }
 
 fn chosen(candidates: [Candidate]) -> List<(Size, Size)> {
   choose(candidates, 30).later_of.map((earlier, later) => (earlier, later)).sorted()

@@ -37,7 +37,10 @@ fn save_results(folder: Path, files: [(Str, Text)]) {
 fn run(options: Options) {
   county = County(read_census(options.earlier.path()), read_census(options.later.path()))
   found = linkage.link(county)
-  files = [("links.csv", report.links_csv(county, found))]
+  files = [
+    ("links.csv", report.links_csv(county, found)),
+    ("review.csv", report.review_csv(county, found)),
+  ]
   save_results(options.out.path(), files) catch e { fail Failure.not_saved("{e}") }
   Console.print(report.summary(county, found))
 }

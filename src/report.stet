@@ -15,15 +15,31 @@ pub fn links_csv(county: County, linkage: Linkage) -> Text {
   finished(out)
 }
 
+pub fn review_csv(county: County, linkage: Linkage) -> Text {
+  var out = new_writer(["case"] + pair_columns + ["doubt"])
+  for number, case in linkage.cases {
+    for question in case {
+      out.write_cell("{number + 1}")
+      write_pair(edit out, county, question.pair)
+      out.write_cell(question.doubt.text)
+      out.end_row()
+    }
+  }
+
+  finished(out)
+}
+
 pub fn summary(county: County, linkage: Linkage) -> Text {
   var born_since = 0
   for later, person in county.later.people {
     if is_born_since(person) and not linkage.links.earlier_of.has(later) { born_since += 1 }
   }
 
+  (earlier, later) = (county.earlier.people.size, county.later.people.size)
   """
-    people: {county.earlier.people.size} earlier, {county.later.people.size} later, of whom {born_since} were born since
+    people: {earlier} earlier, {later} later, of whom {born_since} were born since
     links: {linkage.linked.size} proposed, with a score of at least {county.link_points}
+    cases for review: {linkage.cases.size}
     """
 }
 
