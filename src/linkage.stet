@@ -4,11 +4,13 @@ import ./housemates { Candidate }
 import ./links { Links }
 import ./review { Case }
 import ./scan
+import ./splits { Split }
 
 pub data Linkage {
   links: Links,
   linked: List<Candidate>,  // the links with their scores, in the order of the earlier census
   cases: List<Case>,
+  splits: List<Split>,
 }
 
 pub fn link(county: County) -> Linkage {
@@ -20,5 +22,6 @@ pub fn link(county: County) -> Linkage {
     links: chosen,
     linked: linked.sorted_by(pair => pair.earlier),
     cases: review.cases(review.open_pairs(candidates, chosen)),
+    splits: splits.find(county, chosen),
   }
 }

@@ -39,6 +39,7 @@ fn run(options: Options) {
   found = linkage.link(county)
   files = [
     ("links.csv", report.links_csv(county, found)),
+    ("splits.csv", report.splits_csv(county, found)),
     ("review.csv", report.review_csv(county, found)),
   ]
   save_results(options.out.path(), files) catch e { fail Failure.not_saved("{e}") }

@@ -6,7 +6,7 @@ const expected_results = embed "../sample/results/"
 
 const summary = "people: 20 earlier, 20 later, of whom 2 were born since\n"
   + "links: 16 proposed, with a score of at least 14\n"
-  + "cases for review: 1\n"
+  + "households that split: 1\ncases for review: 1\n"
 
 fn with_samples(scene: fn()) {
   files = [("1851.csv", sample_1851), ("1861.csv", sample_1861)]

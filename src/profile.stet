@@ -27,6 +27,10 @@ pub data Profile {
   may_be_bride: Bool,
 }
 
+pub fn may_have_married(earlier: Profile, later: Profile) -> Bool {
+  earlier.may_be_bride and later.may_be_bride
+}
+
 // Each list is in the order of its census's people.
 pub data Profiles { earlier: List<Profile>, later: List<Profile> }
 

@@ -4,6 +4,8 @@ import ./census { Census, Person }
 import ./county { County, is_born_since }
 import ./housemates { Candidate }
 import ./linkage { Linkage }
+import ./profile
+import ./splits { Move }
 
 pub fn links_csv(county: County, linkage: Linkage) -> Text {
   var out = new_writer(pair_columns)
@@ -29,6 +31,30 @@ pub fn review_csv(county: County, linkage: Linkage) -> Text {
   finished(out)
 }
 
+// Has a row for each member of a household that split, grouped by where they went.
+pub fn splits_csv(county: County, linkage: Linkage) -> Text {
+  var out = new_writer(["split", "branch"] + people_columns + ["note"])
+  for split_number, split in linkage.splits {
+    for branch_number, branch in split.branches {
+      for move in branch.moves {
+        out.write_cell("{split_number + 1}")
+        out.write_cell("{branch_number + 1}")
+        write_person(edit out, county.earlier, move.earlier)
+        write_person(edit out, county.later, move.later)
+        out.write_cell(if has_married(county, move) { "married" } else { "" })
+        out.end_row()
+      }
+    }
+  }
+
+  finished(out)
+}
+
+fn has_married(county: County, move: Move) -> Bool {
+  (earlier, later) = (county.profiles.earlier[move.earlier], county.profiles.later[move.later])
+  profile.may_have_married(earlier, later) and earlier.surname != later.surname
+}
+
 pub fn summary(county: County, linkage: Linkage) -> Text {
   var born_since = 0
   for later, person in county.later.people {
@@ -39,14 +65,17 @@ pub fn summary(county: County, linkage: Linkage) -> Text {
   """
     people: {earlier} earlier, {later} later, of whom {born_since} were born since
     links: {linkage.linked.size} proposed, with a score of at least {county.link_points}
+    households that split: {linkage.splits.size}
     cases for review: {linkage.cases.size}
     """
 }
 
-const pair_columns: [Text] = [
+const people_columns: List<Text> = [
   "earlier_page", "earlier_line", "earlier_household", "earlier_entry", "later_page", "later_line",
-  "later_household", "later_entry", "pair_score", "from_housemates", "score",
+  "later_household", "later_entry",
 ]
+
+const pair_columns: List<Text> = people_columns + ["pair_score", "from_housemates", "score"]
 
 fn write_pair(edit out: Writer, county: County, pair: Candidate) {
   write_person(edit out, county.earlier, pair.earlier)

@@ -30,11 +30,14 @@ pub inline fn own_points(earlier: Profile, later: Profile) -> Int {
 
 // The part of a score that a whole family tends to share.
 pub inline fn family_points(earlier: Profile, later: Profile) -> Int {
-  // A bride takes her husband's surname, so it says nothing about her even if it's like her old
-  // one.
-  may_have_married = earlier.may_be_bride and later.may_be_bride
-  (if may_have_married { 0 } else { name_points(earlier.surname, later.surname, unlike_surname) })
+  surname_points(earlier, later)
     + name_points(earlier.birthplace, later.birthplace, unlike_birthplace)
+}
+
+// A bride takes her husband's surname, so it says nothing about her even if it's like her old one.
+inline fn surname_points(earlier: Profile, later: Profile) -> Int {
+  if profile.may_have_married(earlier, later) { return 0 }
+  name_points(earlier.surname, later.surname, unlike_surname)
 }
 
 // The commoner spelling sets the weight, so that a slip of the pen doesn't pass for a rare name.

@@ -4,14 +4,14 @@ import ./spelling { Signature }
 
 fn named(key: Str) -> Name { Name { signature: Signature(key), weight: 20 } }
 
-fn surname_points(a: Str, b: Str) -> Int { name_points(named(a), named(b), unlike_surname) }
+fn points_for(a: Str, b: Str) -> Int { name_points(named(a), named(b), unlike_surname) }
 
-expect surname_points("pennifold", "pennifold") == 20
-expect surname_points("pennifold", "pennefold") == 15
-expect surname_points("smith", "smeth") == 10
-expect surname_points("hall", "hill") == 5
-expect surname_points("lee", "lea") == 0
-expect surname_points("smith", "brown") == -12
+expect points_for("pennifold", "pennifold") == 20
+expect points_for("pennifold", "pennefold") == 15
+expect points_for("smith", "smeth") == 10
+expect points_for("hall", "hill") == 5
+expect points_for("lee", "lea") == 0
+expect points_for("smith", "brown") == -12
 
 // With only these two people in the county, every name weighs 2 points.
 fn score_of(earlier: Str, later: Str) -> Int {
