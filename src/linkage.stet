@@ -1,4 +1,5 @@
 // Runs the stages of linking in turn.
+import ./choice
 import ./county { County }
 import ./housemates { Candidate }
 import ./links { Links }
@@ -16,7 +17,7 @@ pub data Linkage {
 pub fn link(county: County) -> Linkage {
   shortlist = scan.shortlist(county.profiles, i8(county.shortlist_points()))
   candidates = housemates.candidates(county, shortlist)
-  chosen = links.choose(candidates, county.link_points)
+  chosen = choice.choose(candidates, county.link_points)
   linked = candidates.filter(pair => chosen.has(pair.earlier, pair.later))
   Linkage {
     links: chosen,

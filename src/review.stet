@@ -1,7 +1,8 @@
 // Gathers the pairs that are still in doubt into cases for a volunteer.
 import graph { UnionFind }
+import ./choice { Rivals }
 import ./housemates { Candidate }
-import ./links { Links, Rivals }
+import ./links { Links }
 
 pub table Doubt | text: Str {
   close_rival   | "another pair is close or better"
