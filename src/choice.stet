@@ -1,14 +1,19 @@
 // Chooses the links from among the candidates.
 import ./county { rival_margin }
+import ./decisions { Decisions, stands }
 import ./housemates { Candidate }
 import ./links { Links }
 
-// Links each convincing pair that has no close rival. The best go first, so a rival drops out once
-// it has lost its other person to a better link.
-pub fn choose(candidates: [Candidate], link_points: Int) -> Links {
-  rivals = Rivals(candidates)
-  var links = Links()
-  for pair in candidates.sorted_by(pair => -pair.points()) {
+// Starts from the links that volunteers have confirmed, and adds each convincing pair that has no
+// close rival. The best go first, so a rival drops out once it has lost its other person to a
+// better link.
+pub fn choose(candidates: [Candidate], link_points: Int, decided: Decisions) -> Links {
+  claim every decision in decided.made { stands(decision, result) }
+
+  undecided = candidates.filter(pair => decided.leave_open(pair.earlier, pair.later))
+  rivals = Rivals(undecided)
+  var links = decided.confirmed
+  for pair in undecided.sorted_by(pair => -pair.points()) {
     is_convincing = pair.points() >= link_points and pair.is_borne_out()
     if is_convincing
         and links.are_free(pair.earlier, pair.later)

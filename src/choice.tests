@@ -1,7 +1,8 @@
-import ./helpers { scoring }
+import ./decisions { Decision }
+import ./helpers { decided, scoring }
 
-fn chosen(candidates: [Candidate]) -> List<(Size, Size)> {
-  choose(candidates, 30).later_of.map((earlier, later) => (earlier, later)).sorted()
+fn chosen(candidates: [Candidate], made: [Decision] = []) -> List<(Size, Size)> {
+  choose(candidates, 30, decided(made)).later_of.map((earlier, later) => (earlier, later)).sorted()
 }
 
 expect chosen([scoring(0, 0, 30), scoring(1, 1, 29)]) == [(0, 0)]
@@ -21,6 +22,16 @@ test "a second wife isn't linked to the first, however well the household matche
   expect chosen([
     Candidate { earlier: 0, later: 0, own_points: -4, family_points: 40, support: 40 },
   ]) == []
+}
+
+test "decisions outrank scores" {
+  expect chosen([scoring(0, 0, 90), scoring(1, 1, 90)], [:same(0, 1)]) == [(0, 1)]
+  decision = each(Decision.different(0, 0), Decision.not_in_later(0), Decision.not_in_earlier(0))
+  expect chosen([scoring(0, 0, 90)], [decision]) == []
+}
+
+test "ruling out one rival lets the other be linked" {
+  expect chosen([scoring(0, 0, 40), scoring(1, 0, 41)], [:different(1, 0)]) == [(0, 0)]
 }
 
 type Few = Int where 0 <= it < 4

@@ -1,5 +1,6 @@
 import ./census { Census }
 import ./county { County }
+import ./decisions { Decision, Decisions }
 import ./housemates { Candidate }
 
 pub const heading = "page,line,household,forename,surname,relation,sex,age,birthplace\n"
@@ -22,4 +23,10 @@ pub fn county_of(earlier: [Str], later: [Str]) -> County {
 
 pub fn scoring(earlier: Size, later: Size, points: Int) -> Candidate {
   Candidate { earlier, later, own_points: 10, family_points: points - 10 }
+}
+
+pub fn decided(made: [Decision]) -> Decisions {
+  var decisions = Decisions()
+  for decision in made { expect decisions.add(decision) }
+  decisions
 }

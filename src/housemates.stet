@@ -5,6 +5,7 @@
 import parallel
 import ./census { Census, Person }
 import ./county { County, is_born_since }
+import ./decisions { Decisions }
 import ./profile { Profile }
 import ./scan { Hit }
 import ./score
@@ -30,18 +31,16 @@ pub fn Candidate.points(self) -> Int { @pair_points() + @support }
 // taken for the first.
 pub fn Candidate.is_borne_out(self) -> Bool { @own_points > 0 }
 
-// Returns the pairs that score enough for review, once their housemates are counted.
-pub fn candidates(county: County, shortlist: [Hit]) -> List<Candidate> {
+// Returns the pairs that score enough for review, once their housemates are counted, and those that
+// volunteers have confirmed.
+pub fn candidates(county: County, shortlist: [Hit], decided: Decisions) -> List<Candidate> {
   earlier = Circles(county.earlier, _ => true)
   later = Circles(county.later, person => not is_born_since(person))
 
-  var circle_pairs = List<(Size, Size)>()
-  for hit in shortlist {
-    if earlier.of_person[hit.earlier] is some(a) and later.of_person[hit.later] is some(b) {
-      circle_pairs.push((a, b))
-    }
-  }
-
+  leads = shortlist.map(hit => (Size(hit.earlier), Size(hit.later)))
+    + decided.confirmed.later_of.map((a, b) => (a, b))
+  var circle_pairs =
+    leads.filter_map(((a, b)) => (try earlier.of_person[a], try later.of_person[b]))
   circle_pairs.sort_by_int(((a, b)) => a * later.members.size + b)
   circle_pairs.dedup()
   parallel.fold(
@@ -50,7 +49,7 @@ pub fn candidates(county: County, shortlist: [Hit]) -> List<Candidate> {
     List<Candidate>(),
     (edit found, at) => {
       (a, b) = circle_pairs[at]
-      compare_circles(county, earlier.members[a], later.members[b], edit found)
+      found.append(compare_circles(county, decided, earlier.members[a], later.members[b]))
     },
     (edit found, take more) => { found.append(more) },
   )
@@ -85,27 +84,44 @@ fn Circles.new(census: Census, is_included: fn(Person) -> Bool) -> Circles {
   Circles { members, of_person }
 }
 
-// Below this, a pair's own fields say that they're different people, whoever they live with.
-const least_own_points_for_support = -6
+// Returns false if a pair's own fields say that they're different people, whoever they live with.
+fn is_plausible(pair: Candidate) -> Bool { pair.own_points >= -6 }
 
-fn compare_circles(county: County, earlier: [Size], later: [Size], edit found: List<Candidate>) {
-  var pairs = List<Candidate>()
+// A pair that a volunteer has confirmed vouches for its housemates at least as a typical match
+// does.
+const confirmed_own_points = 16
+
+fn compare_circles(
+  county: County,
+  decided: Decisions,
+  earlier: [Size],
+  later: [Size],
+) -> List<Candidate> {
+  var pairs = List<Candidate>(), confirmed = List<Candidate>()
   for a in earlier {
     for b in later {
       pair = unsupported(county, a, b)
-      if pair.own_points >= least_own_points_for_support {
-        pairs.push(pair)
-      } else if pair.points() >= county.review_points() {
-        found.push(pair)
+      if decided.confirmed.has(a, b) {
+        confirmed.push(pair)
+      } else if is_plausible(pair) or pair.points() >= county.review_points() {
+        if decided.leave_open(a, b) { pairs.push(pair) }
       }
     }
   }
 
-  matches = matching_housemates(pairs)
-  for pair in pairs {
-    supported = Candidate { ..pair, support: support_for(county, pair, matches) }
-    if supported.points() >= county.review_points() { found.push(supported) }
+  matches = matching_housemates(pairs) + confirmed.map(pair => Candidate {
+    ..pair,
+    own_points: max(pair.own_points, confirmed_own_points),
+  })
+
+  for edit pair in pairs {
+    if is_plausible(pair) { pair.support = support_for(county, pair, matches) }
   }
+
+  for edit pair in confirmed { pair.support = support_for(county, pair, matches) }
+
+  pairs.retain(pair => pair.points() >= county.review_points())
+  pairs + confirmed
 }
 
 // Scores two people by their own entries alone.

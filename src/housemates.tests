@@ -1,9 +1,11 @@
-import ./helpers { county_of }
+import ./decisions { Decision }
+import ./helpers { county_of, decided }
 
 // Returns the candidate for the first person of each census, if there is one.
-fn first_pair(earlier: [Str], later: [Str]) -> Candidate? {
+fn first_pair(earlier: [Str], later: [Str], made: [Decision] = []) -> Candidate? {
   both = county_of(earlier, later)
-  found = candidates(both, scan.shortlist(both.profiles, i8(both.shortlist_points())))
+  found =
+    candidates(both, scan.shortlist(both.profiles, i8(both.shortlist_points())), decided(made))
   found.first_where(pair => pair.earlier == 0 and pair.later == 0)
 }
 
@@ -69,4 +71,21 @@ test "in an institution, only a family that's listed together counts" {
   older_inmates = List.filled(max_circle_size, "1,Job,Moss,Inmate,M,70,Wick")
   expect johns_support(inmates, older_inmates) == 0
   expect johns_support(mary + inmates, older_mary + older_inmates) == (10 + 8 + 2) / 2
+}
+
+test "a housemate whom a volunteer has ruled out lends nothing" {
+  decision = each(Decision.different(1, 1), Decision.not_in_later(1), Decision.not_in_earlier(1))
+  expect first_pair(john + mary, older_john + older_mary, [decision])?.support == 0
+}
+
+test "confirmed housemates bring two households together, and lend support" {
+  family = john + mary + ["1,Silas,Lee,Son,M,5,Wick"]
+  drifted: [Str] = [
+    "1,John,?,Head,M,56,?", "1,Ruth,Moss,Wife,F,60,Saltby", "1,Job,Moss,Son,M,25,Saltby",
+  ]
+
+  expect first_pair(family, drifted) is none
+  expect first_pair(family, drifted, [:same(1, 1), :same(2, 2)]) is some(pair)
+    and pair.pair_points() < 0
+    and pair.support == 2 * (confirmed_own_points / 2)
 }

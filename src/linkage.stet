@@ -1,6 +1,7 @@
 // Runs the stages of linking in turn.
 import ./choice
 import ./county { County }
+import ./decisions { Decisions, stands }
 import ./housemates { Candidate }
 import ./links { Links }
 import ./review { Case }
@@ -14,15 +15,30 @@ pub data Linkage {
   splits: List<Split>,
 }
 
-pub fn link(county: County) -> Linkage {
+pub fn link(county: County, decided: Decisions) -> Linkage {
+  claim every decision in decided.made { stands(decision, result.links) }
+
   shortlist = scan.shortlist(county.profiles, i8(county.shortlist_points()))
-  candidates = housemates.candidates(county, shortlist)
-  chosen = choice.choose(candidates, county.link_points)
-  linked = candidates.filter(pair => chosen.has(pair.earlier, pair.later))
+  candidates = housemates.candidates(county, shortlist, decided)
+  chosen = choice.choose(candidates, county.link_points, decided)
   Linkage {
     links: chosen,
-    linked: linked.sorted_by(pair => pair.earlier),
-    cases: review.cases(review.open_pairs(candidates, chosen)),
+    linked: with_scores(county, chosen, candidates),
+    cases: review.cases(review.open_pairs(candidates, chosen, decided)),
     splits: splits.find(county, chosen),
   }
+}
+
+fn with_scores(county: County, chosen: Links, candidates: [Candidate]) -> List<Candidate> {
+  by_earlier = Map.of(
+    candidates.filter(pair => chosen.has(pair.earlier, pair.later)),
+    pair => (pair.earlier, pair),
+  )
+
+  // A confirmed link isn't a candidate if its later person seemed too young.
+  linked = chosen.later_of.map((earlier, later) => {
+    by_earlier.get(earlier) else housemates.unsupported(county, earlier, later)
+  })
+
+  linked.sorted_by(pair => pair.earlier)
 }

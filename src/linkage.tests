@@ -1,14 +1,21 @@
 import /test/invented
 import ./census
+import ./helpers { county_of, decided }
 
 test "an invented county's people are mostly found, and seldom mistaken" {
   set_time_limit(120s)
   truth = invented.county(each(1, 2), 1500)
   (earlier, later) = (truth.earlier.identities, truth.later.identities)
-  found = link(County(census.parse(truth.earlier.text), census.parse(truth.later.text))).links
+  both = County(census.parse(truth.earlier.text), census.parse(truth.later.text))
+  found = link(both, Decisions()).links
 
   still_here = Set.of(earlier).intersection(Set.of(later)).size
   right = found.later_of.count((a, b) => earlier[a] == later[b])
   expect 100 * right >= 85 * still_here
   expect 100 * right >= 99 * found.later_of.size
+}
+
+test "a confirmed link stands though nothing in it matches" {
+  both = county_of(["1,Job,Lee,Head,M,80,Wick"], ["1,Ann,Moss,Daur,F,2,Saltby"])
+  expect link(both, decided([:same(0, 0)])).linked.map(pair => pair.points()) == [-78]
 }

@@ -3,6 +3,7 @@ import io
 import system
 import ./census { Census }
 import ./county { County }
+import ./decisions { Decisions }
 import ./linkage
 import ./report
 
@@ -36,7 +37,7 @@ fn save_results(folder: Path, files: [(Str, Text)]) {
 
 fn run(options: Options) {
   county = County(read_census(options.earlier.path()), read_census(options.later.path()))
-  found = linkage.link(county)
+  found = linkage.link(county, Decisions())
   files = [
     ("links.csv", report.links_csv(county, found)),
     ("splits.csv", report.splits_csv(county, found)),

@@ -1,6 +1,7 @@
 // Gathers the pairs that are still in doubt into cases for a volunteer.
 import graph { UnionFind }
 import ./choice { Rivals }
+import ./decisions { Decisions }
 import ./housemates { Candidate }
 import ./links { Links }
 
@@ -15,9 +16,11 @@ pub data Question { pair: Candidate, doubt: Doubt }
 // Pairs that are tied together by the people whom they share, best first.
 pub type Case = List<Question>
 
-// Returns the candidates whose people are both unlinked.
-pub fn open_pairs(candidates: [Candidate], links: Links) -> List<Candidate> {
-  candidates.filter(pair => links.are_free(pair.earlier, pair.later))
+// Returns the candidates whose people are both unlinked, and that no volunteer has ruled out.
+pub fn open_pairs(candidates: [Candidate], links: Links, decided: Decisions) -> List<Candidate> {
+  candidates.filter(pair => {
+    links.are_free(pair.earlier, pair.later) and decided.leave_open(pair.earlier, pair.later)
+  })
 }
 
 // The cases are in order of their best pairs, so that the likeliest links are reviewed first.

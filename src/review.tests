@@ -1,7 +1,7 @@
 import ./helpers { scoring }
 
 fn reviewed(candidates: [Candidate]) -> List<List<(Size, Size, Doubt)>> {
-  open = open_pairs(candidates, choice.choose(candidates, 30))
+  open = open_pairs(candidates, choice.choose(candidates, 30, Decisions()), Decisions())
   cases(open).map(case => case.map(each => (each.pair.earlier, each.pair.later, each.doubt)))
 }
 
