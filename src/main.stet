@@ -3,19 +3,25 @@ import io
 import system
 import ./census { Census }
 import ./county { County }
+import ./decision_file
 import ./decisions { Decisions }
 import ./linkage
 import ./report
+import ./sheet { Mistake }
 
 // Links the people of two censuses that were taken ten years apart.
 data Options {
   earlier: cli.File,
   later: cli.File,
-  out: cli.File,  // the folder for the results
+  out: cli.File,              // the folder for the results
+  decisions: List<cli.File>,  // a file of volunteers' decisions, and there may be several
 }
 
 Options is cli.Cli {
-  earlier as "EARLIER", later as "LATER", out as "-o --out FOLDER"
+  earlier as "EARLIER",
+  later as "LATER",
+  out as "-o --out FOLDER",
+  decisions as "-d --decisions FILE"
 }
 
 // Why a run stopped, in words for the user.
@@ -25,9 +31,25 @@ fn read_text(path: Path) -> Text {
   io.read_text(path) catch e { fail Failure.bad_input("{e}") }
 }
 
+fn mistake_in(path: Path, mistake: Mistake) -> Failure {
+  :bad_input("{path}:{mistake.file_line}: {mistake.message}")
+}
+
 fn read_census(path: Path) -> Census {
   text = read_text(path)
-  census.parse(text) catch e { fail Failure.bad_input("{path}:{e.file_line}: {e.message}") }
+  census.parse(text) catch e { fail mistake_in(path, e) }
+}
+
+fn read_decisions(files: [cli.File], county: County) -> Decisions {
+  var decided = Decisions()
+  for file in files {
+    text = read_text(file.path())
+    decision_file.add_all(edit decided, decision_file.parse(text, county)) catch e {
+      fail mistake_in(file.path(), e)
+    }
+  }
+
+  decided
 }
 
 fn save_results(folder: Path, files: [(Str, Text)]) {
@@ -37,14 +59,15 @@ fn save_results(folder: Path, files: [(Str, Text)]) {
 
 fn run(options: Options) {
   county = County(read_census(options.earlier.path()), read_census(options.later.path()))
-  found = linkage.link(county, Decisions())
+  decided = read_decisions(options.decisions, county)
+  found = linkage.link(county, decided)
   files = [
-    ("links.csv", report.links_csv(county, found)),
+    ("links.csv", report.links_csv(county, found, decided)),
     ("splits.csv", report.splits_csv(county, found)),
     ("review.csv", report.review_csv(county, found)),
   ]
   save_results(options.out.path(), files) catch e { fail Failure.not_saved("{e}") }
-  Console.print(report.summary(county, found))
+  Console.print(report.summary(county, found, decided))
 }
 
 fn report_error(exit_code: u8, message: Str) -> u8 {

@@ -1,11 +1,11 @@
 // These tests run the real main on a simulated machine.
 import server/scenarios { CommandResult, read_file, run_command, write_file }
-import ./helpers { census_text, sample_1851, sample_1861 }
+import ./helpers { census_text, decisions_heading, sample_1851, sample_1861 }
 
 const expected_results = embed "../sample/results/"
 
 const summary = "people: 20 earlier, 20 later, of whom 2 were born since\n"
-  + "links: 16 proposed, with a score of at least 14\n"
+  + "links: 16 proposed, with a score of at least 14, and 0 confirmed\n"
   + "households that split: 1\ncases for review: 1\n"
 
 fn with_samples(scene: fn()) {
@@ -55,5 +55,48 @@ test "a census that can't be read is refused" with scenarios {
     expect run_command("1851.csv x.csv -o out") == refusal("\"x.csv\": no such file or folder")
     write_file("x.csv", census_text(["1,Ann,Lee,Head,Q,30,Wick"]))
     expect run_command("1851.csv x.csv -o out") == refusal("x.csv:2: the sex \"Q\" isn't M, F or ?")
+  })
+}
+
+// Returns a file of results with a decision written in its first row.
+fn filled_in(path: Str, decision: Str) -> Text {
+  results = read_file(path) else panic("the command wrote it")
+  (heading, some(rows)) = results.cut('\n') else panic("it has a heading")
+  "{heading}\n{decision}{rows}"
+}
+
+test "filled-in copies of the results are decisions" with scenarios {
+  with_samples(() => {
+    _ = run_command("1851.csv 1861.csv -o out")
+    write_file("a.csv", filled_in("out/review.csv", "same"))
+    write_file("b.csv", filled_in("out/links.csv", "different"))
+    printed = run_command("1851.csv 1861.csv -o out -d a.csv -d b.csv").stdout
+    expect printed.contains("15 proposed") and printed.contains("1 confirmed")
+
+    links = read_file("out/links.csv") else panic("the command wrote it")
+    expect links.contains("Thos Brown, Head, M, 30, Ashcombe\",26,0,26,confirmed")
+    expect not links.contains("John Smith, Head, M, 41")
+    expect read_file("out/review.csv") is some(review) and not review.contains("Brown")
+  })
+}
+
+test "a page that's marked as text for a spreadsheet is read back" with scenarios {
+  with_samples(() => {
+    page = each("007", "3/4", "=1", "'5", "HO107, f. 9")
+    write_file("a.csv", helpers.heading + "\"{page}\",1,1,Ann,Lee,Head,F,30,Wick\n")
+    write_file("b.csv", census_text(["1,Ann,Lee,Head,F,40,Wick"]))
+    _ = run_command("a.csv b.csv -o out")
+    write_file("d.csv", filled_in("out/links.csv", "same"))
+    expect run_command("a.csv b.csv -o out -d d.csv").stdout.contains("1 confirmed")
+  })
+}
+
+test "decisions that contradict each other across files are refused" with scenarios {
+  with_samples(() => {
+    write_file("a.csv", decisions_heading + "same,4,9,8,9\n")
+    write_file("b.csv", decisions_heading + "same,3,10,8,9\n")
+    expect run_command("1851.csv 1861.csv -o out -d a.csv -d b.csv")
+      == refusal("b.csv:2: this contradicts an earlier decision about one of these people")
+    expect read_file("out/links.csv") is none
   })
 }

@@ -2,15 +2,21 @@
 import csv { ColumnFormat, Writer }
 import ./census { Census, Person }
 import ./county { County, is_born_since }
+import ./decisions { Decisions }
 import ./housemates { Candidate }
 import ./linkage { Linkage }
 import ./profile
 import ./splits { Move }
 
-pub fn links_csv(county: County, linkage: Linkage) -> Text {
-  var out = new_writer(pair_columns)
+// The links and the review start with an empty column, for a volunteer's decision.
+pub fn links_csv(county: County, linkage: Linkage, decided: Decisions) -> Text {
+  var out = new_writer(["decision"] + pair_columns + ["status"])
   for pair in linkage.linked {
+    out.write_cell("")
     write_pair(edit out, county, pair)
+    out.write_cell(
+      if decided.confirmed.has(pair.earlier, pair.later) { "confirmed" } else { "proposed" }
+    )
     out.end_row()
   }
 
@@ -18,9 +24,10 @@ pub fn links_csv(county: County, linkage: Linkage) -> Text {
 }
 
 pub fn review_csv(county: County, linkage: Linkage) -> Text {
-  var out = new_writer(["case"] + pair_columns + ["doubt"])
+  var out = new_writer(["decision", "case"] + pair_columns + ["doubt"])
   for number, case in linkage.cases {
     for question in case {
+      out.write_cell("")
       out.write_cell("{number + 1}")
       write_pair(edit out, county, question.pair)
       out.write_cell(question.doubt.text)
@@ -55,16 +62,17 @@ fn has_married(county: County, move: Move) -> Bool {
   profile.may_have_married(earlier, later) and earlier.surname != later.surname
 }
 
-pub fn summary(county: County, linkage: Linkage) -> Text {
+pub fn summary(county: County, linkage: Linkage, decided: Decisions) -> Text {
   var born_since = 0
   for later, person in county.later.people {
     if is_born_since(person) and not linkage.links.earlier_of.has(later) { born_since += 1 }
   }
 
   (earlier, later) = (county.earlier.people.size, county.later.people.size)
+  confirmed = decided.confirmed.later_of.size
   """
     people: {earlier} earlier, {later} later, of whom {born_since} were born since
-    links: {linkage.linked.size} proposed, with a score of at least {county.link_points}
+    links: {linkage.linked.size - confirmed} proposed, with a score of at least {county.link_points}, and {confirmed} confirmed
     households that split: {linkage.splits.size}
     cases for review: {linkage.cases.size}
     """

@@ -1,0 +1,67 @@
+// Reads volunteers' decisions, from a copy of the results that they've filled in or their own file.
+import csv
+import ./census { Census }
+import ./county { County }
+import ./decisions { Decision, Decisions }
+import ./sheet { Mistake, Sheet }
+
+// A decision, and the line of the file that it's on.
+pub data Entry { decision: Decision, file_line: Int }
+
+const columns: [Str] = ["decision", "earlier_page", "earlier_line", "later_page", "later_line"]
+
+// Rows with no decision are skipped.
+pub fn parse(text: Str, county: County) -> List<Entry> {
+  var sheet = Sheet(text, columns), entries = List<Entry>()
+  while sheet.next() {
+    if sheet.cell("decision").is_empty() { continue }
+    entries.push(Entry { decision: read_decision(sheet, county), file_line: sheet.file_line() })
+  }
+
+  entries
+}
+
+// Adds the decisions in a file to those that are already made.
+pub fn add_all(edit decided: Decisions, entries: [Entry]) {
+  claim if succeeds {
+    every entry in entries { decided.made.has(entry.decision) }
+  }
+
+  claim every decision in old decided.made { decided.made.has(decision) }
+
+  for entry in entries {
+    if not decided.add(entry.decision) {
+      fail Mistake {
+        file_line: entry.file_line,
+        message: "this contradicts an earlier decision about one of these people",
+      }
+    }
+  }
+}
+
+fn read_decision(sheet: Sheet, county: County) -> Decision {
+  earlier = read_person(sheet, "earlier", county.earlier)
+  later = read_person(sheet, "later", county.later)
+  word = sheet.cell("decision").lower_ascii()
+  match (word[..], earlier, later) {
+    ("same", some(a), some(b)) => :same(a, b)
+    ("different", some(a), some(b)) => :different(a, b)
+    ("none", some(a), none) => :not_in_later(a)
+    ("none", none, some(b)) => :not_in_earlier(b)
+    ("same" | "different", _, _) => fail sheet.mistake("\"{word}\" needs a person from each census")
+    ("none", _, _) =>
+      fail sheet.mistake("\"none\" needs one page and line, with the other left blank")
+    else => fail sheet.mistake("the decision \"{word}\" isn't same, different or none")
+  }
+}
+
+// Returns none if the row leaves that side's page and line blank.
+fn read_person(sheet: Sheet, side: Str, people: Census) -> Size? {
+  page = csv.unescape_formula(sheet.cell("{side}_page"))
+  line = sheet.cell("{side}_line")
+  if page.is_empty() and line.is_empty() { return none }
+
+  reference = census.read_reference(sheet, page, line)
+  position = people.find(reference) else fail sheet.mistake("the {side} census has no {reference}")
+  position
+}
