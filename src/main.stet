@@ -7,6 +7,7 @@ import ./decision_file
 import ./decisions { Decisions }
 import ./linkage
 import ./report
+import ./saving { Output, Refusal }
 import ./sheet { Mistake }
 
 // Links the people of two censuses that were taken ten years apart.
@@ -52,21 +53,38 @@ fn read_decisions(files: [cli.File], county: County) -> Decisions {
   decided
 }
 
-fn save_results(folder: Path, files: [(Str, Text)]) {
-  io.make_folders(folder)
-  for (name, text) in files { io.save("{folder}/{name}", text) }
+fn refused(folder: Path, refusal: Refusal) -> Failure {
+  match refusal {
+    :is_input(name) => :bad_input("{folder}/{name} is an input: move it, or choose another folder")
+    :has_decisions(name) => :bad_input(
+      "{folder}/{name} may have decisions in it: rename it, and pass it with --decisions"
+    )
+  }
 }
 
 fn run(options: Options) {
   county = County(read_census(options.earlier.path()), read_census(options.later.path()))
   decided = read_decisions(options.decisions, county)
   found = linkage.link(county, decided)
-  files = [
-    ("links.csv", report.links_csv(county, found, decided)),
-    ("splits.csv", report.splits_csv(county, found)),
-    ("review.csv", report.review_csv(county, found)),
+  outputs = [
+    Output {
+      name: "links.csv",
+      text: report.links_csv(county, found, decided),
+      takes_decisions: true,
+    },
+    Output { name: "splits.csv", text: report.splits_csv(county, found), takes_decisions: false },
+    Output { name: "review.csv", text: report.review_csv(county, found), takes_decisions: true },
   ]
-  save_results(options.out.path(), files) catch e { fail Failure.not_saved("{e}") }
+
+  inputs =
+    [options.earlier.path(), options.later.path()] + options.decisions.map(file => file.path())
+  saving.save(options.out.path(), outputs, inputs, county, decided) catch e {
+    match e {
+      Refusal(refusal) => fail refused(options.out.path(), refusal)
+      io.Error(error) => fail Failure.not_saved("{error}")
+    }
+  }
+
   Console.print(report.summary(county, found, decided))
 }
 

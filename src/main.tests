@@ -1,5 +1,5 @@
 // These tests run the real main on a simulated machine.
-import server/scenarios { CommandResult, read_file, run_command, write_file }
+import server/scenarios { CommandResult, check_concurrent, read_file, run_command, write_file }
 import ./helpers { census_text, decisions_heading, sample_1851, sample_1861 }
 
 const expected_results = embed "../sample/results/"
@@ -98,5 +98,49 @@ test "decisions that contradict each other across files are refused" with scenar
     expect run_command("1851.csv 1861.csv -o out -d a.csv -d b.csv")
       == refusal("b.csv:2: this contradicts an earlier decision about one of these people")
     expect read_file("out/links.csv") is none
+  })
+}
+
+test "results that a volunteer has written in aren't overwritten" with scenarios {
+  with_samples(() => {
+    _ = run_command("1851.csv 1861.csv -o out")
+    path = each("out/review.csv", "out/links.csv")
+    edited = filled_in(path, each("same", "smae"))
+    write_file(path, edited)
+    expect run_command("1851.csv 1861.csv -o out")
+      == refusal("{path} may have decisions in it: rename it, and pass it with --decisions")
+    expect read_file(path) == edited
+  })
+}
+
+test "they're overwritten once the decisions are kept elsewhere" with scenarios {
+  with_samples(() => {
+    _ = run_command("1851.csv 1861.csv -o out")
+    edited = filled_in("out/review.csv", "same")
+    write_file("out/review.csv", edited)
+    expect run_command("1851.csv 1861.csv -o out -d out/review.csv")
+      == refusal("out/review.csv is an input: move it, or choose another folder")
+
+    write_file("kept.csv", edited)
+    expect run_command("1851.csv 1861.csv -o out -d kept.csv").exit_code == 0
+  })
+}
+
+test "a census isn't overwritten" with scenarios {
+  with_samples(() => {
+    write_file("splits.csv", sample_1851)
+    expect run_command("splits.csv 1861.csv -o .")
+      == refusal("./splits.csv is an input: move it, or choose another folder")
+    expect read_file("links.csv") is none
+  })
+}
+
+test "two runs into one folder don't mix their results" with scenarios {
+  set_time_limit(120s)
+  with_samples(() => {
+    write_file("a.csv", census_text(["1,Ann,Lee,Head,F,30,Wick"]))
+    write_file("b.csv", census_text(["1,Ann,Lee,Head,F,40,Wick", "2,Ann,Lee,Head,F,40,Wick"]))
+    write_file("c.csv", census_text(["1,Ann,Lee,Head,F,40,Wick"]))
+    check_concurrent("a.csv b.csv -o out", "a.csv c.csv -o out")
   })
 }
