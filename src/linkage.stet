@@ -4,7 +4,7 @@ import ./county { County }
 import ./decisions { Decisions, stands }
 import ./housemates { Candidate }
 import ./links { Links }
-import ./review { Case }
+import ./review { Case, is_asked }
 import ./scan
 import ./splits { Split }
 
@@ -19,7 +19,20 @@ pub fn link(county: County, decided: Decisions) -> Linkage {
   claim every decision in decided.made { stands(decision, result.links) }
 
   shortlist = scan.shortlist(county.profiles, i8(county.shortlist_points()))
-  candidates = housemates.candidates(county, shortlist, decided)
+  settle(county, housemates.candidates(county, shortlist, decided), decided)
+}
+
+fn settle(county: County, candidates: [Candidate], decided: Decisions) -> Linkage {
+  claim every decision in decided.made { stands(decision, result.links) }
+
+  // No candidate is dropped silently. It's reviewed unless a link or a decision has settled it.
+  claim every pair in candidates {
+    result.links.later_of.has(pair.earlier)
+      or result.links.earlier_of.has(pair.later)
+      or not decided.leave_open(pair.earlier, pair.later)
+      or is_asked(pair, result.cases)
+  }
+
   chosen = choice.choose(candidates, county.link_points, decided)
   Linkage {
     links: chosen,

@@ -1,9 +1,9 @@
 // Gathers the pairs that are still in doubt into cases for a volunteer.
 import graph { UnionFind }
-import ./choice { Rivals }
 import ./decisions { Decisions }
 import ./housemates { Candidate }
 import ./links { Links }
+import ./rivals { Rivals }
 
 pub table Doubt | text: Str {
   close_rival   | "another pair is close or better"
@@ -11,7 +11,7 @@ pub table Doubt | text: Str {
   weak          | "too little evidence"
 }
 
-pub data Question { pair: Candidate, doubt: Doubt }
+pub data Question { pair: Candidate, doubt: Doubt, cluster: Size }
 
 // Pairs that are tied together by the people whom they share, best first.
 pub type Case = List<Question>
@@ -25,18 +25,51 @@ pub fn open_pairs(candidates: [Candidate], links: Links, decided: Decisions) -> 
 
 // The cases are in order of their best pairs, so that the likeliest links are reviewed first.
 pub fn cases(open: [Candidate]) -> List<Case> {
-  // An earlier person is an even number here, and a later person an odd one.
-  var people = UnionFind.new()
-  for pair in open { _ = people.union(2 * pair.earlier, 2 * pair.later + 1) }
+  claim every pair in open { is_asked(pair, result) }
 
-  rivals = Rivals(open)
-  var by_root = Map<Size, Case>()
-  for pair in open.sorted_by(pair => (-pair.points(), pair.earlier, pair.later)) {
-    question = Question { pair, doubt: doubt_about(pair, rivals) }
-    by_root.get_or_insert(people.find(2 * pair.earlier), []).push(question)
+  clusters = clusters_of(open)
+  open_rivals = Rivals(open)
+  best_first = open.sorted_by(pair => (-pair.points(), pair.earlier, pair.later))
+  questions = best_first.map(pair => {
+    Question { pair, doubt: doubt_about(pair, open_rivals), cluster: clusters[pair.earlier] }
+  })
+
+  prove every pair in open { best_first.has(pair) }
+  prove every pair in best_first {
+    any question in questions { question.pair == pair }
   }
 
-  by_root.values()
+  by_cluster(questions)
+}
+
+// Gives each earlier person a number, which is the same for those whom a chain of pairs joins.
+fn clusters_of(pairs: [Candidate]) -> Map<Size, Size> {
+  // An earlier person is an even number here, and a later person an odd one.
+  var people = UnionFind.new(), clusters = Map<Size, Size>()
+  for pair in pairs { _ = people.union(2 * pair.earlier, 2 * pair.later + 1) }
+
+  for pair in pairs { clusters[pair.earlier] = people.find(2 * pair.earlier) }
+
+  clusters
+}
+
+fn by_cluster(questions: [Question]) -> List<Case> {
+  claim every question in questions {
+    any case in result { case.has(question) }
+  }
+
+  groups = questions.group_by(question => question.cluster)
+  prove every question in questions {
+    groups.get(question.cluster) is some(case) and case.has(question)
+  }
+
+  groups.values()
+}
+
+pub spec fn is_asked(pair: Candidate, cases: [Case]) -> Bool {
+  any case in cases {
+    any question in case { question.pair == pair }
+  }
 }
 
 fn doubt_about(pair: Candidate, open_rivals: Rivals) -> Doubt {

@@ -1,3 +1,4 @@
+import ./choice
 import ./helpers { scoring }
 
 fn reviewed(candidates: [Candidate]) -> List<List<(Size, Size, Doubt)>> {
