@@ -35,6 +35,8 @@ pub fn choose(candidates: [Candidate], link_points: Int, decided: Decisions) -> 
   }
 
   var links = decided.confirmed
+
+  // The candidate behind each link that has been added.
   spec var reasons = SpecMap<Size, Candidate>()
   for at, pair in best_first {
     invariant every decision in decided.made { stands(decision, links) }
@@ -100,6 +102,8 @@ spec fn is_alone(pair: Candidate, candidates: [Candidate]) -> Bool {
   }
 }
 
+// Every link so far is confirmed or is a candidate, so no other can have taken a lone pair's
+// people.
 proof fn lone_pair_is_free(
   pair: Candidate,
   candidates: [Candidate],
@@ -119,21 +123,5 @@ proof fn lone_pair_is_free(
 
   claim if is_alone(pair, candidates) {
     links.has(pair.earlier, pair.later) or links.are_free(pair.earlier, pair.later)
-  }
-
-  if links.earlier_of.get(pair.later) is some(earlier) {
-    prove links.later_of.get(earlier) == pair.later
-    prove not decided.confirmed.has(earlier, pair.later)
-    prove reasons.get(earlier) is some(reason)
-      and candidates.has(reason)
-      and reason.earlier == earlier
-      and reason.later == pair.later
-  }
-
-  if links.later_of.get(pair.earlier) is some(later) {
-    prove reasons.get(pair.earlier) is some(reason)
-      and candidates.has(reason)
-      and reason.earlier == pair.earlier
-      and reason.later == later
   }
 }

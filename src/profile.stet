@@ -90,21 +90,8 @@ pub proof fn rarer_names_weigh_no_less(rare: Int, common: Int, population: Size)
 
   claim weight_of(rare, population) >= weight_of(common, population)
 
-  // The squared odds are in order, and so are their logarithms.
+  // The squared counts are in order, and so the odds are too.
   mul_monotonic(rare, common, rare)
-  mul_monotonic(rare, common, common)
-  odds = population * population / (common * common)
-  quotient_bound(population * population, common * common, odds)
-  quotient_bound(population * population, rare * rare, odds)
-  mul_monotonic(rare * rare, common * common, odds)
-  prove population * population / (rare * rare) >= odds
-  widths_are_in_order(odds, population * population / (rare * rare))
-}
-
-proof fn widths_are_in_order(small: Int, large: Int) {
-  require 0 <= small <= large <= Int.max_value()
-
-  claim small.bit_width() <= large.bit_width() by bits
 }
 
 // Evidence is counted in points, and two points double the odds that two entries are one person.

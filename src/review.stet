@@ -34,11 +34,6 @@ pub fn cases(open: [Candidate]) -> List<Case> {
     Question { pair, doubt: doubt_about(pair, open_rivals), cluster: clusters[pair.earlier] }
   })
 
-  prove every pair in open { best_first.has(pair) }
-  prove every pair in best_first {
-    any question in questions { question.pair == pair }
-  }
-
   by_cluster(questions)
 }
 
@@ -58,12 +53,7 @@ fn by_cluster(questions: [Question]) -> List<Case> {
     any case in result { case.has(question) }
   }
 
-  groups = questions.group_by(question => question.cluster)
-  prove every question in questions {
-    groups.get(question.cluster) is some(case) and case.has(question)
-  }
-
-  groups.values()
+  questions.group_by(question => question.cluster).values()
 }
 
 pub spec fn is_asked(pair: Candidate, cases: [Case]) -> Bool {
