@@ -1,0 +1,16 @@
+#!/bin/sh
+# Tries the built program, $PROGRAM, on the samples. It runs in an empty folder.
+set -eu
+sample=$(dirname "$0")/../sample
+
+"$PROGRAM" "$sample/1851.csv" "$sample/1861.csv" --out results
+diff -r "$sample/results" results
+
+"$PROGRAM" "$sample/1851.csv" "$sample/1861.csv" --out results --decisions "$sample/decisions.csv" > printed
+grep -q 'and 1 confirmed' printed
+grep -q 'cases for review: 0' printed
+
+code=0
+"$PROGRAM" missing.csv "$sample/1861.csv" --out results 2> errors || code=$?
+[ "$code" = 2 ]
+grep -q 'no such file or folder' errors

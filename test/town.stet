@@ -1,0 +1,3 @@
+import ./trial
+
+fn main() { trial.run(25_000) }

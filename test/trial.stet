@@ -1,0 +1,66 @@
+// Runs the built program, $PROGRAM, on an invented county, and marks its answers. Then a volunteer
+// who knows the truth answers the whole review, and it's run again.
+import csv
+import error
+import exec
+import io
+import ./invented { Transcripts, lines_per_page }
+
+data Pair { earlier_page: Int, earlier_line: Int, later_page: Int, later_line: Int }
+
+Pair is csv.Csv
+
+fn Pair.earlier(self) -> Int { (@earlier_page - 1) * lines_per_page + @earlier_line - 1 }
+fn Pair.later(self) -> Int { (@later_page - 1) * lines_per_page + @later_line - 1 }
+
+fn Pair.is_right(self, truth: Transcripts) -> Bool {
+  truth.earlier.identities[@earlier()] == truth.later.identities[@later()]
+}
+
+fn check(holds: Bool, rule: Str) {
+  if not holds { fail error.other("it isn't so that {rule}") }
+}
+
+// Returns the links.
+fn run_with(decisions: Str, truth: Transcripts) -> List<Pair> {
+  io.save("decisions.csv", "decision,earlier_page,earlier_line,later_page,later_line\n{decisions}")
+  program = Env.get("PROGRAM") else fail error.other("PROGRAM isn't set")
+  start = Clock.monotonic()
+  summary = exec.output("{program} a.csv b.csv -o out -d decisions.csv", timeout: 5m)
+  Console.print("{summary}in {Clock.monotonic() - start}")
+
+  links = csv.decode<Pair>(io.read_text("out/links.csv"), ',')
+  check(
+    Set.of(links.map(link => link.earlier())).size == links.size
+      and Set.of(links.map(link => link.later())).size == links.size,
+    "nobody is linked twice",
+  )
+
+  right = links.count(link => link.is_right(truth))
+  Console.print("{right} are right, and {links.size - right} wrong")
+  check(1000 * right >= 995 * links.size, "99.5% of the links are right")
+  links
+}
+
+pub fn run(population: Size) {
+  truth = invented.county(1, population)
+  io.save("a.csv", truth.earlier.text)
+  io.save("b.csv", truth.later.text)
+  still_here = Set.of(truth.earlier.identities).intersection(Set.of(truth.later.identities)).size
+  Console.print("{still_here} people are in both censuses")
+
+  proposed = run_with("", truth)
+  check(100 * proposed.count(link => link.is_right(truth)) >= 85 * still_here, "85% are found")
+
+  asked = csv.decode<Pair>(io.read_text("out/review.csv"), ',')
+  var decisions = ""
+  for pair in asked {
+    decisions.add(if pair.is_right(truth) { "same" } else { "different" })
+    decisions.add(",{pair.earlier_page},{pair.earlier_line},{pair.later_page},{pair.later_line}\n")
+  }
+
+  reviewed = run_with(decisions, truth)
+  linked = Set.of(reviewed)
+  check(asked.all(pair => linked.has(pair) == pair.is_right(truth)), "every decision stands")
+  check(100 * reviewed.count(link => link.is_right(truth)) >= 90 * still_here, "90% are found")
+}
