@@ -21,21 +21,22 @@ pub data Hit { earlier: u32, later: u32, points: i8 }
 pub fn shortlist(profiles: Profiles, floor: i8) -> List<Hit> {
   probes = Probes(profiles.earlier)
   later = profiles.later
-  tile_count = later.size.ceil_div(tile_size)
-  var hits = parallel.fold(
-    tile_count,
-    64,
-    Worker {},
-    (edit worker, tile) => {
-      first = tile * tile_size
+  parts = parallel.filled_by(part_count, part => {
+    var worker = Worker {}
+    for first in part * tile_size..later.size by part_count * tile_size {
       worker.scan(probes, later[first..min(first + tile_size, later.size)], first, floor)
-    },
-    (edit worker, take other) => { worker.hits.extend(other.hits) },
-  ).hits
+    }
 
+    take worker.hits
+  })
+
+  var hits = parts.flat_map(part => part)
   parallel.sort_by_int(edit hits, hit => Int(hit.earlier) * later.size + hit.later)
   hits
 }
+
+// The tiles are dealt out to this many parts. A part reuses its rows, and frees them when it ends.
+const part_count = 64
 
 const lanes = 32
 const vectors = 8

@@ -73,7 +73,7 @@ test "empty censuses, and ones that end at or near the edge of a tile" {
 }
 
 test "a worker that scans several tiles carries nothing over" {
-  profiles = any_county(8, 3, 70 * tile_size)
+  profiles = any_county(8, 3, (part_count + 6) * tile_size)
   expect shortlist(profiles, no_floor) == plain_shortlist(profiles, no_floor)
 }
 
