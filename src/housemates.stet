@@ -9,6 +9,7 @@ import ./decisions { Decisions }
 import ./profile { Profile }
 import ./scan { Hit }
 import ./score
+import ./spelling
 
 const max_support = 40
 
@@ -71,7 +72,10 @@ fn Circles.new(census: Census, is_included: fn(Person) -> Bool) -> Circles {
       continue
     }
 
-    for family in included.chunks_by(member => census.people[member].surname) {
+    // An illegible surname is nobody else's, so the person's own position stands in for it.
+    families =
+      included.chunks_by(member => spelling.key(census.people[member].surname) else "{member}")
+    for family in families {
       for circle in family.chunks(max_circle_size) { members.push(copy circle) }
     }
   }

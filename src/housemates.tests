@@ -71,6 +71,10 @@ test "in an institution, only a family that's listed together counts" {
   older_inmates = List.filled(max_circle_size, "1,Job,Moss,Inmate,M,70,Wick")
   expect johns_support(inmates, older_inmates) == 0
   expect johns_support(mary + inmates, older_mary + older_inmates) == (10 + 8 + 2) / 2
+
+  unnamed: [Str] = ["1,John,?,Inmate,M,40,Wick", "1,Mary,?,Inmate,F,38,Wick"]
+  older_unnamed: [Str] = ["1,John,?,Inmate,M,50,Wick", "1,Mary,?,Inmate,F,48,Wick"]
+  expect first_pair(unnamed + inmates, older_unnamed + older_inmates)?.support == 0
 }
 
 test "a housemate whom a volunteer has ruled out lends nothing" {
