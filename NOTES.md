@@ -5,6 +5,7 @@
 - **Is a partly legible field, such as `Sm?th`, illegible?** It's taken to be, so that a guess never counts.
 - **What if two decisions contradict each other?** They can't both stand, so the run is refused, and the volunteers have to settle it.
 - **How close is a close rival?** It's taken to be one that's less than 6 points behind, which is odds of about 8 to 1.
+- **How can an illegible relation count neither way?** A relation earns no points, but it shows that a woman may have married. If it's illegible, her surname is compared like anyone else's.
 
 ## Rules that must always hold
 1. Nobody is linked to two people in the other census.
@@ -12,5 +13,22 @@
 3. The fast comparison gives every pair exactly the score that the plain version does.
 4. An illegible field counts neither for a link nor against it.
 5. A pair with a close rival isn't proposed. It goes to review.
-6. Housemates only ever strengthen a link, so a birth, a marriage or a departure costs the others nothing.
+6. Housemates only ever strengthen a link. One who was born, married or left is never held against it.
 7. A rare name never counts for less than a common one.
+
+## Other rules
+- Names are compared without case, accents, spaces, punctuation or initials, and by their first 62 letters. The letters c, k, q and x count as one, and so do i and y, and s and z.
+- Common short and pet forenames, such as Wm and Polly, are read as the full name.
+- A name's rarity is counted over both censuses. Where two spellings differ, the commoner sets the weight.
+- An age is from 0 to 130 years, or a number of months, weeks or days, such as `4m`.
+- A woman who isn't a wife in the earlier census, and is one in the later, may have married. Her surname then scores 0, whether or not it has changed.
+- Someone under 9 in the later census was born since, and is only linked by a volunteer.
+- A pair is only proposed if its forename, birth year and sex add up to more than 0. Below -6, it gets nothing from housemates either.
+- Two households are compared in full if a pair of their members is confirmed, or is by itself within 14 points of a link. A pair in them is a candidate if it's within 6 points of a link, once housemates are counted. No other pair is proposed, is reviewed or counts as a rival.
+- Housemates are relatives if, in either census, they're both in the head's family or share a surname.
+- A household of more than 40 is an institution. There, only people with one surname who are listed together are housemates.
+- Someone whose household is illegible has no housemates, and doesn't make a split.
+- A household has split if its linked members, servants and lodgers included, are in more than one later household.
+- A decision about someone who isn't in the census is a mistake, and stops the run.
+- Each file of results is replaced whole, but a run that's interrupted can leave some old and some new. No input is overwritten, and nor is a links.csv or review.csv that can't be understood.
+- In the results, a cell that a spreadsheet would run as a formula, or a page or household that it would turn into a date, starts with a `'`.

@@ -1,3 +1,64 @@
 # Households across two censuses
 
-A command that links the people of two transcribed censuses, taken ten years apart.
+A command that links the people of two transcribed censuses, taken ten years apart. It compares everyone with everyone, strengthens the pairs whose housemates also match, and leaves the doubtful ones to a volunteer.
+
+    stet build -o tmp/households
+    tmp/households sample/1851.csv sample/1861.csv --out tmp/results
+
+That prints a summary, and writes three files, like those in sample/results. Every row has both people's pages and lines.
+
+| File | What it has |
+|-|-|
+| links.csv | Each link, with the pair's own score and what its housemates added |
+| splits.csv | Each household that split, with who went where |
+| review.csv | The doubtful pairs and why they're doubtful. Rivals share a case, and the likeliest cases come first |
+
+The exit code is 2 for a mistake in the input, which is reported with its line, and 3 if the results can't be saved.
+
+## The censuses
+Each is a UTF-8 CSV file with these columns, in any order. Other columns are ignored.
+
+    page,line,household,forename,surname,relation,sex,age,birthplace
+    3,1,11,John,Smith,Head,M,41,Ashcombe
+    3,6,11,George,Smith,Son,M,4m,Ashcombe
+
+A page and a line number name one person. A household's rows go together, and each has its label, which no other household in that census may use. Any field but the page and line is illegible if it's blank, has a `?` in it, or says something like `[illegible]` or `unknown`. Write dittos out, or they count as illegible too.
+
+## Decisions
+Write in the `decision` column of review.csv or links.csv, rename the file, and pass it back. Or keep a file of your own, like this one:
+
+    tmp/households sample/1851.csv sample/1861.csv --out tmp/results --decisions sample/decisions.csv
+
+A decision is `same`, `different` or `none`. `none` says that someone isn't in the other census, so leave that side's page and line blank. Repeat `--decisions` for each file, and give them all on every run. A decision also counts as evidence about the housemates. The command refuses to overwrite results that hold a decision that it wasn't given.
+
+## Scores
+Two points double the odds that two entries are one person. An illegible field scores 0.
+
+| Field | The same | Drifted | Different |
+|-|-|-|-|
+| Forename | 2 to 28, by rarity | ¾, ½, ¼ or none of that, by the letter pairs in common | -14 |
+| Surname | 2 to 28, by rarity | likewise | -12 |
+| Birthplace | 2 to 28, by rarity | likewise | -8 |
+| Birth year | 8 | 7, 4, 1, -1 and so on | down to -32 |
+| Sex | 2 | | -12 |
+
+Each matching housemate adds half of their points for forename, birth year and sex, or a quarter if they aren't a relative, up to 40 in all. The score that a link needs grows with the county, from 14 to 40 among 250,000 people. A link also has to be 6 points ahead of every rival. NOTES.md has the finer rules.
+
+## Speed and accuracy
+The tests invent a county, with deaths, marriages, misspellings and wrong ages. With 242,000 and 277,000 people, which is 67 billion pairs, a run took 5 to 6 seconds and 500 MB on four cores with AVX2. It found 86% of the people who were in both censuses, 99.7% of its links were right, and another 6% of those people were in the review. Real transcriptions may do worse, since the points weren't fitted to any. People who are all alike are all each other's rivals, so 1,500 copies of one entry make a review of 2 million rows.
+
+## What's proved, and what's tested
+These are proved for every input:
+- Nobody is linked to two people in the other census.
+- Every decision that was accepted stands in the links, whatever the scores are.
+- Among the candidate pairs, one is only proposed if it scores enough and every close rival has been settled by another link or by a volunteer. One that scores enough, is borne out by its own fields and shares its people with no other candidate is linked, unless a volunteer says otherwise. Any candidate that no link or decision settles is in the review.
+- An illegible forename, surname, birthplace, age or sex adds 0 to a pair's score, whatever the other census says.
+- A name that fewer people have never weighs less, and a name that weighs more never scores less.
+
+These are only tested:
+- The vector code gives exactly the plain version's score for every pair.
+- Finding the candidates, and what housemates add. That they never subtract is checked by a type.
+- Reading the files, which includes recognising what's illegible and counting names.
+- Finding splits, writing the results, and never overwriting a volunteer's work.
+
+slow/county.stet is the test at full size. It runs the program whose path is in `PROGRAM`, and writes in the current folder.

@@ -15,7 +15,7 @@ data Options {
   earlier: cli.File,
   later: cli.File,
   out: cli.File,              // the folder for the results
-  decisions: List<cli.File>,  // a file of volunteers' decisions, and there may be several
+  decisions: List<cli.File>,  // a file of volunteers' decisions
 }
 
 Options is cli.Cli {
