@@ -42,10 +42,10 @@ Two points double the odds that two entries are one person. An illegible field s
 | Birth year | 8 | 7, 4, 1, -1 and so on | down to -32 |
 | Sex | 2 | | -12 |
 
-Each matching housemate adds half of their points for forename, birth year and sex, or a quarter if they aren't a relative, up to 40 in all. The score that a link needs grows with the county, from 14 to 40 among 250,000 people. A link also has to be 6 points ahead of every rival. NOTES.md has the finer rules.
+Each matching housemate adds half of their points for forename, birth year and sex, or a quarter if they aren't a relative, up to 40 in all. The score that a link needs grows with the county, from 14 among a handful of people to 40 among 270,000. A link also has to be 6 points ahead of every rival. NOTES.md has the finer rules.
 
 ## Speed and accuracy
-The tests invent a county, with deaths, marriages, misspellings and wrong ages. With 242,000 and 277,000 people, which is 67 billion pairs, a run took 5 to 6 seconds and 500 MB on four cores with AVX2. It found 86% of the people who were in both censuses, 99.7% of its links were right, and another 6% of those people were in the review. Real transcriptions may do worse, since the points weren't fitted to any. People who are all alike are all each other's rivals, so 1,500 copies of one entry make a review of 2 million rows.
+The tests invent a county, with deaths, marriages, misspellings and wrong ages. With 242,000 and 277,000 people, which is 67 billion pairs, a run took about 6 seconds and 500 MB on four cores with AVX2. It found 86% of the people who were in both censuses, 99.7% of its links were right, and another 6% of those people were in the review. Real transcriptions may do worse, since the points weren't fitted to any. People who are all alike are all each other's rivals, so 1,500 copies of one entry make a review of 2 million rows.
 
 ## What's proved, and what's tested
 These are proved for every input:
