@@ -9,8 +9,16 @@ pub data Transcript { text: Text, identities: List<Int> }
 
 pub data Transcripts { earlier: Transcript, later: Transcript }
 
+// How many names there are to choose from, before they're misspelled.
+pub data Variety { surnames: Int, parishes: Int, middle_name_chance: F64 = 0.0 }
+
 pub fn county(seed: Int, population: Size) -> Transcripts {
-  var world = World { rng: random.new(seed), population }, homes = List<Home>()
+  variety = Variety { surnames: 100 + population / 15, parishes: 20 + population / 600 }
+  varied_county(seed, population, variety)
+}
+
+pub fn varied_county(seed: Int, population: Size, variety: Variety) -> Transcripts {
+  var world = World { rng: random.new(seed), variety }, homes = List<Home>()
   while world.next_identity < population { homes.push(world.new_home()) }
 
   earlier = world.transcribe(homes)
@@ -30,7 +38,7 @@ type Resident {
 }
 
 type Home = List<Resident>
-type World { rng: Rng, population: Size, next_identity: Int = 0 }
+type World { rng: Rng, variety: Variety, next_identity: Int = 0 }
 
 const men = "John William Thomas James George Henry Joseph Charles Robert Edward Richard Samuel "
   + "Alfred Frederick Benjamin David Daniel Isaac Edwin Walter Arthur Peter Matthew Francis Abraham "
@@ -69,9 +77,19 @@ fn compound_name(number: Int) -> Text {
   "{beginnings[mixed % beginnings.size]}{middle}{endings[mixed / beginnings.size]}"
 }
 
-fn World.surname(edit self) -> Text { compound_name(@skewed(100 + @population / 15, 10)) }
+fn World.surname(edit self) -> Text { compound_name(@skewed(@variety.surnames, 10)) }
 
-fn World.parish(edit self) -> Text { compound_name(500 + @skewed(20 + @population / 600, 3)) }
+fn World.parish(edit self) -> Text { compound_name(500 + @skewed(@variety.parishes, 3)) }
+
+fn World.forename(edit self, is_female: Bool) -> Text {
+  names = forenames[Int(is_female)]
+  first = names[@skewed(names.size, 2)]
+  if @variety.middle_name_chance == 0.0 or not @rng.chance(@variety.middle_name_chance) {
+    return first
+  }
+
+  "{first} {names[@skewed(names.size, 2)]}"
+}
 
 // Most people were born in their family's parish.
 fn World.resident(
@@ -82,11 +100,10 @@ fn World.resident(
   surname: Str,
   parish: Str,
 ) -> Resident {
-  names = forenames[Int(is_female)]
   @next_identity += 1
   Resident {
     identity: @next_identity,
-    forename: names[@skewed(names.size, 2)],
+    forename: @forename(is_female),
     surname,
     relation,
     is_female,

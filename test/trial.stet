@@ -6,14 +6,14 @@ import exec
 import io
 import ./invented { Transcripts, lines_per_page }
 
-data Pair { earlier_page: Int, earlier_line: Int, later_page: Int, later_line: Int }
+pub data Pair { earlier_page: Int, earlier_line: Int, later_page: Int, later_line: Int }
 
-Pair is csv.Csv
+pub Pair is csv.Csv
 
 fn Pair.earlier(self) -> Int { (@earlier_page - 1) * lines_per_page + @earlier_line - 1 }
 fn Pair.later(self) -> Int { (@later_page - 1) * lines_per_page + @later_line - 1 }
 
-fn Pair.is_right(self, truth: Transcripts) -> Bool {
+pub fn Pair.is_right(self, truth: Transcripts) -> Bool {
   truth.earlier.identities[@earlier()] == truth.later.identities[@later()]
 }
 
