@@ -26,6 +26,16 @@ pub fn County.review_points(self) -> Int { @link_points - rival_margin }
 // The least score that one pair needs, by itself, for two households to be compared.
 pub fn County.shortlist_points(self) -> Int { @link_points - 14 }
 
+// The positions of the later people who weren't born since.
+pub fn County.linkable(self) -> List<u32> {
+  var positions = List<u32>()
+  for position, person in @later.people {
+    if not is_born_since(person) { positions.push(u32(position)) }
+  }
+
+  positions
+}
+
 // A link has to overcome the odds against two people picked at random, with 4 to 1 to spare. Even
 // among a handful of people, an age and a sex aren't enough.
 fn link_points_among(population: Size) -> Int {

@@ -6,8 +6,8 @@ import parallel
 import ./census { Census, Person }
 import ./county { County, is_born_since }
 import ./decisions { Decisions }
-import ./profile { Profile }
-import ./scan { Hit }
+import ./profile { Brief }
+import ./scan { Shortlist }
 import ./score
 import ./spelling
 
@@ -34,11 +34,11 @@ pub fn Candidate.is_borne_out(self) -> Bool { @own_points > 0 }
 
 // Returns the pairs that score enough for review, once their housemates are counted, and those that
 // volunteers have confirmed.
-pub fn candidates(county: County, shortlist: [Hit], decided: Decisions) -> List<Candidate> {
+pub fn candidates(county: County, shortlist: Shortlist, decided: Decisions) -> List<Candidate> {
   earlier = Circles(county.earlier, _ => true)
   later = Circles(county.later, person => not is_born_since(person))
 
-  leads = shortlist.map(hit => (Size(hit.earlier), Size(hit.later)))
+  leads = shortlist.hits.flatten().map(hit => (Size(hit.earlier), Size(hit.later)))
     + decided.confirmed.later_of.map((a, b) => (a, b))
   var circle_pairs =
     leads.filter_map(((a, b)) => (try earlier.of_person[a], try later.of_person[b]))
@@ -135,8 +135,9 @@ pub fn unsupported(county: County, earlier: Size, later: Size) -> Candidate {
   Candidate {
     earlier,
     later,
-    own_points: score.own_points(a, b),
-    family_points: score.family_points(a, b),
+    own_points: score.forename_part(county.profiles, a, b) + score.vital_part(a, b),
+    family_points: score.surname_part(county.profiles, a, b)
+      + score.birthplace_part(county.profiles, a, b),
   }
 }
 
@@ -173,9 +174,9 @@ fn support_for(county: County, pair: Candidate, matches: [Candidate]) -> Support
 }
 
 // Housemates are related if they're both in the head's family, or share a surname as lodgers may.
-fn are_related(census: Census, profiles: [Profile], a: Size, b: Size) -> Bool {
+fn are_related(census: Census, profiles: [Brief], a: Size, b: Size) -> Bool {
   (is_in_family(census.people[a]) and is_in_family(census.people[b]))
-    or (profiles[a].surname is not none and profiles[a].surname == profiles[b].surname)
+    or (profiles[a].surname != profile.illegible and profiles[a].surname == profiles[b].surname)
 }
 
 fn is_in_family(person: Person) -> Bool { person.role is some(role) and role != :unrelated }

@@ -4,8 +4,11 @@ import ./helpers { county_of, decided }
 // Returns the candidate for the first person of each census, if there is one.
 fn first_pair(earlier: [Str], later: [Str], made: [Decision] = []) -> Candidate? {
   both = county_of(earlier, later)
-  found =
-    candidates(both, scan.shortlist(both.profiles, i8(both.shortlist_points())), decided(made))
+  found = candidates(
+    both,
+    scan.shortlist(both.profiles, both.shortlist_points(), both.linkable()),
+    decided(made),
+  )
   found.first_where(pair => pair.earlier == 0 and pair.later == 0)
 }
 

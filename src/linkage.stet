@@ -18,7 +18,7 @@ pub data Linkage {
 pub fn link(county: County, decided: Decisions) -> Linkage {
   claim every decision in decided.made { stands(decision, result.links) }
 
-  shortlist = scan.shortlist(county.profiles, i8(county.shortlist_points()))
+  shortlist = scan.shortlist(county.profiles, county.shortlist_points(), county.linkable())
   settle(county, housemates.candidates(county, shortlist, decided), decided)
 }
 

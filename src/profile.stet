@@ -31,51 +31,92 @@ pub fn may_have_married(earlier: Profile, later: Profile) -> Bool {
   earlier.may_be_bride and later.may_be_bride
 }
 
-// Each list is in the order of its census's people.
-pub data Profiles { earlier: List<Profile>, later: List<Profile> }
+// A name's position in the county's list for its field. Equal names have one number.
+pub type NameNumber = u32
+
+pub const illegible: NameNumber = 0
+
+// A profile as it's stored, with numbers in place of its names.
+pub data Brief {
+  forename: NameNumber,
+  surname: NameNumber,
+  birthplace: NameNumber,
+  born: Year?,
+  sex: Sex?,
+  may_be_bride: Bool,
+}
+
+// `earlier` and `later` are in the order of their censuses' people.
+pub data Profiles {
+  forenames: List<Name?>,
+  surnames: List<Name?>,
+  birthplaces: List<Name?>,
+  earlier: List<Brief>,
+  later: List<Brief>,
+}
+
+pub fn Profiles.full(self, brief: Brief) -> Profile {
+  Profile {
+    forename: @forenames[brief.forename],
+    surname: @surnames[brief.surname],
+    birthplace: @birthplaces[brief.birthplace],
+    born: brief.born,
+    sex: brief.sex,
+    may_be_bride: brief.may_be_bride,
+  }
+}
 
 pub fn Profiles.new(earlier: Census, later: Census) -> Profiles {
-  forenames = names_in(earlier, later, person => spelling.forename_key(person.forename))
-  surnames = names_in(earlier, later, person => spelling.key(person.surname))
-  birthplaces = names_in(earlier, later, person => spelling.key(person.birthplace))
+  (forenames, by_forename) =
+    names_in(earlier, later, person => spelling.forename_key(person.forename))
+  (surnames, by_surname) = names_in(earlier, later, person => spelling.key(person.surname))
+  (birthplaces, by_birthplace) = names_in(earlier, later, person => spelling.key(person.birthplace))
 
-  var profiles = List<Profile>()
-  for at in 0..forenames.size {
+  var briefs = List<Brief>()
+  for at in 0..by_forename.size {
     is_earlier = at < earlier.people.size
     person = if is_earlier { earlier.people[at] } else { later.people[at - earlier.people.size] }
     census_year = if is_earlier { max_age } else { max_age + years_apart }
-    profiles.push(Profile {
-      forename: forenames[at],
-      surname: surnames[at],
-      birthplace: birthplaces[at],
+    briefs.push(Brief {
+      forename: by_forename[at],
+      surname: by_surname[at],
+      birthplace: by_birthplace[at],
       born: person.age.map(age => Year(census_year - age)),
       sex: person.sex,
       may_be_bride: if is_earlier { is_free_to_marry(person) } else { person.role == :wife },
     })
   }
 
-  later_profiles = profiles.split_off(earlier.people.size)
-  Profiles { earlier: profiles, later: later_profiles }
+  later_briefs = briefs.split_off(earlier.people.size)
+  Profiles { forenames, surnames, birthplaces, earlier: briefs, later: later_briefs }
 }
 
 fn is_free_to_marry(person: Person) -> Bool {
   person.sex == :female and person.role is some(role) and role != :wife
 }
 
-// Returns one field of everyone in the earlier census, and then of everyone in the later one.
-fn names_in(earlier: Census, later: Census, key_of: fn(Person) -> Text?) -> List<Name?> {
+// Returns the distinct names in one field, and the number of everyone's: those in the earlier
+// census, and then those in the later one.
+fn names_in(
+  earlier: Census,
+  later: Census,
+  key_of: fn(Person) -> Text?,
+) -> (List<Name?>, List<NameNumber>) {
   keys = earlier.people.map(key_of) + later.people.map(key_of)
   var counts = Map<Text, Int>()
   for key in keys {
     if key is some(legible) { counts.increment(legible) }
   }
 
-  var names = Map<Text, Name>()
+  var names = Map<Name?, NameNumber>(), numbers = Map<Text, NameNumber>()
+  names[none] = illegible
   for key, count in counts {
-    names[key] = Name { signature: Signature(key), weight: weight_of(count, keys.size) }
+    name = Name { signature: Signature(key), weight: weight_of(count, keys.size) }
+    next = u32(names.size)
+    numbers[key] = names.get_or_insert(name, next)
   }
 
-  keys.map(key => names.get(try key))
+  (names.keys(), keys.map(key => if key is some(legible) { numbers[legible] } else { illegible }))
 }
 
 // Returns the weight of a name that `count` of `population` people have.

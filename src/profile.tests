@@ -9,7 +9,8 @@ test "names are counted over both censuses, in all their forms" {
     census_of(["1,William,Lee,Head,M,40,?"] + List.filled(12, "2,Ann,Lee,Wife,F,40,?")),
   )
 
-  expect profiles.earlier.map(each => each.forename?.weight) == [4, 8, 4]
-  expect profiles.earlier[0].birthplace is none and profiles.earlier[2].born is none
+  earlier = profiles.earlier.map(each => profiles.full(each))
+  expect earlier.map(each => each.forename?.weight) == [4, 8, 4]
+  expect earlier[0].birthplace is none and earlier[2].born is none
   expect profiles.earlier[0] == profiles.later[0]
 }

@@ -5,7 +5,6 @@ import ./county { County, is_born_since }
 import ./decisions { Decisions }
 import ./housemates { Candidate }
 import ./linkage { Linkage }
-import ./profile
 import ./splits { Move }
 
 // The links and the review start with an empty column, for a volunteer's decision.
@@ -59,7 +58,7 @@ pub fn splits_csv(county: County, linkage: Linkage) -> Text {
 
 fn has_married(county: County, move: Move) -> Bool {
   (earlier, later) = (county.profiles.earlier[move.earlier], county.profiles.later[move.later])
-  profile.may_have_married(earlier, later) and earlier.surname != later.surname
+  earlier.may_be_bride and later.may_be_bride and earlier.surname != later.surname
 }
 
 pub fn summary(county: County, linkage: Linkage, decided: Decisions) -> Text {

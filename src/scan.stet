@@ -1,291 +1,480 @@
 // Compares everyone in the earlier census with everyone in the later one, by vector code.
 //
-// The later census is cut into tiles, which have a person in each lane. Many earlier people share a
-// name or a birth year, so each distinct value is scored against a tile once, which gives a row of
-// points. One person's scores against the whole tile are then the sum of four rows.
+// Names are compared once for each two spellings, and not for each two people. A pair of people
+// then belongs to one of three passes:
+// - the surname pass, if their surnames are alike;
+// - failing that the birthplace pass, if their birthplaces are;
+// - failing that the forename pass.
 //
-// All the sums are done in bytes, by wrapping operators so that they need no guards. None wraps: a
-// name has at most 63 letter pairs, and a score is between -78 and 94.
+// A pass takes each earlier name, lines up the later people by their points for it, and adds to
+// those the most that their other fields could score. Only a pair whose ceiling reaches the floor
+// is scored in full, so the shortlist is exactly what scoring every pair would give.
+//
+// Ceilings are added in bytes, by wrapping operators so that they need no guards. None wraps: a
+// ceiling is between -78 and 94.
 import masks
 import parallel
+import cpu/simd512
 import ./census { Sex }
-import ./profile { Name, Profile, Profiles, Year }
+import ./grouping { Groups }
+import ./likeness { Ceilings, Class, Likeness, Probes, Row, lanes }
+import ./profile { Brief, Name, NameNumber, Profiles, illegible }
 import ./score
-import ./spelling { slot_count }
 
 // Two people, by their positions in their censuses.
 pub data Hit { earlier: u32, later: u32, points: i8 }
 
-// Returns every pair that scores at least `floor`, in order of the earlier and then the later
-// person.
-pub fn shortlist(profiles: Profiles, floor: i8) -> List<Hit> {
-  probes = Probes(profiles.earlier)
-  later = profiles.later
-  parts = parallel.filled_by(part_count, part => {
-    var worker = Worker {}
-    for first in part * tile_size..later.size by part_count * tile_size {
-      worker.scan(probes, later[first..min(first + tile_size, later.size)], first, floor)
-    }
+pub data Shortlist { hits: List<List<Hit>> = [], forenames: Ceilings, birthplaces: Ceilings }
 
-    take worker.hits
+table Pass   | unlike: i8 {
+  forename   | score.unlike_forename
+  birthplace | score.unlike_birthplace
+  surname    | score.unlike_surname
+}
+
+// Returns each pair of an earlier person and one of `later` that scores at least `floor`, once.
+pub fn shortlist(profiles: Profiles, floor: Int, later: [u32]) -> Shortlist {
+  require i8.min_value() <= floor <= i8.max_value()
+
+  // Each pass finds its own field's ceilings, which the passes after it use.
+  var found = Shortlist {
+    forenames: unknown(profiles.forenames),
+    birthplaces: unknown(profiles.birthplaces),
+  }
+
+  for pass in Pass.all {
+    (hits, ceilings) = run(pass, profiles, i8(floor), later, found)
+    found.hits.append(hits)
+    match pass {
+      :forename => found.forenames = ceilings
+      :birthplace => found.birthplaces = ceilings
+      :surname => {}
+    }
+  }
+
+  found
+}
+
+fn unknown(names: [Name?]) -> Ceilings {
+  Ceilings { class_of: List.filled(names.size, Class(0)), of_name: [] }
+}
+
+inline fn Pass.name_of(self, person: Brief) -> NameNumber {
+  match self {
+    :forename => person.forename
+    :birthplace => person.birthplace
+    :surname => person.surname
+  }
+}
+
+fn Pass.names(self, profiles: Profiles) -> [Name?] {
+  match self {
+    :forename => profiles.forenames
+    :birthplace => profiles.birthplaces
+    :surname => profiles.surnames
+  }
+}
+
+// All that's needed of someone to score their sex, and any name that isn't alike.
+data Traits {
+  sex: Sex?,
+  may_be_bride: Bool,
+  has_surname: Bool,
+  has_birthplace: Bool,
+  has_year: Bool,
+}
+
+const traits_count = 48
+
+inline fn traits_code(person: Brief) -> Class {
+  sex = if person.sex is some(legible) { 1 + Int(legible) } else { 0 }
+  Class(
+    16 * sex
+      + 8 * Int(person.may_be_bride)
+      + 4 * Int(person.surname != illegible)
+      + 2 * Int(person.birthplace != illegible)
+      + Int(person.born is not none)
+  )
+}
+
+fn Traits.new(code: Size) -> Traits {
+  sexes: [Sex?] = [none, :male, :female]
+  Traits {
+    sex: sexes[code / 16],
+    may_be_bride: code & 8 != 0,
+    has_surname: code & 4 != 0,
+    has_birthplace: code & 2 != 0,
+    has_year: code & 1 != 0,
+  }
+}
+
+// The points for sex, and for the names that can't be alike in this pass.
+fn Pass.trait_points(self, a: Traits, b: Traits) -> Int {
+  surnames_count = a.has_surname and b.has_surname and not (a.may_be_bride and b.may_be_bride)
+  birthplaces_count = a.has_birthplace and b.has_birthplace
+  score.sex_points(a.sex, b.sex)
+    + (if self != :surname and surnames_count { score.unlike_surname } else { 0 })
+    + (if self == :forename and birthplaces_count { score.unlike_birthplace } else { 0 })
+}
+
+// In a lane, an illegible birth year is far from every other, and the traits make up for that.
+const far_year: u8 = 255
+const widest_gap = 15
+
+// The points for each later code of traits, by pass and earlier code.
+const trait_rows: List<List<Row>> = Pass.all.map(pass => {
+  List.filled_by(traits_count, code => trait_row(pass, Traits(code)))
+})
+
+fn trait_row(pass: Pass, a: Traits) -> Row {
+  var row: Row = [0; lanes]
+  for code in 0..traits_count {
+    b = Traits(code)
+    refund = if a.has_year and not b.has_year { -score.points_by_gap[widest_gap] } else { 0 }
+    row[code] = i8(pass.trait_points(a, b) + refund)
+  }
+
+  row
+}
+
+// Later people, with a list for each thing that's compared. The lists have spare lanes at the end.
+type Columns {
+  people: List<u32> = [],
+  forenames: List<u8> = [],  // classes
+  birthplaces: List<u8> = [],
+  years: List<u8> = [],
+  traits: List<u8> = [],
+}
+
+fn Columns.grow_to(edit self, size: Size) {
+  @people.grow_to(size, 0)
+  @forenames.grow_to(size, 0)
+  @birthplaces.grow_to(size, 0)
+  @years.grow_to(size, 0)
+  @traits.grow_to(size, 0)
+}
+
+// A surname that isn't alike costs points unless it's illegible or a bride's. So those people are
+// put in sections of their own, and far less of the rest has to be looked at.
+const section_count = 3
+
+inline fn Pass.section_of(self, person: Brief) -> Size {
+  if self == :surname {
+    0
+  } else if person.surname == illegible {
+    1
+  } else {
+    2 * Int(person.may_be_bride)
+  }
+}
+
+// Some later people, in order of the pass's name.
+type Section {
+  starts: List<u32>,  // by name
+  columns: Columns,
+  best_points: List<Int>,  // for birth year and traits, by earlier code of traits
+}
+
+fn Section.new(
+  pass: Pass,
+  number: Size,
+  profiles: Profiles,
+  later: [u32],
+  found: Shortlist,
+) -> Section {
+  groups = Groups(later.size, pass.names(profiles).size, at => {
+    person = profiles.later[later[at]]
+    if pass.section_of(person) == number { pass.name_of(person) } else { none }
   })
 
-  var hits = parts.flat_map(part => part)
-  parallel.sort_by_int(edit hits, hit => Int(hit.earlier) * later.size + hit.later)
-  hits
-}
-
-// The tiles are dealt out to this many parts. A part reuses its rows, and frees them when it ends.
-const part_count = 64
-
-const lanes = 32
-const vectors = 8
-const tile_size = lanes * vectors
-
-type Bytes = [[u8; lanes]; vectors]
-type Row = [[i8; lanes]; vectors]
-
-const no_bytes: Bytes = [[0; lanes]; vectors]
-const no_points: Row = [[0; lanes]; vectors]
-
-// An earlier name, ready for the scan. An illegible one has no slots.
-type ProbeName { slots: List<u16> = [], weight: u8 = 0 }
-
-data Vitals { born: Year?, sex: Sex? }
-
-// An earlier person. The numbers after `person` are positions in the lists of `Probes`.
-type Probe {
-  person: u32,
-  forename: u32,
-  surname: u32,
-  birthplace: u32,
-  vitals: u32,
-  may_be_bride: Bool,
-}
-
-// The earlier census: the distinct values of each field, and the people in order of their surnames.
-type Probes {
-  forenames: List<ProbeName>,
-  surnames: List<ProbeName>,
-  birthplaces: List<ProbeName>,
-  vitals: List<Vitals>,
-  people: List<Probe>,
-}
-
-fn Probes.new(earlier: [Profile]) -> Probes {
-  var forenames = Map<Name?, u32>(), surnames = Map<Name?, u32>(), birthplaces = Map<Name?, u32>()
-  var vitals = Map<Vitals, u32>(), people = List<Probe>()
-  for person, profile in earlier {
-    people.push(Probe {
-      person: u32(person),
-      forename: number_of(edit forenames, profile.forename),
-      surname: number_of(edit surnames, profile.surname),
-      birthplace: number_of(edit birthplaces, profile.birthplace),
-      vitals: number_of(edit vitals, Vitals { born: profile.born, sex: profile.sex }),
-      may_be_bride: profile.may_be_bride,
-    })
+  var lined_up = Columns {}, present = [false; lanes]
+  lined_up.grow_to(groups.everyone().size + lanes)
+  for lane, at in groups.everyone() {
+    person = profiles.later[later[at]]
+    code = traits_code(person)
+    lined_up.people[lane] = later[at]
+    lined_up.forenames[lane] = found.forenames.class_of[person.forename]
+    lined_up.birthplaces[lane] = found.birthplaces.class_of[person.birthplace]
+    lined_up.years[lane] = person.born else far_year
+    lined_up.traits[lane] = code
+    present[code] = true
   }
 
-  people.sort_by_int(probe => probe.surname)
-  Probes {
-    forenames: forenames.keys().map(probe_name),
-    surnames: surnames.keys().map(probe_name),
-    birthplaces: birthplaces.keys().map(probe_name),
-    vitals: vitals.keys(),
-    people,
-  }
-}
-
-// Numbers values in the order that they're first seen.
-fn number_of<T: Key + Plain>(edit numbers: Map<T, u32>, value: T) -> u32 {
-  next = u32(numbers.size)
-  numbers.get_or_insert(value, next)
-}
-
-fn probe_name(name: Name?) -> ProbeName {
-  legible = name else return ProbeName {}
-  ProbeName { slots: legible.signature.slots(), weight: legible.weight }
-}
-
-// One field of a tile. The signatures are transposed: `has_slot[slot]` is 1 in each lane whose name
-// has that slot, so adding up a few of them counts the common pairs of every lane at once.
-type NameColumn {
-  has_slot: List<Bytes> = List.filled(slot_count, no_bytes),
-  pair_count: Bytes = no_bytes,  // 0 if the name is illegible
-  weight: Bytes = no_bytes,
-}
-
-fn NameColumn.set(edit self, vector: Size, lane: Size, name: Name?) {
-  ProbeName { slots, weight } = probe_name(name)
-  for slot in slots { @has_slot[slot][vector][lane] = 1 }
-  @pair_count[vector][lane] = u8(slots.size)
-  @weight[vector][lane] = weight
-}
-
-const illegible: u8 = 255
-
-type Tile {
-  forename: NameColumn = NameColumn {},
-  surname: NameColumn = NameColumn {},
-  birthplace: NameColumn = NameColumn {},
-  born: Bytes = no_bytes,
-  sex: Bytes = no_bytes,
-  may_be_bride: Bytes = no_bytes,
-  first: Size,  // the position of the person in the first lane
-  size: Size,
-}
-
-fn Tile.new(people: [Profile], first: Size) -> Tile {
-  var tile = Tile { first, size: people.size }
-  for at, profile in people {
-    (vector, lane) = (at / lanes, at % lanes)
-    tile.forename.set(vector, lane, profile.forename)
-    tile.surname.set(vector, lane, profile.surname)
-    tile.birthplace.set(vector, lane, profile.birthplace)
-    tile.born[vector][lane] = profile.born else illegible
-    tile.sex[vector][lane] = sex_code(profile.sex)
-    tile.may_be_bride[vector][lane] = u8(Int(profile.may_be_bride))
-  }
-
-  tile
-}
-
-fn sex_code(sex: Sex?) -> u8 {
-  if sex is some(legible) { u8(Int(legible)) } else { illegible }
-}
-
-// Scores one name against each lane of a column.
-simd fn score_name(name: ProbeName, column: NameColumn, unlike: i8, edit row: Row) {
-  if name.slots.is_empty() {
-    row = no_points
-    return
-  }
-
-  var common = no_bytes
-  for slot in name.slots {
-    has_slot = column.has_slot[slot]
-    for v in 0..vectors {
-      for k in 0..lanes { common[v][k] +%= has_slot[v][k] }
-    }
-  }
-
-  pair_count = u8(name.slots.size)
-  for v in 0..vectors {
-    for k in 0..lanes {
-      both = common[v][k]
-      differing = column.pair_count[v][k] +% pair_count -% both -% both
-      weight = min(column.weight[v][k], name.weight)
-      var points = if differing <= both +% both { i8(0) } else { unlike }
-      points = if differing +% differing <= both +% both +% both {
-        i8.wrap(weight >> 2)
-      } else {
-        points
+  best_points = List.filled_by(traits_count, ours => {
+    var best = Int(i8.min_value())
+    for theirs in 0..traits_count {
+      if present[theirs] {
+        best = max(best, pass.trait_points(Traits(ours), Traits(theirs)))
       }
-
-      points = if differing <= both { i8.wrap(weight >> 1) } else { points }
-      points = if differing +% differing <= both {
-        i8.wrap(weight -% (weight >> 2))
-      } else {
-        points
-      }
-
-      points = if differing == 0 { i8.wrap(weight) } else { points }
-      row[v][k] = if column.pair_count[v][k] == 0 { 0 } else { points }
     }
-  }
+
+    best + score.points_by_gap[0]
+  })
+
+  starts = List.filled_by(groups.count() + 1, name => u32(groups.start(name)))
+  Section { starts, columns: lined_up, best_points }
 }
 
-// Scores one birth year and sex against each lane of a tile.
-simd fn score_vitals(vitals: Vitals, tile: Tile, edit row: Row) {
-  born = vitals.born else illegible
-  sex = sex_code(vitals.sex)
-  for v in 0..vectors {
-    for k in 0..lanes {
-      (their_born, their_sex) = (tile.born[v][k], tile.sex[v][k])
-      gap = min(max(born, their_born) -% min(born, their_born), 15)
-      by_gap = score.points_by_gap[gap]
-      by_sex: i8 = if sex == their_sex { score.same_sex } else { score.unlike_sex }
-      row[v][k] = (if max(born, their_born) == illegible { 0 } else { by_gap })
-        +% (if max(sex, their_sex) == illegible { 0 } else { by_sex })
-    }
-  }
+inline fn Section.count(self, name: NameNumber) -> Int {
+  Int(@starts[Int(name) + 1]) - @starts[name]
 }
 
-// The rows of each distinct value against the current tile, and the hits so far.
-type Worker {
-  forenames: List<Row> = [],
-  birthplaces: List<Row> = [],
-  vitals: List<Row> = [],
-  hits: List<Hit> = [],
+// All that the tiles of one pass share.
+type Plan {
+  pass: Pass,
+  floor: i8,
+  earlier: Groups,  // by name
+  sections: List<Section>,
+  probes: Probes,
+  class_of: List<Class>,
 }
 
-fn Worker.scan(edit self, probes: Probes, people: [Profile], first: Size, floor: i8) {
-  tile = Tile(people, first)
-  @forenames.grow_to(probes.forenames.size, no_points)
-  @birthplaces.grow_to(probes.birthplaces.size, no_points)
-  @vitals.grow_to(probes.vitals.size, no_points)
-  for at, name in probes.forenames {
-    score_name(name, tile.forename, score.unlike_forename, edit @forenames[at])
+fn run(
+  pass: Pass,
+  profiles: Profiles,
+  floor: i8,
+  later: [u32],
+  found: Shortlist,
+) -> (List<List<Hit>>, Ceilings) {
+  names = pass.names(profiles)
+  (earlier, sections) = parallel.both_complete(
+    () => Groups(profiles.earlier.size, names.size, at => pass.name_of(profiles.earlier[at])),
+    () => parallel.filled_by(if pass == :surname { 1 } else { section_count }, number => {
+      Section(pass, number, profiles, later, found)
+    }),
+  )
+
+  // An illegible name isn't like any, so it's left to the last resort, which is the forename pass.
+  numbers = List.filled_by(names.size, at => u32(at))[Int(pass != :forename)..].list()
+  later_names = numbers.filter(name => sections.any(section => section.count(name) > 0))
+  var earlier_names = numbers.filter(name => not earlier.members(name).is_empty())
+
+  // Names that start alike share a tile, so that fewer tiles have a name like each later one.
+  (probes, class_of) = parallel.both_complete(
+    () => Probes(names, later_names),
+    () => {
+      earlier_names.sort_by_int(name => names[name]?.signature.rough_order() else 0)
+      if pass == :surname { return List<Class>() }
+      var common_first = copy later_names
+      common_first.sort_by_int(name => -sections.sum(section => section.count(name)))
+      likeness.classes(names, common_first.first_items(lanes))
+    },
+  )
+
+  plan = Plan { pass, floor, earlier, sections, probes, class_of }
+  tiles = earlier_names.chunks(lanes).list()
+  var results = parallel.map(tiles, tile => plan.scan_tile(tile, profiles, found))
+
+  var hits = List<List<Hit>>(), of_name = List<Row>.filled(plan.class_of.size, [0; lanes])
+  for at, edit result in results {
+    hits.push(result.hits.take())
+    for lane, row in result.ceilings { of_name[tiles[at][lane]] = row }
   }
 
-  for at, name in probes.birthplaces {
-    score_name(name, tile.birthplace, score.unlike_birthplace, edit @birthplaces[at])
-  }
-
-  for at, vitals in probes.vitals { score_vitals(vitals, tile, edit @vitals[at]) }
-
-  @add_hits(probes, tile, floor)
+  (hits, Ceilings { class_of: plan.class_of, of_name })
 }
 
-// Surnames are too many to keep a row for each, so they're scored as their people come up.
-simd fn Worker.add_hits(edit self, probes: Probes, tile: Tile, floor: i8) {
-  var surname_rows = [no_points; 2], scored_surname = -1  // The second row is for brides.
-  for probe in probes.people {
-    if probe.surname != scored_surname {
-      scored_surname = probe.surname
-      name = probes.surnames[probe.surname]
-      score_name(name, tile.surname, score.unlike_surname, edit surname_rows[0])
-      for v in 0..vectors {
-        for k in 0..lanes {
-          surname_rows[1][v][k] = if tile.may_be_bride[v][k] == 1 {
-            0
-          } else {
-            surname_rows[0][v][k]
-          }
+type TileResult { hits: List<Hit> = [], ceilings: List<Row> = [] }
+
+const best_vitals = score.points_by_gap[0] + score.same_sex
+
+simd fn Plan.scan_tile(
+  self,
+  tile: [NameNumber],
+  profiles: Profiles,
+  found: Shortlist,
+) -> TileResult {
+  simd512.enable()
+  least = if @pass == :forename { (Int(@floor) - best_vitals).clamp(@pass.unlike, 0) } else { 0 }
+  likenesses = likeness.compare(@pass.names(profiles), tile, @probes, @pass.unlike, i8(least))
+  var result = TileResult {}, queue = Queue {}, best_first = List<Likeness>()
+  var suspects = List<(u32, u32)>()
+  for lane, name in tile {
+    if @pass != :surname { result.ceilings.push(@ceilings(likenesses[lane])) }
+    sort_best_first(likenesses[lane], edit best_first)
+    people = @earlier.members(name)
+    for section in @sections {
+      queue.clear()
+      for at, position in people {
+        if at + 4 < people.size { profiles.earlier.prefetch(people[at + 4]) }
+        person = profiles.earlier[position]
+        code = traits_code(person)
+        forenames = if @pass == :forename {
+          no_points
+        } else {
+          found.forenames.of_name[person.forename]
         }
+
+        birthplaces = if @pass == :surname {
+          found.birthplaces.of_name[person.birthplace]
+        } else {
+          no_points
+        }
+
+        needed = @floor - section.best_points[code] - highest(forenames) - highest(birthplaces)
+        queue.extend(section, best_first, needed)
+        queue.each_suspect(
+          needed,
+          @floor,
+          forenames,
+          birthplaces,
+          trait_rows[Int(@pass)][code],
+          person.born,
+          later => {
+            profiles.later.prefetch(later)
+            suspects.push((position, later))
+          },
+        )
+        if suspects.size > 256 { @settle(edit suspects, profiles, edit result.hits) }
       }
     }
+  }
 
-    surname = surname_rows[Int(probe.may_be_bride)]
-    forename = @forenames[probe.forename]
-    birthplace = @birthplaces[probe.birthplace]
-    vitals = @vitals[probe.vitals]
-    var total = no_points, best = [i8.min_value(); lanes]
-    for v in 0..vectors {
-      for k in 0..lanes {
-        total[v][k] = surname[v][k] +% forename[v][k] +% birthplace[v][k] +% vitals[v][k]
-      }
+  @settle(edit suspects, profiles, edit result.hits)
+  result.hits.shrink_to_fit()
+  result
+}
 
-      for k in 0..lanes { best[k] = max(best[k], total[v][k]) }
-    }
+const no_points: Row = [0; lanes]
 
-    if masks.bitmask_x32(k => best[k] >= floor) != 0 {
-      collect_hits(probe.person, total, tile, floor, edit @hits)
-    }
+inline fn highest(row: Row) -> Int {
+  var best = i8.min_value()
+  for k in 0..lanes { best = max(best, row[k]) }
+  best
+}
+
+fn Plan.ceilings(self, alike: [Likeness]) -> Row {
+  var row: Row = [@pass.unlike; lanes]
+  row[0] = 0
+  for each in alike {
+    class = @class_of[each.name]
+    row[class] = max(row[class], each.points)
+  }
+
+  row
+}
+
+// Sorts by counting, since there are few possible points.
+fn sort_best_first(alike: [Likeness], edit sorted: List<Likeness>) {
+  var starts = [u32(0); profile.max_weight - score.unlike_forename + 2]
+  for each in alike { starts[profile.max_weight - each.points + 1] += 1 }
+  for at in 1..starts.size { starts[at] += starts[at - 1] }
+  sorted.clear()
+  sorted.grow_to(alike.size, Likeness { name: 0, points: 0 })
+  for each in alike {
+    edit start = starts[profile.max_weight - each.points]
+    sorted[start] = each
+    start += 1
   }
 }
 
-simd fn collect_hits(earlier: u32, total: Row, tile: Tile, floor: i8, edit hits: List<Hit>) {
-  for v in 0..vectors {
-    var passed = u64(masks.bitmask_x32(k => total[v][k] >= floor))
-    while passed != 0 {
-      lane = masks.first_set_bit(passed)
-      at = v * lanes + lane
-      if at < tile.size {
-        hits.push(Hit { earlier, later: u32(tile.first + at), points: total[v][lane] })
-      }
+// The later people of one section, in falling order of their points for one earlier name. It's only
+// filled as far as someone with that name has needed.
+type Queue {
+  columns: Columns = Columns {},
+  points: List<i8> = [],
+  size: Size = 0,
+  names_taken: Size = 0,
+}
 
+fn Queue.clear(edit self) { (@size, @names_taken) = (0, 0) }
+
+// People are copied this many at a time, and the next name's overwrite any too many.
+const stride = 32
+
+inline fn copy_stride<T: Plain>(from: [T], start: Size, edit to: [T], at: Size) {
+  to[at..at + stride].copy_from(from[start..start + stride])
+}
+
+inline fn Queue.extend(edit self, section: Section, best_first: [Likeness], needed: Int) {
+  while @names_taken < best_first.size and best_first[@names_taken].points >= needed {
+    Likeness { name, points } = best_first[@names_taken]
+    @names_taken += 1
+    (first, count) = (Size(section.starts[name]), section.count(name))
+    if @points.size < @size + count + lanes {
+      @points.grow_to(2 * (@size + count + lanes), 0)
+      @columns.grow_to(@points.size)
+    }
+
+    for done in 0..count by stride {
+      (start, at) = (first + done, @size + done)
+      copy_stride(section.columns.people, start, edit @columns.people, at)
+      copy_stride(section.columns.forenames, start, edit @columns.forenames, at)
+      copy_stride(section.columns.birthplaces, start, edit @columns.birthplaces, at)
+      copy_stride(section.columns.years, start, edit @columns.years, at)
+      copy_stride(section.columns.traits, start, edit @columns.traits, at)
+      edit filled = @points[at..at + stride]
+      for k in 0..stride { filled[k] = points }
+    }
+
+    @size += count
+  }
+}
+
+// Calls `found` with each later person whose ceiling reaches the floor. Nobody's can once the
+// name's points are below `needed`.
+inline fn Queue.each_suspect(
+  self,
+  needed: Int,
+  floor: i8,
+  by_forename: Row,
+  by_birthplace: Row,
+  by_traits: Row,
+  born: u8?,
+  found: fn(u32),
+) {
+  year = born else 0
+  by_gap = if born is none { [i8(0); 16] } else { score.points_by_gap }
+  end = (@size + lanes - 1) / lanes * lanes
+  (points, years, traits) = (@points[..end], @columns.years[..end], @columns.traits[..end])
+  (forenames, birthplaces) = (@columns.forenames[..end], @columns.birthplaces[..end])
+  var at: Size = 0
+  while at + lanes <= end and points[at] >= needed {
+    var ceiling: Row = [0; lanes]
+    for k in 0..lanes {
+      gap = min(max(year, years[at + k]) -% min(year, years[at + k]), widest_gap)
+      ceiling[k] = points[at + k]
+        +% by_gap[gap]
+        +% by_traits[Int(traits[at + k] & 63)]
+        +% by_forename[Int(forenames[at + k] & 63)]
+        +% by_birthplace[Int(birthplaces[at + k] & 63)]
+    }
+
+    var passed = masks.bitmask_x64(k => ceiling[k] >= floor)
+    while passed != 0 {
+      lane = at + masks.first_set_bit(passed)
+      if lane < @size { found(@columns.people[lane]) }
       passed = masks.clear_first_set_bit(passed)
     }
+
+    at += lanes
   }
+}
+
+// Scores the suspects in full, and keeps those that reach the floor and belong to this pass.
+simd fn Plan.settle(
+  self,
+  edit suspects: List<(u32, u32)>,
+  profiles: Profiles,
+  edit hits: List<Hit>,
+) {
+  simd512.enable()
+  for (earlier, later) in suspects {
+    (a, b) = (profiles.earlier[earlier], profiles.later[later])
+    surname = score.surname_part(profiles, a, b)
+    birthplace = score.birthplace_part(profiles, a, b)
+    points = surname + birthplace + score.forename_part(profiles, a, b) + score.vital_part(a, b)
+    if points >= @floor and pass_of(a, b, surname, birthplace) == @pass {
+      hits.push(Hit { earlier, later, points: i8(points) })
+    }
+  }
+
+  suspects.clear()
+}
+
+inline fn pass_of(a: Brief, b: Brief, surname_points: Int, birthplace_points: Int) -> Pass {
+  has_surnames = min(a.surname, b.surname) != illegible and not (a.may_be_bride and b.may_be_bride)
+  if has_surnames and surname_points >= 0 { return :surname }
+  has_birthplaces = min(a.birthplace, b.birthplace) != illegible
+  if has_birthplaces and birthplace_points >= 0 { :birthplace } else { :forename }
 }

@@ -1,14 +1,15 @@
 import random { Rng }
 import /test/invented
+import ./census
 import ./helpers { sample_1851, sample_1861 }
-import ./profile { Weight }
+import ./profile { Weight, Year }
 import ./spelling { Signature }
 
-fn plain_shortlist(profiles: Profiles, floor: i8) -> List<Hit> {
+fn plain_shortlist(profiles: Profiles, floor: Int) -> List<Hit> {
   var hits = List<Hit>()
   for earlier, a in profiles.earlier {
     for later, b in profiles.later {
-      points = score.pair(a, b)
+      points = score.pair(profiles.full(a), profiles.full(b))
       if points >= floor {
         hits.push(Hit { earlier: u32(earlier), later: u32(later), points: i8(points) })
       }
@@ -18,27 +19,35 @@ fn plain_shortlist(profiles: Profiles, floor: i8) -> List<Hit> {
   hits
 }
 
+fn in_order(profiles: Profiles, floor: Int) -> List<Hit> {
+  found = shortlist(profiles, floor, List.filled_by(profiles.later.size, at => u32(at)))
+  found.hits.flatten().sorted_by(hit => (hit.earlier, hit.later))
+}
+
 // No pair scores less than this, so with it as the floor every score is compared.
 const no_floor = i8.min_value()
 
 // Names come from a few letters, so that every degree of likeness turns up, or else are too long.
 fn any_name(edit rng: Rng) -> Name? {
-  if rng.below(6) == 0 { return none }
   (length, letters) = if rng.below(8) == 0 { (80, 26) } else { (2 + rng.below(8), 3) }
   var key = ""
   for _ in 0..length { key.push(u8(97 + rng.below(letters))) }
   Name { signature: Signature(key), weight: Weight(rng.between(2, 28)) }
 }
 
-fn any_profiles(edit rng: Rng, count: Size, names: [Name?]) -> List<Profile> {
-  var profiles = List<Profile>()
+fn any_number(edit rng: Rng, name_count: Size) -> NameNumber {
+  if rng.below(6) == 0 { illegible } else { u32(rng.below(name_count)) }
+}
+
+fn any_profiles(edit rng: Rng, count: Size, name_count: Size) -> List<Brief> {
+  var profiles = List<Brief>()
   for _ in 0..count {
     years: [Year?] = [none, 0, 140, Year(rng.between(60, 80)), Year(rng.between(60, 80))]
     sexes: [Sex?] = [none, :male, :female]
-    profiles.push(Profile {
-      forename: names[rng.below(names.size)],
-      surname: names[rng.below(names.size)],
-      birthplace: names[rng.below(names.size)],
+    profiles.push(Brief {
+      forename: any_number(edit rng, name_count),
+      surname: any_number(edit rng, name_count),
+      birthplace: any_number(edit rng, name_count),
       born: years[rng.below(years.size)],
       sex: sexes[rng.below(sexes.size)],
       may_be_bride: rng.chance(0.5),
@@ -48,40 +57,58 @@ fn any_profiles(edit rng: Rng, count: Size, names: [Name?]) -> List<Profile> {
   profiles
 }
 
-fn any_county(seed: Int, earlier: Size, later: Size) -> Profiles {
-  var rng = random.new(seed), names = List<Name?>()
-  for _ in 0..1 + rng.below(30) { names.push(any_name(edit rng)) }
+fn any_county(seed: Int, earlier: Size, later: Size, most_names: Size = 30) -> Profiles {
+  var rng = random.new(seed), names: List<Name?> = [none]
+  for _ in 0..1 + rng.below(most_names) { names.push(any_name(edit rng)) }
   Profiles {
-    earlier: any_profiles(edit rng, earlier, names),
-    later: any_profiles(edit rng, later, names),
+    forenames: names,
+    surnames: names,
+    birthplaces: names,
+    earlier: any_profiles(edit rng, earlier, names.size),
+    later: any_profiles(edit rng, later, names.size),
   }
 }
 
 test "every score is the plain version's" (seed: Int, later: u8) {
   profiles = any_county(seed, 12, later)
-  expect shortlist(profiles, no_floor) == plain_shortlist(profiles, no_floor)
+  expect in_order(profiles, no_floor) == plain_shortlist(profiles, no_floor)
 }
 
 test "a pair is listed just when it reaches the floor" (seed: Int, floor: i8) {
   profiles = any_county(seed, 12, 40)
-  expect shortlist(profiles, floor) == plain_shortlist(profiles, floor)
+  expect in_order(profiles, floor) == plain_shortlist(profiles, floor)
 }
 
 test "empty censuses, and ones that end at or near the edge of a tile" {
   profiles = any_county(7, each(0, 5), each(0, 1, 255, 256, 257, 600))
-  expect shortlist(profiles, no_floor) == plain_shortlist(profiles, no_floor)
+  expect in_order(profiles, no_floor) == plain_shortlist(profiles, no_floor)
 }
 
-test "a worker that scans several tiles carries nothing over" {
-  profiles = any_county(8, 3, (part_count + 6) * tile_size)
-  expect shortlist(profiles, no_floor) == plain_shortlist(profiles, no_floor)
+test "a long census, where each name has many people" {
+  profiles = any_county(8, 3, 17_920)
+  expect in_order(profiles, no_floor) == plain_shortlist(profiles, no_floor)
+}
+
+test "more names than a tile or the classes have room for" {
+  set_time_limit(120s)
+  profiles = any_county(each(1, 2), 150, 150, 600)
+  everyone = plain_shortlist(profiles, no_floor)
+  for floor in [0, 12, 26, 40] {
+    expect in_order(profiles, floor) == everyone.filter(hit => hit.points >= floor)
+  }
+}
+
+test "only the later people who are asked for are listed" {
+  profiles = any_county(9, 12, 40)
+  expect shortlist(profiles, 0, [3, 7]).hits.flatten().sorted_by(hit => (hit.earlier, hit.later))
+    == plain_shortlist(profiles, 0).filter(hit => hit.later is 3 | 7)
 }
 
 test "the highest and lowest scores fit in a byte" {
   one_name = Name { signature: Signature("ann"), weight: 28 }
   other_name = Name { signature: Signature("ruth"), weight: 28 }
-  profiles = [(one_name, Year(0), Sex.female), (other_name, Year(140), Sex.male)].map(
-    ((name, born, sex)) => Profile {
+  profiles = [(u32(1), Year(0), Sex.female), (u32(2), Year(140), Sex.male)].map(
+    ((name, born, sex)) => Brief {
       forename: name,
       surname: name,
       birthplace: name,
@@ -91,17 +118,27 @@ test "the highest and lowest scores fit in a byte" {
     }
   )
 
-  hits = shortlist(Profiles { earlier: profiles, later: profiles }, no_floor)
+  names: List<Name?> = [none, one_name, other_name]
+  hits = in_order(
+    Profiles {
+      forenames: names,
+      surnames: names,
+      birthplaces: names,
+      earlier: profiles,
+      later: profiles,
+    },
+    no_floor,
+  )
   expect hits.map(hit => hit.points) == [94, -78, -78, 94]
 }
 
 test "the samples" {
   profiles = Profiles(census.parse(sample_1851), census.parse(sample_1861))
-  expect shortlist(profiles, no_floor) == plain_shortlist(profiles, no_floor)
+  expect in_order(profiles, no_floor) == plain_shortlist(profiles, no_floor)
 }
 
 test "an invented county" {
   county = invented.county(1, 300)
   profiles = Profiles(census.parse(county.earlier.text), census.parse(county.later.text))
-  expect shortlist(profiles, no_floor) == plain_shortlist(profiles, no_floor)
+  expect in_order(profiles, no_floor) == plain_shortlist(profiles, no_floor)
 }

@@ -16,7 +16,7 @@ expect points_for("smith", "brown") == -12
 // With only these two people in the county, every name weighs 2 points.
 fn score_of(earlier: Str, later: Str) -> Int {
   profiles = Profiles(census_of(["1,{earlier}"]), census_of(["1,{later}"]))
-  pair(profiles.earlier[0], profiles.later[0])
+  pair(profiles.full(profiles.earlier[0]), profiles.full(profiles.later[0]))
 }
 
 const ann = "Ann,Lee,Daur,F,15,Wick"

@@ -108,18 +108,22 @@ pub fn Signature.new(key: Str) -> Signature {
   Signature { bits }
 }
 
-// Returns the slots that are set, in order.
-pub fn Signature.slots(self) -> List<u16> {
-  var slots = List<u16>()
+// Visits the slots that are set, in order.
+pub inline fn Signature.each_slot(self, visit: fn(u16)) {
   for at, word in @bits {
     var rest = word
     while rest != 0 {
-      slots.push(u16(at * 64 + rest.trailing_zeros()))
+      visit(u16(at * 64 + rest.trailing_zeros()))
       rest &= rest - 1
     }
   }
+}
 
-  slots
+pub fn Signature.pair_count(self) -> Int { @bits.sum(word => word.count_ones()) }
+
+// A number to sort by that brings together names with one initial and some letter pairs in common.
+pub fn Signature.rough_order(self) -> Int {
+  Int(@bits[0] & ((1 << symbol_count) - 1)) << 32 | Int((@bits[2] ^ @bits[5]) >> 32)
 }
 
 // How many letter pairs both names have, and how many only one of them has.

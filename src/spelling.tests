@@ -5,6 +5,12 @@ expect ["", "?", "Sm?th", "[illegible]", "J.", "J. H.", "123"].all(name => key(n
 expect forename_key("Wm. H.") == "william" and forename_key("Polly Anne") == "maryann"
 expect key("Will") == "will"
 
+fn Signature.slots(self) -> List<u16> {
+  var slots = List<u16>()
+  @each_slot(slot => slots.push(slot))
+  slots
+}
+
 fn overlap_of(a: Str, b: Str) -> Overlap { Signature(a).overlap(Signature(b)) }
 
 expect overlap_of("smith", "smith") == Overlap { common: 6, differing: 0 }
