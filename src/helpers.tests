@@ -1,3 +1,4 @@
+import random { Rng }
 import ./census { Census }
 import ./county { County }
 import ./decisions { Decision, Decisions }
@@ -23,11 +24,40 @@ pub fn county_of(earlier: [Str], later: [Str]) -> County {
 }
 
 pub fn scoring(earlier: Size, later: Size, points: Int) -> Candidate {
-  Candidate { earlier, later, own_points: 10, family_points: points - 10 }
+  Candidate {
+    earlier: u32(earlier),
+    later: u32(later),
+    own_points: 10,
+    family_points: i16(points - 10),
+  }
 }
 
 pub fn decided(made: [Decision]) -> Decisions {
   var decisions = Decisions()
   for decision in made { expect decisions.add(decision) }
   decisions
+}
+
+pub fn one_of(edit rng: Rng, choices: [Str]) -> Text { choices[rng.below(choices.size)] }
+
+// Rows for `census_of`, with few names, so that many people are alike.
+pub fn any_rows(edit rng: Rng, years_on: Int) -> List<Text> {
+  var rows = List<Text>()
+  for household in 0..1 + rng.below(3) {
+    for _ in 0..1 + rng.below(if rng.chance(0.2) { 48 } else { 6 }) {
+      cells = [
+        if rng.chance(0.1) { "?" } else { "{household}" },
+        one_of(edit rng, ["Ann", "Anna", "Hannah", "John", "Jno", "Joan", "?"]),
+        one_of(edit rng, ["Lee", "Lee", "Lee", "Leer", "Moss", "?"]),
+        one_of(edit rng, ["Head", "Wife", "Daur", "Lodger", "?"]),
+        one_of(edit rng, ["M", "F", "F", "?"]),
+        if rng.chance(0.1) { "?" } else { "{max(years_on + rng.between(-4, 20), 0)}" },
+        one_of(edit rng, ["Wick", "Wich", "Saltby", "?"]),
+      ]
+
+      rows.push(cells.join(","))
+    }
+  }
+
+  rows
 }

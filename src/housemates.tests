@@ -1,4 +1,9 @@
+import random
+import /test/invented
+import ./census { Census, Person }
+import ./circles { max_circle_size }
 import ./decisions { Decision }
+import ./spelling
 import ./helpers { county_of, decided }
 
 // Returns the candidate for the first person of each census, if there is one.
@@ -95,4 +100,105 @@ test "confirmed housemates bring two households together, and lend support" {
   expect first_pair(family, drifted, [:same(1, 1), :same(2, 2)]) is some(pair)
     and pair.pair_points() < 0
     and pair.support == 2 * (confirmed_own_points / 2)
+}
+
+// The plain version compares each two circles in full, and then asks whether it should have.
+fn plain_candidates(county: County, decided: Decisions) -> List<Candidate> {
+  var found = List<Candidate>()
+  later_circles = plain_circles(county.later, person => not is_born_since(person))
+  for earlier in plain_circles(county.earlier, _ => true) {
+    for later in later_circles {
+      all = earlier.flat_map(a => later.map(b => plain_pair(county, a, b)))
+      is_lead = all.any(pair => {
+        pair.points() >= county.shortlist_points()
+          or decided.confirmed.has(pair.earlier, pair.later)
+      })
+
+      if is_lead { found.append(plain_comparison(county, decided, all)) }
+    }
+  }
+
+  found
+}
+
+fn plain_circles(people: Census, is_included: fn(Person) -> Bool) -> List<List<Size>> {
+  people.households.flat_map(household => {
+    included = household.members.filter(member => is_included(people.people[member]))
+    if household.members.size <= 40 { return [included] }
+    included
+      .chunks_by(member => spelling.key(people.people[member].surname) else "{member}")
+      .flat_map(family => family.chunks(40).map(circle => copy circle))
+  })
+}
+
+fn plain_pair(county: County, earlier: Size, later: Size) -> Candidate {
+  a = county.profiles.full(county.profiles.earlier[earlier])
+  b = county.profiles.full(county.profiles.later[later])
+  Candidate {
+    earlier: u32(earlier),
+    later: u32(later),
+    own_points: i8(score.own_points(a, b)),
+    family_points: i16(score.family_points(a, b)),
+  }
+}
+
+fn plain_comparison(county: County, decided: Decisions, all: [Candidate]) -> List<Candidate> {
+  confirmed = all.filter(pair => decided.confirmed.has(pair.earlier, pair.later))
+  open = all.filter(pair => decided.leave_open(pair.earlier, pair.later))
+  good = open.filter(pair => pair.own_points >= 6 and pair.pair_points() >= 10)
+  var matches = List<Candidate>()
+  for pair in good.sorted_by(pair => -pair.pair_points()) {
+    if matches.all(other => other.earlier != pair.earlier and other.later != pair.later) {
+      matches.push(pair)
+    }
+  }
+
+  matches.append(confirmed.map(pair => Candidate { ..pair, own_points: max(pair.own_points, 16) }))
+  supported = open.map(pair => {
+    if pair.own_points >= -6 { plain_supported(county, pair, matches) } else { pair }
+  })
+
+  supported.filter(pair => pair.points() >= county.review_points())
+    + confirmed.map(pair => plain_supported(county, pair, matches))
+}
+
+fn plain_supported(county: County, pair: Candidate, matches: [Candidate]) -> Candidate {
+  others = matches.filter(other => other.earlier != pair.earlier and other.later != pair.later)
+  support = others.sum(other => {
+    is_relative = plain_related(
+      county.earlier, county.profiles.earlier, pair.earlier, other.earlier,
+    ) or plain_related(county.later, county.profiles.later, pair.later, other.later)
+    Int(other.own_points) / (if is_relative { 2 } else { 4 })
+  })
+
+  Candidate { ..pair, support: Support(min(support, 40)) }
+}
+
+fn plain_related(people: Census, briefs: [Brief], a: Size, b: Size) -> Bool {
+  [a, b].all(at => people.people[at].role is some(:head | :wife | :relative))
+    or (briefs[a].surname != illegible and briefs[a].surname == briefs[b].surname)
+}
+
+fn expect_plain_candidates(both: County, made: Decisions) {
+  shortlist = scan.shortlist(both.profiles, both.shortlist_points(), both.linkable())
+  expect candidates(both, shortlist, made).sorted_by(pair => (pair.earlier, pair.later))
+    == plain_candidates(both, made).sorted_by(pair => (pair.earlier, pair.later))
+}
+
+test "an invented county has the plain version's candidates" {
+  truth = invented.county(each(1, 2), 200)
+  both = County(census.parse(truth.earlier.text), census.parse(truth.later.text))
+  expect_plain_candidates(both, Decisions())
+}
+
+test "so do households of any size, with any decisions" (seed: Int) {
+  var rng = random.new(seed), made = Decisions()
+  (earlier, later) = (helpers.any_rows(edit rng, 0), helpers.any_rows(edit rng, 10))
+  for _ in 0..rng.below(12) {
+    (a, b) = (rng.below(earlier.size), rng.below(later.size))
+    kinds: [Decision] = [:same(a, b), :different(a, b), :not_in_later(a), :not_in_earlier(b)]
+    _ = made.add(kinds[rng.below(kinds.size)])
+  }
+
+  expect_plain_candidates(county_of(earlier.map(row => row[..]), later.map(row => row[..])), made)
 }

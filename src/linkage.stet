@@ -50,7 +50,7 @@ fn with_scores(county: County, chosen: Links, candidates: [Candidate]) -> List<C
 
   // A confirmed link isn't a candidate if its later person seemed too young.
   linked = chosen.later_of.map((earlier, later) => {
-    by_earlier.get(earlier) else housemates.unsupported(county, earlier, later)
+    by_earlier.get(u32(earlier)) else housemates.unsupported(county, earlier, later)
   })
 
   linked.sorted_by(pair => pair.earlier)

@@ -44,6 +44,7 @@ pub data Brief {
   born: Year?,
   sex: Sex?,
   may_be_bride: Bool,
+  is_in_family: Bool = false,  // of the head of the household
 }
 
 // `earlier` and `later` are in the order of their censuses' people.
@@ -84,6 +85,7 @@ pub fn Profiles.new(earlier: Census, later: Census) -> Profiles {
       born: person.age.map(age => Year(census_year - age)),
       sex: person.sex,
       may_be_bride: if is_earlier { is_free_to_marry(person) } else { person.role == :wife },
+      is_in_family: person.role is some(role) and role != :unrelated,
     })
   }
 

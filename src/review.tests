@@ -3,7 +3,8 @@ import ./helpers { scoring }
 
 fn reviewed(candidates: [Candidate]) -> List<List<(Size, Size, Doubt)>> {
   open = open_pairs(candidates, choice.choose(candidates, 30, Decisions()), Decisions())
-  cases(open).map(case => case.map(each => (each.pair.earlier, each.pair.later, each.doubt)))
+  cases(open)
+    .map(case => case.map(each => (Size(each.pair.earlier), Size(each.pair.later), each.doubt)))
 }
 
 test "rivals share a case, and the best case comes first" {

@@ -22,8 +22,8 @@ pub type Rivals {
 pub fn Rivals.new(take candidates: List<Candidate>) -> Rivals {
   claim result.candidates == old candidates
 
-  by_earlier = candidates.group_by(pair => pair.earlier)
-  by_later = candidates.group_by(pair => pair.later)
+  by_earlier = candidates.group_by(pair => Size(pair.earlier))
+  by_later = candidates.group_by(pair => Size(pair.later))
   Rivals { candidates, by_earlier, by_later }
 }
 
