@@ -1,5 +1,5 @@
 // One transcribed census: its people, and the households that they live in.
-import ./sheet { Sheet }
+import ./sheet { Headings, Sheet, unescaped }
 
 pub const max_age = 130
 
@@ -33,18 +33,19 @@ pub type Census {
   by_reference: Map<Reference, Size> = Map(),
 }
 
-const columns: [Str] = [
-  "page", "line", "household", "forename", "surname", "relation", "sex", "age", "birthplace",
-]
+type Column = page | line | household | forename | surname | relation | sex | age | birthplace
+
+inline fn cell(sheet: Sheet, column: Column) -> Str { sheet.cell(Int(column)) }
 
 pub fn parse(text: Str) -> Census {
-  var sheet = Sheet(text, columns), census = Census {}
+  headings = Headings(text, Column.all.map(column => column.name))
+  var sheet = Sheet(text, headings, headings.end, text.size), census = Census {}
   var labels = Set<Text>(), open_household: Size? = none
   while sheet.next() {
-    reference = read_reference(sheet, sheet.cell("page"), sheet.cell("line"))
+    reference = read_reference(sheet, unescaped(cell(sheet, :page)), unescaped(cell(sheet, :line)))
     if census.by_reference.has(reference) { fail sheet.mistake("{reference} appears twice") }
 
-    label = sheet.cell("household")
+    label = unescaped(cell(sheet, :household))
     var household = census.households.size
     if is_illegible(label) {
       // This person has no known housemates, and doesn't interrupt the household around them.
@@ -94,18 +95,18 @@ fn read_person(sheet: Sheet, reference: Reference, household: Size) -> Person {
   Person {
     reference,
     household,
-    forename: sheet.cell("forename"),
-    surname: sheet.cell("surname"),
-    birthplace: sheet.cell("birthplace"),
-    relation: sheet.cell("relation"),
-    role: parse_role(sheet.cell("relation")),
+    forename: unescaped(cell(sheet, :forename)),
+    surname: unescaped(cell(sheet, :surname)),
+    birthplace: unescaped(cell(sheet, :birthplace)),
+    relation: unescaped(cell(sheet, :relation)),
+    role: parse_role(unescaped(cell(sheet, :relation))),
     sex: read_sex(sheet),
     age: read_age(sheet),
   }
 }
 
 fn read_sex(sheet: Sheet) -> Sex? {
-  field = sheet.cell("sex")
+  field = unescaped(cell(sheet, :sex))
   if is_illegible(field) { return none }
   match field.lower_ascii()[..] {
     "m" | "male" => :male
@@ -115,7 +116,7 @@ fn read_sex(sheet: Sheet) -> Sex? {
 }
 
 fn read_age(sheet: Sheet) -> Age? {
-  field = sheet.cell("age")
+  field = unescaped(cell(sheet, :age))
   if is_illegible(field) { return none }
   age = parse_age(field)
     else fail sheet.mistake("the age \"{field}\" isn't 0 to {max_age}, a baby's such as 4m, or ?")

@@ -3,19 +3,25 @@ import csv
 import ./census { Census }
 import ./county { County }
 import ./decisions { Decision, Decisions }
-import ./sheet { Mistake, Sheet }
+import ./sheet { Headings, Mistake, Sheet, count_bytes, unescaped }
 
 // A decision, and the line of the file that it's on.
 pub data Entry { decision: Decision, file_line: Int }
 
-const columns: [Str] = ["decision", "earlier_page", "earlier_line", "later_page", "later_line"]
+type Column = decision | earlier_page | earlier_line | later_page | later_line
+
+inline fn cell(sheet: Sheet, column: Column) -> Str { sheet.cell(Int(column)) }
 
 // Rows with no decision are skipped.
 pub fn parse(text: Str, county: County) -> List<Entry> {
-  var sheet = Sheet(text, columns), entries = List<Entry>()
+  headings = Headings(text, Column.all.map(column => column.name))
+  var sheet = Sheet(text, headings, headings.end, text.size), entries = List<Entry>()
+  var file_line = 1, counted: Size = 0
   while sheet.next() {
-    if sheet.cell("decision").is_empty() { continue }
-    entries.push(Entry { decision: read_decision(sheet, county), file_line: sheet.file_line() })
+    if cell(sheet, :decision).is_empty() { continue }
+    file_line += count_bytes(text.bytes[counted..sheet.offset()], '\n')
+    counted = sheet.offset()
+    entries.push(Entry { decision: read_decision(sheet, county), file_line })
   }
 
   entries
@@ -40,9 +46,9 @@ pub fn add_all(edit decided: Decisions, entries: [Entry]) {
 }
 
 fn read_decision(sheet: Sheet, county: County) -> Decision {
-  earlier = read_person(sheet, "earlier", county.earlier)
-  later = read_person(sheet, "later", county.later)
-  word = sheet.cell("decision").lower_ascii()
+  earlier = read_person(sheet, "earlier", :earlier_page, :earlier_line, county.earlier)
+  later = read_person(sheet, "later", :later_page, :later_line, county.later)
+  word = unescaped(cell(sheet, :decision)).lower_ascii()
   match (word[..], earlier, later) {
     ("same", some(a), some(b)) => :same(a, b)
     ("different", some(a), some(b)) => :different(a, b)
@@ -56,9 +62,15 @@ fn read_decision(sheet: Sheet, county: County) -> Decision {
 }
 
 // Returns none if the row leaves that side's page and line blank.
-fn read_person(sheet: Sheet, side: Str, people: Census) -> Size? {
-  page = csv.unescape_formula(sheet.cell("{side}_page"))
-  line = sheet.cell("{side}_line")
+fn read_person(
+  sheet: Sheet,
+  side: Str,
+  page_column: Column,
+  line_column: Column,
+  people: Census,
+) -> Size? {
+  page = csv.unescape_formula(unescaped(cell(sheet, page_column)))
+  line = unescaped(cell(sheet, line_column))
   if page.is_empty() and line.is_empty() { return none }
 
   reference = census.read_reference(sheet, page, line)
