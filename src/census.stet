@@ -1,9 +1,12 @@
 // One transcribed census: its people, and the households that they live in.
-import ./sheet { Headings, Sheet, unescaped }
+import parallel
+import ./grouping { Groups }
+import ./sheet { Headings, Mistake, Sheet, count_bytes, line_at, unescaped }
+import ./words { Index, Words }
 
 pub const max_age = 130
 
-pub type Age = Int where 0 <= it <= max_age
+pub type Age = u8 where it <= max_age
 pub type Sex = male | female
 
 // How someone is related to the head of the household.
@@ -12,65 +15,266 @@ pub type Role = head | wife | relative | unrelated
 // Where someone is written in the enumerator's book.
 pub data Reference { page: Text, line: Int }
 
-// The texts are as they were transcribed. The fields after them are none if they're illegible.
+// The fields up to `relation` are numbers of the census's words. The last two are none if they're
+// illegible.
 pub data Person {
-  reference: Reference,
-  household: Size,  // a position in `Census.households`
-  forename: Text,
-  surname: Text,
-  birthplace: Text,
-  relation: Text,
-  role: Role?,
-  sex: Sex?,
-  age: Age?,
+  page: u32 = 0,
+  line: u32 = 0,
+  household: u32 = 0,  // a group in `Census.households`, and until those are known, a label
+  forename: u32 = 0,
+  surname: u32 = 0,
+  birthplace: u32 = 0,
+  relation: u32 = 0,
+  sex: Sex? = none,
+  age: Age? = none,
 }
 
-pub data Household { label: Text, members: List<Size> }
-
+// The texts are as they were transcribed, except that a line number has no leading zeros.
 pub type Census {
-  pub readonly people: List<Person> = [],
-  pub readonly households: List<Household> = [],
-  by_reference: Map<Reference, Size> = Map(),
+  pub readonly people: List<Person>,
+  pub readonly households: Groups,
+  pub readonly pages: Index,
+  pub readonly lines: Index,
+  pub readonly labels: Words,
+  pub readonly forenames: Words,
+  pub readonly surnames: Words,
+  pub readonly birthplaces: Words,
+  pub readonly relations: Words,
+  pub readonly label_of_household: List<u32>,
+  role_of_relation: List<Role?>,
+  by_page: Groups,  // each in order of `Person.line`
+}
+
+pub inline fn Census.role(self, person: Person) -> Role? { @role_of_relation[person.relation] }
+
+pub fn Census.label(self, household: Size) -> Str { @labels.at(@label_of_household[household]) }
+
+pub fn Census.reference(self, person: Person) -> Reference {
+  line = @lines.words.at(person.line).parse_digits(10) else panic("it was checked as it was read")
+  Reference { page: @pages.words.at(person.page), line }
+}
+
+// Returns the position of the person who is written there.
+pub fn Census.find(self, reference: Reference) -> Size? {
+  on_page = @by_page.members(try @pages.find(reference.page))
+  line = try @lines.find("{reference.line}")
+  position = try on_page.get(on_page.partition_point(each => @people[each].line < line))
+  if @people[position].line == line { position } else { none }
 }
 
 type Column = page | line | household | forename | surname | relation | sex | age | birthplace
 
 inline fn cell(sheet: Sheet, column: Column) -> Str { sheet.cell(Int(column)) }
 
-pub fn parse(text: Str) -> Census {
-  headings = Headings(text, Column.all.map(column => column.name))
-  var sheet = Sheet(text, headings, headings.end, text.size), census = Census {}
-  var labels = Set<Text>(), open_household: Size? = none
-  while sheet.next() {
-    reference = read_reference(sheet, unescaped(cell(sheet, :page)), unescaped(cell(sheet, :line)))
-    if census.by_reference.has(reference) { fail sheet.mistake("{reference} appears twice") }
+// What one core has read of a file, with an index of its own for each column.
+type Piece { indexes: List<Index>, count: Size = 0, mistake: Mistake? = none }
 
-    label = unescaped(cell(sheet, :household))
-    var household = census.households.size
-    if is_illegible(label) {
-      // This person has no known housemates, and doesn't interrupt the household around them.
-      census.households.push(Household { label, members: [] })
-    } else if open_household is some(open) and census.households[open].label == label {
-      household = open
-    } else if labels.add(label) {
-      census.households.push(Household { label, members: [] })
-      open_household = household
+// The file is read in pieces of about `piece_size` bytes, side by side.
+pub fn parse(text: Str, piece_size: Size = 4 << 20) -> Census {
+  headings = Headings(text, Column.all.map(column => column.name))
+  bounds = headings.pieces(text, piece_size)
+
+  // Each piece gets room for as many rows as it could have.
+  var places: List<Int> = [0]
+  for at in 1..bounds.size {
+    rows = text.bytes[bounds[at - 1]..bounds[at]]
+    places.push(places[at - 1] + min(count_bytes(rows, '\n'), rows.size / headings.width) + 1)
+  }
+
+  var people = List.filled(places[places.size - 1], Person {})
+  var pieces = parallel.map_parts(edit people, places, (at, edit room) => {
+    read_piece(Sheet(text, headings, bounds[at], bounds[at + 1]), edit room)
+  })
+
+  // Nothing after the first mistake counts, but one between rows may come before it.
+  if pieces.find_where(piece => piece.mistake is not none) is some(at) { pieces.truncate(at + 1) }
+  census = assemble(joined(edit people, places, pieces), people) catch Clash(clash) {
+    fail Mistake { file_line: line_of(text, headings, clash.position), message: clash.message }
+  }
+
+  if pieces.last()?.mistake is some(mistake) { fail mistake }
+  census
+}
+
+fn read_piece(take sheet: Sheet, edit room: [Person]) -> Piece {
+  var piece = Piece { indexes: Column.all.map(_ => Index()) }
+  piece.read_rows(edit sheet, edit room) catch Mistake(mistake) { piece.mistake = mistake }
+  piece
+}
+
+fn Piece.read_rows(edit self, edit sheet: Sheet, edit room: [Person]) {
+  while sheet.next() {
+    (page, line) = (cell(sheet, :page), cell(sheet, :line))
+    is_usual = not page.is_empty()
+      and 1 <= line.size <= 18
+      and line[0] != '0'
+      and line.bytes.all(byte => byte.is_digit())
+    line_number = if is_usual {
+      @number(:line, line)
     } else {
-      fail sheet.mistake(
-        "household {label} appeared earlier: keep its rows together, and give each its own label"
-      )
+      @number(:line, "{read_reference(sheet, unescaped(page), unescaped(line)).line}")
     }
 
-    census.households[household].members.push(census.people.size)
-    census.by_reference[reference] = census.people.size
-    census.people.push(read_person(sheet, reference, household))
+    edit person = room[@count]
+    person = Person {
+      page: @number(:page, page),
+      line: line_number,
+      household: @number(:household, cell(sheet, :household)),
+      forename: @number(:forename, cell(sheet, :forename)),
+      surname: @number(:surname, cell(sheet, :surname)),
+      birthplace: @number(:birthplace, cell(sheet, :birthplace)),
+      relation: @number(:relation, cell(sheet, :relation)),
+    }
+
+    // The row counts from here, since a clash with another is reported before its sex or age.
+    @count += 1
+    person.sex = read_sex(sheet)
+    person.age = read_age(sheet)
+  }
+}
+
+inline fn Piece.number(edit self, column: Column, word: Str) -> u32 {
+  @indexes[Int(column)].number(word)
+}
+
+// One column's words from all the pieces, and the new numbers for each piece's.
+type Merged { index: Index, renumbering: List<List<u32>> }
+
+fn merged(pieces: [Piece], column: Column) -> Merged {
+  var index = Index()
+  renumbering = pieces.map(piece => {
+    local = piece.indexes[Int(column)].words
+    List.filled_by(local.count(), number => {
+      word = local.at(number)
+      if word.has('"') { index.number(unescaped(word)) } else { index.number(word) }
+    })
+  })
+
+  Merged { index, renumbering }
+}
+
+// Gives the people the whole census's numbers, and closes the gaps between pieces. Returns an index
+// for each column.
+fn joined(edit people: List<Person>, places: [Int], pieces: [Piece]) -> List<Index> {
+  columns = parallel.map(Column.all, column => merged(pieces, column))
+  var count: Size = 0
+  for at, piece in pieces {
+    new = columns.map(column => column.renumbering[at][..])
+    for offset in 0..piece.count {
+      person = people[places[at] + offset]
+      people[count + offset] = Person {
+        ..person,
+        page: new[Int(Column.page)][person.page],
+        line: new[Int(Column.line)][person.line],
+        household: new[Int(Column.household)][person.household],
+        forename: new[Int(Column.forename)][person.forename],
+        surname: new[Int(Column.surname)][person.surname],
+        birthplace: new[Int(Column.birthplace)][person.birthplace],
+        relation: new[Int(Column.relation)][person.relation],
+      }
+    }
+
+    count += piece.count
+  }
+
+  people.truncate(count)
+  var indexes = List<Index>()
+  for column in take columns { indexes.push(take column.index) }
+  indexes
+}
+
+// A row that doesn't agree with an earlier one.
+data Clash { position: Size, message: Text }
+
+fn assemble(take indexes: List<Index>, take people: List<Person>) -> Census {
+  var by_page = Groups(people.size, indexes[Int(Column.page)].words.count(), at => people[at].page)
+  by_page.sort_each(position => people[position].line)
+  labels = taken(edit indexes, :household).into_words()
+  (label_of_household, reopened) = number_households(edit people, labels)
+  households =
+    Groups(reopened else people.size, label_of_household.size, at => people[at].household)
+  relations = taken(edit indexes, :relation).into_words()
+  role_of_relation = List.filled_by(relations.count(), number => parse_role(relations.at(number)))
+  census = Census {
+    people,
+    households,
+    pages: taken(edit indexes, :page),
+    lines: taken(edit indexes, :line),
+    labels,
+    forenames: taken(edit indexes, :forename).into_words(),
+    surnames: taken(edit indexes, :surname).into_words(),
+    birthplaces: taken(edit indexes, :birthplace).into_words(),
+    relations,
+    label_of_household,
+    role_of_relation,
+    by_page,
+  }
+
+  if census.first_repeat() is some(position) and position <= (reopened else position) {
+    fail Clash { position, message: "{census.reference(census.people[position])} appears twice" }
+  }
+
+  if reopened is some(position) {
+    label = census.labels.at(census.people[position].household)
+    fail Clash {
+      position,
+      message: "household {label} appeared earlier: keep its rows together, and give each its own label",
+    }
   }
 
   census
 }
 
-// Returns the position of the person who is written there.
-pub fn Census.find(self, reference: Reference) -> Size? { @by_reference.get(reference) }
+fn taken(edit indexes: [Index], column: Column) -> Index {
+  replace(edit indexes[Int(column)], Index())
+}
+
+// Replaces each person's label with a household, and returns the households' labels. It stops at
+// anyone whose household had already ended, and returns their position too.
+fn number_households(edit people: [Person], labels: Words) -> (List<u32>, Size?) {
+  var label_of_household = List<u32>(), has_appeared = List.filled(labels.count(), false)
+  var open_label = -1, open_household = u32(0)
+  for position, edit person in people {
+    label = person.household
+    if label == open_label {
+      person.household = open_household
+      continue
+    }
+
+    if has_appeared[label] { return (label_of_household, position) }
+    person.household = u32(label_of_household.size)
+    label_of_household.push(label)
+
+    // Someone whose household is illegible has no known housemates, and doesn't interrupt the
+    // household around them.
+    if not is_illegible(labels.at(label)) {
+      has_appeared[label] = true
+      (open_label, open_household) = (label, person.household)
+    }
+  }
+
+  (label_of_household, none)
+}
+
+// Returns the first person who has the page and line of an earlier one.
+fn Census.first_repeat(self) -> Size? {
+  var first: Size? = none
+  in_order = @by_page.everyone()
+  for at in 1..in_order.size {
+    (before, person) = (@people[in_order[at - 1]], @people[in_order[at]])
+    if before.line == person.line and before.page == person.page {
+      first = min(first else in_order[at], in_order[at])
+    }
+  }
+
+  first
+}
+
+fn line_of(text: Str, headings: Headings, position: Size) -> Int {
+  var rows = Sheet(text, headings, headings.end, text.size)
+  for _ in 0..=position { _ = rows.next() }
+  line_at(text, rows.offset())
+}
 
 Reference is Shown {
   fn text(self) -> Text { "page {@page} line {@line}" }
@@ -91,35 +295,40 @@ pub fn is_illegible(field: Str) -> Bool {
   bare.is_empty() or bare.has('?') or placeholders.any(word => bare.equals_no_case_ascii(word))
 }
 
-fn read_person(sheet: Sheet, reference: Reference, household: Size) -> Person {
-  Person {
-    reference,
-    household,
-    forename: unescaped(cell(sheet, :forename)),
-    surname: unescaped(cell(sheet, :surname)),
-    birthplace: unescaped(cell(sheet, :birthplace)),
-    relation: unescaped(cell(sheet, :relation)),
-    role: parse_role(unescaped(cell(sheet, :relation))),
-    sex: read_sex(sheet),
-    age: read_age(sheet),
+inline fn read_sex(sheet: Sheet) -> Sex? {
+  field = cell(sheet, :sex)
+  if field.size == 1 and ((field[0] == 'M') | (field[0] == 'F')) {
+    return Sex.all[Int(field[0] == 'F')]
   }
+
+  read_any_sex(sheet)
 }
 
-fn read_sex(sheet: Sheet) -> Sex? {
-  field = unescaped(cell(sheet, :sex))
+fn read_any_sex(sheet: Sheet) -> Sex? {
+  field = cell(sheet, :sex)
   if is_illegible(field) { return none }
   match field.lower_ascii()[..] {
     "m" | "male" => :male
     "f" | "female" => :female
-    else => fail sheet.mistake("the sex \"{field}\" isn't M, F or ?")
+    else => fail sheet.mistake("the sex \"{unescaped(field)}\" isn't M, F or ?")
   }
 }
 
-fn read_age(sheet: Sheet) -> Age? {
-  field = unescaped(cell(sheet, :age))
+inline fn read_age(sheet: Sheet) -> Age? {
+  field = cell(sheet, :age)
+  if 1 <= field.size <= 2 and field[0].is_digit() and field[field.size - 1].is_digit() {
+    return Age(10 * u8(field.size - 1) * (field[0] - '0') + (field[field.size - 1] - '0'))
+  }
+
+  read_any_age(sheet)
+}
+
+fn read_any_age(sheet: Sheet) -> Age? {
+  field = cell(sheet, :age)
   if is_illegible(field) { return none }
-  age = parse_age(field)
-    else fail sheet.mistake("the age \"{field}\" isn't 0 to {max_age}, a baby's such as 4m, or ?")
+  age = parse_age(field) else fail sheet.mistake(
+    "the age \"{unescaped(field)}\" isn't 0 to {max_age}, a baby's such as 4m, or ?"
+  )
   age
 }
 

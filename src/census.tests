@@ -1,5 +1,39 @@
-import ./helpers { census_of, heading, sample_1851 }
-import ./sheet { Mistake }
+import csv
+import random { Rng }
+import ./helpers { census_of, heading, one_of, sample_1851 }
+
+// A person, with their words written out.
+data Row {
+  reference: Reference,
+  household: Size,
+  label: Text,
+  forename: Text,
+  surname: Text,
+  birthplace: Text,
+  relation: Text,
+  role: Role?,
+  sex: Sex?,
+  age: Age?,
+}
+
+fn Census.rows(self) -> List<Row> {
+  @people.map(person => Row {
+    reference: @reference(person),
+    household: person.household,
+    label: @label(person.household),
+    forename: @forenames.at(person.forename),
+    surname: @surnames.at(person.surname),
+    birthplace: @birthplaces.at(person.birthplace),
+    relation: @relations.at(person.relation),
+    role: @role(person),
+    sex: person.sex,
+    age: person.age,
+  })
+}
+
+fn Census.members(self) -> List<List<u32>> {
+  List.filled_by(@households.count(), at => copy @households.members(at))
+}
 
 fn mistake_in(text: Str) -> Text {
   _ = parse(text) catch Mistake(mistake) { return "{mistake.file_line}: {mistake.message}" }
@@ -9,12 +43,13 @@ fn mistake_in(text: Str) -> Text {
 test "reads people and their households" {
   census = parse(sample_1851)
   expect census.people.size == 20
-  expect census.households.map(household => household.members.size) == [6, 4, 4, 5, 1]
+  expect census.members().map(members => members.size) == [6, 4, 4, 5, 1]
   expect census.find(Reference { page: "4", line: 2 }) == 11
   expect census.find(Reference { page: "4", line: 11 }) is none
-  expect census.people[11] == Person {
+  expect census.rows()[11] == Row {
     reference: Reference { page: "4", line: 2 },
     household: 2,
+    label: "13",
     forename: "Eliza",
     surname: "Smith",
     birthplace: "Ashcombe",
@@ -31,19 +66,19 @@ test "reads a spreadsheet's export, with its own order of columns and empty rows
       + "7,f,blot,Daur, Lee ,Ann,\"Wick, Wessex\",1,2,9a\r\n,,,,,,,,,\r\n"
   )
 
-  expect census.people.map(person => "{person.reference} {person.surname} {person.birthplace}")
+  expect census.rows().map(person => "{person.reference} {person.surname} {person.birthplace}")
     == ["page 9a line 2 Lee Wick, Wessex"]
 }
 
 test "illegible fields" {
   field = each("", "?", "4?", "[illegible]", "---", "N.K.", "Unknown", "Do.")
-  person = census_of(["1,Ann,Lee,{field},{field},{field},Wick"]).people[0]
+  person = census_of(["1,Ann,Lee,{field},{field},{field},Wick"]).rows()[0]
   expect person.role is none and person.sex is none and person.age is none
 }
 
 test "people whose household is illegible aren't each other's housemates" {
   census = census_of(["1,,,,,,", "?,,,,,,", "?,,,,,,", "1,,,,,,"])
-  expect census.households.map(household => household.members) == [[0, 3], [1], [2]]
+  expect census.members() == [[0, 3], [1], [2]]
 }
 
 expect parse_age("130") == 130 and parse_age("18 months") == 1 and parse_age("3W") == 0
@@ -66,4 +101,112 @@ test "a mistake is reported with its line in the file" {
     == "2: the age \"1821\" isn't 0 to 130, a baby's such as 4m, or ?"
   expect mistake_in(heading + ann + "1,2,2,,,,,,\n1,3,1,,,,,,\n").starts_with("4: household 1 app")
   expect mistake_in(heading + ann + "1,2\n").starts_with("3: ")
+}
+
+// The plain version reads a row at a time, and stops at the first mistake, which it returns as its
+// line and first words.
+fn plain_parse(text: Str) -> List<Row> {
+  var reader = csv.named_reader(text, ','), rows = List<Row>()
+  var households: Size = 0, open: Row? = none
+  while reader.next() {
+    cells = reader.row.map(each => copy each.trim())
+    [page, line, label, forename, surname, relation, sex, age, birthplace] =
+      cells else panic("9 cells")
+    if cells.all(each => each.is_blank()) { continue }
+
+    at = reader.line
+    if page.is_empty() { fail Mistake { file_line: at, message: "the page" } }
+    number = line.parse_digits(10) else fail Mistake { file_line: at, message: "the line" }
+    reference = Reference { page, line: number }
+    if rows.any(row => row.reference == reference) {
+      fail Mistake { file_line: at, message: "{reference} appears" }
+    }
+
+    var household = households
+    if open is some(before) and before.label == label {
+      household = before.household
+    } else if is_illegible(label) or not rows.any(row => row.label == label) {
+      households += 1
+    } else {
+      fail Mistake { file_line: at, message: "household {label} appeared" }
+    }
+
+    known_sex: Sex? = match sex.lower_ascii()[..] {
+      "m" | "male" => :male
+      "f" | "female" => :female
+      else => none
+    }
+
+    if known_sex is none and not is_illegible(sex) {
+      fail Mistake { file_line: at, message: "the sex \"{sex}\"" }
+    }
+
+    if parse_age(age) is none and not is_illegible(age) {
+      fail Mistake { file_line: at, message: "the age \"{age}\"" }
+    }
+
+    row = Row {
+      reference,
+      household,
+      label,
+      forename,
+      surname,
+      birthplace,
+      relation,
+      role: parse_role(relation),
+      sex: known_sex,
+      age: parse_age(age),
+    }
+
+    if not is_illegible(label) { open = row }
+    rows.push(row)
+  }
+
+  rows
+}
+
+fn any_census(edit rng: Rng) -> Text {
+  var text: Text = heading, household = 0
+  slip_chance = [0.0, 0.01, 0.2][rng.below(3)]
+  for row in 0..rng.below(40) {
+    household += rng.below(2)
+    cells = [
+      one_of(edit rng, ["1", "2", "9a", "\"f.\"\"3\"\"\""]),
+      one_of(edit rng, ["{40 - row}", "0{40 - row}", " {40 - row} "]),
+      one_of(edit rng, ["{household}", "\"{household}\"", "?"]),
+      one_of(edit rng, ["Ann", " Ann", "\"Ann \"\"Nan\"\"\"", ""]),
+      one_of(edit rng, ["Lee", "Brontë", "?"]),
+      one_of(edit rng, ["Head", "wife", "Son", "Lodger", "-"]),
+      one_of(edit rng, ["M", "F", "f", "Male", "?"]),
+      one_of(edit rng, ["0", "7", "07", "99", "130", "4m", "?"]),
+      one_of(edit rng, ["Wick", "\"Wick,\nWessex\""]),
+    ].map(each => {
+      if rng.chance(slip_chance) {
+        one_of(edit rng, ["", "0", "40", "x", "\"\"\"x\""])
+      } else {
+        each
+      }
+    })
+
+    text.add(cells.join(",") + one_of(edit rng, ["\n", "\r\n", "\n\n", "\n,,,,,,,,\n"]))
+  }
+
+  text
+}
+
+test "any pieces give the plain version's people, or its first mistake" (seed: Int, size: u8) {
+  var rng = random.new(seed)
+  text = any_census(edit rng)
+  expected = plain_parse(text) catch Mistake(first) {
+    _ = parse(text, size) catch Mistake(found) {
+      expect found.file_line == first.file_line and found.message.starts_with(first.message)
+      return
+    }
+
+    panic("the mistake was missed")
+  }
+
+  census = parse(text, size)
+  expect census.rows() == expected
+  for position, row in expected { expect census.find(row.reference) == position }
 }

@@ -14,8 +14,8 @@ const left_out = u32.max_value()
 
 pub fn Circles.new(census: Census, is_included: fn(Size) -> Bool) -> Circles {
   var of_person = List.filled(census.people.size, left_out), count: Size = 0
-  for household in census.households {
-    members = household.members
+  for household in 0..census.households.count() {
+    members = census.households.members(household)
     if members.size <= max_circle_size {
       for member in members {
         if is_included(member) { of_person[member] = u32(count) }
@@ -27,8 +27,9 @@ pub fn Circles.new(census: Census, is_included: fn(Size) -> Bool) -> Circles {
 
     // An illegible surname is nobody else's, so the person's own position stands in for it.
     included = members.filter(member => is_included(member))
-    families =
-      included.chunks_by(member => spelling.key(census.people[member].surname) else "{member}")
+    families = included.chunks_by(
+      member => spelling.key(census.surnames.at(census.people[member].surname)) else "{member}"
+    )
     for family in families {
       for circle in family.chunks(max_circle_size) {
         for member in circle { of_person[member] = u32(count) }

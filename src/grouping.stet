@@ -36,6 +36,14 @@ pub inline fn Groups.members(self, group: Size) -> [u32] {
   @all[@starts[group]..@starts[group + 1]]
 }
 
+// Sorts each group. Members with the same key stay in order.
+pub inline fn Groups.sort_each(edit self, key: fn(u32) -> Int) {
+  for group in 0..@count() {
+    edit members = @all[@starts[group]..@starts[group + 1]]
+    if not members.is_sorted_by(member => key(member)) { members.sort_by(member => key(member)) }
+  }
+}
+
 test "each group has its own numbers, in order" (keys: List<u8>) {
   groups = Groups(keys.size, 4, at => if keys[at] % 5 < 4 { keys[at] % 5 } else { none })
   numbers = List.filled_by(keys.size, at => u32(at))

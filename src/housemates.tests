@@ -122,13 +122,18 @@ fn plain_candidates(county: County, decided: Decisions) -> List<Candidate> {
 }
 
 fn plain_circles(people: Census, is_included: fn(Person) -> Bool) -> List<List<Size>> {
-  people.households.flat_map(household => {
-    included = household.members.filter(member => is_included(people.people[member]))
-    if household.members.size <= 40 { return [included] }
-    included
-      .chunks_by(member => spelling.key(people.people[member].surname) else "{member}")
-      .flat_map(family => family.chunks(40).map(circle => copy circle))
-  })
+  List
+    .filled_by(people.households.count(), at => people.households.members(at))
+    .flat_map(members => {
+      included =
+        members.map(member => Size(member)).filter(member => is_included(people.people[member]))
+      if members.size <= 40 { return [included] }
+      included
+        .chunks_by(
+          member => spelling.key(people.surnames.at(people.people[member].surname)) else "{member}"
+        )
+        .flat_map(family => family.chunks(40).map(circle => copy circle))
+    })
 }
 
 fn plain_pair(county: County, earlier: Size, later: Size) -> Candidate {
@@ -175,7 +180,7 @@ fn plain_supported(county: County, pair: Candidate, matches: [Candidate]) -> Can
 }
 
 fn plain_related(people: Census, briefs: [Brief], a: Size, b: Size) -> Bool {
-  [a, b].all(at => people.people[at].role is some(:head | :wife | :relative))
+  [a, b].all(at => people.role(people.people[at]) is some(:head | :wife | :relative))
     or (briefs[a].surname != illegible and briefs[a].surname == briefs[b].surname)
 }
 

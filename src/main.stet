@@ -1,4 +1,5 @@
 import cli
+import cores
 import io
 import system
 import ./census { Census }
@@ -41,6 +42,12 @@ fn read_census(path: Path) -> Census {
   census.parse(text) catch e { fail mistake_in(path, e) }
 }
 
+fn read_county(earlier: Path, later: Path) -> County {
+  var censuses = cores.map([earlier, later], path => read_census(path))
+  second = censuses.remove(1)
+  County(censuses.remove(0), second)
+}
+
 fn read_decisions(files: [cli.File], county: County) -> Decisions {
   var decided = Decisions()
   for file in files {
@@ -63,7 +70,7 @@ fn refused(folder: Path, refusal: Refusal) -> Failure {
 }
 
 fn run(options: Options) {
-  county = County(read_census(options.earlier.path()), read_census(options.later.path()))
+  county = read_county(options.earlier.path(), options.later.path())
   decided = read_decisions(options.decisions, county)
   found = linkage.link(county, decided)
   outputs = [

@@ -1,5 +1,7 @@
 // What is compared about each person, with each name weighed by how rare it is in the county.
-import ./census { Census, Person, Sex, max_age }
+import parallel
+import ./census { Census, Person, Role, Sex, max_age }
+import ./words { Index, Words }
 import ./spelling { Signature }
 
 pub const years_apart = 10
@@ -67,58 +69,98 @@ pub fn Profiles.full(self, brief: Brief) -> Profile {
   }
 }
 
-pub fn Profiles.new(earlier: Census, later: Census) -> Profiles {
-  (forenames, by_forename) =
-    names_in(earlier, later, person => spelling.forename_key(person.forename))
-  (surnames, by_surname) = names_in(earlier, later, person => spelling.key(person.surname))
-  (birthplaces, by_birthplace) = names_in(earlier, later, person => spelling.key(person.birthplace))
+type Field = forename | surname | birthplace
 
-  var briefs = List<Brief>()
-  for at in 0..by_forename.size {
-    is_earlier = at < earlier.people.size
-    person = if is_earlier { earlier.people[at] } else { later.people[at - earlier.people.size] }
-    census_year = if is_earlier { max_age } else { max_age + years_apart }
-    briefs.push(Brief {
-      forename: by_forename[at],
-      surname: by_surname[at],
-      birthplace: by_birthplace[at],
+pub fn Profiles.new(earlier: Census, later: Census) -> Profiles {
+  fields = parallel.map(Field.all, field => names_in(field, earlier, later))
+  (earlier_briefs, later_briefs) =
+    parallel.both_complete(() => briefs_of(earlier, fields, 0), () => briefs_of(later, fields, 1))
+
+  Profiles {
+    forenames: fields[Int(Field.forename)].names,
+    surnames: fields[Int(Field.surname)].names,
+    birthplaces: fields[Int(Field.birthplace)].names,
+    earlier: earlier_briefs,
+    later: later_briefs,
+  }
+}
+
+// `side` is 0 for the earlier census, and 1 for the later.
+fn briefs_of(people: Census, fields: [FieldNames], side: Size) -> List<Brief> {
+  forenames = fields[Int(Field.forename)].by_spelling[side]
+  surnames = fields[Int(Field.surname)].by_spelling[side]
+  birthplaces = fields[Int(Field.birthplace)].by_spelling[side]
+  census_year = max_age + side * years_apart
+  parallel.map(people.people, person => {
+    role = people.role(person)
+    Brief {
+      forename: forenames[person.forename],
+      surname: surnames[person.surname],
+      birthplace: birthplaces[person.birthplace],
       born: person.age.map(age => Year(census_year - age)),
       sex: person.sex,
-      may_be_bride: if is_earlier { is_free_to_marry(person) } else { person.role == :wife },
-      is_in_family: person.role is some(role) and role != :unrelated,
+      may_be_bride: if side == 0 { is_free_to_marry(person.sex, role) } else { role == :wife },
+      is_in_family: role is some(known) and known != :unrelated,
+    }
+  })
+}
+
+fn is_free_to_marry(sex: Sex?, role: Role?) -> Bool {
+  sex == :female and role is some(known) and known != :wife
+}
+
+fn Field.spellings(self, people: Census) -> read Words {
+  match self {
+    :forename => people.forenames
+    :surname => people.surnames
+    :birthplace => people.birthplaces
+  }
+}
+
+inline fn Field.of(self, person: Person) -> u32 {
+  match self {
+    :forename => person.forename
+    :surname => person.surname
+    :birthplace => person.birthplace
+  }
+}
+
+// The distinct names in one field, and for each census, the number of each of its spellings.
+type FieldNames { names: List<Name?>, by_spelling: List<List<NameNumber>> }
+
+fn names_in(field: Field, earlier: Census, later: Census) -> FieldNames {
+  // No legible name has an empty key, so that stands for the illegible one.
+  var keys = Index(), counts = List<Int>()
+  _ = keys.number("")
+  key_numbers = [true, false].map(is_earlier => {
+    people = if is_earlier { earlier } else { later }
+    spellings = field.spellings(people)
+    numbers = List.filled_by(spellings.count(), at => {
+      name = spellings.at(at)
+      key = if field == :forename { spelling.forename_key(name) } else { spelling.key(name) }
+      if key is some(legible) { keys.number(legible) } else { illegible }
     })
-  }
 
-  later_briefs = briefs.split_off(earlier.people.size)
-  Profiles { forenames, surnames, birthplaces, earlier: briefs, later: later_briefs }
-}
+    counts.grow_to(keys.words.count(), 0)
+    for person in people.people { counts[numbers[field.of(person)]] += 1 }
+    numbers
+  })
 
-fn is_free_to_marry(person: Person) -> Bool {
-  person.sex == :female and person.role is some(role) and role != :wife
-}
+  population = earlier.people.size + later.people.size
+  var names = Map<Name?, NameNumber>()
+  name_of_key = List.filled_by(counts.size, key => {
+    name: Name? = if key == illegible {
+      none
+    } else {
+      Name { signature: Signature(keys.words.at(key)), weight: weight_of(counts[key], population) }
+    }
 
-// Returns the distinct names in one field, and the number of everyone's: those in the earlier
-// census, and then those in the later one.
-fn names_in(
-  earlier: Census,
-  later: Census,
-  key_of: fn(Person) -> Text?,
-) -> (List<Name?>, List<NameNumber>) {
-  keys = earlier.people.map(key_of) + later.people.map(key_of)
-  var counts = Map<Text, Int>()
-  for key in keys {
-    if key is some(legible) { counts.increment(legible) }
-  }
-
-  var names = Map<Name?, NameNumber>(), numbers = Map<Text, NameNumber>()
-  names[none] = illegible
-  for key, count in counts {
-    name = Name { signature: Signature(key), weight: weight_of(count, keys.size) }
     next = u32(names.size)
-    numbers[key] = names.get_or_insert(name, next)
-  }
+    names.get_or_insert(name, next)
+  })
 
-  (names.keys(), keys.map(key => if key is some(legible) { numbers[legible] } else { illegible }))
+  by_spelling = key_numbers.map(numbers => numbers.map(key => name_of_key[key]))
+  FieldNames { names: names.keys(), by_spelling }
 }
 
 // Returns the weight of a name that `count` of `population` people have.

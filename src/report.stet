@@ -92,14 +92,14 @@ fn write_pair(edit out: Writer, county: County, pair: Candidate) {
 
 fn write_person(edit out: Writer, census: Census, position: Size) {
   person = census.people[position]
-  out.write_cell(person.reference.page)
-  out.write_cell("{person.reference.line}")
-  out.write_cell(census.households[person.household].label)
-  out.write_cell(entry(person))
+  out.write_cell(census.pages.words.at(person.page))
+  out.write_cell(census.lines.words.at(person.line))
+  out.write_cell(census.label(person.household))
+  out.write_cell(entry(census, person))
 }
 
 // Such as "John Smith, Head, M, 41, Ashcombe".
-fn entry(person: Person) -> Text {
+fn entry(census: Census, person: Person) -> Text {
   sex = match person.sex {
     some(:male) => "M"
     some(:female) => "F"
@@ -107,10 +107,12 @@ fn entry(person: Person) -> Text {
   }
 
   age = if person.age is some(years) { "{years}" } else { "?" }
-  "{name(person)}, {shown(person.relation)}, {sex}, {age}, {shown(person.birthplace)}"
+  "{name(census, person)}, {shown(census.relations.at(person.relation))}, {sex}, {age}, {shown(census.birthplaces.at(person.birthplace))}"
 }
 
-fn name(person: Person) -> Text { "{shown(person.forename)} {shown(person.surname)}" }
+fn name(census: Census, person: Person) -> Text {
+  "{shown(census.forenames.at(person.forename))} {shown(census.surnames.at(person.surname))}"
+}
 
 fn shown(field: Str) -> Str {
   if field.is_empty() { "?" } else { field }

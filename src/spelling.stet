@@ -4,11 +4,25 @@ import unicode
 import ./census
 
 // Returns the letters of a surname or a birthplace, or none if it's illegible.
-pub fn key(name: Str) -> Text? { joined(words_of(name)) }
+pub fn key(name: Str) -> Text? {
+  if is_one_word(name) { name.lower_ascii() } else { joined(words_of(name)) }
+}
+
+const ascii_letters = ascii_set_where(byte => byte.is_letter())
+
+// Most names are a legible word of plain letters, which only has to be put in lower case.
+fn is_one_word(name: Str) -> Bool {
+  name.size > 1 and name.skip(0, ascii_letters) == name.size and not census.is_illegible(name)
+}
 
 // The same for a forename, whose short and pet forms are written out in full.
 pub fn forename_key(name: Str) -> Text? {
-  joined(words_of(name).map(word => full_forenames.get(word) else word))
+  if is_one_word(name) { return in_full(name.lower_ascii()) }
+  joined(words_of(name).map(word => in_full(word)))
+}
+
+fn in_full(take word: Text) -> Text {
+  if full_forenames.get(word) is some(full) { full } else { word }
 }
 
 fn joined(words: [Text]) -> Text? {
@@ -85,7 +99,11 @@ pub const slot_count = symbol_count * symbol_count
 const word_count = (slot_count + 63) / 64
 
 // Letters of other alphabets share the symbols of this one.
-fn symbol_of(letter: Char) -> Int {
+fn symbol_of(letter: Char) -> Int { ascii_symbols.get(Int(letter)) else find_symbol(letter) }
+
+const ascii_symbols = List.filled_by(128, code => find_symbol(Char(u8(code))))
+
+fn find_symbol(letter: Char) -> Int {
   symbols.find_where(alike => alike.chars.any(each => each == letter))
     else (1 + Int(letter) % (symbol_count - 1))
 }
@@ -98,10 +116,17 @@ pub const max_pairs = 63
 pub type Signature { bits: [u64; word_count] }
 
 pub fn Signature.new(key: Str) -> Signature {
-  var bits = [u64(0); word_count], previous = 0
-  for symbol in key.char_list().first_items(max_pairs - 1).map(symbol_of) + [0] {
+  var bits = [u64(0); word_count], previous = 0, rest = key
+  for pair in 1..=max_pairs {
+    symbol = if pair < max_pairs and rest.next_char() is some(letter) {
+      symbol_of(letter)
+    } else {
+      0
+    }
+
     slot = previous * symbol_count + symbol
     bits[slot / 64] |= u64(1) << (slot % 64)
+    if symbol == 0 { break }
     previous = symbol
   }
 

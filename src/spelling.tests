@@ -5,6 +5,13 @@ expect ["", "?", "Sm?th", "[illegible]", "J.", "J. H.", "123"].all(name => key(n
 expect forename_key("Wm. H.") == "william" and forename_key("Polly Anne") == "maryann"
 expect key("Will") == "will"
 
+test "a name of one word has the key that any other would" (name: Text, letters: List<Letter>) {
+  for word in [name, letters.map(c => "{Char(c)}").join("").upper_ascii(), "Do", "Unknown", "Wm"] {
+    expect key(word) == joined(words_of(word))
+    expect forename_key(word) == joined(words_of(word).map(each => in_full(each)))
+  }
+}
+
 fn Signature.slots(self) -> List<u16> {
   var slots = List<u16>()
   @each_slot(slot => slots.push(slot))

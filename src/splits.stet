@@ -14,12 +14,12 @@ pub data Split { earlier_household: Size, branches: List<Branch> }
 // Only linked people count, and not those whose later household is illegible.
 pub fn find(county: County, links: Links) -> List<Split> {
   var splits = List<Split>()
-  for earlier_household, household in county.earlier.households {
+  for earlier_household in 0..county.earlier.households.count() {
     var by_later_household = Map<Size, List<Move>>()
-    for earlier in household.members {
+    for earlier in county.earlier.households.members(earlier_household) {
       later = links.later_of.get(earlier) else continue
       home = county.later.people[later].household
-      if not is_illegible(county.later.households[home].label) {
+      if not is_illegible(county.later.label(home)) {
         by_later_household.get_or_insert(home, []).push(Move { earlier, later })
       }
     }
