@@ -41,6 +41,7 @@ pub type Census {
   pub readonly birthplaces: Words,
   pub readonly relations: Words,
   pub readonly label_of_household: List<u32>,
+  pub readonly is_label_legible: List<Bool>,  // by household
   role_of_relation: List<Role?>,
   by_page: Groups,  // each in order of `Person.line`
 }
@@ -190,7 +191,9 @@ fn assemble(take indexes: List<Index>, take people: List<Person>) -> Census {
   var by_page = Groups(people.size, indexes[Int(Column.page)].words.count(), at => people[at].page)
   by_page.sort_each(position => people[position].line)
   labels = taken(edit indexes, :household).into_words()
-  (label_of_household, reopened) = number_households(edit people, labels)
+  is_legible = List.filled_by(labels.count(), number => not is_illegible(labels.at(number)))
+  (label_of_household, reopened) = number_households(edit people, is_legible)
+  is_label_legible = label_of_household.map(label => is_legible[label])
   households =
     Groups(reopened else people.size, label_of_household.size, at => people[at].household)
   relations = taken(edit indexes, :relation).into_words()
@@ -206,6 +209,7 @@ fn assemble(take indexes: List<Index>, take people: List<Person>) -> Census {
     birthplaces: taken(edit indexes, :birthplace).into_words(),
     relations,
     label_of_household,
+    is_label_legible,
     role_of_relation,
     by_page,
   }
@@ -231,8 +235,8 @@ fn taken(edit indexes: [Index], column: Column) -> Index {
 
 // Replaces each person's label with a household, and returns the households' labels. It stops at
 // anyone whose household had already ended, and returns their position too.
-fn number_households(edit people: [Person], labels: Words) -> (List<u32>, Size?) {
-  var label_of_household = List<u32>(), has_appeared = List.filled(labels.count(), false)
+fn number_households(edit people: [Person], is_legible: [Bool]) -> (List<u32>, Size?) {
+  var label_of_household = List<u32>(), has_appeared = List.filled(is_legible.size, false)
   var open_label = -1, open_household = u32(0)
   for position, edit person in people {
     label = person.household
@@ -247,7 +251,7 @@ fn number_households(edit people: [Person], labels: Words) -> (List<u32>, Size?)
 
     // Someone whose household is illegible has no known housemates, and doesn't interrupt the
     // household around them.
-    if not is_illegible(labels.at(label)) {
+    if is_legible[label] {
       has_appeared[label] = true
       (open_label, open_household) = (label, person.household)
     }

@@ -5,17 +5,19 @@ import ./links { Links }
 import ./rivals { Rivals, total }
 
 // Starts from the links that volunteers have confirmed, and adds each convincing pair that has no
-// close rival. The best go first, so a rival drops out once it has lost its other person to a
-// better link.
+// close rival. That's done in rounds, since a rival drops out once it has lost its other person to
+// a better link. A round's best link is worse than the last round's, so there can't be many.
 pub fn choose(candidates: [Candidate], link_points: Int, decided: Decisions) -> Links {
   claim every decision in decided.made { stands(decision, result) }
 
   // Every other link is a convincing candidate, with no close rival left standing.
-  claim every earlier, later in result.later_of {
-    decided.confirmed.has(earlier, later) or any pair in candidates {
-      pair.earlier == earlier
-        and pair.later == later
-        and is_clear(pair, candidates, link_points, decided, result)
+  claim every earlier: Size {
+    if result.later_of.get(earlier) is some(later) {
+      decided.confirmed.has(earlier, later) or any pair in candidates {
+        pair.earlier == earlier
+          and pair.later == later
+          and is_clear(pair, candidates, link_points, decided, result)
+      }
     }
   }
 
@@ -28,51 +30,24 @@ pub fn choose(candidates: [Candidate], link_points: Int, decided: Decisions) -> 
     }
   }
 
-  undecided = Rivals(candidates.filter(pair => decided.leave_open(pair.earlier, pair.later)))
-  best_first = undecided.candidates.sorted_by(pair => -pair.points())
-  prove every pair in best_first {
-    candidates.has(pair) and decided.leave_open(pair.earlier, pair.later)
-  }
-
   var links = decided.confirmed
+  var open = candidates.filter(pair => decided.leave_open(pair.earlier, pair.later))
+  loop {
+    count = open.size
+    add_clear_winners(open, link_points, edit links)
+    open.retain(pair => links.are_free(pair.earlier, pair.later))
+    if open.size == count { return links }
+  }
+}
 
-  // The candidate behind each link that has been added.
-  spec var reasons = SpecMap<Size, Candidate>()
-  for at, pair in best_first {
-    invariant every decision in decided.made { stands(decision, links) }
-    invariant every earlier, later in links.later_of {
-      decided.confirmed.has(earlier, later)
-        or (reasons.get(earlier) is some(reason)
-          and reason.earlier == earlier
-          and reason.later == later)
-    }
-
-    invariant every _, reason in reasons {
-      candidates.has(reason) and is_clear(reason, candidates, link_points, decided, links)
-    }
-
-    invariant every done in best_first[..at] {
-      if convinces(done, link_points) and is_alone(done, candidates) {
-        links.has(done.earlier, done.later)
-      }
-    }
-
-    proof lone_pair_is_free(pair, candidates, decided, links, reasons)
+fn add_clear_winners(open: [Candidate], link_points: Int, edit links: Links) {
+  rivals = Rivals(open)
+  for pair in open {
     is_convincing = pair.points() >= link_points and pair.is_borne_out()
-    if is_convincing
-        and links.are_free(pair.earlier, pair.later)
-        and not undecided.contest(pair, links) {
+    if is_convincing and not rivals.contest(pair) and links.are_free(pair.earlier, pair.later) {
       links.add(pair.earlier, pair.later)
-      prove every other in candidates {
-        if decided.leave_open(other.earlier, other.later) { undecided.candidates.has(other) }
-      }
-
-      prove is_clear(pair, candidates, link_points, decided, links)
-      spec reasons = reasons.with_entry(pair.earlier, pair)
     }
   }
-
-  links
 }
 
 spec fn convinces(pair: Candidate, link_points: Int) -> Bool {
@@ -99,29 +74,5 @@ spec fn is_clear(
 spec fn is_alone(pair: Candidate, candidates: [Candidate]) -> Bool {
   every other in candidates {
     (other.earlier == pair.earlier) == (other.later == pair.later)
-  }
-}
-
-// Every link so far is confirmed or is a candidate, so no other can have taken a lone pair's
-// people.
-proof fn lone_pair_is_free(
-  pair: Candidate,
-  candidates: [Candidate],
-  decided: Decisions,
-  links: Links,
-  reasons: SpecMap<Size, Candidate>,
-) {
-  require decided.confirmed.are_free(pair.earlier, pair.later)
-  require every earlier, later in links.later_of {
-    decided.confirmed.has(earlier, later)
-      or (reasons.get(earlier) is some(reason)
-        and reason.earlier == earlier
-        and reason.later == later)
-  }
-
-  require every _, reason in reasons { candidates.has(reason) }
-
-  claim if is_alone(pair, candidates) {
-    links.has(pair.earlier, pair.later) or links.are_free(pair.earlier, pair.later)
   }
 }

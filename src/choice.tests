@@ -2,7 +2,7 @@ import ./decisions { Decision }
 import ./helpers { decided, scoring }
 
 fn chosen(candidates: [Candidate], made: [Decision] = []) -> List<(Size, Size)> {
-  choose(candidates, 30, decided(made)).later_of.map((earlier, later) => (earlier, later)).sorted()
+  choose(candidates, 30, decided(made)).map((earlier, later) => (earlier, later))
 }
 
 expect chosen([scoring(0, 0, 30), scoring(1, 1, 29)]) == [(0, 0)]

@@ -16,10 +16,33 @@ pub spec fn stands(decision: Decision, links: Links) -> Bool {
   }
 }
 
+// A set of people.
+type Marks { items: List<Bool> = [] }
+
+inline fn Marks.has(self, person: Size) -> Bool { person < @items.size and @items[person] }
+
+fn Marks.add(edit self, person: Size) {
+  claim every other: Size { @has(other) == (other == person or (old self).has(other)) }
+
+  @items.grow_to(person + 1, false)
+  @items[person] = true
+}
+
 pub type Decisions {
   pub readonly made: Set<Decision> = Set(),
   pub readonly confirmed: Links = Links(),
+
+  // Few people have a decision against a link, and these save looking the rest up in `made`.
+  doubted_earlier: Marks = Marks {},
+  doubted_later: Marks = Marks {},
 }
+  claim every decision in @made {
+    match decision {
+      :same(_, _) => true
+      :different(earlier, _) | :not_in_later(earlier) => @doubted_earlier.has(earlier)
+      :not_in_earlier(later) => @doubted_later.has(later)
+    }
+  }
   claim every decision in @made { stands(decision, @confirmed) }
 
 pub fn Decisions.new() -> Decisions { Decisions {} }
@@ -38,15 +61,26 @@ pub fn Decisions.add(edit self, decision: Decision) -> Bool {
   }
 
   if not is_consistent { return false }
-  if decision is :same(earlier, later) { @confirmed.add(earlier, later) }
+  match decision {
+    :same(earlier, later) => @confirmed.add(earlier, later)
+    :different(earlier, _) | :not_in_later(earlier) => @doubted_earlier.add(earlier)
+    :not_in_earlier(later) => @doubted_later.add(later)
+  }
+
   @made.add(decision)
   true
 }
 
 // Returns true if no decision says whether these two are the same person.
-pub fn Decisions.leave_open(self, earlier: Size, later: Size) -> Bool {
-  @confirmed.are_free(earlier, later)
-    and not @made.has(:different(earlier, later))
-    and not @made.has(:not_in_later(earlier))
-    and not @made.has(:not_in_earlier(later))
+pub inline fn Decisions.leave_open(self, earlier: Size, later: Size) -> Bool {
+  claim result == (@confirmed.are_free(earlier, later) and not @rule_out(earlier, later))
+
+  may_be_ruled_out = @doubted_earlier.has(earlier) or @doubted_later.has(later)
+  @confirmed.are_free(earlier, later) and not (may_be_ruled_out and @rule_out(earlier, later))
+}
+
+pub fn Decisions.rule_out(self, earlier: Size, later: Size) -> Bool {
+  @made.has(:different(earlier, later))
+    or @made.has(:not_in_later(earlier))
+    or @made.has(:not_in_earlier(later))
 }

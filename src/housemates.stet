@@ -19,11 +19,13 @@ const max_support = 40
 // Housemates can only add to a score. One who was born, died or left adds nothing.
 pub type Support = u8 where it <= max_support
 
+pub type FamilyPoints = i16 where -256 <= it <= 256
+
 // Two people who may be the same, by their positions in their censuses.
 pub data Candidate {
   earlier: u32,
   later: u32,
-  family_points: i16,
+  family_points: FamilyPoints,
   own_points: i8,
   support: Support = 0,
 }
@@ -49,11 +51,7 @@ pub fn candidates(
   )
 
   var leads = hits
-  leads.push(decided.confirmed.later_of.map((a, b) => Hit {
-    earlier: u32(a),
-    later: u32(b),
-    points: 0,
-  }))
+  leads.push(decided.confirmed.map((a, b) => Hit { earlier: u32(a), later: u32(b), points: 0 }))
 
   leads.parallel_each((_, edit list) => to_circles(edit list, earlier, later))
 

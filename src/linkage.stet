@@ -1,4 +1,5 @@
 // Runs the stages of linking in turn.
+import parallel
 import ./choice
 import ./county { County }
 import ./decisions { Decisions, stands }
@@ -6,13 +7,13 @@ import ./housemates { Candidate }
 import ./links { Links }
 import ./review { Case, is_asked }
 import ./scan
-import ./splits { Split }
+import ./splits { Move }
 
 pub data Linkage {
   links: Links,
   linked: List<Candidate>,  // the links with their scores, in the order of the earlier census
   cases: List<Case>,
-  splits: List<Split>,
+  moves: List<Move>,
 }
 
 pub fn link(county: County, decided: Decisions) -> Linkage {
@@ -34,24 +35,29 @@ fn settle(county: County, candidates: [Candidate], decided: Decisions) -> Linkag
   }
 
   chosen = choice.choose(candidates, county.link_points, decided)
-  Linkage {
-    links: chosen,
-    linked: with_scores(county, chosen, candidates),
-    cases: review.cases(review.open_pairs(candidates, chosen, decided)),
-    splits: splits.find(county, chosen),
-  }
+  (cases, (linked, moves)) = parallel.both_complete(
+    () => review.cases(review.open_pairs(candidates, chosen, decided)),
+    () => parallel.both_complete(
+      () => with_scores(county, chosen, candidates),
+      () => splits.find(county, chosen),
+    ),
+  )
+
+  Linkage { links: chosen, linked, cases, moves }
 }
 
 fn with_scores(county: County, chosen: Links, candidates: [Candidate]) -> List<Candidate> {
-  by_earlier = Map.of(
-    candidates.filter(pair => chosen.has(pair.earlier, pair.later)),
-    pair => (pair.earlier, pair),
-  )
+  var place_of = List<u32?>.filled(county.earlier.people.size, none)
+  for place, pair in candidates {
+    if chosen.has(pair.earlier, pair.later) { place_of[pair.earlier] = u32(place) }
+  }
 
   // A confirmed link isn't a candidate if its later person seemed too young.
-  linked = chosen.later_of.map((earlier, later) => {
-    by_earlier.get(u32(earlier)) else housemates.unsupported(county, earlier, later)
+  chosen.map((earlier, later) => {
+    if place_of[earlier] is some(place) {
+      candidates[place]
+    } else {
+      housemates.unsupported(county, earlier, later)
+    }
   })
-
-  linked.sorted_by(pair => pair.earlier)
 }

@@ -7,12 +7,12 @@ test "an invented county's people are mostly found, and seldom mistaken" {
   truth = invented.county(each(1, 2), 1500)
   (earlier, later) = (truth.earlier.identities, truth.later.identities)
   both = County(census.parse(truth.earlier.text), census.parse(truth.later.text))
-  found = link(both, Decisions()).links
+  found = link(both, Decisions()).links.map((a, b) => earlier[a] == later[b])
 
   still_here = Set.of(earlier).intersection(Set.of(later)).size
-  right = found.later_of.count((a, b) => earlier[a] == later[b])
+  right = found.count(is_right => is_right)
   expect 100 * right >= 85 * still_here
-  expect 100 * right >= 99 * found.later_of.size
+  expect 100 * right >= 99 * found.size
 }
 
 test "a confirmed link stands though nothing in it matches" {

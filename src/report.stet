@@ -40,17 +40,13 @@ pub fn review_csv(county: County, linkage: Linkage) -> Text {
 // Has a row for each member of a household that split, grouped by where they went.
 pub fn splits_csv(county: County, linkage: Linkage) -> Text {
   var out = new_writer(["split", "branch"] + people_columns + ["note"])
-  for split_number, split in linkage.splits {
-    for branch_number, branch in split.branches {
-      for move in branch.moves {
-        out.write_cell("{split_number + 1}")
-        out.write_cell("{branch_number + 1}")
-        write_person(edit out, county.earlier, move.earlier)
-        write_person(edit out, county.later, move.later)
-        out.write_cell(if has_married(county, move) { "married" } else { "" })
-        out.end_row()
-      }
-    }
+  for move in linkage.moves {
+    out.write_cell("{move.split}")
+    out.write_cell("{move.branch}")
+    write_person(edit out, county.earlier, move.earlier)
+    write_person(edit out, county.later, move.later)
+    out.write_cell(if has_married(county, move) { "married" } else { "" })
+    out.end_row()
   }
 
   finished(out)
@@ -68,11 +64,11 @@ pub fn summary(county: County, linkage: Linkage, decided: Decisions) -> Text {
   }
 
   (earlier, later) = (county.earlier.people.size, county.later.people.size)
-  confirmed = decided.confirmed.later_of.size
+  confirmed = decided.made.count(decision => decision is :same(_, _))
   """
     people: {earlier} earlier, {later} later, of whom {born_since} were born since
     links: {linkage.linked.size - confirmed} proposed, with a score of at least {county.link_points}, and {confirmed} confirmed
-    households that split: {linkage.splits.size}
+    households that split: {linkage.moves.last()?.split else 0}
     cases for review: {linkage.cases.size}
     """
 }

@@ -63,6 +63,6 @@ pub spec fn is_asked(pair: Candidate, cases: [Case]) -> Bool {
 }
 
 fn doubt_about(pair: Candidate, open_rivals: Rivals) -> Doubt {
-  if open_rivals.contest(pair, Links()) { return :close_rival }
+  if open_rivals.contest(pair) { return :close_rival }
   if pair.is_borne_out() { :weak } else { :own_fields }
 }

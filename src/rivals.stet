@@ -1,49 +1,51 @@
-// Finds a pair's close rivals quickly, by listing the candidates that each person is in.
+// Says quickly whether a pair has a close rival, by keeping each person's two best candidates.
 import ./county { rival_margin }
 import ./housemates { Candidate }
-import ./links { Links }
 
-pub type Rivals {
-  pub readonly candidates: List<Candidate>,
-  by_earlier: Map<Size, List<Candidate>>,
-  by_later: Map<Size, List<Candidate>>,
-}
-  claim every pair in @candidates {
-    @by_earlier.get(pair.earlier) is some(group) and group.has(pair)
-  }
-  claim every pair in @candidates { @by_later.get(pair.later) is some(group) and group.has(pair) }
-  claim every earlier, group in @by_earlier {
-    every pair in group { pair.earlier == earlier and @candidates.has(pair) }
-  }
-  claim every later, group in @by_later {
-    every pair in group { pair.later == later and @candidates.has(pair) }
-  }
+// Far below any candidate's points.
+const nobody: i16 = -10_000
 
-pub fn Rivals.new(take candidates: List<Candidate>) -> Rivals {
-  claim result.candidates == old candidates
+// One person's best candidate is with `partner`. `runner_up` is the best with anyone else.
+data Lead { partner: u32 = 0, best: i16 = nobody, runner_up: i16 = nobody }
 
-  by_earlier = candidates.group_by(pair => Size(pair.earlier))
-  by_later = candidates.group_by(pair => Size(pair.later))
-  Rivals { candidates, by_earlier, by_later }
+inline fn Lead.best_without(self, partner: u32) -> Int {
+  if partner == @partner { @runner_up } else { @best }
 }
 
-// Returns true if one of the candidates, `pair`, has a close rival whose people are both unlinked.
-pub fn Rivals.contest(self, pair: Candidate, links: Links) -> Bool {
-  claim result == any other in @candidates {
-    (other.earlier == pair.earlier) != (other.later == pair.later)
-      and total(pair) - total(other) < 6
-      and not links.later_of.has(other.earlier)
-      and not links.earlier_of.has(other.later)
+inline fn Lead.add(edit self, partner: u32, points: i16) {
+  if points > @best {
+    self = Lead { partner, best: points, runner_up: i16(@best_without(partner)) }
+  } else if partner != @partner {
+    @runner_up = max(@runner_up, points)
   }
-
-  @by_earlier[pair.earlier].any(other => is_rival(other, pair, links))
-    or @by_later[pair.later].any(other => is_rival(other, pair, links))
 }
 
-fn is_rival(other: Candidate, pair: Candidate, links: Links) -> Bool {
-  (other.earlier == pair.earlier) != (other.later == pair.later)
-    and other.points() > pair.points() - rival_margin
-    and links.are_free(other.earlier, other.later)
+pub type Rivals { by_earlier: List<Lead>, by_later: List<Lead> }
+
+pub fn Rivals.new(candidates: [Candidate]) -> Rivals {
+  var earlier_count = 0, later_count = 0
+  for pair in candidates {
+    earlier_count = max(earlier_count, Int(pair.earlier) + 1)
+    later_count = max(later_count, Int(pair.later) + 1)
+  }
+
+  var by_earlier = List.filled(earlier_count, Lead {}), by_later = List.filled(later_count, Lead {})
+  for pair in candidates {
+    by_earlier[pair.earlier].add(pair.later, i16(pair.points()))
+    by_later[pair.later].add(pair.earlier, i16(pair.points()))
+  }
+
+  Rivals { by_earlier, by_later }
+}
+
+// Returns true if one of the candidates, `pair`, has a close rival among them.
+pub inline fn Rivals.contest(self, pair: Candidate) -> Bool {
+  best_rival = max(
+    @by_earlier[pair.earlier].best_without(pair.later),
+    @by_later[pair.later].best_without(pair.earlier),
+  )
+
+  best_rival > pair.points() - rival_margin
 }
 
 pub spec fn total(pair: Candidate) -> Int { pair.own_points + pair.family_points + pair.support }

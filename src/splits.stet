@@ -1,35 +1,43 @@
 // Finds the households whose members were living apart ten years later.
-import ./census { is_illegible }
 import ./county { County }
 import ./links { Links }
 
-pub data Move { earlier: Size, later: Size }
+// A linked member of a household that split. A branch is the members who were still together in one
+// later household. Both are numbered from 1, and branches are in the order of their first members.
+pub data Move { split: u32, branch: u32, earlier: u32, later: u32 }
 
-// The members of a household who were still together in one later household.
-pub data Branch { later_household: Size, moves: List<Move> }
+// Returns the moves in order of their splits and branches. Only linked people count, and not those
+// whose later household is illegible.
+pub fn find(county: County, links: Links) -> List<Move> {
+  var moves = List<Move>(), split = u32(1)
+  var branch_in = List.filled(county.later.households.count(), u32(0)), homes = List<u32>()
+  for household in 0..county.earlier.households.count() {
+    first = moves.size
+    for earlier in county.earlier.households.members(household) {
+      if links.later_of.get(Size(earlier) + 16) is some(ahead) {
+        county.later.people.prefetch(ahead)
+      }
 
-// Its branches are in the order that their first members had in the earlier household.
-pub data Split { earlier_household: Size, branches: List<Branch> }
-
-// Only linked people count, and not those whose later household is illegible.
-pub fn find(county: County, links: Links) -> List<Split> {
-  var splits = List<Split>()
-  for earlier_household in 0..county.earlier.households.count() {
-    var by_later_household = Map<Size, List<Move>>()
-    for earlier in county.earlier.households.members(earlier_household) {
       later = links.later_of.get(earlier) else continue
       home = county.later.people[later].household
-      if not is_illegible(county.later.label(home)) {
-        by_later_household.get_or_insert(home, []).push(Move { earlier, later })
+      if not county.later.is_label_legible[home] { continue }
+      if branch_in[home] == 0 {
+        homes.push(home)
+        branch_in[home] = u32(homes.size)
       }
+
+      moves.push(Move { split, branch: branch_in[home], earlier, later: u32(later) })
     }
 
-    if by_later_household.size > 1 {
-      branches =
-        by_later_household.map((later_household, moves) => Branch { later_household, moves })
-      splits.push(Split { earlier_household, branches })
+    if homes.size > 1 {
+      moves[first..].sort_by(move => move.branch)
+      split += 1
+    } else {
+      moves.truncate(first)
     }
+
+    while homes.pop() is some(home) { branch_in[home] = 0 }
   }
 
-  splits
+  moves
 }
