@@ -7,8 +7,8 @@ import ./county { County }
 import ./decision_file
 import ./decisions { Decisions }
 import ./linkage
-import ./report
-import ./saving { Output, Refusal }
+import ./report { Report }
+import ./saving { Refusal }
 import ./sheet { Mistake }
 
 // Links the people of two censuses that were taken ten years apart.
@@ -73,19 +73,10 @@ fn run(options: Options) {
   county = read_county(options.earlier.path(), options.later.path())
   decided = read_decisions(options.decisions, county)
   found = linkage.link(county, decided)
-  outputs = [
-    Output {
-      name: "links.csv",
-      text: report.links_csv(county, found, decided),
-      takes_decisions: true,
-    },
-    Output { name: "splits.csv", text: report.splits_csv(county, found), takes_decisions: false },
-    Output { name: "review.csv", text: report.review_csv(county, found), takes_decisions: true },
-  ]
-
+  results = Report(county, found, decided)
   inputs =
     [options.earlier.path(), options.later.path()] + options.decisions.map(file => file.path())
-  saving.save(options.out.path(), outputs, inputs, county, decided) catch e {
+  saving.save(options.out.path(), results, inputs, county, decided) catch e {
     match e {
       Refusal(refusal) => fail refused(options.out.path(), refusal)
       io.Error(error) => fail Failure.not_saved("{error}")

@@ -1,55 +1,147 @@
 // Writes the results as CSV files, for volunteers to open in a spreadsheet.
-import csv { ColumnFormat, Writer }
-import ./census { Census, Person }
+import csv { Writer }
 import ./county { County, is_born_since }
 import ./decisions { Decisions }
 import ./housemates { Candidate }
 import ./linkage { Linkage }
+import ./pen { Cells, LibraryPen, Pen, Styled }
+import ./review { Question }
 import ./splits { Move }
 
-// The links and the review start with an empty column, for a volunteer's decision.
-pub fn links_csv(county: County, linkage: Linkage, decided: Decisions) -> Text {
-  var out = new_writer(["decision"] + pair_columns + ["status"])
-  for pair in linkage.linked {
-    out.write_cell("")
-    write_pair(edit out, county, pair)
-    out.write_cell(
-      if decided.confirmed.has(pair.earlier, pair.later) { "confirmed" } else { "proposed" }
-    )
-    out.end_row()
-  }
-
-  finished(out)
+// The links and the review start with an empty column, for a volunteer's decision. The splits have
+// a row for each member of a household that split, grouped by where they went.
+pub table Output | file_name: Str | takes_decisions: Bool {
+  links          | "links.csv"    | true
+  splits         | "splits.csv"   | false
+  review         | "review.csv"   | true
 }
 
-pub fn review_csv(county: County, linkage: Linkage) -> Text {
-  var out = new_writer(["decision", "case"] + pair_columns + ["doubt"])
-  for number, case in linkage.cases {
-    for question in case {
-      out.write_cell("")
-      out.write_cell("{number + 1}")
-      write_pair(edit out, county, question.pair)
-      out.write_cell(question.doubt.text)
-      out.end_row()
+fn Output.columns(self) -> List<Text> {
+  match self {
+    :links => ["decision"] + pair_columns + ["status"]
+    :splits => ["split", "branch"] + people_columns + ["note"]
+    :review => ["decision", "case"] + pair_columns + ["doubt"]
+  }
+}
+
+fn Output.library_pen(self) -> LibraryPen {
+  formats = @columns()
+    .map(column => pen.format_at(column.ends_with("_page") or column.ends_with("_household")))
+  LibraryPen { writer: Writer.for_people(',', formats, line_ending: :lf) }
+}
+
+pub type Report {
+  county: read County,
+  linkage: read Linkage,
+  decided: read Decisions,
+  earlier: Styled,
+  later: Styled,
+  questions: List<(Size, Question)>,  // with the numbers of their cases
+}
+
+pub fn Report.new(county: County, linkage: Linkage, decided: Decisions) -> Report {
+  var questions = List<(Size, Question)>()
+  for at, case in linkage.cases {
+    for question in case { questions.push((at + 1, question)) }
+  }
+
+  (earlier, later) = (Styled(county.earlier), Styled(county.later))
+  Report { county, linkage, decided, earlier, later, questions }
+}
+
+// A few batches of rows are written side by side, and passed on before the next are begun.
+const pen_count = 4
+
+// Passes a file to `add`, a piece at a time.
+pub fn Report.write<E>(self, output: Output, batch_size: Size = 1024, add: fn([u8]) fails E) {
+  require batch_size > 0
+
+  // Excel needs the byte-order mark to show accents.
+  var headings = output.library_pen()
+  headings.writer.write_row(output.columns())
+  add("\u{feff}{headings.writer.take_text()}")
+
+  count = @row_count(output)
+  var pens = List.filled(pen_count, Pen())
+  for first in 0..count by pen_count * batch_size {
+    pens.parallel_each((at, edit out) => {
+      start = min(first + at * batch_size, count)
+      @write_rows(output, start, min(start + batch_size, count), edit out)
+    })
+
+    for out in pens { add(out.written()) }
+  }
+}
+
+fn Report.row_count(self, output: Output) -> Size {
+  match output {
+    :links => @linkage.linked.size
+    :splits => @linkage.moves.size
+    :review => @questions.size
+  }
+}
+
+inline fn Report.people_in(self, output: Output, row: Size) -> (u32, u32) {
+  match output {
+    :links => (@linkage.linked[row].earlier, @linkage.linked[row].later)
+    :splits => (@linkage.moves[row].earlier, @linkage.moves[row].later)
+    :review => (@questions[row].1.pair.earlier, @questions[row].1.pair.later)
+  }
+}
+
+fn Report.write_rows(self, output: Output, start: Size, end: Size, edit out: Pen) {
+  out.clear()
+  var library = output.library_pen()
+  for row in start..end {
+    if row + 8 < end { @county.later.people.prefetch(@people_in(output, row + 8).1) }
+    (earlier, later) = @people_in(output, row)
+    if @earlier.is_awkward(@county.earlier.people[earlier])
+        or @later.is_awkward(@county.later.people[later]) {
+      @write_row(output, row, edit library)
+      out.add(library.writer.take_text())
+    } else {
+      @write_row(output, row, edit out)
+    }
+  }
+}
+
+fn Report.write_row<T: Cells>(self, output: Output, row: Size, edit out: T) {
+  match output {
+    :links => {
+      pair = @linkage.linked[row]
+      out.text("")
+      @write_pair(pair, edit out)
+      out.text(
+        if @decided.confirmed.has(pair.earlier, pair.later) { "confirmed" } else { "proposed" }
+      )
+    }
+    :splits => {
+      move = @linkage.moves[row]
+      out.number(move.split)
+      out.number(move.branch)
+      @write_people(move.earlier, move.later, edit out)
+      out.text(if has_married(@county, move) { "married" } else { "" })
+    }
+    :review => {
+      (case, question) = @questions[row]
+      out.text("")
+      out.number(case)
+      @write_pair(question.pair, edit out)
+      out.text(question.doubt.text)
     }
   }
 
-  finished(out)
+  out.end_row()
 }
 
-// Has a row for each member of a household that split, grouped by where they went.
-pub fn splits_csv(county: County, linkage: Linkage) -> Text {
-  var out = new_writer(["split", "branch"] + people_columns + ["note"])
-  for move in linkage.moves {
-    out.write_cell("{move.split}")
-    out.write_cell("{move.branch}")
-    write_person(edit out, county.earlier, move.earlier)
-    write_person(edit out, county.later, move.later)
-    out.write_cell(if has_married(county, move) { "married" } else { "" })
-    out.end_row()
-  }
+fn Report.write_pair<T: Cells>(self, pair: Candidate, edit out: T) {
+  @write_people(pair.earlier, pair.later, edit out)
+  for points in [pair.pair_points(), pair.support, pair.points()] { out.number(points) }
+}
 
-  finished(out)
+fn Report.write_people<T: Cells>(self, earlier: Size, later: Size, edit out: T) {
+  out.person(@earlier, @county.earlier.people[earlier])
+  out.person(@later, @county.later.people[later])
 }
 
 fn has_married(county: County, move: Move) -> Bool {
@@ -79,52 +171,3 @@ const people_columns: List<Text> = [
 ]
 
 const pair_columns: List<Text> = people_columns + ["pair_score", "from_housemates", "score"]
-
-fn write_pair(edit out: Writer, county: County, pair: Candidate) {
-  write_person(edit out, county.earlier, pair.earlier)
-  write_person(edit out, county.later, pair.later)
-  for points in [pair.pair_points(), pair.support, pair.points()] { out.write_cell("{points}") }
-}
-
-fn write_person(edit out: Writer, census: Census, position: Size) {
-  person = census.people[position]
-  out.write_cell(census.pages.words.at(person.page))
-  out.write_cell(census.lines.words.at(person.line))
-  out.write_cell(census.label(person.household))
-  out.write_cell(entry(census, person))
-}
-
-// Such as "John Smith, Head, M, 41, Ashcombe".
-fn entry(census: Census, person: Person) -> Text {
-  sex = match person.sex {
-    some(:male) => "M"
-    some(:female) => "F"
-    none => "?"
-  }
-
-  age = if person.age is some(years) { "{years}" } else { "?" }
-  "{name(census, person)}, {shown(census.relations.at(person.relation))}, {sex}, {age}, {shown(census.birthplaces.at(person.birthplace))}"
-}
-
-fn name(census: Census, person: Person) -> Text {
-  "{shown(census.forenames.at(person.forename))} {shown(census.surnames.at(person.surname))}"
-}
-
-fn shown(field: Str) -> Str {
-  if field.is_empty() { "?" } else { field }
-}
-
-// A page or a household such as 3/4 is marked as text, or a spreadsheet would make it a date.
-fn new_writer(columns: [Text]) -> Writer {
-  formats = columns.map(column => {
-    is_label = column.ends_with("_page") or column.ends_with("_household")
-    if is_label { ColumnFormat.words } else { ColumnFormat.general }
-  })
-
-  var out = Writer.for_people(',', formats, line_ending: :lf)
-  out.write_row(columns)
-  out
-}
-
-// Excel needs the byte-order mark to show accents.
-fn finished(take out: Writer) -> Text { "\u{feff}{out.take_text()}" }

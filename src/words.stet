@@ -9,6 +9,11 @@ pub fn Words.count(self) -> Size { @bounds.size - 1 }
 
 pub inline fn Words.at(self, number: Size) -> Str { @text[@bounds[number]..@bounds[number + 1]] }
 
+// Returns all the bytes from a word's first on, and how many of them are the word.
+pub inline fn Words.from(self, number: Size) -> ([u8], Size) {
+  (@text.bytes[@bounds[number]..], @bounds[number + 1] - @bounds[number])
+}
+
 // A text's size and its first and last eight bytes, which are all of most.
 data Ends { head: u64, tail: u64, size: Size }
 

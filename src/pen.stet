@@ -1,0 +1,258 @@
+// Writes rows of results, byte for byte as the csv library writes them for a spreadsheet.
+//
+// The library is slow, since it searches every cell for a formula. So it's asked about each of a
+// census's words once, and only writes the rows that have an awkward one.
+import csv { ColumnFormat, Writer }
+import parallel
+import ./census { Census, Person, Sex }
+import ./words { Words }
+
+// What a word does to its row. After a cell that doesn't start like text, all are put in quotes.
+type Style = plain | starts_quoting | awkward
+
+type Place = label | forename | name
+
+const digits = ascii_set("0123456789")
+const letters = ascii_set_where(byte => byte.is_letter() or byte == ' ')
+
+fn style_of(word: Str, place: Place) -> Style {
+  is_usual = if place == :label {
+    word.size <= 11 and word.skip(0, digits) == word.size and not word.starts_with("0")
+  } else {
+    word.size > 0 and word.skip(0, letters) == word.size
+  }
+
+  if is_usual { return :plain }
+
+  cell = match place {
+    :label => copy word
+    :forename => "{shown(word)} a, a"
+    :name => "a, {shown(word)}, a"
+  }
+
+  var writer = Writer.for_people(',', [format_at(place == :label)], line_ending: :lf)
+  writer.write_cell(cell)
+  writer.write_cell("x")
+  written = writer.take_text()
+  if written == (if place == :label { "{cell},x\n" } else { "\"{cell}\",x\n" }) { return :plain }
+
+  // Any other reason for quotes could depend on the words beside this one.
+  is_marked = place != :name and (cell.starts_with("?") or cell.starts_with("["))
+  if is_marked and written == "\"{cell}\",\"x\"\n" { :starts_quoting } else { :awkward }
+}
+
+// A page or a household such as 3/4 is marked as text, or a spreadsheet would make it a date.
+pub fn format_at(is_label: Bool) -> ColumnFormat {
+  if is_label { :words } else { :general }
+}
+
+fn shown(field: Str) -> Str {
+  if field.is_empty() { "?" } else { field }
+}
+
+// A census, and the style of each of its words.
+pub type Styled {
+  pub readonly census: read Census,
+  pages: List<Style>,
+  labels: List<Style>,
+  forenames: List<Style>,
+  surnames: List<Style>,
+  relations: List<Style>,
+  birthplaces: List<Style>,
+}
+
+pub fn Styled.new(census: Census) -> Styled {
+  Styled {
+    census,
+    pages: styles(census.pages.words, :label),
+    labels: styles(census.labels, :label),
+    forenames: styles(census.forenames, :forename),
+    surnames: styles(census.surnames, :name),
+    relations: styles(census.relations, :name),
+    birthplaces: styles(census.birthplaces, :name),
+  }
+}
+
+fn styles(all: Words, place: Place) -> List<Style> {
+  parallel.filled_by(all.count(), number => style_of(all.at(number), place))
+}
+
+pub inline fn Styled.is_awkward(self, person: Person) -> Bool {
+  (@pages[person.page] == :awkward)
+    | (@labels[@census.label_of_household[person.household]] == :awkward)
+    | (@forenames[person.forename] == :awkward)
+    | (@surnames[person.surname] == :awkward)
+    | (@relations[person.relation] == :awkward)
+    | (@birthplaces[person.birthplace] == :awkward)
+}
+
+// What a row can be written to. A `text` is one of the program's own, which starts with a letter or
+// is empty, and has no quote.
+pub trait Cells {
+  text(edit self, cell: Str)
+  number(edit self, number: Int)
+  person(edit self, side: Styled, person: Person)
+  end_row(edit self)
+}
+
+pub type LibraryPen { pub writer: Writer }
+
+pub LibraryPen is Cells {
+  fn text(edit self, cell: Str) { @writer.write_cell(cell) }
+  fn number(edit self, number: Int) { @writer.write_cell("{number}") }
+  fn end_row(edit self) { @writer.end_row() }
+
+  // The entry is like "John Smith, Head, M, 41, Ashcombe".
+  fn person(edit self, side: Styled, person: Person) {
+    people = side.census
+    @writer.write_cell(people.pages.words.at(person.page))
+    @writer.write_cell(people.lines.words.at(person.line))
+    @writer.write_cell(people.label(person.household))
+
+    forename = shown(people.forenames.at(person.forename))
+    surname = shown(people.surnames.at(person.surname))
+    relation = shown(people.relations.at(person.relation))
+    birthplace = shown(people.birthplaces.at(person.birthplace))
+    age = if person.age is some(years) { "{years}" } else { "?" }
+    sex = Char(sex_letter(person.sex))
+    @writer.write_cell("{forename} {surname}, {relation}, {sex}, {age}, {birthplace}")
+  }
+}
+
+inline fn sex_letter(sex: Sex?) -> u8 {
+  "?MF"[if sex is some(known) { 1 + Int(known) } else { 0 }]
+}
+
+// Writes rows that have no awkward word. Only `size` of the bytes are in use, and the rest are room
+// to copy short words by whole vectors.
+pub type Pen { bytes: List<u8> = [], size: Size = 0, is_quoting: Bool = false }
+
+pub fn Pen.new() -> Pen { Pen {} }
+pub fn Pen.written(self) -> [u8] { @bytes[..@size] }
+pub fn Pen.clear(edit self) { @size = 0 }
+
+// More than a person's cells take, if none of their words is longer than `stride`.
+const margin = 512
+const stride = 32
+
+pub fn Pen.add(edit self, bytes: [u8]) {
+  @make_room(bytes.size)
+  @bytes[@size..@size + bytes.size].copy_from(bytes)
+  @size += bytes.size
+}
+
+inline fn Pen.make_room(edit self, size: Size) {
+  if @bytes.size - @size < size + margin { @bytes.grow_to(2 * (@size + size + margin), 0) }
+}
+
+inline fn Pen.put(edit self, byte: u8) {
+  @bytes[@size] = byte
+  @size += 1
+}
+
+inline fn Pen.put_two(edit self, first: u8, second: u8) {
+  @bytes.store_le16(@size, u16(first) | (u16(second) << 8))
+  @size += 2
+}
+
+inline fn Pen.put_quote(edit self) {
+  if @is_quoting { @put('"') }
+}
+
+inline fn Pen.end_cell(edit self) {
+  @put_quote()
+  @put(',')
+}
+
+inline fn Pen.put_word(edit self, all: Words, number: Size) {
+  (rest, size) = all.from(number)
+  if size <= stride and rest.size >= stride {
+    @bytes[@size..@size + stride].copy_from(rest[..stride])
+    @size += size
+  } else {
+    @add(rest[..size])
+  }
+}
+
+inline fn Pen.put_shown(edit self, all: Words, number: Size) {
+  before = @size
+  @put_word(all, number)
+  if @size == before { @put('?') }
+}
+
+inline fn Pen.word_cell(edit self, all: Words, number: Size, style: Style) {
+  @is_quoting = @is_quoting | (style == :starts_quoting)
+  @put_quote()
+  @put_word(all, number)
+  @end_cell()
+}
+
+inline fn Pen.put_number(edit self, number: Int) {
+  if 0 <= number < 100 {
+    is_long = Int(number >= 10)
+    @bytes[@size] = '0' + u8(number / 10)
+    @bytes[@size + is_long] = '0' + u8(number % 10)
+    @size += 1 + is_long
+  } else {
+    @put_long_number(number)
+  }
+}
+
+fn Pen.put_long_number(edit self, number: Int) {
+  if number < 0 { @put('-') }
+  var rest = number.abs(), first = @size
+  while rest > 0 {
+    @put('0' + u8(rest % 10))
+    rest /= 10
+  }
+
+  @bytes[first..@size].reverse()
+}
+
+pub Pen is Cells {
+  fn text(edit self, cell: Str) {
+    @make_room(0)
+    is_quoted = @is_quoting or cell.has(',')
+    if is_quoted { @put('"') }
+    if not cell.is_empty() { @add(cell) }
+    if is_quoted { @put('"') }
+    @put(',')
+  }
+
+  fn number(edit self, number: Int) {
+    @make_room(0)
+    @is_quoting = @is_quoting | (number < 0)
+    @put_quote()
+    @put_number(number)
+    @end_cell()
+  }
+
+  fn end_row(edit self) {
+    @bytes[@size - 1] = '\n'
+    @is_quoting = false
+  }
+
+  fn person(edit self, side: Styled, person: Person) {
+    @make_room(0)
+    people = side.census
+    label = people.label_of_household[person.household]
+    @word_cell(people.pages.words, person.page, side.pages[person.page])
+    @word_cell(people.lines.words, person.line, :plain)
+    @word_cell(people.labels, label, side.labels[label])
+
+    @is_quoting = @is_quoting | (side.forenames[person.forename] == :starts_quoting)
+    @put('"')
+    @put_shown(people.forenames, person.forename)
+    @put(' ')
+    @put_shown(people.surnames, person.surname)
+    @put_two(',', ' ')
+    @put_shown(people.relations, person.relation)
+    @put_two(',', ' ')
+    @put(sex_letter(person.sex))
+    @put_two(',', ' ')
+    if person.age is some(years) { @put_number(years) } else { @put('?') }
+    @put_two(',', ' ')
+    @put_shown(people.birthplaces, person.birthplace)
+    @put_two('"', ',')
+  }
+}

@@ -1,0 +1,119 @@
+import random { Rng }
+import ./census
+import ./helpers { heading, one_of }
+import ./links { Links }
+import ./review { Doubt }
+
+fn written(results: Report, output: Output, batch_size: Size) -> Text {
+  var bytes = List<u8>()
+  results.write(output, batch_size, piece => bytes.extend(piece))
+  bytes.into_text() else panic("it's UTF-8")
+}
+
+// The plain version has the csv library write every cell.
+fn plainly_written(results: Report, output: Output) -> Text {
+  var out = output.library_pen()
+  out.writer.write_row(output.columns())
+  for row in 0..results.row_count(output) { results.write_row(output, row, edit out) }
+  "\u{feff}{out.writer.take_text()}"
+}
+
+const scraps: [Str] = [
+  "a",
+  "Lee",
+  "é",
+  "7",
+  "0",
+  "12",
+  " ",
+  ",",
+  ", ",
+  ";",
+  "?",
+  "[",
+  "]",
+  "(",
+  ".",
+  "/",
+  "'",
+  "\"\"",
+  "-",
+  "+",
+  "=",
+  "@",
+  "\t",
+  "\n",
+  "\r",
+  "\u{a0}",
+  "\u{feff}",
+  "＝",
+  "true",
+  "E5",
+  "%",
+  "123456789012",
+  "Ashton under Lyne in the county of Lancaster",
+]
+
+// A quoted cell, which is now and then made of whatever could trouble a spreadsheet.
+fn any_cell(edit rng: Rng, usual: [Str]) -> Text {
+  if not rng.chance(0.15) { return one_of(edit rng, usual) }
+  var cell = ""
+  for _ in 0..rng.below(4) { cell.add(one_of(edit rng, scraps)) }
+  "\"{cell}\""
+}
+
+const population = 24
+
+fn any_census(edit rng: Rng) -> census.Census {
+  var text: Text = heading
+  for line in 0..population {
+    cells = [
+      any_cell(edit rng, ["1", "9a", "?"]),
+      "{line * 1001}",
+      any_cell(edit rng, ["{line}", "H{line}", "?", ""]),
+      any_cell(edit rng, ["Ann", "Mary Ann", "?", "", "[illegible]"]),
+      any_cell(edit rng, ["Lee", "O'Brien", "?", ""]),
+      any_cell(edit rng, ["Head", "Wife", "Son-in-law", ""]),
+      one_of(edit rng, ["M", "F", ""]),
+      one_of(edit rng, ["0", "9", "10", "99", "100", ""]),
+      any_cell(edit rng, ["Wick", "\"Wick, Wessex\"", ""]),
+    ]
+
+    // A blank entry takes the place of one that would be refused.
+    row = cells.join(",") + "\n"
+    is_valid = (census.parse(text + row).people.size > line) catch _ { false }
+    text.add(if is_valid { row } else { "1,{line * 1001},?,,,,,,\n" })
+  }
+
+  census.parse(text)
+}
+
+test "every row is as the csv library would write it" (seed: Int, batch_size: u8) {
+  var rng = random.new(seed)
+  both = County(any_census(edit rng), any_census(edit rng))
+  pairs = List.filled_by(population, at => Candidate {
+    earlier: u32(at),
+    later: u32(rng.below(population)),
+    own_points: i8(rng.between(-20, 40)),
+    family_points: i16(rng.between(-20, 56)),
+    support: u8(rng.below(41)),
+  })
+
+  found = Linkage {
+    links: Links(),
+    linked: pairs,
+    cases: pairs.map(pair => [Question { pair, doubt: Doubt.all[rng.below(3)], cluster: 0 }]),
+    moves: pairs.map(pair => Move {
+      split: 1 + 997 * pair.earlier,
+      branch: 1,
+      earlier: pair.earlier,
+      later: pair.later,
+    }),
+  }
+
+  made = helpers.decided([:same(0, pairs[0].later)])
+  results = Report(both, found, made)
+  for output in Output.all {
+    expect written(results, output, 1 + batch_size % 8) == plainly_written(results, output)
+  }
+}
