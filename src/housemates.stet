@@ -11,6 +11,7 @@ import ./decisions { Decisions }
 import ./grouping { Groups }
 import ./likeness { Ceilings }
 import ./profile { Brief, Profiles, illegible }
+import ./quick_score
 import ./scan { Hit, Shortlist }
 import ./score
 
@@ -173,8 +174,8 @@ simd fn Comparison.compare_batch(self, batch: Size, leads: [List<Hit>]) -> List<
 inline fn Comparison.member(self, position: u32) -> Member {
   profiles = @county.profiles
   brief = profiles.earlier[position]
-  best_family_points = Int(profiles.surnames[brief.surname]?.weight else 0)
-    + (profiles.birthplaces[brief.birthplace]?.weight else 0)
+  best_family_points = Int(profiles.surnames.measures[brief.surname].weight)
+    + profiles.birthplaces.measures[brief.birthplace].weight
   Member {
     position,
     brief,
@@ -277,8 +278,10 @@ pub inline fn unsupported(county: County, earlier: Size, later: Size) -> Candida
   Candidate {
     earlier: u32(earlier),
     later: u32(later),
-    own_points: i8(score.forename_part(profiles, a, b) + score.vital_part(a, b)),
-    family_points: i16(score.surname_part(profiles, a, b) + score.birthplace_part(profiles, a, b)),
+    own_points: i8(quick_score.forename(profiles, a, b) + quick_score.vitals(a, b)),
+    family_points: i16(
+      quick_score.surname(profiles, a, b) + quick_score.birthplace(profiles, a, b)
+    ),
   }
 }
 

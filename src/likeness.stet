@@ -5,7 +5,7 @@
 import masks
 import parallel
 import cpu/simd512
-import ./profile { Name, NameNumber }
+import ./profile { NameNumber, Names }
 import ./spelling { slot_count }
 
 pub const lanes = 64
@@ -22,27 +22,27 @@ data Probe { name: NameNumber, pair_count: u8, weight: u8 }
 // The later names. `slots` has the letter pairs of each in turn.
 pub type Probes { names: List<Probe>, slots: List<u16> }
 
-pub fn Probes.new(names: [Name?], numbers: [NameNumber]) -> Probes {
+pub fn Probes.new(names: Names, numbers: [NameNumber]) -> Probes {
   var probes = Probes { names: numbers.map(number => probe(names, number)), slots: [] }
 
   // The loop over a name's pairs is then easy for the processor to predict.
   probes.names.sort_by_int(each => each.pair_count)
   for each in probes.names {
-    if names[each.name] is some(name) { name.signature.each_slot(slot => probes.slots.push(slot)) }
+    names.signatures[each.name].each_slot(slot => probes.slots.push(slot))
   }
 
   probes
 }
 
-fn probe(names: [Name?], number: NameNumber) -> Probe {
-  name = names[number] else return Probe { name: number, pair_count: 0, weight: 0 }
-  Probe { name: number, pair_count: u8(name.signature.pair_count()), weight: name.weight }
+fn probe(names: Names, number: NameNumber) -> Probe {
+  measures = names.measures[number]
+  Probe { name: number, pair_count: measures.pair_count, weight: measures.weight }
 }
 
 // Scores a tile of earlier names, one in each lane, against every later name. Returns, for each of
 // them, the later names that score at least `least`.
 pub simd fn compare(
-  names: [Name?],
+  names: Names,
   tile: [NameNumber],
   later: Probes,
   unlike: i8,
@@ -57,20 +57,26 @@ pub simd fn compare(
   var has_slot = List<Counts>.filled(slot_count, [0; lanes])
   var pair_counts: Counts = [0; lanes], weights: Counts = [0; lanes]
   for lane, number in tile {
-    name = names[number] else continue
-    name.signature.each_slot(slot => { has_slot[slot][lane] = 1 })
-    pair_counts[lane] = u8(name.signature.pair_count())
-    weights[lane] = name.weight
+    names.signatures[number].each_slot(slot => { has_slot[slot][lane] = 1 })
+    pair_counts[lane] = names.measures[number].pair_count
+    weights[lane] = names.measures[number].weight
   }
 
+  // Unlike names are seldom wanted, but an illegible one isn't unlike any.
   used_lanes = u64.max_value() >> (lanes - tile.size)
+  always = if least <= unlike {
+    used_lanes
+  } else {
+    masks.bitmask_x64(k => weights[k] == 0) & used_lanes
+  }
+
   var found = List.filled(tile.size, List<Likeness>()), at: Size = 0
-  var rows = [[i8(0); lanes]; batch_size], passed = [u64(0); batch_size]
-  var numbers = [u32(0); batch_size]
+  var commons = [[u8(0); lanes]; batch_size], places = [u8(0); batch_size]
+  var points: Row = [0; lanes]
   for batch in later.names.chunks(batch_size) {
     // Whether a name is like any in the tile can't be predicted, so this loop doesn't branch on it.
     var kept: Size = 0
-    for each in batch {
+    for place, each in batch {
       var common: Counts = [0; lanes]
       for slot in later.slots[at..at + each.pair_count] {
         row = has_slot[slot]
@@ -78,26 +84,30 @@ pub simd fn compare(
       }
 
       at += each.pair_count
-      var points: Row = [0; lanes]
-      for k in 0..lanes {
-        differing = pair_counts[k] +% each.pair_count -% common[k] -% common[k]
-        legible_points = lane_points(common[k], differing, min(weights[k], each.weight), unlike)
-        points[k] = if min(pair_counts[k], each.pair_count) == 0 { 0 } else { legible_points }
-      }
+      alike = masks.bitmask_x64(k => {
+        twice = common[k] +% common[k]
+        twice +% twice >= pair_counts[k] +% each.pair_count
+      })
 
-      mask = masks.bitmask_x64(k => points[k] >= least) & used_lanes
-      rows[kept] = points
-      passed[kept] = mask
-      numbers[kept] = each.name
-      kept += Int(mask != 0)
+      commons[kept] = common
+      places[kept] = u8(place)
+      kept += Int((((alike & used_lanes) | always) != 0) | (each.weight == 0))
     }
 
     for row in 0..kept {
-      var mask = passed[row]
-      while mask != 0 {
-        lane = masks.first_set_bit(mask)
-        found[lane].push(Likeness { name: numbers[row], points: rows[row][lane] })
-        mask = masks.clear_first_set_bit(mask)
+      (each, common) = (batch[places[row]], commons[row])
+      for k in 0..lanes {
+        differing = pair_counts[k] +% each.pair_count -% common[k] -% common[k]
+        weight = min(weights[k], each.weight)
+        legible_points = lane_points(common[k], differing, weight, unlike)
+        points[k] = if weight == 0 { 0 } else { legible_points }
+      }
+
+      var passed = masks.bitmask_x64(k => points[k] >= least) & used_lanes
+      while passed != 0 {
+        lane = masks.first_set_bit(passed)
+        found[lane].push(Likeness { name: each.name, points: points[lane] })
+        passed = masks.clear_first_set_bit(passed)
       }
     }
   }
@@ -125,11 +135,11 @@ pub data Ceilings { class_of: List<Class>, of_name: List<Row> }
 
 // Gives each name the class of the common one that it's most like. Any classes would give the same
 // results, but these keep the ceilings low.
-pub fn classes(names: [Name?], common: [NameNumber]) -> List<Class> {
-  heads = common.filter_map(number => names[number]?.signature).first_items(lanes - 1).list()
-  parallel.map(names, each => {
-    if each is some(name) { nearest_class(name.signature, heads) } else { 0 }
-  })
+pub fn classes(names: Names, common: [NameNumber]) -> List<Class> {
+  heads = common.first_items(lanes - 1).map(number => names.signatures[number])
+  var class_of = parallel.map(names.signatures, signature => nearest_class(signature, heads))
+  class_of[profile.illegible] = 0
+  class_of
 }
 
 simd fn nearest_class(signature: spelling.Signature, heads: [spelling.Signature]) -> Class {

@@ -38,6 +38,29 @@ pub type NameNumber = u32
 
 pub const illegible: NameNumber = 0
 
+// Both are 0 for the illegible name.
+pub data Measures { pair_count: u8, weight: u8 }
+
+// The distinct names in one field. The signatures are apart, so that each can be one cache line.
+pub type Names { pub readonly signatures: List<Signature>, pub readonly measures: List<Measures> }
+
+pub fn Names.new(names: [Name?]) -> Names {
+  Names {
+    signatures: names.map(name => name?.signature else Signature.blank()),
+    measures: names.map(name => Measures {
+      pair_count: u8(name?.signature.pair_count() else 0),
+      weight: name?.weight else 0,
+    }),
+  }
+}
+
+pub fn Names.count(self) -> Size { @measures.size }
+
+pub fn Names.get(self, number: NameNumber) -> Name? {
+  weight = try Weight.of(@measures[number].weight)
+  Name { signature: @signatures[number], weight }
+}
+
 // A profile as it's stored, with numbers in place of its names.
 pub data Brief {
   forename: NameNumber,
@@ -51,18 +74,18 @@ pub data Brief {
 
 // `earlier` and `later` are in the order of their censuses' people.
 pub data Profiles {
-  forenames: List<Name?>,
-  surnames: List<Name?>,
-  birthplaces: List<Name?>,
+  forenames: Names,
+  surnames: Names,
+  birthplaces: Names,
   earlier: List<Brief>,
   later: List<Brief>,
 }
 
 pub fn Profiles.full(self, brief: Brief) -> Profile {
   Profile {
-    forename: @forenames[brief.forename],
-    surname: @surnames[brief.surname],
-    birthplace: @birthplaces[brief.birthplace],
+    forename: @forenames.get(brief.forename),
+    surname: @surnames.get(brief.surname),
+    birthplace: @birthplaces.get(brief.birthplace),
     born: brief.born,
     sex: brief.sex,
     may_be_bride: brief.may_be_bride,
@@ -126,7 +149,7 @@ inline fn Field.of(self, person: Person) -> u32 {
 }
 
 // The distinct names in one field, and for each census, the number of each of its spellings.
-type FieldNames { names: List<Name?>, by_spelling: List<List<NameNumber>> }
+type FieldNames { names: Names, by_spelling: List<List<NameNumber>> }
 
 fn names_in(field: Field, earlier: Census, later: Census) -> FieldNames {
   // No legible name has an empty key, so that stands for the illegible one.
@@ -160,7 +183,7 @@ fn names_in(field: Field, earlier: Census, later: Census) -> FieldNames {
   })
 
   by_spelling = key_numbers.map(numbers => numbers.map(key => name_of_key[key]))
-  FieldNames { names: names.keys(), by_spelling }
+  FieldNames { names: Names(names.keys()), by_spelling }
 }
 
 // Returns the weight of a name that `count` of `population` people have.

@@ -18,7 +18,8 @@ import cpu/simd512
 import ./census { Sex }
 import ./grouping { Groups }
 import ./likeness { Ceilings, Class, Likeness, Probes, Row, lanes }
-import ./profile { Brief, Name, NameNumber, Profiles, illegible }
+import ./profile { Brief, NameNumber, Names, Profiles, illegible }
+import ./quick_score
 import ./score
 
 // Two people, by their positions in their censuses.
@@ -36,18 +37,19 @@ table Pass   | unlike: i8 {
 pub fn shortlist(profiles: Profiles, floor: Int, later: [u32]) -> Shortlist {
   require i8.min_value() <= floor <= i8.max_value()
 
-  // Each pass finds its own field's ceilings, which the passes after it use.
+  classes = parallel.map([Pass.forename, Pass.birthplace], pass => pass.classes(profiles, later))
   var found = Shortlist {
-    forenames: unknown(profiles.forenames),
-    birthplaces: unknown(profiles.birthplaces),
+    forenames: Ceilings { class_of: classes[0], of_name: [] },
+    birthplaces: Ceilings { class_of: classes[1], of_name: [] },
   }
 
-  for pass in Pass.all {
-    (hits, ceilings) = run(pass, profiles, i8(floor), later, found)
+  // Each pass finds its own field's ceilings, which the passes after it use.
+  for plan in take plans(profiles, i8(floor), later, found) {
+    (hits, ceilings) = plan.run(profiles, found)
     found.hits.append(hits)
-    match pass {
-      :forename => found.forenames = ceilings
-      :birthplace => found.birthplaces = ceilings
+    match plan.pass {
+      :forename => found.forenames.of_name = ceilings
+      :birthplace => found.birthplaces.of_name = ceilings
       :surname => {}
     }
   }
@@ -55,8 +57,14 @@ pub fn shortlist(profiles: Profiles, floor: Int, later: [u32]) -> Shortlist {
   found
 }
 
-fn unknown(names: [Name?]) -> Ceilings {
-  Ceilings { class_of: List.filled(names.size, Class(0)), of_name: [] }
+fn Pass.classes(self, profiles: Profiles, later: [u32]) -> List<Class> {
+  names = @names(profiles)
+  var counts = List.filled(names.count(), 0)
+  for position in later { counts[@name_of(profiles.later[position])] += 1 }
+
+  var common_first = List.filled_by(names.count() - 1, at => u32(at + 1))
+  common_first.sort_by_int(name => -counts[name])
+  likeness.classes(names, common_first)
 }
 
 inline fn Pass.name_of(self, person: Brief) -> NameNumber {
@@ -67,7 +75,7 @@ inline fn Pass.name_of(self, person: Brief) -> NameNumber {
   }
 }
 
-fn Pass.names(self, profiles: Profiles) -> [Name?] {
+fn Pass.names(self, profiles: Profiles) -> read Names {
   match self {
     :forename => profiles.forenames
     :birthplace => profiles.birthplaces
@@ -87,7 +95,7 @@ data Traits {
 const traits_count = 48
 
 inline fn traits_code(person: Brief) -> Class {
-  sex = if person.sex is some(legible) { 1 + Int(legible) } else { 0 }
+  sex = Int(quick_score.sex_code(person))
   Class(
     16 * sex
       + 8 * Int(person.may_be_bride)
@@ -110,11 +118,11 @@ fn Traits.new(code: Size) -> Traits {
 
 // The points for sex, and for the names that can't be alike in this pass.
 fn Pass.trait_points(self, a: Traits, b: Traits) -> Int {
-  surnames_count = a.has_surname and b.has_surname and not (a.may_be_bride and b.may_be_bride)
-  birthplaces_count = a.has_birthplace and b.has_birthplace
+  has_surnames = a.has_surname and b.has_surname and not (a.may_be_bride and b.may_be_bride)
+  has_birthplaces = a.has_birthplace and b.has_birthplace
   score.sex_points(a.sex, b.sex)
-    + (if self != :surname and surnames_count { score.unlike_surname } else { 0 })
-    + (if self == :forename and birthplaces_count { score.unlike_birthplace } else { 0 })
+    + (if self != :surname and has_surnames { score.unlike_surname } else { 0 })
+    + (if self == :forename and has_birthplaces { score.unlike_birthplace } else { 0 })
 }
 
 // In a lane, an illegible birth year is far from every other, and the traits make up for that.
@@ -137,10 +145,13 @@ fn trait_row(pass: Pass, a: Traits) -> Row {
   row
 }
 
-// Later people, with a list for each thing that's compared. The lists have spare lanes at the end.
+// What's compared of one later person.
+data Lane { forename: Class, birthplace: Class, year: u8, traits: Class }
+
+// Later people, with a list for each part of a lane. The lists have spare lanes at the end.
 type Columns {
   people: List<u32> = [],
-  forenames: List<u8> = [],  // classes
+  forenames: List<u8> = [],
   birthplaces: List<u8> = [],
   years: List<u8> = [],
   traits: List<u8> = [],
@@ -156,63 +167,18 @@ fn Columns.grow_to(edit self, size: Size) {
 
 // A surname that isn't alike costs points unless it's illegible or a bride's. So those people are
 // put in sections of their own, and far less of the rest has to be looked at.
-const section_count = 3
+fn Pass.section_count(self) -> Size {
+  if self == :surname { 1 } else { 3 }
+}
 
 inline fn Pass.section_of(self, person: Brief) -> Size {
-  if self == :surname {
-    0
-  } else if person.surname == illegible {
-    1
-  } else {
-    2 * Int(person.may_be_bride)
-  }
+  if self == :surname { return 0 }
+  if person.surname == illegible { 2 } else { Int(person.may_be_bride) }
 }
 
-// Some later people, in order of the pass's name.
 type Section {
-  starts: List<u32>,  // by name
-  columns: Columns,
-  best_points: List<Int>,  // for birth year and traits, by earlier code of traits
-}
-
-fn Section.new(
-  pass: Pass,
-  number: Size,
-  profiles: Profiles,
-  later: [u32],
-  found: Shortlist,
-) -> Section {
-  groups = Groups(later.size, pass.names(profiles).size, at => {
-    person = profiles.later[later[at]]
-    if pass.section_of(person) == number { pass.name_of(person) } else { none }
-  })
-
-  var lined_up = Columns {}, present = [false; lanes]
-  lined_up.grow_to(groups.everyone().size + lanes)
-  for lane, at in groups.everyone() {
-    person = profiles.later[later[at]]
-    code = traits_code(person)
-    lined_up.people[lane] = later[at]
-    lined_up.forenames[lane] = found.forenames.class_of[person.forename]
-    lined_up.birthplaces[lane] = found.birthplaces.class_of[person.birthplace]
-    lined_up.years[lane] = person.born else far_year
-    lined_up.traits[lane] = code
-    present[code] = true
-  }
-
-  best_points = List.filled_by(traits_count, ours => {
-    var best = Int(i8.min_value())
-    for theirs in 0..traits_count {
-      if present[theirs] {
-        best = max(best, pass.trait_points(Traits(ours), Traits(theirs)))
-      }
-    }
-
-    best + score.points_by_gap[0]
-  })
-
-  starts = List.filled_by(groups.count() + 1, name => u32(groups.start(name)))
-  Section { starts, columns: lined_up, best_points }
+  starts: List<u32>,      // in the plan's columns, by name
+  best_points: List<i8>,  // for birth year and traits, by earlier code of traits
 }
 
 inline fn Section.count(self, name: NameNumber) -> Int {
@@ -223,131 +189,171 @@ inline fn Section.count(self, name: NameNumber) -> Int {
 type Plan {
   pass: Pass,
   floor: i8,
-  earlier: Groups,  // by name
+  earlier: Groups,   // by name
+  columns: Columns,  // in order of section and name
   sections: List<Section>,
-  probes: Probes,
-  class_of: List<Class>,
+  earlier_names: List<NameNumber>,
+  later_names: Probes,
 }
 
-fn run(
-  pass: Pass,
-  profiles: Profiles,
-  floor: i8,
-  later: [u32],
-  found: Shortlist,
-) -> (List<List<Hit>>, Ceilings) {
+fn plans(profiles: Profiles, floor: i8, later: [u32], found: Shortlist) -> List<Plan> {
+  later_lanes = parallel.map(later, position => {
+    person = profiles.later[position]
+    Lane {
+      forename: found.forenames.class_of[person.forename],
+      birthplace: found.birthplaces.class_of[person.birthplace],
+      year: person.born else far_year,
+      traits: traits_code(person),
+    }
+  })
+
+  parallel.map(Pass.all, pass => Plan(pass, floor, profiles, later, later_lanes))
+}
+
+fn Plan.new(pass: Pass, floor: i8, profiles: Profiles, later: [u32], later_lanes: [Lane]) -> Plan {
   names = pass.names(profiles)
-  (earlier, sections) = parallel.both_complete(
-    () => Groups(profiles.earlier.size, names.size, at => pass.name_of(profiles.earlier[at])),
-    () => parallel.filled_by(if pass == :surname { 1 } else { section_count }, number => {
-      Section(pass, number, profiles, later, found)
-    }),
-  )
+  earlier = Groups(profiles.earlier.size, names.count(), at => pass.name_of(profiles.earlier[at]))
+  groups = Groups(later.size, pass.section_count() * names.count(), at => {
+    person = profiles.later[later[at]]
+    pass.section_of(person) * names.count() + pass.name_of(person)
+  })
 
-  // An illegible name isn't like any, so it's left to the last resort, which is the forename pass.
-  numbers = List.filled_by(names.size, at => u32(at))[Int(pass != :forename)..].list()
-  later_names = numbers.filter(name => sections.any(section => section.count(name) > 0))
-  var earlier_names = numbers.filter(name => not earlier.members(name).is_empty())
-
-  // Names that start alike share a tile, so that fewer tiles have a name like each later one.
-  (probes, class_of) = parallel.both_complete(
-    () => Probes(names, later_names),
-    () => {
-      earlier_names.sort_by_int(name => names[name]?.signature.rough_order() else 0)
-      if pass == :surname { return List<Class>() }
-      var common_first = copy later_names
-      common_first.sort_by_int(name => -sections.sum(section => section.count(name)))
-      likeness.classes(names, common_first.first_items(lanes))
-    },
-  )
-
-  plan = Plan { pass, floor, earlier, sections, probes, class_of }
-  tiles = earlier_names.chunks(lanes).list()
-  var results = parallel.map(tiles, tile => plan.scan_tile(tile, profiles, found))
-
-  var hits = List<List<Hit>>(), of_name = List<Row>.filled(plan.class_of.size, [0; lanes])
-  for at, edit result in results {
-    hits.push(result.hits.take())
-    for lane, row in result.ceilings { of_name[tiles[at][lane]] = row }
+  var columns = Columns {}
+  columns.grow_to(later.size + lanes)
+  for place, at in groups.everyone() {
+    columns.people[place] = later[at]
+    columns.forenames[place] = later_lanes[at].forename
+    columns.birthplaces[place] = later_lanes[at].birthplace
+    columns.years[place] = later_lanes[at].year
+    columns.traits[place] = later_lanes[at].traits
   }
 
-  (hits, Ceilings { class_of: plan.class_of, of_name })
+  sections = List.filled_by(pass.section_count(), section => {
+    starts =
+      List.filled_by(names.count() + 1, name => u32(groups.start(section * names.count() + name)))
+    Section {
+      best_points: pass.best_points(columns.traits[starts[0]..starts[names.count()]]),
+      starts,
+    }
+  })
+
+  // An illegible name isn't like any, so it's left to the last resort, which is the forename pass.
+  numbers = List.filled_by(names.count(), at => u32(at))[Int(pass != :forename)..].list()
+  later_names = Probes(names, numbers.filter(name => sections.any(each => each.count(name) > 0)))
+
+  // Names that start alike share a tile, so that fewer tiles have a name like each later one.
+  var earlier_names = numbers.filter(name => not earlier.members(name).is_empty())
+  earlier_names.sort_by_int(name => names.signatures[name].rough_order())
+  Plan { pass, floor, earlier, columns, sections, earlier_names, later_names }
+}
+
+fn Pass.best_points(self, later_traits: [u8]) -> List<i8> {
+  var is_present = [false; lanes]
+  for code in later_traits { is_present[code] = true }
+
+  List.filled_by(traits_count, ours => {
+    var best = Int(i8.min_value())
+    for theirs in 0..traits_count {
+      if is_present[theirs] {
+        best = max(best, @trait_points(Traits(ours), Traits(theirs)))
+      }
+    }
+
+    i8(best + score.points_by_gap[0])
+  })
+}
+
+// Returns the hits, and unless they're surnames, the ceilings of each name.
+fn Plan.run(self, profiles: Profiles, found: Shortlist) -> (List<List<Hit>>, List<Row>) {
+  tiles = @earlier_names.chunks(lanes).list()
+  var results = parallel.map(tiles, tile => @scan_tile(tile, profiles, found))
+  var hits = List<List<Hit>>(), ceilings = List<Row>()
+  if @pass != :surname { ceilings.grow_to(@pass.names(profiles).count(), no_points) }
+  for at, edit result in results {
+    hits.push(result.hits.take())
+    for lane, row in result.ceilings { ceilings[tiles[at][lane]] = row }
+  }
+
+  (hits, ceilings)
 }
 
 type TileResult { hits: List<Hit> = [], ceilings: List<Row> = [] }
 
+// An earlier person, and the most that the names which aren't this pass's could score.
+data Seeker { position: u32, brief: Brief, traits: Class, best_names: u8 }
+
+// A pair whose ceiling reaches the floor, with its points for the pass's name.
+data Suspect { seeker: u32, later: u32, points: i8 }
+
 const best_vitals = score.points_by_gap[0] + score.same_sex
 
-simd fn Plan.scan_tile(
-  self,
-  tile: [NameNumber],
-  profiles: Profiles,
-  found: Shortlist,
-) -> TileResult {
-  simd512.enable()
+fn Plan.scan_tile(self, tile: [NameNumber], profiles: Profiles, found: Shortlist) -> TileResult {
   least = if @pass == :forename { (Int(@floor) - best_vitals).clamp(@pass.unlike, 0) } else { 0 }
-  likenesses = likeness.compare(@pass.names(profiles), tile, @probes, @pass.unlike, i8(least))
+  likenesses = likeness.compare(@pass.names(profiles), tile, @later_names, @pass.unlike, i8(least))
   var result = TileResult {}, queue = Queue {}, best_first = List<Likeness>()
-  var suspects = List<(u32, u32)>()
-  for lane, name in tile {
-    if @pass != :surname { result.ceilings.push(@ceilings(likenesses[lane])) }
-    sort_best_first(likenesses[lane], edit best_first)
-    people = @earlier.members(name)
-    for section in @sections {
-      queue.clear()
-      for at, position in people {
-        if at + 4 < people.size { profiles.earlier.prefetch(people[at + 4]) }
-        person = profiles.earlier[position]
-        code = traits_code(person)
-        forenames = if @pass == :forename {
-          no_points
-        } else {
-          found.forenames.of_name[person.forename]
-        }
-
-        birthplaces = if @pass == :surname {
-          found.birthplaces.of_name[person.birthplace]
-        } else {
-          no_points
-        }
-
-        needed = @floor - section.best_points[code] - highest(forenames) - highest(birthplaces)
-        queue.extend(section, best_first, needed)
-        queue.each_suspect(
-          needed,
-          @floor,
-          forenames,
-          birthplaces,
-          trait_rows[Int(@pass)][code],
-          person.born,
-          later => {
-            profiles.later.prefetch(later)
-            suspects.push((position, later))
-          },
-        )
-        if suspects.size > 256 { @settle(edit suspects, profiles, edit result.hits) }
-      }
-    }
+  var seekers = List<Seeker>(), suspects = List<Suspect>()
+  for name in tile {
+    for position in @earlier.members(name) { seekers.push(@seeker(position, profiles)) }
   }
 
-  @settle(edit suspects, profiles, edit result.hits)
+  var first: Size = 0
+  for lane, name in tile {
+    if @pass != :surname { result.ceilings.push(@ceilings(likenesses[lane], found)) }
+    sort_best_first(likenesses[lane], edit best_first)
+    end = first + @earlier.members(name).size
+    for section in @sections {
+      var needed = Int.max_value()
+      for seeker in seekers[first..end] { needed = min(needed, @needed(section, seeker)) }
+      queue.fill(
+        @columns,
+        section,
+        best_first[..best_first.partition_point(each => each.points >= needed)],
+      )
+      for at in first..end {
+        if queue.size == 0 or queue.points[0] < @needed(section, seekers[at]) { continue }
+        @find_suspects(seekers[at], u32(at), section, queue, found, edit suspects)
+        if suspects.size > 1024 { @settle(edit suspects, seekers, profiles, edit result.hits) }
+      }
+    }
+
+    first = end
+  }
+
+  @settle(edit suspects, seekers, profiles, edit result.hits)
   result.hits.shrink_to_fit()
   result
 }
 
 const no_points: Row = [0; lanes]
 
-inline fn highest(row: Row) -> Int {
-  var best = i8.min_value()
-  for k in 0..lanes { best = max(best, row[k]) }
-  best
+inline fn Plan.seeker(self, position: u32, profiles: Profiles) -> Seeker {
+  brief = profiles.earlier[position]
+  forename = if @pass == :forename { 0 } else { profiles.forenames.measures[brief.forename].weight }
+  birthplace = if @pass == :surname {
+    profiles.birthplaces.measures[brief.birthplace].weight
+  } else {
+    0
+  }
+
+  Seeker { position, brief, traits: traits_code(brief), best_names: forename + birthplace }
 }
 
-fn Plan.ceilings(self, alike: [Likeness]) -> Row {
+// With fewer points than this for the pass's name, nobody in the section could reach the floor.
+inline fn Plan.needed(self, section: Section, seeker: Seeker) -> Int {
+  Int(@floor) - section.best_points[seeker.traits] - seeker.best_names
+}
+
+fn Plan.ceilings(self, alike: [Likeness], found: Shortlist) -> Row {
+  class_of = if @pass == :forename {
+    found.forenames.class_of[..]
+  } else {
+    found.birthplaces.class_of[..]
+  }
+
   var row: Row = [@pass.unlike; lanes]
   row[0] = 0
   for each in alike {
-    class = @class_of[each.name]
+    class = class_of[each.name]
     row[class] = max(row[class], each.points)
   }
 
@@ -368,16 +374,8 @@ fn sort_best_first(alike: [Likeness], edit sorted: List<Likeness>) {
   }
 }
 
-// The later people of one section, in falling order of their points for one earlier name. It's only
-// filled as far as someone with that name has needed.
-type Queue {
-  columns: Columns = Columns {},
-  points: List<i8> = [],
-  size: Size = 0,
-  names_taken: Size = 0,
-}
-
-fn Queue.clear(edit self) { (@size, @names_taken) = (0, 0) }
+// The later people of one section, in falling order of their points for one earlier name.
+type Queue { columns: Columns = Columns {}, points: List<i8> = [], size: Size = 0 }
 
 // People are copied this many at a time, and the next name's overwrite any too many.
 const stride = 32
@@ -386,95 +384,151 @@ inline fn copy_stride<T: Plain>(from: [T], start: Size, edit to: [T], at: Size) 
   to[at..at + stride].copy_from(from[start..start + stride])
 }
 
-inline fn Queue.extend(edit self, section: Section, best_first: [Likeness], needed: Int) {
-  while @names_taken < best_first.size and best_first[@names_taken].points >= needed {
-    Likeness { name, points } = best_first[@names_taken]
-    @names_taken += 1
-    (first, count) = (Size(section.starts[name]), section.count(name))
-    if @points.size < @size + count + lanes {
-      @points.grow_to(2 * (@size + count + lanes), 0)
-      @columns.grow_to(@points.size)
-    }
+simd fn Queue.fill(edit self, from: Columns, section: Section, best_first: [Likeness]) {
+  simd512.enable()
+  @size = best_first.sum(each => section.count(each.name))
+  if @points.size < @size + lanes {
+    @points.grow_to(@size + lanes, 0)
+    @columns.grow_to(@size + lanes)
+  }
 
+  var filled: Size = 0
+  for each in best_first {
+    (first, count) = (Size(section.starts[each.name]), section.count(each.name))
     for done in 0..count by stride {
-      (start, at) = (first + done, @size + done)
-      copy_stride(section.columns.people, start, edit @columns.people, at)
-      copy_stride(section.columns.forenames, start, edit @columns.forenames, at)
-      copy_stride(section.columns.birthplaces, start, edit @columns.birthplaces, at)
-      copy_stride(section.columns.years, start, edit @columns.years, at)
-      copy_stride(section.columns.traits, start, edit @columns.traits, at)
-      edit filled = @points[at..at + stride]
-      for k in 0..stride { filled[k] = points }
+      (start, at) = (first + done, filled + done)
+      copy_stride(from.people, start, edit @columns.people, at)
+      copy_stride(from.forenames, start, edit @columns.forenames, at)
+      copy_stride(from.birthplaces, start, edit @columns.birthplaces, at)
+      copy_stride(from.years, start, edit @columns.years, at)
+      copy_stride(from.traits, start, edit @columns.traits, at)
+      edit points = @points[at..at + stride]
+      for k in 0..stride { points[k] = each.points }
     }
 
-    @size += count
+    filled += count
   }
 }
 
-// Calls `found` with each later person whose ceiling reaches the floor. Nobody's can once the
-// name's points are below `needed`.
-inline fn Queue.each_suspect(
+// Few vectors have a suspect, so this many are tested before any is looked into.
+const vectors_at_once = 64
+
+// Adds each person in the queue whose ceiling with the seeker reaches the floor.
+simd fn Plan.find_suspects(
   self,
-  needed: Int,
-  floor: i8,
-  by_forename: Row,
-  by_birthplace: Row,
-  by_traits: Row,
-  born: u8?,
-  found: fn(u32),
+  seeker: Seeker,
+  number: u32,
+  section: Section,
+  queue: Queue,
+  found: Shortlist,
+  edit suspects: List<Suspect>,
 ) {
-  year = born else 0
-  by_gap = if born is none { [i8(0); 16] } else { score.points_by_gap }
-  end = (@size + lanes - 1) / lanes * lanes
-  (points, years, traits) = (@points[..end], @columns.years[..end], @columns.traits[..end])
-  (forenames, birthplaces) = (@columns.forenames[..end], @columns.birthplaces[..end])
-  var at: Size = 0
+  simd512.enable()
+  (person, needed, floor) = (seeker.brief, @needed(section, seeker), @floor)
+  var by_forename = no_points, by_birthplace = no_points, by_gap = no_points
+  if @pass != :forename { by_forename = found.forenames.of_name[person.forename] }
+  if @pass == :surname { by_birthplace = found.birthplaces.of_name[person.birthplace] }
+  if person.born is not none { by_gap = gap_row }
+  by_traits = trait_rows[Int(@pass)][seeker.traits]
+  year = person.born else 0
+
+  end = queue.size.round_up(lanes)
+  (points, years, traits) =
+    (queue.points[..end], queue.columns.years[..end], queue.columns.traits[..end])
+  (forenames, birthplaces) = (queue.columns.forenames[..end], queue.columns.birthplaces[..end])
+  var at: Size = 0, passed = [u64(0); vectors_at_once], places = [u32(0); vectors_at_once]
   while at + lanes <= end and points[at] >= needed {
-    var ceiling: Row = [0; lanes]
-    for k in 0..lanes {
-      gap = min(max(year, years[at + k]) -% min(year, years[at + k]), widest_gap)
-      ceiling[k] = points[at + k]
-        +% by_gap[gap]
-        +% by_traits[Int(traits[at + k] & 63)]
-        +% by_forename[Int(forenames[at + k] & 63)]
-        +% by_birthplace[Int(birthplaces[at + k] & 63)]
+    var kept: Size = 0
+    while kept < vectors_at_once and at + lanes <= end and points[at] >= needed {
+      var ceiling = no_points
+      for k in 0..lanes {
+        gap = min(max(year, years[at + k]) -% min(year, years[at + k]), widest_gap)
+        ceiling[k] = points[at + k]
+          +% by_gap[gap]
+          +% by_traits[Int(traits[at + k] & 63)]
+          +% by_forename[Int(forenames[at + k] & 63)]
+          +% by_birthplace[Int(birthplaces[at + k] & 63)]
+      }
+
+      mask = masks.bitmask_x64(k => ceiling[k] >= floor)
+      passed[kept] = mask
+      places[kept] = u32(at)
+      kept += Int(mask != 0)
+      at += lanes
     }
 
-    var passed = masks.bitmask_x64(k => ceiling[k] >= floor)
-    while passed != 0 {
-      lane = at + masks.first_set_bit(passed)
-      if lane < @size { found(@columns.people[lane]) }
-      passed = masks.clear_first_set_bit(passed)
-    }
+    for vector in 0..kept {
+      var mask = passed[vector]
+      while mask != 0 {
+        lane = places[vector] + masks.first_set_bit(mask)
+        if lane >= queue.size { break }
+        suspects.push(Suspect {
+          seeker: number,
+          later: queue.columns.people[lane],
+          points: points[lane],
+        })
 
-    at += lanes
+        mask = masks.clear_first_set_bit(mask)
+      }
+    }
   }
+}
+
+const gap_row = widened(score.points_by_gap)
+
+fn widened(points: [i8]) -> Row {
+  var row = no_points
+  row[..points.size].copy_from(points)
+  row
 }
 
 // Scores the suspects in full, and keeps those that reach the floor and belong to this pass.
 simd fn Plan.settle(
   self,
-  edit suspects: List<(u32, u32)>,
+  edit suspects: List<Suspect>,
+  seekers: [Seeker],
   profiles: Profiles,
   edit hits: List<Hit>,
 ) {
   simd512.enable()
-  for (earlier, later) in suspects {
-    (a, b) = (profiles.earlier[earlier], profiles.later[later])
-    surname = score.surname_part(profiles, a, b)
-    birthplace = score.birthplace_part(profiles, a, b)
-    points = surname + birthplace + score.forename_part(profiles, a, b) + score.vital_part(a, b)
+
+  // Most fall short before the last of their names is looked at.
+  var kept: Size = 0
+  for at in 0..suspects.size {
+    if at + 12 < suspects.size { profiles.later.prefetch(suspects[at + 12].later) }
+    suspect = suspects[at]
+    (a, b) = (seekers[suspect.seeker].brief, profiles.later[suspect.later])
+    ceiling = Int(suspect.points) + quick_score.vitals(a, b) + match @pass {
+      :forename => 0
+      :birthplace =>
+        quick_score.forename(profiles, a, b) + score.unlike_surname * Int(surnames_count(a, b))
+      :surname => quick_score.forename(profiles, a, b) + quick_score.birthplace(profiles, a, b)
+    }
+
+    suspects[kept] = suspect
+    kept += Int(ceiling >= @floor)
+  }
+
+  for suspect in suspects[..kept] {
+    seeker = seekers[suspect.seeker]
+    (a, b) = (seeker.brief, profiles.later[suspect.later])
+    surname = quick_score.surname(profiles, a, b)
+    birthplace = quick_score.birthplace(profiles, a, b)
+    points = surname + birthplace + quick_score.forename(profiles, a, b) + quick_score.vitals(a, b)
     if points >= @floor and pass_of(a, b, surname, birthplace) == @pass {
-      hits.push(Hit { earlier, later, points: i8(points) })
+      hits.push(Hit { earlier: seeker.position, later: suspect.later, points: i8(points) })
     }
   }
 
   suspects.clear()
 }
 
+inline fn surnames_count(a: Brief, b: Brief) -> Bool {
+  (min(a.surname, b.surname) != illegible) & (not (a.may_be_bride & b.may_be_bride))
+}
+
 inline fn pass_of(a: Brief, b: Brief, surname_points: Int, birthplace_points: Int) -> Pass {
-  has_surnames = min(a.surname, b.surname) != illegible and not (a.may_be_bride and b.may_be_bride)
-  if has_surnames and surname_points >= 0 { return :surname }
+  if surnames_count(a, b) and surname_points >= 0 { return :surname }
   has_birthplaces = min(a.birthplace, b.birthplace) != illegible
   if has_birthplaces and birthplace_points >= 0 { :birthplace } else { :forename }
 }

@@ -2,7 +2,7 @@ import random { Rng }
 import /test/invented
 import ./census
 import ./helpers { sample_1851, sample_1861 }
-import ./profile { Weight, Year }
+import ./profile { Name, Weight, Year }
 import ./spelling { Signature }
 
 fn plain_shortlist(profiles: Profiles, floor: Int) -> List<Hit> {
@@ -61,9 +61,9 @@ fn any_county(seed: Int, earlier: Size, later: Size, most_names: Size = 30) -> P
   var rng = random.new(seed), names: List<Name?> = [none]
   for _ in 0..1 + rng.below(most_names) { names.push(any_name(edit rng)) }
   Profiles {
-    forenames: names,
-    surnames: names,
-    birthplaces: names,
+    forenames: Names(names),
+    surnames: Names(names),
+    birthplaces: Names(names),
     earlier: any_profiles(edit rng, earlier, names.size),
     later: any_profiles(edit rng, later, names.size),
   }
@@ -121,9 +121,9 @@ test "the highest and lowest scores fit in a byte" {
   names: List<Name?> = [none, one_name, other_name]
   hits = in_order(
     Profiles {
-      forenames: names,
-      surnames: names,
-      birthplaces: names,
+      forenames: Names(names),
+      surnames: Names(names),
+      birthplaces: Names(names),
       earlier: profiles,
       later: profiles,
     },

@@ -1,6 +1,6 @@
 // The score of one pair of entries, in points. It's the sum of a part for each field.
 import ./census { Sex }
-import ./profile { Brief, Name, NameNumber, Profile, Profiles, Year }
+import ./profile { Name, Profile, Year }
 import ./spelling { Overlap }
 
 // What it costs when a field is legible in both censuses, and quite different.
@@ -65,7 +65,7 @@ inline fn likeness_points(overlap: Overlap, weight: Int, unlike: Int) -> Int {
   if differing <= 2 * common { 0 } else { unlike }
 }
 
-pub inline fn year_points(earlier: Year?, later: Year?) -> Int {
+inline fn year_points(earlier: Year?, later: Year?) -> Int {
   claim if earlier is none or later is none { result == 0 }
 
   (some(a), some(b)) = (earlier, later) else return 0
@@ -77,28 +77,6 @@ pub inline fn sex_points(earlier: Sex?, later: Sex?) -> Int {
 
   (some(a), some(b)) = (earlier, later) else return 0
   if a == b { same_sex } else { unlike_sex }
-}
-
-// The same parts of a score, for people as they're stored.
-pub inline fn forename_part(county: Profiles, earlier: Brief, later: Brief) -> Int {
-  numbered_points(county.forenames, earlier.forename, later.forename, unlike_forename)
-}
-
-pub inline fn surname_part(county: Profiles, earlier: Brief, later: Brief) -> Int {
-  if earlier.may_be_bride and later.may_be_bride { return 0 }
-  numbered_points(county.surnames, earlier.surname, later.surname, unlike_surname)
-}
-
-pub inline fn birthplace_part(county: Profiles, earlier: Brief, later: Brief) -> Int {
-  numbered_points(county.birthplaces, earlier.birthplace, later.birthplace, unlike_birthplace)
-}
-
-pub inline fn vital_part(earlier: Brief, later: Brief) -> Int {
-  year_points(earlier.born, later.born) + sex_points(earlier.sex, later.sex)
-}
-
-inline fn numbered_points(names: [Name?], a: NameNumber, b: NameNumber, unlike: Int) -> Int {
-  name_points(names[a], names[b], unlike)
 }
 
 // Returns `profile` without the fields that are illegible in `other`.

@@ -133,6 +133,8 @@ pub fn Signature.new(key: Str) -> Signature {
   Signature { bits }
 }
 
+pub fn Signature.blank() -> Signature { Signature { bits: [0; word_count] } }
+
 // Visits the slots that are set, in order.
 pub inline fn Signature.each_slot(self, visit: fn(u16)) {
   for at, word in @bits {
@@ -153,6 +155,12 @@ pub fn Signature.rough_order(self) -> Int {
 
 // How many letter pairs both names have, and how many only one of them has.
 pub data Overlap { common: Int, differing: Int }
+
+pub inline fn Signature.common(self, other: Signature) -> Int {
+  var common = 0
+  for at in 0..word_count { common += (@bits[at] & other.bits[at]).count_ones() }
+  common
+}
 
 pub inline fn Signature.overlap(self, other: Signature) -> Overlap {
   var common = 0, differing = 0
