@@ -5,6 +5,7 @@
 import masks
 import parallel
 import cpu/simd512
+import ./census
 import ./circles { Circles }
 import ./county { County, is_born_since }
 import ./decisions { Decisions }
@@ -64,7 +65,7 @@ pub fn candidates(
 }
 
 // Each core takes this many earlier circles at a time.
-const batch_size = 512
+const batch_size = 1024
 
 // Replaces the people in each lead with their circles, and sorts the leads into batches.
 fn to_circles(edit leads: List<Hit>, earlier: Circles, later: Circles) {
@@ -82,26 +83,45 @@ fn to_circles(edit leads: List<Hit>, earlier: Circles, later: Circles) {
 const lanes = 16
 
 // The members of the later circles, in order, with spare lanes at the end.
-type Columns { forename_classes: List<u8>, years: List<u8>, sexes: List<u8> }
-
-const unknown: u8 = 255
+type Columns { forename_classes: List<u8>, years: List<u8>, vitals: List<u8> }
 
 fn Columns.new(people: [u32], profiles: Profiles, forenames: Ceilings) -> Columns {
   blank = List.filled(people.size + lanes, u8(0))
-  var columns = Columns { forename_classes: blank, years: blank, sexes: blank }
+  var columns = Columns { forename_classes: blank, years: blank, vitals: blank }
   for lane, position in people {
     person = profiles.later[position]
     columns.forename_classes[lane] = forenames.class_of[person.forename]
-    columns.years[lane] = person.born else unknown
-    columns.sexes[lane] = sex_code(person)
+    columns.years[lane] = person.born else scan.far_year
+    columns.vitals[lane] = vitals_code(person)
   }
 
   columns
 }
 
-inline fn sex_code(person: Brief) -> u8 {
-  if person.sex is some(sex) { u8(Int(sex)) } else { unknown }
+inline fn Columns.prefetch(self, first: Size, later: Circles) {
+  @forename_classes.prefetch(first)
+  @years.prefetch(first)
+  @vitals.prefetch(first)
+  later.groups.everyone().prefetch(first)
 }
+
+// Someone's sex, and whether their age is legible.
+inline fn vitals_code(person: Brief) -> u8 {
+  2 * quick_score.sex_code(person) + u8(Int(person.born is not none))
+}
+
+// The points for sex, by the earlier and the later code. As in the scan, they make up for the gap
+// that an illegible birth year is taken to have.
+const points_by_vitals = List.filled_by(6, ours => {
+  sexes: [census.Sex?] = [none, :male, :female]
+  var row = [i8(0); lanes]
+  for theirs in 0..6 {
+    refund = if ours % 2 > theirs % 2 { -score.points_by_gap[15] } else { 0 }
+    row[theirs] = i8(score.sex_points(sexes[ours / 2], sexes[theirs / 2]) + refund)
+  }
+
+  row
+})
 
 type Comparison {
   county: read County,
@@ -114,8 +134,11 @@ type Comparison {
 
 // A member of the earlier circle that's being compared.
 type Member {
+  by_class: likeness.Row,  // the most that a forename could score
+  by_gap: [i8; lanes],
+  by_vitals: [i8; lanes],
   position: u32,
-  brief: Brief,
+  year: u8,
   confirmed_as: Size?,
 
   // With fewer points for forename, birth year and sex, a pair can't be a candidate or lend
@@ -123,49 +146,71 @@ type Member {
   least_own_points: i8,
 }
 
-// Lists that are reused from one pair of circles to the next.
-type Scratch {
-  members: List<Member> = [],
-  pairs: List<Candidate> = [],
-  confirmed: List<Candidate> = [],
-  matches: List<Candidate> = [],
-}
+// A later circle that's compared with the earlier one at `offset` in a batch. Its members are
+// `size` lanes from `first`.
+data Partner { offset: u32, circle: u32, first: u32 = 0, size: u32 = 0 }
 
-simd fn Comparison.compare_batch(self, batch: Size, leads: [List<Hit>]) -> List<Candidate> {
-  simd512.enable()
+// Returns each two circles of a batch that a lead brings together, once and in order of the
+// earlier.
+fn Comparison.partners(self, batch: Size, leads: [List<Hit>]) -> List<Partner> {
   var ours = List<Hit>()
   for list in leads {
     start = list.partition_point(lead => lead.earlier / batch_size < batch)
-    end = list.partition_point(lead => lead.earlier / batch_size <= batch)
-    ours.extend(list[start..end])
+    for lead in list[start..] {
+      if lead.earlier / batch_size > batch { break }
+      ours.push(lead)
+    }
   }
 
   by_circle = Groups(ours.size, batch_size, at => ours[at].earlier % batch_size)
-  var found = List<Candidate>(), scratch = Scratch {}, partners = List<u32>()
-  var is_partner = List.filled(@later.groups.count(), false)
+  var partners = List<Partner>(), is_partner = List.filled(@later.groups.count(), false)
   for offset in 0..batch_size {
-    if by_circle.members(offset).is_empty() { continue }
-    partners.clear()
+    first = partners.size
     for at in by_circle.members(offset) {
-      partner = ours[at].later
-      if not is_partner[partner] { partners.push(partner) }
-      is_partner[partner] = true
+      circle = ours[at].later
+      if not is_partner[circle] { partners.push(Partner { offset: u32(offset), circle }) }
+      is_partner[circle] = true
     }
 
-    scratch.members.clear()
-    for position in @earlier.groups.members(batch * batch_size + offset) {
-      scratch.members.push(@member(position))
+    for partner in partners[first..] { is_partner[partner.circle] = false }
+  }
+
+  for edit partner in partners {
+    partner.first = u32(@later.groups.start(partner.circle))
+    partner.size = u32(@later.groups.members(partner.circle).size)
+  }
+
+  partners
+}
+
+// Each stage is a short loop of its own, so that the processor can wait for many people at once.
+simd fn Comparison.compare_batch(self, batch: Size, leads: [List<Hit>]) -> List<Candidate> {
+  simd512.enable()
+  partners = @partners(batch, leads)
+  var pairs = List<Candidate>(), ends = List<u32>(), members = List<Member>()
+  for at, partner in partners {
+    if at + 8 < partners.size { @columns.prefetch(partners[at + 8].first, @later) }
+    if at == 0 or partner.offset != partners[at - 1].offset {
+      members.clear()
+      for position in @earlier.groups.members(batch * batch_size + partner.offset) {
+        members.push(@member(position))
+      }
     }
 
-    for partner in partners {
-      @county.profiles.later.prefetch(@later.groups.members(partner)[0])
-    }
+    @add_promising_pairs(members, partner, edit pairs)
+    ends.push(u32(pairs.size))
+  }
 
-    for partner in partners {
-      is_partner[partner] = false
-      @score_pairs(partner, edit scratch)
-      add_candidates(@county, edit scratch, edit found)
-    }
+  profiles = @county.profiles
+  for at in 0..pairs.size {
+    if at + 16 < pairs.size { profiles.later.prefetch(pairs[at + 16].later) }
+    pairs[at] = unsupported(@county, pairs[at].earlier, pairs[at].later)
+  }
+
+  var found = List<Candidate>(), scratch = Scratch {}, start: Size = 0
+  for end in ends {
+    @add_candidates(pairs[start..end], edit scratch, edit found)
+    start = end
   }
 
   found
@@ -176,59 +221,57 @@ inline fn Comparison.member(self, position: u32) -> Member {
   brief = profiles.earlier[position]
   best_family_points = Int(profiles.surnames.measures[brief.surname].weight)
     + profiles.birthplaces.measures[brief.birthplace].weight
+  by_gap = if brief.born is none { [i8(0); lanes] } else { score.points_by_gap }
   Member {
+    by_class: @forenames.of_name[brief.forename],
+    by_gap,
+    by_vitals: points_by_vitals[vitals_code(brief)],
     position,
-    brief,
+    year: brief.born else 0,
     confirmed_as: @decided.confirmed.later_of.get(position),
     least_own_points: i8(min(least_plausible, @county.review_points() - best_family_points)),
   }
 }
 
-// Lists the pairs between the members and one later circle that are confirmed or could matter.
-inline fn Comparison.score_pairs(self, circle: Size, edit scratch: Scratch) {
-  scratch.pairs.clear()
-  scratch.confirmed.clear()
-  (first, others) = (@later.groups.start(circle), @later.groups.members(circle))
-  for member in scratch.members {
-    if member.confirmed_as is some(later) {
-      if @later.of(later) == circle {
-        scratch.confirmed.push(unsupported(@county, member.position, later))
+// Lists the pairs in two circles that are confirmed or could matter, with no scores yet.
+inline fn Comparison.add_promising_pairs(
+  self,
+  members: [Member],
+  partner: Partner,
+  edit pairs: List<Candidate>,
+) {
+  others = @later.groups.everyone()[partner.first..partner.first + partner.size]
+  for member in members {
+    var promising = u64(@promising(member, partner.first))
+    if others.size > lanes {
+      for lane in lanes..others.size by lanes {
+        promising |= u64(@promising(member, partner.first + lane)) <<% lane
       }
-
-      continue
     }
 
-    var promising: u64 = 0
-    for lane in 0..others.size by lanes {
-      promising |= u64(@promising(member, first + lane)) <<% lane
+    if member.confirmed_as is some(later) {
+      promising = if others.find(u32(later)) is some(lane) { u64(1) << lane } else { 0 }
     }
 
     promising &= (u64(1) << others.size) - 1
     while promising != 0 {
       later = others[masks.first_set_bit(promising)]
+      pairs.push(Candidate { earlier: member.position, later, own_points: 0, family_points: 0 })
       promising = masks.clear_first_set_bit(promising)
-      pair = unsupported(@county, member.position, later)
-      if (is_plausible(pair) or pair.points() >= @county.review_points())
-          and @decided.leave_open(member.position, later) {
-        scratch.pairs.push(pair)
-      }
     }
   }
 }
 
 // Returns a bit for each of the later people from `first` on whose own points could be enough.
 inline fn Comparison.promising(self, member: Member, first: Size) -> u16 {
-  by_class = @forenames.of_name[member.brief.forename]
-  (year, sex) = (member.brief.born else unknown, sex_code(member.brief))
   classes = @columns.forename_classes[first..first + lanes]
-  (years, sexes) = (@columns.years[first..first + lanes], @columns.sexes[first..first + lanes])
+  (years, vitals) = (@columns.years[first..first + lanes], @columns.vitals[first..first + lanes])
   var ceiling = [i8(0); lanes]
   for k in 0..lanes {
-    by_gap = score.points_by_gap[min(max(year, years[k]) -% min(year, years[k]), 15)]
-    by_sex: i8 = if sex == sexes[k] { score.same_sex } else { score.unlike_sex }
-    ceiling[k] = by_class[Int(classes[k] & 63)]
-      +% (if max(year, years[k]) == unknown { 0 } else { by_gap })
-      +% (if max(sex, sexes[k]) == unknown { 0 } else { by_sex })
+    gap = min(max(member.year, years[k]) -% min(member.year, years[k]), 15)
+    ceiling[k] = member.by_class[Int(classes[k] & 63)]
+      +% member.by_gap[gap]
+      +% member.by_vitals[Int(vitals[k] & 15)]
   }
 
   masks.bitmask_x16(k => ceiling[k] >= member.least_own_points)
@@ -243,7 +286,42 @@ fn is_plausible(pair: Candidate) -> Bool { pair.own_points >= least_plausible }
 // does.
 const confirmed_own_points = 16
 
-inline fn add_candidates(county: County, edit scratch: Scratch, edit found: List<Candidate>) {
+// Lists that are reused from one pair of circles to the next.
+type Scratch {
+  pairs: List<Candidate> = [],
+  confirmed: List<Candidate> = [],
+  matches: List<Candidate> = [],
+}
+
+// Adds the candidates among the scored pairs of two circles.
+inline fn Comparison.add_candidates(
+  self,
+  scored: [Candidate],
+  edit scratch: Scratch,
+  edit found: List<Candidate>,
+) {
+  county = @county
+
+  // Most circles have met by chance, and no pair would do even with every good one's support.
+  var best = Int.min_value(), all_support = 0, is_any_confirmed = false
+  for pair in scored {
+    lent = Int(is_good(pair)) * (pair.own_points / 2)
+    (best, all_support) = (max(best, pair.points() - lent), all_support + lent)
+    is_any_confirmed = is_any_confirmed | @decided.confirmed.later_of.has(pair.earlier)
+  }
+
+  if not is_any_confirmed and best < county.review_points() - all_support { return }
+
+  scratch.pairs.clear()
+  scratch.confirmed.clear()
+  for pair in scored {
+    if @decided.leave_open(pair.earlier, pair.later) {
+      scratch.pairs.push(pair)
+    } else if @decided.confirmed.has(pair.earlier, pair.later) {
+      scratch.confirmed.push(pair)
+    }
+  }
+
   match_housemates(scratch.pairs, edit scratch.matches)
   for pair in scratch.confirmed {
     scratch.matches.push(Candidate {
@@ -289,11 +367,13 @@ fn shares_a_person(a: Candidate, b: Candidate) -> Bool {
   (a.earlier == b.earlier) | (a.later == b.later)
 }
 
+inline fn is_good(pair: Candidate) -> Bool { (pair.own_points >= 6) & (pair.pair_points() >= 10) }
+
 // Pairs off the members of two circles who match well, best first, using nobody twice.
 inline fn match_housemates(pairs: [Candidate], edit matches: List<Candidate>) {
   matches.clear()
   for pair in pairs {
-    if (pair.own_points >= 6) & (pair.pair_points() >= 10) { matches.push(pair) }
+    if is_good(pair) { matches.push(pair) }
   }
 
   if matches.size < 2 { return }

@@ -3,6 +3,7 @@
 // Whether two names are alike can't be predicted, so nothing here branches on it.
 import ./profile { Brief, NameNumber, Names, Profiles }
 import ./score
+import ./spelling
 
 pub inline fn forename(county: Profiles, earlier: Brief, later: Brief) -> Int {
   name_points(county.forenames, earlier.forename, later.forename, score.unlike_forename)
@@ -44,14 +45,26 @@ const points_by_sexes: [i8; 9] = [
 inline fn name_points(names: Names, a: NameNumber, b: NameNumber, unlike: Int) -> Int {
   (ours, theirs) = (names.measures[a], names.measures[b])
   common = names.signatures[a].common(names.signatures[b])
-  differing = Int(ours.pair_count) + theirs.pair_count - 2 * common
-  weight = Int(min(ours.weight, theirs.weight))
-
-  // The steps of likeness are 0, 1/4, 1/2, 3/4 and all of the weight. Only 3/4 is rounded up.
-  quarters = Int(differing == 0)
-    + Int(2 * differing <= common)
-    + Int(differing <= common)
-    + Int(2 * differing <= 3 * common)
-  ((weight * quarters + 3 * Int(quarters == 3)) >> 2)
-    + unlike * Int((differing > 2 * common) & (weight != 0))
+  step = steps[(Int(ours.pair_count) + theirs.pair_count) * pair_counts + common]
+  points = points_by_step[Int(step) + min(ours.weight, theirs.weight)]
+  if points < 0 { unlike } else { points }
 }
+
+const pair_counts = spelling.max_pairs + 1
+const weights = 32
+
+// Where a step of likeness starts in `points_by_step`, by the two names' pairs together and then by
+// those in common.
+const steps = List.filled_by(2 * pair_counts * pair_counts, at => {
+  (together, common) = (at / pair_counts, at % pair_counts)
+  differing = together - 2 * common
+  limits = [4 * common, 3 * common, 2 * common, common, 0]
+  u8(weights * limits.count(limit => 2 * differing <= limit))
+})
+
+// By step and then weight. It's -1 for unlike names, and 0 if one is illegible, which has no
+// weight.
+const points_by_step = List.filled_by(6 * weights, at => {
+  weight = at % weights
+  i8([-min(weight, 1), 0, weight / 4, weight / 2, weight - weight / 4, weight][at / weights])
+})

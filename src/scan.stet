@@ -126,7 +126,7 @@ fn Pass.trait_points(self, a: Traits, b: Traits) -> Int {
 }
 
 // In a lane, an illegible birth year is far from every other, and the traits make up for that.
-const far_year: u8 = 255
+pub const far_year: u8 = 255
 const widest_gap = 15
 
 // The points for each later code of traits, by pass and earlier code.

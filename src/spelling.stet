@@ -156,10 +156,12 @@ pub fn Signature.rough_order(self) -> Int {
 // How many letter pairs both names have, and how many only one of them has.
 pub data Overlap { common: Int, differing: Int }
 
-pub inline fn Signature.common(self, other: Signature) -> Int {
-  var common = 0
-  for at in 0..word_count { common += (@bits[at] & other.bits[at]).count_ones() }
-  common
+// The wrapping sum lets this be vectorized. It can't pass 512.
+pub inline fn Signature.common(self, other: Signature) -> u8 {
+  var counts = [u64(0); word_count], common = u64(0)
+  for at in 0..word_count { counts[at] = u64((@bits[at] & other.bits[at]).count_ones()) }
+  for at in 0..word_count { common +%= counts[at] }
+  u8(common)
 }
 
 pub inline fn Signature.overlap(self, other: Signature) -> Overlap {
