@@ -57,8 +57,17 @@ pub fn Census.reference(self, person: Person) -> Reference {
 
 // Returns the position of the person who is written there.
 pub fn Census.find(self, reference: Reference) -> Size? {
-  on_page = @by_page.members(try @pages.find(reference.page))
-  line = try @lines.find("{reference.line}")
+  @find_written(reference.page, "{reference.line}")
+}
+
+// The same, for a line number that's written with no leading zeros.
+pub fn Census.find_written(self, page: Str, line_number: Str) -> Size? {
+  on_page = @by_page.members(try @pages.find(page))
+  line = try @lines.find(line_number)
+
+  // Pages mostly have the same lines, in the same order.
+  if on_page.get(line) is some(guess) and @people[guess].line == line { return guess }
+
   position = try on_page.get(on_page.partition_point(each => @people[each].line < line))
   if @people[position].line == line { position } else { none }
 }
@@ -70,10 +79,13 @@ inline fn cell(sheet: Sheet, column: Column) -> Str { sheet.cell(Int(column)) }
 // What one core has read of a file, with an index of its own for each column.
 type Piece { indexes: List<Index>, count: Size = 0, mistake: Mistake? = none }
 
-// The file is read in pieces of about `piece_size` bytes, side by side.
-pub fn parse(text: Str, piece_size: Size = 4 << 20) -> Census {
+// More pieces would have more words in common to merge.
+const piece_count = 4
+
+// The file is read in pieces, side by side.
+pub fn parse(text: Str, piece_size: Size? = none) -> Census {
   headings = Headings(text, Column.all.map(column => column.name))
-  bounds = headings.pieces(text, piece_size)
+  bounds = headings.pieces(text, piece_size else max(text.size / piece_count, 1 << 20))
 
   // Each piece gets room for as many rows as it could have.
   var places: List<Int> = [0]

@@ -30,18 +30,18 @@ pub fn choose(candidates: [Candidate], link_points: Int, decided: Decisions) -> 
     }
   }
 
-  var links = decided.confirmed
+  var links = decided.confirmed, rivals = Rivals([])
   var open = candidates.filter(pair => decided.leave_open(pair.earlier, pair.later))
   loop {
     count = open.size
-    add_clear_winners(open, link_points, edit links)
+    rivals.refill(open)
+    add_clear_winners(open, rivals, link_points, edit links)
     open.retain(pair => links.are_free(pair.earlier, pair.later))
     if open.size == count { return links }
   }
 }
 
-fn add_clear_winners(open: [Candidate], link_points: Int, edit links: Links) {
-  rivals = Rivals(open)
+fn add_clear_winners(open: [Candidate], rivals: Rivals, link_points: Int, edit links: Links) {
   for pair in open {
     is_convincing = pair.points() >= link_points and pair.is_borne_out()
     if is_convincing and not rivals.contest(pair) and links.are_free(pair.earlier, pair.later) {

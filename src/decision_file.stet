@@ -1,5 +1,6 @@
 // Reads volunteers' decisions, from a copy of the results that they've filled in or their own file.
 import csv
+import parallel
 import ./census { Census }
 import ./county { County }
 import ./decisions { Decision, Decisions }
@@ -12,16 +13,27 @@ type Column = decision | earlier_page | earlier_line | later_page | later_line
 
 inline fn cell(sheet: Sheet, column: Column) -> Str { sheet.cell(Int(column)) }
 
-// Rows with no decision are skipped.
-pub fn parse(text: Str, county: County) -> List<Entry> {
+// Rows with no decision are skipped. The file is read in pieces of about `piece_size` bytes, side
+// by side.
+pub fn parse(text: Str, county: County, piece_size: Size = 384 << 10) -> List<Entry> {
   headings = Headings(text, Column.all.map(column => column.name))
-  var sheet = Sheet(text, headings, headings.end, text.size), entries = List<Entry>()
-  var file_line = 1, counted: Size = 0
-  while sheet.next() {
-    if cell(sheet, :decision).is_empty() { continue }
-    file_line += count_bytes(text.bytes[counted..sheet.offset()], '\n')
-    counted = sheet.offset()
-    entries.push(Entry { decision: read_decision(sheet, county), file_line })
+  bounds = headings.pieces(text, piece_size)
+  pieces = parallel.filled_by(bounds.size - 1, at => {
+    var sheet = Sheet(text, headings, bounds[at], bounds[at + 1]), found = List<(Size, Decision)>()
+    while sheet.next() {
+      if not cell(sheet, :decision).is_empty() {
+        found.push((sheet.offset(), read_decision(sheet, county)))
+      }
+    }
+
+    found
+  })
+
+  var entries = List<Entry>(), file_line = 1, counted: Size = 0
+  for (offset, decision) in pieces.flatten() {
+    file_line += count_bytes(text.bytes[counted..offset], '\n')
+    counted = offset
+    entries.push(Entry { decision, file_line })
   }
 
   entries
@@ -48,7 +60,7 @@ pub fn add_all(edit decided: Decisions, entries: [Entry]) {
 fn read_decision(sheet: Sheet, county: County) -> Decision {
   earlier = read_person(sheet, "earlier", :earlier_page, :earlier_line, county.earlier)
   later = read_person(sheet, "later", :later_page, :later_line, county.later)
-  word = unescaped(cell(sheet, :decision)).lower_ascii()
+  word = cell(sheet, :decision).lower_ascii()
   match (word[..], earlier, later) {
     ("same", some(a), some(b)) => :same(a, b)
     ("different", some(a), some(b)) => :different(a, b)
@@ -57,7 +69,7 @@ fn read_decision(sheet: Sheet, county: County) -> Decision {
     ("same" | "different", _, _) => fail sheet.mistake("\"{word}\" needs a person from each census")
     ("none", _, _) =>
       fail sheet.mistake("\"none\" needs one page and line, with the other left blank")
-    else => fail sheet.mistake("the decision \"{word}\" isn't same, different or none")
+    else => fail sheet.mistake("the decision \"{unescaped(word)}\" isn't same, different or none")
   }
 }
 
@@ -69,8 +81,16 @@ fn read_person(
   line_column: Column,
   people: Census,
 ) -> Size? {
-  page = csv.unescape_formula(unescaped(cell(sheet, page_column)))
-  line = unescaped(cell(sheet, line_column))
+  // A page and a line are nearly always written just as the census has them.
+  (page_cell, line_cell) = (cell(sheet, page_column), cell(sheet, line_column))
+  if not page_cell.has('\'')
+      and not page_cell.has('"')
+      and people.find_written(page_cell, line_cell) is some(position) {
+    return position
+  }
+
+  page = csv.unescape_formula(unescaped(page_cell))
+  line = unescaped(line_cell)
   if page.is_empty() and line.is_empty() { return none }
 
   reference = census.read_reference(sheet, page, line)

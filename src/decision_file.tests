@@ -2,7 +2,7 @@ import ./helpers { decisions_heading, sample_1851, sample_1861 }
 
 fn decisions_in(rows: Str) -> List<Decision> {
   both = County(census.parse(sample_1851), census.parse(sample_1861))
-  entries = parse(decisions_heading + rows, both)
+  entries = parse(decisions_heading + rows, both, 20)
   var decided = Decisions()
   add_all(edit decided, entries)
   decided.made.keys()

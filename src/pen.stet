@@ -125,7 +125,14 @@ inline fn sex_letter(sex: Sex?) -> u8 {
 
 // Writes rows that have no awkward word. Only `size` of the bytes are in use, and the rest are room
 // to copy short words by whole vectors.
-pub type Pen { bytes: List<u8> = [], size: Size = 0, is_quoting: Bool = false }
+pub type Pen {
+  bytes: List<u8> = [],
+  size: Size = 0,
+  is_quoting: Bool = false,
+
+  // Pens in one list would otherwise share a cache line, and their cores would fight over it.
+  spacing: [u8; 128] = [0; 128],
+}
 
 pub fn Pen.new() -> Pen { Pen {} }
 pub fn Pen.written(self) -> [u8] { @bytes[..@size] }

@@ -30,6 +30,13 @@ fn Output.library_pen(self) -> LibraryPen {
   LibraryPen { writer: Writer.for_people(',', formats, line_ending: :lf) }
 }
 
+// Excel needs the byte-order mark to show accents.
+pub fn Output.heading(self) -> Text {
+  var out = @library_pen()
+  out.writer.write_row(@columns())
+  "\u{feff}{out.writer.take_text()}"
+}
+
 pub type Report {
   county: read County,
   linkage: read Linkage,
@@ -56,11 +63,7 @@ const pen_count = 4
 pub fn Report.write<E>(self, output: Output, batch_size: Size = 1024, add: fn([u8]) fails E) {
   require batch_size > 0
 
-  // Excel needs the byte-order mark to show accents.
-  var headings = output.library_pen()
-  headings.writer.write_row(output.columns())
-  add("\u{feff}{headings.writer.take_text()}")
-
+  add(output.heading())
   count = @row_count(output)
   var pens = List.filled(pen_count, Pen())
   for first in 0..count by pen_count * batch_size {
@@ -93,7 +96,12 @@ fn Report.write_rows(self, output: Output, start: Size, end: Size, edit out: Pen
   out.clear()
   var library = output.library_pen()
   for row in start..end {
-    if row + 8 < end { @county.later.people.prefetch(@people_in(output, row + 8).1) }
+    if row + 8 < end {
+      ahead = @people_in(output, row + 8).1
+      @county.later.people.prefetch(ahead)
+      if output == :splits { @county.profiles.later.prefetch(ahead) }
+    }
+
     (earlier, later) = @people_in(output, row)
     if @earlier.is_awkward(@county.earlier.people[earlier])
         or @later.is_awkward(@county.later.people[later]) {

@@ -23,19 +23,30 @@ inline fn Lead.add(edit self, partner: u32, points: i16) {
 pub type Rivals { by_earlier: List<Lead>, by_later: List<Lead> }
 
 pub fn Rivals.new(candidates: [Candidate]) -> Rivals {
+  var rivals = Rivals { by_earlier: [], by_later: [] }
+  rivals.refill(candidates)
+  rivals
+}
+
+// Forgets all but these candidates. Only their own people are visited, so a few are quick.
+pub fn Rivals.refill(edit self, candidates: [Candidate]) {
   var earlier_count = 0, later_count = 0
   for pair in candidates {
     earlier_count = max(earlier_count, Int(pair.earlier) + 1)
     later_count = max(later_count, Int(pair.later) + 1)
   }
 
-  var by_earlier = List.filled(earlier_count, Lead {}), by_later = List.filled(later_count, Lead {})
+  @by_earlier.grow_to(earlier_count, Lead {})
+  @by_later.grow_to(later_count, Lead {})
   for pair in candidates {
-    by_earlier[pair.earlier].add(pair.later, i16(pair.points()))
-    by_later[pair.later].add(pair.earlier, i16(pair.points()))
+    @by_earlier[pair.earlier] = Lead {}
+    @by_later[pair.later] = Lead {}
   }
 
-  Rivals { by_earlier, by_later }
+  for pair in candidates {
+    @by_earlier[pair.earlier].add(pair.later, i16(pair.points()))
+    @by_later[pair.later].add(pair.earlier, i16(pair.points()))
+  }
 }
 
 // Returns true if one of the candidates, `pair`, has a close rival among them.

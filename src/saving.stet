@@ -21,6 +21,7 @@ pub fn save(folder: Path, results: Report, inputs: [Path], county: County, given
 
     if output.takes_decisions
         and io.exists(path)
+        and not is_safe_in_pieces(path, output.heading(), county, given)
         and not is_safe_to_replace(io.read(path), county, given) {
       fail Refusal.has_decisions(output.file_name)
     }
@@ -37,4 +38,57 @@ fn is_safe_to_replace(contents: [u8], county: County, given: Decisions) -> Bool 
   text = contents.utf8() else return false
   entries = decision_file.parse(text, county) catch _ { return false }
   entries.all(entry => given.made.has(entry.decision))
+}
+
+// A quicker way to find that a long file of results is safe, which never holds it all. It cuts the
+// file at line feeds, and checks each piece as a file of its own. If that gives any trouble, as a
+// cut inside a quoted cell will, it returns false, which settles nothing.
+fn is_safe_in_pieces(
+  path: Path,
+  heading: Str,
+  county: County,
+  given: Decisions,
+  piece_size: Size = 256 << 10,
+) -> Bool {
+  require piece_size > 0
+
+  {
+    stat = io.stat(path) else return false
+    if stat.kind != :file or stat.size <= piece_size { return false }
+    file = io.open(path)
+    file.fail_if_changed(() => {
+      first_line = file.read_exact(0, heading.size) else return false
+      if first_line != heading.bytes { return false }
+      starts = List.filled_by(
+        (file.size() - heading.size).ceil_div(piece_size),
+        at => heading.size + at * piece_size,
+      )
+      cores
+        .map(starts, start => {
+          piece_as_file(file, start, piece_size, heading) is some(piece)
+            and is_safe_to_replace(piece, county, given)
+        })
+        .all(is_safe => is_safe)
+    })
+  } catch _ {
+    false
+  }
+}
+
+// Returns the heading, and then the lines that begin in `size` bytes of the file from `start`.
+// Returns none if the last of them runs on for long.
+fn piece_as_file(file: io.File, start: Size, size: Size, heading: Str) -> List<u8>? {
+  // The piece is read from one byte early, to see whether a line begins at `start`.
+  overrun = 4096
+  var bytes = List.filled(heading.size + size + overrun, u8(0))
+  count = file.read_at(start - 1, edit bytes[heading.size..])
+  piece = bytes[heading.size..heading.size + count]
+  first = min(piece.find_or_end('\n') + 1, count)
+  end = min(size + piece[min(size, count)..].find_or_end('\n') + 1, count)
+  if end == size + overrun { return none }
+
+  bytes.truncate(heading.size + end)
+  bytes[..heading.size].copy_from(heading)
+  bytes.remove_range(heading.size, heading.size + first)
+  bytes
 }

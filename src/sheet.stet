@@ -53,8 +53,8 @@ pub simd fn count_bytes(text: [u8], byte: u8) -> Size {
   count + text[at..].count(each => each == byte)
 }
 
-// Divides the rows into pieces of about `size` bytes, and returns the bounds between them. In a
-// malformed file, those after the first fault mean nothing.
+// Divides the rows into pieces of a little over `size` bytes, and returns the bounds between them.
+// In a malformed file, those after the first fault mean nothing.
 pub fn Headings.pieces(self, text: Str, size: Size) -> List<Size> {
   var bounds: List<Size> = [@end], start = @end
   while start < text.size {

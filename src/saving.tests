@@ -1,0 +1,38 @@
+import system { FakeDisk }
+import ./census
+import ./helpers { decided, sample_1851, sample_1861 }
+
+const links_bytes: [u8] = embed "../sample/results/links.csv"
+const links: Text = links_bytes.utf8_lossy()
+
+with Fs, Disk, FileInfo, FileControl = FakeDisk.new()
+
+// Returns what checking in pieces says, and what checking the whole file does.
+fn verdicts(text: Str, piece_size: Size) -> (Bool, Bool) {
+  both = County(census.parse(sample_1851), census.parse(sample_1861))
+  given = decided([:same(0, 4)])
+  io.save("links.csv", text)
+  (
+    is_safe_in_pieces("links.csv", Output.links.heading(), both, given, piece_size),
+    is_safe_to_replace(text, both, given),
+  )
+}
+
+test "results with no new decision are found to be safe in pieces" {
+  text = each(copy links, links.replace("\n,3,1,", "\nsame,3,1,"), copy links.trim())
+  expect verdicts(text, each(50, 99, 100, 101, 700)) == (true, true)
+}
+
+test "a new decision in any row is noticed, wherever the file is cut" (row: u8, size: u8) {
+  var lines = links.lines().map(line => copy line)
+  lines[1 + row % 16].insert(0, "different")
+  expect verdicts(lines.join("\n"), 20 + Int(size)) == (false, false)
+}
+
+test "pieces are never safe unless the whole file is" (place: u16, kind: u8, size: u8) {
+  var text: Text = links
+  slips: [Str] = ["\"", "\n", "\r", ",", "x", "\nsame", "x".repeat(5000)]
+  text.insert(3 + place % (links.size - 2), slips[kind % slips.size])
+  (in_pieces, whole) = verdicts(text, 20 + Int(size))
+  expect whole or not in_pieces
+}
