@@ -200,14 +200,15 @@ fn joined(edit people: List<Person>, places: [Int], pieces: [Piece]) -> List<Ind
 data Clash { position: Size, message: Text }
 
 fn assemble(take indexes: List<Index>, take people: List<Person>) -> Census {
-  var by_page = Groups(people.size, indexes[Int(Column.page)].words.count(), at => people[at].page)
-  by_page.sort_each(position => people[position].line)
   labels = taken(edit indexes, :household).into_words()
   is_legible = List.filled_by(labels.count(), number => not is_illegible(labels.at(number)))
   (label_of_household, reopened) = number_households(edit people, is_legible)
   is_label_legible = label_of_household.map(label => is_legible[label])
-  households =
-    Groups(reopened else people.size, label_of_household.size, at => people[at].household)
+  (households, (by_page, repeat)) = parallel.both_complete(
+    () => Groups(reopened else people.size, label_of_household.size, at => people[at].household),
+    () => sorted_by_page(people, indexes[Int(Column.page)].words.count()),
+  )
+
   relations = taken(edit indexes, :relation).into_words()
   role_of_relation = List.filled_by(relations.count(), number => parse_role(relations.at(number)))
   census = Census {
@@ -226,7 +227,7 @@ fn assemble(take indexes: List<Index>, take people: List<Person>) -> Census {
     by_page,
   }
 
-  if census.first_repeat() is some(position) and position <= (reopened else position) {
+  if repeat is some(position) and position <= (reopened else position) {
     fail Clash { position, message: "{census.reference(census.people[position])} appears twice" }
   }
 
@@ -272,18 +273,19 @@ fn number_households(edit people: [Person], is_legible: [Bool]) -> (List<u32>, S
   (label_of_household, none)
 }
 
-// Returns the first person who has the page and line of an earlier one.
-fn Census.first_repeat(self) -> Size? {
-  var first: Size? = none
-  in_order = @by_page.everyone()
+// Also returns the first person who has the page and line of an earlier one.
+fn sorted_by_page(people: [Person], page_count: Size) -> (Groups, Size?) {
+  var by_page = Groups(people.size, page_count, at => people[at].page), first: Size? = none
+  by_page.sort_each(position => people[position].line)
+  in_order = by_page.everyone()
   for at in 1..in_order.size {
-    (before, person) = (@people[in_order[at - 1]], @people[in_order[at]])
+    (before, person) = (people[in_order[at - 1]], people[in_order[at]])
     if before.line == person.line and before.page == person.page {
       first = min(first else in_order[at], in_order[at])
     }
   }
 
-  first
+  (by_page, first)
 }
 
 fn line_of(text: Str, headings: Headings, position: Size) -> Int {
@@ -307,6 +309,7 @@ const placeholders: [Str] = ["illegible", "unknown", "not known", "nk", "n.k", "
 const decoration = ascii_set("[]()-.\" ")
 
 pub fn is_illegible(field: Str) -> Bool {
+  if field.size > 0 and field[field.size - 1].is_digit() { return field.has('?') }
   bare = field.trim_chars(decoration)
   bare.is_empty() or bare.has('?') or placeholders.any(word => bare.equals_no_case_ascii(word))
 }

@@ -5,13 +5,12 @@
 import masks
 import parallel
 import cpu/simd512
-import ./census
 import ./circles { Circles }
 import ./county { County, is_born_since }
 import ./decisions { Decisions }
 import ./grouping { Groups }
 import ./likeness { Ceilings }
-import ./profile { Brief, Profiles, illegible }
+import ./profile { Brief, Profiles, illegible, no_year, sexes }
 import ./quick_score
 import ./scan { Hit, Shortlist }
 import ./score
@@ -91,7 +90,7 @@ fn Columns.new(people: [u32], profiles: Profiles, forenames: Ceilings) -> Column
   for lane, position in people {
     person = profiles.later[position]
     columns.forename_classes[lane] = forenames.class_of[person.forename]
-    columns.years[lane] = person.born else scan.far_year
+    columns.years[lane] = person.year
     columns.vitals[lane] = vitals_code(person)
   }
 
@@ -106,14 +105,11 @@ inline fn Columns.prefetch(self, first: Size, later: Circles) {
 }
 
 // Someone's sex, and whether their age is legible.
-inline fn vitals_code(person: Brief) -> u8 {
-  2 * quick_score.sex_code(person) + u8(Int(person.born is not none))
-}
+inline fn vitals_code(person: Brief) -> u8 { 2 * person.sex + u8(Int(person.year != no_year)) }
 
 // The points for sex, by the earlier and the later code. As in the scan, they make up for the gap
 // that an illegible birth year is taken to have.
 const points_by_vitals = List.filled_by(6, ours => {
-  sexes: [census.Sex?] = [none, :male, :female]
   var row = [i8(0); lanes]
   for theirs in 0..6 {
     refund = if ours % 2 > theirs % 2 { -score.points_by_gap[15] } else { 0 }
@@ -221,13 +217,13 @@ inline fn Comparison.member(self, position: u32) -> Member {
   brief = profiles.earlier[position]
   best_family_points = Int(profiles.surnames.measures[brief.surname].weight)
     + profiles.birthplaces.measures[brief.birthplace].weight
-  by_gap = if brief.born is none { [i8(0); lanes] } else { score.points_by_gap }
+  by_gap = if brief.year == no_year { [i8(0); lanes] } else { score.points_by_gap }
   Member {
     by_class: @forenames.of_name[brief.forename],
     by_gap,
     by_vitals: points_by_vitals[vitals_code(brief)],
     position,
-    year: brief.born else 0,
+    year: brief.year,
     confirmed_as: @decided.confirmed.later_of.get(position),
     least_own_points: i8(min(least_plausible, @county.review_points() - best_family_points)),
   }

@@ -19,8 +19,13 @@ pub data Likeness { name: NameNumber, points: i8 }
 // An illegible name has no pairs.
 data Probe { name: NameNumber, pair_count: u8, weight: u8 }
 
-// The later names. `slots` has the letter pairs of each in turn.
-pub type Probes { names: List<Probe>, slots: List<u16> }
+// One more than the real slots, and no name has it.
+const spare_slot = slot_count
+
+type Slot = u16 where it <= spare_slot
+
+// The later names. `slots` has the letter pairs of each in turn, made up to fours with the spare.
+pub type Probes { names: List<Probe>, slots: List<[Slot; 4]> }
 
 pub fn Probes.new(names: Names, numbers: [NameNumber]) -> Probes {
   var probes = Probes { names: numbers.map(number => probe(names, number)), slots: [] }
@@ -28,7 +33,12 @@ pub fn Probes.new(names: Names, numbers: [NameNumber]) -> Probes {
   // The loop over a name's pairs is then easy for the processor to predict.
   probes.names.sort_by_int(each => each.pair_count)
   for each in probes.names {
-    names.signatures[each.name].each_slot(slot => probes.slots.push(slot))
+    var count = 0
+    names.signatures[each.name].each_slot(slot => {
+      if count % 4 == 0 { probes.slots.push([spare_slot; 4]) }
+      probes.slots[probes.slots.size - 1][count % 4] = slot
+      count += 1
+    })
   }
 
   probes
@@ -54,7 +64,7 @@ pub simd fn compare(
 
   // The signatures are transposed: `has_slot[slot]` is 1 in each lane whose name has that slot, so
   // adding up a few of them counts the common pairs of every lane at once.
-  var has_slot = List<Counts>.filled(slot_count, [0; lanes])
+  var has_slot = [[u8(0); lanes]; spare_slot + 1]
   var pair_counts: Counts = [0; lanes], weights: Counts = [0; lanes]
   for lane, number in tile {
     names.signatures[number].each_slot(slot => { has_slot[slot][lane] = 1 })
@@ -78,12 +88,15 @@ pub simd fn compare(
     var kept: Size = 0
     for place, each in batch {
       var common: Counts = [0; lanes]
-      for slot in later.slots[at..at + each.pair_count] {
-        row = has_slot[slot]
-        for k in 0..lanes { common[k] +%= row[k] }
+      end = at + (Size(each.pair_count) + 3) / 4
+      for four in later.slots[at..end] {
+        (a, b, c, d) = (four[0], four[1], four[2], four[3])
+        for k in 0..lanes {
+          common[k] +%= has_slot[a][k] +% has_slot[b][k] +% has_slot[c][k] +% has_slot[d][k]
+        }
       }
 
-      at += each.pair_count
+      at = end
       alike = masks.bitmask_x64(k => {
         twice = common[k] +% common[k]
         twice +% twice >= pair_counts[k] +% each.pair_count

@@ -91,7 +91,6 @@ fn report_error(exit_code: u8, message: Str) -> u8 {
 }
 
 fn main() -> u8 {
-  cores.use_huge_pages()
   options = cli.read<Options>("households") catch e { return cli.report(e) }
   run(options) catch failure {
     return match failure {

@@ -3,8 +3,10 @@
 // The library is slow, since it searches every cell for a formula. So it's asked about each of a
 // census's words once, and only writes the rows that have an awkward one.
 import csv { ColumnFormat, Writer }
+import hint
 import parallel
 import ./census { Census, Person, Sex }
+import ./profile
 import ./words { Words }
 
 // What a word does to its row. After a cell that doesn't start like text, all are put in quotes.
@@ -59,6 +61,7 @@ pub type Styled {
   surnames: List<Style>,
   relations: List<Style>,
   birthplaces: List<Style>,
+  most_bytes: Size,  // in one person's words
 }
 
 pub fn Styled.new(census: Census) -> Styled {
@@ -70,11 +73,25 @@ pub fn Styled.new(census: Census) -> Styled {
     surnames: styles(census.surnames, :name),
     relations: styles(census.relations, :name),
     birthplaces: styles(census.birthplaces, :name),
+    most_bytes: census.pages.words.longest()
+      + census.lines.words.longest()
+      + census.labels.longest()
+      + census.forenames.longest()
+      + census.surnames.longest()
+      + census.relations.longest()
+      + census.birthplaces.longest(),
   }
 }
 
 fn styles(all: Words, place: Place) -> List<Style> {
   parallel.filled_by(all.count(), number => style_of(all.at(number), place))
+}
+
+// Starts to fetch a person's words that are unlikely to be in the processor's cache.
+pub inline fn Styled.prefetch(self, person: Person) {
+  @census.labels.prefetch(@census.label_of_household[person.household])
+  @census.pages.words.prefetch(person.page)
+  @census.surnames.prefetch(person.surname)
 }
 
 pub inline fn Styled.is_awkward(self, person: Person) -> Bool {
@@ -138,8 +155,8 @@ pub fn Pen.new() -> Pen { Pen {} }
 pub fn Pen.written(self) -> [u8] { @bytes[..@size] }
 pub fn Pen.clear(edit self) { @size = 0 }
 
-// More than a person's cells take, if none of their words is longer than `stride`.
-const margin = 512
+// More than a number takes, or a person's cells without their words, with a stride to spare.
+const margin = 128
 const stride = 32
 
 pub fn Pen.add(edit self, bytes: [u8]) {
@@ -157,11 +174,6 @@ inline fn Pen.put(edit self, byte: u8) {
   @size += 1
 }
 
-inline fn Pen.put_two(edit self, first: u8, second: u8) {
-  @bytes.store_le16(@size, u16(first) | (u16(second) << 8))
-  @size += 2
-}
-
 inline fn Pen.put_quote(edit self) {
   if @is_quoting { @put('"') }
 }
@@ -169,29 +181,6 @@ inline fn Pen.put_quote(edit self) {
 inline fn Pen.end_cell(edit self) {
   @put_quote()
   @put(',')
-}
-
-inline fn Pen.put_word(edit self, all: Words, number: Size) {
-  (rest, size) = all.from(number)
-  if size <= stride and rest.size >= stride {
-    @bytes[@size..@size + stride].copy_from(rest[..stride])
-    @size += size
-  } else {
-    @add(rest[..size])
-  }
-}
-
-inline fn Pen.put_shown(edit self, all: Words, number: Size) {
-  before = @size
-  @put_word(all, number)
-  if @size == before { @put('?') }
-}
-
-inline fn Pen.word_cell(edit self, all: Words, number: Size, style: Style) {
-  @is_quoting = @is_quoting | (style == :starts_quoting)
-  @put_quote()
-  @put_word(all, number)
-  @end_cell()
 }
 
 inline fn Pen.put_number(edit self, number: Int) {
@@ -240,26 +229,78 @@ pub Pen is Cells {
   }
 
   fn person(edit self, side: Styled, person: Person) {
-    @make_room(0)
     people = side.census
     label = people.label_of_household[person.household]
-    @word_cell(people.pages.words, person.page, side.pages[person.page])
-    @word_cell(people.lines.words, person.line, :plain)
-    @word_cell(people.labels, label, side.labels[label])
+    @make_room(side.most_bytes)
+    var at = @size, is_quoting = @is_quoting | (side.pages[person.page] == :starts_quoting)
+    edit out = @bytes[..]
+    at = put_cell(edit out, at, people.pages.words, person.page, is_quoting)
+    at = put_cell(edit out, at, people.lines.words, person.line, is_quoting)
+    is_quoting = is_quoting | (side.labels[label] == :starts_quoting)
+    at = put_cell(edit out, at, people.labels, label, is_quoting)
 
-    @is_quoting = @is_quoting | (side.forenames[person.forename] == :starts_quoting)
-    @put('"')
-    @put_shown(people.forenames, person.forename)
-    @put(' ')
-    @put_shown(people.surnames, person.surname)
-    @put_two(',', ' ')
-    @put_shown(people.relations, person.relation)
-    @put_two(',', ' ')
-    @put(sex_letter(person.sex))
-    @put_two(',', ' ')
-    if person.age is some(years) { @put_number(years) } else { @put('?') }
-    @put_two(',', ' ')
-    @put_shown(people.birthplaces, person.birthplace)
-    @put_two('"', ',')
+    out[at] = '"'
+    at = put_shown(edit out, at + 1, people.forenames, person.forename)
+    out[at] = ' '
+    at = put_shown(edit out, at + 1, people.surnames, person.surname)
+    out.store_le16(at, comma_and_space)
+    at = put_shown(edit out, at + 2, people.relations, person.relation)
+    vitals = written_vitals[vitals_number(person)]
+    out[at..at + 16].copy_from(vitals)
+    at = put_shown(edit out, at + vitals[15], people.birthplaces, person.birthplace)
+    out.store_le16(at, quote_and_comma)
+
+    @size = at + 2
+    @is_quoting = is_quoting | (side.forenames[person.forename] == :starts_quoting)
   }
+}
+
+const comma_and_space = ", ".bytes.load_le16(0)
+const quote_and_comma = "\",".bytes.load_le16(0)
+
+const ages = census.max_age + 2
+
+inline fn vitals_number(person: Person) -> Size {
+  Size(profile.sex_code(person.sex)) * ages
+    + (if person.age is some(years) { Int(years) + 1 } else { 0 })
+}
+
+// Such as ", M, 41, ", with its size in the last byte.
+const written_vitals = List.filled_by(profile.sexes.size * ages, number => {
+  age = if number % ages == 0 { "?" } else { "{number % ages - 1}" }
+  text = ", {Char(sex_letter(profile.sexes[number / ages]))}, {age}, "
+  var bytes = [u8(text.size); 16]
+  bytes[..text.size].copy_from(text)
+  bytes
+})
+
+// These write at `at`, and return where they ended.
+inline fn put_word(edit out: [u8], at: Size, all: Words, number: Size) -> Size {
+  (rest, size) = all.from(number)
+  if size <= stride and rest.size >= stride {
+    out[at..at + stride].copy_from(rest[..stride])
+  } else {
+    copy_exactly(rest[..size], edit out[at..])
+  }
+
+  at + size
+}
+
+fn copy_exactly(word: [u8], edit out: [u8]) {
+  hint.no_inline()
+  out[..word.size].copy_from(word)
+}
+
+inline fn put_shown(edit out: [u8], at: Size, all: Words, number: Size) -> Size {
+  end = put_word(edit out, at, all, number)
+  if end > at { return end }
+  out[at] = '?'
+  at + 1
+}
+
+inline fn put_cell(edit out: [u8], at: Size, all: Words, number: Size, is_quoted: Bool) -> Size {
+  if is_quoted { out[at] = '"' }
+  end = put_word(edit out, at + Int(is_quoted), all, number)
+  out.store_le16(end, if is_quoted { quote_and_comma } else { u16(',') })
+  end + 1 + Int(is_quoted)
 }

@@ -61,13 +61,24 @@ pub fn Names.get(self, number: NameNumber) -> Name? {
   Name { signature: @signatures[number], weight }
 }
 
+pub const no_year: u8 = 255
+
+// A position in `sexes`.
+pub type SexCode = u8 where it < 3
+
+pub const sexes: [Sex?; 3] = [none, :male, :female]
+
+pub inline fn sex_code(sex: Sex?) -> SexCode {
+  if sex is some(known) { SexCode(1 + Int(known)) } else { 0 }
+}
+
 // A profile as it's stored, with numbers in place of its names.
 pub data Brief {
   forename: NameNumber,
   surname: NameNumber,
   birthplace: NameNumber,
-  born: Year?,
-  sex: Sex?,
+  year: u8,  // of birth, or `no_year`
+  sex: SexCode,
   may_be_bride: Bool,
   is_in_family: Bool = false,  // of the head of the household
 }
@@ -86,8 +97,8 @@ pub fn Profiles.full(self, brief: Brief) -> Profile {
     forename: @forenames.get(brief.forename),
     surname: @surnames.get(brief.surname),
     birthplace: @birthplaces.get(brief.birthplace),
-    born: brief.born,
-    sex: brief.sex,
+    born: Year.of(brief.year),
+    sex: sexes[brief.sex],
     may_be_bride: brief.may_be_bride,
   }
 }
@@ -120,8 +131,8 @@ fn briefs_of(people: Census, fields: [FieldNames], side: Size) -> List<Brief> {
       forename: forenames[person.forename],
       surname: surnames[person.surname],
       birthplace: birthplaces[person.birthplace],
-      born: person.age.map(age => Year(census_year - age)),
-      sex: person.sex,
+      year: if person.age is some(age) { Year(census_year - age) } else { no_year },
+      sex: sex_code(person.sex),
       may_be_bride: if side == 0 { is_free_to_marry(person.sex, role) } else { role == :wife },
       is_in_family: role is some(known) and known != :unrelated,
     }
@@ -158,26 +169,32 @@ fn names_in(field: Field, earlier: Census, later: Census) -> FieldNames {
   key_numbers = [true, false].map(is_earlier => {
     people = if is_earlier { earlier } else { later }
     spellings = field.spellings(people)
-    numbers = List.filled_by(spellings.count(), at => {
-      name = spellings.at(at)
-      key = if field == :forename { spelling.forename_key(name) } else { spelling.key(name) }
-      if key is some(legible) { keys.number(legible) } else { illegible }
+    spelling_keys = parallel.filled_by(spellings.count(), at => {
+      if field == :forename {
+        spelling.forename_key(spellings.at(at))
+      } else {
+        spelling.key(spellings.at(at))
+      }
     })
 
+    numbers =
+      spelling_keys.map(key => if key is some(legible) { keys.number(legible) } else { illegible })
     counts.grow_to(keys.words.count(), 0)
     for person in people.people { counts[numbers[field.of(person)]] += 1 }
     numbers
   })
 
   population = earlier.people.size + later.people.size
-  var names = Map<Name?, NameNumber>()
-  name_of_key = List.filled_by(counts.size, key => {
-    name: Name? = if key == illegible {
-      none
-    } else {
-      Name { signature: Signature(keys.words.at(key)), weight: weight_of(counts[key], population) }
-    }
+  key_names = parallel.filled_by(counts.size, key => {
+    if key == illegible { return none }
+    some(Name {
+      signature: Signature(keys.words.at(key)),
+      weight: weight_of(counts[key], population),
+    })
+  })
 
+  var names = Map<Name?, NameNumber>()
+  name_of_key = key_names.map(name => {
     next = u32(names.size)
     names.get_or_insert(name, next)
   })

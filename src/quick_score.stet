@@ -20,14 +20,9 @@ pub inline fn birthplace(county: Profiles, earlier: Brief, later: Brief) -> Int 
 
 // The points for birth year and sex.
 pub inline fn vitals(earlier: Brief, later: Brief) -> Int {
-  by_sex = points_by_sexes[3 * sex_code(earlier) + sex_code(later)]
-  (some(a), some(b)) = (earlier.born, later.born) else return by_sex
-  Int(by_sex) + score.points_by_gap[min(Int(max(a, b) - min(a, b)), 15)]
-}
-
-// 0 if it's illegible.
-pub inline fn sex_code(person: Brief) -> u8 {
-  u8(Int(person.sex is not none) + Int(person.sex == :female))
+  (high, low) = (max(earlier.year, later.year), min(earlier.year, later.year))
+  by_gap = score.points_by_gap[min(high - low, 15)]
+  Int(points_by_sexes[3 * earlier.sex + later.sex]) + by_gap * i8(Int(high != profile.no_year))
 }
 
 const points_by_sexes: [i8; 9] = [

@@ -96,8 +96,9 @@ fn Report.write_rows(self, output: Output, start: Size, end: Size, edit out: Pen
   out.clear()
   var library = output.library_pen()
   for row in start..end {
-    if row + 8 < end {
-      ahead = @people_in(output, row + 8).1
+    if row + 12 < end {
+      @later.prefetch(@county.later.people[@people_in(output, row + 4).1])
+      ahead = @people_in(output, row + 12).1
       @county.later.people.prefetch(ahead)
       if output == :splits { @county.profiles.later.prefetch(ahead) }
     }

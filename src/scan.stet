@@ -18,7 +18,7 @@ import cpu/simd512
 import ./census { Sex }
 import ./grouping { Groups }
 import ./likeness { Ceilings, Class, Likeness, Probes, Row, lanes }
-import ./profile { Brief, NameNumber, Names, Profiles, illegible }
+import ./profile { Brief, NameNumber, Names, Profiles, illegible, no_year }
 import ./quick_score
 import ./score
 
@@ -95,20 +95,19 @@ data Traits {
 const traits_count = 48
 
 inline fn traits_code(person: Brief) -> Class {
-  sex = Int(quick_score.sex_code(person))
+  sex = Int(person.sex)
   Class(
     16 * sex
       + 8 * Int(person.may_be_bride)
       + 4 * Int(person.surname != illegible)
       + 2 * Int(person.birthplace != illegible)
-      + Int(person.born is not none)
+      + Int(person.year != no_year)
   )
 }
 
 fn Traits.new(code: Size) -> Traits {
-  sexes: [Sex?] = [none, :male, :female]
   Traits {
-    sex: sexes[code / 16],
+    sex: profile.sexes[code / 16],
     may_be_bride: code & 8 != 0,
     has_surname: code & 4 != 0,
     has_birthplace: code & 2 != 0,
@@ -126,7 +125,6 @@ fn Pass.trait_points(self, a: Traits, b: Traits) -> Int {
 }
 
 // In a lane, an illegible birth year is far from every other, and the traits make up for that.
-pub const far_year: u8 = 255
 const widest_gap = 15
 
 // The points for each later code of traits, by pass and earlier code.
@@ -202,7 +200,7 @@ fn plans(profiles: Profiles, floor: i8, later: [u32], found: Shortlist) -> List<
     Lane {
       forename: found.forenames.class_of[person.forename],
       birthplace: found.birthplaces.class_of[person.birthplace],
-      year: person.born else far_year,
+      year: person.year,
       traits: traits_code(person),
     }
   })
@@ -428,9 +426,9 @@ simd fn Plan.find_suspects(
   var by_forename = no_points, by_birthplace = no_points, by_gap = no_points
   if @pass != :forename { by_forename = found.forenames.of_name[person.forename] }
   if @pass == :surname { by_birthplace = found.birthplaces.of_name[person.birthplace] }
-  if person.born is not none { by_gap = gap_row }
+  if person.year != no_year { by_gap = gap_row }
   by_traits = trait_rows[Int(@pass)][seeker.traits]
-  year = person.born else 0
+  year = person.year
 
   end = queue.size.round_up(lanes)
   (points, years, traits) =

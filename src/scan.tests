@@ -48,8 +48,8 @@ fn any_profiles(edit rng: Rng, count: Size, name_count: Size) -> List<Brief> {
       forename: any_number(edit rng, name_count),
       surname: any_number(edit rng, name_count),
       birthplace: any_number(edit rng, name_count),
-      born: years[rng.below(years.size)],
-      sex: sexes[rng.below(sexes.size)],
+      year: years[rng.below(years.size)] else no_year,
+      sex: profile.sex_code(sexes[rng.below(sexes.size)]),
       may_be_bride: rng.chance(0.5),
     })
   }
@@ -112,8 +112,8 @@ test "the highest and lowest scores fit in a byte" {
       forename: name,
       surname: name,
       birthplace: name,
-      born,
-      sex,
+      year: born,
+      sex: profile.sex_code(sex),
       may_be_bride: false,
     }
   )

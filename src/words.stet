@@ -9,6 +9,14 @@ pub fn Words.count(self) -> Size { @bounds.size - 1 }
 
 pub inline fn Words.at(self, number: Size) -> Str { @text[@bounds[number]..@bounds[number + 1]] }
 
+pub fn Words.longest(self) -> Size {
+  var longest: Size = 0
+  for at in 1..@bounds.size { longest = max(longest, @bounds[at] - @bounds[at - 1]) }
+  longest
+}
+
+pub inline fn Words.prefetch(self, number: Size) { @text.bytes.prefetch(@bounds[number]) }
+
 // Returns all the bytes from a word's first on, and how many of them are the word.
 pub inline fn Words.from(self, number: Size) -> ([u8], Size) {
   (@text.bytes[@bounds[number]..], @bounds[number + 1] - @bounds[number])
