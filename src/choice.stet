@@ -2,7 +2,7 @@
 import ./decisions { Decisions, stands }
 import ./housemates { Candidate }
 import ./links { Links }
-import ./rivals { Rivals, total }
+import ./rivals { Rivals, is_alone, total }
 
 // Starts from the links that volunteers have confirmed, and adds each convincing pair that has no
 // close rival. That's done in rounds, since a rival drops out once it has lost its other person to
@@ -11,15 +11,7 @@ pub fn choose(candidates: [Candidate], link_points: Int, decided: Decisions) -> 
   claim every decision in decided.made { stands(decision, result) }
 
   // Every other link is a convincing candidate, with no close rival left standing.
-  claim every earlier: Size {
-    if result.later_of.get(earlier) is some(later) {
-      decided.confirmed.has(earlier, later) or any pair in candidates {
-        pair.earlier == earlier
-          and pair.later == later
-          and is_clear(pair, candidates, link_points, decided, result)
-      }
-    }
-  }
+  claim are_explained(result, candidates, link_points, decided)
 
   // A convincing pair is linked if nothing else is said about its people.
   claim every pair in candidates {
@@ -33,19 +25,126 @@ pub fn choose(candidates: [Candidate], link_points: Int, decided: Decisions) -> 
   var links = decided.confirmed, rivals = Rivals([])
   var open = candidates.filter(pair => decided.leave_open(pair.earlier, pair.later))
   loop {
+    invariant every decision in decided.made { stands(decision, links) }
+    invariant are_explained(links, candidates, link_points, decided)
+    invariant every pair in open {
+      candidates.has(pair) and decided.leave_open(pair.earlier, pair.later)
+    }
+
+    invariant every pair in candidates {
+      if decided.leave_open(pair.earlier, pair.later) and links.are_free(pair.earlier, pair.later) {
+        open.has(pair)
+      }
+    }
+
     count = open.size
     rivals.refill(open)
-    add_clear_winners(open, rivals, link_points, edit links)
+    add_clear_winners(open, rivals, candidates, link_points, decided, edit links)
     open.retain(pair => links.are_free(pair.earlier, pair.later))
     if open.size == count { return links }
   }
 }
 
-fn add_clear_winners(open: [Candidate], rivals: Rivals, link_points: Int, edit links: Links) {
-  for pair in open {
+// One round. `open` has every candidate that's still in question.
+fn add_clear_winners(
+  open: [Candidate],
+  rivals: Rivals,
+  candidates: [Candidate],
+  link_points: Int,
+  decided: Decisions,
+  edit links: Links,
+) {
+  proved require rivals.describe(open)
+  proved require every decision in decided.made { stands(decision, links) }
+  proved require are_explained(links, candidates, link_points, decided)
+  proved require every pair in open {
+    candidates.has(pair) and decided.leave_open(pair.earlier, pair.later)
+  }
+
+  proved require every pair in candidates {
+    if decided.leave_open(pair.earlier, pair.later) and links.are_free(pair.earlier, pair.later) {
+      open.has(pair)
+    }
+  }
+
+  claim every decision in decided.made { stands(decision, links) }
+  claim are_explained(links, candidates, link_points, decided)
+  claim every pair in candidates {
+    if links.are_free(pair.earlier, pair.later) { (old links).are_free(pair.earlier, pair.later) }
+  }
+
+  claim every pair in open {
+    if convinces(pair, link_points) and is_alone(pair, candidates) {
+      not links.are_free(pair.earlier, pair.later)
+    }
+  }
+
+  for at, pair in open {
+    invariant every decision in decided.made { stands(decision, links) }
+    invariant are_explained(links, candidates, link_points, decided)
+    invariant every each in candidates {
+      if links.are_free(each.earlier, each.later) { (old links).are_free(each.earlier, each.later) }
+    }
+
+    invariant every done in open[..at] {
+      if convinces(done, link_points) and is_alone(done, candidates) {
+        not links.are_free(done.earlier, done.later)
+      }
+    }
+
+    prove if is_alone(pair, candidates) { is_alone(pair, open) }
     is_convincing = pair.points() >= link_points and pair.is_borne_out()
     if is_convincing and not rivals.contest(pair) and links.are_free(pair.earlier, pair.later) {
+      spec before = links
       links.add(pair.earlier, pair.later)
+      prove is_clear(pair, candidates, link_points, decided, links)
+      proof one_more_is_explained(pair, before, links, candidates, link_points, decided)
+    }
+  }
+}
+
+// Every link is confirmed, or is a convincing candidate with no close rival left standing.
+spec fn are_explained(
+  links: Links,
+  candidates: [Candidate],
+  link_points: Int,
+  decided: Decisions,
+) -> Bool {
+  every earlier: Size {
+    if links.later_of.get(earlier) is some(later) {
+      decided.confirmed.has(earlier, later) or any pair in candidates {
+        pair.earlier == earlier
+          and pair.later == later
+          and is_clear(pair, candidates, link_points, decided, links)
+      }
+    }
+  }
+}
+
+proof fn one_more_is_explained(
+  pair: Candidate,
+  before: Links,
+  after: Links,
+  candidates: [Candidate],
+  link_points: Int,
+  decided: Decisions,
+) {
+  require are_explained(before, candidates, link_points, decided)
+  require candidates.has(pair), is_clear(pair, candidates, link_points, decided, after)
+  require every earlier: Size {
+    after.later_of.get(earlier)
+      == if earlier == pair.earlier { Size(pair.later) } else { before.later_of.get(earlier) }
+  }
+
+  require every later: Size {
+    if before.earlier_of.has(later) { after.earlier_of.has(later) }
+  }
+
+  claim are_explained(after, candidates, link_points, decided)
+
+  prove every each in candidates {
+    if is_clear(each, candidates, link_points, decided, before) {
+      is_clear(each, candidates, link_points, decided, after)
     }
   }
 }
@@ -68,11 +167,5 @@ spec fn is_clear(
       (if other.earlier == pair.earlier { links.earlier_of.has(other.later) })
         and (if other.later == pair.later { links.later_of.has(other.earlier) })
     }
-  }
-}
-
-spec fn is_alone(pair: Candidate, candidates: [Candidate]) -> Bool {
-  every other in candidates {
-    (other.earlier == pair.earlier) == (other.later == pair.later)
   }
 }

@@ -43,6 +43,15 @@ pub inline fn Links.are_free(self, earlier: Size, later: Size) -> Bool {
 pub fn Links.add(edit self, earlier: Size, later: Size) {
   require @are_free(earlier, later)
 
+  claim every other: Size {
+    @later_of.get(other) == if other == earlier { later } else { (old self).later_of.get(other) }
+  }
+
+  claim every other: Size {
+    @earlier_of.get(other)
+      == if other == later { earlier } else { (old self).earlier_of.get(other) }
+  }
+
   @later_of.set(earlier, later)
   @earlier_of.set(later, earlier)
 }

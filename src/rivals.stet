@@ -30,23 +30,82 @@ pub fn Rivals.new(candidates: [Candidate]) -> Rivals {
 
 // Forgets all but these candidates. Only their own people are visited, so a few are quick.
 pub fn Rivals.refill(edit self, candidates: [Candidate]) {
-  var earlier_count = 0, later_count = 0
-  for pair in candidates {
-    earlier_count = max(earlier_count, Int(pair.earlier) + 1)
-    later_count = max(later_count, Int(pair.later) + 1)
+  claim @describe(candidates)
+
+  refill_side(edit @by_earlier, candidates, :earlier)
+  refill_side(edit @by_later, candidates, :later)
+}
+
+// Every close rival is noticed, and a pair that shares its people with no other has none.
+pub spec fn Rivals.describe(self, candidates: [Candidate]) -> Bool {
+  every pair in candidates {
+    pair.earlier < @by_earlier.size
+      and pair.later < @by_later.size
+      and (if is_alone(pair, candidates) { not @contest(pair) })
+      and every other in candidates {
+        if (other.earlier == pair.earlier) != (other.later == pair.later)
+            and total(pair) - total(other) < 6 {
+          @contest(pair)
+        }
+      }
+  }
+}
+
+pub spec fn is_alone(pair: Candidate, candidates: [Candidate]) -> Bool {
+  every other in candidates {
+    (other.earlier == pair.earlier) == (other.later == pair.later)
+  }
+}
+
+type Side = earlier | later
+
+inline fn Side.person(self, pair: Candidate) -> u32 {
+  if self == :earlier { pair.earlier } else { pair.later }
+}
+
+inline fn Side.partner(self, pair: Candidate) -> u32 {
+  if self == :earlier { pair.later } else { pair.earlier }
+}
+
+inline fn refill_side(edit leads: List<Lead>, candidates: [Candidate], side: Side) {
+  claim every pair in candidates {
+    side.person(pair) < leads.size
+      and leads[side.person(pair)].counts(side.partner(pair), total(pair))
   }
 
-  @by_earlier.grow_to(earlier_count, Lead {})
-  @by_later.grow_to(later_count, Lead {})
-  for pair in candidates {
-    @by_earlier[pair.earlier] = Lead {}
-    @by_later[pair.later] = Lead {}
+  claim every pair in candidates {
+    if is_alone(pair, candidates) { leads[side.person(pair)].has_only(side.partner(pair)) }
   }
 
-  for pair in candidates {
-    @by_earlier[pair.earlier].add(pair.later, i16(pair.points()))
-    @by_later[pair.later].add(pair.earlier, i16(pair.points()))
+  for at, pair in candidates {
+    invariant every done in candidates[..at] {
+      side.person(done) < leads.size and leads[side.person(done)] == Lead {}
+    }
+
+    if side.person(pair) >= leads.size { leads.grow_to(Int(side.person(pair)) + 4096, Lead {}) }
+    leads[side.person(pair)] = Lead {}
   }
+
+  for at, pair in candidates {
+    invariant every each in candidates { side.person(each) < leads.size }
+    invariant every done in candidates[..at] {
+      leads[side.person(done)].counts(side.partner(done), total(done))
+    }
+
+    invariant every each in candidates {
+      if is_alone(each, candidates) { leads[side.person(each)].has_only(side.partner(each)) }
+    }
+
+    leads[side.person(pair)].add(side.partner(pair), i16(pair.points()))
+  }
+}
+
+spec fn Lead.counts(self, partner: u32, points: Int) -> Bool {
+  points <= @best and (partner == @partner or points <= @runner_up)
+}
+
+spec fn Lead.has_only(self, partner: u32) -> Bool {
+  @runner_up == nobody and (@best == nobody or @partner == partner)
 }
 
 // Returns true if one of the candidates, `pair`, has a close rival among them.
