@@ -2,6 +2,7 @@
 
 ## Open questions
 - **What do the transcriptions look like?** SPEC.md gives no format. Each census is taken to be a CSV file with a row for each person, and a person is named by page and line.
+- **Does comparing everyone with everyone allow stopping early?** It's taken to. Vector code compares every name in one census with every name in the other, and a pair's remaining fields are skipped only when they couldn't bring it up to the shortlist. The results are those of scoring every pair in full.
 - **Is a partly legible field, such as `Sm?th`, illegible?** It's taken to be, so that a guess never counts.
 - **What if two decisions contradict each other?** They can't both stand, so the run is refused, and the volunteers have to settle it.
 - **How close is a close rival?** It's taken to be one that's less than 6 points behind, which is odds of about 8 to 1.
@@ -30,5 +31,5 @@
 - Someone whose household is illegible has no housemates, and doesn't make a split.
 - A household has split if its linked members, servants and lodgers included, are in more than one later household.
 - A decision about someone who isn't in the census is a mistake, and stops the run.
-- Each file of results is replaced whole, but a run that's interrupted can leave some old and some new. No input is overwritten, and nor is a links.csv or review.csv that can't be understood.
+- Each file of results is replaced whole, but a run that's interrupted, or can't save one of them, can leave some old and some new. No input is overwritten, and nor is a links.csv or review.csv that can't be understood.
 - In the results, a cell that a spreadsheet would run as a formula, or a page or household that it would turn into a date, starts with a `'`.
