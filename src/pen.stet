@@ -3,7 +3,6 @@
 // The library is slow, since it searches every cell for a formula. So it's asked about each of a
 // census's words once, and only writes the rows that have an awkward one.
 import csv { ColumnFormat, Writer }
-import hint
 import parallel
 import ./census { Census, Person, Sex }
 import ./profile
@@ -286,10 +285,7 @@ inline fn put_word(edit out: [u8], at: Size, all: Words, number: Size) -> Size {
   at + size
 }
 
-fn copy_exactly(word: [u8], edit out: [u8]) {
-  hint.no_inline()
-  out[..word.size].copy_from(word)
-}
+fn copy_exactly(word: [u8], edit out: [u8]) { out[..word.size].copy_from(word) }
 
 inline fn put_shown(edit out: [u8], at: Size, all: Words, number: Size) -> Size {
   end = put_word(edit out, at, all, number)

@@ -3,7 +3,6 @@
 // Vector code finds where the cells end, and notices anything that isn't CSV. The csv library reads
 // the headings, and says what's wrong with a file that's malformed.
 import csv
-import hint
 import masks
 import cpu/simd512
 
@@ -153,10 +152,7 @@ pub inline fn Sheet.cell(self, column: Size) -> Str {
   @tidied_cell(@positions[column])
 }
 
-fn Sheet.tidied_cell(self, position: Size) -> Str {
-  hint.no_inline()
-  without_quotes(@raw_cell(position)).trim()
-}
+fn Sheet.tidied_cell(self, position: Size) -> Str { without_quotes(@raw_cell(position)).trim() }
 
 // Returns what was written in a cell.
 pub fn unescaped(cell: Str) -> Text { cell.replace("\"\"", "\"") }
@@ -255,7 +251,6 @@ inline fn Carry.cell_ends(edit self, block: [u8; lanes]) -> (u64, u64) {
 
 // Only the first fault in a file is reported, so this reads from the top.
 fn Sheet.first_fault(self) -> Mistake {
-  hint.no_inline()
   var reader = csv.named_reader(@text, ',') catch e { return not_csv(e) }
   while (reader.next() catch e { return not_csv(e) }) {}
 

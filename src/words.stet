@@ -1,7 +1,5 @@
 // Keeps each distinct text in a column once, so that a row only needs its number.
 
-import hint
-
 // Texts, numbered from 0.
 pub type Words { text: Text = "", bounds: List<Size> = [0] }
 
@@ -88,7 +86,6 @@ pub inline fn Index.number(edit self, word: Str) -> u32 {
 }
 
 fn Index.add(edit self, word: Str, slot: Size) -> u32 {
-  hint.no_inline()
   @words.text.add(word)
   @words.bounds.push(@words.text.size)
   @ends.push(ends_of(word))
