@@ -76,8 +76,10 @@ type Column = page | line | household | forename | surname | relation | sex | ag
 
 inline fn cell(sheet: Sheet, column: Column) -> Str { sheet.cell(Int(column)) }
 
-// What one core has read of a file, with an index of its own for each column.
-type Piece { indexes: List<Index>, count: Size = 0, mistake: Mistake? = none }
+// What one core has read of a file, with words of its own for each column.
+type Piece { words: List<Words>, count: Size, mistake: Mistake? }
+
+type PieceReader { indexes: List<Index>, count: Size = 0 }
 
 // More pieces would have more words in common to merge.
 const piece_count = 4
@@ -110,12 +112,13 @@ pub fn parse(text: Str, piece_size: Size? = none) -> Census {
 }
 
 fn read_piece(take sheet: Sheet, edit room: [Person]) -> Piece {
-  var piece = Piece { indexes: Column.all.map(_ => Index()) }
-  piece.read_rows(edit sheet, edit room) catch Mistake(mistake) { piece.mistake = mistake }
-  piece
+  var reader = PieceReader { indexes: Column.all.map(_ => Index()) }, mistake: Mistake? = none
+  reader.read_rows(edit sheet, edit room) catch Mistake(first) { mistake = first }
+  words = Column.all.map(column => taken(edit reader.indexes, column).into_words())
+  Piece { words, count: reader.count, mistake }
 }
 
-fn Piece.read_rows(edit self, edit sheet: Sheet, edit room: [Person]) {
+fn PieceReader.read_rows(edit self, edit sheet: Sheet, edit room: [Person]) {
   while sheet.next() {
     (page, line) = (cell(sheet, :page), cell(sheet, :line))
     is_usual = not page.is_empty()
@@ -146,7 +149,7 @@ fn Piece.read_rows(edit self, edit sheet: Sheet, edit room: [Person]) {
   }
 }
 
-inline fn Piece.number(edit self, column: Column, word: Str) -> u32 {
+inline fn PieceReader.number(edit self, column: Column, word: Str) -> u32 {
   @indexes[Int(column)].number(word)
 }
 
@@ -156,7 +159,7 @@ type Merged { index: Index, renumbering: List<List<u32>> }
 fn merged(pieces: [Piece], column: Column) -> Merged {
   var index = Index()
   renumbering = pieces.map(piece => {
-    local = piece.indexes[Int(column)].words
+    local = piece.words[Int(column)]
     List.filled_by(local.count(), number => {
       word = local.at(number)
       if word.has('"') { index.number(unescaped(word)) } else { index.number(word) }

@@ -51,23 +51,25 @@ pub fn candidates(
     () => Circles(county.later, person => not is_born_since(county.later.people[person])),
   )
 
+  batch_bits = (earlier.groups.count() / most_batches).bit_width()
   var leads = hits
   leads.push(decided.confirmed.map((a, b) => Hit { earlier: u32(a), later: u32(b), points: 0 }))
 
-  leads.parallel_each((_, edit list) => to_circles(edit list, earlier, later))
+  leads.parallel_each((_, edit list) => to_circles(edit list, earlier, later, batch_bits))
 
   columns = Columns(later.groups.everyone(), county.profiles, forenames)
-  comparison = Comparison { county, decided, earlier, later, columns, forenames }
-  batch_count = earlier.groups.count().ceil_div(batch_size)
+  comparison = Comparison { county, decided, earlier, later, columns, forenames, batch_bits }
+  batch_count = earlier.groups.count().ceil_div(1 << batch_bits)
   batches = parallel.filled_by(batch_count, batch => comparison.compare_batch(batch, leads))
   batches.flatten()
 }
 
-// Each core takes this many earlier circles at a time.
-const batch_size = 1024
+// Each core takes a batch of earlier circles at a time, and there are at most about this many. A
+// batch's size is a power of two.
+const most_batches = 64
 
 // Replaces the people in each lead with their circles, and sorts the leads into batches.
-fn to_circles(edit leads: List<Hit>, earlier: Circles, later: Circles) {
+fn to_circles(edit leads: List<Hit>, earlier: Circles, later: Circles, batch_bits: Int) {
   var kept: Size = 0
   for at in 0..leads.size {
     (some(a), some(b)) = (earlier.of(leads[at].earlier), later.of(leads[at].later)) else continue
@@ -76,7 +78,7 @@ fn to_circles(edit leads: List<Hit>, earlier: Circles, later: Circles) {
   }
 
   leads.truncate(kept)
-  leads.sort_by_int(lead => lead.earlier / batch_size)
+  leads.sort_by_int(lead => lead.earlier >> batch_bits)
 }
 
 const lanes = 16
@@ -126,6 +128,7 @@ type Comparison {
   later: read Circles,
   columns: read Columns,
   forenames: read Ceilings,
+  batch_bits: Int,
 }
 
 // A member of the earlier circle that's being compared.
@@ -149,16 +152,17 @@ data Partner { offset: u32, circle: u32, first: u32 = 0, size: u32 = 0 }
 // Returns each two circles of a batch that a lead brings together, once and in order of the
 // earlier.
 fn Comparison.partners(self, batch: Size, leads: [List<Hit>]) -> List<Partner> {
+  (first_circle, batch_size) = (batch << @batch_bits, 1 << @batch_bits)
   var ours = List<Hit>()
   for list in leads {
-    start = list.partition_point(lead => lead.earlier / batch_size < batch)
+    start = list.partition_point(lead => lead.earlier < first_circle)
     for lead in list[start..] {
-      if lead.earlier / batch_size > batch { break }
+      if lead.earlier >= first_circle + batch_size { break }
       ours.push(lead)
     }
   }
 
-  by_circle = Groups(ours.size, batch_size, at => ours[at].earlier % batch_size)
+  by_circle = Groups(ours.size, batch_size, at => ours[at].earlier - first_circle)
   var partners = List<Partner>(), is_partner = List.filled(@later.groups.count(), false)
   for offset in 0..batch_size {
     first = partners.size
@@ -188,7 +192,7 @@ simd fn Comparison.compare_batch(self, batch: Size, leads: [List<Hit>]) -> List<
     if at + 8 < partners.size { @columns.prefetch(partners[at + 8].first, @later) }
     if at == 0 or partner.offset != partners[at - 1].offset {
       members.clear()
-      for position in @earlier.groups.members(batch * batch_size + partner.offset) {
+      for position in @earlier.groups.members((batch << @batch_bits) + partner.offset) {
         members.push(@member(position))
       }
     }

@@ -307,10 +307,12 @@ fn Plan.scan_tile(self, tile: [NameNumber], profiles: Profiles, found: Shortlist
         section,
         best_first[..best_first.partition_point(each => each.points >= needed)],
       )
-      for at in first..end {
-        if queue.size == 0 or queue.points[0] < @needed(section, seekers[at]) { continue }
-        @find_suspects(seekers[at], u32(at), section, queue, found, edit suspects)
-        if suspects.size > 1024 { @settle(edit suspects, seekers, profiles, edit result.hits) }
+      if queue.size == 0 { continue }
+      search = Search { plan: self, profiles, found, seekers, section, queue }
+      if (end - first) * queue.size < most_pairs_on_one_core {
+        search.run(first, end, edit suspects, edit result.hits)
+      } else {
+        result.hits.append(search.shared_out(first, end))
       }
     }
 
@@ -320,6 +322,46 @@ fn Plan.scan_tile(self, tile: [NameNumber], profiles: Profiles, found: Shortlist
   @settle(edit suspects, seekers, profiles, edit result.hits)
   result.hits.shrink_to_fit()
   result
+}
+
+// A very common name would otherwise keep one core busy long after the others had finished.
+const most_pairs_on_one_core = 1 << 19
+const share_count = 8
+
+// The seekers who share a name, against one section.
+type Search {
+  plan: read Plan,
+  profiles: read Profiles,
+  found: read Shortlist,
+  seekers: [Seeker],
+  section: read Section,
+  queue: read Queue,
+}
+
+// A few suspects may be left for later, since they're quicker to settle in bulk.
+fn Search.run(self, first: Size, end: Size, edit suspects: List<Suspect>, edit hits: List<Hit>) {
+  for at in first..end {
+    if @queue.points[0] < @plan.needed(@section, @seekers[at]) { continue }
+    @plan.find_suspects(@seekers[at], u32(at), @section, @queue, @found, edit suspects)
+    if suspects.size > 1024 { @plan.settle(edit suspects, @seekers, @profiles, edit hits) }
+  }
+}
+
+fn Search.shared_out(self, first: Size, end: Size) -> List<Hit> {
+  size = (end - first).ceil_div(share_count)
+  parallel
+    .filled_by(share_count, share => {
+      var suspects = List<Suspect>(), hits = List<Hit>()
+      @run(
+        min(first + share * size, end),
+        min(first + (share + 1) * size, end),
+        edit suspects,
+        edit hits,
+      )
+      @plan.settle(edit suspects, @seekers, @profiles, edit hits)
+      hits
+    })
+    .flatten()
 }
 
 const no_points: Row = [0; lanes]
@@ -490,31 +532,28 @@ simd fn Plan.settle(
 ) {
   simd512.enable()
 
-  // Most fall short before the last of their names is looked at.
+  // Each is scored as if it belonged to this pass, which is only checked for the few that are kept.
   var kept: Size = 0
   for at in 0..suspects.size {
     if at + 12 < suspects.size { profiles.later.prefetch(suspects[at + 12].later) }
     suspect = suspects[at]
     (a, b) = (seekers[suspect.seeker].brief, profiles.later[suspect.later])
-    ceiling = Int(suspect.points) + quick_score.vitals(a, b) + match @pass {
-      :forename => 0
+    points = Int(suspect.points) + quick_score.vitals(a, b) + match @pass {
+      :forename => score.unlike_surname * Int(surnames_count(a, b))
+        + score.unlike_birthplace * Int(birthplaces_count(a, b))
       :birthplace =>
         quick_score.forename(profiles, a, b) + score.unlike_surname * Int(surnames_count(a, b))
       :surname => quick_score.forename(profiles, a, b) + quick_score.birthplace(profiles, a, b)
     }
 
-    suspects[kept] = suspect
-    kept += Int(ceiling >= @floor)
+    suspects[kept] = Suspect { ..suspect, points: i8(points) }
+    kept += Int(points >= @floor)
   }
 
   for suspect in suspects[..kept] {
     seeker = seekers[suspect.seeker]
-    (a, b) = (seeker.brief, profiles.later[suspect.later])
-    surname = quick_score.surname(profiles, a, b)
-    birthplace = quick_score.birthplace(profiles, a, b)
-    points = surname + birthplace + quick_score.forename(profiles, a, b) + quick_score.vitals(a, b)
-    if points >= @floor and pass_of(a, b, surname, birthplace) == @pass {
-      hits.push(Hit { earlier: seeker.position, later: suspect.later, points: i8(points) })
+    if @pass.has(profiles, seeker.brief, profiles.later[suspect.later]) {
+      hits.push(Hit { earlier: seeker.position, later: suspect.later, points: suspect.points })
     }
   }
 
@@ -525,8 +564,14 @@ inline fn surnames_count(a: Brief, b: Brief) -> Bool {
   (min(a.surname, b.surname) != illegible) & (not (a.may_be_bride & b.may_be_bride))
 }
 
-inline fn pass_of(a: Brief, b: Brief, surname_points: Int, birthplace_points: Int) -> Pass {
-  if surnames_count(a, b) and surname_points >= 0 { return :surname }
-  has_birthplaces = min(a.birthplace, b.birthplace) != illegible
-  if has_birthplaces and birthplace_points >= 0 { :birthplace } else { :forename }
+inline fn birthplaces_count(a: Brief, b: Brief) -> Bool {
+  min(a.birthplace, b.birthplace) != illegible
+}
+
+// Says whether a pair that this pass has turned up belongs to it.
+inline fn Pass.has(self, profiles: Profiles, a: Brief, b: Brief) -> Bool {
+  if self == :surname { return surnames_count(a, b) }
+  if surnames_count(a, b) and quick_score.surname(profiles, a, b) >= 0 { return false }
+  self == :birthplace
+    or not (birthplaces_count(a, b) and quick_score.birthplace(profiles, a, b) >= 0)
 }

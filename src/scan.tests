@@ -98,6 +98,19 @@ test "more names than a tile or the classes have room for" {
   }
 }
 
+test "a name that's common enough to be shared out among the cores" {
+  set_time_limit(120s)
+  varied = any_county(3, 61, 9000)
+  profiles = Profiles {
+    ..varied,
+    earlier: varied.earlier.map(person => Brief { ..person, surname: 1 }),
+    later: varied.later.map(person => Brief { ..person, surname: 1 }),
+  }
+
+  expect profiles.earlier.size * profiles.later.size >= most_pairs_on_one_core
+  expect in_order(profiles, 30) == plain_shortlist(profiles, 30)
+}
+
 test "only the later people who are asked for are listed" {
   profiles = any_county(9, 12, 40)
   expect shortlist(profiles, 0, [3, 7]).hits.flatten().sorted_by(hit => (hit.earlier, hit.later))
