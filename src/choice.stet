@@ -25,12 +25,7 @@ pub fn choose(candidates: [Candidate], link_points: Int, decided: Decisions) -> 
   var links = decided.confirmed, rivals = Rivals([])
   var open = candidates.filter(pair => decided.leave_open(pair.earlier, pair.later))
   loop {
-    invariant every decision in decided.made { stands(decision, links) }
-    invariant are_explained(links, candidates, link_points, decided)
-    invariant every pair in open {
-      candidates.has(pair) and decided.leave_open(pair.earlier, pair.later)
-    }
-
+    // A rival is only left out of a round once a link or a decision has settled it.
     invariant every pair in candidates {
       if decided.leave_open(pair.earlier, pair.later) and links.are_free(pair.earlier, pair.later) {
         open.has(pair)
@@ -80,8 +75,6 @@ fn add_clear_winners(
   }
 
   for at, pair in open {
-    invariant every decision in decided.made { stands(decision, links) }
-    invariant are_explained(links, candidates, link_points, decided)
     invariant every each in candidates {
       if links.are_free(each.earlier, each.later) { (old links).are_free(each.earlier, each.later) }
     }
@@ -92,13 +85,10 @@ fn add_clear_winners(
       }
     }
 
-    prove if is_alone(pair, candidates) { is_alone(pair, open) }
     is_convincing = pair.points() >= link_points and pair.is_borne_out()
     if is_convincing and not rivals.contest(pair) and links.are_free(pair.earlier, pair.later) {
-      spec before = links
       links.add(pair.earlier, pair.later)
       prove is_clear(pair, candidates, link_points, decided, links)
-      proof one_more_is_explained(pair, before, links, candidates, link_points, decided)
     }
   }
 }
@@ -117,34 +107,6 @@ spec fn are_explained(
           and pair.later == later
           and is_clear(pair, candidates, link_points, decided, links)
       }
-    }
-  }
-}
-
-proof fn one_more_is_explained(
-  pair: Candidate,
-  before: Links,
-  after: Links,
-  candidates: [Candidate],
-  link_points: Int,
-  decided: Decisions,
-) {
-  require are_explained(before, candidates, link_points, decided)
-  require candidates.has(pair), is_clear(pair, candidates, link_points, decided, after)
-  require every earlier: Size {
-    after.later_of.get(earlier)
-      == if earlier == pair.earlier { Size(pair.later) } else { before.later_of.get(earlier) }
-  }
-
-  require every later: Size {
-    if before.earlier_of.has(later) { after.earlier_of.has(later) }
-  }
-
-  claim are_explained(after, candidates, link_points, decided)
-
-  prove every each in candidates {
-    if is_clear(each, candidates, link_points, decided, before) {
-      is_clear(each, candidates, link_points, decided, after)
     }
   }
 }

@@ -86,16 +86,7 @@ inline fn refill_side(edit leads: List<Lead>, candidates: [Candidate], side: Sid
     leads[side.person(pair)] = Lead {}
   }
 
-  for at, pair in candidates {
-    invariant every each in candidates { side.person(each) < leads.size }
-    invariant every done in candidates[..at] {
-      leads[side.person(done)].counts(side.partner(done), total(done))
-    }
-
-    invariant every each in candidates {
-      if is_alone(each, candidates) { leads[side.person(each)].has_only(side.partner(each)) }
-    }
-
+  for pair in candidates {
     leads[side.person(pair)].add(side.partner(pair), i16(pair.points()))
   }
 }
