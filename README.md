@@ -45,7 +45,7 @@ Two points double the odds that two entries are one person. An illegible field s
 Each matching housemate adds half of their points for forename, birth year and sex, or a quarter if they aren't a relative, up to 40 in all. The score that a link needs grows with the county, from 14 among a handful of people to 40 among 270,000. A link also has to be 6 points ahead of every rival. NOTES.md has the finer rules.
 
 ## Speed and accuracy
-The tests invent a county, with deaths, marriages, misspellings and wrong ages. With 251,000 and 287,000 people, which is 72 billion pairs, a run takes about 0.5 seconds and 85 MB on four cores with AVX-512, with or without 20,000 decisions. Every spelling is compared with every other, and a pair of people is only passed over once its score is sure to fall short.
+The tests invent a county, with deaths, marriages, misspellings and wrong ages. With 251,000 and 287,000 people, which is 72 billion pairs, a run takes about 0.5 seconds and 80 MB on four cores with AVX-512, with or without 20,000 decisions. Every spelling is compared with every other, and a pair of people is only passed over once its score is sure to fall short.
 
 In a county of 242,000 and 277,000 with fewer spellings, it found 86% of the people who were in both censuses, 99.7% of its links were right, and another 6% of those people were in the review. Real transcriptions may do worse, since the points weren't fitted to any. People who are all alike are all each other's rivals, so 1,500 copies of one entry make a review of 2 million rows.
 
@@ -54,15 +54,15 @@ These are proved for every input:
 - Nobody is linked to two people in the other census.
 - Every decision that was accepted stands in the links, whatever the scores are.
 - Among the candidate pairs, one is only proposed if it scores enough and every close rival has been settled by another link or by a volunteer. One that scores enough, is borne out by its own fields and shares its people with no other candidate is linked, unless a volunteer says otherwise. Any candidate that no link or decision settles is in the review.
-- An illegible forename, surname, birthplace, age or sex adds 0 to a pair's score, whatever the other census says.
-- A name that fewer people have never weighs less, and a name that weighs more never scores less.
+- In the plain version of the score, an illegible forename, surname, birthplace, age or sex adds 0 to a pair's score, whatever the other census says.
+- A name that fewer people have never weighs less, and in that version a name that weighs more never scores less.
 
 These are only tested:
-- The fast code gives exactly the plain version's score for every pair, and passes over none that scores enough. What's proved above about scores is proved of the plain version, src/score.stet.
+- The fast code gives exactly the plain version's score for every pair, and passes over none that scores enough. The plain version is src/score.stet, and the program runs only the fast one.
 - Finding the candidates, and what housemates add. That they never subtract is checked by a type.
 - Reading the files, which includes recognising what's illegible and counting names.
 - Finding splits, writing the results, and never overwriting a volunteer's work.
 
-The tests keep plain versions of the reading, the scan, the housemates, the choice and the writing, and compare each with the fast one.
+The tests keep plain versions of the reading, the weighing of names, the scan, the housemates, the choice and the writing, and compare each with the fast one.
 
 slow/county.stet is the test at full size, and slow/load.stet times the two runs above. Each runs the program whose path is in `PROGRAM`, and writes in the current folder.

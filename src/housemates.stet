@@ -245,7 +245,7 @@ inline fn Comparison.add_promising_pairs(
     var promising = u64(@promising(member, partner.first))
     if others.size > lanes {
       for lane in lanes..others.size by lanes {
-        promising |= u64(@promising(member, partner.first + lane)) <<% lane
+        promising |= u64(@promising(member, partner.first + lane)) << lane
       }
     }
 
@@ -262,7 +262,8 @@ inline fn Comparison.add_promising_pairs(
   }
 }
 
-// Returns a bit for each of the later people from `first` on whose own points could be enough.
+// Returns a bit for each of the later people from `first` on whose own points could be enough. The
+// sum wraps only so that it needs no guards, since a ceiling is between -58 and 38.
 inline fn Comparison.promising(self, member: Member, first: Size) -> u16 {
   classes = @columns.forename_classes[first..first + lanes]
   (years, vitals) = (@columns.years[first..first + lanes], @columns.vitals[first..first + lanes])

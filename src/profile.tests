@@ -1,3 +1,4 @@
+import /test/invented
 import ./helpers { census_of }
 
 expect points_for_odds(1, 1) == 0 and points_for_odds(3, 2) == 1 and points_for_odds(1024, 1) == 20
@@ -13,4 +14,40 @@ test "names are counted over both censuses, in all their forms" {
   expect earlier.map(each => each.forename?.weight) == [4, 8, 4]
   expect earlier[0].birthplace is none and earlier[2].born is none
   expect profiles.earlier[0] == profiles.later[0]
+}
+
+// One field's name for everyone in both censuses, worked out a person at a time.
+fn plain_names(keys: [Text?]) -> List<Name?> {
+  keys.map(key => {
+    legible = try key
+    Name {
+      signature: Signature(legible),
+      weight: weight_of(keys.count(other => other == key), keys.size),
+    }
+  })
+}
+
+fn plain_keys(people: Census, field: Field) -> List<Text?> {
+  people.people.map(person => match field {
+    :forename => spelling.forename_key(people.forenames.at(person.forename))
+    :surname => spelling.key(people.surnames.at(person.surname))
+    :birthplace => spelling.key(people.birthplaces.at(person.birthplace))
+  })
+}
+
+test "everyone has the plain version's names" (seed: Int) {
+  truth = invented.varied_county(seed, 40, invented.Variety {
+    surnames: 30,
+    parishes: 9,
+    middle_name_chance: 0.2,
+  })
+
+  (earlier, later) = (census.parse(truth.earlier.text), census.parse(truth.later.text))
+  profiles = Profiles(earlier, later)
+  everyone = (profiles.earlier + profiles.later).map(brief => profiles.full(brief))
+  expected =
+    Field.all.map(field => plain_names(plain_keys(earlier, field) + plain_keys(later, field)))
+  expect everyone.map(each => each.forename) == expected[0]
+  expect everyone.map(each => each.surname) == expected[1]
+  expect everyone.map(each => each.birthplace) == expected[2]
 }
