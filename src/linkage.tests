@@ -19,3 +19,18 @@ test "a confirmed link stands though nothing in it matches" {
   both = county_of(["1,Job,Lee,Head,M,80,Wick"], ["1,Ann,Moss,Daur,F,2,Saltby"])
   expect link(both, decided([:same(0, 0)])).linked.map(pair => pair.points()) == [-78]
 }
+
+// Each link's people and score.
+fn links_between(earlier: [Str], later: [Str]) -> List<(u32, u32, Int)> {
+  link(county_of(earlier, later), Decisions()).linked
+    .map(pair => (pair.earlier, pair.later, pair.points()))
+}
+
+test "a bride whose sex is illegible isn't charged for her new surname" {
+  wife: [Str] = ["1,Keziah,Brown,Wife,F,24,Ash"]
+  expect links_between(["1,Keziah,Thackray,Daur,F,14,Ash"], wife) == [(0, 0, 14)]
+
+  // She only lacks the 2 points for her sex, which leaves her just short of a link.
+  found = link(county_of(["1,Keziah,Thackray,Daur,?,14,Ash"], wife), Decisions())
+  expect found.cases.flatten().map(question => question.pair.points()) == [12]
+}

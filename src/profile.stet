@@ -25,7 +25,7 @@ pub data Profile {
   born: Year?,
   sex: Sex?,
 
-  // A woman who isn't a wife in the earlier census, or who is one in the later census.
+  // In the earlier census, someone who is neither a man nor a wife. In the later one, a wife.
   may_be_bride: Bool,
 }
 
@@ -139,8 +139,9 @@ fn briefs_of(people: Census, fields: [FieldNames], side: Size) -> List<Brief> {
   })
 }
 
+// Someone whose sex is illegible may be a woman, so she isn't charged for a new surname either.
 fn is_free_to_marry(sex: Sex?, role: Role?) -> Bool {
-  sex == :female and role is some(known) and known != :wife
+  sex != :male and role is some(known) and known != :wife
 }
 
 fn Field.spellings(self, people: Census) -> read Words {

@@ -37,6 +37,11 @@ test "a woman's surname doesn't count if she has become a wife" {
   expect score_of("Ann,Lee,Wife,F,15,Wick", "Ann,Moss,Wife,F,25,Wick") == 2 - 12 + 2 + 8 + 2
 }
 
+test "a man's surname counts against a wife's, and so does one whose relation is illegible" {
+  expect score_of("Ann,Lee,Son,M,15,Wick", "Ann,Moss,Wife,F,25,Wick") == 2 - 12 - 12 + 8 + 2
+  expect score_of("Ann,Lee,?,F,15,Wick", "Ann,Moss,Wife,F,25,Wick") == 2 - 12 + 2 + 8 + 2
+}
+
 test "illegible fields score nothing, even against each other" {
   expect score_of(ann, "?,?,?,?,?,?") == 0 and score_of("?,?,?,?,?,?", "?,?,?,?,?,?") == 0
   expect score_of(ann, "Ann,L?e,Daur,F,25,Wick") == 2 + 0 + 2 + 8 + 2
