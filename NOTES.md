@@ -3,7 +3,7 @@
 ## Open questions
 - **What do the transcriptions look like?** SPEC.md gives no format. Each census is taken to be a CSV file with a row for each person, and a person is named by page and line.
 - **Does comparing everyone with everyone allow stopping early?** It's taken to. Vector code compares every name in one census with every name in the other, and a pair's remaining fields are skipped only when they couldn't bring it up to the shortlist. The results are those of scoring every pair in full.
-- **Is a partly legible field, such as `Sm?th`, illegible?** It's taken to be, so that a guess never counts.
+- **Is a partly legible field, such as `Sm?th`, illegible?** It's taken to be, so that a guess never counts. So is any field with square brackets, even `[Smith]` or `Smith [sic]`, since a guess there can't be told from a remark.
 - **What if two decisions contradict each other?** They can't both stand, so the run is refused, and the volunteers have to settle it.
 - **How close is a close rival?** It's taken to be one that's less than 6 points behind, which is odds of about 8 to 1.
 - **How can an illegible relation count neither way?** A relation earns no points, but it shows that a woman may have married. If it's illegible, her surname is compared like anyone else's.
@@ -28,6 +28,7 @@
 - Two households are compared in full if a pair of their members is confirmed, or is by itself within 14 points of a link. A pair in them is a candidate if it's within 6 points of a link, once housemates are counted. No other pair is proposed, is reviewed or counts as a rival.
 - Housemates are relatives if, in either census, they're both in the head's family or share a surname.
 - A household of more than 40 is an institution. There, only people with one surname who are listed together are housemates.
+- A household's label may be a code such as `ED3_12`, `[12]` or `12*`. It's only illegible if it's blank, has `?` or `__` in it, or says something like `[unreadable]`.
 - Someone whose household is illegible has no housemates, and doesn't make a split.
 - A household has split if its linked members, servants and lodgers included, are in more than one later household.
 - A decision about someone who isn't in the census is a mistake, and stops the run.

@@ -1,6 +1,7 @@
 // One transcribed census: its people, and the households that they live in.
 import parallel
 import ./grouping { Groups }
+import ./legibility { is_illegible, is_illegible_label }
 import ./sheet { Headings, Mistake, Sheet, count_bytes, line_at, unescaped }
 import ./words { Index, Words }
 
@@ -204,7 +205,7 @@ data Clash { position: Size, message: Text }
 
 fn assemble(take indexes: List<Index>, take people: List<Person>) -> Census {
   labels = taken(edit indexes, :household).into_words()
-  is_legible = List.filled_by(labels.count(), number => not is_illegible(labels.at(number)))
+  is_legible = List.filled_by(labels.count(), number => not is_illegible_label(labels.at(number)))
   (label_of_household, reopened) = number_households(edit people, is_legible)
   is_label_legible = label_of_household.map(label => is_legible[label])
   (households, (by_page, repeat)) = parallel.both_complete(
@@ -307,16 +308,6 @@ pub fn read_reference(sheet: Sheet, page: Str, line: Str) -> Reference {
   Reference { page, line: number }
 }
 
-// What transcribers write in place of something that they can't read.
-const placeholders: [Str] = ["illegible", "unknown", "not known", "nk", "n.k", "ditto", "do"]
-const decoration = ascii_set("[]()-.\" ")
-
-pub fn is_illegible(field: Str) -> Bool {
-  if field.size > 0 and field[field.size - 1].is_digit() { return field.has('?') }
-  bare = field.trim_chars(decoration)
-  bare.is_empty() or bare.has('?') or placeholders.any(word => bare.equals_no_case_ascii(word))
-}
-
 inline fn read_sex(sheet: Sheet) -> Sex? {
   field = cell(sheet, :sex)
   if field.size == 1 and ((field[0] == 'M') | (field[0] == 'F')) {
@@ -379,7 +370,7 @@ const kin_words: [Str] = [
 
 fn parse_role(field: Str) -> Role? {
   if is_illegible(field) { return none }
-  relation = field.trim_chars(decoration).lower_ascii()
+  relation = legibility.bare(field).lower_ascii()
   if relation == "head" { return :head }
   if relation == "wife" { return :wife }
 

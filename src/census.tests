@@ -71,14 +71,20 @@ test "reads a spreadsheet's export, with its own order of columns and empty rows
 }
 
 test "illegible fields" {
-  field = each("", "?", "4?", "[illegible]", "---", "N.K.", "Unknown", "Do.")
+  field = each("", "?", "4?", "[illegible]", "---", "N.K.", "Unknown", "Do.", "[unreadable]", "_4")
   person = census_of(["1,Ann,Lee,{field},{field},{field},Wick"]).rows()[0]
   expect person.role is none and person.sex is none and person.age is none
 }
 
 test "people whose household is illegible aren't each other's housemates" {
-  census = census_of(["1,,,,,,", "?,,,,,,", "?,,,,,,", "1,,,,,,"])
+  label = each("?", "[unreadable]", "1__", "[illegible]2")
+  census = census_of(["1,,,,,,", "{label},,,,,,", "{label},,,,,,", "1,,,,,,"])
   expect census.members() == [[0, 3], [1], [2]]
+}
+
+test "a label may have marks that a name couldn't" {
+  label = each("ED3_12a", "[12]", "12*")
+  expect census_of(["{label},,,,,,", "{label},,,,,,"]).members() == [[0, 1]]
 }
 
 expect parse_age("130") == 130 and parse_age("18 months") == 1 and parse_age("3W") == 0
@@ -125,7 +131,7 @@ fn plain_parse(text: Str) -> List<Row> {
     var household = households
     if open is some(before) and before.label == label {
       household = before.household
-    } else if is_illegible(label) or not rows.any(row => row.label == label) {
+    } else if is_illegible_label(label) or not rows.any(row => row.label == label) {
       households += 1
     } else {
       fail Mistake { file_line: at, message: "household {label} appeared" }
@@ -158,7 +164,7 @@ fn plain_parse(text: Str) -> List<Row> {
       age: parse_age(age),
     }
 
-    if not is_illegible(label) { open = row }
+    if not is_illegible_label(label) { open = row }
     rows.push(row)
   }
 

@@ -34,3 +34,18 @@ test "a bride whose sex is illegible isn't charged for her new surname" {
   found = link(county_of(["1,Keziah,Thackray,Daur,?,14,Ash"], wife), Decisions())
   expect found.cases.flatten().map(question => question.pair.points()) == [12]
 }
+
+test "however it's marked, what's illegible gives the links that a ? does" {
+  earlier: [Str] = ["1,John,Smith,Head,M,40,Ash", "1,Mary,Smith,Wife,F,38,Ash"]
+  unknown = links_between(earlier, ["1,John,?,Head,M,50,?", "1,Mary,?,Wife,F,48,?"])
+  expect unknown.map(link => (link.0, link.1)) == [(0, 0), (1, 1)]
+  expect unknown == links_between(earlier, [
+    "1,John,Sm[illegible],Head,M,50,[unreadable]", "1,Mary,S___h,Wife,F,48,[unreadable]",
+  ])
+}
+
+test "two entries aren't linked for being illegible in the same way" {
+  mark = each("[unreadable]", "[water stain]", "S___h")
+  expect links_between(["1,{mark},{mark},Head,M,40,{mark}"], ["1,{mark},{mark},Head,M,50,{mark}"])
+    == []
+}

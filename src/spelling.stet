@@ -1,10 +1,12 @@
 // Reduces a name to its letters, and those to a signature of its pairs of letters.
 import text_search
 import unicode
-import ./census
+import ./legibility { is_illegible }
 
 // Returns the letters of a surname or a birthplace, or none if it's illegible.
 pub fn key(name: Str) -> Text? {
+  claim if is_illegible(name) { result is none }
+
   if is_one_word(name) { name.lower_ascii() } else { joined(words_of(name)) }
 }
 
@@ -12,11 +14,13 @@ const ascii_letters = ascii_set_where(byte => byte.is_letter())
 
 // Most names are a legible word of plain letters, which only has to be put in lower case.
 fn is_one_word(name: Str) -> Bool {
-  name.size > 1 and name.skip(0, ascii_letters) == name.size and not census.is_illegible(name)
+  name.size > 1 and name.skip(0, ascii_letters) == name.size and not is_illegible(name)
 }
 
 // The same for a forename, whose short and pet forms are written out in full.
 pub fn forename_key(name: Str) -> Text? {
+  claim if is_illegible(name) { result is none }
+
   if is_one_word(name) { return in_full(name.lower_ascii()) }
   joined(words_of(name).map(word => in_full(word)))
 }
@@ -34,7 +38,7 @@ const word_breaks = ascii_set(" \t\r\n.,-")
 // Initials are left out, since one letter is too little to compare.
 fn words_of(name: Str) -> List<Text> {
   var words = List<Text>()
-  if census.is_illegible(name) { return words }
+  if is_illegible(name) { return words }
   for word in text_search.fold(name).split_in(word_breaks) {
     var letters = ""
     for char in word.chars {
