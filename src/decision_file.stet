@@ -3,7 +3,7 @@ import csv
 import parallel
 import ./census { Census }
 import ./county { County }
-import ./decisions { Decision, Decisions }
+import ./decisions { Decision, Decisions, contradict }
 import ./sheet { Headings, Mistake, Sheet, count_bytes, unescaped }
 
 // A decision, and the line of the file that it's on.
@@ -46,6 +46,17 @@ pub fn add_all(edit decided: Decisions, entries: [Entry]) {
   }
 
   claim every decision in old decided.made { decided.made.has(decision) }
+
+  // No decision is made up, and a file is only refused for a real contradiction.
+  claim every decision in decided.made {
+    (old decided.made).has(decision) or any entry in entries { entry.decision == decision }
+  }
+
+  claim if fails {
+    any entry in entries {
+      any decision in decided.made { contradict(decision, entry.decision) }
+    }
+  }
 
   for entry in entries {
     if not decided.add(entry.decision) {

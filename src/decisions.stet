@@ -16,6 +16,19 @@ pub spec fn stands(decision: Decision, links: Links) -> Bool {
   }
 }
 
+// Two decisions contradict each other if one confirms a link that the other forbids.
+pub spec fn contradict(a: Decision, b: Decision) -> Bool { forbids(a, b) or forbids(b, a) }
+
+spec fn forbids(decision: Decision, other: Decision) -> Bool {
+  :same(earlier, later) = other else return false
+  match decision {
+    :same(a, b) => (a == earlier) != (b == later)
+    :different(a, b) => a == earlier and b == later
+    :not_in_later(a) => a == earlier
+    :not_in_earlier(b) => b == later
+  }
+}
+
 // A set of people.
 type Marks { items: List<Bool> = [] }
 
@@ -44,13 +57,23 @@ pub type Decisions {
     }
   }
   claim every decision in @made { stands(decision, @confirmed) }
+  // Only a volunteer confirms a link.
+  claim every earlier: Size {
+    if @confirmed.later_of.get(earlier) is some(later) { @made.has(:same(earlier, later)) }
+  }
 
-pub fn Decisions.new() -> Decisions { Decisions {} }
+pub fn Decisions.new() -> Decisions {
+  claim result.made.is_empty()
+
+  Decisions {}
+}
 
 // Returns false, and changes nothing, if the decision contradicts an earlier one.
 pub fn Decisions.add(edit self, decision: Decision) -> Bool {
+  claim result == every before in old @made { not contradict(before, decision) }
   claim if result { @made.has(decision) } else { identical(self, old self) }
   claim every before in old @made { @made.has(before) }
+  claim every each in @made { each == decision or (old @made).has(each) }
 
   if @made.has(decision) { return true }
   is_consistent = match decision {
