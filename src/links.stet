@@ -10,6 +10,9 @@ pub inline fn Partners.get(self, person: Size) -> Size? {
 
 pub inline fn Partners.has(self, person: Size) -> Bool { @get(person) is not none }
 
+// Nobody from this position on has a partner.
+pub inline fn Partners.bound(self) -> Size { @items.size }
+
 inline fn Partners.set(edit self, person: Size, partner: Size) {
   claim every other: Size {
     @get(other) == if other == person { partner } else { (old self).get(other) }
@@ -59,7 +62,7 @@ pub fn Links.add(edit self, earlier: Size, later: Size) {
 // Returns `f(earlier, later)` for each link, in the order of the earlier census.
 pub inline fn Links.map<T>(self, f: fn(Size, Size) -> T) -> List<T> {
   var results = List<T>()
-  for earlier in 0..@later_of.items.size {
+  for earlier in 0..@later_of.bound() {
     if @later_of.get(earlier) is some(later) { results.push(f(earlier, later)) }
   }
 

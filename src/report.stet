@@ -3,7 +3,7 @@ import csv { Writer }
 import ./county { County, is_born_since }
 import ./decisions { Decisions }
 import ./housemates { Candidate }
-import ./linkage { Linkage }
+import ./linkage { Linkage, keep_the_rules }
 import ./pen { Cells, LibraryPen, Pen, Styled }
 import ./review { Question }
 import ./splits { Move }
@@ -47,6 +47,8 @@ pub type Report {
 }
 
 pub fn Report.new(county: County, linkage: Linkage, decided: Decisions) -> Report {
+  proved require keep_the_rules(linkage.linked, decided)
+
   var questions = List<(Size, Question)>()
   for at, case in linkage.cases {
     for question in case { questions.push((at + 1, question)) }

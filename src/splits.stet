@@ -9,6 +9,8 @@ pub data Move { split: u32, branch: u32, earlier: u32, later: u32 }
 // Returns the moves in order of their splits and branches. Only linked people count, and not those
 // whose later household is illegible.
 pub fn find(county: County, links: Links) -> List<Move> {
+  claim every move in result { links.has(move.earlier, move.later) }
+
   var moves = List<Move>(), split = u32(1)
   var branch_in = List.filled(county.later.households.count(), u32(0)), homes = List<u32>()
   for household in 0..county.earlier.households.count() {
