@@ -352,6 +352,9 @@ inline fn Comparison.add_candidates(
 
 // Scores two people by their own entries alone.
 pub inline fn unsupported(county: County, earlier: Size, later: Size) -> Candidate {
+  claim result.earlier == earlier and result.later == later and result.support == 0
+  claim has_plain_score(result, county.profiles)
+
   profiles = county.profiles
   (a, b) = (profiles.earlier[earlier], profiles.later[later])
   Candidate {
@@ -362,6 +365,14 @@ pub inline fn unsupported(county: County, earlier: Size, later: Size) -> Candida
       quick_score.surname(profiles, a, b) + quick_score.birthplace(profiles, a, b)
     ),
   }
+}
+
+// Apart from its support, a pair has exactly the points that the plain version gives it.
+pub spec fn has_plain_score(pair: Candidate, profiles: Profiles) -> Bool {
+  a = profiles.earlier.get(pair.earlier) else return false
+  b = profiles.later.get(pair.later) else return false
+  pair.own_points == score.of_own_fields(profiles, a, b)
+    and pair.family_points == score.of_family_fields(profiles, a, b)
 }
 
 fn shares_a_person(a: Candidate, b: Candidate) -> Bool {

@@ -38,17 +38,31 @@ pub type NameNumber = u32
 
 pub const illegible: NameNumber = 0
 
+pub type PairCount = u8 where it <= spelling.max_pairs
+
 // Both are 0 for the illegible name.
-pub data Measures { pair_count: u8, weight: u8 }
+pub data Measures { pair_count: PairCount, weight: u8 }
 
 // The distinct names in one field. The signatures are apart, so that each can be one cache line.
 pub type Names { pub readonly signatures: List<Signature>, pub readonly measures: List<Measures> }
+  claim @signatures.size == @measures.size > 0
+  claim @measures[illegible] == Measures { pair_count: 0, weight: 0 }
+  claim every number, each in @measures {
+    each.pair_count == @signatures[number].shared_with(@signatures[number])
+      and (number == illegible or min_weight <= each.weight <= max_weight)
+  }
 
+// The illegible name comes first.
 pub fn Names.new(names: [Name?]) -> Names {
+  require names.size > 0 and names[0] is none
+  require every number in 1..names.size { names[number] is not none }
+
+  claim result.count() == names.size
+
   Names {
     signatures: names.map(name => name?.signature else Signature.blank()),
     measures: names.map(name => Measures {
-      pair_count: u8(name?.signature.pair_count() else 0),
+      pair_count: PairCount(name?.signature.pair_count() else 0),
       weight: name?.weight else 0,
     }),
   }
@@ -56,12 +70,15 @@ pub fn Names.new(names: [Name?]) -> Names {
 
 pub fn Names.count(self) -> Size { @measures.size }
 
+// Returns none for the illegible name, and for a number that no name has.
 pub fn Names.get(self, number: NameNumber) -> Name? {
-  weight = try Weight.of(@measures[number].weight)
+  weight = try Weight.of((try @measures.get(number)).weight)
   Name { signature: @signatures[number], weight }
 }
 
 pub const no_year: u8 = 255
+
+pub type YearCode = u8 where it <= max_age + years_apart or it == no_year
 
 // A position in `sexes`.
 pub type SexCode = u8 where it < 3
@@ -77,7 +94,7 @@ pub data Brief {
   forename: NameNumber,
   surname: NameNumber,
   birthplace: NameNumber,
-  year: u8,  // of birth, or `no_year`
+  year: YearCode,  // of birth
   sex: SexCode,
   may_be_bride: Bool,
   is_in_family: Bool = false,  // of the head of the household

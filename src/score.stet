@@ -1,6 +1,6 @@
 // The score of one pair of entries, in points. It's the sum of a part for each field.
 import ./census { Sex }
-import ./profile { Name, Profile, Year }
+import ./profile { Brief, Name, NameNumber, Names, Profile, Profiles, Year, illegible }
 import ./spelling { Overlap }
 
 // What it costs when a field is legible in both censuses, and quite different.
@@ -103,4 +103,84 @@ pub proof fn illegible_fields_count_neither_way(earlier: Profile, later: Profile
   claim pair(earlier, later)
     == pair(comparable_part(earlier, later), comparable_part(later, earlier))
   claim if is_blank(earlier) or is_blank(later) { pair(earlier, later) == 0 }
+}
+
+// The rest of this file gives the same score for people as they're stored, which is how the claims
+// on the fast code refer to it.
+pub spec fn of_pair(profiles: Profiles, a: Brief, b: Brief) -> Int {
+  claim result == pair(profiles.full(a), profiles.full(b))
+
+  of_own_fields(profiles, a, b) + of_family_fields(profiles, a, b)
+}
+
+pub spec fn of_own_fields(profiles: Profiles, a: Brief, b: Brief) -> Int {
+  claim result == own_points(profiles.full(a), profiles.full(b))
+
+  of_forenames(profiles, a, b) + of_years(a.year, b.year) + of_sexes(a.sex, b.sex)
+}
+
+pub spec fn of_family_fields(profiles: Profiles, a: Brief, b: Brief) -> Int {
+  claim result == family_points(profiles.full(a), profiles.full(b))
+
+  of_surnames(profiles, a, b) + of_birthplaces(profiles, a, b)
+}
+
+pub spec fn of_forenames(profiles: Profiles, a: Brief, b: Brief) -> Int {
+  of_names(profiles.forenames, a.forename, b.forename, unlike_forename)
+}
+
+pub spec fn of_surnames(profiles: Profiles, a: Brief, b: Brief) -> Int {
+  if a.may_be_bride and b.may_be_bride { return 0 }
+  of_names(profiles.surnames, a.surname, b.surname, unlike_surname)
+}
+
+pub spec fn of_birthplaces(profiles: Profiles, a: Brief, b: Brief) -> Int {
+  of_names(profiles.birthplaces, a.birthplace, b.birthplace, unlike_birthplace)
+}
+
+pub spec fn of_years(a: u8, b: u8) -> Int { year_points(Year.of(a), Year.of(b)) }
+
+pub spec fn of_sexes(a: profile.SexCode, b: profile.SexCode) -> Int {
+  claim result == if a == 0 or b == 0 { 0 } else if a == b { same_sex } else { unlike_sex }
+
+  sex_points(profile.sexes[a], profile.sexes[b])
+}
+
+pub spec fn of_names(names: Names, a: NameNumber, b: NameNumber, unlike: i8) -> Int {
+  opaque
+
+  claim if a == illegible or b == illegible { result == 0 }
+  claim result == unlike or 0 <= result <= profile.max_weight
+  claim if a < names.count() { result == unlike or result <= names.measures[a].weight }
+
+  name_points(names.get(a), names.get(b), unlike)
+}
+
+// Two names' points follow from their measures, and from how many letter pairs they share.
+pub proof fn names_by_counts(names: Names, a: NameNumber, b: NameNumber, unlike: i8, common: Int) {
+  require a < names.count(), b < names.count()
+  require common == names.signatures[a].shared_with(names.signatures[b])
+
+  spec ours = names.measures[a]
+  spec theirs = names.measures[b]
+  claim 0 <= common <= min(ours.pair_count, theirs.pair_count)
+  claim of_names(names, a, b, unlike) == of_counts(
+    common,
+    ours.pair_count + theirs.pair_count,
+    min(ours.weight, theirs.weight),
+    unlike,
+  )
+
+  spelling.shared_is_at_most_either(names.signatures[a], names.signatures[b], spelling.bit_count)
+}
+
+// `together` is how many letter pairs the one name has, plus how many the other has.
+pub spec fn of_counts(common: Int, together: Int, weight: Int, unlike: Int) -> Int {
+  differing = together - 2 * common
+  if weight == 0 { return 0 }
+  if differing == 0 { return weight }
+  if 2 * differing <= common { return weight - weight / 4 }
+  if differing <= common { return weight / 2 }
+  if 2 * differing <= 3 * common { return weight / 4 }
+  if differing <= 2 * common { 0 } else { unlike }
 }

@@ -101,6 +101,7 @@ const symbols: [Str; symbol_count] = [
 
 pub const slot_count = symbol_count * symbol_count
 const word_count = (slot_count + 63) / 64
+pub const bit_count = 64 * word_count
 
 // Letters of other alphabets share the symbols of this one.
 fn symbol_of(letter: Char) -> Int { ascii_symbols.get(Int(letter)) else find_symbol(letter) }
@@ -137,7 +138,28 @@ pub fn Signature.new(key: Str) -> Signature {
   Signature { bits }
 }
 
-pub fn Signature.blank() -> Signature { Signature { bits: [0; word_count] } }
+pub fn Signature.blank() -> Signature {
+  claim result.shared_with(result) == 0
+
+  blank = Signature { bits: [0; word_count] }
+  prove every slot in 0..bit_count { not blank.has(slot) }
+  proof nothing_shared(blank, blank, 0, bit_count)
+  blank
+}
+
+pub spec fn Signature.has(self, slot: Int) -> Bool {
+  0 <= slot < bit_count and has_bit(@bits[slot / 64], slot % 64)
+}
+
+// How many letter pairs both names have.
+pub spec fn Signature.shared_with(self, other: Signature) -> Int { @shared_below(other, bit_count) }
+
+pub spec fn Signature.shared_below(self, other: Signature, end: Int) -> Int {
+  claim 0 <= result <= max(end, 0)
+
+  if end <= 0 { return 0 }
+  @shared_below(other, end - 1) + Int(@has(end - 1) and other.has(end - 1))
+}
 
 // Visits the slots that are set, in order.
 pub inline fn Signature.each_slot(self, visit: fn(u16)) {
@@ -150,7 +172,19 @@ pub inline fn Signature.each_slot(self, visit: fn(u16)) {
   }
 }
 
-pub fn Signature.pair_count(self) -> Int { @bits.sum(word => word.count_ones()) }
+pub fn Signature.pair_count(self) -> Int {
+  claim result == @shared_with(self)
+
+  var count = 0
+  for at in 0..word_count {
+    invariant count == @shared_below(self, 64 * at)
+
+    proof one_more_word(self, self, at)
+    count += @bits[at].count_ones()
+  }
+
+  count
+}
 
 // A number to sort by that brings together names with one initial and some letter pairs in common.
 pub fn Signature.rough_order(self) -> Int {
@@ -162,18 +196,86 @@ pub data Overlap { common: Int, differing: Int }
 
 // The wrapping sum lets this be vectorized. It can't pass 512.
 pub inline fn Signature.common(self, other: Signature) -> u8 {
+  claim result == @shared_with(other)
+
   var counts = [u64(0); word_count], common = u64(0)
   for at in 0..word_count { counts[at] = u64((@bits[at] & other.bits[at]).count_ones()) }
-  for at in 0..word_count { common +%= counts[at] }
+  for at in 0..word_count {
+    invariant common == @shared_below(other, 64 * at)
+
+    proof one_more_word(self, other, at)
+    common +%= counts[at]
+  }
+
   u8(common)
 }
 
 pub inline fn Signature.overlap(self, other: Signature) -> Overlap {
+  claim result.common == @shared_with(other)
+  claim result.differing == @shared_with(self) + other.shared_with(other) - 2 * result.common
+
   var common = 0, differing = 0
   for at in 0..word_count {
+    invariant common == @shared_below(other, 64 * at)
+    invariant differing
+      == @shared_below(self, 64 * at) + other.shared_below(other, 64 * at) - 2 * common
+
+    proof one_more_word(self, other, at)
+    proof one_more_word(self, self, at)
+    proof one_more_word(other, other, at)
+    proof ones_in_just_one(@bits[at], other.bits[at])
     common += (@bits[at] & other.bits[at]).count_ones()
     differing += (@bits[at] ^ other.bits[at]).count_ones()
   }
 
   Overlap { common, differing }
+}
+
+pub proof fn shared_is_at_most_either(a: Signature, b: Signature, end: Int) {
+  claim a.shared_below(b, end) <= a.shared_below(a, end)
+  claim a.shared_below(b, end) <= b.shared_below(b, end)
+
+  if end > 0 { shared_is_at_most_either(a, b, end - 1) }
+}
+
+pub proof fn nothing_shared(a: Signature, b: Signature, from: Int, end: Int) {
+  require 0 <= from <= end
+  require every slot in from..end { not b.has(slot) }
+
+  claim a.shared_below(b, end) == a.shared_below(b, from)
+
+  if end > from { nothing_shared(a, b, from, end - 1) }
+}
+
+proof fn one_more_word(a: Signature, b: Signature, at: Int) {
+  require 0 <= at < word_count
+
+  claim a.shared_below(b, 64 * (at + 1))
+    == a.shared_below(b, 64 * at) + (a.bits[at] & b.bits[at]).count_ones()
+
+  more_bits(a, b, at, 64)
+  ones_are_set_bits(a.bits[at] & b.bits[at])
+}
+
+proof fn more_bits(a: Signature, b: Signature, at: Int, count: Int) {
+  require 0 <= at < word_count, 0 <= count <= 64
+
+  claim a.shared_below(b, 64 * at + count)
+    == a.shared_below(b, 64 * at) + set_bits(a.bits[at] & b.bits[at], count)
+
+  if count > 0 {
+    more_bits(a, b, at, count - 1)
+    prove a.has(64 * at + count - 1) == has_bit(a.bits[at], count - 1)
+    prove b.has(64 * at + count - 1) == has_bit(b.bits[at], count - 1)
+    prove has_bit(a.bits[at] & b.bits[at], count - 1)
+      == (has_bit(a.bits[at], count - 1) and has_bit(b.bits[at], count - 1))
+  }
+}
+
+spec fn set_bits(word: u64, end: Int) -> Int { range_list(0, end).count(k => has_bit(word, k)) }
+
+proof fn ones_are_set_bits(word: u64) { claim word.count_ones() == set_bits(word, 64) }
+
+proof fn ones_in_just_one(a: u64, b: u64) {
+  claim (a ^ b).count_ones() == a.count_ones() + b.count_ones() - 2 * (a & b).count_ones()
 }
