@@ -1,6 +1,7 @@
 // What is compared about each person, with each name weighed by how rare it is in the county.
 import parallel
 import ./census { Census, Person, Role, Sex, max_age }
+import ./score
 import ./words { Index, Words }
 import ./spelling { Signature }
 
@@ -101,12 +102,32 @@ pub data Brief {
 }
 
 // `earlier` and `later` are in the order of their censuses' people.
-pub data Profiles {
-  forenames: Names,
-  surnames: Names,
-  birthplaces: Names,
-  earlier: List<Brief>,
-  later: List<Brief>,
+pub type Profiles {
+  pub readonly forenames: Names,
+  pub readonly surnames: Names,
+  pub readonly birthplaces: Names,
+  pub readonly earlier: List<Brief>,
+  pub readonly later: List<Brief>,
+}
+  claim every brief in @earlier { brief.is_named_in(@forenames, @surnames, @birthplaces) }
+  claim every brief in @later { brief.is_named_in(@forenames, @surnames, @birthplaces) }
+
+pub fn Brief.is_named_in(self, forenames: Names, surnames: Names, birthplaces: Names) -> Bool {
+  @forename < forenames.count()
+    and @surname < surnames.count()
+    and @birthplace < birthplaces.count()
+}
+
+// Makes up a county for a test, with one list of names for all three fields.
+pub fn Profiles.made_up(
+  names: Names,
+  take earlier: List<Brief>,
+  take later: List<Brief>,
+) -> Profiles {
+  require every brief in earlier { brief.is_named_in(names, names, names) }
+  require every brief in later { brief.is_named_in(names, names, names) }
+
+  Profiles { forenames: names, surnames: names, birthplaces: names, earlier, later }
 }
 
 pub fn Profiles.full(self, brief: Brief) -> Profile {
@@ -123,6 +144,8 @@ pub fn Profiles.full(self, brief: Brief) -> Profile {
 type Field = forename | surname | birthplace
 
 pub fn Profiles.new(earlier: Census, later: Census) -> Profiles {
+  claim result.earlier.size == earlier.people.size and result.later.size == later.people.size
+
   fields = parallel.map(Field.all, field => names_in(field, earlier, later))
   (earlier_briefs, later_briefs) =
     parallel.both_complete(() => briefs_of(earlier, fields, 0), () => briefs_of(later, fields, 1))
@@ -137,23 +160,68 @@ pub fn Profiles.new(earlier: Census, later: Census) -> Profiles {
 }
 
 // `side` is 0 for the earlier census, and 1 for the later.
-fn briefs_of(people: Census, fields: [FieldNames], side: Size) -> List<Brief> {
+type Side = Int where 0 <= it <= 1
+
+fn briefs_of(people: Census, fields: [FieldNames], side: Side) -> List<Brief> {
+  claim result.size == people.people.size
+  claim every brief in result {
+    brief.is_named_in(
+      fields[Int(Field.forename)].names,
+      fields[Int(Field.surname)].names,
+      fields[Int(Field.birthplace)].names,
+    )
+  }
+
   forenames = fields[Int(Field.forename)].by_spelling[side]
   surnames = fields[Int(Field.surname)].by_spelling[side]
   birthplaces = fields[Int(Field.birthplace)].by_spelling[side]
-  census_year = max_age + side * years_apart
   parallel.map(people.people, person => {
-    role = people.role(person)
-    Brief {
-      forename: forenames[person.forename],
-      surname: surnames[person.surname],
-      birthplace: birthplaces[person.birthplace],
-      year: if person.age is some(age) { Year(census_year - age) } else { no_year },
-      sex: sex_code(person.sex),
-      may_be_bride: if side == 0 { is_free_to_marry(person.sex, role) } else { role == :wife },
-      is_in_family: role is some(known) and known != :unrelated,
-    }
+    names = (forenames[person.forename], surnames[person.surname], birthplaces[person.birthplace])
+    Brief(person, people.role(person), names, side)
   })
+}
+
+type FullName = (NameNumber, NameNumber, NameNumber)
+
+inline fn Brief.new(person: Person, role: Role?, names: FullName, side: Side) -> Brief {
+  Brief {
+    forename: names.0,
+    surname: names.1,
+    birthplace: names.2,
+    year: if person.age is some(age) { Year(max_age + side * years_apart - age) } else { no_year },
+    sex: sex_code(person.sex),
+    may_be_bride: if side == 0 { is_free_to_marry(person.sex, role) } else { role == :wife },
+    is_in_family: role is some(known) and known != :unrelated,
+  }
+}
+
+// If a blot hides someone's age or sex, a pair loses or regains that field's points, and no others.
+// The exception is a man beside a later wife, since the blot makes him a possible bride.
+pub proof fn a_blot_changes_only_its_own_field(
+  profiles: Profiles,
+  person: Person,
+  role: Role?,
+  names: FullName,
+  side: Side,
+  other: Brief,
+) {
+  spec whole = Brief(person, role, names, side)
+  spec ageless = Brief(Person { ..person, age: none }, role, names, side)
+  spec sexless = Brief(Person { ..person, sex: none }, role, names, side)
+  claim points_with(profiles, ageless, side, other)
+    == points_with(profiles, whole, side, other) - score.of_years(whole.year, other.year)
+  claim if not (side == 0 and person.sex == :male and other.may_be_bride) {
+    points_with(profiles, sexless, side, other)
+      == points_with(profiles, whole, side, other) - score.of_sexes(whole.sex, other.sex)
+  }
+}
+
+spec fn points_with(profiles: Profiles, ours: Brief, side: Side, other: Brief) -> Int {
+  if side == 0 {
+    score.of_pair(profiles, ours, other)
+  } else {
+    score.of_pair(profiles, other, ours)
+  }
 }
 
 // Someone whose sex is illegible may be a woman, so she isn't charged for a new surname either.
@@ -179,6 +247,9 @@ inline fn Field.of(self, person: Person) -> u32 {
 
 // The distinct names in one field, and for each census, the number of each of its spellings.
 type FieldNames { names: Names, by_spelling: List<List<NameNumber>> }
+  claim every numbers in @by_spelling {
+    every number in numbers { number < @names.count() }
+  }
 
 fn names_in(field: Field, earlier: Census, later: Census) -> FieldNames {
   // No legible name has an empty key, so that stands for the illegible one.
@@ -212,10 +283,14 @@ fn names_in(field: Field, earlier: Census, later: Census) -> FieldNames {
   })
 
   var names = Map<Name?, NameNumber>()
-  name_of_key = key_names.map(name => {
+  var name_of_key = List<NameNumber>()
+  for name in key_names {
+    invariant every _, number in names { number < names.size }
+    invariant every number in name_of_key { number < names.size }
+
     next = u32(names.size)
-    names.get_or_insert(name, next)
-  })
+    name_of_key.push(names.get_or_insert(name, next))
+  }
 
   by_spelling = key_numbers.map(numbers => numbers.map(key => name_of_key[key]))
   FieldNames { names: Names(names.keys()), by_spelling }

@@ -60,13 +60,11 @@ fn any_profiles(edit rng: Rng, count: Size, name_count: Size) -> List<Brief> {
 fn any_county(seed: Int, earlier: Size, later: Size, most_names: Size = 30) -> Profiles {
   var rng = random.new(seed), names: List<Name?> = [none]
   for _ in 0..1 + rng.below(most_names) { names.push(any_name(edit rng)) }
-  Profiles {
-    forenames: Names(names),
-    surnames: Names(names),
-    birthplaces: Names(names),
-    earlier: any_profiles(edit rng, earlier, names.size),
-    later: any_profiles(edit rng, later, names.size),
-  }
+  Profiles.made_up(
+    Names(names),
+    any_profiles(edit rng, earlier, names.size),
+    any_profiles(edit rng, later, names.size),
+  )
 }
 
 test "every score is the plain version's" (seed: Int, later: u8) {
@@ -101,11 +99,11 @@ test "more names than a tile or the classes have room for" {
 test "a name that's common enough to be shared out among the cores" {
   set_time_limit(120s)
   varied = any_county(3, 61, 9000)
-  profiles = Profiles {
-    ..varied,
-    earlier: varied.earlier.map(person => Brief { ..person, surname: 1 }),
-    later: varied.later.map(person => Brief { ..person, surname: 1 }),
-  }
+  profiles = Profiles.made_up(
+    varied.surnames,
+    varied.earlier.map(person => Brief { ..person, surname: 1 }),
+    varied.later.map(person => Brief { ..person, surname: 1 }),
+  )
 
   expect profiles.earlier.size * profiles.later.size >= most_pairs_on_one_core
   expect in_order(profiles, 30) == plain_shortlist(profiles, 30)
@@ -132,16 +130,7 @@ test "the highest and lowest scores fit in a byte" {
   )
 
   names: List<Name?> = [none, one_name, other_name]
-  hits = in_order(
-    Profiles {
-      forenames: Names(names),
-      surnames: Names(names),
-      birthplaces: Names(names),
-      earlier: profiles,
-      later: profiles,
-    },
-    no_floor,
-  )
+  hits = in_order(Profiles.made_up(Names(names), profiles, profiles), no_floor)
   expect hits.map(hit => hit.points) == [94, -78, -78, 94]
 }
 
