@@ -195,6 +195,8 @@ type Plan {
 }
 
 fn plans(profiles: Profiles, floor: i8, later: [u32], found: Shortlist) -> List<Plan> {
+  claim every plan in result { plan.later_names.are_of(plan.pass.names(profiles)) }
+
   later_lanes = parallel.map(later, position => {
     person = profiles.later[position]
     Lane {
@@ -209,6 +211,8 @@ fn plans(profiles: Profiles, floor: i8, later: [u32], found: Shortlist) -> List<
 }
 
 fn Plan.new(pass: Pass, floor: i8, profiles: Profiles, later: [u32], later_lanes: [Lane]) -> Plan {
+  claim result.later_names.are_of(result.pass.names(profiles))
+
   names = pass.names(profiles)
   earlier = Groups(profiles.earlier.size, names.count(), at => pass.name_of(profiles.earlier[at]))
   groups = Groups(later.size, pass.section_count() * names.count(), at => {
@@ -263,6 +267,8 @@ fn Pass.best_points(self, later_traits: [u8]) -> List<i8> {
 
 // Returns the hits, and unless they're surnames, the ceilings of each name.
 fn Plan.run(self, profiles: Profiles, found: Shortlist) -> (List<List<Hit>>, List<Row>) {
+  proved require @later_names.are_of(@pass.names(profiles))
+
   tiles = @earlier_names.chunks(lanes).list()
   var results = parallel.map(tiles, tile => @scan_tile(tile, profiles, found))
   var hits = List<List<Hit>>(), ceilings = List<Row>()
@@ -286,6 +292,8 @@ data Suspect { seeker: u32, later: u32, points: i8 }
 const best_vitals = score.points_by_gap[0] + score.same_sex
 
 fn Plan.scan_tile(self, tile: [NameNumber], profiles: Profiles, found: Shortlist) -> TileResult {
+  proved require @later_names.are_of(@pass.names(profiles))
+
   least = if @pass == :forename { (Int(@floor) - best_vitals).clamp(@pass.unlike, 0) } else { 0 }
   likenesses = likeness.compare(@pass.names(profiles), tile, @later_names, @pass.unlike, i8(least))
   var result = TileResult {}, queue = Queue {}, best_first = List<Likeness>()

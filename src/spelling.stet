@@ -1,4 +1,5 @@
 // Reduces a name to its letters, and those to a signature of its pairs of letters.
+import masks
 import text_search
 import unicode
 import ./legibility { is_illegible }
@@ -161,15 +162,69 @@ pub spec fn Signature.shared_below(self, other: Signature, end: Int) -> Int {
   @shared_below(other, end - 1) + Int(@has(end - 1) and other.has(end - 1))
 }
 
-// Visits the slots that are set, in order.
-pub inline fn Signature.each_slot(self, visit: fn(u16)) {
+// No name has this slot.
+pub const spare_slot = bit_count
+
+pub type Slot = u16 where it <= spare_slot
+
+// Returns the slots that are set, in order, and then the spare one over and over.
+pub inline fn Signature.slots(self) -> [Slot; max_pairs + 1] {
+  claim every k in 0..max_pairs + 1 { result[k] == @nth_slot(k) }
+
+  var slots = [Slot(spare_slot); max_pairs + 1], count: Size = 0
   for at, word in @bits {
-    var rest = word
-    while rest != 0 {
-      visit(u16(at * 64 + rest.trailing_zeros()))
-      rest &= rest - 1
+    invariant every k in 0..max_pairs + 1 {
+      slots[k] == if k < count { @nth_slot(k) } else { spare_slot }
     }
+
+    invariant @nth_slot(count) == @next_slot(64 * at)
+
+    var rest = word
+    spec var from = 0
+    while rest != 0 {
+      invariant every k in 0..max_pairs + 1 {
+        slots[k] == if k < count { @nth_slot(k) } else { spare_slot }
+      }
+
+      invariant 0 <= from <= 64 and @nth_slot(count) == @next_slot(64 * at + from)
+      invariant every k in 0..64 { has_bit(rest, k) == (k >= from and has_bit(word, k)) }
+
+      bit = masks.first_set_bit(rest)
+      proof skips_clear_bits(self, at, from, bit)
+      prove @has(64 * at + bit)
+      prove @nth_slot(count) == 64 * at + bit
+      slots[count] = Slot(64 * at + bit)
+      count += 1
+      spec from = bit + 1
+      rest = masks.clear_first_set_bit(rest)
+    }
+
+    proof zero_has_no_bits()
+    proof skips_clear_bits(self, at, from, 64)
   }
+
+  prove every k in count..max_pairs + 1 { @nth_slot(k) == spare_slot } by {
+    stays_spare(self, count, k)
+  }
+
+  slots
+}
+
+// The first slot that's set from `from` on, or the spare one.
+pub spec fn Signature.next_slot(self, from: Int) -> Int {
+  decreases bit_count - from
+  claim min(from, spare_slot) <= result <= spare_slot
+  claim result == spare_slot or @has(result)
+  claim every slot in from..result { not @has(slot) }
+
+  if from >= bit_count { spare_slot } else if @has(from) { from } else { @next_slot(from + 1) }
+}
+
+pub spec fn Signature.nth_slot(self, n: Int) -> Int {
+  claim 0 <= result <= spare_slot
+  claim result == spare_slot or @has(result)
+
+  @next_slot(if n <= 0 { 0 } else { @nth_slot(n - 1) + 1 })
 }
 
 pub fn Signature.pair_count(self) -> Int {
@@ -278,4 +333,63 @@ proof fn ones_are_set_bits(word: u64) { claim word.count_ones() == set_bits(word
 
 proof fn ones_in_just_one(a: u64, b: u64) {
   claim (a ^ b).count_ones() == a.count_ones() + b.count_ones() - 2 * (a & b).count_ones()
+}
+
+proof fn skips_clear_bits(a: Signature, at: Int, from: Int, end: Int) {
+  require 0 <= at < word_count, 0 <= from <= end <= 64
+  require every k in from..end { not has_bit(a.bits[at], k) }
+  decreases end - from
+
+  claim a.next_slot(64 * at + from) == a.next_slot(64 * at + end)
+
+  if from < end {
+    prove not a.has(64 * at + from)
+    skips_clear_bits(a, at, from + 1, end)
+  }
+}
+
+proof fn stays_spare(a: Signature, n: Int, later: Int) {
+  require 0 <= n <= later, a.nth_slot(n) == spare_slot
+
+  claim a.nth_slot(later) == spare_slot
+}
+
+// Going through the slots of `b` counts the pairs that `a` shares with it.
+pub proof fn one_more_slot(a: Signature, b: Signature, n: Int) {
+  require n >= 0
+
+  claim a.shared_below(b, b.nth_slot(0)) == 0
+  claim a.shared_below(b, b.nth_slot(n + 1))
+    == a.shared_below(b, b.nth_slot(n)) + Int(a.has(b.nth_slot(n)))
+
+  nothing_shared(a, b, 0, b.next_slot(0))
+  if b.nth_slot(n) < spare_slot {
+    nothing_shared(a, b, b.nth_slot(n) + 1, b.next_slot(b.nth_slot(n) + 1))
+  }
+}
+
+// A name has as many slots as it has pairs.
+pub proof fn slots_run_out(a: Signature, n: Int) {
+  require n >= 0
+
+  claim (a.nth_slot(n) == spare_slot) == (n >= a.shared_with(a))
+
+  slots_are_counted(a, n)
+  if a.nth_slot(n) < spare_slot { shared_rises(a, a.nth_slot(n) + 1, bit_count) }
+}
+
+pub proof fn slots_are_counted(a: Signature, n: Int) {
+  require n >= 0
+
+  claim a.shared_below(a, a.nth_slot(n)) <= n
+  claim if a.nth_slot(n) < spare_slot { a.shared_below(a, a.nth_slot(n)) == n }
+
+  one_more_slot(a, a, max(n - 1, 0))
+  if n > 0 { slots_are_counted(a, n - 1) }
+}
+
+proof fn shared_rises(a: Signature, low: Int, high: Int) {
+  require low <= high
+
+  claim a.shared_below(a, low) <= a.shared_below(a, high)
 }

@@ -12,11 +12,7 @@ test "a name of one word has the key that any other would" (name: Text, letters:
   }
 }
 
-fn Signature.slots(self) -> List<u16> {
-  var slots = List<u16>()
-  @each_slot(slot => slots.push(slot))
-  slots
-}
+fn Signature.set_slots(self) -> List<Slot> { @slots().filter(slot => slot != spare_slot) }
 
 fn overlap_of(a: Str, b: Str) -> Overlap { Signature(a).overlap(Signature(b)) }
 
@@ -43,8 +39,8 @@ test "overlaps count exactly the pairs of letters" (first: List<Letter>, second:
 }
 
 test "overlaps count the slots that two signatures have" (a: Text, b: Text) {
-  ours = Signature(a).slots()
-  theirs = Signature(b).slots()
+  ours = Signature(a).set_slots()
+  theirs = Signature(b).set_slots()
   common = ours.count(slot => theirs.has(slot))
   expect overlap_of(a, b) == Overlap { common, differing: ours.size + theirs.size - 2 * common }
 }
@@ -55,6 +51,6 @@ test "a very long name has no more pairs than the scan has room for" {
     for second in 0..26 { name.add("{Char(u8(97 + first))}{Char(u8(97 + second))}") }
   }
 
-  expect Signature(name).slots().size == plain_pairs(name).size
+  expect Signature(name).set_slots().size == plain_pairs(name).size
   expect plain_pairs(name).size <= max_pairs
 }
