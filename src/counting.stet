@@ -68,3 +68,53 @@ pub proof fn seen_is_a_count(keys: [Int], end: Int, key: Int) {
 
   claim seen(keys, end, key) == keys[..end].count_of(key)
 }
+
+// The key, below `end`, whose group has this place.
+pub spec fn key_at(keys: [Int], end: Int, at: Int) -> Int {
+  claim if 0 <= at < start(keys, end) {
+    0 <= result < end and start(keys, result) <= at < start(keys, result + 1)
+  }
+
+  if end <= 0 { return 0 }
+  if at >= start(keys, end - 1) { end - 1 } else { key_at(keys, end - 1, at) }
+}
+
+pub proof fn all_are_placed(keys: [Int], key_count: Int) {
+  require every key in keys { 0 <= key < key_count }
+
+  claim start(keys, key_count) == keys.size
+
+  start_is_a_total(keys, key_count)
+  all_are_seen(keys, keys.size, key_count)
+}
+
+// How many of the first `end` items have a key below this one.
+spec fn seen_below(keys: [Int], end: Int, key: Int) -> Int {
+  if key <= 0 { 0 } else { seen_below(keys, end, key - 1) + seen(keys, end, key - 1) }
+}
+
+proof fn start_is_a_total(keys: [Int], key: Int) {
+  claim start(keys, key) == seen_below(keys, keys.size, key)
+}
+
+proof fn one_more_item(keys: [Int], end: Int, key: Int) {
+  require 0 <= end <= keys.size
+
+  claim seen_below(keys, end, key)
+    == if end == 0 {
+      0
+    } else {
+      seen_below(keys, end - 1, key) + Int(0 <= keys[end - 1] < key)
+    }
+
+  if key > 0 { one_more_item(keys, end, key - 1) }
+}
+
+proof fn all_are_seen(keys: [Int], end: Int, key_count: Int) {
+  require 0 <= end <= keys.size, every key in keys { 0 <= key < key_count }
+
+  claim seen_below(keys, end, key_count) == end
+
+  one_more_item(keys, end, key_count)
+  if end > 0 { all_are_seen(keys, end - 1, key_count) }
+}

@@ -16,6 +16,7 @@ import masks
 import parallel
 import cpu/simd512
 import ./census { Sex }
+import ./counting
 import ./grouping { Groups }
 import ./likeness { Ceilings, Class, Likeness, Probes, Row, lanes }
 import ./profile { Brief, NameNumber, Names, Profiles, illegible, no_year }

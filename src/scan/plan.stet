@@ -13,6 +13,19 @@ type Columns {
   traits: List<u8> = [],
 }
 
+// One person in the columns.
+data Entry { person: u32, forename: u8, birthplace: u8, year: u8, traits: u8 }
+
+spec fn Columns.entry(self, at: Int) -> Entry {
+  Entry {
+    person: @people.get(at) else 0,
+    forename: @forenames.get(at) else 0,
+    birthplace: @birthplaces.get(at) else 0,
+    year: @years.get(at) else 0,
+    traits: @traits.get(at) else 0,
+  }
+}
+
 fn Columns.grow_to(edit self, size: Size) {
   @people.grow_to(size, 0)
   @forenames.grow_to(size, 0)
@@ -37,8 +50,10 @@ type Section {
   best_points: List<i8>,  // for birth year and traits, by earlier code of traits
 }
 
-inline fn Section.count(self, name: NameNumber) -> Int {
-  Int(@starts[Int(name) + 1]) - @starts[name]
+spec fn Section.start(self, name: Int) -> Int { @starts.get(name) else 0 }
+
+inline fn Section.count(self, name: NameNumber) -> Size {
+  Size(Int(@starts[Int(name) + 1]) - @starts[name])
 }
 
 // All that the tiles of one pass share.
