@@ -83,7 +83,7 @@ fn Plan.run(self, profiles: Profiles, found: Shortlist) -> (List<List<Hit>>, Lis
 type TileResult { hits: List<Hit> = [], ceilings: List<Row> = [] }
 
 // An earlier person, and the most that the names which aren't this pass's could score.
-data Seeker { position: u32, brief: Brief, traits: Class, best_names: u8 }
+data Seeker { position: u32, brief: Brief, traits: TraitsCode, best_names: u8 }
 
 // A pair whose ceiling reaches the floor, with its points for the pass's name.
 data Suspect { seeker: u32, later: u32, points: i8 }
@@ -223,14 +223,7 @@ simd fn Plan.settle(
     if at + 12 < suspects.size { profiles.later.prefetch(suspects[at + 12].later) }
     suspect = suspects[at]
     (a, b) = (seekers[suspect.seeker].brief, profiles.later[suspect.later])
-    points = Int(suspect.points) + quick_score.vitals(a, b) + match @pass {
-      :forename => score.unlike_surname * Int(surnames_count(a, b))
-        + score.unlike_birthplace * Int(birthplaces_count(a, b))
-      :birthplace =>
-        quick_score.forename(profiles, a, b) + score.unlike_surname * Int(surnames_count(a, b))
-      :surname => quick_score.forename(profiles, a, b) + quick_score.birthplace(profiles, a, b)
-    }
-
+    points = Int(suspect.points) + @pass.other_points(profiles, a, b)
     suspects[kept] = Suspect { ..suspect, points: i8(points) }
     kept += Int(points >= @floor)
   }

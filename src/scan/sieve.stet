@@ -191,7 +191,7 @@ simd fn Plan.find_suspects(
   var sieve = Sieve {
     by_forename: no_points,
     by_birthplace: no_points,
-    by_traits: trait_rows[Int(@pass)][seeker.traits],
+    by_traits: trait_rows.by_pass[Int(@pass)][seeker.traits],
     by_gap: if person.year == no_year { no_points } else { gap_row },
     year: person.year,
   }
