@@ -41,7 +41,15 @@ pub fn shortlist(profiles: Profiles, floor: Int, later: [u32]) -> Shortlist {
   }
 
   // Each pass finds its own field's ceilings, which the passes after it use.
-  for plan in take plans(profiles, i8(floor), later, found) {
+  job = Job {
+    profiles,
+    later,
+    floor: i8(floor),
+    forename_classes: classes[0],
+    birthplace_classes: classes[1],
+  }
+
+  for plan in take job.plans() {
     (hits, ceilings) = plan.run(profiles, found)
     found.hits.append(hits)
     match plan.pass {
@@ -55,6 +63,8 @@ pub fn shortlist(profiles: Profiles, floor: Int, later: [u32]) -> Shortlist {
 }
 
 fn Pass.classes(self, profiles: Profiles, later: [u32]) -> List<Class> {
+  claim result.first() == 0
+
   names = @names(profiles)
   var counts = List.filled(names.count(), 0)
   for position in later { counts[@name_of(profiles.later[position])] += 1 }

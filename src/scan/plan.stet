@@ -1,10 +1,61 @@
 // Lays the people out for one pass.
 part of scan
 
-// What's compared of one later person.
-data Lane { forename: Class, birthplace: Class, year: u8, traits: Class }
+// What all three passes are asked: which pairs of an earlier person and one of `later` reach the
+// floor.
+type Job {
+  profiles: read Profiles,
+  later: [u32],
+  floor: i8,
+  forename_classes: [Class],
+  birthplace_classes: [Class],
+}
+  claim @forename_classes.first() == 0 and @birthplace_classes.first() == 0
 
-// Later people, with a list for each part of a lane. The lists have spare lanes at the end.
+// The position is that of a later person, whose names have classes.
+spec fn Job.knows(self, position: u32) -> Bool {
+  position < @profiles.later.size
+    and @profiles.later[position].forename < @forename_classes.size
+    and @profiles.later[position].birthplace < @birthplace_classes.size
+}
+
+spec fn Job.describes(self, entry: Entry) -> Bool {
+  opaque
+
+  if not @knows(entry.person) { return false }
+  person = @profiles.later[entry.person]
+  entry.forename == @forename_classes[person.forename]
+    and entry.birthplace == @birthplace_classes[person.birthplace]
+    and entry.year == person.year
+    and entry.traits == traits_code(person)
+}
+
+spec fn Job.later_name(self, pass: Pass, position: u32) -> NameNumber {
+  if position < @profiles.later.size { pass.name_of(@profiles.later[position]) } else { illegible }
+}
+
+spec fn Job.earlier_name(self, pass: Pass, position: u32) -> NameNumber {
+  if position < @profiles.earlier.size {
+    pass.name_of(@profiles.earlier[position])
+  } else {
+    illegible
+  }
+}
+
+inline fn Job.entry(self, position: u32) -> Entry {
+  claim result.person == position and @describes(result)
+
+  person = @profiles.later[position]
+  Entry {
+    person: position,
+    forename: @forename_classes[person.forename],
+    birthplace: @birthplace_classes[person.birthplace],
+    year: person.year,
+    traits: traits_code(person),
+  }
+}
+
+// Later people, with a list for each part of an entry. The lists have spare lanes at the end.
 type Columns {
   people: List<u32> = [],
   forenames: List<u8> = [],
@@ -13,7 +64,7 @@ type Columns {
   traits: List<u8> = [],
 }
 
-// One person in the columns.
+// What's compared of one later person.
 data Entry { person: u32, forename: u8, birthplace: u8, year: u8, traits: u8 }
 
 spec fn Columns.entry(self, at: Int) -> Entry {
@@ -24,6 +75,27 @@ spec fn Columns.entry(self, at: Int) -> Entry {
     year: @years.get(at) else 0,
     traits: @traits.get(at) else 0,
   }
+}
+
+fn Columns.new(entries: [Entry], order: [u32]) -> Columns {
+  claim every place, at in order { at < entries.size and result.entry(place) == entries[at] }
+
+  var columns = Columns {}
+  columns.grow_to(order.size + lanes)
+  for place, at in order {
+    invariant every done in 0..place {
+      order[done] < entries.size and columns.entry(done) == entries[order[done]]
+    }
+
+    entry = entries[at]
+    columns.people[place] = entry.person
+    columns.forenames[place] = entry.forename
+    columns.birthplaces[place] = entry.birthplace
+    columns.years[place] = entry.year
+    columns.traits[place] = entry.traits
+  }
+
+  columns
 }
 
 fn Columns.grow_to(edit self, size: Size) {
@@ -56,6 +128,47 @@ inline fn Section.count(self, name: NameNumber) -> Size {
   Size(Int(@starts[Int(name) + 1]) - @starts[name])
 }
 
+// The section has this later person under their name.
+spec fn Section.lists(self, columns: Columns, name: NameNumber, position: u32) -> Bool {
+  any place in @start(name)..@start(name + 1) { columns.entry(place).person == position }
+}
+
+// The entry is right, and belongs under this name in a section with these best points.
+spec fn Job.files(self, pass: Pass, entry: Entry, name: NameNumber, section: Section) -> Bool {
+  @describes(entry)
+    and @later_name(pass, entry.person) == name
+    and pass.allows(section.best_points, entry.traits)
+}
+
+spec fn Section.is_right(self, job: Job, pass: Pass, columns: Columns) -> Bool {
+  opaque
+
+  every name: NameNumber {
+    every place in @start(name)..@start(name + 1) {
+      job.files(pass, columns.entry(place), name, self)
+    }
+  }
+}
+
+// The section whose names are the groups from `first` on.
+fn Section.new(pass: Pass, groups: Groups, first: Size, count: Size, columns: Columns) -> Section {
+  claim first + count <= groups.count() and result.starts.size == count + 1
+  claim every name in 0..count + 1 { result.starts[name] == groups.start(first + name) }
+  claim every place in groups.start(first)..groups.start(first + count) {
+    if columns.entry(place).traits < traits_count {
+      pass.allows(result.best_points, columns.entry(place).traits)
+    }
+  }
+
+  starts = List.filled_by(count + 1, name => u32(groups.start(first + name)))
+  traits = columns.traits[groups.start(first)..groups.start(first + count)]
+  prove every place in groups.start(first)..groups.start(first + count) {
+    columns.entry(place).traits == traits[place - groups.start(first)]
+  }
+
+  Section { starts, best_points: pass.best_points(traits) }
+}
+
 // All that the tiles of one pass share.
 type Plan {
   pass: Pass,
@@ -67,57 +180,249 @@ type Plan {
   later_names: Probes,
 }
 
-fn plans(profiles: Profiles, floor: i8, later: [u32], found: Shortlist) -> List<Plan> {
-  claim every plan in result { plan.later_names.are_of(plan.pass.names(profiles)) }
-
-  later_lanes = parallel.map(later, position => {
-    person = profiles.later[position]
-    Lane {
-      forename: found.forenames.class_of[person.forename],
-      birthplace: found.birthplaces.class_of[person.birthplace],
-      year: person.year,
-      traits: traits_code(person),
-    }
-  })
-
-  parallel.map(Pass.all, pass => Plan(pass, floor, profiles, later, later_lanes))
+// Everyone is laid out under their own name, and every name that the pass compares is listed.
+spec fn Plan.is_for(self, job: Job) -> Bool {
+  job.has_earlier(@pass, @earlier)
+    and job.has_later(@pass, @sections, @columns)
+    and job.has_earlier_names(@pass, @earlier_names)
+    and job.has_later_names(@pass, @later_names)
 }
 
-fn Plan.new(pass: Pass, floor: i8, profiles: Profiles, later: [u32], later_lanes: [Lane]) -> Plan {
-  claim result.later_names.are_of(result.pass.names(profiles))
+spec fn Job.has_earlier(self, pass: Pass, groups: Groups) -> Bool {
+  opaque
 
-  names = pass.names(profiles)
-  earlier = Groups(profiles.earlier.size, names.count(), at => pass.name_of(profiles.earlier[at]))
-  groups = Groups(later.size, pass.section_count() * names.count(), at => {
-    person = profiles.later[later[at]]
-    pass.section_of(person) * names.count() + pass.name_of(person)
+  (every position, person in @profiles.earlier { groups.has(pass.name_of(person), position) })
+    and every name in 0..groups.count() {
+      every at in groups.start(name)..groups.start(name + 1) {
+        @earlier_name(pass, groups.everyone()[at]) == name
+      }
+    }
+}
+
+spec fn Job.has_later(self, pass: Pass, sections: [Section], columns: Columns) -> Bool {
+  opaque
+
+  (every section in sections { section.is_right(self, pass, columns) })
+    and every position in @later {
+      any section in sections {
+        section.lists(columns, @later_name(pass, position), position)
+      }
+    }
+}
+
+spec fn Job.has_earlier_names(self, pass: Pass, names: [NameNumber]) -> Bool {
+  opaque
+
+  (every name in names { pass.compares(name) }) and every person in @profiles.earlier {
+    if pass.compares(pass.name_of(person)) { names.has(pass.name_of(person)) }
+  }
+}
+
+spec fn Job.has_later_names(self, pass: Pass, names: Probes) -> Bool {
+  opaque
+
+  names.are_of(pass.names(@profiles))
+    and (every name: NameNumber {
+      if names.has(name) { pass.compares(name) }
+    })
+    and every position in @later {
+      if pass.compares(@later_name(pass, position)) { names.has(@later_name(pass, position)) }
+    }
+}
+
+spec fn Job.are_entries(self, entries: [Entry]) -> Bool {
+  entries.size == @later.size
+    and every at, entry in entries { entry.person == @later[at] and @describes(entry) }
+}
+
+// Returns a plan for each pass, in order.
+fn Job.plans(self) -> List<Plan> {
+  claim result.size == Pass.all.size
+  claim every number, plan in result { plan.pass == Pass.all[number] and plan.is_for(self) }
+
+  entries = parallel.map(@later, position => @entry(position))
+  parallel.map(Pass.all, pass => Plan(self, pass, entries))
+}
+
+fn Plan.new(job: Job, pass: Pass, entries: [Entry]) -> Plan {
+  proved require job.are_entries(entries)
+  claim result.pass == pass and result.is_for(job)
+
+  earlier = job.earlier_groups(pass)
+  (sections, columns) = job.sections(pass, entries)
+  earlier_names = job.earlier_names(pass, earlier)
+  later_names = job.later_names(pass, sections, columns)
+  Plan { pass, floor: job.floor, earlier, columns, sections, earlier_names, later_names }
+}
+
+fn Job.earlier_groups(self, pass: Pass) -> Groups {
+  claim @has_earlier(pass, result) and result.count() == pass.names(@profiles).count()
+
+  people = @profiles.earlier
+  Groups(people.size, pass.names(@profiles).count(), at => pass.name_of(people[at]))
+}
+
+// Each section has a group for each name.
+spec fn Job.group_of(self, pass: Pass, position: u32) -> Int {
+  if position >= @profiles.later.size { return 0 }
+  person = @profiles.later[position]
+  pass.section_of(person) * pass.names(@profiles).count() + pass.name_of(person)
+}
+
+spec fn Job.is_grouped(self, pass: Pass, groups: Groups, columns: Columns) -> Bool {
+  groups.count() == pass.section_count() * pass.names(@profiles).count()
+    and (every position in @later {
+      position < @profiles.later.size
+        and 0 <= @group_of(pass, position) < groups.count()
+        and any place in groups.start(@group_of(pass, position))..groups.start(
+          @group_of(pass, position) + 1
+        ) {
+          columns.entry(place).person == position
+        }
+    })
+    and every group in 0..groups.count() {
+      every place in groups.start(group)..groups.start(group + 1) {
+        @describes(columns.entry(place)) and @group_of(pass, columns.entry(place).person) == group
+      }
+    }
+}
+
+fn Job.later_groups(self, pass: Pass, entries: [Entry]) -> (Groups, Columns) {
+  proved require @are_entries(entries)
+  claim @is_grouped(pass, result.0, result.1)
+
+  name_count = pass.names(@profiles).count()
+  groups = Groups(@later.size, pass.section_count() * name_count, at => {
+    person = @profiles.later[@later[at]]
+    pass.section_of(person) * name_count + pass.name_of(person)
   })
 
-  var columns = Columns {}
-  columns.grow_to(later.size + lanes)
-  for place, at in groups.everyone() {
-    columns.people[place] = later[at]
-    columns.forenames[place] = later_lanes[at].forename
-    columns.birthplaces[place] = later_lanes[at].birthplace
-    columns.years[place] = later_lanes[at].year
-    columns.traits[place] = later_lanes[at].traits
+  prove every at, position in @later {
+    position < @profiles.later.size and groups.has(@group_of(pass, position), at)
+  } by {
+    prove @describes(entries[at]) and @knows(position)
   }
 
-  sections = List.filled_by(pass.section_count(), section => {
-    starts =
-      List.filled_by(names.count() + 1, name => u32(groups.start(section * names.count() + name)))
-    Section {
-      best_points: pass.best_points(columns.traits[starts[0]..starts[names.count()]]),
-      starts,
-    }
-  })
+  columns = Columns(entries, groups.everyone())
+  (groups, columns)
+}
 
-  // An illegible name isn't like any, so it's left to the last resort, which is the forename pass.
-  numbers = List.filled_by(names.count(), at => u32(at))[Int(pass != :forename)..].list()
-  later_names = Probes(names, numbers.filter(name => sections.any(each => each.count(name) > 0)))
+fn Job.sections(self, pass: Pass, entries: [Entry]) -> (List<Section>, Columns) {
+  proved require @are_entries(entries)
+  claim @has_later(pass, result.0, result.1)
+
+  (groups, columns) = @later_groups(pass, entries)
+  sections = List.filled_by(pass.section_count(), number => @section(pass, number, groups, columns))
+  prove every position in @later {
+    any section in sections {
+      section.lists(columns, @later_name(pass, position), position)
+    }
+  } by {
+    spec number = pass.section_of(@profiles.later[position])
+    prove sections[number].lists(columns, @later_name(pass, position), position)
+  }
+
+  (sections, columns)
+}
+
+fn Job.section(self, pass: Pass, number: Size, groups: Groups, columns: Columns) -> Section {
+  proved require @is_grouped(pass, groups, columns)
+  claim result.is_right(self, pass, columns)
+  claim every position in @later {
+    if position < @profiles.later.size and pass.section_of(@profiles.later[position]) == number {
+      result.lists(columns, @later_name(pass, position), position)
+    }
+  }
+
+  name_count = pass.names(@profiles).count()
+  first = number * name_count
+  section = Section(pass, groups, first, name_count, columns)
+  prove every name: NameNumber {
+    every place in section.start(name)..section.start(name + 1) {
+      @files(pass, columns.entry(place), name, section)
+    }
+  } by {
+    spec entry = columns.entry(place)
+    prove name < name_count
+    prove groups.start(first + name) <= place < groups.start(first + name + 1)
+    prove groups.start(first) <= place < groups.start(first + name_count)
+    prove @describes(entry) and @group_of(pass, entry.person) == first + name
+    prove @knows(entry.person) and entry.traits < traits_count
+    group_has_one_name(self, pass, entry.person, number, name)
+  }
+
+  prove every position in @later {
+    if position < @profiles.later.size and pass.section_of(@profiles.later[position]) == number {
+      section.lists(columns, @later_name(pass, position), position)
+    }
+  } by {
+    spec name = @later_name(pass, position)
+    prove name < name_count and @group_of(pass, position) == first + name
+    prove section.start(name) == groups.start(first + name)
+    prove section.start(name + 1) == groups.start(first + name + 1)
+  }
+
+  section
+}
+
+proof fn group_has_one_name(job: Job, pass: Pass, position: u32, section: Size, name: NameNumber) {
+  require position < job.profiles.later.size, name < pass.names(job.profiles).count()
+  require job.group_of(pass, position) == section * pass.names(job.profiles).count() + name
+
+  claim job.later_name(pass, position) == name
+
+  prove job.later_name(pass, position) < pass.names(job.profiles).count()
+}
+
+fn Job.compared_names(self, pass: Pass) -> List<NameNumber> {
+  claim every name in result { pass.compares(name) }
+  claim every name: NameNumber {
+    if name < pass.names(@profiles).count() and pass.compares(name) { result.has(name) }
+  }
+
+  all = List.filled_by(pass.names(@profiles).count(), at => u32(at))
+  prove every name: NameNumber {
+    if name < all.size { all[name] == name and all.has(name) }
+  }
+
+  all.filter(name => pass.compares(name))
+}
+
+fn Job.earlier_names(self, pass: Pass, groups: Groups) -> List<NameNumber> {
+  proved require @has_earlier(pass, groups)
+  claim @has_earlier_names(pass, result)
+
+  var names = @compared_names(pass).filter(name => not groups.members(name).is_empty())
+  prove every position, person in @profiles.earlier {
+    if pass.compares(pass.name_of(person)) { names.has(pass.name_of(person)) }
+  } by {
+    prove groups.has(pass.name_of(person), position)
+  }
 
   // Names that start alike share a tile, so that fewer tiles have a name like each later one.
-  var earlier_names = numbers.filter(name => not earlier.members(name).is_empty())
-  earlier_names.sort_by_int(name => names.signatures[name].rough_order())
-  Plan { pass, floor, earlier, columns, sections, earlier_names, later_names }
+  signatures = pass.names(@profiles).signatures
+  names.sort_by_int(name => signatures[name].rough_order())
+  names
+}
+
+fn Job.later_names(self, pass: Pass, sections: [Section], columns: Columns) -> Probes {
+  proved require @has_later(pass, sections, columns)
+  claim @has_later_names(pass, result)
+
+  names = @compared_names(pass).filter(name => is_in_any(sections, name))
+  prove every position in @later {
+    if pass.compares(@later_name(pass, position)) { names.has(@later_name(pass, position)) }
+  } by {
+    spec name = @later_name(pass, position)
+    prove any section in sections { section.lists(columns, name, position) }
+    prove name < pass.names(@profiles).count()
+  }
+
+  Probes(pass.names(@profiles), names)
+}
+
+fn is_in_any(sections: [Section], name: NameNumber) -> Bool {
+  claim result == any section in sections { section.start(name) < section.start(name + 1) }
+
+  sections.any(section => section.starts[name] < section.starts[Int(name) + 1])
 }
