@@ -45,7 +45,7 @@ pub fn candidates(
   take shortlist: Shortlist,
   decided: Decisions,
 ) -> List<Candidate> {
-  Shortlist { hits, forenames, birthplaces: _ } = take shortlist
+  Shortlist { hits, forenames } = take shortlist
   (earlier, later) = parallel.both_complete(
     () => Circles(county.earlier, _ => true),
     () => Circles(county.later, person => not is_born_since(county.later.people[person])),

@@ -23,24 +23,72 @@ import ./profile { Brief, NameNumber, Names, Profiles, illegible, no_year }
 import ./quick_score
 import ./score
 
-part scan/passes, scan/plan, scan/queue, scan/sieve
+part scan/passes, scan/plan, scan/queue, scan/sieve, scan/ceilings, scan/search
 
 // Two people, by their positions in their censuses.
 pub data Hit { earlier: u32, later: u32, points: i8 }
 
-pub data Shortlist { hits: List<List<Hit>> = [], forenames: Ceilings, birthplaces: Ceilings }
+pub data Shortlist { hits: List<List<Hit>>, forenames: Ceilings }
+
+pub spec fn lists(hits: [Hit], earlier: u32, later: u32) -> Bool {
+  any hit in hits { hit.earlier == earlier and hit.later == later }
+}
+
+pub spec fn any_lists(hits: [List<Hit>], earlier: u32, later: u32) -> Bool {
+  any list in hits { lists(list, earlier, later) }
+}
+
+// By the plain version, the pair scores at least `floor`.
+pub spec fn reaches(profiles: Profiles, earlier: u32, later: u32, floor: Int) -> Bool {
+  earlier < profiles.earlier.size
+    and later < profiles.later.size
+    and score.of_pair(profiles, profiles.earlier[earlier], profiles.later[later]) >= floor
+}
+
+// The hit has the plain version's score, which reaches the floor.
+pub spec fn Hit.is_right(self, profiles: Profiles, floor: Int) -> Bool {
+  opaque
+
+  reaches(profiles, @earlier, @later, floor)
+    and @points == score.of_pair(profiles, profiles.earlier[@earlier], profiles.later[@later])
+}
+
+// No forename of an earlier person scores more than its ceiling against that of one of `later`.
+pub spec fn bound_forenames(ceilings: Ceilings, profiles: Profiles, later: [u32]) -> Bool {
+  every a in profiles.earlier {
+    a.forename < ceilings.of_name.size and every position in later {
+      position < profiles.later.size
+        and is_ceiling(
+          ceilings.of_name[a.forename],
+          ceilings.class_of,
+          profiles.later[position].forename,
+          score.of_forenames(profiles, a, profiles.later[position]),
+        )
+    }
+  }
+}
+
+pub spec fn is_ceiling(row: Row, class_of: [Class], name: NameNumber, points: Int) -> Bool {
+  name < class_of.size and points <= row[class_of[name]] <= profile.max_weight
+}
 
 // Returns each pair of an earlier person and one of `later` that scores at least `floor`, once.
 pub fn shortlist(profiles: Profiles, floor: Int, later: [u32]) -> Shortlist {
   require i8.min_value() <= floor <= i8.max_value()
 
-  classes = parallel.map([Pass.forename, Pass.birthplace], pass => pass.classes(profiles, later))
-  var found = Shortlist {
-    forenames: Ceilings { class_of: classes[0], of_name: [] },
-    birthplaces: Ceilings { class_of: classes[1], of_name: [] },
+  claim every a: u32 {
+    every b in later {
+      if reaches(profiles, a, b, floor) { any_lists(result.hits, a, b) }
+    }
   }
 
-  // Each pass finds its own field's ceilings, which the passes after it use.
+  claim every list in result.hits {
+    every hit in list { hit.is_right(profiles, floor) }
+  }
+
+  claim bound_forenames(result.forenames, profiles, later)
+
+  classes = parallel.map([Pass.forename, Pass.birthplace], pass => pass.classes(profiles, later))
   job = Job {
     profiles,
     later,
@@ -49,17 +97,48 @@ pub fn shortlist(profiles: Profiles, floor: Int, later: [u32]) -> Shortlist {
     birthplace_classes: classes[1],
   }
 
-  for plan in take job.plans() {
-    (hits, ceilings) = plan.run(profiles, found)
-    found.hits.append(hits)
-    match plan.pass {
-      :forename => found.forenames.of_name = ceilings
-      :birthplace => found.birthplaces.of_name = ceilings
-      :surname => {}
+  // Each pass finds its own field's ceilings, which the passes after it use.
+  var plans = job.plans(), hits = List<List<Hit>>()
+  forenames = job.run(plans.remove(0), [], [], edit hits)
+  birthplaces = job.run(plans.remove(0), forenames, [], edit hits)
+  _ = job.run(plans.remove(0), forenames, birthplaces, edit hits)
+  proof three_passes_find_all(job, hits)
+  ceilings = Ceilings { class_of: job.forename_classes, of_name: forenames }
+  proof forenames_are_bounded(job, ceilings)
+  Shortlist { hits, forenames: ceilings }
+}
+
+// The pair reaches the floor, and is this pass's to find.
+spec fn Job.wants(self, pass: Pass, a: u32, b: u32) -> Bool {
+  opaque
+
+  @later.has(b)
+    and reaches(@profiles, a, b, @floor)
+    and pass_of(@profiles, @profiles.earlier[a], @profiles.later[b]) == pass
+}
+
+spec fn Job.is_done(self, pass: Pass, hits: [List<Hit>]) -> Bool {
+  every a: u32 {
+    every b: u32 {
+      if @wants(pass, a, b) { any_lists(hits, a, b) }
     }
   }
+}
 
-  found
+spec fn Job.are_right(self, hits: [Hit]) -> Bool {
+  every hit in hits { hit.is_right(@profiles, @floor) }
+}
+
+proof fn three_passes_find_all(job: Job, hits: [List<Hit>]) {
+  require job.is_done(:forename, hits), job.is_done(:birthplace, hits), job.is_done(:surname, hits)
+
+  claim every a: u32 {
+    every b in job.later {
+      if reaches(job.profiles, a, b, job.floor) { any_lists(hits, a, b) }
+    }
+  } by {
+    prove job.wants(:forename, a, b) or job.wants(:birthplace, a, b) or job.wants(:surname, a, b)
+  }
 }
 
 fn Pass.classes(self, profiles: Profiles, later: [u32]) -> List<Class> {
@@ -74,176 +153,157 @@ fn Pass.classes(self, profiles: Profiles, later: [u32]) -> List<Class> {
   likeness.classes(names, common_first)
 }
 
-// Returns the hits, and unless they're surnames, the ceilings of each name.
-fn Plan.run(self, profiles: Profiles, found: Shortlist) -> (List<List<Hit>>, List<Row>) {
-  proved require @later_names.are_of(@pass.names(profiles))
+// One pass, with the ceilings that the passes before it found for each earlier name.
+type Scan { job: read Job, plan: read Plan, forenames: [Row], birthplaces: [Row] }
+  claim @plan.is_for(@job) and @job.is_ready(@plan.pass, @forenames, @birthplaces)
 
-  tiles = @earlier_names.chunks(lanes).list()
-  var results = parallel.map(tiles, tile => @scan_tile(tile, profiles, found))
-  var hits = List<List<Hit>>(), ceilings = List<Row>()
-  if @pass != :surname { ceilings.grow_to(@pass.names(profiles).count(), no_points) }
-  for at, edit result in results {
-    hits.push(result.hits.take())
-    for lane, row in result.ceilings { ceilings[tiles[at][lane]] = row }
+spec fn Scan.wants(self, a: u32, b: u32) -> Bool { @job.wants(@plan.pass, a, b) }
+
+// Adds one pass's hits. Unless it's the surname pass, it returns the ceilings of each name.
+fn Job.run(
+  self,
+  take plan: Plan,
+  forenames: [Row],
+  birthplaces: [Row],
+  edit hits: List<List<Hit>>,
+) -> List<Row> {
+  proved require plan.is_for(self) and @is_ready(plan.pass, forenames, birthplaces)
+  proved require every list in hits { @are_right(list) }
+
+  claim every list in hits { @are_right(list) }
+  claim every pass: Pass {
+    if pass == plan.pass or @is_done(pass, old hits) { @is_done(pass, hits) }
   }
 
-  (hits, ceilings)
+  claim plan.pass == :surname or @are_ceilings(plan.pass, result)
+
+  scan = Scan { job: self, plan, forenames, birthplaces }
+  tiles = tiles_of(plan.earlier_names)
+  results = parallel.map(tiles, tile => scan.scan_tile(tile))
+  ceilings = if plan.pass == :surname { [] } else { scan.all_ceilings(tiles, results) }
+  spec found = results.map(result => result.hits)
+  prove @is_done(plan.pass, found) by { tiles_find_all(scan, tiles, found) }
+
+  for at, result in take results {
+    invariant hits == old hits + found[..at]
+
+    hits.push(take result.hits)
+  }
+
+  prove every pass: Pass {
+    if pass == plan.pass or @is_done(pass, old hits) { @is_done(pass, hits) }
+  } by {
+    more_hits_do_no_harm(self, pass, old hits, found)
+  }
+
+  ceilings
 }
 
-type TileResult { hits: List<Hit> = [], ceilings: List<Row> = [] }
+proof fn more_hits_do_no_harm(job: Job, pass: Pass, first: [List<Hit>], second: [List<Hit>]) {
+  require job.is_done(pass, first) or job.is_done(pass, second)
 
-// An earlier person, and the most that the names which aren't this pass's could score.
-data Seeker { position: u32, brief: Brief, traits: TraitsCode, best_names: u8 }
+  claim job.is_done(pass, first + second)
+}
 
-// A pair whose ceiling reaches the floor, with its points for the pass's name.
-data Suspect { seeker: u32, later: u32, points: i8 }
+spec fn are_tiles_of(tiles: [List<NameNumber>], names: [NameNumber]) -> Bool {
+  (every name in names {
+    any tile in tiles { tile.has(name) }
+  })
+    and every tile in tiles {
+      every name in tile { names.has(name) }
+    }
+}
+
+fn tiles_of(names: [NameNumber]) -> List<List<NameNumber>> {
+  claim are_tiles_of(result, names)
+
+  tiles = List.filled_by(names.size.ceil_div(lanes), at => {
+    copy names[at * lanes..min((at + 1) * lanes, names.size)]
+  })
+
+  prove every at, name in names {
+    tiles[at / lanes][at % lanes] == name and tiles[at / lanes].has(name)
+  }
+
+  tiles
+}
+
+// `hits` has every pair that the pass wants for someone with one of these names.
+spec fn Scan.has_found(self, names: [NameNumber], hits: [Hit]) -> Bool {
+  every a: u32 {
+    every b: u32 {
+      if @wants(a, b) and names.has(@job.earlier_name(@plan.pass, a)) { lists(hits, a, b) }
+    }
+  }
+}
+
+proof fn tiles_find_all(scan: Scan, tiles: [List<NameNumber>], found: [List<Hit>]) {
+  require are_tiles_of(tiles, scan.plan.earlier_names), found.size == tiles.size
+  require every at, tile in tiles { scan.has_found(tile, found[at]) }
+
+  claim scan.job.is_done(scan.plan.pass, found)
+
+  prove every a: u32 {
+    every b: u32 {
+      if scan.wants(a, b) { any_lists(found, a, b) }
+    }
+  } by {
+    wanted_pairs_turn_up(scan, a, b)
+    prove scan.plan.earlier_names.has(scan.job.earlier_name(scan.plan.pass, a))
+  }
+}
+
+type TileResult { hits: List<Hit>, ceilings: List<Row> }
 
 const best_vitals = score.points_by_gap[0] + score.same_sex
 
-fn Plan.scan_tile(self, tile: [NameNumber], profiles: Profiles, found: Shortlist) -> TileResult {
-  proved require @later_names.are_of(@pass.names(profiles))
+// No pair that the pass wants has fewer points than this for its name.
+inline fn Scan.least(self) -> i8 {
+  if @plan.pass != :forename { return 0 }
+  i8((Int(@job.floor) - best_vitals).clamp(score.unlike_forename, 0))
+}
 
-  least = if @pass == :forename { (Int(@floor) - best_vitals).clamp(@pass.unlike, 0) } else { 0 }
-  likenesses = likeness.compare(@pass.names(profiles), tile, @later_names, @pass.unlike, i8(least))
-  var result = TileResult {}, queue = Queue {}, best_first = List<Likeness>()
-  var seekers = List<Seeker>(), suspects = List<Suspect>()
-  for name in tile {
-    for position in @earlier.members(name) { seekers.push(@seeker(position, profiles)) }
-  }
+// `alike` has the later names that are like `name`.
+spec fn Scan.are_alike(self, name: NameNumber, alike: [Likeness]) -> Bool {
+  opaque
 
-  var first: Size = 0
+  pass = @plan.pass
+  pass.compares(name)
+    and likeness.are_alike(
+      alike,
+      pass.names(@job.profiles),
+      name,
+      @plan.later_names,
+      pass.unlike,
+      @least(),
+    )
+}
+
+fn Scan.scan_tile(self, tile: [NameNumber]) -> TileResult {
+  proved require every name in tile { @plan.earlier_names.has(name) }
+
+  claim @job.are_right(result.hits) and @has_found(tile, result.hits)
+  claim @plan.pass == :surname or @job.are_rows(@plan.pass, tile, result.ceilings)
+
+  pass = @plan.pass
+  likenesses =
+    likeness.compare(pass.names(@job.profiles), tile, @plan.later_names, pass.unlike, @least())
+  prove every lane, name in tile { @are_alike(name, likenesses[lane]) }
+
+  var haul = Haul {}, scratch = Scratch {}
   for lane, name in tile {
-    if @pass != :surname { result.ceilings.push(@ceilings(likenesses[lane], found)) }
-    sort_best_first(likenesses[lane], edit best_first)
-    end = first + @earlier.members(name).size
-    for section in @sections {
-      var needed = Int.max_value()
-      for seeker in seekers[first..end] { needed = min(needed, @needed(section, seeker)) }
-      queue.fill(
-        @columns,
-        section,
-        best_first[..best_first.partition_point(each => each.points >= needed)],
-      )
-      if queue.size == 0 { continue }
-      search = Search { plan: self, profiles, found, seekers, section, queue }
-      if (end - first) * queue.size < most_pairs_on_one_core {
-        search.run(first, end, edit suspects, edit result.hits)
-      } else {
-        result.hits.append(search.shared_out(first, end))
+    invariant @is_right(haul)
+    invariant every a: u32 {
+      every b: u32 {
+        if @wants(a, b) and tile[..lane].has(@job.earlier_name(pass, a)) { haul.has(a, b) }
       }
     }
 
-    first = end
+    @scan_name(name, likenesses[lane], edit scratch, edit haul)
   }
 
-  @settle(edit suspects, seekers, profiles, edit result.hits)
-  result.hits.shrink_to_fit()
-  result
-}
-
-// A very common name would otherwise keep one core busy long after the others had finished.
-const most_pairs_on_one_core = 1 << 19
-const share_count = 8
-
-// The seekers who share a name, against one section.
-type Search {
-  plan: read Plan,
-  profiles: read Profiles,
-  found: read Shortlist,
-  seekers: [Seeker],
-  section: read Section,
-  queue: read Queue,
-}
-
-// A few suspects may be left for later, since they're quicker to settle in bulk.
-fn Search.run(self, first: Size, end: Size, edit suspects: List<Suspect>, edit hits: List<Hit>) {
-  for at in first..end {
-    if @queue.points[0] < @plan.needed(@section, @seekers[at]) { continue }
-    @plan.find_suspects(@seekers[at], u32(at), @section, @queue, @found, edit suspects)
-    if suspects.size > 1024 { @plan.settle(edit suspects, @seekers, @profiles, edit hits) }
-  }
-}
-
-fn Search.shared_out(self, first: Size, end: Size) -> List<Hit> {
-  size = (end - first).ceil_div(share_count)
-  parallel
-    .filled_by(share_count, share => {
-      var suspects = List<Suspect>(), hits = List<Hit>()
-      @run(
-        min(first + share * size, end),
-        min(first + (share + 1) * size, end),
-        edit suspects,
-        edit hits,
-      )
-      @plan.settle(edit suspects, @seekers, @profiles, edit hits)
-      hits
-    })
-    .flatten()
-}
-
-const no_points: Row = [0; lanes]
-
-inline fn Plan.seeker(self, position: u32, profiles: Profiles) -> Seeker {
-  brief = profiles.earlier[position]
-  forename = if @pass == :forename { 0 } else { profiles.forenames.measures[brief.forename].weight }
-  birthplace = if @pass == :surname {
-    profiles.birthplaces.measures[brief.birthplace].weight
-  } else {
-    0
-  }
-
-  Seeker { position, brief, traits: traits_code(brief), best_names: forename + birthplace }
-}
-
-// With fewer points than this for the pass's name, nobody in the section could reach the floor.
-inline fn Plan.needed(self, section: Section, seeker: Seeker) -> Int {
-  Int(@floor) - section.best_points[seeker.traits] - seeker.best_names
-}
-
-fn Plan.ceilings(self, alike: [Likeness], found: Shortlist) -> Row {
-  class_of = if @pass == :forename {
-    found.forenames.class_of[..]
-  } else {
-    found.birthplaces.class_of[..]
-  }
-
-  var row: Row = [@pass.unlike; lanes]
-  row[0] = 0
-  for each in alike {
-    class = class_of[each.name]
-    row[class] = max(row[class], each.points)
-  }
-
-  row
-}
-
-// Scores the suspects in full, and keeps those that reach the floor and belong to this pass.
-simd fn Plan.settle(
-  self,
-  edit suspects: List<Suspect>,
-  seekers: [Seeker],
-  profiles: Profiles,
-  edit hits: List<Hit>,
-) {
-  simd512.enable()
-
-  // Each is scored as if it belonged to this pass, which is only checked for the few that are kept.
-  var kept: Size = 0
-  for at in 0..suspects.size {
-    if at + 12 < suspects.size { profiles.later.prefetch(suspects[at + 12].later) }
-    suspect = suspects[at]
-    (a, b) = (seekers[suspect.seeker].brief, profiles.later[suspect.later])
-    points = Int(suspect.points) + @pass.other_points(profiles, a, b)
-    suspects[kept] = Suspect { ..suspect, points: i8(points) }
-    kept += Int(points >= @floor)
-  }
-
-  for suspect in suspects[..kept] {
-    seeker = seekers[suspect.seeker]
-    if @pass.has(profiles, seeker.brief, profiles.later[suspect.later]) {
-      hits.push(Hit { earlier: seeker.position, later: suspect.later, points: suspect.points })
-    }
-  }
-
-  suspects.clear()
+  var hits = @hits_in(haul)
+  hits.shrink_to_fit()
+  ceilings = if pass == :surname { [] } else { @tile_ceilings(tile, likenesses) }
+  TileResult { hits, ceilings }
 }

@@ -208,7 +208,7 @@ inline fn Pass.other_points(self, profiles: Profiles, a: Brief, b: Brief) -> Int
 
 // In the pass that a pair belongs to, its traits settle all but its years and the names that
 // earlier passes have ceilings for.
-pub proof fn score_in_its_pass(pass: Pass, profiles: Profiles, a: Brief, b: Brief) {
+proof fn score_in_its_pass(pass: Pass, profiles: Profiles, a: Brief, b: Brief) {
   require pass_of(profiles, a, b) == pass
 
   claim pass.turns_up(profiles, pass.name_of(a), pass.name_of(b))

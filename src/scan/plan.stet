@@ -172,7 +172,6 @@ fn Section.new(pass: Pass, groups: Groups, first: Size, count: Size, columns: Co
 // All that the tiles of one pass share.
 type Plan {
   pass: Pass,
-  floor: i8,
   earlier: Groups,   // by name
   columns: Columns,  // in order of section and name
   sections: List<Section>,
@@ -252,7 +251,7 @@ fn Plan.new(job: Job, pass: Pass, entries: [Entry]) -> Plan {
   (sections, columns) = job.sections(pass, entries)
   earlier_names = job.earlier_names(pass, earlier)
   later_names = job.later_names(pass, sections, columns)
-  Plan { pass, floor: job.floor, earlier, columns, sections, earlier_names, later_names }
+  Plan { pass, earlier, columns, sections, earlier_names, later_names }
 }
 
 fn Job.earlier_groups(self, pass: Pass) -> Groups {

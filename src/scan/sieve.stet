@@ -177,33 +177,6 @@ inline fn Queue.add_suspects(
   proof zero_has_no_bits()
 }
 
-simd fn Plan.find_suspects(
-  self,
-  seeker: Seeker,
-  number: u32,
-  section: Section,
-  queue: Queue,
-  found: Shortlist,
-  edit suspects: List<Suspect>,
-) {
-  simd512.enable()
-  person = seeker.brief
-  var sieve = Sieve {
-    by_forename: no_points,
-    by_birthplace: no_points,
-    by_traits: trait_rows.by_pass[Int(@pass)][seeker.traits],
-    by_gap: if person.year == no_year { no_points } else { gap_row },
-    year: person.year,
-  }
-
-  if @pass != :forename { sieve.by_forename = found.forenames.of_name[person.forename] }
-  if @pass == :surname {
-    sieve.by_birthplace = found.birthplaces.of_name[person.birthplace]
-  }
-
-  sieve.find_suspects(queue, @needed(section, seeker), @floor, number, edit suspects)
-}
-
 const gap_row = widened(score.points_by_gap)
 
 fn widened(points: [i8]) -> Row {
