@@ -46,14 +46,18 @@ pub type Census {
   role_of_relation: List<Role?>,
   by_page: Groups,  // each in order of `Person.line`
 }
+  // Everyone is among the members of their household.
+  claim every position, person in @people { @households.has(person.household, position) }
 
 pub inline fn Census.role(self, person: Person) -> Role? { @role_of_relation[person.relation] }
 
 pub fn Census.label(self, household: Size) -> Str { @labels.at(@label_of_household[household]) }
 
-pub fn Census.reference(self, person: Person) -> Reference {
-  line = @lines.words.at(person.line).parse_digits(10) else panic("it was checked as it was read")
-  Reference { page: @pages.words.at(person.page), line }
+pub fn Census.reference(self, person: Person) -> Reference { reference_in(@pages, @lines, person) }
+
+fn reference_in(pages: Index, lines: Index, person: Person) -> Reference {
+  line = lines.words.at(person.line).parse_digits(10) else panic("it was checked as it was read")
+  Reference { page: pages.words.at(person.page), line }
 }
 
 // Returns the position of the person who is written there.
@@ -213,13 +217,26 @@ fn assemble(take indexes: List<Index>, take people: List<Person>) -> Census {
     () => sorted_by_page(people, indexes[Int(Column.page)].words.count()),
   )
 
+  (pages, lines) = (taken(edit indexes, :page), taken(edit indexes, :line))
+  if repeat is some(position) and position <= (reopened else position) {
+    fail Clash { position, message: "{reference_in(pages, lines, people[position])} appears twice" }
+  }
+
+  if reopened is some(position) {
+    label = labels.at(people[position].household)
+    fail Clash {
+      position,
+      message: "household {label} appeared earlier: keep its rows together, and give each its own label",
+    }
+  }
+
   relations = taken(edit indexes, :relation).into_words()
   role_of_relation = List.filled_by(relations.count(), number => parse_role(relations.at(number)))
-  census = Census {
+  Census {
     people,
     households,
-    pages: taken(edit indexes, :page),
-    lines: taken(edit indexes, :line),
+    pages,
+    lines,
     labels,
     forenames: taken(edit indexes, :forename).into_words(),
     surnames: taken(edit indexes, :surname).into_words(),
@@ -230,20 +247,6 @@ fn assemble(take indexes: List<Index>, take people: List<Person>) -> Census {
     role_of_relation,
     by_page,
   }
-
-  if repeat is some(position) and position <= (reopened else position) {
-    fail Clash { position, message: "{census.reference(census.people[position])} appears twice" }
-  }
-
-  if reopened is some(position) {
-    label = census.labels.at(census.people[position].household)
-    fail Clash {
-      position,
-      message: "household {label} appeared earlier: keep its rows together, and give each its own label",
-    }
-  }
-
-  census
 }
 
 fn taken(edit indexes: [Index], column: Column) -> Index {

@@ -13,6 +13,9 @@ pub type County {
   // The least score for a link to be proposed.
   pub readonly link_points: Int,
 }
+  claim @profiles.earlier.size == @earlier.people.size
+    and @profiles.later.size == @later.people.size
+  claim 14 <= @link_points <= 100
 
 pub fn County.new(take earlier: Census, take later: Census) -> County {
   profiles = Profiles(earlier, later)
@@ -28,6 +31,11 @@ pub fn County.shortlist_points(self) -> Int { @link_points - 14 }
 
 // The positions of the later people who weren't born since.
 pub fn County.linkable(self) -> List<u32> {
+  claim every position: u32 {
+    result.has(position)
+      == (position < @later.people.size and not is_born_since(@later.people[position]))
+  }
+
   var positions = List<u32>()
   for position, person in @later.people {
     if not is_born_since(person) { positions.push(u32(position)) }

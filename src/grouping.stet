@@ -117,7 +117,24 @@ pub fn Groups.everyone(self) -> [u32] { @all }
 pub inline fn Groups.start(self, group: Size) -> Size { @starts[group] }
 
 pub inline fn Groups.members(self, group: Size) -> [u32] {
+  claim result == @members_of(group)
+
   @all[@starts[group]..@starts[group + 1]]
+}
+
+// The same for claims, where a group that doesn't exist is empty.
+pub spec fn Groups.members_of(self, group: Int) -> [u32] {
+  if 0 <= group < @count() { @all[@starts[group]..@starts[group + 1]] } else { [] }
+}
+
+pub proof fn Groups.has_its_members(self, group: Int, number: u32) {
+  claim @has(group, number) == @members_of(group).has(number)
+
+  if 0 <= group < @count() {
+    prove every at in @start(group)..@start(group + 1) {
+      @members_of(group)[at - @start(group)] == @all[at]
+    }
+  }
 }
 
 // Sorts each group. Members with the same key stay in order.

@@ -6,7 +6,7 @@ import masks
 import parallel
 import cpu/simd512
 import ./circles { Circles }
-import ./county { County, is_born_since }
+import ./county { County }
 import ./decisions { Decisions }
 import ./grouping { Groups }
 import ./likeness { Ceilings }
@@ -47,8 +47,8 @@ pub fn candidates(
 ) -> List<Candidate> {
   Shortlist { hits, forenames } = take shortlist
   (earlier, later) = parallel.both_complete(
-    () => Circles(county.earlier, _ => true),
-    () => Circles(county.later, person => not is_born_since(county.later.people[person])),
+    () => Circles(county.earlier, is_later: false),
+    () => Circles(county.later, is_later: true),
   )
 
   batch_bits = (earlier.groups.count() / most_batches).bit_width()

@@ -2,6 +2,7 @@ import random
 import /test/invented
 import ./census { Census, Person }
 import ./circles { max_circle_size }
+import ./county { is_born_since }
 import ./decisions { Decision }
 import ./spelling
 import ./helpers { county_of, decided }
