@@ -9,11 +9,14 @@ import ./circles { Circles }
 import ./county { County }
 import ./decisions { Decisions }
 import ./grouping { Groups }
+import ./households { Households, best_of, left_after_best, paired_off }
 import ./likeness { Ceilings }
 import ./profile { Brief, Profiles, illegible, no_year, sexes }
 import ./quick_score
 import ./scan { Hit, Shortlist }
 import ./score
+
+part housemates/support
 
 const max_support = 40
 
@@ -40,17 +43,10 @@ pub fn Candidate.is_borne_out(self) -> Bool { @own_points > 0 }
 
 // Returns the pairs that score enough for review, once their housemates are counted, and those that
 // volunteers have confirmed.
-pub fn candidates(
-  county: County,
-  take shortlist: Shortlist,
-  decided: Decisions,
-) -> List<Candidate> {
+pub fn candidates(households: Households, take shortlist: Shortlist) -> List<Candidate> {
   Shortlist { hits, forenames } = take shortlist
-  (earlier, later) = parallel.both_complete(
-    () => Circles(county.earlier, is_later: false),
-    () => Circles(county.later, is_later: true),
-  )
-
+  (county, decided) = (households.county, households.decided)
+  (earlier, later) = (households.earlier, households.later)
   batch_bits = (earlier.groups.count() / most_batches).bit_width()
   var leads = hits
   leads.push(decided.confirmed.map((a, b) => Hit { earlier: u32(a), later: u32(b), points: 0 }))
@@ -58,7 +54,17 @@ pub fn candidates(
   leads.parallel_each((_, edit list) => to_circles(edit list, earlier, later, batch_bits))
 
   columns = Columns(later.groups.everyone(), county.profiles, forenames)
-  comparison = Comparison { county, decided, earlier, later, columns, forenames, batch_bits }
+  comparison = Comparison {
+    households,
+    county,
+    decided,
+    earlier,
+    later,
+    columns,
+    forenames,
+    batch_bits,
+  }
+
   batch_count = earlier.groups.count().ceil_div(1 << batch_bits)
   batches = parallel.filled_by(batch_count, batch => comparison.compare_batch(batch, leads))
   batches.flatten()
@@ -122,6 +128,7 @@ const points_by_vitals = List.filled_by(6, ours => {
 })
 
 type Comparison {
+  households: read Households,
   county: read County,
   decided: read Decisions,
   earlier: read Circles,
@@ -208,8 +215,9 @@ simd fn Comparison.compare_batch(self, batch: Size, leads: [List<Hit>]) -> List<
   }
 
   var found = List<Candidate>(), scratch = Scratch {}, start: Size = 0
-  for end in ends {
-    @add_candidates(pairs[start..end], edit scratch, edit found)
+  for at, end in ends {
+    circles = (u32(batch << @batch_bits) + partners[at].offset, partners[at].circle)
+    add_candidates(@households, pairs[start..end], circles, edit scratch, edit found)
     start = end
   }
 
@@ -278,78 +286,6 @@ inline fn Comparison.promising(self, member: Member, first: Size) -> u16 {
   masks.bitmask_x16(k => ceiling[k] >= member.least_own_points)
 }
 
-const least_plausible = -6
-
-// Returns false if a pair's own fields say that they're different people, whoever they live with.
-fn is_plausible(pair: Candidate) -> Bool { pair.own_points >= least_plausible }
-
-// A pair that a volunteer has confirmed vouches for its housemates at least as a typical match
-// does.
-const confirmed_own_points = 16
-
-// Lists that are reused from one pair of circles to the next.
-type Scratch {
-  pairs: List<Candidate> = [],
-  confirmed: List<Candidate> = [],
-  matches: List<Candidate> = [],
-}
-
-// Adds the candidates among the scored pairs of two circles.
-inline fn Comparison.add_candidates(
-  self,
-  scored: [Candidate],
-  edit scratch: Scratch,
-  edit found: List<Candidate>,
-) {
-  county = @county
-
-  // Most circles have met by chance, and no pair would do even with every good one's support.
-  var best = Int.min_value(), all_support = 0, is_any_confirmed = false
-  for pair in scored {
-    lent = Int(is_good(pair)) * (pair.own_points / 2)
-    (best, all_support) = (max(best, pair.points() - lent), all_support + lent)
-    is_any_confirmed = is_any_confirmed | @decided.confirmed.later_of.has(pair.earlier)
-  }
-
-  if not is_any_confirmed and best < county.review_points() - all_support { return }
-
-  scratch.pairs.clear()
-  scratch.confirmed.clear()
-  for pair in scored {
-    if @decided.leave_open(pair.earlier, pair.later) {
-      scratch.pairs.push(pair)
-    } else if @decided.confirmed.has(pair.earlier, pair.later) {
-      scratch.confirmed.push(pair)
-    }
-  }
-
-  match_housemates(scratch.pairs, edit scratch.matches)
-  for pair in scratch.confirmed {
-    scratch.matches.push(Candidate {
-      ..pair,
-      own_points: max(pair.own_points, confirmed_own_points),
-    })
-  }
-
-  most_support = scratch.matches.sum(housemate => Int(housemate.own_points) / 2)
-  for pair in scratch.pairs {
-    if pair.points() + most_support < county.review_points() { continue }
-    support = if is_plausible(pair) {
-      support_for(county.profiles, pair, scratch.matches)
-    } else {
-      0
-    }
-
-    if pair.points() + support >= county.review_points() {
-      found.push(Candidate { ..pair, support })
-    }
-  }
-
-  for pair in scratch.confirmed {
-    found.push(Candidate { ..pair, support: support_for(county.profiles, pair, scratch.matches) })
-  }
-}
-
 // Scores two people by their own entries alone.
 pub inline fn unsupported(county: County, earlier: Size, later: Size) -> Candidate {
   claim result.earlier == earlier and result.later == later and result.support == 0
@@ -375,48 +311,22 @@ pub spec fn has_plain_score(pair: Candidate, profiles: Profiles) -> Bool {
     and pair.family_points == score.of_family_fields(profiles, a, b)
 }
 
-fn shares_a_person(a: Candidate, b: Candidate) -> Bool {
-  (a.earlier == b.earlier) | (a.later == b.later)
+// A pair in two circles that are compared is a candidate if it's confirmed, or is open and within 6
+// points of a link.
+pub spec fn deserves(households: Households, a: u32, b: u32) -> Bool {
+  households.is_confirmed(a, b)
+    or (households.is_open(a, b) and households.points(a, b) >= households.county.link_points - 6)
 }
 
-inline fn is_good(pair: Candidate) -> Bool { (pair.own_points >= 6) & (pair.pair_points() >= 10) }
+// The candidate deserves to be one, and has exactly the plain score and support.
+pub spec fn is_right(households: Households, candidate: Candidate) -> Bool {
+  opaque
 
-// Pairs off the members of two circles who match well, best first, using nobody twice.
-inline fn match_housemates(pairs: [Candidate], edit matches: List<Candidate>) {
-  matches.clear()
-  for pair in pairs {
-    if is_good(pair) { matches.push(pair) }
-  }
-
-  if matches.size < 2 { return }
-  matches.sort_by(pair => -pair.pair_points())
-  var kept: Size = 0
-  for at in 0..matches.size {
-    pair = matches[at]
-    if not matches[..kept].any(other => shares_a_person(pair, other)) {
-      matches[kept] = pair
-      kept += 1
-    }
-  }
-
-  matches.truncate(kept)
+  (a, b) = (candidate.earlier, candidate.later)
+  deserves(households, a, b)
+    and candidate == Candidate { ..households.pair(a, b), support: u8(households.support(a, b)) }
 }
 
-// A housemate's surname and birthplace are mostly the pair's own over again, so only the rest of
-// their score is new evidence. A relative lends half of that, and anyone else a quarter.
-inline fn support_for(profiles: Profiles, pair: Candidate, matches: [Candidate]) -> Support {
-  var support = 0
-  for housemate in matches {
-    if shares_a_person(pair, housemate) { continue }
-    is_relative = are_related(profiles.earlier[pair.earlier], profiles.earlier[housemate.earlier])
-      or are_related(profiles.later[pair.later], profiles.later[housemate.later])
-    support += if is_relative { housemate.own_points / 2 } else { housemate.own_points / 4 }
-  }
-
-  Support(min(support, max_support))
-}
-
-// Housemates are related if they're both in the head's family, or share a surname as lodgers may.
-inline fn are_related(a: Brief, b: Brief) -> Bool {
-  (a.is_in_family & b.is_in_family) | ((a.surname != illegible) & (a.surname == b.surname))
+pub spec fn has_pair(pairs: [Candidate], a: u32, b: u32) -> Bool {
+  any pair in pairs { pair.earlier == a and pair.later == b }
 }

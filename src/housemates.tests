@@ -10,11 +10,8 @@ import ./helpers { county_of, decided }
 // Returns the candidate for the first person of each census, if there is one.
 fn first_pair(earlier: [Str], later: [Str], made: [Decision] = []) -> Candidate? {
   both = county_of(earlier, later)
-  found = candidates(
-    both,
-    scan.shortlist(both.profiles, both.shortlist_points(), both.linkable()),
-    decided(made),
-  )
+  shortlist = scan.shortlist(both.profiles, both.shortlist_points(), both.linkable())
+  found = candidates(Households(both, decided(made)), shortlist)
   found.first_where(pair => pair.earlier == 0 and pair.later == 0)
 }
 
@@ -187,7 +184,7 @@ fn plain_related(people: Census, briefs: [Brief], a: Size, b: Size) -> Bool {
 
 fn expect_plain_candidates(both: County, made: Decisions) {
   shortlist = scan.shortlist(both.profiles, both.shortlist_points(), both.linkable())
-  expect candidates(both, shortlist, made).sorted_by(pair => (pair.earlier, pair.later))
+  expect candidates(Households(both, made), shortlist).sorted_by(pair => (pair.earlier, pair.later))
     == plain_candidates(both, made).sorted_by(pair => (pair.earlier, pair.later))
 }
 

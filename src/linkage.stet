@@ -3,6 +3,7 @@ import parallel
 import ./choice
 import ./county { County }
 import ./decisions { Decision, Decisions, stands }
+import ./households { Households }
 import ./housemates { Candidate }
 import ./links { Links }
 import ./review { Case, is_asked }
@@ -51,7 +52,7 @@ pub fn link(county: County, decided: Decisions) -> Linkage {
   claim keep_the_rules(result.linked, decided)
 
   shortlist = scan.shortlist(county.profiles, county.shortlist_points(), county.linkable())
-  settle(county, housemates.candidates(county, shortlist, decided), decided)
+  settle(county, housemates.candidates(Households(county, decided), shortlist), decided)
 }
 
 fn settle(county: County, candidates: [Candidate], decided: Decisions) -> Linkage {
