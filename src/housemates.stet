@@ -5,18 +5,18 @@
 import masks
 import parallel
 import cpu/simd512
-import ./circles { Circles }
+import ./circles { Circles, max_circle_size }
 import ./county { County }
-import ./decisions { Decisions }
 import ./grouping { Groups }
 import ./households { Households, best_of, left_after_best, paired_off }
-import ./likeness { Ceilings }
+import ./likeness { Ceilings, Class }
+import ./links { Links }
 import ./profile { Brief, Profiles, illegible, no_year, sexes }
 import ./quick_score
 import ./scan { Hit, Shortlist }
 import ./score
 
-part housemates/support
+part housemates/partners, housemates/listing, housemates/support
 
 const max_support = 40
 
@@ -43,247 +43,327 @@ pub fn Candidate.is_borne_out(self) -> Bool { @own_points > 0 }
 
 // Returns the pairs that score enough for review, once their housemates are counted, and those that
 // volunteers have confirmed.
-pub fn candidates(households: Households, take shortlist: Shortlist) -> List<Candidate> {
-  Shortlist { hits, forenames } = take shortlist
-  (county, decided) = (households.county, households.decided)
-  (earlier, later) = (households.earlier, households.later)
-  batch_bits = (earlier.groups.count() / most_batches).bit_width()
+pub fn candidates(households: Households) -> List<Candidate> {
+  claim every candidate in result { is_right(households, candidate) }
+  claim has_all(households, result)
+
+  county = households.county
+  linkable = county.linkable()
+  Shortlist { hits, forenames } =
+    take scan.shortlist(county.profiles, county.shortlist_points(), linkable)
+  prove every b: u32 {
+    if households.later.number(b) >= 0 { linkable.has(b) }
+  }
+
+  prove are_bounded(households, forenames)
+  spec shortlisted = hits
   var leads = hits
-  leads.push(decided.confirmed.map((a, b) => Hit { earlier: u32(a), later: u32(b), points: 0 }))
-
-  leads.parallel_each((_, edit list) => to_circles(edit list, earlier, later, batch_bits))
-
-  columns = Columns(later.groups.everyone(), county.profiles, forenames)
-  comparison = Comparison {
-    households,
-    county,
-    decided,
-    earlier,
-    later,
-    columns,
-    forenames,
-    batch_bits,
-  }
-
-  batch_count = earlier.groups.count().ceil_div(1 << batch_bits)
-  batches = parallel.filled_by(batch_count, batch => comparison.compare_batch(batch, leads))
-  batches.flatten()
-}
-
-// Each core takes a batch of earlier circles at a time, and there are at most about this many. A
-// batch's size is a power of two.
-const most_batches = 64
-
-// Replaces the people in each lead with their circles, and sorts the leads into batches.
-fn to_circles(edit leads: List<Hit>, earlier: Circles, later: Circles, batch_bits: Int) {
-  var kept: Size = 0
-  for at in 0..leads.size {
-    (some(a), some(b)) = (earlier.of(leads[at].earlier), later.of(leads[at].later)) else continue
-    leads[kept] = Hit { earlier: u32(a), later: u32(b), points: 0 }
-    kept += 1
-  }
-
-  leads.truncate(kept)
-  leads.sort_by_int(lead => lead.earlier >> batch_bits)
-}
-
-const lanes = 16
-
-// The members of the later circles, in order, with spare lanes at the end.
-type Columns { forename_classes: List<u8>, years: List<u8>, vitals: List<u8> }
-
-fn Columns.new(people: [u32], profiles: Profiles, forenames: Ceilings) -> Columns {
-  blank = List.filled(people.size + lanes, u8(0))
-  var columns = Columns { forename_classes: blank, years: blank, vitals: blank }
-  for lane, position in people {
-    person = profiles.later[position]
-    columns.forename_classes[lane] = forenames.class_of[person.forename]
-    columns.years[lane] = person.year
-    columns.vitals[lane] = vitals_code(person)
-  }
-
-  columns
-}
-
-inline fn Columns.prefetch(self, first: Size, later: Circles) {
-  @forename_classes.prefetch(first)
-  @years.prefetch(first)
-  @vitals.prefetch(first)
-  later.groups.everyone().prefetch(first)
-}
-
-// Someone's sex, and whether their age is legible.
-inline fn vitals_code(person: Brief) -> u8 { 2 * person.sex + u8(Int(person.year != no_year)) }
-
-// The points for sex, by the earlier and the later code. As in the scan, they make up for the gap
-// that an illegible birth year is taken to have.
-const points_by_vitals = List.filled_by(6, ours => {
-  var row = [i8(0); lanes]
-  for theirs in 0..6 {
-    refund = if ours % 2 > theirs % 2 { -score.points_by_gap[15] } else { 0 }
-    row[theirs] = i8(score.sex_points(sexes[ours / 2], sexes[theirs / 2]) + refund)
-  }
-
-  row
-})
-
-type Comparison {
-  households: read Households,
-  county: read County,
-  decided: read Decisions,
-  earlier: read Circles,
-  later: read Circles,
-  columns: read Columns,
-  forenames: read Ceilings,
-  batch_bits: Int,
-}
-
-// A member of the earlier circle that's being compared.
-type Member {
-  by_class: likeness.Row,  // the most that a forename could score
-  by_gap: [i8; lanes],
-  by_vitals: [i8; lanes],
-  position: u32,
-  year: u8,
-  confirmed_as: Size?,
-
-  // With fewer points for forename, birth year and sex, a pair can't be a candidate or lend
-  // support.
-  least_own_points: i8,
-}
-
-// A later circle that's compared with the earlier one at `offset` in a batch. Its members are
-// `size` lanes from `first`.
-data Partner { offset: u32, circle: u32, first: u32 = 0, size: u32 = 0 }
-
-// Returns each two circles of a batch that a lead brings together, once and in order of the
-// earlier.
-fn Comparison.partners(self, batch: Size, leads: [List<Hit>]) -> List<Partner> {
-  (first_circle, batch_size) = (batch << @batch_bits, 1 << @batch_bits)
-  var ours = List<Hit>()
-  for list in leads {
-    start = list.partition_point(lead => lead.earlier < first_circle)
-    for lead in list[start..] {
-      if lead.earlier >= first_circle + batch_size { break }
-      ours.push(lead)
-    }
-  }
-
-  by_circle = Groups(ours.size, batch_size, at => ours[at].earlier - first_circle)
-  var partners = List<Partner>(), is_partner = List.filled(@later.groups.count(), false)
-  for offset in 0..batch_size {
-    first = partners.size
-    for at in by_circle.members(offset) {
-      circle = ours[at].later
-      if not is_partner[circle] { partners.push(Partner { offset: u32(offset), circle }) }
-      is_partner[circle] = true
-    }
-
-    for partner in partners[first..] { is_partner[partner.circle] = false }
-  }
-
-  for edit partner in partners {
-    partner.first = u32(@later.groups.start(partner.circle))
-    partner.size = u32(@later.groups.members(partner.circle).size)
-  }
-
-  partners
-}
-
-// Each stage is a short loop of its own, so that the processor can wait for many people at once.
-simd fn Comparison.compare_batch(self, batch: Size, leads: [List<Hit>]) -> List<Candidate> {
-  simd512.enable()
-  partners = @partners(batch, leads)
-  var pairs = List<Candidate>(), ends = List<u32>(), members = List<Member>()
-  for at, partner in partners {
-    if at + 8 < partners.size { @columns.prefetch(partners[at + 8].first, @later) }
-    if at == 0 or partner.offset != partners[at - 1].offset {
-      members.clear()
-      for position in @earlier.groups.members((batch << @batch_bits) + partner.offset) {
-        members.push(@member(position))
+  leads.push(confirmed_leads(households.decided.confirmed))
+  prove has_leads(households, leads) by {
+    prove every a: u32 {
+      every b: u32 {
+        if scan.any_lists(shortlisted, a, b) { scan.any_lists(leads, a, b) }
       }
     }
 
-    @add_promising_pairs(members, partner, edit pairs)
-    ends.push(u32(pairs.size))
+    prove every a: u32 {
+      every b: u32 {
+        if households.is_confirmed(a, b) { scan.lists(leads[leads.size - 1], a, b) }
+      }
+    }
   }
 
-  profiles = @county.profiles
-  for at in 0..pairs.size {
-    if at + 16 < pairs.size { profiles.later.prefetch(pairs[at + 16].later) }
-    pairs[at] = unsupported(@county, pairs[at].earlier, pairs[at].later)
+  compare(households, leads, forenames)
+}
+
+// No pair that deserves to be a candidate is missing.
+pub spec fn has_all(households: Households, found: [Candidate]) -> Bool {
+  every a: u32 {
+    every b: u32 {
+      if households.are_compared(a, b) and deserves(households, a, b) { has_pair(found, a, b) }
+    }
+  }
+}
+
+spec fn has_leads(households: Households, leads: [List<Hit>]) -> Bool {
+  every a: u32 {
+    every b: u32 {
+      if households.later.number(b) >= 0 and households.is_lead(a, b) {
+        scan.any_lists(leads, a, b)
+      }
+    }
+  }
+}
+
+fn confirmed_leads(confirmed: Links) -> List<Hit> {
+  claim every a: u32 {
+    every b: u32 {
+      if confirmed.has(a, b) { scan.lists(result, a, b) }
+    }
   }
 
-  var found = List<Candidate>(), scratch = Scratch {}, start: Size = 0
-  for at, end in ends {
-    circles = (u32(batch << @batch_bits) + partners[at].offset, partners[at].circle)
-    add_candidates(@households, pairs[start..end], circles, edit scratch, edit found)
-    start = end
+  var leads = List<Hit>()
+  for earlier in 0..confirmed.later_of.bound() {
+    invariant every a: u32 {
+      every b: u32 {
+        if a < earlier and confirmed.has(a, b) { scan.lists(leads, a, b) }
+      }
+    }
+
+    if confirmed.later_of.get(earlier) is some(later) {
+      leads.push(Hit { earlier: u32(earlier), later: u32(later), points: 0 })
+    }
+  }
+
+  leads
+}
+
+// Compares each two circles that a lead brings together.
+fn compare(
+  households: Households,
+  take leads: List<List<Hit>>,
+  forenames: Ceilings,
+) -> List<Candidate> {
+  proved require are_bounded(households, forenames) and has_leads(households, leads)
+
+  claim every candidate in result { is_right(households, candidate) }
+  claim has_all(households, result)
+
+  circle_count = households.earlier.groups.count()
+  bits = BatchBits((circle_count / most_batches).bit_width())
+  leads.parallel_each((at, edit list) => {
+    invariant leads.size == old leads.size
+    invariant every left in at..leads.size { leads[left] == (old leads)[left] }
+    invariant every done in 0..at {
+      are_circles_of(households, leads[done], (old leads)[done], bits)
+    }
+
+    to_circles(households, edit list, bits)
+  })
+
+  columns =
+    Columns(households.later.groups.everyone(), households.county.profiles, forenames.class_of)
+  comparison = Comparison { households, columns, forenames }
+  batch_count = batch_of(u32(circle_count), bits) + 1
+  batches = parallel.filled_by(batch_count, batch => comparison.compare_batch(batch, bits, leads))
+  found = batches.flatten()
+  prove every batch in batches {
+    every candidate in batch { found.has(candidate) }
+  }
+
+  prove every a: u32 {
+    every b: u32 {
+      if households.are_compared(a, b) and deserves(households, a, b) { has_pair(found, a, b) }
+    }
+  } by {
+    compared_circles_have_a_lead(households, old leads, leads, bits, a, b)
+    spec batch = batch_of(u32(households.earlier.number(a)), bits)
+    prove batch < batch_count and has_pair(batches[batch], a, b)
   }
 
   found
 }
 
-inline fn Comparison.member(self, position: u32) -> Member {
-  profiles = @county.profiles
-  brief = profiles.earlier[position]
-  best_family_points = Int(profiles.surnames.measures[brief.surname].weight)
-    + profiles.birthplaces.measures[brief.birthplace].weight
-  by_gap = if brief.year == no_year { [i8(0); lanes] } else { score.points_by_gap }
-  Member {
-    by_class: @forenames.of_name[brief.forename],
-    by_gap,
-    by_vitals: points_by_vitals[vitals_code(brief)],
-    position,
-    year: brief.year,
-    confirmed_as: @decided.confirmed.later_of.get(position),
-    least_own_points: i8(min(least_plausible, @county.review_points() - best_family_points)),
+// Some sorted list has a lead between the circles of these two people.
+spec fn are_led(
+  households: Households,
+  leads: [List<Hit>],
+  bits: BatchBits,
+  a: u32,
+  b: u32,
+) -> Bool {
+  any list in leads {
+    are_in_batches(list, bits) and any lead in list {
+      lead.earlier == households.earlier.number(a) and lead.later == households.later.number(b)
+    }
   }
 }
 
-// Lists the pairs in two circles that are confirmed or could matter, with no scores yet.
-inline fn Comparison.add_promising_pairs(
-  self,
-  members: [Member],
-  partner: Partner,
-  edit pairs: List<Candidate>,
+proof fn compared_circles_have_a_lead(
+  households: Households,
+  leads: [List<Hit>],
+  circles: [List<Hit>],
+  bits: BatchBits,
+  a: u32,
+  b: u32,
 ) {
-  others = @later.groups.everyone()[partner.first..partner.first + partner.size]
-  for member in members {
-    var promising = u64(@promising(member, partner.first))
-    if others.size > lanes {
-      for lane in lanes..others.size by lanes {
-        promising |= u64(@promising(member, partner.first + lane)) << lane
+  require has_leads(households, leads), households.are_compared(a, b), circles.size == leads.size
+  require every at, list in leads { are_circles_of(households, circles[at], list, bits) }
+
+  claim are_led(households, circles, bits, a, b)
+  claim 0 <= households.earlier.number(a) < households.earlier.groups.count()
+
+  households.earlier.has_its_members(u32(households.earlier.number(a)), a)
+  prove any list in leads {
+    any lead in list {
+      households.earlier.number(lead.earlier) == households.earlier.number(a)
+        and households.later.number(lead.later) == households.later.number(b)
+    }
+  }
+}
+
+// Each stage is a short loop of its own, so that the processor can wait for many people at once.
+simd fn Comparison.compare_batch(
+  self,
+  batch: Size,
+  bits: BatchBits,
+  leads: [List<Hit>],
+) -> List<Candidate> {
+  claim every candidate in result { is_right(@households, candidate) }
+  claim every a: u32 {
+    every b: u32 {
+      if are_led(@households, leads, bits, a, b)
+          and batch_of(u32(@households.earlier.number(a)), bits) == batch
+          and deserves(@households, a, b) {
+        has_pair(result, a, b)
       }
     }
+  }
 
-    if member.confirmed_as is some(later) {
-      promising = if others.find(u32(later)) is some(lane) { u64(1) << lane } else { 0 }
+  simd512.enable()
+  partners = partners_in(batch, bits, leads, @households.later)
+  var listed = @list_pairs(partners)
+  listed.score(@households, partners)
+  listed.candidates(@households, partners)
+}
+
+// The pairs of several partners, and where each one's start. The last start is the end.
+type Listed { pairs: List<Candidate> = [], starts: List<u32> = [0] }
+
+spec fn Listed.has_piece(self, households: Households, at: Int, partner: Partner) -> Bool {
+  0 <= at < @starts.size - 1
+    and @starts[at] <= @starts[at + 1] <= @pairs.size
+    and is_listing(households, @pairs[@starts[at]..@starts[at + 1]], partner)
+}
+
+spec fn Listed.is_of(self, households: Households, partners: [Partner]) -> Bool {
+  every at, partner in partners { @has_piece(households, at, partner) }
+}
+
+inline fn Comparison.list_pairs(self, partners: [Partner]) -> Listed {
+  proved require every partner in partners { partner.is_placed(@households.later) }
+  claim result.is_of(@households, partners)
+
+  var listed = Listed {}, members = List<Member>()
+  for at, partner in partners {
+    invariant listed.starts.size == at + 1 and listed.starts[at] == listed.pairs.size
+    invariant every done in 0..at { listed.has_piece(@households, done, partners[done]) }
+    invariant if at > 0 { @are_members(members, partners[at - 1].earlier) }
+
+    if at + 8 < partners.size { @columns.prefetch(partners[at + 8].first, @households.later) }
+    if at == 0 or partner.earlier != partners[at - 1].earlier {
+      @gather(partner.earlier, edit members)
     }
 
-    promising &= (u64(1) << others.size) - 1
-    while promising != 0 {
-      later = others[masks.first_set_bit(promising)]
-      pairs.push(Candidate { earlier: member.position, later, own_points: 0, family_points: 0 })
-      promising = masks.clear_first_set_bit(promising)
+    spec before = listed
+    @add_promising_pairs(members, partner, edit listed.pairs)
+    listed.starts.push(u32(listed.pairs.size))
+    prove every done in 0..at { listed.has_piece(@households, done, partners[done]) } by {
+      prove before.has_piece(@households, done, partners[done])
+      spec start = before.starts[done]
+      spec end = before.starts[done + 1]
+      prove listed.pairs[start..end] == before.pairs[start..end]
+    }
+  }
+
+  listed
+}
+
+inline fn Listed.score(edit self, households: Households, partners: [Partner]) {
+  proved require @is_of(households, partners)
+  claim @is_of(households, partners) and are_scored(households, @pairs)
+
+  county = households.county
+  for at in 0..@pairs.size {
+    invariant @pairs.size == old @pairs.size
+    invariant every i, pair in old @pairs {
+      @pairs[i] == if i < at { households.pair(pair.earlier, pair.later) } else { pair }
+    }
+
+    if at + 16 < @pairs.size { county.profiles.later.prefetch(@pairs[at + 16].later) }
+    scored = unsupported(county, @pairs[at].earlier, @pairs[at].later)
+    prove scored == households.pair(@pairs[at].earlier, @pairs[at].later)
+    @pairs[at] = scored
+  }
+
+  prove every at, partner in partners { @has_piece(households, at, partner) } by {
+    prove (old self).has_piece(households, at, partner)
+    spec start = @starts[at]
+    spec end = @starts[at + 1]
+    scores_leave_a_listing(households, (old @pairs)[start..end], @pairs[start..end], partner)
+  }
+}
+
+proof fn scores_leave_a_listing(
+  households: Households,
+  before: [Candidate],
+  after: [Candidate],
+  partner: Partner,
+) {
+  require is_listing(households, before, partner), after.size == before.size
+  require every at, pair in before {
+    after[at].earlier == pair.earlier and after[at].later == pair.later
+  }
+
+  claim is_listing(households, after, partner)
+
+  same_people_are_the_same_witnesses(households, before, after)
+}
+
+proof fn same_people_are_the_same_witnesses(
+  households: Households,
+  before: [Candidate],
+  after: [Candidate],
+) {
+  require after.size == before.size
+  require every at, pair in before {
+    after[at].earlier == pair.earlier and after[at].later == pair.later
+  }
+
+  claim witnesses_in(households, after) == witnesses_in(households, before)
+
+  if before.size > 0 {
+    same_people_are_the_same_witnesses(
+      households,
+      before[..before.size - 1],
+      after[..after.size - 1],
+    )
+  }
+}
+
+spec fn Partner.is_done(self, households: Households, found: [Candidate]) -> Bool {
+  every a: u32 {
+    every b: u32 {
+      if @has(households, a, b) and deserves(households, a, b) { has_pair(found, a, b) }
     }
   }
 }
 
-// Returns a bit for each of the later people from `first` on whose own points could be enough. The
-// sum wraps only so that it needs no guards, since a ceiling is between -58 and 38.
-inline fn Comparison.promising(self, member: Member, first: Size) -> u16 {
-  classes = @columns.forename_classes[first..first + lanes]
-  (years, vitals) = (@columns.years[first..first + lanes], @columns.vitals[first..first + lanes])
-  var ceiling = [i8(0); lanes]
-  for k in 0..lanes {
-    gap = min(max(member.year, years[k]) -% min(member.year, years[k]), 15)
-    ceiling[k] = member.by_class[Int(classes[k] & 63)]
-      +% member.by_gap[gap]
-      +% member.by_vitals[Int(vitals[k] & 15)]
+inline fn Listed.candidates(self, households: Households, partners: [Partner]) -> List<Candidate> {
+  proved require @is_of(households, partners) and are_scored(households, @pairs)
+
+  claim every candidate in result { is_right(households, candidate) }
+  claim every partner in partners { partner.is_done(households, result) }
+
+  var found = List<Candidate>(), scratch = Scratch {}
+  for at, partner in partners {
+    invariant every candidate in found { is_right(households, candidate) }
+    invariant every done in partners[..at] { done.is_done(households, found) }
+
+    scored = @pairs[@starts[at]..@starts[at + 1]]
+    prove is_listing(households, scored, partner) and are_scored(households, scored)
+    prove every a: u32 {
+      every b: u32 {
+        if partner.has(households, a, b) and deserves(households, a, b) { has_pair(scored, a, b) }
+      }
+    } by {
+      prove matters(households, a, b)
+    }
+
+    add_candidates(households, scored, (partner.earlier, partner.later), edit scratch, edit found)
   }
 
-  masks.bitmask_x16(k => ceiling[k] >= member.least_own_points)
+  found
 }
 
 // Scores two people by their own entries alone.

@@ -1,17 +1,15 @@
 import random
 import /test/invented
 import ./census { Census, Person }
-import ./circles { max_circle_size }
 import ./county { is_born_since }
-import ./decisions { Decision }
+import ./decisions { Decision, Decisions }
 import ./spelling
 import ./helpers { county_of, decided }
 
 // Returns the candidate for the first person of each census, if there is one.
 fn first_pair(earlier: [Str], later: [Str], made: [Decision] = []) -> Candidate? {
   both = county_of(earlier, later)
-  shortlist = scan.shortlist(both.profiles, both.shortlist_points(), both.linkable())
-  found = candidates(Households(both, decided(made)), shortlist)
+  found = candidates(Households(both, decided(made)))
   found.first_where(pair => pair.earlier == 0 and pair.later == 0)
 }
 
@@ -183,8 +181,7 @@ fn plain_related(people: Census, briefs: [Brief], a: Size, b: Size) -> Bool {
 }
 
 fn expect_plain_candidates(both: County, made: Decisions) {
-  shortlist = scan.shortlist(both.profiles, both.shortlist_points(), both.linkable())
-  expect candidates(Households(both, made), shortlist).sorted_by(pair => (pair.earlier, pair.later))
+  expect candidates(Households(both, made)).sorted_by(pair => (pair.earlier, pair.later))
     == plain_candidates(both, made).sorted_by(pair => (pair.earlier, pair.later))
 }
 

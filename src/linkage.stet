@@ -7,7 +7,6 @@ import ./households { Households }
 import ./housemates { Candidate }
 import ./links { Links }
 import ./review { Case, is_asked }
-import ./scan
 import ./splits { Move }
 
 pub data Linkage {
@@ -51,8 +50,7 @@ pub fn link(county: County, decided: Decisions) -> Linkage {
   claim are_rows_of(result.linked, result.links)
   claim keep_the_rules(result.linked, decided)
 
-  shortlist = scan.shortlist(county.profiles, county.shortlist_points(), county.linkable())
-  settle(county, housemates.candidates(Households(county, decided), shortlist), decided)
+  settle(county, housemates.candidates(Households(county, decided)), decided)
 }
 
 fn settle(county: County, candidates: [Candidate], decided: Decisions) -> Linkage {
