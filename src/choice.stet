@@ -94,7 +94,7 @@ fn add_clear_winners(
 }
 
 // Every link is confirmed, or is a convincing candidate with no close rival left standing.
-spec fn are_explained(
+pub spec fn are_explained(
   links: Links,
   candidates: [Candidate],
   link_points: Int,
@@ -111,13 +111,13 @@ spec fn are_explained(
   }
 }
 
-spec fn convinces(pair: Candidate, link_points: Int) -> Bool {
+pub spec fn convinces(pair: Candidate, link_points: Int) -> Bool {
   total(pair) >= link_points and pair.own_points > 0
 }
 
 // A rival that's less than 6 points behind has been ruled out by a volunteer, or its other person
 // is linked to someone else.
-spec fn is_clear(
+pub spec fn is_clear(
   pair: Candidate,
   candidates: [Candidate],
   link_points: Int,

@@ -404,6 +404,7 @@ pub spec fn is_right(households: Households, candidate: Candidate) -> Bool {
 
   (a, b) = (candidate.earlier, candidate.later)
   deserves(households, a, b)
+    and has_plain_score(candidate, households.county.profiles)
     and candidate == Candidate { ..households.pair(a, b), support: u8(households.support(a, b)) }
 }
 

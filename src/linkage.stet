@@ -1,12 +1,16 @@
 // Runs the stages of linking in turn.
 import parallel
-import ./choice
+import ./choice { are_explained, convinces, is_clear }
+import ./circles { is_included }
 import ./county { County }
 import ./decisions { Decision, Decisions, stands }
 import ./households { Households }
-import ./housemates { Candidate }
+import ./housemates { Candidate, deserves, has_all, has_pair, has_plain_score, is_right }
 import ./links { Links }
 import ./review { Case, is_asked }
+import ./rivals { is_alone, total }
+import ./scan
+import ./score
 import ./splits { Move }
 
 pub data Linkage {
@@ -45,18 +49,214 @@ spec fn are_rows_of(rows: [Candidate], links: Links) -> Bool {
     }
 }
 
+// A rival of this pair is one that's open, is less than 6 points behind, and is in two circles that
+// are compared. It has been settled if its other person is linked to someone else.
+spec fn has_no_rival_left(households: Households, a: u32, b: u32, links: Links) -> Bool {
+  least = households.points(a, b) - 5
+  (every other: u32 {
+    if contends(households, a, other, least) { links.earlier_of.has(other) }
+  })
+    and every other: u32 {
+      if contends(households, other, b, least) { links.later_of.has(other) }
+    }
+}
+
+spec fn contends(households: Households, a: u32, b: u32, least: Int) -> Bool {
+  households.are_compared(a, b) and households.is_open(a, b) and households.points(a, b) >= least
+}
+
+// The row has the plain score and support, which are enough for a link, and no rival is left.
+spec fn is_earned(row: Candidate, households: Households, links: Links) -> Bool {
+  is_right(households, row)
+    and households.points(row.earlier, row.later) >= households.county.link_points
+    and row.own_points > 0
+    and has_no_rival_left(households, row.earlier, row.later, links)
+}
+
+// By their own entries alone, two people score at least `least`, and no volunteer has settled it.
+spec fn look_alike(county: County, decided: Decisions, a: u32, b: u32, least: Int) -> Bool {
+  scan.reaches(county.profiles, a, b, least)
+    and is_included(county.later, true, b)
+    and decided.leave_open(a, b)
+}
+
+spec fn is_settled_or_asked(a: u32, b: u32, found: Linkage) -> Bool {
+  not found.links.are_free(a, b) or any case in found.cases {
+    any question in case { question.pair.earlier == a and question.pair.later == b }
+  }
+}
+
+// The pair scores enough and is borne out, and no other with one of its people is even near that.
+spec fn is_obvious(households: Households, a: u32, b: u32) -> Bool {
+  contends(households, a, b, households.county.link_points)
+    and households.pair(a, b).own_points > 0
+    and (every other: u32 { other == b or not deserves(households, a, other) })
+    and every other: u32 { other == a or not deserves(households, other, b) }
+}
+
 pub fn link(county: County, decided: Decisions) -> Linkage {
+  spec plain = Households(county, decided)
   claim every decision in decided.made { stands(decision, result.links) }
   claim are_rows_of(result.linked, result.links)
   claim keep_the_rules(result.linked, decided)
+  claim every row in result.linked {
+    has_plain_score(row, county.profiles)
+      and (decided.confirmed.has(row.earlier, row.later) or is_earned(row, plain, result.links))
+  }
 
-  settle(county, housemates.candidates(Households(county, decided)), decided)
+  claim every a: u32 {
+    every b: u32 {
+      (if contends(plain, a, b, county.link_points - 6) { is_settled_or_asked(a, b, result) })
+        and if is_obvious(plain, a, b) { result.links.has(a, b) }
+    }
+  }
+
+  // Whatever is made of housemates, no link is proposed while someone who looks nearly as likely is
+  // left unlinked, and no likely pair is lost without a word.
+  claim every row in result.linked {
+    every other: u32 {
+      decided.confirmed.has(row.earlier, row.later)
+        or ((if look_alike(county, decided, row.earlier, other, total(row) - 5) {
+          result.links.earlier_of.has(other)
+        })
+          and if look_alike(county, decided, other, row.later, total(row) - 5) {
+            result.links.later_of.has(other)
+          })
+    }
+  }
+
+  claim every a: u32 {
+    every b: u32 {
+      if look_alike(county, decided, a, b, county.link_points - 6) {
+        is_settled_or_asked(a, b, result)
+      }
+    }
+  }
+
+  households = Households(county, decided)
+  candidates = housemates.candidates(households)
+  found = settle(county, candidates, decided)
+  prove every row in found.linked {
+    has_plain_score(row, county.profiles)
+      and (decided.confirmed.has(row.earlier, row.later) or is_earned(row, households, found.links))
+  } by {
+    if not decided.confirmed.has(row.earlier, row.later) {
+      clear_candidates_are_earned(households, candidates, row, found.links)
+    }
+  }
+
+  prove every a: u32 {
+    every b: u32 {
+      if is_obvious(households, a, b) { found.links.has(a, b) }
+    }
+  } by {
+    obvious_pairs_are_alone(households, candidates, a, b)
+  }
+
+  prove every a: u32 {
+    every b: u32 {
+      if contends(households, a, b, county.link_points - 6) { is_settled_or_asked(a, b, found) }
+    }
+  } by {
+    prove has_pair(candidates, a, b)
+  }
+
+  prove every a: u32 {
+    every b: u32 {
+      if look_alike(county, decided, a, b, county.link_points - 6) {
+        contends(
+          households,
+          a,
+          b,
+          score.of_pair(county.profiles, county.profiles.earlier[a], county.profiles.later[b]),
+        )
+      }
+    }
+  } by {
+    likely_pairs_are_compared(households, a, b)
+  }
+
+  prove every row in found.linked {
+    if is_right(households, row) { total(row) == households.points(row.earlier, row.later) }
+  }
+
+  found
+}
+
+proof fn likely_pairs_are_compared(households: Households, a: u32, b: u32) {
+  spec county = households.county
+
+  require look_alike(county, households.decided, a, b, county.link_points - 6)
+
+  claim households.are_compared(a, b)
+  claim households.points(a, b)
+    >= score.of_pair(county.profiles, county.profiles.earlier[a], county.profiles.later[b])
+
+  prove households.is_lead(a, b)
+}
+
+proof fn clear_candidates_are_earned(
+  households: Households,
+  candidates: [Candidate],
+  row: Candidate,
+  links: Links,
+) {
+  require has_all(households, candidates), every each in candidates { is_right(households, each) }
+  require candidates.has(row)
+  require any pair in candidates {
+    pair.earlier == row.earlier
+      and pair.later == row.later
+      and is_clear(pair, candidates, households.county.link_points, households.decided, links)
+  }
+
+  claim is_earned(row, households, links)
+
+  prove every each in candidates {
+    total(each) == households.points(each.earlier, each.later)
+      and each.own_points == households.pair(each.earlier, each.later).own_points
+  }
+
+  prove is_clear(row, candidates, households.county.link_points, households.decided, links)
+  prove every a: u32 {
+    every b: u32 {
+      if contends(households, a, b, total(row) - 5) { has_pair(candidates, a, b) }
+    }
+  }
+}
+
+proof fn obvious_pairs_are_alone(households: Households, candidates: [Candidate], a: u32, b: u32) {
+  require has_all(households, candidates), every each in candidates { is_right(households, each) }
+  require is_obvious(households, a, b)
+
+  claim any pair in candidates {
+    pair.earlier == a
+      and pair.later == b
+      and convinces(pair, households.county.link_points)
+      and is_alone(pair, candidates)
+  }
+
+  prove has_pair(candidates, a, b)
+  prove every each in candidates {
+    deserves(households, each.earlier, each.later)
+      and total(each) == households.points(each.earlier, each.later)
+      and each.own_points == households.pair(each.earlier, each.later).own_points
+  }
 }
 
 fn settle(county: County, candidates: [Candidate], decided: Decisions) -> Linkage {
   claim every decision in decided.made { stands(decision, result.links) }
   claim are_rows_of(result.linked, result.links)
   claim keep_the_rules(result.linked, decided)
+
+  claim are_explained(result.links, candidates, county.link_points, decided)
+  claim every row in result.linked { is_scored(row, county, candidates) }
+  claim every pair in candidates {
+    if convinces(pair, county.link_points)
+        and decided.leave_open(pair.earlier, pair.later)
+        and is_alone(pair, candidates) {
+      result.links.has(pair.earlier, pair.later)
+    }
+  }
 
   // No candidate is dropped silently. It's reviewed unless a link or a decision has settled it.
   claim every pair in candidates {
@@ -86,8 +286,15 @@ proof fn rows_keep_the_rules(rows: [Candidate], links: Links, decided: Decisions
   claim keep_the_rules(rows, decided)
 }
 
+// The row is its link's candidate. If the link has none, the row has its plain score.
+spec fn is_scored(row: Candidate, county: County, candidates: [Candidate]) -> Bool {
+  candidates.has(row)
+    or (has_plain_score(row, county.profiles) and not has_pair(candidates, row.earlier, row.later))
+}
+
 fn with_scores(county: County, chosen: Links, candidates: [Candidate]) -> List<Candidate> {
   claim are_rows_of(result, chosen)
+  claim every row in result { is_scored(row, county, candidates) }
 
   var place_of = List<u32?>.filled(county.earlier.people.size, none)
   for place, pair in candidates {
@@ -97,6 +304,10 @@ fn with_scores(county: County, chosen: Links, candidates: [Candidate]) -> List<C
           and candidates[at].earlier == earlier
           and chosen.has(earlier, candidates[at].later)
       }
+    }
+
+    invariant every done in candidates[..place] {
+      if chosen.has(done.earlier, done.later) { place_of.get(done.earlier) is some(some(_)) }
     }
 
     if chosen.has(pair.earlier, pair.later) { place_of[pair.earlier] = u32(place) }
@@ -114,6 +325,8 @@ fn with_scores(county: County, chosen: Links, candidates: [Candidate]) -> List<C
         any row in rows { row.earlier == done }
       }
     }
+
+    invariant every row in rows { is_scored(row, county, candidates) }
 
     later = chosen.later_of.get(earlier) else continue
 

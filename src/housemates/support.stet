@@ -90,7 +90,8 @@ inline fn add_candidates(
 // The pair is scored, and these are the matching housemates in its circles.
 spec fn are_matches_for(households: Households, matches: [Candidate], pair: Candidate) -> Bool {
   (ours, theirs) = (households.earlier.number(pair.earlier), households.later.number(pair.later))
-  pair == households.pair(pair.earlier, pair.later)
+  min(ours, theirs) >= 0
+    and pair == households.pair(pair.earlier, pair.later)
     and matches == households.matches_among(households.witnesses(ours, theirs))
 }
 
