@@ -1,3 +1,4 @@
+import random
 import /test/invented
 import ./census
 import ./helpers { county_of, decided }
@@ -48,4 +49,18 @@ test "two entries aren't linked for being illegible in the same way" {
   mark = each("[unreadable]", "[water stain]", "S___h")
   expect links_between(["1,{mark},{mark},Head,M,40,{mark}"], ["1,{mark},{mark},Head,M,50,{mark}"])
     == []
+}
+
+// Every pair that's linked, and then every one that's reviewed.
+fn outcome(earlier: [Text], later: [Text]) -> List<List<Candidate>> {
+  found = link(county_of(earlier.map(row => row[..]), later.map(row => row[..])), Decisions())
+  [found.linked, found.cases.flatten().map(question => question.pair)]
+}
+
+test "in any column, any mark for what's illegible is the same as a ?" (seed: Int) {
+  var rng = random.new(seed)
+  (earlier, later) = (helpers.any_rows(edit rng, 0), helpers.any_rows(edit rng, 10))
+  mark = helpers.one_of(edit rng, ["", "[unreadable]", "L__", "An[illegible]", "4?", "N.K."])
+  expect outcome(earlier, later)
+    == outcome(earlier.map(row => row.replace("?", mark)), later.map(row => row.replace("?", mark)))
 }

@@ -1,6 +1,7 @@
 // What is compared about each person, with each name weighed by how rare it is in the county.
 import parallel
 import ./census { Census, Person, Role, Sex, max_age }
+import ./legibility { is_illegible }
 import ./score
 import ./words { Index, Words }
 import ./spelling { Signature }
@@ -143,8 +144,23 @@ pub fn Profiles.full(self, brief: Brief) -> Profile {
 
 type Field = forename | surname | birthplace
 
+// What's illegible in someone's entry is illegible in their profile.
+spec fn Brief.keeps_gaps(self, person: Person, people: Census) -> Bool {
+  (if is_gap(people.forenames, person.forename) { @forename == illegible })
+    and (if is_gap(people.surnames, person.surname) { @surname == illegible })
+    and (if is_gap(people.birthplaces, person.birthplace) { @birthplace == illegible })
+    and (person.age is none) == (@year == no_year)
+    and (person.sex is none) == (@sex == 0)
+}
+
+spec fn is_gap(spellings: Words, number: u32) -> Bool {
+  number < spellings.count() and is_illegible(spellings.at(number))
+}
+
 pub fn Profiles.new(earlier: Census, later: Census) -> Profiles {
   claim result.earlier.size == earlier.people.size and result.later.size == later.people.size
+  claim every at, person in earlier.people { result.earlier[at].keeps_gaps(person, earlier) }
+  claim every at, person in later.people { result.later[at].keeps_gaps(person, later) }
 
   fields = parallel.map(Field.all, field => names_in(field, earlier, later))
   (earlier_briefs, later_briefs) =
@@ -163,7 +179,13 @@ pub fn Profiles.new(earlier: Census, later: Census) -> Profiles {
 type Side = Int where 0 <= it <= 1
 
 fn briefs_of(people: Census, fields: [FieldNames], side: Side) -> List<Brief> {
+  proved require fields.size == Field.all.size and every at, field in Field.all {
+    side < fields[at].by_spelling.size
+      and keep_illegible(fields[at].by_spelling[side], field.spellings(people))
+  }
+
   claim result.size == people.people.size
+  claim every at, person in people.people { result[at].keeps_gaps(person, people) }
   claim every brief in result {
     brief.is_named_in(
       fields[Int(Field.forename)].names,
@@ -251,27 +273,23 @@ type FieldNames { names: Names, by_spelling: List<List<NameNumber>> }
     every number in numbers { number < @names.count() }
   }
 
+// Each illegible spelling has the illegible name's number.
+spec fn keep_illegible(numbers: [NameNumber], spellings: Words) -> Bool {
+  numbers.size == spellings.count() and every at, number in numbers {
+    if is_illegible(spellings.at(at)) { number == illegible }
+  }
+}
+
 fn names_in(field: Field, earlier: Census, later: Census) -> FieldNames {
+  claim result.by_spelling.size == 2
+  claim keep_illegible(result.by_spelling[0], field.spellings(earlier))
+  claim keep_illegible(result.by_spelling[1], field.spellings(later))
+
   // No legible name has an empty key, so that stands for the illegible one.
   var keys = Index(), counts = List<Int>()
   _ = keys.number("")
-  key_numbers = [true, false].map(is_earlier => {
-    people = if is_earlier { earlier } else { later }
-    spellings = field.spellings(people)
-    spelling_keys = parallel.filled_by(spellings.count(), at => {
-      if field == :forename {
-        spelling.forename_key(spellings.at(at))
-      } else {
-        spelling.key(spellings.at(at))
-      }
-    })
-
-    numbers =
-      spelling_keys.map(key => if key is some(legible) { keys.number(legible) } else { illegible })
-    counts.grow_to(keys.words.count(), 0)
-    for person in people.people { counts[numbers[field.of(person)]] += 1 }
-    numbers
-  })
+  earlier_keys = count_keys(field, earlier, edit keys, edit counts)
+  later_keys = count_keys(field, later, edit keys, edit counts)
 
   population = earlier.people.size + later.people.size
   key_names = parallel.filled_by(counts.size, key => {
@@ -282,18 +300,51 @@ fn names_in(field: Field, earlier: Census, later: Census) -> FieldNames {
     })
   })
 
-  var names = Map<Name?, NameNumber>()
-  var name_of_key = List<NameNumber>()
-  for name in key_names {
+  var names = Map<Name?, NameNumber>(), name_of_key = List<NameNumber>()
+  for at, name in key_names {
     invariant every _, number in names { number < names.size }
     invariant every number in name_of_key { number < names.size }
+    invariant name_of_key.size == at
+    invariant if at == 0 { names.is_empty() } else { name_of_key[0] == illegible }
 
     next = u32(names.size)
     name_of_key.push(names.get_or_insert(name, next))
   }
 
-  by_spelling = key_numbers.map(numbers => numbers.map(key => name_of_key[key]))
-  FieldNames { names: Names(names.keys()), by_spelling }
+  FieldNames {
+    names: Names(names.keys()),
+    by_spelling: [
+      earlier_keys.map(key => name_of_key[key]),
+      later_keys.map(key => name_of_key[key]),
+    ],
+  }
+}
+
+// Returns the number of each spelling's key, and adds the people who have it to its count.
+fn count_keys(field: Field, people: Census, edit keys: Index, edit counts: List<Int>) -> List<u32> {
+  claim keep_illegible(result, field.spellings(people))
+
+  spellings = field.spellings(people)
+  spelling_keys = parallel.filled_by(spellings.count(), at => field.key(spellings.at(at)))
+  var numbers = List<u32>()
+  for at, key in spelling_keys {
+    invariant numbers.size == at
+    invariant every done in 0..at {
+      if spelling_keys[done] is none { numbers[done] == illegible }
+    }
+
+    numbers.push(if key is some(legible) { keys.number(legible) } else { illegible })
+  }
+
+  counts.grow_to(keys.words.count(), 0)
+  for person in people.people { counts[numbers[field.of(person)]] += 1 }
+  numbers
+}
+
+fn Field.key(self, name: Str) -> Text? {
+  claim if is_illegible(name) { result is none }
+
+  if self == :forename { spelling.forename_key(name) } else { spelling.key(name) }
 }
 
 // Returns the weight of a name that `count` of `population` people have.

@@ -49,6 +49,12 @@ pub type Report {
 pub fn Report.new(county: County, linkage: Linkage, decided: Decisions) -> Report {
   proved require keep_the_rules(linkage.linked, decided)
 
+  claim every case in linkage.cases {
+    every question in case {
+      any row in result.questions { row.1 == question }
+    }
+  }
+
   var questions = List<(Size, Question)>()
   for at, case in linkage.cases {
     for question in case { questions.push((at + 1, question)) }
