@@ -49,11 +49,6 @@ pub fn Circles.new(census: Census, is_later: Bool) -> Circles {
 
   var of_person = List.filled(census.people.size, left_out), count: Size = 0
   for household in 0..census.households.count() {
-    invariant of_person.size == census.people.size
-    invariant every person, circle in of_person {
-      if circle != left_out { is_included(census, is_later, person) }
-    }
-
     invariant every done in 0..household {
       every member in census.households.members_of(done) {
         if is_included(census, is_later, member) { of_person[member] != left_out }
@@ -75,8 +70,6 @@ pub fn Circles.new(census: Census, is_later: Bool) -> Circles {
 
   prove every person: u32 {
     if is_included(census, is_later, person) { of_person[person] != left_out }
-  } by {
-    census.households.has_its_members(census.people[person].household, person)
   }
 
   groups = Groups(of_person.size, count, person => circle_number(of_person[person]))
@@ -85,8 +78,6 @@ pub fn Circles.new(census: Census, is_later: Bool) -> Circles {
       groups.members_of(circle).has(person)
         == (circle != left_out and of_person.get(person) == circle)
     }
-  } by {
-    groups.has_its_members(circle, person)
   }
 
   Circles { groups, of_person }

@@ -26,18 +26,10 @@ pub proof fn starts_rise(keys: [Int], low: Int, high: Int) {
   claim start(keys, low) <= start(keys, high)
 }
 
-proof fn seen_rises(keys: [Int], low: Int, high: Int, key: Int) {
-  require low <= high
-
-  claim seen(keys, low, key) <= seen(keys, high, key)
-}
-
 pub proof fn place_is_in_its_group(keys: [Int], item: Int) {
   require 0 <= item < keys.size, keys[item] >= 0
 
   claim start(keys, keys[item]) <= place(keys, item) < start(keys, keys[item] + 1)
-
-  seen_rises(keys, item + 1, keys.size, keys[item])
 }
 
 pub proof fn places_differ(keys: [Int], first: Int, second: Int) {
@@ -46,10 +38,6 @@ pub proof fn places_differ(keys: [Int], first: Int, second: Int) {
   claim place(keys, first) != place(keys, second)
 
   place_is_in_its_group(keys, first)
-  place_is_in_its_group(keys, second)
-  if keys[first] < keys[second] { starts_rise(keys, keys[first] + 1, keys[second]) }
-  if keys[second] < keys[first] { starts_rise(keys, keys[second] + 1, keys[first]) }
-  seen_rises(keys, first + 1, second, keys[first])
 }
 
 // Which of the first `end` items goes to a place in the group of `key`.
@@ -84,17 +72,12 @@ pub proof fn all_are_placed(keys: [Int], key_count: Int) {
 
   claim start(keys, key_count) == keys.size
 
-  start_is_a_total(keys, key_count)
   all_are_seen(keys, keys.size, key_count)
 }
 
 // How many of the first `end` items have a key below this one.
 spec fn seen_below(keys: [Int], end: Int, key: Int) -> Int {
   if key <= 0 { 0 } else { seen_below(keys, end, key - 1) + seen(keys, end, key - 1) }
-}
-
-proof fn start_is_a_total(keys: [Int], key: Int) {
-  claim start(keys, key) == seen_below(keys, keys.size, key)
 }
 
 proof fn one_more_item(keys: [Int], end: Int, key: Int) {

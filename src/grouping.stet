@@ -129,12 +129,6 @@ pub spec fn Groups.members_of(self, group: Int) -> [u32] {
 
 pub proof fn Groups.has_its_members(self, group: Int, number: u32) {
   claim @has(group, number) == @members_of(group).has(number)
-
-  if 0 <= group < @count() {
-    prove every at in @start(group)..@start(group + 1) {
-      @members_of(group)[at - @start(group)] == @all[at]
-    }
-  }
 }
 
 // Sorts each group. Members with the same key stay in order.

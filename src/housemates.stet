@@ -51,27 +51,9 @@ pub fn candidates(households: Households) -> List<Candidate> {
   linkable = county.linkable()
   Shortlist { hits, forenames } =
     take scan.shortlist(county.profiles, county.shortlist_points(), linkable)
-  prove every b: u32 {
-    if households.later.number(b) >= 0 { linkable.has(b) }
-  }
 
-  prove are_bounded(households, forenames)
-  spec shortlisted = hits
   var leads = hits
   leads.push(confirmed_leads(households.decided.confirmed))
-  prove has_leads(households, leads) by {
-    prove every a: u32 {
-      every b: u32 {
-        if scan.any_lists(shortlisted, a, b) { scan.any_lists(leads, a, b) }
-      }
-    }
-
-    prove every a: u32 {
-      every b: u32 {
-        if households.is_confirmed(a, b) { scan.lists(leads[leads.size - 1], a, b) }
-      }
-    }
-  }
 
   compare(households, leads, forenames)
 }
@@ -104,12 +86,6 @@ fn confirmed_leads(confirmed: Links) -> List<Hit> {
 
   var leads = List<Hit>()
   for earlier in 0..confirmed.later_of.bound() {
-    invariant every a: u32 {
-      every b: u32 {
-        if a < earlier and confirmed.has(a, b) { scan.lists(leads, a, b) }
-      }
-    }
-
     if confirmed.later_of.get(earlier) is some(later) {
       leads.push(Hit { earlier: u32(earlier), later: u32(later), points: 0 })
     }
@@ -132,11 +108,7 @@ fn compare(
   circle_count = households.earlier.groups.count()
   bits = BatchBits((circle_count / most_batches).bit_width())
   leads.parallel_each((at, edit list) => {
-    invariant leads.size == old leads.size
     invariant every left in at..leads.size { leads[left] == (old leads)[left] }
-    invariant every done in 0..at {
-      are_circles_of(households, leads[done], (old leads)[done], bits)
-    }
 
     to_circles(households, edit list, bits)
   })
@@ -247,7 +219,6 @@ inline fn Comparison.list_pairs(self, partners: [Partner]) -> Listed {
   var listed = Listed {}, members = List<Member>()
   for at, partner in partners {
     invariant listed.starts.size == at + 1 and listed.starts[at] == listed.pairs.size
-    invariant every done in 0..at { listed.has_piece(@households, done, partners[done]) }
     invariant if at > 0 { @are_members(members, partners[at - 1].earlier) }
 
     if at + 8 < partners.size { @columns.prefetch(partners[at + 8].first, @households.later) }
@@ -255,15 +226,8 @@ inline fn Comparison.list_pairs(self, partners: [Partner]) -> Listed {
       @gather(partner.earlier, edit members)
     }
 
-    spec before = listed
     @add_promising_pairs(members, partner, edit listed.pairs)
     listed.starts.push(u32(listed.pairs.size))
-    prove every done in 0..at { listed.has_piece(@households, done, partners[done]) } by {
-      prove before.has_piece(@households, done, partners[done])
-      spec start = before.starts[done]
-      spec end = before.starts[done + 1]
-      prove listed.pairs[start..end] == before.pairs[start..end]
-    }
   }
 
   listed
@@ -275,19 +239,16 @@ inline fn Listed.score(edit self, households: Households, partners: [Partner]) {
 
   county = households.county
   for at in 0..@pairs.size {
-    invariant @pairs.size == old @pairs.size
     invariant every i, pair in old @pairs {
       @pairs[i] == if i < at { households.pair(pair.earlier, pair.later) } else { pair }
     }
 
     if at + 16 < @pairs.size { county.profiles.later.prefetch(@pairs[at + 16].later) }
     scored = unsupported(county, @pairs[at].earlier, @pairs[at].later)
-    prove scored == households.pair(@pairs[at].earlier, @pairs[at].later)
     @pairs[at] = scored
   }
 
   prove every at, partner in partners { @has_piece(households, at, partner) } by {
-    prove (old self).has_piece(households, at, partner)
     spec start = @starts[at]
     spec end = @starts[at + 1]
     scores_leave_a_listing(households, (old @pairs)[start..end], @pairs[start..end], partner)
@@ -347,18 +308,10 @@ inline fn Listed.candidates(self, households: Households, partners: [Partner]) -
 
   var found = List<Candidate>(), scratch = Scratch {}
   for at, partner in partners {
-    invariant every candidate in found { is_right(households, candidate) }
     invariant every done in partners[..at] { done.is_done(households, found) }
 
     scored = @pairs[@starts[at]..@starts[at + 1]]
     prove is_listing(households, scored, partner) and are_scored(households, scored)
-    prove every a: u32 {
-      every b: u32 {
-        if partner.has(households, a, b) and deserves(households, a, b) { has_pair(scored, a, b) }
-      }
-    } by {
-      prove matters(households, a, b)
-    }
 
     add_candidates(households, scored, (partner.earlier, partner.later), edit scratch, edit found)
   }

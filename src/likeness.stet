@@ -64,28 +64,13 @@ pub fn Probes.new(names: Names, take numbers: List<NameNumber>) -> Probes {
   // The loop over a name's pairs is then easy for the processor to predict.
   numbers.sort_by_int(number => names.measures[number].pair_count)
   var probes = List<Probe>(), slots = List<Four>()
-  for at, number in numbers {
-    invariant probes.size == at
-    invariant every done, probe in probes { probe.name == numbers[done] }
-    invariant every probe in probes { probe.is_of(names, slots) }
-
-    spec before = slots
+  for number in numbers {
     added = add_slots(names, number, edit slots)
-    prove every probe in probes { probe.is_of(names, slots) } by {
-      keeps_its_slots(probe, names, before, slots)
-    }
 
     probes.push(added)
   }
 
   Probes { names: probes, slots }
-}
-
-proof fn keeps_its_slots(probe: Probe, names: Names, before: [Four], after: [Four]) {
-  require probe.is_of(names, before), before.size <= after.size
-  require every at in 0..before.size { after[at] == before[at] }
-
-  claim probe.is_of(names, after)
 }
 
 fn add_slots(names: Names, name: NameNumber, edit slots: List<Four>) -> Probe {
@@ -97,14 +82,7 @@ fn add_slots(names: Names, name: NameNumber, edit slots: List<Four>) -> Probe {
   probe = Probe { name, first_four: u32(slots.size), pair_count, weight }
   ours = names.signatures[name].slots()
   for four in 0..probe.four_count() {
-    invariant slots.size == probe.first_four + four
-    invariant every at in 0..old slots.size { slots[at] == (old slots)[at] }
-    invariant every at in probe.first_four..slots.size {
-      is_four_of(slots[at], names.signatures[name], at - probe.first_four)
-    }
-
     next: Four = [ours[4 * four], ours[4 * four + 1], ours[4 * four + 2], ours[4 * four + 3]]
-    prove is_four_of(next, names.signatures[name], four)
     slots.push(next)
   }
 
@@ -136,7 +114,6 @@ inline fn Tile.new(names: Names, numbers: [NameNumber]) -> Tile {
 
   var tile = Tile {}
   for lane, number in numbers {
-    invariant lane <= lanes
     invariant every done in 0..lane {
       numbers[done] < names.count()
         and tile.pair_counts[done] == names.measures[numbers[done]].pair_count
@@ -186,11 +163,8 @@ inline fn mark_slots(
     }
 
     proof spelling.slots_run_out(signature, at)
-    prove signature.nth_slot(at + 1) == signature.next_slot(signature.nth_slot(at) + 1)
     has_slot[slots[at]][lane] = 1
   }
-
-  proof spelling.slots_run_out(signature, pair_count)
 }
 
 spec fn shared(names: Names, a: NameNumber, b: NameNumber) -> Int {
@@ -218,11 +192,6 @@ inline fn Tile.common(
 
   var common: Counts = [0; lanes]
   for at, four in slots[probe.first_four..probe.first_four + probe.four_count()] {
-    invariant every lane, number in numbers {
-      common[lane] == names.signatures[number].shared_below(theirs, theirs.nth_slot(4 * at))
-    }
-
-    prove is_four_of(four, theirs, at)
     @add_four(four, edit common)
     prove every lane, number in numbers {
       common[lane] == names.signatures[number].shared_below(theirs, theirs.nth_slot(4 * at + 4))
@@ -262,7 +231,6 @@ proof fn four_more_slots(a: Signature, b: Signature, four: Four, at: Int) {
   spelling.one_more_slot(a, b, 4 * at + 2)
   spelling.one_more_slot(a, b, 4 * at + 3)
   spelling.slots_are_counted(b, 4 * at + 4)
-  spelling.shared_is_at_most_either(a, b, b.nth_slot(4 * at + 4))
 }
 
 // What's being asked: which later names score at least `least` against each of `numbers`.
@@ -332,17 +300,14 @@ pub simd fn compare(
   var found = List.filled(numbers.size, List<Likeness>()), kept = Kept {}, first: Size = 0
   while first < later.names.size {
     invariant first <= later.names.size and query.are_right(found, later)
-    invariant every at in 0..first { query.is_noted(found, later.names[at].name) }
 
     end = min(first + batch_size, later.names.size)
     query.sift(tile, later, first, end, edit kept)
     for row in 0..kept.count {
-      invariant query.are_right(found, later)
       invariant every at in 0..first { query.is_noted(found, later.names[at].name) }
       invariant every done in 0..row { query.is_noted(found, later.names[kept.places[done]].name) }
 
       probe = later.names[kept.places[row]]
-      prove later.has(probe.name)
       query.note(probe.name, query.score(tile, probe, kept.commons[row]), edit found, later)
     }
 
@@ -402,41 +367,19 @@ inline fn Query.sift(self, tile: Tile, later: Probes, first: Size, end: Size, ed
   wants_all = @least <= @unlike or has_illegible
   prove every lane in 0..@numbers.size {
     if tile.weights[lane] == 0 { has_illegible }
-  } by {
-    share_a_bit(masks.bitmask_x64(k => tile.weights[k] == 0), used_lanes, lane)
   }
 
   var count: Size = 0
   for place in first..end {
-    invariant count <= batch_size
-    invariant every row in 0..count {
-      kept.places[row] < end and @are_counts(kept.commons[row], later.names[kept.places[row]].name)
-    }
-
-    invariant every at in first..place {
-      if @is_wanted(later.names[at].name) {
-        any row in 0..count { kept.places[row] == at }
-      }
-    }
-
     probe = later.names[place]
     common = tile.common(probe, later.slots, @names, @numbers)
-    prove @are_counts(common, probe.name)
     is_kept = @is_like_any(tile, probe, common, used_lanes) | wants_all | (probe.weight == 0)
-    prove if @is_wanted(probe.name) { is_kept }
     kept.commons[count] = common
     kept.places[count] = u32(place)
     count += Int(is_kept)
   }
 
   kept.count = count
-}
-
-proof fn share_a_bit(a: u64, b: u64, k: Int) {
-  require 0 <= k < 64
-
-  claim has_bit(a & b, k) == (has_bit(a, k) and has_bit(b, k))
-  claim if has_bit(a, k) and has_bit(b, k) { (a & b) != 0 }
 }
 
 spec fn Probe.is_measured_in(self, names: Names) -> Bool {
@@ -472,8 +415,6 @@ inline fn Query.is_like_any(
       or @points(lane, probe.name) == @unlike
   } by {
     score.names_by_counts(@names, @numbers[lane], probe.name, @unlike, common[lane])
-    share_a_bit(alike, used_lanes, lane)
-    prove has_bit(alike, lane) == (4 * common[lane] >= tile.pair_counts[lane] + probe.pair_count)
   }
 
   (alike & used_lanes) != 0
@@ -487,8 +428,6 @@ inline fn Query.score(self, tile: Tile, probe: Probe, common: Counts) -> Row {
 
   var points: Row = [0; lanes]
   for k in 0..lanes {
-    invariant every lane in 0..min(k, @numbers.size) { points[lane] == @points(lane, probe.name) }
-
     weight = min(tile.weights[k], probe.weight)
     points[k] = lane_points(common[k], tile.pair_counts[k] +% probe.pair_count, weight, @unlike)
     prove if k < @numbers.size { points[k] == @points(k, probe.name) } by {
@@ -517,15 +456,9 @@ inline fn Query.note(
 
   enough = masks.bitmask_x64(k => points[k] >= @least)
   var passed = enough & @used_lanes()
-  prove every k in 0..lanes {
-    has_bit(passed, k) == (k < @numbers.size and points[k] >= @least)
-  } by {
-    share_a_bit(enough, @used_lanes(), k)
-  }
 
   spec var from = 0
   while passed != 0 {
-    invariant found.size == @numbers.size and 0 <= from <= lanes
     invariant every k in 0..lanes {
       has_bit(passed, k) == (from <= k < @numbers.size and points[k] >= @least)
     }
@@ -543,16 +476,6 @@ inline fn Query.note(
     found[lane].push(Likeness { name, points: points[lane] })
     spec from = lane + 1
     passed = masks.clear_first_set_bit(passed)
-  }
-
-  proof zero_has_no_bits()
-  prove every k in 0..found.size {
-    found[k]
-      == if points[k] >= @least {
-        (old found)[k] + [Likeness { name, points: points[k] }]
-      } else {
-        (old found)[k]
-      }
   }
 }
 

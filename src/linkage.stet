@@ -192,6 +192,7 @@ proof fn likely_pairs_are_compared(households: Households, a: u32, b: u32) {
   claim households.points(a, b)
     >= score.of_pair(county.profiles, county.profiles.earlier[a], county.profiles.later[b])
 
+  // Such a pair brings its own two circles together.
   prove households.is_lead(a, b)
 }
 
@@ -236,11 +237,6 @@ proof fn obvious_pairs_are_alone(households: Households, candidates: [Candidate]
   }
 
   prove has_pair(candidates, a, b)
-  prove every each in candidates {
-    deserves(households, each.earlier, each.later)
-      and total(each) == households.points(each.earlier, each.later)
-      and each.own_points == households.pair(each.earlier, each.later).own_points
-  }
 }
 
 fn settle(county: County, candidates: [Candidate], decided: Decisions) -> Linkage {
@@ -275,15 +271,7 @@ fn settle(county: County, candidates: [Candidate], decided: Decisions) -> Linkag
     ),
   )
 
-  proof rows_keep_the_rules(linked, chosen, decided)
   Linkage { links: chosen, linked, cases, moves }
-}
-
-proof fn rows_keep_the_rules(rows: [Candidate], links: Links, decided: Decisions) {
-  require are_rows_of(rows, links)
-  require every decision in decided.made { stands(decision, links) }
-
-  claim keep_the_rules(rows, decided)
 }
 
 // The row is its link's candidate. If the link has none, the row has its plain score.
@@ -316,17 +304,12 @@ fn with_scores(county: County, chosen: Links, candidates: [Candidate]) -> List<C
   var rows = List<Candidate>()
   for earlier in 0..chosen.later_of.bound() {
     invariant every row in rows { row.earlier < earlier and chosen.has(row.earlier, row.later) }
-    invariant every i, a in rows {
-      every b in rows[..i] { b.earlier < a.earlier }
-    }
 
     invariant every done in 0..earlier {
       if chosen.later_of.has(done) {
         any row in rows { row.earlier == done }
       }
     }
-
-    invariant every row in rows { is_scored(row, county, candidates) }
 
     later = chosen.later_of.get(earlier) else continue
 

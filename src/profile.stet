@@ -304,7 +304,6 @@ fn names_in(field: Field, earlier: Census, later: Census) -> FieldNames {
   for at, name in key_names {
     invariant every _, number in names { number < names.size }
     invariant every number in name_of_key { number < names.size }
-    invariant name_of_key.size == at
     invariant if at == 0 { names.is_empty() } else { name_of_key[0] == illegible }
 
     next = u32(names.size)
@@ -329,9 +328,6 @@ fn count_keys(field: Field, people: Census, edit keys: Index, edit counts: List<
   var numbers = List<u32>()
   for at, key in spelling_keys {
     invariant numbers.size == at
-    invariant every done in 0..at {
-      if spelling_keys[done] is none { numbers[done] == illegible }
-    }
 
     numbers.push(if key is some(legible) { keys.number(legible) } else { illegible })
   }

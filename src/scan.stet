@@ -136,8 +136,6 @@ proof fn three_passes_find_all(job: Job, hits: [List<Hit>]) {
     every b in job.later {
       if reaches(job.profiles, a, b, job.floor) { any_lists(hits, a, b) }
     }
-  } by {
-    prove job.wants(:forename, a, b) or job.wants(:birthplace, a, b) or job.wants(:surname, a, b)
   }
 }
 
@@ -190,19 +188,7 @@ fn Job.run(
     hits.push(take result.hits)
   }
 
-  prove every pass: Pass {
-    if pass == plan.pass or @is_done(pass, old hits) { @is_done(pass, hits) }
-  } by {
-    more_hits_do_no_harm(self, pass, old hits, found)
-  }
-
   ceilings
-}
-
-proof fn more_hits_do_no_harm(job: Job, pass: Pass, first: [List<Hit>], second: [List<Hit>]) {
-  require job.is_done(pass, first) or job.is_done(pass, second)
-
-  claim job.is_done(pass, first + second)
 }
 
 spec fn are_tiles_of(tiles: [List<NameNumber>], names: [NameNumber]) -> Bool {
@@ -220,10 +206,6 @@ fn tiles_of(names: [NameNumber]) -> List<List<NameNumber>> {
   tiles = List.filled_by(names.size.ceil_div(lanes), at => {
     copy names[at * lanes..min((at + 1) * lanes, names.size)]
   })
-
-  prove every at, name in names {
-    tiles[at / lanes][at % lanes] == name and tiles[at / lanes].has(name)
-  }
 
   tiles
 }
@@ -249,7 +231,6 @@ proof fn tiles_find_all(scan: Scan, tiles: [List<NameNumber>], found: [List<Hit>
     }
   } by {
     wanted_pairs_turn_up(scan, a, b)
-    prove scan.plan.earlier_names.has(scan.job.earlier_name(scan.plan.pass, a))
   }
 }
 
@@ -288,11 +269,9 @@ fn Scan.scan_tile(self, tile: [NameNumber]) -> TileResult {
   pass = @plan.pass
   likenesses =
     likeness.compare(pass.names(@job.profiles), tile, @plan.later_names, pass.unlike, @least())
-  prove every lane, name in tile { @are_alike(name, likenesses[lane]) }
 
   var haul = Haul {}, scratch = Scratch {}
   for lane, name in tile {
-    invariant @is_right(haul)
     invariant every a: u32 {
       every b: u32 {
         if @wants(a, b) and tile[..lane].has(@job.earlier_name(pass, a)) { haul.has(a, b) }

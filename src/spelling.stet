@@ -143,8 +143,6 @@ pub fn Signature.blank() -> Signature {
   claim result.shared_with(result) == 0
 
   blank = Signature { bits: [0; word_count] }
-  prove every slot in 0..bit_count { not blank.has(slot) }
-  proof nothing_shared(blank, blank, 0, bit_count)
   blank
 }
 
@@ -182,29 +180,17 @@ pub inline fn Signature.slots(self) -> [Slot; max_pairs + 1] {
     var rest = word
     spec var from = 0
     while rest != 0 {
-      invariant every k in 0..max_pairs + 1 {
-        slots[k] == if k < count { @nth_slot(k) } else { spare_slot }
-      }
-
       invariant 0 <= from <= 64 and @nth_slot(count) == @next_slot(64 * at + from)
       invariant every k in 0..64 { has_bit(rest, k) == (k >= from and has_bit(word, k)) }
 
       bit = masks.first_set_bit(rest)
       proof skips_clear_bits(self, at, from, bit)
       prove @has(64 * at + bit)
-      prove @nth_slot(count) == 64 * at + bit
       slots[count] = Slot(64 * at + bit)
       count += 1
       spec from = bit + 1
       rest = masks.clear_first_set_bit(rest)
     }
-
-    proof zero_has_no_bits()
-    proof skips_clear_bits(self, at, from, 64)
-  }
-
-  prove every k in count..max_pairs + 1 { @nth_slot(k) == spare_slot } by {
-    stays_spare(self, count, k)
   }
 
   slots
@@ -232,8 +218,6 @@ pub fn Signature.pair_count(self) -> Int {
 
   var count = 0
   for at in 0..word_count {
-    invariant count == @shared_below(self, 64 * at)
-
     proof one_more_word(self, self, at)
     count += @bits[at].count_ones()
   }
@@ -275,10 +259,8 @@ pub inline fn Signature.overlap(self, other: Signature) -> Overlap {
     invariant differing
       == @shared_below(self, 64 * at) + other.shared_below(other, 64 * at) - 2 * common
 
-    proof one_more_word(self, other, at)
     proof one_more_word(self, self, at)
     proof one_more_word(other, other, at)
-    proof ones_in_just_one(@bits[at], other.bits[at])
     common += (@bits[at] & other.bits[at]).count_ones()
     differing += (@bits[at] ^ other.bits[at]).count_ones()
   }
@@ -320,7 +302,6 @@ proof fn more_bits(a: Signature, b: Signature, at: Int, count: Int) {
 
   if count > 0 {
     more_bits(a, b, at, count - 1)
-    prove a.has(64 * at + count - 1) == has_bit(a.bits[at], count - 1)
     prove b.has(64 * at + count - 1) == has_bit(b.bits[at], count - 1)
     prove has_bit(a.bits[at] & b.bits[at], count - 1)
       == (has_bit(a.bits[at], count - 1) and has_bit(b.bits[at], count - 1))
@@ -331,10 +312,6 @@ spec fn set_bits(word: u64, end: Int) -> Int { range_list(0, end).count(k => has
 
 proof fn ones_are_set_bits(word: u64) { claim word.count_ones() == set_bits(word, 64) }
 
-proof fn ones_in_just_one(a: u64, b: u64) {
-  claim (a ^ b).count_ones() == a.count_ones() + b.count_ones() - 2 * (a & b).count_ones()
-}
-
 proof fn skips_clear_bits(a: Signature, at: Int, from: Int, end: Int) {
   require 0 <= at < word_count, 0 <= from <= end <= 64
   require every k in from..end { not has_bit(a.bits[at], k) }
@@ -342,16 +319,7 @@ proof fn skips_clear_bits(a: Signature, at: Int, from: Int, end: Int) {
 
   claim a.next_slot(64 * at + from) == a.next_slot(64 * at + end)
 
-  if from < end {
-    prove not a.has(64 * at + from)
-    skips_clear_bits(a, at, from + 1, end)
-  }
-}
-
-proof fn stays_spare(a: Signature, n: Int, later: Int) {
-  require 0 <= n <= later, a.nth_slot(n) == spare_slot
-
-  claim a.nth_slot(later) == spare_slot
+  if from < end { skips_clear_bits(a, at, from + 1, end) }
 }
 
 // Going through the slots of `b` counts the pairs that `a` shares with it.
@@ -384,7 +352,6 @@ pub proof fn slots_are_counted(a: Signature, n: Int) {
   claim a.shared_below(a, a.nth_slot(n)) <= n
   claim if a.nth_slot(n) < spare_slot { a.shared_below(a, a.nth_slot(n)) == n }
 
-  one_more_slot(a, a, max(n - 1, 0))
   if n > 0 { slots_are_counted(a, n - 1) }
 }
 

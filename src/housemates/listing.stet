@@ -32,8 +32,6 @@ fn Columns.new(people: [u32], profiles: Profiles, class_of: [Class]) -> Columns 
   blank = List.filled(people.size + lanes, u8(0))
   var columns = Columns { forename_classes: blank, years: blank, vitals: blank }
   for lane, position in people {
-    invariant every done in 0..lane { columns.has_at(done, people[done], profiles, class_of) }
-
     person = profiles.later[position]
     columns.forename_classes[lane] = class_of[person.forename]
     columns.years[lane] = person.year
@@ -163,9 +161,6 @@ inline fn Comparison.gather(self, circle: u32, edit members: List<Member>) {
   members.clear()
   for at, position in positions {
     invariant members.size == at
-    invariant every done in 0..at {
-      members[done].position == positions[done] and @is_member(members[done])
-    }
 
     members.push(@member(position))
   }
@@ -197,14 +192,7 @@ inline fn Comparison.promising(self, member: Member, first: Size) -> u16 {
   classes = @columns.forename_classes[first..first + lanes]
   (years, vitals) = (@columns.years[first..first + lanes], @columns.vitals[first..first + lanes])
   var ceiling = [i8(0); lanes]
-  for k in 0..lanes {
-    invariant every done in 0..k {
-      @is_promising(member, first + done) == (ceiling[done] >= member.least_own_points)
-    }
-
-    ceiling[k] = member.ceiling(classes[k], years[k], vitals[k])
-    prove @is_promising(member, first + k) == (ceiling[k] >= member.least_own_points)
-  }
+  for k in 0..lanes { ceiling[k] = member.ceiling(classes[k], years[k], vitals[k]) }
 
   masks.bitmask_x16(k => ceiling[k] >= member.least_own_points)
 }
@@ -229,26 +217,10 @@ proof fn pairs_that_matter_are_promising(
 
   spec profiles = households.county.profiles
   spec class_of = comparison.forenames.class_of
-  prove comparison.columns.has_at(lane, b, profiles, class_of)
-  prove member.position < profiles.earlier.size and b < profiles.later.size
   spec ours = profiles.earlier[member.position]
   spec theirs = profiles.later[b]
   if member.confirmed_as is none {
-    spec pair = households.pair(member.position, b)
-    prove not households.is_confirmed(member.position, b)
-    prove ours.is_named_in(profiles.forenames, profiles.surnames, profiles.birthplaces)
-    prove pair.family_points <= best_family_points(profiles, ours)
-    prove if pair.own_points < -6 { households.support(member.position, b) == 0 }
-    prove pair.own_points >= member.least_own_points
-    prove scan.is_ceiling(
-      member.by_class,
-      class_of,
-      theirs.forename,
-      score.of_forenames(profiles, ours, theirs),
-    )
     ceiling_is_enough(member, ours, theirs, class_of[theirs.forename])
-    prove member.ceiling(class_of[theirs.forename], theirs.year, vitals_code(theirs))
-      >= pair.own_points
   }
 }
 
@@ -259,11 +231,6 @@ proof fn ceiling_is_enough(member: Member, a: Brief, b: Brief, class: Class) {
 
   claim member.ceiling(class, b.year, vitals_code(b))
     == member.by_class[class] + score.of_years(a.year, b.year) + score.of_sexes(a.sex, b.sex)
-
-  spec refund = if a.year != no_year and b.year == no_year { 32 } else { 0 }
-  spec gap = min(max(a.year, b.year) - min(a.year, b.year), 15)
-  prove member.by_vitals[vitals_code(b)] == score.of_sexes(a.sex, b.sex) + refund
-  prove member.by_gap[gap] + refund == score.of_years(a.year, b.year)
 }
 
 // Returns a bit for each member of the later circle who could matter with this one.
@@ -285,21 +252,16 @@ inline fn Comparison.mask(self, member: Member, partner: Partner, others: [u32])
       }
     }
   } by {
-    @households.later.has_its_members(partner.later, other)
     pairs_that_matter_are_promising(self, member, partner.first + k, other)
   }
 
   var bits = u64(@promising(member, partner.first)), lane: Size = lanes
   while lane < others.size {
-    invariant lane % lanes == 0
     invariant every k in 0..min(lane, others.size) {
       if @is_promising(member, partner.first + k) { has_bit(bits, k) }
     }
 
     more = @promising(member, partner.first + lane)
-    prove every k in lane..lane + lanes {
-      if @is_promising(member, partner.first + k) { has_bit(more, k - lane) }
-    }
 
     bits = with_bits(bits, more, lane)
     lane += lanes
@@ -369,7 +331,6 @@ inline fn add_selected(a: u32, others: [u32], mask: u64, edit pairs: List<Candid
     rest = masks.clear_first_set_bit(rest)
   }
 
-  proof zero_has_no_bits()
   proof clear_bits_select_nobody(a, others, mask, from, others.size)
 }
 
@@ -394,7 +355,6 @@ proof fn selected_pairs_are_enough(
 
   if end > 0 {
     selected_pairs_are_enough(households, a, others, mask, end - 1)
-    prove if households.is_witness(a, others[end - 1]) { matters(households, a, others[end - 1]) }
   }
 }
 
@@ -426,7 +386,6 @@ inline fn Comparison.add_promising_pairs(
   spec var added: [Candidate] = []
   for at, member in members {
     invariant pairs == old pairs + added
-    invariant is_listed_up_to(@households, added, ours, others, at)
 
     mask = @mask(member, partner, others)
     add_selected(member.position, others, mask, edit pairs)
@@ -435,7 +394,6 @@ inline fn Comparison.add_promising_pairs(
   }
 
   proof all_members_are_listed(@households, added, partner)
-  prove pairs[old pairs.size..] == added
 }
 
 spec fn is_listed_up_to(
@@ -474,8 +432,6 @@ proof fn one_more_member(
   claim is_listed_up_to(households, pairs + more, ours, others, at + 1)
 
   selected_pairs_are_enough(households, ours[at], others, mask, others.size)
-  prove witnesses_in(households, pairs + more)
-    == witnesses_in(households, pairs) + witnesses_in(households, more)
 }
 
 proof fn all_members_are_listed(households: Households, pairs: [Candidate], partner: Partner) {
@@ -486,15 +442,7 @@ proof fn all_members_are_listed(households: Households, pairs: [Candidate], part
 
   claim is_listing(households, pairs, partner)
 
-  prove every a: u32 {
-    ours.has(a) == (households.earlier.number(a) == partner.earlier)
-  } by {
-    households.earlier.has_its_members(partner.earlier, a)
-  }
-
   prove every b: u32 {
     others.has(b) == (households.later.number(b) == partner.later)
-  } by {
-    households.later.has_its_members(partner.later, b)
   }
 }

@@ -58,9 +58,7 @@ fn to_circles(households: Households, edit leads: List<Hit>, bits: BatchBits) {
   }
 
   leads.truncate(kept)
-  spec unsorted = leads
   leads.sort_by_int(lead => batch_of(lead.earlier, bits))
-  prove every lead in unsorted { leads.has(lead) }
 }
 
 // Two circles that are compared. The later one's members are `size` lanes from `first`.
@@ -112,7 +110,6 @@ fn partners_in(batch: Size, bits: BatchBits, leads: [List<Hit>], later: Circles)
     size: u32(later.groups.start(Int(partner.later) + 1) - later.groups.start(partner.later)),
   })
 
-  prove every lead in ours { has_partner(placed, lead) }
   placed
 }
 
@@ -123,9 +120,6 @@ inline fn in_batch(leads: [Hit], batch: Size, bits: BatchBits) -> [Hit] {
 
   start = leads.partition_point(lead => batch_of(lead.earlier, bits) < batch)
   end = leads.partition_point(lead => batch_of(lead.earlier, bits) <= batch)
-  prove every at, lead in leads {
-    if are_in_batches(leads, bits) and batch_of(lead.earlier, bits) == batch { start <= at < end }
-  }
 
   leads[start..end]
 }
@@ -148,10 +142,6 @@ fn without_repeats(leads: [Hit], first: Size, count: Size, later_count: Size) ->
       latest[partner.later] = u32(partners.size)
       partners.push(partner)
     }
-  }
-
-  prove every at, lead in leads { has_partner(partners, lead) } by {
-    prove by_circle.has(lead.earlier - first, at)
   }
 
   partners

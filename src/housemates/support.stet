@@ -69,18 +69,7 @@ inline fn add_candidates(
   match_housemates(households, scratch.witnesses, edit scratch.open, edit scratch.matches)
   matches = scratch.matches[..]
   most_support = total_lendable(matches)
-  for at, pair in scored {
-    invariant every each in old found { found.has(each) }
-    invariant if is_sound {
-      (every each in found { (old found).has(each) or is_right(households, each) })
-        and every done in scored[..at] {
-          if deserves(households, done.earlier, done.later) {
-            has_pair(found, done.earlier, done.later)
-          }
-        }
-    }
-
-    prove if is_sound { are_matches_for(households, matches, pair) }
+  for pair in scored {
     if supported(households, pair, matches, most_support) is some(candidate) {
       found.push(candidate)
     }
@@ -154,7 +143,6 @@ inline fn is_hopeless(households: Households, scored: [Candidate]) -> Bool {
 
   var best = Int.min_value(), all_support = 0, is_any_confirmed = false
   for at, pair in scored {
-    invariant all_support == all_lendable(scored[..at])
     invariant every done in scored[..at] {
       done.points() - lendable(done) <= best
         and (is_any_confirmed or not households.is_confirmed(done.earlier, done.later))
@@ -188,10 +176,7 @@ proof fn hopeless_pairs_fall_short(
 
   spec witnesses = witnesses_in(households, scored)
   witnesses_lend_little(households, scored, pair)
-  prove every each in witnesses { not households.is_confirmed(each.earlier, each.later) }
   matches_lend_no_more(households, witnesses, pair)
-  prove households.support(pair.earlier, pair.later)
-    <= lent_by(households, households.matches_among(witnesses), pair)
 }
 
 spec fn lent_by(households: Households, housemates: [Candidate], pair: Candidate) -> Int {
@@ -207,11 +192,7 @@ proof fn witnesses_lend_little(households: Households, scored: [Candidate], pair
 
   if scored.last() is some(last) {
     spec rest = scored[..scored.size - 1]
-    spec added = households.as_witness(last.earlier, last.later)
     witnesses_lend_little(households, rest, pair)
-    prove witnesses_in(households, scored) == witnesses_in(households, rest) + added
-    prove lent_by(households, added, pair) <= if last == pair { 0 } else { lendable(last) }
-    prove all_lendable(scored) == all_lendable(rest) + lendable(last)
   }
 }
 
@@ -222,8 +203,6 @@ proof fn matches_lend_no_more(households: Households, witnesses: [Candidate], pa
     <= lent_by(households, witnesses, pair)
 
   prove witnesses.filter(each => not households.is_confirmed(each.earlier, each.later)) == witnesses
-  prove witnesses.filter(each => households.is_confirmed(each.earlier, each.later)) == []
-  prove households.matches_among(witnesses) == paired_off(witnesses)
 
   pairing_off_lends_no_more(households, witnesses, pair)
 }
@@ -235,22 +214,6 @@ proof fn pairing_off_lends_no_more(households: Households, pairs: [Candidate], p
 
   if pairs.size > 0 {
     pairing_off_lends_no_more(households, left_after_best(pairs), pair)
-    dropped_pairs_lend_no_more(households, pairs, pairs[best_of(pairs, pairs.size)], pair)
-  }
-}
-
-proof fn dropped_pairs_lend_no_more(
-  households: Households,
-  pairs: [Candidate],
-  best: Candidate,
-  pair: Candidate,
-) {
-  spec left = pairs.filter(other => other.earlier != best.earlier and other.later != best.later)
-  spec from_best = if pairs.has(best) { households.lent(pair.earlier, pair.later, best) } else { 0 }
-  claim lent_by(households, left, pair) + from_best <= lent_by(households, pairs, pair)
-
-  if pairs.size > 0 {
-    dropped_pairs_lend_no_more(households, pairs[..pairs.size - 1], best, pair)
   }
 }
 
@@ -263,11 +226,7 @@ inline fn find_witnesses(
 
   decided = households.decided
   witnesses.clear()
-  for at, pair in scored {
-    invariant if are_scored(households, scored) {
-      witnesses == witnesses_in(households, scored[..at])
-    }
-
+  for pair in scored {
     if decided.confirmed.has(pair.earlier, pair.later)
         or (is_good(pair) and decided.leave_open(pair.earlier, pair.later)) {
       witnesses.push(pair)
@@ -341,9 +300,7 @@ inline fn support_for(households: Households, pair: Candidate, matches: [Candida
 
   profiles = households.county.profiles
   var support = 0
-  for at, housemate in matches {
-    invariant support == lent_by(households, matches[..at], pair)
-
+  for housemate in matches {
     if shares_a_person(pair, housemate) { continue }
     is_relative = are_related(profiles.earlier[pair.earlier], profiles.earlier[housemate.earlier])
       or are_related(profiles.later[pair.later], profiles.later[housemate.later])

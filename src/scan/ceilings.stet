@@ -53,12 +53,6 @@ proof fn is_planned(scan: Scan, position: u32) {
   claim scan.job.knows(position)
   claim any section in scan.plan.sections { section.lists(scan.plan.columns, name, position) }
   claim if pass.compares(name) { scan.plan.later_names.has(name) }
-
-  prove every section in scan.plan.sections {
-    if section.lists(scan.plan.columns, name, position) { scan.job.knows(position) }
-  } by {
-    prove section.is_right(scan.job, pass, scan.plan.columns)
-  }
 }
 
 fn Scan.tile_ceilings(self, tile: [NameNumber], likenesses: [List<Likeness>]) -> List<Row> {
@@ -92,17 +86,7 @@ fn best_by_class(alike: [Likeness], class_of: [Class], unlike: i8) -> Row {
 
   var row: Row = [unlike; lanes]
   row[0] = 0
-  for at, each in alike {
-    invariant row[0] >= 0
-    invariant every done in alike[..at] {
-      done.name < class_of.size and done.points <= row[class_of[done.name]]
-    }
-
-    invariant every class in 0..lanes {
-      row[class] >= min(unlike, 0)
-        and (row[class] <= max(unlike, 0) or any other in alike { other.points == row[class] })
-    }
-
+  for each in alike {
     class = class_of[each.name]
     row[class] = max(row[class], each.points)
   }
@@ -119,18 +103,12 @@ proof fn best_is_a_ceiling(scan: Scan, name: NameNumber, alike: [Likeness], row:
 
   claim job.is_row(pass, name, row)
 
-  prove every class in 0..lanes { row[class] <= profile.max_weight }
   prove every position in job.later {
     other = job.later_name(pass, position)
     position < job.profiles.later.size
       and is_ceiling(row, job.classes(pass), other, pass.name_points(job.profiles, name, other))
   } by {
     is_planned(scan, position)
-    spec theirs = job.later_name(pass, position)
-    spec points = pass.name_points(job.profiles, name, theirs)
-    prove theirs < job.classes(pass).size
-    prove theirs == illegible or points == pass.unlike or likeness.mentions(alike, theirs)
-    prove points <= row[job.classes(pass)[theirs]]
   }
 }
 
@@ -153,9 +131,6 @@ fn Scan.all_ceilings(self, tiles: [List<NameNumber>], results: [TileResult]) -> 
 
     for lane, name in tile {
       invariant rows.size > 0 and @job.is_row(pass, illegible, rows[illegible])
-      invariant every done in tiles[..at] {
-        every each in done { each < rows.size and @job.is_row(pass, each, rows[each]) }
-      }
 
       invariant every each in tile[..lane] {
         each < rows.size and @job.is_row(pass, each, rows[each])
@@ -177,9 +152,7 @@ proof fn illegible_needs_no_points(scan: Scan) {
 
   claim scan.job.is_row(scan.plan.pass, illegible, no_points)
 
-  prove every position in scan.job.later { scan.job.knows(position) } by {
-    is_planned(scan, position)
-  }
+  prove every position in scan.job.later { scan.job.knows(position) }
 }
 
 // An earlier person, and the most that the names which aren't this pass's could score.
@@ -241,7 +214,6 @@ proof fn wanted_pairs_turn_up(scan: Scan, a: u32, b: u32) {
   claim scan.turns_up(a, b) and scan.name_points(a, b) >= scan.least()
 
   score_in_its_pass(scan.plan.pass, profiles, profiles.earlier[a], profiles.later[b])
-  prove score.of_years(profiles.earlier[a].year, profiles.later[b].year) <= score.points_by_gap[0]
 }
 
 proof fn wanted_pairs_have_what_is_needed(
@@ -257,9 +229,10 @@ proof fn wanted_pairs_have_what_is_needed(
 
   spec profiles = scan.job.profiles
   spec b = profiles.later[entry.person]
+
+  // The rest of the score is its years, its traits and names that can't beat their own weights.
   score_in_its_pass(scan.plan.pass, profiles, seeker.brief, b)
   prove score.of_years(seeker.brief.year, b.year) <= score.points_by_gap[0]
-  prove seeker.brief.is_named_in(profiles.forenames, profiles.surnames, profiles.birthplaces)
 }
 
 spec fn Scan.is_sieve(self, sieve: Sieve, person: Brief) -> Bool {
@@ -311,27 +284,23 @@ proof fn wanted_pairs_pass_the_sieve(scan: Scan, seeker: Seeker, sieve: Sieve, w
   spec a = seeker.brief
   spec b = profiles.later[entry.person]
   score_in_its_pass(pass, profiles, a, b)
-  prove entry.traits == traits_code(b) and entry.year == b.year
-  prove entry.forename < lanes and entry.birthplace < lanes
 
   spec gap = min(max(a.year, b.year) - min(a.year, b.year), widest_gap)
   spec refund = year_refund(traits_code(a), traits_code(b))
   prove sieve.by_gap[gap] + refund == score.of_years(a.year, b.year) by { years_add_up(a, b) }
   prove sieve.by_traits[entry.traits] == pass.code_points(traits_code(a), traits_code(b)) + refund
-  prove -32 <= score.of_years(a.year, b.year) <= 8
 
   spec forename = sieve.by_forename[entry.forename]
-  spec birthplace = sieve.by_birthplace[entry.birthplace]
   prove (if pass == :forename { 0 } else { score.of_forenames(profiles, a, b) }) <= forename <= 28
-  prove (if pass == :surname { score.of_birthplaces(profiles, a, b) } else { 0 })
-    <= birthplace
-    <= 28
-  prove waiting.points <= 28
 
-  spec sum =
-    waiting.points + sieve.by_gap[gap] + sieve.by_traits[entry.traits] + forename + birthplace
-  prove scan.job.floor <= sum <= 127
-  ceilings_do_not_wrap(sieve, waiting)
+  // Each part is at least the pair's own, and together they fit in a byte.
+  prove scan.job.floor
+    <= waiting.points
+      + sieve.by_gap[gap]
+      + sieve.by_traits[entry.traits]
+      + forename
+      + sieve.by_birthplace[entry.birthplace]
+    <= 127
 }
 
 proof fn years_add_up(a: Brief, b: Brief) {
@@ -339,18 +308,4 @@ proof fn years_add_up(a: Brief, b: Brief) {
   claim (if a.year == no_year { 0 } else { gap_row[gap] })
       + year_refund(traits_code(a), traits_code(b))
     == score.of_years(a.year, b.year)
-}
-
-proof fn ceilings_do_not_wrap(sieve: Sieve, waiting: Waiting) {
-  spec entry = waiting.entry
-
-  require entry.forename < lanes, entry.birthplace < lanes, entry.traits < lanes
-
-  spec gap = min(max(sieve.year, entry.year) - min(sieve.year, entry.year), widest_gap)
-  spec sum = waiting.points
-    + sieve.by_gap[gap]
-    + sieve.by_traits[entry.traits]
-    + sieve.by_forename[entry.forename]
-    + sieve.by_birthplace[entry.birthplace]
-  claim if -128 <= sum <= 127 { sieve.ceiling_of(waiting) == sum }
 }

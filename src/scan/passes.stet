@@ -179,10 +179,6 @@ fn Pass.best_for(self, ours: TraitsCode, is_present: [Bool; lanes]) -> i8 {
 
   var best = Int(i8.min_value())
   for theirs in 0..traits_count {
-    invariant every done in 0..theirs {
-      if is_present[done] { best >= @code_points(ours, done) }
-    }
-
     if is_present[theirs] {
       best = max(best, @trait_points(Traits(ours), Traits(TraitsCode(theirs))))
     }
@@ -218,9 +214,6 @@ proof fn score_in_its_pass(pass: Pass, profiles: Profiles, a: Brief, b: Brief) {
       + pass.code_points(traits_code(a), traits_code(b))
       + (if pass != :forename { score.of_forenames(profiles, a, b) } else { 0 })
       + (if pass == :surname { score.of_birthplaces(profiles, a, b) } else { 0 })
-
-  prove pass.code_points(traits_code(a), traits_code(b))
-    == pass.trait_points(Traits(traits_code(a)), Traits(traits_code(b)))
 }
 
 inline fn surnames_count(a: Brief, b: Brief) -> Bool {

@@ -83,10 +83,6 @@ fn Columns.new(entries: [Entry], order: [u32]) -> Columns {
   var columns = Columns {}
   columns.grow_to(order.size + lanes)
   for place, at in order {
-    invariant every done in 0..place {
-      order[done] < entries.size and columns.entry(done) == entries[order[done]]
-    }
-
     entry = entries[at]
     columns.people[place] = entry.person
     columns.forenames[place] = entry.forename
@@ -162,9 +158,6 @@ fn Section.new(pass: Pass, groups: Groups, first: Size, count: Size, columns: Co
 
   starts = List.filled_by(count + 1, name => u32(groups.start(first + name)))
   traits = columns.traits[groups.start(first)..groups.start(first + count)]
-  prove every place in groups.start(first)..groups.start(first + count) {
-    columns.entry(place).traits == traits[place - groups.start(first)]
-  }
 
   Section { starts, best_points: pass.best_points(traits) }
 }
@@ -296,12 +289,6 @@ fn Job.later_groups(self, pass: Pass, entries: [Entry]) -> (Groups, Columns) {
     pass.section_of(person) * name_count + pass.name_of(person)
   })
 
-  prove every at, position in @later {
-    position < @profiles.later.size and groups.has(@group_of(pass, position), at)
-  } by {
-    prove @describes(entries[at]) and @knows(position)
-  }
-
   columns = Columns(entries, groups.everyone())
   (groups, columns)
 }
@@ -340,37 +327,9 @@ fn Job.section(self, pass: Pass, number: Size, groups: Groups, columns: Columns)
     every place in section.start(name)..section.start(name + 1) {
       @files(pass, columns.entry(place), name, section)
     }
-  } by {
-    spec entry = columns.entry(place)
-    prove name < name_count
-    prove groups.start(first + name) <= place < groups.start(first + name + 1)
-    prove groups.start(first) <= place < groups.start(first + name_count)
-    prove @describes(entry) and @group_of(pass, entry.person) == first + name
-    prove @knows(entry.person) and entry.traits < traits_count
-    group_has_one_name(self, pass, entry.person, number, name)
-  }
-
-  prove every position in @later {
-    if position < @profiles.later.size and pass.section_of(@profiles.later[position]) == number {
-      section.lists(columns, @later_name(pass, position), position)
-    }
-  } by {
-    spec name = @later_name(pass, position)
-    prove name < name_count and @group_of(pass, position) == first + name
-    prove section.start(name) == groups.start(first + name)
-    prove section.start(name + 1) == groups.start(first + name + 1)
   }
 
   section
-}
-
-proof fn group_has_one_name(job: Job, pass: Pass, position: u32, section: Size, name: NameNumber) {
-  require position < job.profiles.later.size, name < pass.names(job.profiles).count()
-  require job.group_of(pass, position) == section * pass.names(job.profiles).count() + name
-
-  claim job.later_name(pass, position) == name
-
-  prove job.later_name(pass, position) < pass.names(job.profiles).count()
 }
 
 fn Job.compared_names(self, pass: Pass) -> List<NameNumber> {
@@ -380,9 +339,6 @@ fn Job.compared_names(self, pass: Pass) -> List<NameNumber> {
   }
 
   all = List.filled_by(pass.names(@profiles).count(), at => u32(at))
-  prove every name: NameNumber {
-    if name < all.size { all[name] == name and all.has(name) }
-  }
 
   all.filter(name => pass.compares(name))
 }

@@ -21,7 +21,6 @@ fn sort_best_first(alike: [Likeness], edit sorted: List<Likeness>) {
   var starts = [u32(0); rank_count + 1]
   for at, each in alike {
     invariant starts[0] == 0
-    invariant every rank in 0..rank_count { starts[rank + 1] == counting.seen(keys, at, rank) }
     invariant every done in 0..at { 0 <= keys[done] < rank_count }
 
     starts[Size(rank_of(each)) + 1] += 1
@@ -39,7 +38,6 @@ fn sort_best_first(alike: [Likeness], edit sorted: List<Likeness>) {
   sorted.clear()
   sorted.grow_to(alike.size, Likeness { name: 0, points: 0 })
   for at, each in alike {
-    invariant sorted.size == alike.size
     invariant every rank in 0..rank_count {
       starts[rank] == counting.start(keys, rank) + counting.seen(keys, at, rank)
     }
@@ -47,7 +45,6 @@ fn sort_best_first(alike: [Likeness], edit sorted: List<Likeness>) {
     invariant every done in 0..at { sorted.get(counting.place(keys, done)) == alike[done] }
 
     rank = rank_of(each)
-    prove starts[rank] == counting.place(keys, at)
     prove every done in 0..at { counting.place(keys, done) != counting.place(keys, at) } by {
       counting.places_differ(keys, done, at)
     }
@@ -148,67 +145,15 @@ simd fn Queue.fill(edit self, from: Columns, section: Section, best_first: [Like
       }
     }
 
-    invariant every at in 0..@size { @at(at).is_drawn(from, section, best_first) }
     invariant every done in best_first[..number] {
       every place in section.start(done.name)..section.start(done.name + 1) {
         @has(Waiting { entry: from.entry(place), points: done.points })
       }
     }
 
-    spec before = self
     (first, count) = (Size(section.starts[each.name]), section.count(each.name))
     @append(from, first, count, each.points)
-    prove every at in before.size..@size { @at(at).is_drawn(from, section, best_first) } by {
-      prove @at(at).entry == from.entry(first + at - before.size)
-      is_drawn_from(@at(at), from, section, best_first, number, first + at - before.size)
-    }
-
-    prove every place in first..first + count {
-      @has(Waiting { entry: from.entry(place), points: each.points })
-    } by {
-      prove @at(before.size + place - first)
-        == Waiting { entry: from.entry(place), points: each.points }
-    }
-
-    proof keeps_its_people(before, self)
-    prove if is_best_first(best_first) { @is_falling() } by {
-      still_falls(before, self, each.points)
-    }
   }
-}
-
-proof fn is_drawn_from(
-  waiting: Waiting,
-  from: Columns,
-  section: Section,
-  alike: [Likeness],
-  number: Int,
-  place: Int,
-) {
-  require 0 <= number < alike.size, waiting.points == alike[number].points
-  require section.start(alike[number].name) <= place < section.start(alike[number].name + 1)
-  require waiting.entry == from.entry(place)
-
-  claim waiting.is_drawn(from, section, alike)
-}
-
-proof fn keeps_its_people(before: Queue, after: Queue) {
-  require before.size <= after.size, every at in 0..before.size { after.at(at) == before.at(at) }
-
-  claim every waiting: Waiting {
-    if before.has(waiting) { after.has(waiting) }
-  }
-}
-
-proof fn still_falls(before: Queue, after: Queue, points: i8) {
-  require before.is_falling(), before.size <= after.size
-  require every at in 0..before.size {
-    after.at(at) == before.at(at) and before.at(at).points >= points
-  }
-
-  require every at in before.size..after.size { after.at(at).points == points }
-
-  claim after.is_falling()
 }
 
 // People are copied this many at a time, and the next name's overwrite any too many.
@@ -223,19 +168,11 @@ inline fn Queue.append(edit self, from: Columns, first: Size, count: Size, point
 
   var done: Size = 0
   while done < count {
-    invariant @size == old @size
-    invariant every at in 0..@size { @at(at) == (old self).at(at) }
-    invariant every at in @size..@size + done {
-      @at(at) == Waiting { entry: from.entry(first + at - @size), points }
-    }
-
     @copy_people(from, first + done, @size + done, points)
     done += stride
   }
 
-  spec copied = self
   @size += count
-  prove every at in 0..@size { @at(at) == copied.at(at) }
 }
 
 inline fn Queue.copy_people(edit self, from: Columns, start: Size, to: Size, points: i8) {

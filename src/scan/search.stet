@@ -62,16 +62,10 @@ fn Scan.scan_name(
 
   @gather(name, edit scratch.seekers)
   sort_best_first(alike, edit scratch.best_first)
-  prove @are_alike(name, scratch.best_first)
   for number, section in @plan.sections {
-    invariant @is_right(haul) and @keeps(old haul, haul)
     invariant every done in @plan.sections[..number] { @has_searched(haul, scratch.seekers, done) }
 
-    spec before = haul
     @scan_section(name, scratch.seekers, section, scratch.best_first, edit scratch.queue, edit haul)
-    prove every done in @plan.sections[..number] { @has_searched(haul, scratch.seekers, done) } by {
-      prove @has_searched(before, scratch.seekers, done)
-    }
   }
 
   prove every a: u32 {
@@ -80,8 +74,6 @@ fn Scan.scan_name(
     }
   } by {
     wanted_pairs_turn_up(self, a, b)
-    is_planned(self, b)
-    prove any seeker in scratch.seekers { seeker.position == a }
   }
 }
 
@@ -101,25 +93,9 @@ inline fn Scan.gather(self, name: NameNumber, edit seekers: List<Seeker>) {
   }
 
   members = @plan.earlier.members(name)
-  prove every at, position in members { @job.earlier_name(@plan.pass, position) == name } by {
-    prove position == @plan.earlier.everyone()[@plan.earlier.start(name) + at]
-  }
-
-  prove every a: u32 {
-    if a < @job.profiles.earlier.size and @job.earlier_name(@plan.pass, a) == name {
-      members.has(a)
-    }
-  } by {
-    prove @plan.earlier.has(name, a)
-  }
 
   seekers.clear()
-  for at, position in members {
-    invariant seekers.size == at and @are_seekers(seekers, name)
-    invariant every done in 0..at { seekers[done].position == members[done] }
-
-    seekers.push(@seeker(position))
-  }
+  for position in members { seekers.push(@seeker(position)) }
 }
 
 // The haul has every wanted pair of a seeker and someone in the section.
@@ -160,8 +136,6 @@ inline fn Scan.scan_section(
   } else {
     search.share_out(seekers, edit haul)
   }
-
-  prove every seeker in seekers { search.has_found(haul, seeker) }
 }
 
 // They belong in the section, and have their points against an earlier person with this name.
@@ -229,7 +203,6 @@ inline fn Scan.line_up(
     }
   } by {
     wanted_names_are_alike(self, seeker, section, best_first, b)
-    prove any each in enough { each.name == @job.later_name(@plan.pass, b) }
   }
 }
 
@@ -258,17 +231,6 @@ proof fn drawn_people_are_waiting(
   require waiting.is_drawn(scan.plan.columns, section, enough)
 
   claim scan.is_waiting(waiting, name, section)
-
-  spec pass = scan.plan.pass
-  prove section.is_right(scan.job, pass, scan.plan.columns)
-  prove any each in alike {
-    each.points == waiting.points and scan.job.files(pass, waiting.entry, each.name, section)
-  }
-
-  spec other = scan.job.later_name(pass, waiting.entry.person)
-  prove scan.plan.later_names.has(other) and waiting.points >= scan.least()
-  prove waiting.points == pass.name_points(scan.job.profiles, name, other)
-  prove pass.compares(other)
 }
 
 proof fn wanted_names_are_alike(
@@ -291,8 +253,6 @@ proof fn wanted_names_are_alike(
   }
 
   wanted_pairs_turn_up(scan, seeker.position, b)
-  is_planned(scan, b)
-  prove section.is_right(scan.job, pass, scan.plan.columns)
   prove every place in section.start(other)..section.start(other + 1) {
     if scan.plan.columns.entry(place).person == b {
       seeker.traits < section.best_points.size
@@ -301,8 +261,6 @@ proof fn wanted_names_are_alike(
   } by {
     wanted_pairs_have_what_is_needed(scan, seeker, section, scan.plan.columns.entry(place))
   }
-
-  prove likeness.mentions(alike, other)
 }
 
 // The people who are lined up for one earlier name, from one section.
@@ -323,7 +281,6 @@ fn Search.run(self, seekers: [Seeker], edit haul: Haul) {
   claim every seeker in seekers { @has_found(haul, seeker) }
 
   for at, seeker in seekers {
-    invariant @scan.is_right(haul) and @scan.keeps(old haul, haul)
     invariant every done in seekers[..at] { @has_found(haul, done) }
 
     needed = @scan.needed(@section, seeker)
@@ -351,7 +308,6 @@ proof fn wanted_people_have_enough(search: Search, seeker: Seeker, at: Int) {
     waiting.points >= scan.needed(search.section, seeker)
   }
 
-  prove scan.is_waiting(waiting, search.name, search.section)
   if scan.wants(seeker.position, waiting.entry.person) {
     wanted_pairs_have_what_is_needed(scan, seeker, search.section, waiting.entry)
   }
@@ -371,7 +327,6 @@ proof fn nobody_has_enough(search: Search, seeker: Seeker, haul: Haul) {
     not scan.wants(seeker.position, search.queue.at(at).entry.person)
   } by {
     wanted_people_have_enough(search, seeker, at)
-    prove search.queue.at(at).points <= search.queue.at(0).points == search.queue.points[0]
   }
 }
 
@@ -384,11 +339,8 @@ simd fn Search.find_suspects(self, seeker: Seeker, edit haul: Haul) {
   simd512.enable()
   (sieve, needed) = (@scan.sieve(seeker), @scan.needed(@section, seeker))
   sieve.find_suspects(@queue, needed, @scan.job.floor, seeker.position, edit haul.suspects)
-  prove every at in 0..@queue.size { @scan.is_suspect(@queue.suspect(seeker.position, at)) } by {
-    wanted_people_have_enough(self, seeker, at)
-  }
+  prove every at in 0..@queue.size { @scan.is_suspect(@queue.suspect(seeker.position, at)) }
 
-  prove every suspect in old haul.suspects { haul.suspects.has(suspect) }
   prove every at in 0..@queue.size {
     if @scan.wants(seeker.position, @queue.at(at).entry.person) {
       haul.has(seeker.position, @queue.at(at).entry.person)
@@ -396,7 +348,6 @@ simd fn Search.find_suspects(self, seeker: Seeker, edit haul: Haul) {
   } by {
     wanted_people_have_enough(self, seeker, at)
     wanted_pairs_pass_the_sieve(@scan, seeker, sieve, @queue.at(at))
-    prove haul.suspects.has(@queue.suspect(seeker.position, at))
   }
 }
 
@@ -412,9 +363,6 @@ fn Search.share_out(self, seekers: [Seeker], edit haul: Haul) {
   })
 
   for share, hits in shares {
-    invariant @scan.is_right(haul) and @scan.keeps(old haul, haul)
-    invariant every at in 0..share_start(share, seekers.size) { @has_found(haul, seekers[at]) }
-
     spec before = haul
     spec first = share_start(share, seekers.size)
     spec end = share_start(share + 1, seekers.size)
@@ -424,10 +372,6 @@ fn Search.share_out(self, seekers: [Seeker], edit haul: Haul) {
       every b: u32 {
         if before.has(a, b) or lists(hits, a, b) { haul.has(a, b) }
       }
-    }
-
-    prove every at in first..end { @has_found(haul, seekers[at]) } by {
-      prove seekers[first..end][at - first] == seekers[at]
     }
   }
 }
@@ -476,21 +420,15 @@ simd fn Scan.settle(self, edit haul: Haul) {
   kept = @score_suspects(edit haul.suspects)
   (pass, profiles) = (@plan.pass, @job.profiles)
   for at in 0..kept {
-    invariant @job.are_right(haul.hits)
-    invariant every hit in old haul.hits { haul.hits.has(hit) }
     invariant every done in haul.suspects[..at] {
       if @wants(done.seeker, done.later) { lists(haul.hits, done.seeker, done.later) }
     }
 
     suspect = haul.suspects[at]
-    prove @is_scored(suspect)
     if pass.has(profiles, profiles.earlier[suspect.seeker], profiles.later[suspect.later]) {
       hit = Hit { earlier: suspect.seeker, later: suspect.later, points: suspect.points }
-      prove hit.is_right(profiles, @job.floor)
       haul.hits.push(hit)
-    } else {
-      prove not @wants(suspect.seeker, suspect.later)
-    }
+    } else {}
   }
 
   haul.suspects.clear()
@@ -523,7 +461,6 @@ inline fn Scan.score_suspects(self, edit suspects: [Suspect]) -> Size {
   (pass, profiles, floor) = (@plan.pass, @job.profiles, @job.floor)
   var kept: Size = 0
   for at in 0..suspects.size {
-    invariant kept <= at and every done in 0..kept { @is_scored(suspects[done]) }
     invariant every left in at..suspects.size { suspects[left] == (old suspects)[left] }
     invariant every done in (old suspects)[..at] {
       if @wants(done.seeker, done.later) {
@@ -539,7 +476,6 @@ inline fn Scan.score_suspects(self, edit suspects: [Suspect]) -> Size {
     (a, b) = (profiles.earlier[suspect.seeker], profiles.later[suspect.later])
     scored = Suspect { ..suspect, points: i8(suspect.points + pass.other_points(profiles, a, b)) }
     prove if scored.points >= floor { @is_scored(scored) }
-    prove if @wants(suspect.seeker, suspect.later) { scored.points >= floor }
     suspects[kept] = scored
     kept += Int(scored.points >= floor)
   }

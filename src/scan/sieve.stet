@@ -42,18 +42,6 @@ inline fn Sieve.test(self, queue: Queue, at: Size, floor: i8) -> u64 {
     invariant every done in 0..k { ceiling[done] == @ceiling_of(queue.at(at + done)) }
 
     ceiling[k] = @ceiling(points[k], forenames[k], birthplaces[k], years[k], traits[k])
-    prove queue.at(at + k) == Waiting {
-      entry: Entry {
-        person: queue.columns.people.get(at + k) else 0,
-        forename: forenames[k],
-        birthplace: birthplaces[k],
-        year: years[k],
-        traits: traits[k],
-      },
-      points: points[k],
-    }
-
-    prove ceiling[k] == @ceiling_of(queue.at(at + k))
   }
 
   masks.bitmask_x64(k => ceiling[k] >= floor)
@@ -96,15 +84,9 @@ inline fn Sieve.find_suspects(
 
   var at: Size = 0, passed = [u64(0); vectors_at_once], places = [u32(0); vectors_at_once]
   while at < queue.size and queue.points[at] >= needed {
-    invariant queue.adds_to(seeker, old suspects, suspects)
-    invariant every done in 0..min(at, queue.size) {
-      if @ceiling_of(queue.at(done)) >= floor { suspects.has(queue.suspect(seeker, done)) }
-    }
-
     spec first = at
     var kept: Size = 0
     while kept < vectors_at_once and at < queue.size and queue.points[at] >= needed {
-      invariant first <= at and kept <= vectors_at_once
       invariant every done in first..at {
         if @ceiling_of(queue.at(done)) >= floor {
           any vector in 0..kept { has_bit(passed[vector], done - places[vector]) }
@@ -114,13 +96,11 @@ inline fn Sieve.find_suspects(
       mask = @test(queue, at, floor)
       passed[kept] = mask
       places[kept] = u32(at)
-      proof zero_has_no_bits()
       kept += Int(mask != 0)
       at += lanes
     }
 
     for vector in 0..kept {
-      invariant queue.adds_to(seeker, old suspects, suspects)
       invariant every done in 0..min(first, queue.size) {
         if @ceiling_of(queue.at(done)) >= floor { suspects.has(queue.suspect(seeker, done)) }
       }
@@ -133,13 +113,9 @@ inline fn Sieve.find_suspects(
         }
       }
 
-      spec before = suspects
       queue.add_suspects(passed[vector], places[vector], seeker, edit suspects)
-      prove every suspect in before { suspects.has(suspect) }
     }
   }
-
-  prove if at < queue.size { queue.at(at).points < needed }
 }
 
 // Adds the people from `first` on who have a bit in the mask.
@@ -160,9 +136,6 @@ inline fn Queue.add_suspects(
   while rest != 0 {
     invariant 0 <= from <= lanes and @adds_to(seeker, old suspects, suspects)
     invariant every k in 0..lanes { has_bit(rest, k) == (k >= from and has_bit(mask, k)) }
-    invariant every at in first..first + from {
-      if has_bit(mask, at - first) { suspects.has(@suspect(seeker, at)) }
-    }
 
     lane = masks.first_set_bit(rest)
     at = first + lane
@@ -173,8 +146,6 @@ inline fn Queue.add_suspects(
     spec from = lane + 1
     rest = masks.clear_first_set_bit(rest)
   }
-
-  proof zero_has_no_bits()
 }
 
 const gap_row = widened(score.points_by_gap)
