@@ -73,6 +73,12 @@ inline fn Sieve.find_suspects(
   seeker: u32,
   edit suspects: List<Suspect>,
 ) {
+  // The lists have spare lanes. Saying so here saves testing it for each vector.
+  require queue.size + lanes <= queue.points.size, queue.size + lanes <= queue.columns.years.size
+  require queue.size + lanes <= queue.columns.forenames.size
+  require queue.size + lanes <= queue.columns.birthplaces.size
+  require queue.size + lanes <= queue.columns.traits.size
+
   claim queue.adds_to(seeker, old suspects, suspects)
   claim if queue.is_falling() {
     every at in 0..queue.size {
