@@ -50,18 +50,33 @@ The tests invent a county, with deaths, marriages, misspellings and wrong ages. 
 In a county of 242,000 and 277,000 with fewer spellings, it found 86% of the people who were in both censuses, 99.7% of its links were right, and another 6% of those people were in the review. Real transcriptions may do worse, since the points weren't fitted to any. People who are all alike are all each other's rivals, so 1,500 copies of one entry make a review of 2 million rows.
 
 ## What's proved, and what's tested
-These are proved for every input:
-- Nobody is linked to two people in the other census.
-- Every decision that was accepted stands in the links, whatever the scores are.
-- Among the candidate pairs, one is only proposed if it scores enough and every close rival has been settled by another link or by a volunteer. One that scores enough, is borne out by its own fields and shares its people with no other candidate is linked, unless a volunteer says otherwise. Any candidate that no link or decision settles is in the review.
-- In the plain version of the score, an illegible forename, surname, birthplace, age or sex adds 0 to a pair's score, whatever the other census says.
-- A name that fewer people have never weighs less, and in that version a name that weighs more never scores less.
+These are proved of the code that the program runs, for every run that finishes. They start from the censuses and decisions as they were read, and end at the rows that are handed over to be written.
+
+**Links and decisions**
+- Nobody is in two rows of links.csv, and every decision that was accepted stands in those rows, whatever the scores are.
+- A decision is refused as a contradiction just when it contradicts an earlier one, and only a `same` confirms a link.
+- Each row of splits.csv is a link.
+
+**Scores**
+- The fast code gives every pair exactly the score of the plain version, src/score.stet. The scan lists every pair that scores enough, and no other, leaving out only children born since.
+- What housemates add to a proposed link is exactly what the plain rules in src/households.stet say, which is from 0 to 40.
+- An illegible forename, surname, birthplace, age or sex adds 0 to a pair's score, whatever the other census says. A name is illegible if it's blank, or has `?`, `_`, `*` or a square bracket in it. The other ways of marking one are only tested.
+- Making an age or a sex illegible changes no other field's points. The exception is a man beside a later wife, who may then be a bride.
+- A smaller count of people never gives a name less weight, and of two names with the same letter pairs, the heavier never scores less. Counting the people is only tested.
+
+**Rivals and review**
+- A link is only proposed if it scores enough, is borne out by its own fields, and every close rival has been settled by another link or by a volunteer. That covers anyone in the other census whose own entry comes close, unless they were born since, and anyone who comes close with the help of housemates, in two households that are compared.
+- Any such pair that's within 6 points of a link is in the review, unless a link or a decision has settled it.
+- A pair that scores enough and is borne out is linked, unless a volunteer says otherwise or another candidate shares one of its people.
 
 These are only tested:
-- The fast code gives exactly the plain version's score for every pair, and passes over none that scores enough. The plain version is src/score.stet, and the program runs only the fast one.
-- Finding the candidates, and what housemates add. That they never subtract is checked by a type.
-- Reading the files, which includes recognising what's illegible and counting names.
-- Finding splits, writing the results, and never overwriting a volunteer's work.
+- Reading the files, which includes recognising an illegible age, sex, relation or household. An illegible relation is one of the open questions in NOTES.md.
+- Turning a name into its letter pairs, and counting the people who have it.
+- The score that a link needs, who was born since, and who counts as a housemate or as one of the head's family. The proofs take these as the code gives them.
+- Which households split, how the review is put into cases, and the doubt that's given for each pair.
+- Writing the rows out, and never overwriting a volunteer's work.
+
+A few facts that the proofs use are checked as the program runs, and a bug that broke one would stop it. They are that indexes and numbers are in range, that only the first name in a list is the illegible one, that a name has at most 63 letter pairs, and that at most 40 people are each other's housemates.
 
 The tests keep plain versions of the reading, the weighing of names, the scan, the housemates, the choice and the writing, and compare each with the fast one.
 
