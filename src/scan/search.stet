@@ -363,6 +363,11 @@ fn Search.share_out(self, seekers: [Seeker], edit haul: Haul) {
   })
 
   for share, hits in shares {
+    // The shares so far cover the seekers up to this one's start.
+    invariant @scan.is_right(haul)
+      and @scan.keeps(old haul, haul)
+      and every at in 0..share_start(share, seekers.size) { @has_found(haul, seekers[at]) }
+
     spec before = haul
     spec first = share_start(share, seekers.size)
     spec end = share_start(share + 1, seekers.size)
@@ -372,6 +377,11 @@ fn Search.share_out(self, seekers: [Seeker], edit haul: Haul) {
       every b: u32 {
         if before.has(a, b) or lists(hits, a, b) { haul.has(a, b) }
       }
+    }
+
+    // This share covers the rest up to its end. Without this step, the proof takes a minute.
+    prove every at in first..end { @has_found(haul, seekers[at]) } by {
+      prove seekers[first..end][at - first] == seekers[at]
     }
   }
 }
