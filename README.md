@@ -58,9 +58,9 @@ These are proved of the code that the program runs, for every run that finishes.
 - Each row of splits.csv is a link.
 
 **Scores**
-- The fast code gives every pair exactly the score of the plain version, src/score.stet. The scan lists every pair that scores enough, and no other, leaving out only children born since.
+- The fast code gives every pair exactly the score of the plain version, src/score.stet. Apart from children born since, the scan lists every pair that scores enough, and it lists none that doesn't.
 - What housemates add to a proposed link is exactly what the plain rules in src/households.stet say, which is from 0 to 40.
-- An illegible forename, surname, birthplace, age or sex adds 0 to a pair's score, whatever the other census says. A name is illegible if it's blank, or has `?`, `_`, `*` or a square bracket in it. The other ways of marking one are only tested.
+- An illegible forename, surname, birthplace, age or sex adds 0 to a pair's score, whatever the other census says. A name is illegible if it's blank, or has `?`, `_`, `*` or a square bracket in it. The other ways of marking one are only tested, and so is that an ordinary name is legible.
 - Making an age or a sex illegible changes no other field's points. The exception is a man beside a later wife, who may then be a bride.
 - A smaller count of people never gives a name less weight, and of two names with the same letter pairs, the heavier never scores less. Counting the people is only tested.
 
