@@ -358,52 +358,52 @@ fn Search.share_out(self, seekers: [Seeker], edit haul: Haul) {
   claim @scan.is_right(haul) and @scan.keeps(old haul, haul)
   claim every seeker in seekers { @has_found(haul, seeker) }
 
-  shares = parallel.filled_by(share_count, share => {
-    @hits_of(seekers[share_start(share, seekers.size)..share_start(share + 1, seekers.size)])
-  })
-
+  shares = parallel.filled_by(share_count, share => @hits_of(seekers, share))
   for share, hits in shares {
-    // The shares so far cover the seekers up to this one's start.
-    invariant @scan.is_right(haul)
-      and @scan.keeps(old haul, haul)
-      and every at in 0..share_start(share, seekers.size) { @has_found(haul, seekers[at]) }
+    invariant @scan.is_right(haul) and @scan.keeps(old haul, haul)
+    invariant every at in 0..share_start(share, seekers.size) { @has_found(haul, seekers[at]) }
 
-    spec before = haul
-    spec first = share_start(share, seekers.size)
-    spec end = share_start(share + 1, seekers.size)
-    prove @has_listed(hits, seekers[first..end]) and @scan.job.are_right(hits)
-    haul.hits.extend(hits)
-    prove every a: u32 {
-      every b: u32 {
-        if before.has(a, b) or lists(hits, a, b) { haul.has(a, b) }
-      }
-    }
+    haul.add_hits(hits)
+  }
+}
 
-    // This share covers the rest up to its end. Without this step, the proof takes a minute.
-    prove every at in first..end { @has_found(haul, seekers[at]) } by {
-      prove seekers[first..end][at - first] == seekers[at]
+inline fn Haul.add_hits(edit self, hits: [Hit]) {
+  claim @suspects == old @suspects and @hits == old @hits + hits
+  claim every a: u32 {
+    every b: u32 {
+      if (old self).has(a, b) or lists(hits, a, b) { @has(a, b) }
     }
   }
+
+  @hits.extend(hits)
 }
 
 inline fn share_start(share: Size, count: Size) -> Size { share * count / share_count }
 
-spec fn Search.has_listed(self, hits: [Hit], seekers: [Seeker]) -> Bool {
-  every seeker in seekers {
-    every b: u32 {
-      if @scan.wants(seeker.position, b) and @queue.has_person(b) {
-        lists(hits, seeker.position, b)
-      }
-    }
+spec fn Search.has_listed(self, hits: [Hit], seeker: Seeker) -> Bool {
+  every b: u32 {
+    if @scan.wants(seeker.position, b) and @queue.has_person(b) { lists(hits, seeker.position, b) }
   }
 }
 
-fn Search.hits_of(self, seekers: [Seeker]) -> List<Hit> {
+// Returns the hits for one share of the seekers.
+fn Search.hits_of(self, seekers: [Seeker], share: Size) -> List<Hit> {
   proved require @scan.are_seekers(seekers, @name)
-  claim @scan.job.are_right(result) and @has_listed(result, seekers)
 
+  claim @scan.job.are_right(result)
+  claim every at in share_start(share, seekers.size)..share_start(share + 1, seekers.size) {
+    @has_listed(result, seekers[at])
+  }
+
+  (first, end) = (share_start(share, seekers.size), share_start(share + 1, seekers.size))
   var haul = Haul {}
-  @run(seekers, edit haul)
+  @run(seekers[first..end], edit haul)
+
+  // `run` speaks of the share, and the claim of the whole list.
+  prove every at in first..end { @has_found(haul, seekers[at]) } by {
+    prove seekers[first..end][at - first] == seekers[at]
+  }
+
   @scan.hits_in(haul)
 }
 
