@@ -36,6 +36,12 @@ test "a bride whose sex is illegible isn't charged for her new surname" {
   expect found.cases.flatten().map(question => question.pair.points()) == [12]
 }
 
+test "nor is one whose relation is illegible, in either census" {
+  (before, after) = each(("?", "Wife"), ("Daur", "?"), ("?", "?"))
+  expect links_between(["1,Keziah,Thackray,{before},F,14,Ash"], ["1,Keziah,Brown,{after},F,24,Ash"])
+    == [(0, 0, 14)]
+}
+
 test "however it's marked, what's illegible gives the links that a ? does" {
   earlier: [Str] = ["1,John,Smith,Head,M,40,Ash", "1,Mary,Smith,Wife,F,38,Ash"]
   unknown = links_between(earlier, ["1,John,?,Head,M,50,?", "1,Mary,?,Wife,F,48,?"])
