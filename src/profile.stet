@@ -238,6 +238,22 @@ pub proof fn a_blot_changes_only_its_own_field(
   }
 }
 
+// A blot on a relation is never held against a pair, and never earns it more than a legible
+// relation could have.
+pub proof fn a_blotted_relation_costs_nothing(
+  profiles: Profiles,
+  person: Person,
+  role: Role,
+  names: FullName,
+  side: Side,
+  other: Brief,
+) {
+  spec blotted = points_with(profiles, Brief(person, none, names, side), side, other)
+  claim blotted >= points_with(profiles, Brief(person, role, names, side), side, other)
+  claim blotted == points_with(profiles, Brief(person, Role.wife, names, side), side, other)
+    or blotted == points_with(profiles, Brief(person, Role.relative, names, side), side, other)
+}
+
 spec fn points_with(profiles: Profiles, ours: Brief, side: Side, other: Brief) -> Int {
   if side == 0 {
     score.of_pair(profiles, ours, other)
