@@ -6,7 +6,7 @@
 - **Is a partly legible field, such as `Sm?th`, illegible?** It's taken to be, so that a guess never counts. So is any field with square brackets, even `[Smith]` or `Smith [sic]`, since a guess there can't be told from a remark.
 - **What if two decisions contradict each other?** They can't both stand, so the run is refused, and the volunteers have to settle it.
 - **How close is a close rival?** It's taken to be one that's less than 6 points behind, which is odds of about 8 to 1.
-- **How can an illegible relation count neither way?** A relation earns no points, but it shows that a woman may have married. If it's illegible, her surname is compared like anyone else's.
+- **How can an illegible relation count neither way?** A relation earns no points, but it shows that a woman may have married. If that turns on an illegible relation, she gets the benefit of the doubt: a surname that she has kept counts for her, and a new one doesn't count against her.
 
 ## Rules that must always hold
 1. Nobody is linked to two people in the other census.

@@ -61,7 +61,8 @@ These are proved of the code that the program runs, for every run that finishes.
 - The fast code gives every pair exactly the score of the plain version, src/score.stet. Apart from children born since, the scan lists every pair that scores enough, and it lists none that doesn't.
 - What housemates add to a proposed link is exactly what the plain rules in src/households.stet say, which is from 0 to 40.
 - An illegible forename, surname, birthplace, age or sex adds 0 to a pair's score, whatever the other census says. A name is illegible if it's blank, or has `?`, `_`, `*` or a square bracket in it. The other ways of marking one are only tested, and so is that an ordinary name is legible.
-- Making an age or a sex illegible changes no other field's points. The exception is a man beside a later wife, who may then be a bride.
+- Making an age or a sex illegible changes no other field's points. The exception is a man beside someone who may be a later wife, since he may then be a bride.
+- Making a relation illegible never lowers a pair's own score, or raises it above what a legible relation could give.
 - A smaller count of people never gives a name less weight, and of two names with the same letter pairs, the heavier never scores less. Counting the people is only tested.
 
 **Rivals and review**
@@ -70,7 +71,7 @@ These are proved of the code that the program runs, for every run that finishes.
 - A pair that scores enough and is borne out is linked, unless a volunteer says otherwise or another candidate shares one of its people.
 
 These are only tested:
-- Reading the files, which includes recognising an illegible age, sex, relation or household. An illegible relation is one of the open questions in NOTES.md.
+- Reading the files, which includes recognising an illegible age, sex, relation or household.
 - Turning a name into its letter pairs, and counting the people who have it.
 - The score that a link needs, who was born since, and who counts as a housemate or as one of the head's family. The proofs take these as the code gives them.
 - Which households split, how the review is put into cases, and the doubt that's given for each pair.

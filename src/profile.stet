@@ -26,14 +26,16 @@ pub data Profile {
   birthplace: Name?,
   born: Year?,
   sex: Sex?,
-
-  // In the earlier census, someone who is neither a man nor a wife. In the later one, a wife.
-  may_be_bride: Bool,
+  bride: Bride,
 }
 
-pub fn may_have_married(earlier: Profile, later: Profile) -> Bool {
-  earlier.may_be_bride and later.may_be_bride
-}
+// Whether an entry fits a bride. In the earlier census, that's someone who is neither a man nor a
+// wife. In the later one, it's a wife. It's unclear if that turns on an illegible relation.
+pub type Bride = no | unclear | fits
+
+pub inline fn both_fit(a: Bride, b: Bride) -> Bool { (a == :fits) & (b == :fits) }
+
+pub inline fn both_may_fit(a: Bride, b: Bride) -> Bool { (a != :no) & (b != :no) }
 
 // A name's position in the county's list for its field. Equal names have one number.
 pub type NameNumber = u32
@@ -98,7 +100,7 @@ pub data Brief {
   birthplace: NameNumber,
   year: YearCode,  // of birth
   sex: SexCode,
-  may_be_bride: Bool,
+  bride: Bride,
   is_in_family: Bool = false,  // of the head of the household
 }
 
@@ -138,7 +140,7 @@ pub fn Profiles.full(self, brief: Brief) -> Profile {
     birthplace: @birthplaces.get(brief.birthplace),
     born: Year.of(brief.year),
     sex: sexes[brief.sex],
-    may_be_bride: brief.may_be_bride,
+    bride: brief.bride,
   }
 }
 
@@ -212,13 +214,14 @@ inline fn Brief.new(person: Person, role: Role?, names: FullName, side: Side) ->
     birthplace: names.2,
     year: if person.age is some(age) { Year(max_age + side * years_apart - age) } else { no_year },
     sex: sex_code(person.sex),
-    may_be_bride: if side == 0 { is_free_to_marry(person.sex, role) } else { role == :wife },
+    bride: Bride.of(person.sex, role, side),
     is_in_family: role is some(known) and known != :unrelated,
   }
 }
 
 // If a blot hides someone's age or sex, a pair loses or regains that field's points, and no others.
-// The exception is a man beside a later wife, since the blot makes him a possible bride.
+// The exception is a man beside someone who may be a later wife, since the blot makes him a
+// possible bride.
 pub proof fn a_blot_changes_only_its_own_field(
   profiles: Profiles,
   person: Person,
@@ -232,7 +235,7 @@ pub proof fn a_blot_changes_only_its_own_field(
   spec sexless = Brief(Person { ..person, sex: none }, role, names, side)
   claim points_with(profiles, ageless, side, other)
     == points_with(profiles, whole, side, other) - score.of_years(whole.year, other.year)
-  claim if not (side == 0 and person.sex == :male and other.may_be_bride) {
+  claim if not (side == 0 and person.sex == :male and other.bride != :no) {
     points_with(profiles, sexless, side, other)
       == points_with(profiles, whole, side, other) - score.of_sexes(whole.sex, other.sex)
   }
@@ -263,8 +266,10 @@ spec fn points_with(profiles: Profiles, ours: Brief, side: Side, other: Brief) -
 }
 
 // Someone whose sex is illegible may be a woman, so she isn't charged for a new surname either.
-fn is_free_to_marry(sex: Sex?, role: Role?) -> Bool {
-  sex != :male and role is some(known) and known != :wife
+inline fn Bride.of(sex: Sex?, role: Role?, side: Side) -> Bride {
+  if side == 0 and sex == :male { return :no }
+  known = role else return :unclear
+  if (known == :wife) == (side == 1) { :fits } else { :no }
 }
 
 fn Field.spellings(self, people: Census) -> read Words {

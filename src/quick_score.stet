@@ -1,7 +1,7 @@
 // The parts of a pair's score, for people as they're stored. score.stet is the plain version.
 //
 // Whether two names are alike can't be predicted, so nothing here branches on it.
-import ./profile { Brief, NameNumber, Names, Profiles, illegible, no_year }
+import ./profile { Brief, NameNumber, Names, Profiles, both_fit, both_may_fit, illegible, no_year }
 import ./score
 import ./spelling
 
@@ -16,8 +16,17 @@ pub inline fn surname(county: Profiles, earlier: Brief, later: Brief) -> Int {
   claim result == score.of_surnames(county, earlier, later)
   claim if earlier.surname == illegible or later.surname == illegible { result == 0 }
 
+  least = score.unlike_surname * Int(not both_may_fit(earlier.bride, later.bride))
+  max(surname_as_written(county, earlier, later), least)
+    * Int(not both_fit(earlier.bride, later.bride))
+}
+
+// The points for the two surnames, with no allowance for a marriage.
+pub inline fn surname_as_written(county: Profiles, earlier: Brief, later: Brief) -> Int {
+  claim result
+    == score.of_names(county.surnames, earlier.surname, later.surname, score.unlike_surname)
+
   name_points(county.surnames, earlier.surname, later.surname, score.unlike_surname)
-    * Int(not (earlier.may_be_bride & later.may_be_bride))
 }
 
 pub inline fn birthplace(county: Profiles, earlier: Brief, later: Brief) -> Int {

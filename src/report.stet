@@ -5,6 +5,7 @@ import ./decisions { Decisions }
 import ./housemates { Candidate }
 import ./linkage { Linkage, keep_the_rules }
 import ./pen { Cells, LibraryPen, Pen, Styled }
+import ./profile { both_fit }
 import ./review { Question }
 import ./splits { Move }
 
@@ -163,7 +164,7 @@ fn Report.write_people<T: Cells>(self, earlier: Size, later: Size, edit out: T) 
 
 fn has_married(county: County, move: Move) -> Bool {
   (earlier, later) = (county.profiles.earlier[move.earlier], county.profiles.later[move.later])
-  earlier.may_be_bride and later.may_be_bride and earlier.surname != later.surname
+  both_fit(earlier.bride, later.bride) and earlier.surname != later.surname
 }
 
 pub fn summary(county: County, linkage: Linkage, decided: Decisions) -> Text {

@@ -19,7 +19,7 @@ import ./census { Sex }
 import ./counting
 import ./grouping { Groups }
 import ./likeness { Ceilings, Class, Likeness, Probes, Row, lanes }
-import ./profile { Brief, NameNumber, Names, Profiles, illegible, no_year }
+import ./profile { Brief, NameNumber, Names, Profiles, both_fit, both_may_fit, illegible, no_year }
 import ./quick_score
 import ./score
 

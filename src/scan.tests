@@ -2,7 +2,7 @@ import random { Rng }
 import /test/invented
 import ./census
 import ./helpers { sample_1851, sample_1861 }
-import ./profile { Name, Weight, Year }
+import ./profile { Bride, Name, Weight, Year }
 import ./spelling { Signature }
 
 fn plain_shortlist(profiles: Profiles, floor: Int) -> List<Hit> {
@@ -50,7 +50,7 @@ fn any_profiles(edit rng: Rng, count: Size, name_count: Size) -> List<Brief> {
       birthplace: any_number(edit rng, name_count),
       year: years[rng.below(years.size)] else no_year,
       sex: profile.sex_code(sexes[rng.below(sexes.size)]),
-      may_be_bride: rng.chance(0.5),
+      bride: Bride.all[rng.below(Bride.all.size)],
     })
   }
 
@@ -125,7 +125,7 @@ test "the highest and lowest scores fit in a byte" {
       birthplace: name,
       year: born,
       sex: profile.sex_code(sex),
-      may_be_bride: false,
+      bride: :no,
     }
   )
 

@@ -35,9 +35,14 @@ pub inline fn family_points(earlier: Profile, later: Profile) -> Int {
 }
 
 // A bride takes her husband's surname, so it says nothing about her even if it's like her old one.
+// If it's unclear whether she's a bride, a surname that she has kept counts, and a new one doesn't.
 inline fn surname_points(earlier: Profile, later: Profile) -> Int {
-  if profile.may_have_married(earlier, later) { return 0 }
-  name_points(earlier.surname, later.surname, unlike_surname)
+  points = name_points(earlier.surname, later.surname, unlike_surname)
+  match (earlier.bride, later.bride) {
+    (:no, _) | (_, :no) => points
+    (:fits, :fits) => 0
+    else => max(points, 0)
+  }
 }
 
 // The commoner spelling sets the weight, so that a slip of the pen doesn't pass for a rare name.
@@ -130,8 +135,9 @@ pub spec fn of_forenames(profiles: Profiles, a: Brief, b: Brief) -> Int {
 }
 
 pub spec fn of_surnames(profiles: Profiles, a: Brief, b: Brief) -> Int {
-  if a.may_be_bride and b.may_be_bride { return 0 }
-  of_names(profiles.surnames, a.surname, b.surname, unlike_surname)
+  if a.bride == :fits and b.bride == :fits { return 0 }
+  points = of_names(profiles.surnames, a.surname, b.surname, unlike_surname)
+  if a.bride == :no or b.bride == :no { points } else { max(points, 0) }
 }
 
 pub spec fn of_birthplaces(profiles: Profiles, a: Brief, b: Brief) -> Int {

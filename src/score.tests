@@ -37,9 +37,20 @@ test "a woman's surname doesn't count if she has become a wife" {
   expect score_of("Ann,Lee,Wife,F,15,Wick", "Ann,Moss,Wife,F,25,Wick") == 2 - 12 + 2 + 8 + 2
 }
 
-test "a man's surname counts against a wife's, and so does one whose relation is illegible" {
+test "a man's surname counts against a wife's" {
   expect score_of("Ann,Lee,Son,M,15,Wick", "Ann,Moss,Wife,F,25,Wick") == 2 - 12 - 12 + 8 + 2
-  expect score_of("Ann,Lee,?,F,15,Wick", "Ann,Moss,Wife,F,25,Wick") == 2 - 12 + 2 + 8 + 2
+  expect score_of("Ann,Lee,?,M,15,Wick", "Ann,Moss,?,M,25,Wick") == 2 - 12 + 2 + 8 + 2
+}
+
+test "if a relation is illegible, a woman's surname can count for her but not against her" {
+  (before, after) = each(("?", "Wife"), ("Daur", "?"), ("?", "?"))
+  expect score_of("Ann,Lee,{before},F,15,Wick", "Ann,Moss,{after},F,25,Wick") == 2 + 0 + 2 + 8 + 2
+  expect score_of("Ann,Lee,{before},F,15,Wick", "Ann,Lee,{after},F,25,Wick") == 2 + 2 + 2 + 8 + 2
+}
+
+test "unless her other relation shows that she's no bride" {
+  (before, after) = each(("?", "Daur"), ("Wife", "?"))
+  expect score_of("Ann,Lee,{before},F,15,Wick", "Ann,Moss,{after},F,25,Wick") == 2 - 12 + 2 + 8 + 2
 }
 
 test "illegible fields score nothing, even against each other" {

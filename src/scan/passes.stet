@@ -39,7 +39,10 @@ spec fn Pass.turns_up(self, profiles: Profiles, name: NameNumber, other: NameNum
 
 // The one pass that a pair belongs to.
 spec fn pass_of(profiles: Profiles, a: Brief, b: Brief) -> Pass {
-  if surnames_count(a, b) and score.of_surnames(profiles, a, b) >= 0 { return :surname }
+  if surnames_can_earn(a, b) and Pass.surname.name_points(profiles, a.surname, b.surname) >= 0 {
+    return :surname
+  }
+
   if birthplaces_count(a, b) and score.of_birthplaces(profiles, a, b) >= 0 { return :birthplace }
   :forename
 }
@@ -60,7 +63,7 @@ type TraitsCode = u8 where it < traits_count
 inline fn traits_code(person: Brief) -> TraitsCode {
   claim Traits(result) == Traits {
     sex: profile.sexes[person.sex],
-    may_be_bride: person.may_be_bride,
+    may_be_bride: person.bride != :no,
     has_surname: person.surname != illegible,
     has_birthplace: person.birthplace != illegible,
     has_year: person.year != no_year,
@@ -69,7 +72,7 @@ inline fn traits_code(person: Brief) -> TraitsCode {
   sex = Int(person.sex)
   TraitsCode(
     16 * sex
-      + 8 * Int(person.may_be_bride)
+      + 8 * Int(person.bride != :no)
       + 4 * Int(person.surname != illegible)
       + 2 * Int(person.birthplace != illegible)
       + Int(person.year != no_year)
@@ -194,10 +197,10 @@ inline fn Pass.other_points(self, profiles: Profiles, a: Brief, b: Brief) -> Int
   }
 
   quick_score.vitals(a, b) + match self {
-    :forename => score.unlike_surname * Int(surnames_count(a, b))
+    :forename => score.unlike_surname * Int(surnames_can_cost(a, b))
       + score.unlike_birthplace * Int(birthplaces_count(a, b))
     :birthplace =>
-      quick_score.forename(profiles, a, b) + score.unlike_surname * Int(surnames_count(a, b))
+      quick_score.forename(profiles, a, b) + score.unlike_surname * Int(surnames_can_cost(a, b))
     :surname => quick_score.forename(profiles, a, b) + quick_score.birthplace(profiles, a, b)
   }
 }
@@ -216,8 +219,12 @@ proof fn score_in_its_pass(pass: Pass, profiles: Profiles, a: Brief, b: Brief) {
       + (if pass == :surname { score.of_birthplaces(profiles, a, b) } else { 0 })
 }
 
-inline fn surnames_count(a: Brief, b: Brief) -> Bool {
-  (min(a.surname, b.surname) != illegible) & (not (a.may_be_bride & b.may_be_bride))
+inline fn surnames_can_earn(a: Brief, b: Brief) -> Bool {
+  (min(a.surname, b.surname) != illegible) & (not both_fit(a.bride, b.bride))
+}
+
+inline fn surnames_can_cost(a: Brief, b: Brief) -> Bool {
+  (min(a.surname, b.surname) != illegible) & (not both_may_fit(a.bride, b.bride))
 }
 
 inline fn birthplaces_count(a: Brief, b: Brief) -> Bool {
@@ -230,8 +237,11 @@ inline fn Pass.has(self, profiles: Profiles, a: Brief, b: Brief) -> Bool {
     result == (pass_of(profiles, a, b) == self)
   }
 
-  if self == :surname { return surnames_count(a, b) }
-  if surnames_count(a, b) and quick_score.surname(profiles, a, b) >= 0 { return false }
+  if self == :surname { return surnames_can_earn(a, b) }
+  if surnames_can_earn(a, b) and quick_score.surname_as_written(profiles, a, b) >= 0 {
+    return false
+  }
+
   self == :birthplace
     or not (birthplaces_count(a, b) and quick_score.birthplace(profiles, a, b) >= 0)
 }

@@ -110,7 +110,7 @@ fn Pass.section_count(self) -> Size {
 
 inline fn Pass.section_of(self, person: Brief) -> Size {
   if self == :surname { return 0 }
-  if person.surname == illegible { 2 } else { Int(person.may_be_bride) }
+  if person.surname == illegible { 2 } else { Int(person.bride != :no) }
 }
 
 type Section {
