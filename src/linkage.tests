@@ -42,6 +42,12 @@ test "nor is one whose relation is illegible, in either census" {
     == [(0, 0, 14)]
 }
 
+test "nor is one who is written as somebody's wife" {
+  after = each("Son's Wife", "Wife of Head", "Lodger's wife")
+  expect links_between(["1,Keziah,Thackray,Daur,F,14,Ash"], ["1,Keziah,Brown,{after},F,24,Ash"])
+    == [(0, 0, 14)]
+}
+
 test "however it's marked, what's illegible gives the links that a ? does" {
   earlier: [Str] = ["1,John,Smith,Head,M,40,Ash", "1,Mary,Smith,Wife,F,38,Ash"]
   unknown = links_between(earlier, ["1,John,?,Head,M,50,?", "1,Mary,?,Wife,F,48,?"])
