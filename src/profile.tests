@@ -51,3 +51,27 @@ test "everyone has the plain version's names" (seed: Int) {
   expect everyone.map(each => each.surname) == expected[1]
   expect everyone.map(each => each.birthplace) == expected[2]
 }
+
+// What a later entry's relation says: whether she's a wife, and whether she's in the head's family.
+fn read_from(relation: Str) -> (Bool, Bool) {
+  brief = Profiles(census_of([]), census_of(["1,Ann,Lee,{relation},F,30,Wick"])).later[0]
+  (brief.bride == :fits, brief.is_in_family)
+}
+
+test "a relation is understood whoever it's to, and however it's worded" {
+  (who, is_kin) = each(("Wife", true), ("Daur", true), ("Sister", true), ("Servant", false))
+  (whose, is_family) =
+    each(("Head", true), ("Son", true), ("Wife", true), ("Lodger", false), ("Servant", false))
+  wording = each("{whose}'s {who}", "{whose}’s {who}", "{whose}s {who}", "{who} of {whose}")
+  for relation in [wording, wording.upper_ascii(), "{wording}."] {
+    (is_wife, is_in_family) = read_from(relation)
+    expect is_wife == (who == "Wife")
+    expect is_in_family == (is_kin and is_family)
+  }
+}
+
+test "so is one with a word to spare" {
+  expect read_from(each("His Wife", "2nd wife", "Wife (2nd)", "Wife to the head")) == (true, true)
+  expect read_from(each("Head of Family", "Visitor (Sister)")) == (false, true)
+  expect read_from(each("Midwife", "Head Nurse", "Housekeeper")) == (false, false)
+}
