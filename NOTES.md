@@ -23,6 +23,7 @@
 - A name's rarity is counted over both censuses. Where two spellings differ, the commoner sets the weight.
 - An age is from 0 to 130 years, or a number of months, weeks or days, such as `4m`.
 - A woman who isn't a wife in the earlier census, and is one in the later, may have married. Her surname then scores 0, whether or not it has changed. The same goes for someone whose earlier sex is illegible.
+- A wife may be anybody's, as in `Son's Wife` or `Wife of Lodger`. The relatives of a lodger, boarder, visitor or servant aren't in the head's family.
 - Someone under 9 in the later census was born since, and is only linked by a volunteer.
 - A pair is only proposed if its forename, birth year and sex add up to more than 0. Below -6, it gets nothing from housemates either.
 - Two households are compared in full if a pair of their members is confirmed, or is by itself within 14 points of a link. A pair in them is a candidate if it's within 6 points of a link, once housemates are counted. No other pair is proposed, is reviewed or counts as a rival.

@@ -2,6 +2,7 @@
 import parallel
 import ./grouping { Groups }
 import ./legibility { is_illegible, is_illegible_label }
+import ./role { Role }
 import ./sheet { Headings, Mistake, Sheet, count_bytes, line_at, unescaped }
 import ./words { Index, Words }
 
@@ -9,9 +10,6 @@ pub const max_age = 130
 
 pub type Age = u8 where it <= max_age
 pub type Sex = male | female
-
-// How someone is related to the head of the household.
-pub type Role = head | wife | relative | unrelated
 
 // Where someone is written in the enumerator's book.
 pub data Reference { page: Text, line: Int }
@@ -231,7 +229,7 @@ fn assemble(take indexes: List<Index>, take people: List<Person>) -> Census {
   }
 
   relations = taken(edit indexes, :relation).into_words()
-  role_of_relation = List.filled_by(relations.count(), number => parse_role(relations.at(number)))
+  role_of_relation = List.filled_by(relations.count(), number => Role.of(relations.at(number)))
   Census {
     people,
     households,
@@ -363,25 +361,4 @@ fn parse_age(field: Str) -> Age? {
   }
 
   Age.of(number / per_year)
-}
-
-// A relation is a relative's if it has a word that starts like this, after any "grand" or "step".
-const kin_words: [Str] = [
-  "son", "dau", "child", "father", "mother", "brother", "sister", "nephew", "niece", "uncle",
-  "aunt", "cousin", "husband", "relat",
-]
-
-fn parse_role(field: Str) -> Role? {
-  if is_illegible(field) { return none }
-  relation = legibility.bare(field).lower_ascii()
-  if relation == "head" { return :head }
-  if relation == "wife" { return :wife }
-
-  words = relation.split_in(ascii_set(" -.")).list()
-  is_kin = words.any(word => {
-    stem = word.trim_prefix("grand").trim_prefix("step")
-    kin_words.any(kin => stem.starts_with(kin))
-  })
-
-  if is_kin { :relative } else { :unrelated }
 }

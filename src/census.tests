@@ -54,7 +54,7 @@ test "reads people and their households" {
     surname: "Smith",
     birthplace: "Ashcombe",
     relation: "Wife",
-    role: :wife,
+    role: Role { is_wife: true, is_in_family: true },
     sex: :female,
     age: 35,
   }
@@ -89,12 +89,6 @@ test "a label may have marks that a name couldn't" {
 
 expect parse_age("130") == 130 and parse_age("18 months") == 1 and parse_age("3W") == 0
 expect ["131", "-1", "m", "4 score", "99999999999999999999"].all(age => parse_age(age) is none)
-
-expect ["Son", "Daur.", "Grandson", "Step-daughter", "Wife's Sister", "Mother in law"].all(
-  relation => parse_role(relation) == :relative
-)
-
-expect ["Servant", "Lodger", "Prisoner", "Mason"].all(word => parse_role(word) == :unrelated)
 
 test "a mistake is reported with its line in the file" {
   ann = "1,1,1,Ann,Lee,Head,F,30,Wick\n"
@@ -159,7 +153,7 @@ fn plain_parse(text: Str) -> List<Row> {
       surname,
       birthplace,
       relation,
-      role: parse_role(relation),
+      role: Role.of(relation),
       sex: known_sex,
       age: parse_age(age),
     }

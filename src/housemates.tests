@@ -176,7 +176,7 @@ fn plain_supported(county: County, pair: Candidate, matches: [Candidate]) -> Can
 }
 
 fn plain_related(people: Census, briefs: [Brief], a: Size, b: Size) -> Bool {
-  [a, b].all(at => people.role(people.people[at]) is some(:head | :wife | :relative))
+  [a, b].all(at => people.role(people.people[at]) is some(role) and role.is_in_family)
     or (briefs[a].surname != illegible and briefs[a].surname == briefs[b].surname)
 }
 

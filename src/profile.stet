@@ -1,7 +1,8 @@
 // What is compared about each person, with each name weighed by how rare it is in the county.
 import parallel
-import ./census { Census, Person, Role, Sex, max_age }
+import ./census { Census, Person, Sex, max_age }
 import ./legibility { is_illegible }
+import ./role { Role }
 import ./score
 import ./words { Index, Words }
 import ./spelling { Signature }
@@ -215,7 +216,7 @@ inline fn Brief.new(person: Person, role: Role?, names: FullName, side: Side) ->
     year: if person.age is some(age) { Year(max_age + side * years_apart - age) } else { no_year },
     sex: sex_code(person.sex),
     bride: Bride.of(person.sex, role, side),
-    is_in_family: role is some(known) and known != :unrelated,
+    is_in_family: role is some(known) and known.is_in_family,
   }
 }
 
@@ -253,8 +254,18 @@ pub proof fn a_blotted_relation_costs_nothing(
 ) {
   spec blotted = points_with(profiles, Brief(person, none, names, side), side, other)
   claim blotted >= points_with(profiles, Brief(person, role, names, side), side, other)
-  claim blotted == points_with(profiles, Brief(person, Role.wife, names, side), side, other)
-    or blotted == points_with(profiles, Brief(person, Role.relative, names, side), side, other)
+  claim blotted == points_with(
+    profiles,
+    Brief(person, Role { ..role, is_wife: true }, names, side),
+    side,
+    other,
+  )
+    or blotted == points_with(
+      profiles,
+      Brief(person, Role { ..role, is_wife: false }, names, side),
+      side,
+      other,
+    )
 }
 
 spec fn points_with(profiles: Profiles, ours: Brief, side: Side, other: Brief) -> Int {
@@ -269,7 +280,7 @@ spec fn points_with(profiles: Profiles, ours: Brief, side: Side, other: Brief) -
 inline fn Bride.of(sex: Sex?, role: Role?, side: Side) -> Bride {
   if side == 0 and sex == :male { return :no }
   known = role else return :unclear
-  if (known == :wife) == (side == 1) { :fits } else { :no }
+  if known.is_wife == (side == 1) { :fits } else { :no }
 }
 
 fn Field.spellings(self, people: Census) -> read Words {
