@@ -57,6 +57,12 @@ test "however it's marked, what's illegible gives the links that a ? does" {
   ])
 }
 
+test "a birthplace that's a ditto or isn't known doesn't lose a link" {
+  place = each("Do Do", "Kent Not Known", "Unkn")
+  expect links_between(["1,John,Lee,Head,M,40,Kent Ash"], ["1,John,Lee,Head,M,50,{place}"])
+    == [(0, 0, 14)]
+}
+
 test "two entries aren't linked for being illegible in the same way" {
   mark = each("[unreadable]", "[water stain]", "S___h")
   expect links_between(["1,{mark},{mark},Head,M,40,{mark}"], ["1,{mark},{mark},Head,M,50,{mark}"])
