@@ -3,7 +3,7 @@
 ## Open questions
 - **What do the transcriptions look like?** SPEC.md gives no format. Each census is taken to be a CSV file with a row for each person, and a person is named by page and line.
 - **Does comparing everyone with everyone allow stopping early?** It's taken to. Vector code compares every name in one census with every name in the other, and a pair's remaining fields are skipped only when they couldn't bring it up to the shortlist. The results are those of scoring every pair in full.
-- **Is a partly legible field, such as `Sm?th`, illegible?** It's taken to be, so that a guess never counts. So is any field with square brackets, even `[Smith]` or `Smith [sic]`, since a guess there can't be told from a remark.
+- **Is a partly legible field, such as `Sm?th`, illegible?** It's taken to be, so that a guess never counts. So is any field with square brackets, even `[Smith]` or `Smith [sic]`, since a guess there can't be told from a remark. So is one with a ditto or a `not known` among its words, such as `Kent Do` or `Kent N.K.`, and that takes in the forename `John N. K.`
 - **What if two decisions contradict each other?** They can't both stand, so the run is refused, and the volunteers have to settle it.
 - **How close is a close rival?** It's taken to be one that's less than 6 points behind, which is odds of about 8 to 1.
 - **How can an illegible relation count neither way?** A relation earns no points, but it shows that a woman may have married. If that turns on an illegible relation, she gets the benefit of the doubt: a surname that she has kept counts for her, and a new one doesn't count against her.

@@ -4,8 +4,12 @@
 const gap_marks = ascii_set("?_*[]")
 const long_gap_marks: [Str] = ["..", "--", "…", "—", "\u{fffd}"]
 
-// What transcribers write in place of a whole field.
-const placeholders: [Str] = ["not known", "nk", "n.k", "n/k", "n/a", "ditto", "do"]
+// What transcribers write in place of a field, or of one of its words.
+const placeholders: [Str] = [
+  "not known", "not stated", "not given", "nk", "n k", "unk", "unkn", "ditto", "do",
+]
+
+const ditto_marks: [Str] = ["\"", "''", "”", "\u{3003}"]
 
 // Words that say that something couldn't be read, wherever they are in a field.
 const remarks: [Str] = [
@@ -20,6 +24,19 @@ pub fn is_illegible(field: Str) -> Bool {
   field.bytes.any(byte => gap_marks.has(byte))
     or long_gap_marks.any(mark => field.contains(mark))
     or is_illegible_label(field)
+    or has_placeholder(field)
+}
+
+fn has_placeholder(field: Str) -> Bool {
+  // Most fields are one word.
+  if field.find_in(word_breaks) is none and field.is_ascii() {
+    return is_among(field, placeholders)
+  }
+
+  words = field.split_in(word_breaks).filter(word => not word.is_empty())
+  spaced = " {words.join(" ").lower_ascii()} "
+  placeholders.any(each => spaced.contains(" {each} "))
+    or field.split_in(ascii_set(" ,()")).any(word => ditto_marks.has(word))
 }
 
 // A household's label is only ever matched exactly, and may be a code such as ED3_12 or [12]. So
@@ -31,7 +48,8 @@ pub fn is_illegible_label(label: Str) -> Bool {
   text.has('?')
     or text == "_"
     or text.contains("__")
-    or is_among(text, placeholders)
+    or text.equals_no_case_ascii("n/a")
+    or (not text.bytes.any(byte => byte.is_digit()) and has_placeholder(text))
     or text.split_in(word_breaks).any(word => is_among(word, remarks))
 }
 
@@ -39,6 +57,6 @@ const word_breaks = ascii_set_where(byte => not byte.is_letter())
 const decoration = ascii_set("[]()-.\" ")
 
 // Returns a field without the punctuation around it.
-pub fn bare(field: Str) -> Str { field.trim_chars(decoration) }
+fn bare(field: Str) -> Str { field.trim_chars(decoration) }
 
 fn is_among(word: Str, words: [Str]) -> Bool { words.any(each => word.equals_no_case_ascii(each)) }
