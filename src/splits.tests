@@ -20,6 +20,10 @@ test "a member who wasn't found, or whose household is illegible, doesn't make a
   expect splits_into(["7", "7"]) == [] and splits_into(["7", "?", "7"]) == []
 }
 
+test "nor does one whose household is a dash or a remark" {
+  expect splits_into(["7", each("—", "[water stain]", "1…"), "7"]) == []
+}
+
 test "branches are in the order of their first members, and start again in each split" {
   both = county_of(
     List.filled(3, "1,,,,,,") + List.filled(2, "2,,,,,,"),
