@@ -1,3 +1,5 @@
+import unicode
+
 test "a field that's missing, or partly missing, is illegible" {
   expect is_illegible(each("", "-", "?", "N.K.", "n/a", "Do.", "Unknown", "(unreadable)"))
   expect is_illegible(each("Sm?th", "S___h", "Sm_th", "Sm*th", "Sm...h", "Sm--h", "Sm…", "S—h"))
@@ -32,4 +34,22 @@ test "ordinary punctuation, and names that only resemble a remark, are legible" 
   expect not is_illegible(each("O'Brien", "Wm. H.", "Ash (Kent)", "Stoke-on-Trent", "St. Ives"))
   expect not is_illegible(each("Dodd", "Thornton", "Tornby", "Blott", "Brontë", "40", "4m"))
   expect not is_illegible(each("Ann \"Nan\"", "Do\u{f1}a", "Not Ash", "John K. N.", "Dunkirk"))
+}
+
+test "a label with no letter or digit names no household" (marks: List<Char>) {
+  var label = ""
+  for mark in marks {
+    if not unicode.is_letter(mark) and not unicode.is_digit(mark) { label.push_char(mark) }
+  }
+
+  expect is_illegible_label(label) and is_illegible(label)
+}
+
+test "nor does a remark in brackets, or a number that trails off" {
+  expect is_illegible_label(each("[water stain]", "[can't make it out]", "[blank]"))
+  expect is_illegible_label("1{each("...", "…", "\u{fffd}", "?", "__")}{each("", "2")}")
+}
+
+test "but a code does" {
+  expect not is_illegible_label(each("ED3_12", "[12]", "[12a]", "12*", "NK-12", "3—4", "A_B", "Б"))
 }
