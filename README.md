@@ -22,7 +22,7 @@ Each is a UTF-8 CSV file with these columns, in any order. Other columns are ign
     3,1,11,John,Smith,Head,M,41,Ashcombe
     3,6,11,George,Smith,Son,M,4m,Ashcombe
 
-A page and a line number name one person. A household's rows go together, and each has its label, which no other household in that census may use. Any field but the page and line is illegible if it's blank, has a gap in it such as `Sm?th`, `S___h`, `Sm*th` or `Sm...`, has anything in square brackets, or says something like `unreadable` or `not known`. Write dittos out, since even one, as in `Kent Do`, makes its field illegible too.
+A page and a line number name one person. A household's rows go together, and each has its label, which no other household in that census may use. Any field but the page and line is illegible if it's blank, has a gap in it such as `Sm?th`, `S___h`, `Sm*th` or `Sm...`, has anything in square brackets, or says something like `unreadable` or `not known`. Write dittos out, since even one, as in `Kent Do`, makes its field illegible too. A label may be a code such as `ED3_12` or `[12]`, so fewer marks make it illegible, as NOTES.md says.
 
 ## Decisions
 Write in the `decision` column of review.csv or links.csv, rename the file, and pass it back. Or keep a file of your own, like this one:

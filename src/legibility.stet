@@ -1,8 +1,10 @@
 // Recognises the fields that a transcriber couldn't read, in whole or in part.
+import unicode
 
 // What stands for missing letters in a field, or sets off a transcriber's guess or remark.
 const gap_marks = ascii_set("?_*[]")
 const long_gap_marks: [Str] = ["..", "--", "…", "—", "\u{fffd}"]
+const label_gap_marks: [Str] = ["?", "__", "...", "…", "\u{fffd}"]
 
 // What transcribers write in place of a field, or of one of its words.
 const placeholders: [Str] = [
@@ -23,8 +25,27 @@ pub fn is_illegible(field: Str) -> Bool {
 
   field.bytes.any(byte => gap_marks.has(byte))
     or long_gap_marks.any(mark => field.contains(mark))
-    or is_illegible_label(field)
+    or has_remark(field)
+    or says_nothing(field)
+}
+
+// A household's label is only ever matched exactly, and may be a code such as ED3_12 or [12]. So
+// fewer marks make it illegible.
+pub fn is_illegible_label(label: Str) -> Bool {
+  if not label.is_empty() and label.bytes.all(byte => byte.is_digit()) { return false }
+  if label_gap_marks.any(mark => label.contains(mark)) or has_remark(label) { return true }
+  if label.chars.any(char => unicode.is_digit(char)) { return false }
+  label.has('[') or says_nothing(label)
+}
+
+fn says_nothing(field: Str) -> Bool {
+  not field.chars.any(char => unicode.is_letter(char) or unicode.is_digit(char))
+    or field.trim_chars(decoration).equals_no_case_ascii("n/a")
     or has_placeholder(field)
+}
+
+fn has_remark(field: Str) -> Bool {
+  field.split_in(word_breaks).any(word => is_among(word, remarks))
 }
 
 fn has_placeholder(field: Str) -> Bool {
@@ -39,24 +60,7 @@ fn has_placeholder(field: Str) -> Bool {
     or field.split_in(ascii_set(" ,()")).any(word => ditto_marks.has(word))
 }
 
-// A household's label is only ever matched exactly, and may be a code such as ED3_12 or [12]. So
-// fewer marks make it illegible.
-pub fn is_illegible_label(label: Str) -> Bool {
-  text = bare(label)
-  if text.is_empty() { return true }
-  if text.bytes.all(byte => byte.is_digit()) { return false }
-  text.has('?')
-    or text == "_"
-    or text.contains("__")
-    or text.equals_no_case_ascii("n/a")
-    or (not text.bytes.any(byte => byte.is_digit()) and has_placeholder(text))
-    or text.split_in(word_breaks).any(word => is_among(word, remarks))
-}
-
 const word_breaks = ascii_set_where(byte => not byte.is_letter())
 const decoration = ascii_set("[]()-.\" ")
-
-// Returns a field without the punctuation around it.
-fn bare(field: Str) -> Str { field.trim_chars(decoration) }
 
 fn is_among(word: Str, words: [Str]) -> Bool { words.any(each => word.equals_no_case_ascii(each)) }
