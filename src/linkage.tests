@@ -69,6 +69,11 @@ test "two entries aren't linked for being illegible in the same way" {
     == []
 }
 
+test "blots on other people's birthplaces don't make a link" {
+  others = List.filled(30, "?,?,?,?,?,?,{each("Ash", "?")}")
+  expect outcome(["1,?,?,Head,M,40,Ash"] + others, ["1,?,?,Head,M,50,Ash"] + others)[0] == []
+}
+
 // Every pair that's linked, and then every one that's reviewed.
 fn outcome(earlier: [Text], later: [Text]) -> List<List<Candidate>> {
   found = link(county_of(earlier.map(row => row[..]), later.map(row => row[..])), Decisions())
