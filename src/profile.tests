@@ -1,3 +1,4 @@
+import random
 import /test/invented
 import ./helpers { census_of }
 
@@ -14,6 +15,19 @@ test "names are counted over both censuses, in all their forms" {
   expect earlier.map(each => each.forename?.weight) == [4, 8, 4]
   expect earlier[0].birthplace is none and earlier[2].born is none
   expect profiles.earlier[0] == profiles.later[0]
+}
+
+test "people whose names are illegible change nobody else's profile" (seed: Int, count: u8) {
+  var rng = random.new(seed)
+  (earlier, later) = (helpers.any_rows(edit rng, 0), helpers.any_rows(edit rng, 10))
+  blotted: List<Text> = List.filled(count, "?,?,?,Head,M,40,?")
+  expect profiles_of(earlier, later + blotted) == profiles_of(earlier, later)
+}
+
+// The earlier people's profiles.
+fn profiles_of(earlier: [Text], later: [Text]) -> List<Profile> {
+  both = helpers.county_of(earlier.map(row => row[..]), later.map(row => row[..]))
+  both.profiles.earlier.map(brief => both.profiles.full(brief))
 }
 
 // One field's name for everyone in both censuses, worked out a person at a time.
