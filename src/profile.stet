@@ -323,7 +323,8 @@ fn names_in(field: Field, earlier: Census, later: Census) -> FieldNames {
   earlier_keys = count_keys(field, earlier, edit keys, edit counts)
   later_keys = count_keys(field, later, edit keys, edit counts)
 
-  population = earlier.people.size + later.people.size
+  // An illegible name could be any, so it says nothing about how rare the others are.
+  population = Size(earlier.people.size + later.people.size - counts[illegible])
   key_names = parallel.filled_by(counts.size, key => {
     if key == illegible { return none }
     some(Name {

@@ -32,11 +32,12 @@ fn profiles_of(earlier: [Text], later: [Text]) -> List<Profile> {
 
 // One field's name for everyone in both censuses, worked out a person at a time.
 fn plain_names(keys: [Text?]) -> List<Name?> {
+  population = keys.count(key => key is not none)
   keys.map(key => {
     legible = try key
     Name {
       signature: Signature(legible),
-      weight: weight_of(keys.count(other => other == key), keys.size),
+      weight: weight_of(keys.count(other => other == key), population),
     }
   })
 }
