@@ -33,6 +33,13 @@ test "a shared surname shows a relative whose relation is illegible" {
   expect johns_support(["1,Mary,Lee,?,F,38,Wick"], ["1,Mary,Lee,?,F,48,Wick"]) == 6
 }
 
+test "lodgers called Smith and Smyth are relatives, however common each spelling is" {
+  others = List.filled(each(0, 6), "2,?,Smith,?,?,?,?")
+  lodgers: [Str] = ["1,John,Smith,Lodger,M,40,Wick", "1,Mary,Smyth,Lodger,F,38,Wick"]
+  older: [Str] = ["1,John,Smith,Lodger,M,50,Wick", "1,Mary,Smyth,Lodger,F,48,Wick"]
+  expect first_pair(lodgers + others, older)?.support == (2 + 8 + 2) / 2
+}
+
 test "a match in another household lends nothing" {
   expect johns_support(mary, ["2,Mary,Lee,Head,F,48,Wick"]) == 0
 }
