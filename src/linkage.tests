@@ -87,3 +87,18 @@ test "in any column, any mark for what's illegible is the same as a ?" (seed: In
   expect outcome(earlier, later)
     == outcome(earlier.map(row => row.replace("?", mark)), later.map(row => row.replace("?", mark)))
 }
+
+test "letters that count as one can be swapped, with no change to any result" (seed: Int) {
+  var rng = random.new(seed)
+  (earlier, later) = (helpers.any_rows(edit rng, 0), helpers.any_rows(edit rng, 10))
+  expect outcome(spelled_freely(earlier, edit rng), spelled_freely(later, edit rng))
+    == outcome(with_name(earlier, "Sims"), with_name(later, "Sims"))
+}
+
+fn with_name(rows: [Text], name: Str) -> List<Text> {
+  rows.map(row => row.replace(",Lee,", ",{name},").replace("Wick", name).replace("John", name))
+}
+
+fn spelled_freely(rows: [Text], edit rng: random.Rng) -> List<Text> {
+  rows.flat_map(row => with_name([row], helpers.one_of(edit rng, ["Sims", "Syms", "Zimz"])))
+}
