@@ -20,7 +20,7 @@
 ## Other rules
 - Names are compared without case, accents, spaces, punctuation or initials, and by their first 62 letters. The letters c, k, q and x count as one, and so do i and y, and s and z.
 - Common short and pet forenames, such as Wm and Polly, are read as the full name.
-- A name's rarity is counted over both censuses, among the people for whom that field is legible. Where two spellings differ, the commoner sets the weight.
+- A name's rarity is counted over both censuses, among the people for whom that field is legible. Spellings with the same letter pairs, such as Smith and Smyth, are one name. Where two names differ, the commoner sets the weight.
 - An age is from 0 to 130 years, or a number of months, weeks or days, such as `4m`.
 - A woman who isn't a wife in the earlier census, and is one in the later, may have married. Her surname then scores 0, whether or not it has changed. The same goes for someone whose earlier sex is illegible.
 - A wife may be anybody's, as in `Son's Wife` or `Wife of Lodger`. The relatives of a lodger, boarder, visitor or servant aren't in the head's family.

@@ -2,7 +2,7 @@
 import ./census { Census }
 import ./county { is_born_since }
 import ./grouping { Groups }
-import ./spelling
+import ./spelling { Signature }
 
 // A larger household is an institution, such as a workhouse, where strangers match by chance.
 pub const max_circle_size = 40
@@ -96,10 +96,11 @@ fn add_families(census: Census, members: [u32], edit of_person: [u32], edit coun
       or (circle != left_out and any member in members { member == person })
   }
 
-  var family: Text? = none, size = 0
+  var family: Signature? = none, size = 0
   for member in members {
     // An illegible surname is nobody else's.
-    surname = spelling.key(census.surnames.at(census.people[member].surname))
+    surname =
+      spelling.key(census.surnames.at(census.people[member].surname)).map(key => Signature(key))
     if surname is none or surname != family or size == max_circle_size {
       (family, size) = (surname, 0)
       count += 1

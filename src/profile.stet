@@ -38,7 +38,8 @@ pub inline fn both_fit(a: Bride, b: Bride) -> Bool { (a == :fits) & (b == :fits)
 
 pub inline fn both_may_fit(a: Bride, b: Bride) -> Bool { (a != :no) & (b != :no) }
 
-// A name's position in the county's list for its field. Equal names have one number.
+// A name's position in the county's list for its field. Names with the same letter pairs have one
+// number.
 pub type NameNumber = u32
 
 pub const illegible: NameNumber = 0
@@ -323,28 +324,35 @@ fn names_in(field: Field, earlier: Census, later: Census) -> FieldNames {
   earlier_keys = count_keys(field, earlier, edit keys, edit counts)
   later_keys = count_keys(field, later, edit keys, edit counts)
 
+  signatures = parallel.filled_by(counts.size, key => {
+    if key == illegible { none } else { some(Signature(keys.words.at(key))) }
+  })
+
+  // Keys that have one signature, as smith and smyth do, are one name.
+  var numbers = Map<Signature?, NameNumber>(), name_of_key = List<NameNumber>()
+  var bearers = List.filled(counts.size, 0)
+  for at, signature in signatures {
+    invariant every _, number in numbers { number < numbers.size }
+    invariant every number in name_of_key { number < numbers.size }
+    invariant if at == 0 { numbers.is_empty() } else { name_of_key[0] == illegible }
+
+    next = u32(numbers.size)
+    name = copy numbers.get_or_insert(signature, next)
+    name_of_key.push(name)
+    bearers[name] += counts[at]
+  }
+
   // An illegible name could be any, so it says nothing about how rare the others are.
   population = Size(earlier.people.size + later.people.size - counts[illegible])
-  key_names = parallel.filled_by(counts.size, key => {
-    if key == illegible { return none }
-    some(Name {
-      signature: Signature(keys.words.at(key)),
-      weight: weight_of(counts[key], population),
+  names = numbers.map((signature, name) => {
+    signature.map(legible => Name {
+      signature: legible,
+      weight: weight_of(bearers[name], population),
     })
   })
 
-  var names = Map<Name?, NameNumber>(), name_of_key = List<NameNumber>()
-  for at, name in key_names {
-    invariant every _, number in names { number < names.size }
-    invariant every number in name_of_key { number < names.size }
-    invariant if at == 0 { names.is_empty() } else { name_of_key[0] == illegible }
-
-    next = u32(names.size)
-    name_of_key.push(names.get_or_insert(name, next))
-  }
-
   FieldNames {
-    names: Names(names.keys()),
+    names: Names(names),
     by_spelling: [
       earlier_keys.map(key => name_of_key[key]),
       later_keys.map(key => name_of_key[key]),

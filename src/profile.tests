@@ -33,11 +33,12 @@ fn profiles_of(earlier: [Text], later: [Text]) -> List<Profile> {
 // One field's name for everyone in both censuses, worked out a person at a time.
 fn plain_names(keys: [Text?]) -> List<Name?> {
   population = keys.count(key => key is not none)
-  keys.map(key => {
-    legible = try key
+  signatures = keys.map(key => key.map(legible => Signature(legible)))
+  signatures.map(signature => {
+    legible = try signature
     Name {
-      signature: Signature(legible),
-      weight: weight_of(keys.count(other => other == key), population),
+      signature: legible,
+      weight: weight_of(signatures.count(other => other == signature), population),
     }
   })
 }
