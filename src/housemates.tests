@@ -88,6 +88,12 @@ test "in an institution, only a family that's listed together counts" {
   expect first_pair(unnamed + inmates, older_unnamed + older_inmates)?.support == 0
 }
 
+test "an illegible surname doesn't part the family around it" {
+  inmates = List.filled(max_circle_size, "1,Job,Moss,Inmate,M,60,Wick")
+  ann = each("1,Ann,Lee,Daur,F,9,Wick", "1,Ann,L??,Daur,F,9,Wick")
+  expect johns_support([ann] + mary + inmates, older_mary) == (8 + 8 + 2) / 2
+}
+
 test "a housemate whom a volunteer has ruled out lends nothing" {
   decision = each(Decision.different(1, 1), Decision.not_in_later(1), Decision.not_in_earlier(1))
   expect first_pair(john + mary, older_john + older_mary, [decision])?.support == 0
