@@ -28,7 +28,7 @@
 - A pair is only proposed if its forename, birth year and sex add up to more than 0. Below -6, it gets nothing from housemates either.
 - Two households are compared in full if a pair of their members is confirmed, or is by itself within 14 points of a link. A pair in them is a candidate if it's within 6 points of a link, once housemates are counted. No other pair is proposed, is reviewed or counts as a rival.
 - Housemates are relatives if, in either census, they're both in the head's family or share a surname.
-- A household of more than 40 is an institution. There, only people with one surname who are listed together are housemates.
+- A household of more than 40 is an institution. There, only people with one surname who are listed together are housemates. Someone whose surname is illegible has none, and doesn't part the family around them.
 - A household's label may be a code such as `ED3_12`, `[12]` or `12*`. It's illegible if it has no letter or digit, has `?`, `__` or `...` in it, or says something like `unreadable`. With no digit, so is a ditto or anything in square brackets.
 - Someone whose household is illegible has no housemates, and doesn't make a split.
 - A household has split if its linked members, servants and lodgers included, are in more than one later household.

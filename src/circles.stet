@@ -96,17 +96,22 @@ fn add_families(census: Census, members: [u32], edit of_person: [u32], edit coun
       or (circle != left_out and any member in members { member == person })
   }
 
-  var family: Signature? = none, size = 0
+  var family: Signature? = none, circle = CircleNumber(0), size = 0
   for member in members {
-    // An illegible surname is nobody else's.
-    surname =
-      spelling.key(census.surnames.at(census.people[member].surname)).map(key => Signature(key))
-    if surname is none or surname != family or size == max_circle_size {
-      (family, size) = (surname, 0)
+    // Someone whose surname is illegible is alone, and doesn't interrupt the family around them.
+    key = spelling.key(census.surnames.at(census.people[member].surname)) else {
+      of_person[member] = CircleNumber(count)
+      count += 1
+      continue
+    }
+
+    surname = Signature(key)
+    if family != surname or size == max_circle_size {
+      (family, circle, size) = (surname, CircleNumber(count), 0)
       count += 1
     }
 
-    of_person[member] = CircleNumber(count - 1)
+    of_person[member] = circle
     size += 1
   }
 }

@@ -137,12 +137,18 @@ fn plain_circles(people: Census, is_included: fn(Person) -> Bool) -> List<List<S
       included =
         members.map(member => Size(member)).filter(member => is_included(people.people[member]))
       if members.size <= 40 { return [included] }
-      included
-        .chunks_by(
-          member => spelling.key(people.surnames.at(people.people[member].surname)) else "{member}"
-        )
+      unnamed = included.filter(member => plain_surname(people, member) is none)
+      families = included
+        .filter(member => not unnamed.has(member))
+        .chunks_by(member => plain_surname(people, member))
         .flat_map(family => family.chunks(40).map(circle => copy circle))
+      families + unnamed.map(member => List.filled(1, member))
     })
+}
+
+fn plain_surname(people: Census, member: Size) -> spelling.Signature? {
+  spelling.key(people.surnames.at(people.people[member].surname))
+    .map(key => spelling.Signature(key))
 }
 
 fn plain_pair(county: County, earlier: Size, later: Size) -> Candidate {
