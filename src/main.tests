@@ -144,3 +144,12 @@ test "two runs into one folder don't mix their results" with scenarios {
     check_concurrent("a.csv b.csv -o out", "a.csv c.csv -o out")
   })
 }
+
+test "splits.csv doesn't say that a woman married because her surname is illegible" with scenarios {
+  with_samples(() => {
+    write_file("a.csv", census_text(["1,Mary,Lee,Head,F,38,Wick", "1,Silas,Lee,Son,M,15,Wick"]))
+    write_file("b.csv", census_text(["1,Mary,L?e,Wife,F,48,Wick", "2,Silas,Lee,Head,M,25,Wick"]))
+    expect run_command("a.csv b.csv -o out").stdout.contains("households that split: 1")
+    expect read_file("out/splits.csv") is some(splits) and not splits.contains("married")
+  })
+}
