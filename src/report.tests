@@ -117,3 +117,16 @@ test "every row is as the csv library would write it" (seed: Int, batch_size: u8
     expect written(results, output, 1 + batch_size % 8) == plainly_written(results, output)
   }
 }
+
+fn is_noted_as_married(before: Str, after: Str) -> Bool {
+  both = helpers.county_of(["1,Ann,{before},Daur,F,15,Wick"], ["1,Ann,{after},Wife,F,25,Wick"])
+  has_married(both, Move { split: 1, branch: 1, earlier: 0, later: 0 })
+}
+
+test "a new surname shows a marriage, and a slip or a blot in the old one doesn't" {
+  (at, slip) = (each(0..9), each("", "e", "r", "?"))
+  surname = "Pennifold"
+  copied = "{surname[..at]}{slip}{surname[at + 1..]}"
+  expect not is_noted_as_married(surname, copied) and not is_noted_as_married(copied, surname)
+  expect is_noted_as_married(copied, "Thackray") == (slip != "?")
+}
