@@ -32,6 +32,7 @@
 - A household's label may be a code such as `ED3_12`, `[12]` or `12*`. It's illegible if it has no letter or digit, has `?`, `__` or `...` in it, or says something like `unreadable`. With no digit, so is a ditto or anything in square brackets.
 - Someone whose household is illegible has no housemates, and doesn't make a split.
 - A household has split if its linked members, servants and lodgers included, are in more than one later household.
+- splits.csv only notes that a woman married if she has become a wife, and her two surnames are legible and quite different.
 - A decision about someone who isn't in the census is a mistake, and stops the run.
 - Each file of results is replaced whole, but a run that's interrupted, or can't save one of them, can leave some old and some new. No input is overwritten, and nor is a links.csv or review.csv that can't be understood.
 - In the results, a cell that a spreadsheet would run as a formula, or a page or household that it would turn into a date, starts with a `'`.

@@ -6,7 +6,9 @@ import ./housemates { Candidate }
 import ./linkage { Linkage, keep_the_rules }
 import ./pen { Cells, LibraryPen, Pen, Styled }
 import ./profile { both_fit }
+import ./quick_score
 import ./review { Question }
+import ./score
 import ./splits { Move }
 
 // The links and the review start with an empty column, for a volunteer's decision. The splits have
@@ -164,7 +166,8 @@ fn Report.write_people<T: Cells>(self, earlier: Size, later: Size, edit out: T) 
 
 fn has_married(county: County, move: Move) -> Bool {
   (earlier, later) = (county.profiles.earlier[move.earlier], county.profiles.later[move.later])
-  both_fit(earlier.bride, later.bride) and earlier.surname != later.surname
+  both_fit(earlier.bride, later.bride)
+    and quick_score.surname_as_written(county.profiles, earlier, later) == score.unlike_surname
 }
 
 pub fn summary(county: County, linkage: Linkage, decided: Decisions) -> Text {
