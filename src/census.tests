@@ -70,6 +70,19 @@ test "reads a spreadsheet's export, with its own order of columns and empty rows
     == ["page 9a line 2 Lee Wick, Wessex"]
 }
 
+test "a space of any kind around a cell is ignored" {
+  space = each(" ", "\u{a0}", "\u{2009}")
+  cells = ["1", "2", "1", "Ann", "Lee", "Wife", "F", "30", "Wick"]
+  padded = cells.map(cell => "{cell}{space}").join(",")
+  census = parse("{heading}1,1,1,John,Lee,Head,M,30,Wick\n{space}{padded}\n")
+  expect census.rows()
+    == parse("{heading}1,1,1,John,Lee,Head,M,30,Wick\n{cells.join(",")}\n").rows()
+}
+
+test "so a non-breaking space doesn't make a label another household's" {
+  expect census_of(["1,,,,,,", "1\u{a0},,,,,,"]).members() == [[0, 1]]
+}
+
 test "illegible fields" {
   field = each("", "?", "4?", "[illegible]", "---", "N.K.", "Unknown", "Do.", "[unreadable]", "_4")
   person = census_of(["1,Ann,Lee,{field},{field},{field},Wick"]).rows()[0]
