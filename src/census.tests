@@ -1,5 +1,6 @@
 import csv
 import random { Rng }
+import unicode
 import ./helpers { census_of, heading, one_of, sample_1851 }
 
 // A person, with their words written out.
@@ -122,7 +123,7 @@ fn plain_parse(text: Str) -> List<Row> {
   var reader = csv.named_reader(text, ','), rows = List<Row>()
   var households: Size = 0, open: Row? = none
   while reader.next() {
-    cells = reader.row.map(each => copy each.trim())
+    cells = reader.row.map(each => copy unicode.trim(each))
     [page, line, label, forename, surname, relation, sex, age, birthplace] =
       cells else panic("9 cells")
     if cells.all(each => each.is_blank()) { continue }

@@ -4,6 +4,7 @@
 // the headings, and says what's wrong with a file that's malformed.
 import csv
 import masks
+import unicode
 import cpu/simd512
 
 // Something in a file that a volunteer has to correct.
@@ -15,7 +16,7 @@ pub data Headings { positions: List<Size>, width: Size, end: Size }
 // Headings are matched in any case and order, and columns that aren't required are ignored.
 pub fn Headings.new(text: Str, required: [Str]) -> Headings {
   var reader = csv.named_reader(text, ',') catch e { fail not_csv(e) }
-  reader.rename_columns(name => name.trim().lower_ascii()) catch e { fail not_csv(e) }
+  reader.rename_columns(name => unicode.trim(name).lower_ascii()) catch e { fail not_csv(e) }
   positions = required.map(column => {
     position = reader.names.find(column)
       else fail Mistake { file_line: 1, message: "there's no column called {column}" }
@@ -148,11 +149,19 @@ inline fn without_quotes(cell: Str) -> Str {
 pub inline fn Sheet.cell(self, column: Size) -> Str {
   position = @row + @positions[column]
   (start, end) = (@starts[position], @starts[position + 1] - 1)
-  if start < end and @text[start] > '"' and @text[end - 1] > '"' { return @text[start..end] }
+  if start < end and is_tidy_edge(@text[start]) and is_tidy_edge(@text[end - 1]) {
+    return @text[start..end]
+  }
+
   @tidied_cell(@positions[column])
 }
 
-fn Sheet.tidied_cell(self, position: Size) -> Str { without_quotes(@raw_cell(position)).trim() }
+// The byte is no quote, and no part of a space of any kind.
+inline fn is_tidy_edge(byte: u8) -> Bool { '"' < byte < 128 }
+
+fn Sheet.tidied_cell(self, position: Size) -> Str {
+  unicode.trim(without_quotes(@raw_cell(position)))
+}
 
 // Returns what was written in a cell.
 pub fn unescaped(cell: Str) -> Text { cell.replace("\"\"", "\"") }

@@ -29,7 +29,8 @@ fn plain_rows_of(text: Str) -> List<Text> {
     var reader = csv.named_reader(text, ',')
     while reader.next() {
       if reader.row.all(cell => cell.is_blank()) { continue }
-      cells = required.map(column => copy (reader.get(column) else panic("it's a heading")).trim())
+      cells =
+        required.map(column => copy unicode.trim(reader.get(column) else panic("it's a heading")))
       rows.push("{reader.line}: {cells}")
     }
   } catch e {
