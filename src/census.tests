@@ -71,6 +71,10 @@ test "reads a spreadsheet's export, with its own order of columns and empty rows
     == ["page 9a line 2 Lee Wick, Wessex"]
 }
 
+test "two columns that are ignored may have one heading" {
+  expect parse("{heading.trim()},Notes,Notes\n1,1,1,Ann,Lee,Head,F,30,Wick,a,b\n").people.size == 1
+}
+
 test "a space of any kind around a cell is ignored" {
   space = each(" ", "\u{a0}", "\u{2009}")
   cells = ["1", "2", "1", "Ann", "Lee", "Wife", "F", "30", "Wick"]
