@@ -102,3 +102,14 @@ test "rows and cells that are longer than one scan" {
 
   expect rows_of(text, 1 << 20) == plain_rows_of(text)
 }
+
+test "the headings of other columns make no difference" (seed: Int) {
+  var rng = random.new(seed)
+  others = List.filled_by(2, _ => one_of(edit rng, ["c", "C", " c", "d", ""])).join(",")
+  rows = "\n1,2,3,4\n" + one_of(edit rng, ["", "5,6,7,8", "5,6", "5,6,7,8,9", "5,\"6"])
+  expect rows_of("a,{others},b{rows}", 1000) == plain_rows_of("a,c,d,b{rows}")
+}
+
+test "but a required column can't be there twice" {
+  expect rows_of("a,b,{each("b", " B")}\n1,2,3", 1000) == ["1: two columns are called b"]
+}
