@@ -15,16 +15,21 @@ pub data Headings { positions: List<Size>, width: Size, end: Size }
 
 // Headings are matched in any case and order, and columns that aren't required are ignored.
 pub fn Headings.new(text: Str, required: [Str]) -> Headings {
-  var reader = csv.named_reader(text, ',') catch e { fail not_csv(e) }
-  reader.rename_columns(name => unicode.trim(name).lower_ascii()) catch e { fail not_csv(e) }
+  var reader = csv.reader(text, ',')
+  _ = reader.next() catch e { fail not_csv(e) }
+  names = reader.row.map(name => unicode.trim(name).lower_ascii())
   positions = required.map(column => {
-    position = reader.names.find(column)
+    position = names.find(column)
       else fail Mistake { file_line: 1, message: "there's no column called {column}" }
+    if names[position + 1..].has(column) {
+      fail Mistake { file_line: 1, message: "two columns are called {column}" }
+    }
+
     Size(position)
   })
 
   start = text.size - text.trim_prefix("\u{feff}").trim_start_chars(ascii_set("\r\n")).size
-  Headings { positions, width: reader.names.size, end: row_end(text, start, start) }
+  Headings { positions, width: names.size, end: row_end(text, start, start) }
 }
 
 // Returns the first end of a row that's after `least`, given that a row begins at `start`.
@@ -260,12 +265,18 @@ inline fn Carry.cell_ends(edit self, block: [u8; lanes]) -> (u64, u64) {
 
 // Only the first fault in a file is reported, so this reads from the top.
 fn Sheet.first_fault(self) -> Mistake {
-  var reader = csv.named_reader(@text, ',') catch e { return not_csv(e) }
-  while (reader.next() catch e { return not_csv(e) }) {}
+  var reader = csv.reader(@text, ',')
+  reader.max_cells = @width
+  while (reader.next() catch e { return not_csv(e) }) {
+    if reader.row.size < @width {
+      return not_csv(csv.ParseError { line: reader.line, kind: :wrong_cell_count })
+    }
+  }
 
   panic("the csv library rejects whatever the scan does")
 }
 
 fn not_csv(error: csv.ParseError) -> Mistake {
-  Mistake { file_line: error.line, message: "{error.kind.message()}" }
+  kind: csv.ErrorKind = if error.kind == :too_many_cells { :wrong_cell_count } else { error.kind }
+  Mistake { file_line: error.line, message: "{kind.message()}" }
 }
