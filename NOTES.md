@@ -7,6 +7,13 @@
 - **What if two decisions contradict each other?** They can't both stand, so the run is refused, and the volunteers have to settle it.
 - **How close is a close rival?** It's taken to be one that's less than 6 points behind, which is odds of about 8 to 1.
 - **How can an illegible relation count neither way?** A relation earns no points, but it shows that a woman may have married. If that turns on an illegible relation, she gets the benefit of the doubt: a surname that she has kept counts for her, and a new one doesn't count against her.
+- **Should rivals be sought in every two households?** Rule 5 only covers the households that are compared, as described below. In the invented county of 242,000, about 6 of 167,000 proposed links have a close rival elsewhere, and about 19 more links are missed. Comparing any two households with a pair that scores 10 would miss none, but takes five times the time and the memory.
+- **Should a run be refused if it leaves out an earlier decision?** It isn't, so that a decision can be withdrawn. If `--decisions` is forgotten, the confirmed links in links.csv are replaced without a warning.
+- **Should a decision be checked against the entry beside it?** Only its page and line are read. If a census is renumbered, the decision passes to whoever is on that line.
+- **Should a run that can't save one file leave the others alone?** It doesn't, so a full disk can leave a new review.csv beside an old links.csv. The exit code is then 3.
+- **Who else may have married?** A later `Daughter in law`, which also meant a stepdaughter, and a wife who has remarried are both charged for a new surname.
+- **Should a name be compared word by word?** It's compared whole, so `John` and `John William` are quite different, and so are `Ash` and `Somerset Ash`.
+- **May a housemate ever cost a pair some support?** Despite rule 6, that can happen in two ways. A 41st member, even a baby, makes a household an institution. And housemates are paired off best first, so a newcomer can displace a match that lent a little more.
 
 ## Rules that must always hold
 1. Nobody is linked to two people in the other census.
@@ -24,7 +31,7 @@
 - An age is from 0 to 130 years, or a number of months, weeks or days, such as `4m`.
 - A woman who isn't a wife in the earlier census, and is one in the later, may have married. Her surname then scores 0, whether or not it has changed. The same goes for someone whose earlier sex is illegible.
 - A wife may be anybody's, as in `Son's Wife` or `Wife of Lodger`. The relatives of a lodger, boarder, visitor or servant aren't in the head's family.
-- Someone under 9 in the later census was born since, and is only linked by a volunteer.
+- Someone under 9 in the later census was born since, and is only linked by a volunteer. Even then, the link lends nothing to their housemates.
 - A pair is only proposed if its forename, birth year and sex add up to more than 0. Below -6, it gets nothing from housemates either.
 - Two households are compared in full if a pair of their members is confirmed, or is by itself within 14 points of a link. A pair in them is a candidate if it's within 6 points of a link, once housemates are counted. No other pair is proposed, is reviewed or counts as a rival.
 - Housemates are relatives if, in either census, they're both in the head's family or share a surname.

@@ -29,7 +29,7 @@ Write in the `decision` column of review.csv or links.csv, rename the file, and 
 
     tmp/households sample/1851.csv sample/1861.csv --out tmp/results --decisions sample/decisions.csv
 
-A decision is `same`, `different` or `none`. `none` says that someone isn't in the other census, so leave that side's page and line blank. Repeat `--decisions` for each file, and give them all on every run. A decision also counts as evidence about the housemates. The command refuses to overwrite results that hold a decision that it wasn't given.
+A decision is `same`, `different` or `none`. `none` says that someone isn't in the other census, so leave that side's page and line blank. Repeat `--decisions` for each file, and give them all on every run. A decision also counts as evidence about the housemates. The command refuses to overwrite results whose `decision` column holds a decision that it wasn't given. It doesn't notice if you leave out a file that you gave before.
 
 ## Scores
 Two points double the odds that two entries are one person. An illegible field scores 0.
@@ -68,13 +68,13 @@ These are proved of the code that the program runs, for every run that finishes.
 **Rivals and review**
 - A link is only proposed if it scores enough, is borne out by its own fields, and every close rival has been settled by another link or by a volunteer. That covers anyone in the other census whose own entry comes close, unless they were born since, and anyone who comes close with the help of housemates, in two households that are compared.
 - Any such pair that's within 6 points of a link is in the review, unless a link or a decision has settled it.
-- A pair that scores enough and is borne out is linked, unless a volunteer says otherwise or another candidate shares one of its people.
+- In two households that are compared, a pair that scores enough and is borne out is linked, unless a volunteer says otherwise or another candidate shares one of its people.
 
 These are only tested:
-- Reading the files, which includes recognising an illegible age, sex, relation or household.
+- Reading the files, which includes recognising an illegible age, sex, relation or household, and who is a wife.
 - Turning a name into its letter pairs, and counting the people who have it.
 - The score that a link needs, who was born since, and who counts as a housemate or as one of the head's family. The proofs take these as the code gives them.
-- Which households split, how the review is put into cases, and the doubt that's given for each pair.
+- Which households split, how the review is put into cases, the doubt that's given for each pair, and the note that a woman married.
 - Writing the rows out, and never overwriting a volunteer's work.
 
 A few facts that the proofs use are checked as the program runs, and a bug that broke one would stop it. They are that indexes and numbers are in range, that only the first name in a list is the illegible one, that a name has at most 63 letter pairs, and that at most 40 people are each other's housemates.
