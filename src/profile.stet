@@ -244,7 +244,7 @@ pub proof fn a_blot_changes_only_its_own_field(
 }
 
 // A blot on a relation is never held against a pair, and never earns it more than a legible
-// relation could have.
+// relation could have. It scores as a wife or as anyone else, whichever is better.
 pub proof fn a_blotted_relation_costs_nothing(
   profiles: Profiles,
   person: Person,
@@ -254,19 +254,10 @@ pub proof fn a_blotted_relation_costs_nothing(
   other: Brief,
 ) {
   spec blotted = points_with(profiles, Brief(person, none, names, side), side, other)
-  claim blotted >= points_with(profiles, Brief(person, role, names, side), side, other)
-  claim blotted == points_with(
-    profiles,
-    Brief(person, Role { ..role, is_wife: true }, names, side),
-    side,
-    other,
-  )
-    or blotted == points_with(
-      profiles,
-      Brief(person, Role { ..role, is_wife: false }, names, side),
-      side,
-      other,
-    )
+  spec whole = Brief(person, role, names, side)
+  spec opposite = Brief(person, Role { ..role, is_wife: not role.is_wife }, names, side)
+  claim blotted
+    == max(points_with(profiles, whole, side, other), points_with(profiles, opposite, side, other))
 }
 
 spec fn points_with(profiles: Profiles, ours: Brief, side: Side, other: Brief) -> Int {
