@@ -153,3 +153,63 @@ test "splits.csv doesn't say that a woman married because her surname is illegib
     expect read_file("out/splits.csv") is some(splits) and not splits.contains("married")
   })
 }
+
+// Thomas Brown was on line 9, until the page was renumbered.
+fn write_renumbered_censuses() {
+  write_file(
+    "a.csv",
+    helpers.heading + """
+      4,9,14,Jane,Pennifold,Daur,F,2,Wick
+      4,10,14,Thomas,Brown,Lodger,M,20,Ash
+      4,11,15,Dorcas,Yelland,Head,F,78,Saltby
+      """,
+  )
+  write_file("b.csv", helpers.heading + "8,9,26,Thos,Brown,Head,M,30,Ash\n")
+}
+
+const entries_heading =
+  "decision,earlier_page,earlier_line,earlier_entry,later_page,later_line,later_entry\n"
+
+const thomas = "\"Thomas Brown, Lodger, M, 20, Ash\""
+const thos = "\"Thos Brown, Head, M, 30, Ash\""
+
+const advice = "households: correct the page and line of anyone who has moved. "
+  + "If it's still the same person, clearing the cell accepts the change\n"
+
+test "a decision doesn't pass to a stranger when a page is renumbered" with scenarios {
+  with_samples(() => {
+    write_renumbered_censuses()
+    write_file("d.csv", entries_heading + "same,4,9,{thomas},8,9,{thos}\n")
+    expect run_command("a.csv b.csv --out o --decisions d.csv") == CommandResult {
+      exit_code: 2,
+      stderr: "households: d.csv:2: the earlier_entry is {thomas}, but page 4 line 9 is now "
+        + "\"Jane Pennifold, Daur, F, 2, Wick\"\n{advice}",
+    }
+
+    expect read_file("o/links.csv") is none
+  })
+}
+
+fn summary_with(confirmed: Int) -> CommandResult {
+  CommandResult {
+    stdout: "people: 3 earlier, 1 later, of whom 0 were born since\n"
+      + "links: 0 proposed, with a score of at least 14, and {confirmed} confirmed\n"
+      + "households that split: 0\ncases for review: 0\n",
+  }
+}
+
+test "a blank entry, an undecided row and the side that a none leaves out aren't checked"
+    with scenarios {
+  with_samples(() => {
+    write_renumbered_censuses()
+    write_file(
+      "d.csv",
+      entries_heading + """
+        same,4,10,{thomas},8,9,
+        none,4,11,"Dorcas Yelland, Head, F, 78, Saltby",,,{thos}
+        ,4,9,"Somebody Else, Son, M, 5, Ash",8,9,
+        """,
+    )
+    expect run_command("a.csv b.csv --out o --decisions d.csv") == summary_with(confirmed: 1)
+  })
+}
