@@ -61,3 +61,61 @@ pub fn any_rows(edit rng: Rng, years_on: Int) -> List<Text> {
 
   rows
 }
+
+const scraps: [Str] = [
+  "a",
+  "Lee",
+  "é",
+  "7",
+  "0",
+  "12",
+  " ",
+  ",",
+  ", ",
+  ";",
+  "?",
+  "[",
+  "]",
+  "(",
+  ".",
+  "/",
+  "'",
+  "\"\"",
+  "-",
+  "+",
+  "=",
+  "@",
+  "\t",
+  "\n",
+  "\r",
+  "\u{a0}",
+  "\u{feff}",
+  "＝",
+  "true",
+  "E5",
+  "%",
+  "123456789012",
+  "Ashton under Lyne in the county of Lancaster",
+]
+
+// A quoted cell, which is now and then made of whatever could trouble a spreadsheet.
+pub fn any_cell(edit rng: Rng, usual: [Str]) -> Text {
+  if not rng.chance(0.15) { return one_of(edit rng, usual) }
+  var cell = ""
+  for _ in 0..rng.below(4) { cell.add(one_of(edit rng, scraps)) }
+  "\"{cell}\""
+}
+
+// The cells of a census from the forename on.
+pub fn any_entry(edit rng: Rng) -> Text {
+  cells = [
+    any_cell(edit rng, ["Ann", "Mary Ann", "?", "", "[illegible]"]),
+    any_cell(edit rng, ["Lee", "O'Brien", "?", ""]),
+    any_cell(edit rng, ["Head", "Wife", "Son-in-law", ""]),
+    one_of(edit rng, ["M", "F", ""]),
+    one_of(edit rng, ["0", "9", "10", "99", "100", ""]),
+    any_cell(edit rng, ["Wick", "\"Wick, Wessex\"", ""]),
+  ]
+
+  cells.join(",")
+}

@@ -1,4 +1,6 @@
 // These tests run the real main on a simulated machine.
+import csv
+import random
 import server/scenarios { CommandResult, check_concurrent, read_file, run_command, write_file }
 import ./helpers { census_text, decisions_heading, sample_1851, sample_1861 }
 
@@ -211,5 +213,85 @@ test "a blank entry, an undecided row and the side that a none leaves out aren't
         """,
     )
     expect run_command("a.csv b.csv --out o --decisions d.csv") == summary_with(confirmed: 1)
+  })
+}
+
+fn write_census(path: Str, entries: [Text]) {
+  rows = entries.map(entry => "?,{entry}")
+  write_file(path, census_text(rows.map(row => row[..])))
+}
+
+// Confirms each person as the one on the same line, and returns links.csv.
+fn confirmed_by_line(count: Size) -> Text {
+  rows = List.filled_by(count, line => "same,1,{line},1,{line}\n")
+  write_file("by_line.csv", decisions_heading + rows.join(""))
+  expect run_command("a.csv b.csv -o by_line -d by_line.csv").exit_code == 0
+  read_file("by_line/links.csv") else panic("the command wrote it")
+}
+
+// Each row's line in the file, and its two entries.
+fn entries_in(results: Str) -> List<(Size, List<Text?>)> {
+  var reader = csv.named_reader(results, ','), rows = List<(Size, List<Text?>)>()
+  while reader.next() {
+    rows.push(
+      (
+        reader.line,
+        ["earlier_entry", "later_entry"].map(name => reader.get(name).map(cell => copy cell)),
+      )
+    )
+  }
+
+  rows
+}
+
+test "filled-in results are refused for just the entries that have changed" (seed: Int)
+    with scenarios {
+  set_time_limit(120s)
+  with_samples(() => {
+    var rng = random.new(seed)
+    count = 6
+    var censuses = List.filled_by(2, _ => List.filled_by(count, _ => helpers.any_entry(edit rng)))
+    write_census("a.csv", censuses[0])
+    write_census("b.csv", censuses[1])
+    before = confirmed_by_line(count)
+    decision = helpers.one_of(edit rng, ["same", "different"])
+    write_file(
+      "d.csv",
+      csv.with_changes(
+        before,
+        csv.Writer.for_programs(',', line_ending: :lf),
+        List.filled_by(count, row => csv.Change.set(row + 2, 0, decision)),
+      ),
+    )
+    expect run_command("a.csv b.csv -o unchanged -d d.csv").exit_code == 0
+
+    // People change places, or are transcribed afresh.
+    for _ in 0..1 + rng.below(3) {
+      edit entries = censuses[rng.below(2)]
+      (one, other) = (rng.below(count), rng.below(count))
+      if one == other {
+        entries[one] = helpers.any_entry(edit rng)
+      } else {
+        entries.swap(one, other)
+      }
+    }
+
+    write_census("a.csv", censuses[0])
+    write_census("b.csv", censuses[1])
+    now = entries_in(confirmed_by_line(count))
+    var expected = List<Text>()
+    for row, (line, shown) in entries_in(before) {
+      for at, side in ["earlier", "later"] {
+        if shown[at] != now[row].1[at] {
+          expected.push("households: d.csv:{line}: the {side}_entry")
+        }
+      }
+    }
+
+    outcome = run_command("a.csv b.csv -o out -d d.csv")
+    reported = outcome.stderr.trim_suffix(advice).lines().map(line => copy line.cut_text(" is ").0)
+    expect reported == expected
+    expect outcome.exit_code == if expected.is_empty() { 0 } else { 2 }
+    expect (read_file("out/links.csv") is not none) == expected.is_empty()
   })
 }

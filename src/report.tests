@@ -1,6 +1,6 @@
 import random { Rng }
 import ./census
-import ./helpers { heading, one_of }
+import ./helpers { any_cell, any_entry, heading }
 import ./links { Links }
 import ./review { Doubt }
 
@@ -18,50 +18,6 @@ fn plainly_written(results: Report, output: Output) -> Text {
   "\u{feff}{out.writer.take_text()}"
 }
 
-const scraps: [Str] = [
-  "a",
-  "Lee",
-  "é",
-  "7",
-  "0",
-  "12",
-  " ",
-  ",",
-  ", ",
-  ";",
-  "?",
-  "[",
-  "]",
-  "(",
-  ".",
-  "/",
-  "'",
-  "\"\"",
-  "-",
-  "+",
-  "=",
-  "@",
-  "\t",
-  "\n",
-  "\r",
-  "\u{a0}",
-  "\u{feff}",
-  "＝",
-  "true",
-  "E5",
-  "%",
-  "123456789012",
-  "Ashton under Lyne in the county of Lancaster",
-]
-
-// A quoted cell, which is now and then made of whatever could trouble a spreadsheet.
-fn any_cell(edit rng: Rng, usual: [Str]) -> Text {
-  if not rng.chance(0.15) { return one_of(edit rng, usual) }
-  var cell = ""
-  for _ in 0..rng.below(4) { cell.add(one_of(edit rng, scraps)) }
-  "\"{cell}\""
-}
-
 const population = 24
 
 fn any_census(edit rng: Rng) -> census.Census {
@@ -71,12 +27,7 @@ fn any_census(edit rng: Rng) -> census.Census {
       any_cell(edit rng, ["1", "9a", "?"]),
       "{line * 1001}",
       any_cell(edit rng, ["{line}", "H{line}", "?", ""]),
-      any_cell(edit rng, ["Ann", "Mary Ann", "?", "", "[illegible]"]),
-      any_cell(edit rng, ["Lee", "O'Brien", "?", ""]),
-      any_cell(edit rng, ["Head", "Wife", "Son-in-law", ""]),
-      one_of(edit rng, ["M", "F", ""]),
-      one_of(edit rng, ["0", "9", "10", "99", "100", ""]),
-      any_cell(edit rng, ["Wick", "\"Wick, Wessex\"", ""]),
+      any_entry(edit rng),
     ]
 
     // A blank entry takes the place of one that would be refused.
