@@ -9,7 +9,6 @@
 - **How can an illegible relation count neither way?** A relation earns no points, but it shows that a woman may have married. If that turns on an illegible relation, she gets the benefit of the doubt: a surname that she has kept counts for her, and a new one doesn't count against her.
 - **Should rivals be sought in every two households?** Rule 5 only covers the households that are compared, as described below. In the invented county of 242,000, about 6 of 167,000 proposed links have a close rival elsewhere, and about 19 more links are missed. Comparing any two households with a pair that scores 10 would miss none, but takes five times the time and the memory.
 - **Should a run be refused if it leaves out an earlier decision?** It isn't, so that a decision can be withdrawn. If `--decisions` is forgotten, the confirmed links in links.csv are replaced without a warning.
-- **Should a decision be checked against the entry beside it?** Only its page and line are read. If a census is renumbered, the decision passes to whoever is on that line.
 - **Should a run that can't save one file leave the others alone?** It doesn't, so a full disk can leave a new review.csv beside an old links.csv. The exit code is then 3.
 - **Who else may have married?** A later `Daughter in law`, which also meant a stepdaughter, and a wife who has remarried are both charged for a new surname.
 - **Should a name be compared word by word?** It's compared whole, so `John` and `John William` are quite different, and so are `Ash` and `Somerset Ash`.
@@ -23,6 +22,7 @@
 5. A pair with a close rival isn't proposed. It goes to review.
 6. Housemates only ever strengthen a link. One who was born, married or left is never held against it.
 7. A rare name never counts for less than a common one.
+8. A decision that shows its entry is never applied to a different entry.
 
 ## Other rules
 - Names are compared without case, accents, spaces, punctuation or initials, and by their first 62 letters. The letters c, k, q and x count as one, and so do i and y, and s and z.
@@ -41,5 +41,6 @@
 - A household has split if its linked members, servants and lodgers included, are in more than one later household.
 - splits.csv only notes that a woman married if she has become a wife, and her two surnames are legible and quite different.
 - A decision about someone who isn't in the census is a mistake, and stops the run.
+- Entries are compared exactly, apart from spaces around the cell and a `'` that was added for a spreadsheet. A file's changed entries are reported before its other mistakes, and take in those whose page and line are no longer in the census. Neither entry's column may be there twice.
 - Each file of results is replaced whole, but a run that's interrupted, or can't save one of them, can leave some old and some new. No input is overwritten, and nor is a links.csv or review.csv that can't be understood.
 - In the results, a cell that a spreadsheet would run as a formula, or a page or household that it would turn into a date, starts with a `'`.

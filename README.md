@@ -31,6 +31,8 @@ Write in the `decision` column of review.csv or links.csv, rename the file, and 
 
 A decision is `same`, `different` or `none`. `none` says that someone isn't in the other census, so leave that side's page and line blank. Repeat `--decisions` for each file, and give them all on every run. A decision also counts as evidence about the housemates. The command refuses to overwrite results whose `decision` column holds a decision that it wasn't given. It doesn't notice if you leave out a file that you gave before.
 
+The columns `earlier_entry` and `later_entry` are optional, and keep a decision with its people. If one isn't blank, it has to be the entry that the results would now show for that page and line. Otherwise the run stops, writes nothing, and reports every such row in that file. Correct the page and line of anyone who has moved, or clear the cell to accept the change. Rows with no decision aren't checked, and nor is the side that a `none` leaves out.
+
 ## Scores
 Two points double the odds that two entries are one person. An illegible field scores 0.
 
@@ -72,6 +74,7 @@ These are proved of the code that the program runs, for every run that finishes.
 
 These are only tested:
 - Reading the files, which includes recognising an illegible age, sex, relation or household, and who is a wife.
+- Checking the entries beside a decision.
 - Turning a name into its letter pairs, and counting the people who have it.
 - The score that a link needs, who was born since, and who counts as a housemate or as one of the head's family. The proofs take these as the code gives them.
 - Which households split, how the review is put into cases, the doubt that's given for each pair, and the note that a woman married.

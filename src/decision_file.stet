@@ -1,9 +1,10 @@
 // Reads volunteers' decisions, from a copy of the results that they've filled in or their own file.
 import csv
 import parallel
-import ./census { Census }
+import ./census { Census, Reference }
 import ./county { County }
 import ./decisions { Decision, Decisions, contradict }
+import ./pen
 import ./sheet { Headings, Mistake, Sheet, count_bytes, unescaped }
 
 // A decision, and the line of the file that it's on.
@@ -13,30 +14,78 @@ type Column = decision | earlier_page | earlier_line | later_page | later_line
 
 inline fn cell(sheet: Sheet, column: Column) -> Str { sheet.cell(Int(column)) }
 
-// Rows with no decision are skipped. The file is read in pieces of about `piece_size` bytes, side
-// by side.
-pub fn parse(text: Str, county: County, piece_size: Size = 384 << 10) -> List<Entry> {
-  headings = Headings(text, Column.all.map(column => column.name))
+// Each census has its own columns, of which the entry is optional.
+table Side | page: Column  | line: Column  | entry: Str {
+  earlier  | :earlier_page | :earlier_line | "earlier_entry"
+  later    | :later_page   | :later_line   | "later_entry"
+}
+
+fn Side.people(self, county: County) -> read Census {
+  if self == :earlier { county.earlier } else { county.later }
+}
+
+const usual_piece_size = 384 << 10
+
+// Returns whatever `read_row` finds in each row, with its line. The file is read in pieces of about
+// `piece_size` bytes, side by side.
+fn read_rows<T: Copy + Owned>(
+  text: Str,
+  optional: [Str],
+  piece_size: Size,
+  read_row: fn(Sheet) -> T? fails Mistake,
+) -> List<(Int, T)> {
+  headings = Headings(text, Column.all.map(column => column.name), optional)
   bounds = headings.pieces(text, piece_size)
   pieces = parallel.filled_by(bounds.size - 1, at => {
-    var sheet = Sheet(text, headings, bounds[at], bounds[at + 1]), found = List<(Size, Decision)>()
+    var sheet = Sheet(text, headings, bounds[at], bounds[at + 1]), found = List<(Size, T)>()
     while sheet.next() {
-      if not cell(sheet, :decision).is_empty() {
-        found.push((sheet.offset(), read_decision(sheet, county)))
-      }
+      if read_row(sheet) is some(item) { found.push((sheet.offset(), item)) }
     }
 
     found
   })
 
-  var entries = List<Entry>(), file_line = 1, counted: Size = 0
-  for (offset, decision) in pieces.flatten() {
+  var rows = List<(Int, T)>(), file_line = 1, counted: Size = 0
+  for (offset, item) in pieces.flatten() {
     file_line += count_bytes(text.bytes[counted..offset], '\n')
     counted = offset
-    entries.push(Entry { decision, file_line })
+    rows.push((file_line, item))
   }
 
-  entries
+  rows
+}
+
+// Rows with no decision are skipped.
+pub fn parse(text: Str, county: County, piece_size: Size = usual_piece_size) -> List<Entry> {
+  rows = read_rows(text, [], piece_size, sheet => {
+    if cell(sheet, :decision).is_empty() { none } else { some(read_decision(sheet, county)) }
+  })
+
+  rows.map(((file_line, decision)) => Entry { decision, file_line })
+}
+
+// Returns a mistake for each entry beside a decision that isn't the one that the results would now
+// show for its page and line.
+pub fn changed_entries(text: Str, county: County) -> List<Mistake> {
+  rows = read_rows(text, Side.all.map(side => side.entry), usual_piece_size, sheet => {
+    if cell(sheet, :decision).is_empty() { return none }
+    some(Side.all.filter_map(side => change_in(sheet, side, county)))
+  })
+
+  rows.flat_map(((file_line, messages)) => messages.map(message => Mistake { file_line, message }))
+}
+
+fn change_in(sheet: Sheet, side: Side, county: County) -> Text? {
+  shown = as_meant(sheet.optional_cell(Int(side)))
+  if shown.is_empty() or is_left_out(sheet, side) { return none }
+
+  people = side.people(county)
+  position = find_person(sheet, side, county)
+    else return "the {side.entry} is \"{shown}\", but the {side} census has no {place_in(sheet, side)}"
+
+  now = pen.entry_of(people, people.people[position])
+  if now == shown { return none }
+  "the {side.entry} is \"{shown}\", but {place_in(sheet, side)} is now \"{now}\""
 }
 
 // Adds the decisions in a file to those that are already made.
@@ -69,8 +118,8 @@ pub fn add_all(edit decided: Decisions, entries: [Entry]) {
 }
 
 fn read_decision(sheet: Sheet, county: County) -> Decision {
-  earlier = read_person(sheet, "earlier", :earlier_page, :earlier_line, county.earlier)
-  later = read_person(sheet, "later", :later_page, :later_line, county.later)
+  earlier = read_person(sheet, :earlier, county)
+  later = read_person(sheet, :later, county)
   word = cell(sheet, :decision).lower_ascii()
   match (word[..], earlier, later) {
     ("same", some(a), some(b)) => :same(a, b)
@@ -85,26 +134,36 @@ fn read_decision(sheet: Sheet, county: County) -> Decision {
 }
 
 // Returns none if the row leaves that side's page and line blank.
-fn read_person(
-  sheet: Sheet,
-  side: Str,
-  page_column: Column,
-  line_column: Column,
-  people: Census,
-) -> Size? {
+fn read_person(sheet: Sheet, side: Side, county: County) -> Size? {
+  if is_left_out(sheet, side) { return none }
+  if find_person(sheet, side, county) is some(position) { return position }
+
+  (page, line) = (as_meant(cell(sheet, side.page)), unescaped(cell(sheet, side.line)))
+  fail sheet.mistake("the {side} census has no {census.read_reference(sheet, page, line)}")
+}
+
+fn is_left_out(sheet: Sheet, side: Side) -> Bool {
+  cell(sheet, side.page).is_empty() and cell(sheet, side.line).is_empty()
+}
+
+// Returns none if the census has nobody at that side's page and line.
+fn find_person(sheet: Sheet, side: Side, county: County) -> Size? {
+  people = side.people(county)
+  (page, line) = (cell(sheet, side.page), cell(sheet, side.line))
+
   // A page and a line are nearly always written just as the census has them.
-  (page_cell, line_cell) = (cell(sheet, page_column), cell(sheet, line_column))
-  if not page_cell.has('\'')
-      and not page_cell.has('"')
-      and people.find_written(page_cell, line_cell) is some(position) {
+  if not page.has('\'')
+      and not page.has('"')
+      and people.find_written(page, line) is some(position) {
     return position
   }
 
-  page = csv.unescape_formula(unescaped(page_cell))
-  line = unescaped(line_cell)
-  if page.is_empty() and line.is_empty() { return none }
-
-  reference = census.read_reference(sheet, page, line)
-  position = people.find(reference) else fail sheet.mistake("the {side} census has no {reference}")
-  position
+  people.find(Reference { page: as_meant(page), line: try line.parse_digits(10) })
 }
+
+fn place_in(sheet: Sheet, side: Side) -> Text {
+  "page {as_meant(cell(sheet, side.page))} line {unescaped(cell(sheet, side.line))}"
+}
+
+// Returns a cell of the results without what was added for a spreadsheet.
+fn as_meant(written: Str) -> Text { csv.unescape_formula(unescaped(written)) }

@@ -29,3 +29,30 @@ test "a decision that can't be followed is a mistake" {
   expect mistake_in("same,3,1,7,5\nsame,3,1,7,1")
     == "3: this contradicts an earlier decision about one of these people"
 }
+
+fn changes_in(text: Str) -> List<Text> {
+  both = County(census.parse(sample_1851), census.parse(sample_1861))
+  changed_entries(text, both).map(change => "{change.file_line}: {change.message}")
+}
+
+test "either entry may be given alone, and every change is found, whatever else is wrong" {
+  expect changes_in("""
+    Later_Entry,decision,earlier_page,earlier_line,later_page,later_line
+    "Thos Brown, Head, M, 30, Ashcombe",same,4,9,8,09
+    Tom,smae,4,9,8,9
+    Tom,different,4,9,8,10
+    Tom,none,,,8,9
+    """)
+    == [
+      `3: the later_entry is "Tom", but page 8 line 9 is now "Thos Brown, Head, M, 30, Ashcombe"`,
+      `4: the later_entry is "Tom", but the later census has no page 8 line 10`,
+      `5: the later_entry is "Tom", but page 8 line 9 is now "Thos Brown, Head, M, 30, Ashcombe"`,
+    ]
+}
+
+test "an entry's column can't be there twice" {
+  expect changes_in("later_entry,later_entry,{decisions_heading}") fails Mistake {
+    file_line: 1,
+    message: "two columns are called later_entry",
+  }
+}

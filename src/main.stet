@@ -27,15 +27,15 @@ Options is cli.Cli {
 }
 
 // Why a run stopped, in words for the user.
-type Failure = bad_input(Text) | not_saved(Text)
+type Failure = bad_input(Text) | changed_entries(List<Text>) | not_saved(Text)
 
 fn read_text(path: Path) -> Text {
   io.read_text(path) catch e { fail Failure.bad_input("{e}") }
 }
 
-fn mistake_in(path: Path, mistake: Mistake) -> Failure {
-  :bad_input("{path}:{mistake.file_line}: {mistake.message}")
-}
+fn located(path: Path, mistake: Mistake) -> Text { "{path}:{mistake.file_line}: {mistake.message}" }
+
+fn mistake_in(path: Path, mistake: Mistake) -> Failure { :bad_input(located(path, mistake)) }
 
 fn read_census(path: Path) -> Census {
   text = read_text(path)
@@ -52,6 +52,14 @@ fn read_decisions(files: [cli.File], county: County) -> Decisions {
   var decided = Decisions()
   for file in files {
     text = read_text(file.path())
+    changes = decision_file.changed_entries(text, county) catch e {
+      fail mistake_in(file.path(), e)
+    }
+
+    if not changes.is_empty() {
+      fail Failure.changed_entries(changes.map(change => located(file.path(), change)))
+    }
+
     decision_file.add_all(edit decided, decision_file.parse(text, county)) catch e {
       fail mistake_in(file.path(), e)
     }
@@ -90,11 +98,21 @@ fn report_error(exit_code: u8, message: Str) -> u8 {
   io.report(exit_code, "households: {system.unquoted_line(message)}")
 }
 
+fn report_changes(messages: [Text]) -> u8 {
+  for message in messages { _ = report_error(2, message) }
+  report_error(
+    2,
+    "correct the page and line of anyone who has moved. "
+      + "If it's still the same person, clearing the cell accepts the change",
+  )
+}
+
 fn main() -> u8 {
   options = cli.read<Options>("households") catch e { return cli.report(e) }
   run(options) catch failure {
     return match failure {
       :bad_input(message) => report_error(2, message)
+      :changed_entries(messages) => report_changes(messages)
       :not_saved(message) => report_error(3, message)
     }
   }

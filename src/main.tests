@@ -295,3 +295,19 @@ test "filled-in results are refused for just the entries that have changed" (see
     expect (read_file("out/links.csv") is not none) == expected.is_empty()
   })
 }
+
+test "clearing the cell accepts a corrected entry, though the old results still show it"
+    with scenarios {
+  with_samples(() => {
+    _ = run_command("1851.csv 1861.csv -o out")
+    edited = filled_in("out/review.csv", "same")
+    write_file("out/review.csv", edited)
+    write_file("1851.csv", sample_1851.replace("Lodger,M,20", "Lodger,M,21"))
+    write_file("d.csv", edited)
+    expect run_command("1851.csv 1861.csv -o out -d d.csv").stderr.ends_with(advice)
+    expect read_file("out/review.csv") == edited
+
+    write_file("d.csv", edited.replace("Thomas Brown, Lodger, M, 20, Ashcombe", ""))
+    expect run_command("1851.csv 1861.csv -o out -d d.csv").stdout.contains("1 confirmed")
+  })
+}

@@ -118,21 +118,24 @@ pub LibraryPen is Cells {
   fn number(edit self, number: Int) { @writer.write_cell("{number}") }
   fn end_row(edit self) { @writer.end_row() }
 
-  // The entry is like "John Smith, Head, M, 41, Ashcombe".
   fn person(edit self, side: Styled, person: Person) {
     people = side.census
     @writer.write_cell(people.pages.words.at(person.page))
     @writer.write_cell(people.lines.words.at(person.line))
     @writer.write_cell(people.label(person.household))
-
-    forename = shown(people.forenames.at(person.forename))
-    surname = shown(people.surnames.at(person.surname))
-    relation = shown(people.relations.at(person.relation))
-    birthplace = shown(people.birthplaces.at(person.birthplace))
-    age = if person.age is some(years) { "{years}" } else { "?" }
-    sex = Char(sex_letter(person.sex))
-    @writer.write_cell("{forename} {surname}, {relation}, {sex}, {age}, {birthplace}")
+    @writer.write_cell(entry_of(people, person))
   }
+}
+
+// How the results show someone, such as "John Smith, Head, M, 41, Ashcombe".
+pub fn entry_of(people: Census, person: Person) -> Text {
+  forename = shown(people.forenames.at(person.forename))
+  surname = shown(people.surnames.at(person.surname))
+  relation = shown(people.relations.at(person.relation))
+  birthplace = shown(people.birthplaces.at(person.birthplace))
+  age = if person.age is some(years) { "{years}" } else { "?" }
+  sex = Char(sex_letter(person.sex))
+  "{forename} {surname}, {relation}, {sex}, {age}, {birthplace}"
 }
 
 inline fn sex_letter(sex: Sex?) -> u8 {

@@ -10,26 +10,36 @@ import cpu/simd512
 // Something in a file that a volunteer has to correct.
 pub data Mistake { file_line: Int, message: Text }
 
-// `positions` says where each required column is in a row of `width` cells.
-pub data Headings { positions: List<Size>, width: Size, end: Size }
+// `positions` says where each required column is in a row of `width` cells, and `optional` where
+// each optional one is, if it's there.
+pub data Headings { positions: List<Size>, optional: List<Size?>, width: Size, end: Size }
 
-// Headings are matched in any case and order, and columns that aren't required are ignored.
-pub fn Headings.new(text: Str, required: [Str]) -> Headings {
+// Headings are matched in any case and order, and columns that aren't asked for are ignored.
+pub fn Headings.new(text: Str, required: [Str], optional: [Str] = []) -> Headings {
   var reader = csv.reader(text, ',')
   _ = reader.next() catch e { fail not_csv(e) }
   names = reader.row.map(name => unicode.trim(name).lower_ascii())
   positions = required.map(column => {
-    position = names.find(column)
+    position_of(column, names)
       else fail Mistake { file_line: 1, message: "there's no column called {column}" }
-    if names[position + 1..].has(column) {
-      fail Mistake { file_line: 1, message: "two columns are called {column}" }
-    }
-
-    Size(position)
   })
 
   start = text.size - text.trim_prefix("\u{feff}").trim_start_chars(ascii_set("\r\n")).size
-  Headings { positions, width: names.size, end: row_end(text, start, start) }
+  Headings {
+    positions,
+    optional: optional.map(column => position_of(column, names)),
+    width: names.size,
+    end: row_end(text, start, start),
+  }
+}
+
+fn position_of(column: Str, names: [Text]) -> Size? {
+  position = try names.find(column)
+  if names[position + 1..].has(column) {
+    fail Mistake { file_line: 1, message: "two columns are called {column}" }
+  }
+
+  Size(position)
 }
 
 // Returns the first end of a row that's after `least`, given that a row begins at `start`.
@@ -77,6 +87,7 @@ type Carry { in_quotes: u64 = 0, at_cell_start: u64 = 1, after_closing: u64 = 0,
 pub type Sheet {
   text: Str,
   positions: [Size],
+  optional: [Size?],
   width: Size,
   end: Size,
   scanned: Size,
@@ -95,6 +106,7 @@ pub fn Sheet.new(text: Str, headings: Headings, start: Size, end: Size) -> Sheet
   Sheet {
     text,
     positions: headings.positions,
+    optional: headings.optional,
     width: headings.width,
     end,
     scanned: start,
@@ -159,6 +171,11 @@ pub inline fn Sheet.cell(self, column: Size) -> Str {
   }
 
   @tidied_cell(@positions[column])
+}
+
+// The same, by its place among the optional columns. It's blank if the file has no such column.
+pub fn Sheet.optional_cell(self, column: Size) -> Str {
+  if @optional[column] is some(position) { @tidied_cell(position) } else { "" }
 }
 
 // The byte is no quote, and no part of a space of any kind.
