@@ -311,3 +311,29 @@ test "clearing the cell accepts a corrected entry, though the old results still 
     expect run_command("1851.csv 1861.csv -o out -d d.csv").stdout.contains("1 confirmed")
   })
 }
+
+fn forgotten(folder: Str, pair: Str) -> CommandResult {
+  refusal(
+    "{folder}/links.csv confirms {pair}, and no decision repeats or contradicts that: "
+      + "pass the missing file with --decisions, or delete links.csv to withdraw the decision"
+  )
+}
+
+fn results_in(folder: Str) -> List<Text?> {
+  ["links", "splits", "review"].map(name => read_file("{folder}/{name}.csv"))
+}
+
+test "leaving out a file of decisions doesn't undo a confirmed link" with scenarios {
+  with_samples(() => {
+    write_renumbered_censuses()
+    write_file("d.csv", decisions_heading + "same,4,10,8,9\n")
+    expect run_command("a.csv b.csv --out o --decisions d.csv") == summary_with(confirmed: 1)
+    before = results_in("o")
+    expect run_command("a.csv b.csv --out o")
+      == forgotten("o", "earlier page 4 line 10 as later page 8 line 9")
+    expect results_in("o") == before
+
+    write_file("e.csv", decisions_heading + "different,4,10,8,9\n")
+    expect run_command("a.csv b.csv --out o --decisions e.csv") == summary_with(confirmed: 0)
+  })
+}
