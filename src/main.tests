@@ -337,3 +337,79 @@ test "leaving out a file of decisions doesn't undo a confirmed link" with scenar
     expect run_command("a.csv b.csv --out o --decisions e.csv") == summary_with(confirmed: 0)
   })
 }
+
+type Few = Int where 0 <= it < 3
+
+// A decision about the people on two lines. It's a `none` if only one line is given.
+type Verdict = same(Few, Few) | different(Few, Few) | only_earlier(Few) | only_later(Few)
+
+fn Verdict.row(self) -> Text {
+  match self {
+    :same(a, b) => "same,1,{a},1,{b}\n"
+    :different(a, b) => "different,1,{a},1,{b}\n"
+    :only_earlier(a) => "none,1,{a},,\n"
+    :only_later(b) => "none,,,1,{b}\n"
+  }
+}
+
+// It says whether these two are one person.
+fn Verdict.settles(self, earlier: Few, later: Few) -> Bool {
+  match self {
+    :same(a, b) => a == earlier or b == later
+    :different(a, b) => a == earlier and b == later
+    :only_earlier(a) => a == earlier
+    :only_later(b) => b == later
+  }
+}
+
+fn Verdict.is_about(self, earlier: [Few], later: [Few]) -> Bool {
+  match self {
+    :same(a, b) | :different(a, b) => earlier.has(a) and later.has(b)
+    :only_earlier(a) => earlier.has(a)
+    :only_later(b) => later.has(b)
+  }
+}
+
+// Writes a census with someone on each line but `missing`, and returns those lines.
+fn write_lines(path: Str, age: Int, missing: Few?) -> List<Few> {
+  lines = List.filled_by(3, line => Few(line)).filter(line => line != missing)
+  rows = lines.map(line => "1,{line},?,{["Ann", "Ruth", "?"][line]},Lee,Head,F,{age},Wick\n")
+  write_file(path, helpers.heading + rows.join(""))
+  lines
+}
+
+data Run { verdicts: List<Verdict>, missing_earlier: Few?, missing_later: Few? }
+
+test "no run drops a confirmed link, unless a decision overrules it" (runs: [Run; 4])
+    with scenarios {
+  set_time_limit(120s)
+  with_samples(() => {
+    var confirmed = List<(Few, Few)>()
+    for run in runs {
+      earlier = write_lines("a.csv", 30, run.missing_earlier)
+      later = write_lines("b.csv", 40, run.missing_later)
+
+      // Leave out any decision that would be a mistake.
+      var given = List<Verdict>(), links = List<(Few, Few)>()
+      for verdict in run.verdicts {
+        is_late = links.any(((a, b)) => verdict.settles(a, b))
+          or (verdict is :same(a, b) and given.any(other => other.settles(a, b)))
+        if is_late or not verdict.is_about(earlier, later) { continue }
+        given.push(verdict)
+        if verdict is :same(a, b) { links.push((a, b)) }
+      }
+
+      write_file("d.csv", decisions_heading + given.map(verdict => verdict.row()).join(""))
+      before = results_in("out")
+      outcome = run_command("a.csv b.csv -o out -d d.csv")
+      lost = confirmed.first_where(((a, b)) => not given.any(verdict => verdict.settles(a, b)))
+      if lost is some((a, b)) {
+        expect outcome == forgotten("out", "earlier page 1 line {a} as later page 1 line {b}")
+        expect results_in("out") == before
+      } else {
+        expect outcome.stdout.contains("and {links.size} confirmed")
+        confirmed = links.sorted()
+      }
+    }
+  })
+}
