@@ -8,7 +8,6 @@
 - **How close is a close rival?** It's taken to be one that's less than 6 points behind, which is odds of about 8 to 1.
 - **How can an illegible relation count neither way?** A relation earns no points, but it shows that a woman may have married. If that turns on an illegible relation, she gets the benefit of the doubt: a surname that she has kept counts for her, and a new one doesn't count against her.
 - **Should rivals be sought in every two households?** Rule 5 only covers the households that are compared, as described below. In the invented county of 242,000, about 6 of 167,000 proposed links have a close rival elsewhere, and about 19 more links are missed. Comparing any two households with a pair that scores 10 would miss none, but takes five times the time and the memory.
-- **Should a run be refused if it leaves out an earlier decision?** It isn't, so that a decision can be withdrawn. If `--decisions` is forgotten, the confirmed links in links.csv are replaced without a warning.
 - **Should a run that can't save one file leave the others alone?** It doesn't, so a full disk can leave a new review.csv beside an old links.csv. The exit code is then 3.
 - **Who else may have married?** A later `Daughter in law`, which also meant a stepdaughter, and a wife who has remarried are both charged for a new surname.
 - **Should a name be compared word by word?** It's compared whole, so `John` and `John William` are quite different, and so are `Ash` and `Somerset Ash`.
@@ -23,6 +22,7 @@
 6. Housemates only ever strengthen a link. One who was born, married or left is never held against it.
 7. A rare name never counts for less than a common one.
 8. A decision that shows its entry is never applied to a different entry.
+9. No run drops a confirmed link from links.csv unless a decision overrules it.
 
 ## Other rules
 - Names are compared without case, accents, spaces, punctuation or initials, and by their first 62 letters. The letters c, k, q and x count as one, and so do i and y, and s and z.
@@ -42,5 +42,6 @@
 - splits.csv only notes that a woman married if she has become a wife, and her two surnames are legible and quite different.
 - A decision about someone who isn't in the census is a mistake, and stops the run.
 - Entries are compared exactly, apart from spaces around the cell and a `'` that was added for a spreadsheet. A file's changed entries are reported before its other mistakes, and take in those whose page and line are no longer in the census. Neither entry's column may be there twice.
+- A confirmed link is contradicted by a `different` for its pair, or by a `none` or another `same` for either of its people, even if the other is no longer in the census. The rows of the old results are matched to decisions by page and line alone.
 - Each file of results is replaced whole, but a run that's interrupted, or can't save one of them, can leave some old and some new. No input is overwritten, and nor is a links.csv or review.csv that can't be understood.
 - In the results, a cell that a spreadsheet would run as a formula, or a page or household that it would turn into a date, starts with a `'`.

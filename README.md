@@ -29,7 +29,9 @@ Write in the `decision` column of review.csv or links.csv, rename the file, and 
 
     tmp/households sample/1851.csv sample/1861.csv --out tmp/results --decisions sample/decisions.csv
 
-A decision is `same`, `different` or `none`. `none` says that someone isn't in the other census, so leave that side's page and line blank. Repeat `--decisions` for each file, and give them all on every run. A decision also counts as evidence about the housemates. The command refuses to overwrite results whose `decision` column holds a decision that it wasn't given. It doesn't notice if you leave out a file that you gave before.
+A decision is `same`, `different` or `none`. `none` says that someone isn't in the other census, so leave that side's page and line blank. Repeat `--decisions` for each file, and give them all on every run. A decision also counts as evidence about the housemates. The command refuses to overwrite results whose `decision` column holds a decision that it wasn't given.
+
+Nor does it replace a links.csv that has a `confirmed` row, unless the decisions that it's given repeat that `same` or contradict it. Pass the missing file, or delete links.csv to withdraw the decision. A forgotten `different` or `none` leaves no trace in links.csv, so it isn't noticed.
 
 The columns `earlier_entry` and `later_entry` are optional, and keep a decision with its people. If one isn't blank, it has to be the entry that the results would now show for that page and line. Otherwise the run stops, writes nothing, and reports every such row in that file. Correct the page and line of anyone who has moved, or clear the cell to accept the change. Rows with no decision aren't checked, and nor is the side that a `none` leaves out.
 
@@ -57,6 +59,7 @@ These are proved of the code that the program runs, for every run that finishes.
 **Links and decisions**
 - Nobody is in two rows of links.csv, and every decision that was accepted stands in those rows, whatever the scores are.
 - A decision is refused as a contradiction just when it contradicts an earlier one, and only a `same` confirms a link.
+- Two people count as decided again just when a decision repeats their `same` or contradicts it. Finding the confirmed rows of the old links.csv, and refusing to replace it, are only tested.
 - Each row of splits.csv is a link.
 
 **Scores**

@@ -36,6 +36,7 @@ fn main() {
   truth = invented.varied_county(1, 258_000, variety)
   io.save("a.csv", truth.earlier.text)
   io.save("b.csv", truth.later.text)
+  io.remove("out/links.csv")  // An earlier trial may have confirmed links there.
   print_timed(() => exec.output("{program} a.csv b.csv -o out", timeout: 5m))
 
   io.save("filled.csv", filled_in(io.read_text("out/review.csv"), truth))

@@ -88,6 +88,20 @@ fn change_in(sheet: Sheet, side: Side, county: County) -> Text? {
   "the {side.entry} is \"{shown}\", but {place_in(sheet, side)} is now \"{now}\""
 }
 
+// Returns the first pair that a links.csv confirms, and that no decision repeats or contradicts.
+pub fn first_forgotten(text: Str, county: County, given: Decisions) -> Text? {
+  rows = read_rows(text, ["status"], usual_piece_size, sheet => {
+    if not sheet.optional_cell(0).equals_no_case_ascii("confirmed")
+        or given.settle(find_person(sheet, :earlier, county), find_person(sheet, :later, county)) {
+      return none
+    }
+
+    some("earlier {place_in(sheet, :earlier)} as later {place_in(sheet, :later)}")
+  })
+
+  (try rows.first()).1
+}
+
 // Adds the decisions in a file to those that are already made.
 pub fn add_all(edit decided: Decisions, entries: [Entry]) {
   claim if succeeds {

@@ -74,6 +74,10 @@ fn refused(folder: Path, refusal: Refusal) -> Failure {
     :has_decisions(name) => :bad_input(
       "{folder}/{name} may have decisions in it: rename it, and pass it with --decisions"
     )
+    :confirms(pair) => :bad_input(
+      "{folder}/links.csv confirms {pair}, and no decision repeats or contradicts that: "
+        + "pass the missing file with --decisions, or delete links.csv to withdraw the decision"
+    )
   }
 }
 

@@ -338,6 +338,15 @@ test "leaving out a file of decisions doesn't undo a confirmed link" with scenar
   })
 }
 
+test "nor does a run that forgets it at the same moment" with scenarios {
+  set_time_limit(120s)
+  with_samples(() => {
+    write_renumbered_censuses()
+    write_file("d.csv", decisions_heading + "same,4,10,8,9\n")
+    check_concurrent("a.csv b.csv -o out", "a.csv b.csv -o out -d d.csv")
+  })
+}
+
 type Few = Int where 0 <= it < 3
 
 // A decision about the people on two lines. It's a `none` if only one line is given.

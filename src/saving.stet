@@ -6,10 +6,10 @@ import ./county { County }
 import ./decision_file
 import ./decisions { Decisions }
 
-pub type Refusal = is_input(name: Text) | has_decisions(name: Text)
+pub type Refusal = is_input(name: Text) | has_decisions(name: Text) | confirms(pair: Text)
 
-// Each file is replaced whole. None is replaced if one is an input, or may hold a decision that
-// isn't among those that were given.
+// Each file is replaced whole. None is replaced if one is an input, may hold a decision that isn't
+// among those that were given, or confirms a link that they say nothing of.
 pub fn save(folder: Path, results: Report, inputs: [Path], county: County, given: Decisions) {
   io.make_folders(folder)
   _lock = io.lock("{folder}/")
@@ -21,9 +21,9 @@ pub fn save(folder: Path, results: Report, inputs: [Path], county: County, given
 
     if output.takes_decisions
         and io.exists(path)
-        and not is_safe_in_pieces(path, output.heading(), county, given)
-        and not is_safe_to_replace(io.read(path), county, given) {
-      fail Refusal.has_decisions(output.file_name)
+        and not is_safe_in_pieces(path, output, county, given)
+        and reason_to_keep(io.read(path), output, county, given) is some(refusal) {
+      fail refusal
     }
   }
 
@@ -34,10 +34,15 @@ pub fn save(folder: Path, results: Report, inputs: [Path], county: County, given
 }
 
 // A file that can't be understood may have decisions in it, such as a misspelled one.
-fn is_safe_to_replace(contents: [u8], county: County, given: Decisions) -> Bool {
-  text = contents.utf8() else return false
-  entries = decision_file.parse(text, county) catch _ { return false }
-  entries.all(entry => given.made.has(entry.decision))
+fn reason_to_keep(contents: [u8], output: Output, county: County, given: Decisions) -> Refusal? {
+  has_decisions = Refusal.has_decisions(output.file_name)
+  text = contents.utf8() else return has_decisions
+  entries = decision_file.parse(text, county) catch _ { return has_decisions }
+  if not entries.all(entry => given.made.has(entry.decision)) { return has_decisions }
+  if output != :links { return none }
+
+  forgotten = decision_file.first_forgotten(text, county, given) catch _ { return has_decisions }
+  Refusal.confirms(try forgotten)
 }
 
 // A quicker way to find that a long file of results is safe, which never holds it all. It cuts the
@@ -45,13 +50,14 @@ fn is_safe_to_replace(contents: [u8], county: County, given: Decisions) -> Bool 
 // cut inside a quoted cell will, it returns false, which settles nothing.
 fn is_safe_in_pieces(
   path: Path,
-  heading: Str,
+  output: Output,
   county: County,
   given: Decisions,
   piece_size: Size = 256 << 10,
 ) -> Bool {
   require piece_size > 0
 
+  heading = output.heading()
   {
     stat = io.stat(path) else return false
     if stat.kind != :file or stat.size <= piece_size { return false }
@@ -66,7 +72,7 @@ fn is_safe_in_pieces(
       cores
         .map(starts, start => {
           piece_as_file(file, start, piece_size, heading) is some(piece)
-            and is_safe_to_replace(piece, county, given)
+            and reason_to_keep(piece, output, county, given) is none
         })
         .all(is_safe => is_safe)
     })

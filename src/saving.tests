@@ -13,8 +13,8 @@ fn verdicts(text: Str, piece_size: Size) -> (Bool, Bool) {
   given = decided([:same(0, 4)])
   io.save("links.csv", text)
   (
-    is_safe_in_pieces("links.csv", Output.links.heading(), both, given, piece_size),
-    is_safe_to_replace(text, both, given),
+    is_safe_in_pieces("links.csv", :links, both, given, piece_size),
+    reason_to_keep(text, :links, both, given) is none,
   )
 }
 
@@ -24,9 +24,16 @@ test "results with no new decision are found to be safe in pieces" {
 }
 
 test "a new decision in any row is noticed, wherever the file is cut" (row: u8, size: u8) {
-  var lines = links.lines().map(line => copy line)
+  var lines = links.split('\n').map(line => copy line)
   lines[1 + row % 16].insert(0, "different")
   expect verdicts(lines.join("\n"), 20 + Int(size)) == (false, false)
+}
+
+test "so is a confirmed link, unless it's the one that was decided again" (row: u8, size: u8) {
+  var lines = links.split('\n').map(line => copy line)
+  lines[1 + row % 16] = lines[1 + row % 16].replace("proposed", "confirmed")
+  is_decided = row % 16 == 0
+  expect verdicts(lines.join("\n"), 20 + Int(size)) == (is_decided, is_decided)
 }
 
 test "pieces are never safe unless the whole file is" (place: u16, kind: u8, size: u8) {

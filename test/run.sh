@@ -11,6 +11,15 @@ grep -q 'and 1 confirmed' printed
 grep -q 'cases for review: 0' printed
 
 code=0
+"$PROGRAM" "$sample/1851.csv" "$sample/1861.csv" --out results 2> errors || code=$?
+[ "$code" = 2 ]
+grep -q 'links.csv confirms earlier page 4 line 9 as later page 8 line 9' errors
+
+rm results/links.csv
+"$PROGRAM" "$sample/1851.csv" "$sample/1861.csv" --out results
+diff -r "$sample/results" results
+
+code=0
 "$PROGRAM" missing.csv "$sample/1861.csv" --out results 2> errors || code=$?
 [ "$code" = 2 ]
 grep -q 'no such file or folder' errors

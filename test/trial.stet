@@ -46,6 +46,7 @@ pub fn run(population: Size) {
   truth = invented.county(1, population)
   io.save("a.csv", truth.earlier.text)
   io.save("b.csv", truth.later.text)
+  io.remove("out/links.csv")  // An earlier trial may have confirmed links there.
   still_here = Set.of(truth.earlier.identities).intersection(Set.of(truth.later.identities)).size
   Console.print("{still_here} people are in both censuses")
 
