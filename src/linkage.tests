@@ -48,6 +48,21 @@ test "nor is one who is written as somebody's wife" {
     == [(0, 0, 14)]
 }
 
+const neighbours: [Str] = ["2,John,Lee,Head,M,70,Wick", "2,Ann,Lee,Wife,F,71,Wick"]
+
+test "nor is one who lives in her father-in-law's house" {
+  earlier: List<Str> = ["1,Keziah,Thackray,Daur,F,14,Ash"]
+  expect links_between(earlier + neighbours, ["1,Keziah,Brown,Daughter in law,F,24,Ash"])
+    == [(0, 0, 14)]
+}
+
+test "an in-law's surname counts for her if she has kept it, in either census" {
+  expect links_between(
+    ["1,Keziah,Brown,Daur-in-law,F,24,Ash", "2,Ruth,Hall,Daur,F,50,Wick"],
+    ["1,Keziah,Brown,Wife,F,34,?", "2,Ruth,Hall,Sister in law,F,60,?"],
+  ) == [(0, 0, 14), (1, 1, 14)]
+}
+
 test "however it's marked, what's illegible gives the links that a ? does" {
   earlier: [Str] = ["1,John,Smith,Head,M,40,Ash", "1,Mary,Smith,Wife,F,38,Ash"]
   unknown = links_between(earlier, ["1,John,?,Head,M,50,?", "1,Mary,?,Wife,F,48,?"])
