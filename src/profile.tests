@@ -91,3 +91,8 @@ test "so is one with a word to spare" {
   expect read_from(each("Head of Family", "Visitor (Sister)")) == (false, true)
   expect read_from(each("Midwife", "Head Nurse", "Housekeeper")) == (false, false)
 }
+
+test "an in-law is in the family of whoever she's an in-law to" {
+  expect read_from(each("Daughter in law", "Daur-in-law", "Wife's sister in law")) == (false, true)
+  expect read_from("Lodger's daughter in law") == (false, false)
+}

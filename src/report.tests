@@ -81,3 +81,11 @@ test "a new surname shows a marriage, and a slip or a blot in the old one doesn'
   expect not is_noted_as_married(surname, copied) and not is_noted_as_married(copied, surname)
   expect is_noted_as_married(copied, "Thackray") == (slip != "?")
 }
+
+test "an in-law isn't a wife for that note, though she may become one" {
+  relations: [Str] = ["Daur", "Daughter in law", "Sister-in-law", "Wife", "?"]
+  (before, after, sex) = (each(relations), each(relations), each("F", "M", "?"))
+  both = helpers.county_of(["1,Ann,Lee,{before},{sex},15,Wick"], ["1,Ann,Moss,{after},F,25,Wick"])
+  expect has_married(both, Move { split: 1, branch: 1, earlier: 0, later: 0 })
+    == (sex != "M" and before is not "Wife" | "?" and after == "Wife")
+}

@@ -57,3 +57,42 @@ test "illegible fields score nothing, even against each other" {
   expect score_of(ann, "?,?,?,?,?,?") == 0 and score_of("?,?,?,?,?,?", "?,?,?,?,?,?") == 0
   expect score_of(ann, "Ann,L?e,Daur,F,25,Wick") == 2 + 0 + 2 + 8 + 2
 }
+
+// Ann's scores with this relation, in either census, beside every kind of entry in the other.
+fn scores_as(relation: Str) -> List<Int> {
+  var scores = List<Int>()
+  for sex in ["F", "M", "?"] {
+    for other in [
+      "Lee,Wife", "Lee,Daur", "Moss,Wife", "Moss,Daur", "Moss,?", "Moss,Sister in law",
+    ] {
+      scores.push(score_of("Ann,Lee,{relation},{sex},15,Wick", "Ann,{other},F,25,Wick"))
+      scores.push(score_of("Ann,{other},F,15,Wick", "Ann,Lee,{relation},{sex},25,Wick"))
+    }
+  }
+
+  scores
+}
+
+test "a daughter or sister in law scores as if her relation were illegible, however it's worded" {
+  set_time_limit(120s)
+  illegible_scores = scores_as("?")
+  for who in ["Daughter", "Daur", "Daur.", "Dau", "Dtr", "Sister", "Sistr", "Sis"] {
+    for in_law in [" in law", "-in-law", " - In  Law.", " inlaw"] {
+      expect scores_as("{who}{in_law}") == illegible_scores
+    }
+  }
+
+  for relation in ["Wife's sister in law", "Daur in law of Lodger", "SISTER-IN-LAW (WIDOW)"] {
+    expect scores_as(relation) == illegible_scores
+  }
+}
+
+test "no other in-law does" {
+  other = each("Son", "Mother", "Brother", "Niece", "Granddaughter", "Grand-daughter")
+  expect scores_as("{other} in law") == scores_as("Daur")
+}
+
+test "and nor does an in-law's relative" {
+  (who, whose) = (each("Wife", "Daur"), each("Son in law", "Sister-in-law"))
+  expect scores_as(each("{whose}'s {who}", "{whose} {who}", "{who} of {whose}")) == scores_as(who)
+}
