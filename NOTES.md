@@ -9,7 +9,7 @@
 - **How can an illegible relation count neither way?** A relation earns no points, but it shows that a woman may have married. If that turns on an illegible relation, she gets the benefit of the doubt: a surname that she has kept counts for her, and a new one doesn't count against her.
 - **Should rivals be sought in every two households?** Rule 5 only covers the households that are compared, as described below. In the invented county of 242,000, about 6 of 167,000 proposed links have a close rival elsewhere, and about 19 more links are missed. Comparing any two households with a pair that scores 10 would miss none, but takes five times the time and the memory.
 - **Should a run that can't save one file leave the others alone?** It doesn't, so a full disk can leave a new review.csv beside an old links.csv. The exit code is then 3.
-- **Who else may have married?** A later `Daughter in law`, which also meant a stepdaughter, and a wife who has remarried are both charged for a new surname.
+- **Who else may have married?** A wife who has remarried is charged for her new surname.
 - **Should a name be compared word by word?** It's compared whole, so `John` and `John William` are quite different, and so are `Ash` and `Somerset Ash`.
 - **May a housemate ever cost a pair some support?** Despite rule 6, that can happen in two ways. A 41st member, even a baby, makes a household an institution. And housemates are paired off best first, so a newcomer can displace a match that lent a little more.
 
@@ -30,6 +30,7 @@
 - A name's rarity is counted over both censuses, among the people for whom that field is legible. Spellings with the same letter pairs, such as Smith and Smyth, are one name. Where two names differ, the commoner sets the weight.
 - An age is from 0 to 130 years, or a number of months, weeks or days, such as `4m`.
 - A woman who isn't a wife in the earlier census, and is one in the later, may have married. Her surname then scores 0, whether or not it has changed. The same goes for someone whose earlier sex is illegible.
+- In either census, a daughter or sister "in law" has her surname scored as if her relation were illegible. Her word starts with `dau`, `dtr` or `sis`, after any `step`, and is joined to `in law` or `inlaw` by spaces or hyphens. A granddaughter in law isn't one, and nor is `Sister in law's daughter`. She isn't a wife for the note in splits.csv.
 - A wife may be anybody's, as in `Son's Wife` or `Wife of Lodger`. The relatives of a lodger, boarder, visitor or servant aren't in the head's family.
 - Someone under 9 in the later census was born since, and is only linked by a volunteer. Even then, the link lends nothing to their housemates.
 - A pair is only proposed if its forename, birth year and sex add up to more than 0. Below -6, it gets nothing from housemates either.

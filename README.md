@@ -68,6 +68,7 @@ These are proved of the code that the program runs, for every run that finishes.
 - An illegible forename, surname, birthplace, age or sex adds 0 to a pair's score, whatever the other census says. A name is illegible if it's blank, or has `?`, `_`, `*` or a square bracket in it. The other ways of marking one are only tested, and so is that an ordinary name is legible.
 - Making an age or a sex illegible changes no other field's points. The exception is a man beside someone who may be a later wife, since he may then be a bride.
 - Making a relation illegible never lowers a pair's own score, or raises it above what a legible relation could give.
+- A daughter or sister in law gives a pair the same score of its own as an illegible relation would.
 - A smaller count of people never gives a name less weight, and of two names with the same letter pairs, the heavier never scores less. Counting the people is only tested.
 
 **Rivals and review**
@@ -76,7 +77,7 @@ These are proved of the code that the program runs, for every run that finishes.
 - In two households that are compared, a pair that scores enough and is borne out is linked, unless a volunteer says otherwise or another candidate shares one of its people.
 
 These are only tested:
-- Reading the files, which includes recognising an illegible age, sex, relation or household, and who is a wife.
+- Reading the files, which includes recognising an illegible age, sex, relation or household, and who is a wife or an in-law.
 - Checking the entries beside a decision.
 - Turning a name into its letter pairs, and counting the people who have it.
 - The score that a link needs, who was born since, and who counts as a housemate or as one of the head's family. The proofs take these as the code gives them.

@@ -31,7 +31,8 @@ pub data Profile {
 }
 
 // Whether an entry fits a bride. In the earlier census, that's someone who is neither a man nor a
-// wife. In the later one, it's a wife. It's unclear if that turns on an illegible relation.
+// wife. In the later one, it's a wife. It's unclear if that turns on an illegible relation, or on
+// an in-law, since the words were also used for a stepdaughter.
 pub type Bride = no | unclear | fits
 
 pub inline fn both_fit(a: Bride, b: Bride) -> Bool { (a == :fits) & (b == :fits) }
@@ -260,6 +261,21 @@ pub proof fn a_blotted_relation_costs_nothing(
     == max(points_with(profiles, whole, side, other), points_with(profiles, opposite, side, other))
 }
 
+// A daughter or sister in law scores just as she would if her relation were illegible.
+pub proof fn an_in_law_scores_as_a_blot_does(
+  profiles: Profiles,
+  person: Person,
+  role: Role,
+  names: FullName,
+  side: Side,
+  other: Brief,
+) {
+  require role.is_in_law
+
+  claim points_with(profiles, Brief(person, role, names, side), side, other)
+    == points_with(profiles, Brief(person, none, names, side), side, other)
+}
+
 spec fn points_with(profiles: Profiles, ours: Brief, side: Side, other: Brief) -> Int {
   if side == 0 {
     score.of_pair(profiles, ours, other)
@@ -272,6 +288,7 @@ spec fn points_with(profiles: Profiles, ours: Brief, side: Side, other: Brief) -
 inline fn Bride.of(sex: Sex?, role: Role?, side: Side) -> Bride {
   if side == 0 and sex == :male { return :no }
   known = role else return :unclear
+  if known.is_in_law { return :unclear }
   if known.is_wife == (side == 1) { :fits } else { :no }
 }
 

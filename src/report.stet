@@ -5,7 +5,6 @@ import ./decisions { Decisions }
 import ./housemates { Candidate }
 import ./linkage { Linkage, keep_the_rules }
 import ./pen { Cells, LibraryPen, Pen, Styled }
-import ./profile { both_fit }
 import ./quick_score
 import ./review { Question }
 import ./score
@@ -165,8 +164,11 @@ fn Report.write_people<T: Cells>(self, earlier: Size, later: Size, edit out: T) 
 }
 
 fn has_married(county: County, move: Move) -> Bool {
+  (before, after) = (county.earlier.people[move.earlier], county.later.people[move.later])
   (earlier, later) = (county.profiles.earlier[move.earlier], county.profiles.later[move.later])
-  both_fit(earlier.bride, later.bride)
+  before.sex != :male
+    and county.earlier.role(before)?.is_wife == false
+    and county.later.role(after)?.is_wife == true
     and quick_score.surname_as_written(county.profiles, earlier, later) == score.unlike_surname
 }
 

@@ -1,13 +1,14 @@
 // Reads what an enumerator wrote in the column for the relation to the head of the household.
 import ./legibility { is_illegible }
 
-// A wife may be anybody's. The family is the head's.
-pub data Role { is_wife: Bool, is_in_family: Bool }
+// A wife may be anybody's, and so may an in-law, who is a daughter or a sister "in law". The family
+// is the head's.
+pub data Role { is_wife: Bool, is_in_family: Bool, is_in_law: Bool = false }
 
 // Returns none if the relation is illegible.
 pub fn Role.of(relation: Str) -> Role? {
   if is_illegible(relation) { return none }
-  Wording { who, whose } = take Wording(relation)
+  Wording { who, whose, is_in_law } = take Wording(relation)
 
   // In "Wife Sister", it's the last word that says who she is.
   kinship = who.last_where(word => word == "wife" or is_kin(word))
@@ -15,11 +16,12 @@ pub fn Role.of(relation: Str) -> Role? {
   Role {
     is_wife: kinship is some(word) and word == "wife",
     is_in_family: who == ["head"] or (kinship is not none and not is_outsiders),
+    is_in_law,
   }
 }
 
 // In both "Lodger's Wife" and "Wife of Lodger", `who` is the wife and `whose` is the lodger.
-data Wording { who: List<Text> = [], whose: List<Text> = [] }
+data Wording { who: List<Text> = [], whose: List<Text> = [], is_in_law: Bool }
 
 const word_breaks = ascii_set(" -.,()/\"")
 
@@ -27,13 +29,25 @@ fn Wording.new(relation: Str) -> Wording {
   plain = relation.lower_ascii().replace("'", "").replace("’", "")
   words = plain.split_in(word_breaks).filter(word => not word.is_empty())
   end = words.find_where(word => word is "of" | "to") else words.size
-  var wording = Wording {}
+  var wording = Wording { is_in_law: says_in_law(words[..end]) }
   for at, word in words {
     is_owner = at >= end or (at + 1 < end and word.ends_with("s"))
     if is_owner { wording.whose.push(word) } else { wording.who.push(word) }
   }
 
   wording
+}
+
+// The words for a daughter or a sister start like this.
+const in_law_words: [Str] = ["dau", "dtr", "sis"]
+
+// As elsewhere, the last word for a relative says who she is, so "Sister in law Daur" isn't one.
+fn says_in_law(words: [Str]) -> Bool {
+  spaced = "{words.join(" ")} ".replace(" inlaw ", " in law ")
+  (before, some(after)) = spaced.cut_text(" in law ") else return false
+  who = before.replace("grand ", "grand").words().last() else return false
+  in_law_words.any(each => who.trim_prefix("step").starts_with(each))
+    and not after.words().any(word => word == "wife" or is_kin(word))
 }
 
 // A word is for a relative if it starts like this, after any "grand" or "step".
