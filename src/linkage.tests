@@ -117,3 +117,15 @@ fn with_name(rows: [Text], name: Str) -> List<Text> {
 fn spelled_freely(rows: [Text], edit rng: random.Rng) -> List<Text> {
   rows.flat_map(row => with_name([row], helpers.one_of(edit rng, ["Sims", "Syms", "Zimz"])))
 }
+
+test "a middle name in only one census doesn't lose the link" {
+  expect links_between(["1,John,Thackray,Head,M,30,Ash"], ["1,John William,Thackray,Head,M,40,Ash"])
+    == [(0, 0, 16)]
+}
+
+test "initials and short forms don't hide that, but two different middle names still count" {
+  expect links_between(
+    ["1,Jno Frederick,Thackray,Head,M,30,Ash", "2,Ann Elizabeth,Lee,Head,F,60,Wick"],
+    ["1,John T,Thackray,Head,M,40,Ash", "2,Ann Charlotte,Lee,Head,F,70,Wick"],
+  ) == [(0, 0, 17)]
+}
