@@ -1,5 +1,7 @@
+import random
 import ./helpers { census_of }
 import ./profile { Profiles }
+import ./quick_score
 import ./spelling { Signature }
 
 fn named(key: Str) -> Name { Name { signature: Signature(key), weight: 20 } }
@@ -95,4 +97,68 @@ test "no other in-law does" {
 test "and nor does an in-law's relative" {
   (who, whose) = (each("Wife", "Daur"), each("Son in law", "Sister-in-law"))
   expect scores_as(each("{whose}'s {who}", "{whose} {who}", "{who} of {whose}")) == scores_as(who)
+}
+
+// Words as they're written, and in full. Maryann has the letter pairs of Mary Ann, and Ana has
+// those of Ana Na.
+const forename_words: [(Str, Str)] = [
+  ("John", "john"),
+  ("Jno", "john"),
+  ("Johnn", "johnn"),
+  ("Wm.", "william"),
+  ("Mary", "mary"),
+  ("MARI", "mari"),
+  ("Polly", "mary"),
+  ("Ann", "ann"),
+  ("Maryann", "maryann"),
+  ("Ana", "ana"),
+  ("Na", "na"),
+  ("Anana", "anana"),
+  ("H.", ""),
+]
+
+// A forename as it's written, and its names in full, without initials.
+fn any_forename(edit rng: random.Rng) -> (Text, List<Text>) {
+  words = List.filled_by(1 + rng.below(3), _ => forename_words[rng.below(forename_words.size)])
+  (
+    words.map(word => word.0).join(helpers.one_of(edit rng, [" ", "-", "  "])),
+    words.map(word => copy word.1).filter(name => not name.is_empty()),
+  )
+}
+
+test "a forename scores as a whole, or as the closest drift if it only has names added" (
+  seed: Int,
+) {
+  var rng = random.new(seed)
+  count = 16
+  forenames = List.filled_by(2 * count, _ => any_forename(edit rng))
+  rows = forenames.map(forename => "1,{forename.0},?,?,?,?,?")
+  profiles = Profiles(
+    census_of(rows[..count].map(row => row[..])),
+    census_of(rows[count..].map(row => row[..])),
+  )
+
+  wholes = forenames.filter(each => not each.1.is_empty()).map(each => Signature(each.1.join("")))
+  for a, earlier in profiles.earlier {
+    for b, later in profiles.later {
+      var expected = 0
+      both = [forenames[a].1, forenames[count + b].1].sorted_by(names => names.size)
+      if not both[0].is_empty() {
+        (short, long) = (Signature(both[0].join("")), Signature(both[1].join("")))
+        bearers = max(wholes.count(each => each == short), wholes.count(each => each == long))
+        weight = max(profile.points_for_odds(wholes.size, bearers), 2)
+        expected = likeness_points(short.overlap(long), weight, unlike_forename)
+        if both[0].size == 1 and both[1].size > 1 and Signature(both[1][0]) == short {
+          expected = max(expected, weight - weight / 4)
+        }
+      }
+
+      expect pair(profiles.full(earlier), profiles.full(later)) == expected
+      expect quick_score.forename(profiles, earlier, later) == expected
+    }
+  }
+}
+
+test "a surname or a birthplace is only compared whole" {
+  expect score_of(ann, "Ann,Lee Thackray,Daur,F,25,Wick Somerset") == 2 - 12 + 2 + 8 - 8
 }
