@@ -10,7 +10,7 @@
 - **Should rivals be sought in every two households?** Rule 5 only covers the households that are compared, as described below. In the invented county of 242,000, about 6 of 167,000 proposed links have a close rival elsewhere, and about 19 more links are missed. Comparing any two households with a pair that scores 10 would miss none, but takes five times the time and the memory.
 - **Should a run that can't save one file leave the others alone?** It doesn't, so a full disk can leave a new review.csv beside an old links.csv. The exit code is then 3.
 - **Who else may have married?** A wife who has remarried is charged for her new surname.
-- **Should a name be compared word by word?** It's compared whole, so `John` and `John William` are quite different, and so are `Ash` and `Somerset Ash`.
+- **Should a surname or a birthplace be compared word by word?** It's compared whole, so `Ash` and `Somerset Ash` are quite different.
 - **May a housemate ever cost a pair some support?** Despite rule 6, that can happen in two ways. A 41st member, even a baby, makes a household an institution. And housemates are paired off best first, so a newcomer can displace a match that lent a little more.
 
 ## Rules that must always hold
@@ -27,7 +27,8 @@
 ## Other rules
 - Names are compared without case, accents, spaces, punctuation or initials, and by their first 62 letters. The letters c, k, q and x count as one, and so do i and y, and s and z.
 - Common short and pet forenames, such as Wm and Polly, are read as the full name.
-- A name's rarity is counted over both censuses, among the people for whom that field is legible. Spellings with the same letter pairs, such as Smith and Smyth, are one name. Where two names differ, the commoner sets the weight.
+- With initials left out and short forms in full, one forename may be a single name and the other several. If the first of those has the single name's letter pairs, they score ¾ of the commoner one's weight, unless they already score more. Spaces, hyphens, full stops and commas part names, so `Mary-Ann` is two and `Maryann` is one. Any other two forenames are compared whole, as `John William` is with `William` or `John Henry`.
+- A name's rarity is counted over both censuses, among the people for whom that field is legible. Whole names with the same letter pairs, such as Smith and Smyth, or Mary Ann and Maryann, are counted together. Where two names differ, the commoner sets the weight.
 - An age is from 0 to 130 years, or a number of months, weeks or days, such as `4m`.
 - A woman who isn't a wife in the earlier census, and is one in the later, may have married. Her surname then scores 0, whether or not it has changed. The same goes for someone whose earlier sex is illegible.
 - In either census, a daughter or sister "in law" has her surname scored as if her relation were illegible. Her word starts with `dau`, `dtr` or `sis`, after any `step`, and is joined to `in law` or `inlaw` by spaces or hyphens. A granddaughter in law isn't one, and nor is `Sister in law's daughter`. She isn't a wife for the note in splits.csv.

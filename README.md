@@ -46,6 +46,8 @@ Two points double the odds that two entries are one person. An illegible field s
 | Birth year | 8 | 7, 4, 1, -1 and so on | down to -32 |
 | Sex | 2 | | -12 |
 
+A forename with middle names added, such as `John William` for `John`, is the closest drift, and scores ¾.
+
 Each matching housemate adds half of their points for forename, birth year and sex, or a quarter if they aren't a relative, up to 40 in all. The score that a link needs grows with the county, from 14 among a handful of people to 40 among 270,000. A link also has to be 6 points ahead of every rival. NOTES.md has the finer rules.
 
 ## Speed and accuracy
@@ -69,7 +71,7 @@ These are proved of the code that the program runs, for every run that finishes.
 - Making an age or a sex illegible changes no other field's points. The exception is a man beside someone who may be a later wife, since he may then be a bride.
 - Making a relation illegible never lowers a pair's own score, or raises it above what a legible relation could give.
 - A daughter or sister in law gives a pair the same score of its own as an illegible relation would.
-- A smaller count of people never gives a name less weight, and of two names with the same letter pairs, the heavier never scores less. Counting the people is only tested.
+- A smaller count of people never gives a name less weight, and of two names with the same letter pairs, and the same first name if they have several, the heavier never scores less. Counting the people is only tested.
 
 **Rivals and review**
 - A link is only proposed if it scores enough, is borne out by its own fields, and every close rival has been settled by another link or by a volunteer. That covers anyone in the other census whose own entry comes close, unless they were born since, and anyone who comes close with the help of housemates, in two households that are compared.
@@ -79,7 +81,7 @@ These are proved of the code that the program runs, for every run that finishes.
 These are only tested:
 - Reading the files, which includes recognising an illegible age, sex, relation or household, and who is a wife or an in-law.
 - Checking the entries beside a decision.
-- Turning a name into its letter pairs, and counting the people who have it.
+- Turning a name into its letter pairs, finding the first of several forenames, and counting the people who have it.
 - The score that a link needs, who was born since, and who counts as a housemate or as one of the head's family. The proofs take these as the code gives them.
 - Which households split, how the review is put into cases, the doubt that's given for each pair, and the note that a woman married.
 - Writing the rows out, and never overwriting a volunteer's work.

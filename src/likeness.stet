@@ -5,7 +5,7 @@
 import masks
 import parallel
 import cpu/simd512
-import ./profile { Measures, NameNumber, Names, PairCount }
+import ./profile { Measures, NameNumber, Names, PairCount, Stem, stems_match }
 import ./score
 import ./spelling { Signature, Slot, slot_count, spare_slot }
 
@@ -18,7 +18,7 @@ type Counts = [u8; lanes]
 pub data Likeness { name: NameNumber, points: i8 }
 
 // An illegible name has no pairs.
-data Probe { name: NameNumber, first_four: u32, pair_count: PairCount, weight: u8 }
+data Probe { name: NameNumber, first_four: u32, pair_count: PairCount, weight: u8, stem: Stem }
 
 inline fn Probe.four_count(self) -> Size { (Size(@pair_count) + 3) / 4 }
 
@@ -39,6 +39,7 @@ spec fn Probe.is_of(self, names: Names, slots: [Four]) -> Bool {
   @name < names.count()
     and @pair_count == names.measures[@name].pair_count
     and @weight == names.measures[@name].weight
+    and @stem == names.measures[@name].stem
     and @first_four + @four_count() <= slots.size
     and every at in @first_four..@first_four + @four_count() {
       is_four_of(slots[at], names.signatures[@name], at - @first_four)
@@ -78,8 +79,8 @@ fn add_slots(names: Names, name: NameNumber, edit slots: List<Four>) -> Probe {
   claim slots.size >= old slots.size
   claim every at in 0..old slots.size { slots[at] == (old slots)[at] }
 
-  Measures { pair_count, weight } = names.measures[name]
-  probe = Probe { name, first_four: u32(slots.size), pair_count, weight }
+  Measures { pair_count, weight, stem } = names.measures[name]
+  probe = Probe { name, first_four: u32(slots.size), pair_count, weight, stem }
   ours = names.signatures[name].slots()
   for four in 0..probe.four_count() {
     next: Four = [ours[4 * four], ours[4 * four + 1], ours[4 * four + 2], ours[4 * four + 3]]
@@ -96,6 +97,7 @@ type Tile {
   has_slot: [Counts; spare_slot + 1] = [[0; lanes]; spare_slot + 1],
   pair_counts: Counts = [0; lanes],
   weights: Counts = [0; lanes],
+  stems: [Stem; lanes] = [0; lanes],
 }
 
 spec fn Tile.holds(self, names: Names, numbers: [NameNumber]) -> Bool {
@@ -103,6 +105,7 @@ spec fn Tile.holds(self, names: Names, numbers: [NameNumber]) -> Bool {
     number < names.count()
       and @pair_counts[lane] == names.measures[number].pair_count
       and @weights[lane] == names.measures[number].weight
+      and @stems[lane] == names.measures[number].stem
       and every slot in 0..spare_slot + 1 {
         @has_slot[slot][lane] == Int(names.signatures[number].has(slot))
       }
@@ -118,6 +121,7 @@ inline fn Tile.new(names: Names, numbers: [NameNumber]) -> Tile {
       numbers[done] < names.count()
         and tile.pair_counts[done] == names.measures[numbers[done]].pair_count
         and tile.weights[done] == names.measures[numbers[done]].weight
+        and tile.stems[done] == names.measures[numbers[done]].stem
     }
 
     invariant every slot in 0..spare_slot + 1 {
@@ -126,9 +130,10 @@ inline fn Tile.new(names: Names, numbers: [NameNumber]) -> Tile {
       }
     }
 
-    Measures { pair_count, weight } = names.measures[number]
+    Measures { pair_count, weight, stem } = names.measures[number]
     tile.pair_counts[lane] = pair_count
     tile.weights[lane] = weight
+    tile.stems[lane] = stem
     mark_slots(names.signatures[number], pair_count, lane, edit tile.has_slot)
   }
 
@@ -386,6 +391,7 @@ spec fn Probe.is_measured_in(self, names: Names) -> Bool {
   @name < names.count()
     and @pair_count == names.measures[@name].pair_count
     and @weight == names.measures[@name].weight
+    and @stem == names.measures[@name].stem
 }
 
 inline fn Query.is_like_any(
@@ -403,10 +409,15 @@ inline fn Query.is_like_any(
     result or tile.weights[lane] == 0 or probe.weight == 0 or @points(lane, probe.name) == @unlike
   }
 
-  alike = masks.bitmask_x64(k => {
+  var alike = masks.bitmask_x64(k => {
     twice = common[k] +% common[k]
     twice +% twice >= tile.pair_counts[k] +% probe.pair_count
   })
+
+  // Only forenames have stems, so the other fields skip this.
+  if probe.stem != 0 {
+    alike |= masks.bitmask_x64(k => stems_match(probe.stem, tile.stems[k]))
+  }
 
   prove every lane in 0..@numbers.size {
     (alike & used_lanes) != 0
@@ -429,7 +440,9 @@ inline fn Query.score(self, tile: Tile, probe: Probe, common: Counts) -> Row {
   var points: Row = [0; lanes]
   for k in 0..lanes {
     weight = min(tile.weights[k], probe.weight)
-    points[k] = lane_points(common[k], tile.pair_counts[k] +% probe.pair_count, weight, @unlike)
+    together = tile.pair_counts[k] +% probe.pair_count
+    has_stem = stems_match(probe.stem, tile.stems[k])
+    points[k] = lane_points(common[k], together, has_stem, weight, @unlike)
     prove if k < @numbers.size { points[k] == @points(k, probe.name) } by {
       score.names_by_counts(@names, @numbers[k], probe.name, @unlike, common[k])
     }
@@ -481,9 +494,9 @@ inline fn Query.note(
 
 const batch_size = 64
 
-inline fn lane_points(common: u8, together: u8, weight: u8, unlike: i8) -> i8 {
+inline fn lane_points(common: u8, together: u8, has_stem: Bool, weight: u8, unlike: i8) -> i8 {
   claim if 2 * common <= together <= 2 * spelling.max_pairs and weight <= profile.max_weight {
-    result == score.of_counts(common, together, weight, unlike)
+    result == score.of_counts(common, together, has_stem, weight, unlike)
   }
 
   differing = together -% common -% common
@@ -491,7 +504,7 @@ inline fn lane_points(common: u8, together: u8, weight: u8, unlike: i8) -> i8 {
   var points = if differing <= common +% common { i8(0) } else { unlike }
   points = if twice <= common +% common +% common { i8.wrap(weight >> 2) } else { points }
   points = if differing <= common { i8.wrap(weight >> 1) } else { points }
-  points = if twice <= common { i8.wrap(weight -% (weight >> 2)) } else { points }
+  points = if (twice <= common) | has_stem { i8.wrap(weight -% (weight >> 2)) } else { points }
   points = if differing == 0 { i8.wrap(weight) } else { points }
   if weight == 0 { 0 } else { points }
 }
@@ -503,14 +516,27 @@ pub type Class = u8 where it < lanes
 // What each earlier name could score against the later names of each class, at most.
 pub data Ceilings { class_of: List<Class>, of_name: List<Row> }
 
+// Forenames of several names have the last classes to themselves. Among the Williams, John William
+// would lift the ceiling of that whole class for every John.
+const classes_for_several = 16
+
 // Gives each name the class of the common one that it's most like. Any classes would give the same
 // results, but these keep the ceilings low.
 pub fn classes(names: Names, common: [NameNumber]) -> List<Class> {
   claim result.size == names.count()
   claim every name, class in result { (class == 0) == (name == profile.illegible) }
 
-  heads = common.first_items(lanes - 1).map(number => names.signatures[number])
-  var class_of = parallel.map(names.signatures, signature => nearest_class(signature, heads))
+  singles = common.filter(number => names.get(number)?.first is none)
+  reserved = if singles.size < common.size { classes_for_several } else { 0 }
+  heads = singles.first_items(lanes - 1 - reserved).map(number => names.signatures[number])
+  var class_of = parallel.filled_by(names.count(), number => {
+    if names.get(u32(number))?.first is some(first) {
+      Class(lanes - 1 - nearest_class(first, heads) % classes_for_several)
+    } else {
+      nearest_class(names.signatures[number], heads)
+    }
+  })
+
   class_of[profile.illegible] = 0
   class_of
 }

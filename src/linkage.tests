@@ -3,9 +3,7 @@ import /test/invented
 import ./census
 import ./helpers { county_of, decided }
 
-test "an invented county's people are mostly found, and seldom mistaken" {
-  set_time_limit(120s)
-  truth = invented.county(each(1, 2), 1500)
+fn expect_accuracy(truth: invented.Transcripts) {
   (earlier, later) = (truth.earlier.identities, truth.later.identities)
   both = County(census.parse(truth.earlier.text), census.parse(truth.later.text))
   found = link(both, Decisions()).links.map((a, b) => earlier[a] == later[b])
@@ -14,6 +12,21 @@ test "an invented county's people are mostly found, and seldom mistaken" {
   right = found.count(is_right => is_right)
   expect 100 * right >= 85 * still_here
   expect 100 * right >= 99 * found.size
+}
+
+test "an invented county's people are mostly found, and seldom mistaken" {
+  set_time_limit(120s)
+  expect_accuracy(invented.county(each(1, 2), 1500))
+}
+
+test "that's still so if half of them have a middle name in only one census" {
+  set_time_limit(120s)
+  expect_accuracy(invented.varied_county(1, 1500, invented.Variety {
+    surnames: 200,
+    parishes: 22,
+    middle_name_chance: 1.0,
+    omission_chance: 0.5,
+  }))
 }
 
 test "a confirmed link stands though nothing in it matches" {

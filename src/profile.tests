@@ -33,12 +33,14 @@ fn profiles_of(earlier: [Text], later: [Text]) -> List<Profile> {
 // One field's name for everyone in both censuses, worked out a person at a time.
 fn plain_names(keys: [Text?]) -> List<Name?> {
   population = keys.count(key => key is not none)
-  signatures = keys.map(key => key.map(legible => Signature(legible)))
-  signatures.map(signature => {
-    legible = try signature
+  signatures = keys.map(key => key.map(legible => Signature(legible.replace(" ", ""))))
+  keys.map(key => {
+    words = (try key).words().list()
+    signature = Signature(words.join(""))
     Name {
-      signature: legible,
+      signature,
       weight: weight_of(signatures.count(other => other == signature), population),
+      first: if words.size > 1 { Signature(words[0]) } else { none },
     }
   })
 }

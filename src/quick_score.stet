@@ -70,7 +70,8 @@ inline fn name_points(names: Names, a: NameNumber, b: NameNumber, unlike: i8) ->
   together = Int(ours.pair_count) + theirs.pair_count
   step = steps.starts[together * pair_counts + common]
   prove step == weights * step_of(together, common)
-  points = points_by_step[Int(step) + min(ours.weight, theirs.weight)]
+  least_step = weights * closest_drift * Int(profile.stems_match(ours.stem, theirs.stem))
+  points = points_by_step[max(Int(step), least_step) + min(ours.weight, theirs.weight)]
   if points < 0 { unlike } else { points }
 }
 
@@ -84,6 +85,7 @@ pub proof fn heavier_names_score_no_less(
 ) {
   require illegible < light < names.count(), heavy < names.count(), other < names.count()
   require names.signatures[light] == names.signatures[heavy]
+  require names.measures[light].stem == names.measures[heavy].stem
   require names.measures[light].weight <= names.measures[heavy].weight
 
   claim name_points(names, light, other, unlike) <= name_points(names, heavy, other, unlike)
@@ -109,6 +111,8 @@ fn Steps.new() -> Steps {
     starts: List.filled_by(count, at => u8(weights * step_of(at / pair_counts, at % pair_counts))),
   }
 }
+
+const closest_drift = 4
 
 // From 0 for unlike names, to 5 for the same.
 fn step_of(together: Size, common: Size) -> Int {

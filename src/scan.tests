@@ -59,7 +59,12 @@ fn any_profiles(edit rng: Rng, count: Size, name_count: Size) -> List<Brief> {
 
 fn any_county(seed: Int, earlier: Size, later: Size, most_names: Size = 30) -> Profiles {
   var rng = random.new(seed), names: List<Name?> = [none]
-  for _ in 0..1 + rng.below(most_names) { names.push(any_name(edit rng)) }
+  for _ in 0..1 + rng.below(most_names) {
+    // Some are several names, and start with another of them, however unlike it they are.
+    first = if rng.chance(0.3) { names[rng.below(names.size)]?.signature } else { none }
+    names.push(any_name(edit rng).map(name => Name { ..name, first }))
+  }
+
   Profiles.made_up(
     Names(names),
     any_profiles(edit rng, earlier, names.size),
@@ -139,8 +144,20 @@ test "the samples" {
   expect in_order(profiles, no_floor) == plain_shortlist(profiles, no_floor)
 }
 
-test "an invented county" {
-  county = invented.county(1, 300)
+test "an invented county, with and without middle names" {
+  variety = invented.Variety {
+    surnames: 120,
+    parishes: 20,
+    middle_name_chance: 0.5,
+    omission_chance: 0.3,
+  }
+
+  county = if each(false, true) {
+    invented.varied_county(1, 300, variety)
+  } else {
+    invented.county(1, 300)
+  }
+
   profiles = Profiles(census.parse(county.earlier.text), census.parse(county.later.text))
   expect in_order(profiles, no_floor) == plain_shortlist(profiles, no_floor)
 }

@@ -50,11 +50,22 @@ inline fn name_points(earlier: Name?, later: Name?, unlike: Int) -> Int {
   claim if earlier is none or later is none { result == 0 }
 
   (some(a), some(b)) = (earlier, later) else return 0
-  likeness_points(a.signature.overlap(b.signature), min(a.weight, b.weight), unlike)
+  (overlap, weight) = (a.signature.overlap(b.signature), Int(min(a.weight, b.weight)))
+
+  // Middle names are the closest drift. Only the very same letter pairs score more.
+  has_middle_names = starts_with(a, b) or starts_with(b, a)
+  if has_middle_names and overlap.differing > 0 { return weight - weight / 4 }
+  likeness_points(overlap, weight, unlike)
+}
+
+// A forename of several names starts with a single one, as John William does with John.
+inline fn starts_with(several: Name, single: Name) -> Bool {
+  single.first is none and several.first == single.signature
 }
 
 pub proof fn heavier_names_score_no_less(light: Name, heavy: Name, other: Name, unlike: Int) {
-  require light.signature == heavy.signature, light.weight <= heavy.weight
+  require light.signature == heavy.signature, light.first == heavy.first
+  require light.weight <= heavy.weight
 
   claim name_points(light, other, unlike) <= name_points(heavy, other, unlike)
   claim name_points(other, light, unlike) <= name_points(other, heavy, unlike)
@@ -173,19 +184,30 @@ pub proof fn names_by_counts(names: Names, a: NameNumber, b: NameNumber, unlike:
   claim of_names(names, a, b, unlike) == of_counts(
     common,
     ours.pair_count + theirs.pair_count,
+    profile.stems_match(ours.stem, theirs.stem),
     min(ours.weight, theirs.weight),
     unlike,
   )
 
   spelling.shared_is_at_most_either(names.signatures[a], names.signatures[b], spelling.bit_count)
+  if a != illegible and b != illegible {
+    names.stems_tell_first_names(a, b)
+    names.stems_tell_first_names(b, a)
+  }
 }
 
 // `together` is how many letter pairs the one name has, plus how many the other has.
-pub spec fn of_counts(common: Int, together: Int, weight: Int, unlike: Int) -> Int {
+pub spec fn of_counts(
+  common: Int,
+  together: Int,
+  stems_match: Bool,
+  weight: Int,
+  unlike: Int,
+) -> Int {
   differing = together - 2 * common
   if weight == 0 { return 0 }
   if differing == 0 { return weight }
-  if 2 * differing <= common { return weight - weight / 4 }
+  if 2 * differing <= common or stems_match { return weight - weight / 4 }
   if differing <= common { return weight / 2 }
   if 2 * differing <= 3 * common { return weight / 4 }
   if differing <= 2 * common { 0 } else { unlike }

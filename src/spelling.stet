@@ -8,7 +8,7 @@ import ./legibility { is_illegible }
 pub fn key(name: Str) -> Text? {
   claim if is_illegible(name) { result is none }
 
-  if is_one_word(name) { name.lower_ascii() } else { joined(words_of(name)) }
+  if is_one_word(name) { name.lower_ascii() } else { joined(words_of(name), "") }
 }
 
 const ascii_letters = ascii_set_where(byte => byte.is_letter())
@@ -18,20 +18,21 @@ fn is_one_word(name: Str) -> Bool {
   name.size > 1 and name.skip(0, ascii_letters) == name.size and not is_illegible(name)
 }
 
-// The same for a forename, whose short and pet forms are written out in full.
+// The same for a forename, whose short and pet forms are written out in full. If it's several
+// names, they have spaces between them.
 pub fn forename_key(name: Str) -> Text? {
   claim if is_illegible(name) { result is none }
 
   if is_one_word(name) { return in_full(name.lower_ascii()) }
-  joined(words_of(name).map(word => in_full(word)))
+  joined(words_of(name).map(word => in_full(word)), " ")
 }
 
 fn in_full(take word: Text) -> Text {
   if full_forenames.get(word) is some(full) { full } else { word }
 }
 
-fn joined(words: [Text]) -> Text? {
-  if words.is_empty() { none } else { words.join("") }
+fn joined(words: [Text], separator: Str) -> Text? {
+  if words.is_empty() { none } else { words.join(separator) }
 }
 
 const word_breaks = ascii_set(" \t\r\n.,-")
@@ -137,6 +138,14 @@ pub fn Signature.new(key: Str) -> Signature {
   }
 
   Signature { bits }
+}
+
+// The signature of a whole key, and if it's several names, that of the first.
+pub data Signatures { whole: Signature, first: Signature? }
+
+pub fn Signatures.new(key: Str) -> Signatures {
+  (first, some(_)) = key.cut(' ') else return Signatures { whole: Signature(key), first: none }
+  Signatures { whole: Signature(key.replace(" ", "")), first: Signature(first) }
 }
 
 pub fn Signature.blank() -> Signature {

@@ -2,13 +2,13 @@ expect key("O'Brien") == "obrien" and key("Nether-Wick, Wessex") == "netherwickw
 expect key("BRONTË") == "bronte" and key("Иванов") == "иванов"
 expect ["", "?", "Sm?th", "[illegible]", "J.", "J. H.", "123"].all(name => key(name) is none)
 
-expect forename_key("Wm. H.") == "william" and forename_key("Polly Anne") == "maryann"
+expect forename_key("Wm. H.") == "william" and forename_key("Polly Anne") == "mary ann"
 expect key("Will") == "will"
 
 test "a name of one word has the key that any other would" (name: Text, letters: List<Letter>) {
   for word in [name, letters.map(c => "{Char(c)}").join("").upper_ascii(), "Do", "Unknown", "Wm"] {
-    expect key(word) == joined(words_of(word))
-    expect forename_key(word) == joined(words_of(word).map(each => in_full(each)))
+    expect key(word) == joined(words_of(word), "")
+    expect forename_key(word) == joined(words_of(word).map(each => in_full(each)), " ")
   }
 }
 

@@ -9,8 +9,14 @@ pub data Transcript { text: Text, identities: List<Int> }
 
 pub data Transcripts { earlier: Transcript, later: Transcript }
 
-// How many names there are to choose from, before they're misspelled.
-pub data Variety { surnames: Int, parishes: Int, middle_name_chance: F64 = 0.0 }
+// How many names there are to choose from, before they're misspelled. `omission_chance` is that of
+// an enumerator leaving out a middle name.
+pub data Variety {
+  surnames: Int,
+  parishes: Int,
+  middle_name_chance: F64 = 0.0,
+  omission_chance: F64 = 0.0,
+}
 
 pub fn county(seed: Int, population: Size) -> Transcripts {
   variety = Variety { surnames: 100 + population / 15, parishes: 20 + population / 600 }
@@ -208,7 +214,7 @@ fn World.transcribe(edit self, homes: [Home]) -> Transcript {
       drift = if resident.age < 15 { 0.4 } else if @rng.chance(0.9) { 0.9 } else { 3.0 }
       age = (F64(resident.age) + drift * @rng.normal()).round().to_int_clamped(0, 110)
       fields: List<Text> = [
-        @spelled(resident.forename, 0.04),
+        @spelled(@as_given(resident.forename), 0.04),
         surname,
         resident.relation,
         if resident.is_female { "F" } else { "M" },
@@ -227,6 +233,11 @@ fn World.transcribe(edit self, homes: [Home]) -> Transcript {
   }
 
   Transcript { text, identities }
+}
+
+fn World.as_given(edit self, forename: Str) -> Text {
+  is_shortened = @variety.omission_chance > 0.0 and @rng.chance(@variety.omission_chance)
+  if is_shortened { forename.cut(' ').0 } else { forename }
 }
 
 // Returns the name, or by the given chance the name with a letter changed, dropped or added.
