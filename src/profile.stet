@@ -135,16 +135,6 @@ pub fn Names.get(self, number: NameNumber) -> Name? {
   }
 }
 
-// Two stems match just when one name is several, and starts with the other, which is single.
-pub proof fn Names.stems_tell_first_names(self, several: NameNumber, single: NameNumber) {
-  require illegible < several < @count(), illegible < single < @count()
-
-  spec ours = @measures[several].stem
-  spec theirs = @measures[single].stem
-  claim (ours > 0 and ours == -theirs)
-    == (@get(single)?.first is none and @get(several)?.first == @signatures[single])
-}
-
 pub const no_year: u8 = 255
 
 pub type YearCode = u8 where it <= max_age + years_apart or it == no_year

@@ -190,10 +190,6 @@ pub proof fn names_by_counts(names: Names, a: NameNumber, b: NameNumber, unlike:
   )
 
   spelling.shared_is_at_most_either(names.signatures[a], names.signatures[b], spelling.bit_count)
-  if a != illegible and b != illegible {
-    names.stems_tell_first_names(a, b)
-    names.stems_tell_first_names(b, a)
-  }
 }
 
 // `together` is how many letter pairs the one name has, plus how many the other has.
