@@ -22,7 +22,19 @@ Each is a UTF-8 CSV file with these columns, in any order. Other columns are ign
     3,1,11,John,Smith,Head,M,41,Ashcombe
     3,6,11,George,Smith,Son,M,4m,Ashcombe
 
-A page and a line number name one person. A household's rows go together, and each has its label, which no other household in that census may use. Any field but the page and line is illegible if it's blank, has a gap in it such as `Sm?th`, `S___h`, `Sm*th` or `Sm...`, has anything in square brackets, or says something like `unreadable` or `not known`. Write dittos out, since even one, as in `Kent Do`, makes its field illegible too. A label may be a code such as `ED3_12` or `[12]`, so fewer marks make it illegible, as NOTES.md says.
+A page and a line number name one person. A household's rows go together, and each has its label, which no other household in that census may use.
+
+Any field but the page and line is illegible if it has no letter or digit, or has any of these, in capitals or not:
+
+| What | All of them |
+|-|-|
+| A gap or a bracket, as in `Sm?th` or `[Smith]` | `?`, `_`, `*`, `[`, `]`, `..`, `--`, `…`, `—`, `�` |
+| A remark, as a word | `illegible`, `illeg`, `unreadable`, `indecipherable`, `undecipherable`, `unclear`, `unknown`, `obscured`, `missing`, `faded`, `smudged`, `blot`, `blotted`, `torn`, `damage`, `damaged` |
+| A placeholder, as a word or two | `not known`, `not stated`, `not given`, `nk`, `n k` (as in `N.K.`), `unk`, `unkn` |
+| A ditto, as a word | `ditto`, `do`, `"`, `''`, `”`, `〃` |
+| The whole field | `n/a` |
+
+No other word does it, so `blank` is taken for a name, though `[blank]` isn't. A name that's only initials or digits leaves nothing to compare, and scores 0 too. Write dittos out, since even one, as in `Kent Do`, makes its field illegible. A label may be a code such as `ED3_12` or `[12]`, so fewer marks make it illegible, as NOTES.md says.
 
 ## Decisions
 Write in the `decision` column of review.csv or links.csv, rename the file, and pass it back. Or keep a file of your own, like this one:
@@ -61,7 +73,7 @@ These are proved of the code that the program runs, for every run that finishes.
 **Links and decisions**
 - Nobody is in two rows of links.csv, and every decision that was accepted stands in those rows, whatever the scores are.
 - A decision is refused as a contradiction just when it contradicts an earlier one, and only a `same` confirms a link.
-- Two people count as decided again just when a decision repeats their `same` or contradicts it. Finding the confirmed rows of the old links.csv, and refusing to replace it, are only tested.
+- A link that was confirmed before, between two people who are still in the censuses, counts as dealt with just when a decision repeats it or contradicts it. Finding those links in the old links.csv, and refusing to replace it, are only tested.
 - Each row of splits.csv is a link.
 
 **Scores**

@@ -53,3 +53,15 @@ test "nor does a remark in brackets, or a number that trails off" {
 test "but a code does" {
   expect not is_illegible_label(each("ED3_12", "[12]", "[12a]", "12*", "NK-12", "3—4", "A_B", "Б"))
 }
+
+const readme: Str = embed "../README.md"
+
+test "README.md lists every word and mark that makes a field illegible" {
+  for list in [remarks, placeholders, ditto_marks, long_gap_marks] {
+    for word in list {
+      expect readme.contains("`{word}`") and is_illegible("Ash {word}")
+    }
+  }
+
+  expect not is_illegible("blank")
+}
