@@ -1,6 +1,7 @@
-// Both censuses, and how much evidence a link needs among that many people.
+// Both censuses, any marriage register, and how much evidence a link needs among that many people.
 import ./census { Census, Person }
 import ./profile { Profiles, years_apart }
+import ./register { Register }
 
 // A pair is a close rival of another unless it's at least this many points behind.
 pub const rival_margin = 6
@@ -8,6 +9,7 @@ pub const rival_margin = 6
 pub type County {
   pub readonly earlier: Census,
   pub readonly later: Census,
+  pub readonly register: Register?,
   pub readonly profiles: Profiles,
 
   // The least score for a link to be proposed.
@@ -17,10 +19,14 @@ pub type County {
     and @profiles.later.size == @later.people.size
   claim 14 <= @link_points <= 100
 
-pub fn County.new(take earlier: Census, take later: Census) -> County {
+pub fn County.new(
+  take earlier: Census,
+  take later: Census,
+  take register: Register? = none,
+) -> County {
   profiles = Profiles(earlier, later)
   link_points = link_points_among(max(earlier.people.size, later.people.size))
-  County { earlier, later, profiles, link_points }
+  County { earlier, later, register, profiles, link_points }
 }
 
 // The least score for a pair to go to review. Every close rival of a link has this much.

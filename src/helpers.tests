@@ -6,6 +6,7 @@ import ./housemates { Candidate }
 
 pub const heading = "page,line,household,forename,surname,relation,sex,age,birthplace\n"
 pub const decisions_heading = "decision,earlier_page,earlier_line,later_page,later_line\n"
+pub const register_heading = "page,line,groom_forename,groom_surname,bride_forename,bride_surname\n"
 
 pub const sample_1851: Str = embed "../sample/1851.csv"
 pub const sample_1861: Str = embed "../sample/1861.csv"

@@ -7,6 +7,7 @@ import ./county { County }
 import ./decision_file
 import ./decisions { Decisions }
 import ./linkage
+import ./register { Register }
 import ./report { Report }
 import ./saving { Refusal }
 import ./sheet { Mistake }
@@ -17,13 +18,15 @@ data Options {
   later: cli.File,
   out: cli.File,              // the folder for the results
   decisions: List<cli.File>,  // a file of volunteers' decisions
+  marriages: cli.File?,       // the register of marriages between the censuses
 }
 
 Options is cli.Cli {
   earlier as "EARLIER",
   later as "LATER",
   out as "-o --out FOLDER",
-  decisions as "-d --decisions FILE"
+  decisions as "-d --decisions FILE",
+  marriages as "--marriages FILE"
 }
 
 // Why a run stopped, in words for the user.
@@ -42,10 +45,15 @@ fn read_census(path: Path) -> Census {
   census.parse(text) catch e { fail mistake_in(path, e) }
 }
 
-fn read_county(earlier: Path, later: Path) -> County {
+fn read_register(path: Path) -> Register {
+  text = read_text(path)
+  register.parse(text) catch e { fail mistake_in(path, e) }
+}
+
+fn read_county(earlier: Path, later: Path, marriages: Path?) -> County {
   var censuses = cores.map([earlier, later], path => read_census(path))
   second = censuses.remove(1)
-  County(censuses.remove(0), second)
+  County(censuses.remove(0), second, marriages.map(path => read_register(path)))
 }
 
 fn read_decisions(files: [cli.File], county: County) -> Decisions {
@@ -82,12 +90,13 @@ fn refused(folder: Path, refusal: Refusal) -> Failure {
 }
 
 fn run(options: Options) {
-  county = read_county(options.earlier.path(), options.later.path())
+  county = read_county(options.earlier.path(), options.later.path(), options.marriages?.path())
   decided = read_decisions(options.decisions, county)
   found = linkage.link(county, decided)
   results = Report(county, found, decided)
-  inputs =
+  var inputs =
     [options.earlier.path(), options.later.path()] + options.decisions.map(file => file.path())
+  if options.marriages is some(file) { inputs.push(file.path()) }
   saving.save(options.out.path(), results, inputs, county, decided) catch e {
     match e {
       Refusal(refusal) => fail refused(options.out.path(), refusal)

@@ -422,3 +422,32 @@ test "no run drops a confirmed link, unless a decision overrules it" (runs: [Run
     }
   })
 }
+
+// The rows of these three files are given without their headings.
+fn write_county(earlier: Str, later: Str, marriages: Str) {
+  write_file("a.csv", helpers.heading + earlier)
+  write_file("b.csv", helpers.heading + later)
+  write_file("m.csv", helpers.register_heading + marriages)
+}
+
+const with_register = "a.csv b.csv --out o --marriages m.csv"
+
+test "a register that can't be read is refused" with scenarios {
+  with_samples(() => {
+    write_county("", "", "7,1,John,Brown,Frances,Thackray\n7,1,David,Webb,Keziah,Pennifold\n")
+    expect run_command(with_register) == refusal("m.csv:3: page 7 line 1 appears twice")
+    expect run_command("a.csv b.csv -o o --marriages x.csv")
+      == refusal("\"x.csv\": no such file or folder")
+    expect results_in("o") == [none, none, none]
+  })
+}
+
+test "a register isn't overwritten" with scenarios {
+  with_samples(() => {
+    name = each("links.csv", "splits.csv", "review.csv")
+    write_file(name, helpers.register_heading)
+    expect run_command("1851.csv 1861.csv -o . --marriages {name}")
+      == refusal("./{name} is an input: move it, or choose another folder")
+    expect read_file(name) == helpers.register_heading
+  })
+}
