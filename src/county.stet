@@ -24,7 +24,7 @@ pub fn County.new(
   take later: Census,
   take register: Register? = none,
 ) -> County {
-  profiles = Profiles(earlier, later)
+  profiles = Profiles(earlier, later, register)
   link_points = link_points_among(max(earlier.people.size, later.people.size))
   County { earlier, later, register, profiles, link_points }
 }

@@ -3,6 +3,7 @@ import ./census { Census }
 import ./county { County }
 import ./decisions { Decision, Decisions }
 import ./housemates { Candidate }
+import ./register { Register }
 
 pub const heading = "page,line,household,forename,surname,relation,sex,age,birthplace\n"
 pub const decisions_heading = "decision,earlier_page,earlier_line,later_page,later_line\n"
@@ -119,4 +120,15 @@ pub fn any_entry(edit rng: Rng) -> Text {
   ]
 
   cells.join(",")
+}
+
+// Each row starts at the groom's forename. They're all on page 7, and a row's line is its position.
+pub fn register_of(rows: [Str]) -> Register {
+  var text: Text = register_heading
+  for line, row in rows { text.add("7,{line},{row}\n") }
+  register.parse(text)
+}
+
+pub fn county_with(earlier: [Str], later: [Str], marriages: [Str]) -> County {
+  County(census_of(earlier), census_of(later), register_of(marriages))
 }

@@ -2,6 +2,7 @@
 import parallel
 import ./census { Census, Person, Sex, max_age }
 import ./legibility { is_illegible }
+import ./register { Couple, Register }
 import ./role { Role }
 import ./score
 import ./words { Index, Words }
@@ -159,13 +160,15 @@ pub data Brief {
   is_in_family: Bool = false,  // of the head of the household
 }
 
-// `earlier` and `later` are in the order of their censuses' people.
+// `earlier` and `later` are in the order of their censuses' people. `couples` are the register's,
+// in its order, with the numbers of names in place of words.
 pub type Profiles {
   pub readonly forenames: Names,
   pub readonly surnames: Names,
   pub readonly birthplaces: Names,
   pub readonly earlier: List<Brief>,
   pub readonly later: List<Brief>,
+  pub readonly couples: List<Couple> = [],
 }
   claim every brief in @earlier { brief.is_named_in(@forenames, @surnames, @birthplaces) }
   claim every brief in @later { brief.is_named_in(@forenames, @surnames, @birthplaces) }
@@ -214,12 +217,12 @@ spec fn is_gap(spellings: Words, number: u32) -> Bool {
   number < spellings.count() and is_illegible(spellings.at(number))
 }
 
-pub fn Profiles.new(earlier: Census, later: Census) -> Profiles {
+pub fn Profiles.new(earlier: Census, later: Census, register: Register? = none) -> Profiles {
   claim result.earlier.size == earlier.people.size and result.later.size == later.people.size
   claim every at, person in earlier.people { result.earlier[at].keeps_gaps(person, earlier) }
   claim every at, person in later.people { result.later[at].keeps_gaps(person, later) }
 
-  fields = parallel.map(Field.all, field => names_in(field, earlier, later))
+  fields = parallel.map(Field.all, field => names_in(field, earlier, later, register))
   (earlier_briefs, later_briefs) =
     parallel.both_complete(() => briefs_of(earlier, fields, 0), () => briefs_of(later, fields, 1))
 
@@ -229,7 +232,19 @@ pub fn Profiles.new(earlier: Census, later: Census) -> Profiles {
     birthplaces: fields[Int(Field.birthplace)].names,
     earlier: earlier_briefs,
     later: later_briefs,
+    couples: if register is some(given) { couples_of(given, fields) } else { [] },
   }
+}
+
+fn couples_of(register: Register, fields: [FieldNames]) -> List<Couple> {
+  forenames = fields[Int(Field.forename)].in_register
+  surnames = fields[Int(Field.surname)].in_register
+  register.couples.map(couple => Couple {
+    groom_forename: forenames[couple.groom_forename],
+    groom_surname: surnames[couple.groom_surname],
+    bride_forename: forenames[couple.bride_forename],
+    bride_surname: surnames[couple.bride_surname],
+  })
 }
 
 // `side` is 0 for the earlier census, and 1 for the later.
@@ -360,8 +375,9 @@ inline fn Field.of(self, person: Person) -> u32 {
   }
 }
 
-// The distinct names in one field, and for each census, the number of each of its spellings.
-type FieldNames { names: Names, by_spelling: List<List<NameNumber>> }
+// The distinct names in one field, and for each census and the register, the number of each of its
+// spellings.
+type FieldNames { names: Names, by_spelling: List<List<NameNumber>>, in_register: List<NameNumber> }
   claim every numbers in @by_spelling {
     every number in numbers { number < @names.count() }
   }
@@ -373,7 +389,7 @@ spec fn keep_illegible(numbers: [NameNumber], spellings: Words) -> Bool {
   }
 }
 
-fn names_in(field: Field, earlier: Census, later: Census) -> FieldNames {
+fn names_in(field: Field, earlier: Census, later: Census, register: Register?) -> FieldNames {
   claim result.by_spelling.size == 2
   claim keep_illegible(result.by_spelling[0], field.spellings(earlier))
   claim keep_illegible(result.by_spelling[1], field.spellings(later))
@@ -384,6 +400,14 @@ fn names_in(field: Field, earlier: Census, later: Census) -> FieldNames {
   earlier_keys = count_keys(field, earlier, edit keys, edit counts)
   later_keys = count_keys(field, later, edit keys, edit counts)
 
+  // The register's names aren't counted.
+  register_keys = match (register, field) {
+    (some(given), :forename) => number_keys(field, given.forenames, edit keys)
+    (some(given), :surname) => number_keys(field, given.surnames, edit keys)
+    else => List<u32>()
+  }
+
+  counts.grow_to(keys.words.count(), 0)
   signatures = parallel.filled_by(counts.size, key => {
     if key == illegible { none } else { some(Signatures(keys.words.at(key))) }
   })
@@ -419,6 +443,7 @@ fn names_in(field: Field, earlier: Census, later: Census) -> FieldNames {
       earlier_keys.map(key => name_of_key[key]),
       later_keys.map(key => name_of_key[key]),
     ],
+    in_register: register_keys.map(key => name_of_key[key]),
   }
 }
 
@@ -426,7 +451,15 @@ fn names_in(field: Field, earlier: Census, later: Census) -> FieldNames {
 fn count_keys(field: Field, people: Census, edit keys: Index, edit counts: List<Int>) -> List<u32> {
   claim keep_illegible(result, field.spellings(people))
 
-  spellings = field.spellings(people)
+  numbers = number_keys(field, field.spellings(people), edit keys)
+  counts.grow_to(keys.words.count(), 0)
+  for person in people.people { counts[numbers[field.of(person)]] += 1 }
+  numbers
+}
+
+fn number_keys(field: Field, spellings: Words, edit keys: Index) -> List<u32> {
+  claim keep_illegible(result, spellings)
+
   spelling_keys = parallel.filled_by(spellings.count(), at => field.key(spellings.at(at)))
   var numbers = List<u32>()
   for at, key in spelling_keys {
@@ -435,8 +468,6 @@ fn count_keys(field: Field, people: Census, edit keys: Index, edit counts: List<
     numbers.push(if key is some(legible) { keys.number(legible) } else { illegible })
   }
 
-  counts.grow_to(keys.words.count(), 0)
-  for person in people.people { counts[numbers[field.of(person)]] += 1 }
   numbers
 }
 
@@ -446,15 +477,17 @@ fn Field.key(self, name: Str) -> Text? {
   if self == :forename { spelling.forename_key(name) } else { spelling.key(name) }
 }
 
-// Returns the weight of a name that `count` of `population` people have.
+// Returns the weight of a name that `count` of `population` people have. Only the register can have
+// one that nobody does.
 fn weight_of(count: Int, population: Size) -> Weight {
-  require 1 <= count <= population
+  require 0 <= count <= population
 
+  if count == 0 { return max_weight }
   Weight(points_for_odds(population, count).clamp(min_weight, max_weight))
 }
 
 pub proof fn rarer_names_weigh_no_less(rare: Int, common: Int, population: Size) {
-  require 1 <= rare <= common <= population, population * population <= Int.max_value()
+  require 0 <= rare <= common <= population, population * population <= Int.max_value()
 
   claim weight_of(rare, population) >= weight_of(common, population)
 

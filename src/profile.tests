@@ -98,3 +98,31 @@ test "an in-law is in the family of whoever she's an in-law to" {
   expect read_from(each("Daughter in law", "Daur-in-law", "Wife's sister in law")) == (false, true)
   expect read_from("Lodger's daughter in law") == (false, false)
 }
+
+const parish: [Str] = [
+  "1,Mary Ann,Smith,Head,F,30,Wick",
+  "1,John,Smith,Son,M,3,Wick",
+  "2,John,Lee,Head,M,60,Wick",
+  "2,John,Lee,Son,M,30,Wick",
+]
+
+test "the register's names are read as a census's are, and weighed on the censuses alone" {
+  marriages: List<Str> = List.filled(each(1, 50), "Jno,Smyth,Maryann,Thackray")
+  profiles = helpers.county_with(parish, parish, marriages + ["J.,Sm?th,,[Lee]"]).profiles
+  couple = profiles.couples[0]
+  expect couple.groom_forename == profiles.earlier[1].forename
+  expect couple.groom_surname == profiles.earlier[1].surname
+  expect profiles.forenames.get(couple.bride_forename)?.weight == 4
+  expect profiles.surnames.get(couple.bride_surname)?.weight == 28
+  expect profiles.couples.last()
+    == Couple { groom_forename: 0, groom_surname: 0, bride_forename: 0, bride_surname: 0 }
+
+  without = helpers.county_of(parish, parish).profiles
+  expect profiles.earlier.map(brief => profiles.full(brief))
+    == without.earlier.map(brief => without.full(brief))
+}
+
+test "a register's names weigh 28 if the censuses have no legible ones" {
+  profiles = helpers.county_with([], ["1,?,?,Head,F,30,Wick"], ["John,Lee,Ann,Moss"]).profiles
+  expect profiles.surnames.get(profiles.couples[0].groom_surname)?.weight == 28
+}
