@@ -132,3 +132,28 @@ pub fn register_of(rows: [Str]) -> Register {
 pub fn county_with(earlier: [Str], later: [Str], marriages: [Str]) -> County {
   County(census_of(earlier), census_of(later), register_of(marriages))
 }
+
+const brides: [Str] = ["Ann", "Anna", "Hannah", "Ann Elizabeth", "Joan", "John", "?"]
+const grooms: [Str] = ["John", "Jno", "John Frederick", "Joan", "Silas", "?"]
+const surnames: [Str] = ["Lee", "Lee", "Leer", "Lees", "Moss", "Moss", "Mosse", "Hall", "?"]
+
+// A county with a register, and with few names, so that many marriages fit many pairs.
+pub fn any_county(edit rng: Rng) -> County {
+  (earlier, later) = (any_renamed_rows(edit rng, 0), any_renamed_rows(edit rng, 10))
+  marriages = List.filled_by(rng.below(10), _ => {
+    "{one_of(edit rng, grooms)},{one_of(edit rng, surnames)},"
+      + "{one_of(edit rng, brides)},{one_of(edit rng, surnames)}"
+  })
+
+  county_with(earlier.map(row => row[..]), later.map(row => row[..]), marriages.map(row => row[..]))
+}
+
+fn any_renamed_rows(edit rng: Rng, years_on: Int) -> List<Text> {
+  any_rows(edit rng, years_on).map(row => {
+    if not rng.chance(0.3) { return row }
+    row
+      .replace(",Lee,", ",{one_of(edit rng, surnames)},")
+      .replace(",Ann,", ",{one_of(edit rng, brides)},")
+      .replace(",John,", ",{one_of(edit rng, grooms)},")
+  })
+}

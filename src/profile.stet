@@ -160,6 +160,8 @@ pub data Brief {
   is_in_family: Bool = false,  // of the head of the household
 }
 
+pub inline fn Brief.is_male(self) -> Bool { @sex == sex_code(:male) }
+
 // `earlier` and `later` are in the order of their censuses' people. `couples` are the register's,
 // in its order, with the numbers of names in place of words.
 pub type Profiles {

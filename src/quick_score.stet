@@ -61,7 +61,17 @@ const points_by_sexes: [i8; 9] = [
   score.same_sex,
 ]
 
-inline fn name_points(names: Names, a: NameNumber, b: NameNumber, unlike: i8) -> Int {
+pub inline fn agree(names: Names, a: NameNumber, b: NameNumber) -> Bool {
+  claim result == score.names_agree(names, a, b)
+  claim if a == illegible or b == illegible { not result }
+
+  (ours, theirs) = (names.measures[a], names.measures[b])
+  common = Int(names.signatures[a].common(names.signatures[b]))
+  is_close = 3 * common >= Int(ours.pair_count) + theirs.pair_count
+  (is_close | profile.stems_match(ours.stem, theirs.stem)) & (a != illegible) & (b != illegible)
+}
+
+pub inline fn name_points(names: Names, a: NameNumber, b: NameNumber, unlike: i8) -> Int {
   claim result == score.of_names(names, a, b, unlike)
 
   (ours, theirs) = (names.measures[a], names.measures[b])

@@ -191,7 +191,7 @@ fn Job.run(
   ceilings
 }
 
-spec fn are_tiles_of(tiles: [List<NameNumber>], names: [NameNumber]) -> Bool {
+pub spec fn are_tiles_of(tiles: [List<NameNumber>], names: [NameNumber]) -> Bool {
   (every name in names {
     any tile in tiles { tile.has(name) }
   })
@@ -200,7 +200,7 @@ spec fn are_tiles_of(tiles: [List<NameNumber>], names: [NameNumber]) -> Bool {
     }
 }
 
-fn tiles_of(names: [NameNumber]) -> List<List<NameNumber>> {
+pub fn tiles_of(names: [NameNumber]) -> List<List<NameNumber>> {
   claim are_tiles_of(result, names)
 
   tiles = List.filled_by(names.size.ceil_div(lanes), at => {

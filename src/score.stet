@@ -58,6 +58,13 @@ inline fn name_points(earlier: Name?, later: Name?, unlike: Int) -> Int {
   likeness_points(overlap, weight, unlike)
 }
 
+// Two names agree if they're the same, or have drifted by the step of three quarters or a half.
+pub fn agree(first: Name?, second: Name?) -> Bool {
+  (some(a), some(b)) = (first, second) else return false
+  Overlap { common, differing } = a.signature.overlap(b.signature)
+  differing <= common or starts_with(a, b) or starts_with(b, a)
+}
+
 // A forename of several names starts with a single one, as John William does with John.
 inline fn starts_with(several: Name, single: Name) -> Bool {
   single.first is none and several.first == single.signature
@@ -171,6 +178,12 @@ pub spec fn of_names(names: Names, a: NameNumber, b: NameNumber, unlike: i8) -> 
   claim if a < names.count() { result == unlike or result <= names.measures[a].weight }
 
   name_points(names.get(a), names.get(b), unlike)
+}
+
+pub spec fn names_agree(names: Names, a: NameNumber, b: NameNumber) -> Bool {
+  opaque
+
+  agree(names.get(a), names.get(b))
 }
 
 // Two names' points follow from their measures, and from how many letter pairs they share.

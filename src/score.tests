@@ -15,6 +15,13 @@ expect points_for("hall", "hill") == 5
 expect points_for("lee", "lea") == 0
 expect points_for("smith", "brown") == -12
 
+test "names agree if they keep at least half of their weight, and an illegible one never does" {
+  names: [Str] = ["pennifold", "pennefold", "smith", "smeth", "hall", "hill", "lee", "lea"]
+  (a, b) = (each(names), each(names))
+  expect agree(named(a), named(b)) == (points_for(a, b) >= 10)
+  expect not agree(named(a), none) and not agree(none, named(b)) and not agree(none, none)
+}
+
 // With only these two people in the county, every name weighs 2 points.
 fn score_of(earlier: Str, later: Str) -> Int {
   profiles = Profiles(census_of(["1,{earlier}"]), census_of(["1,{later}"]))

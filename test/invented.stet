@@ -7,7 +7,8 @@ pub const lines_per_page = 25
 // `identities` has a number for each row, which is the same for one person in both censuses.
 pub data Transcript { text: Text, identities: List<Int> }
 
-pub data Transcripts { earlier: Transcript, later: Transcript }
+// `brides` are the identities of the women in the register of the marriages between the two.
+pub data Transcripts { earlier: Transcript, later: Transcript, register: Text, brides: List<Int> }
 
 // How many names there are to choose from, before they're misspelled. `omission_chance` is that of
 // an enumerator leaving out a middle name.
@@ -30,7 +31,9 @@ pub fn varied_county(seed: Int, population: Size, variety: Variety) -> Transcrip
   earlier = world.transcribe(homes)
   var later_homes = world.ten_years_on(homes)
   world.rng.shuffle(edit later_homes)
-  Transcripts { earlier, later: world.transcribe(later_homes) }
+  later = world.transcribe(later_homes)
+  brides = world.weddings.map(wedding => wedding.bride.identity)
+  Transcripts { earlier, later, register: world.transcribe_weddings(), brides }
 }
 
 type Resident {
@@ -44,7 +47,8 @@ type Resident {
 }
 
 type Home = List<Resident>
-type World { rng: Rng, variety: Variety, next_identity: Int = 0 }
+type Wedding { groom: Resident, bride: Resident }
+type World { rng: Rng, variety: Variety, next_identity: Int = 0, weddings: List<Wedding> = [] }
 
 const men = "John William Thomas James George Henry Joseph Charles Robert Edward Richard Samuel "
   + "Alfred Frederick Benjamin David Daniel Isaac Edwin Walter Arthur Peter Matthew Francis Abraham "
@@ -176,6 +180,7 @@ fn World.ten_years_on(edit self, homes: [Home]) -> List<Home> {
     var home: Home = [groom]
     if @rng.chance(0.7) and brides.pop() is some(bride) {
       home.push(Resident { ..bride, surname: groom.surname, relation: "Wife" })
+      @weddings.push(Wedding { groom, bride })
     }
 
     later.push(home)
@@ -233,6 +238,22 @@ fn World.transcribe(edit self, homes: [Home]) -> Transcript {
   }
 
   Transcript { text, identities }
+}
+
+fn World.transcribe_weddings(edit self) -> Text {
+  var text = "page,line,groom_forename,groom_surname,bride_forename,bride_surname\n"
+  for row, wedding in copy @weddings {
+    text.add("{1 + row / lines_per_page},{1 + row % lines_per_page}")
+    for spouse in [wedding.groom, wedding.bride] {
+      for name in [@spelled(@as_given(spouse.forename), 0.04), @spelled(spouse.surname, 0.15)] {
+        text.add(if @rng.chance(0.015) { ",?" } else { ",{name}" })
+      }
+    }
+
+    text.add("\n")
+  }
+
+  text
 }
 
 fn World.as_given(edit self, forename: Str) -> Text {
