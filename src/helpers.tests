@@ -157,3 +157,14 @@ fn any_renamed_rows(edit rng: Rng, years_on: Int) -> List<Text> {
       .replace(",John,", ",{one_of(edit rng, grooms)},")
   })
 }
+
+pub fn any_decisions(edit rng: Rng, both: County) -> Decisions {
+  var made = Decisions()
+  for _ in 0..rng.below(12) {
+    (a, b) = (rng.below(both.earlier.people.size), rng.below(both.later.people.size))
+    kinds: [Decision] = [:same(a, b), :different(a, b), :not_in_later(a), :not_in_earlier(b)]
+    _ = made.add(kinds[rng.below(kinds.size)])
+  }
+
+  made
+}

@@ -7,6 +7,7 @@ import ./circles { Circles, is_included }
 import ./county { County }
 import ./decisions { Decisions }
 import ./housemates { Candidate }
+import ./marriages
 import ./profile { Brief, illegible }
 import ./scan
 import ./score
@@ -35,7 +36,7 @@ pub fn Households.new(county: County, decided: Decisions) -> Households {
   Households { county, decided, earlier, later }
 }
 
-// Two people with the plain version's score, and no support.
+// Two people with the plain version's score and marriage, and no support.
 pub spec fn Households.pair(self, a: u32, b: u32) -> Candidate {
   opaque
 
@@ -46,11 +47,14 @@ pub spec fn Households.pair(self, a: u32, b: u32) -> Candidate {
     return Candidate { earlier: a, later: b, own_points: 0, family_points: 0 }
   }
 
+  marriage = marriages.best(self, a, b)
   Candidate {
     earlier: a,
     later: b,
     own_points: i8(score.of_own_fields(profiles, profiles.earlier[a], profiles.later[b])),
     family_points: i16(score.of_family_fields(profiles, profiles.earlier[a], profiles.later[b])),
+    from_marriage: u8(marriages.points(self, marriage, a, b)),
+    marriage: u32(marriage),
   }
 }
 
@@ -75,7 +79,7 @@ pub spec fn Households.is_lead(self, a: u32, b: u32) -> Bool {
 
 // A pair's whole score.
 pub spec fn Households.points(self, a: u32, b: u32) -> Int {
-  @pair(a, b).own_points + @pair(a, b).family_points + @support(a, b)
+  @pair(a, b).own_points + @pair(a, b).family_points + @pair(a, b).from_marriage + @support(a, b)
 }
 
 pub spec fn Households.support(self, a: u32, b: u32) -> Int {

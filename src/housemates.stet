@@ -5,6 +5,7 @@
 import masks
 import parallel
 import cpu/simd512
+import ./brides { Brides }
 import ./circles { Circles, max_circle_size }
 import ./county { County }
 import ./grouping { Groups }
@@ -23,6 +24,9 @@ const max_support = 40
 // Housemates can only add to a score. One who was born, died or left adds nothing.
 pub type Support = u8 where it <= max_support
 
+// Nor can a marriage take anything away.
+pub type MarriagePoints = u8 where it <= 54
+
 pub type FamilyPoints = i16 where -256 <= it <= 256
 
 // Two people who may be the same, by their positions in their censuses.
@@ -32,10 +36,12 @@ pub data Candidate {
   family_points: FamilyPoints,
   own_points: i8,
   support: Support = 0,
+  from_marriage: MarriagePoints = 0,
+  marriage: u32 = 0,  // its position in the register, if it has points
 }
 
 pub fn Candidate.pair_points(self) -> Int { Int(@own_points) + @family_points }
-pub fn Candidate.points(self) -> Int { @pair_points() + @support }
+pub fn Candidate.points(self) -> Int { @pair_points() + @support + @from_marriage }
 
 // A shared surname, birthplace and household aren't enough for a link, or a second wife would be
 // taken for the first.
@@ -52,10 +58,11 @@ pub fn candidates(households: Households) -> List<Candidate> {
   Shortlist { hits, forenames } =
     take scan.shortlist(county.profiles, county.shortlist_points(), linkable)
 
+  brides = Brides(county.profiles)
   var leads = hits
   leads.push(confirmed_leads(households.decided.confirmed))
 
-  compare(households, leads, forenames)
+  compare(households, brides, leads, forenames)
 }
 
 // No pair that deserves to be a candidate is missing.
@@ -97,6 +104,7 @@ fn confirmed_leads(confirmed: Links) -> List<Hit> {
 // Compares each two circles that a lead brings together.
 fn compare(
   households: Households,
+  brides: Brides,
   take leads: List<List<Hit>>,
   forenames: Ceilings,
 ) -> List<Candidate> {
@@ -115,7 +123,7 @@ fn compare(
 
   columns =
     Columns(households.later.groups.everyone(), households.county.profiles, forenames.class_of)
-  comparison = Comparison { households, columns, forenames }
+  comparison = Comparison { households, brides, columns, forenames }
   batch_count = batch_of(u32(circle_count), bits) + 1
   batches = parallel.filled_by(batch_count, batch => comparison.compare_batch(batch, bits, leads))
   found = batches.flatten()
@@ -195,7 +203,7 @@ simd fn Comparison.compare_batch(
   simd512.enable()
   partners = partners_in(batch, bits, leads, @households.later)
   var listed = @list_pairs(partners)
-  listed.score(@households, partners)
+  listed.score(@households, @brides, partners)
   listed.candidates(@households, partners)
 }
 
@@ -233,7 +241,7 @@ inline fn Comparison.list_pairs(self, partners: [Partner]) -> Listed {
   listed
 }
 
-inline fn Listed.score(edit self, households: Households, partners: [Partner]) {
+inline fn Listed.score(edit self, households: Households, brides: Brides, partners: [Partner]) {
   proved require @is_of(households, partners)
   claim @is_of(households, partners) and are_scored(households, @pairs)
 
@@ -245,7 +253,7 @@ inline fn Listed.score(edit self, households: Households, partners: [Partner]) {
 
     if at + 16 < @pairs.size { county.profiles.later.prefetch(@pairs[at + 16].later) }
     scored = unsupported(county, @pairs[at].earlier, @pairs[at].later)
-    @pairs[at] = scored
+    @pairs[at] = brides.with_marriage(households, scored)
   }
 
   prove every at, partner in partners { @has_piece(households, at, partner) } by {

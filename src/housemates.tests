@@ -3,6 +3,8 @@ import /test/invented
 import ./census { Census, Person }
 import ./county { is_born_since }
 import ./decisions { Decision, Decisions }
+import ./profile { Name, Profile }
+import ./register
 import ./spelling
 import ./helpers { county_of, decided }
 
@@ -117,9 +119,11 @@ fn plain_candidates(county: County, decided: Decisions) -> List<Candidate> {
   later_circles = plain_circles(county.later, person => not is_born_since(person))
   for earlier in plain_circles(county.earlier, _ => true) {
     for later in later_circles {
-      all = earlier.flat_map(a => later.map(b => plain_pair(county, a, b)))
+      all = earlier.flat_map(
+        a => later.map(b => plain_married(county, plain_pair(county, a, b), later))
+      )
       is_lead = all.any(pair => {
-        pair.points() >= county.shortlist_points()
+        pair.pair_points() >= county.shortlist_points()
           or decided.confirmed.has(pair.earlier, pair.later)
       })
 
@@ -160,6 +164,52 @@ fn plain_pair(county: County, earlier: Size, later: Size) -> Candidate {
     own_points: i8(score.own_points(a, b)),
     family_points: i16(score.family_points(a, b)),
   }
+}
+
+// Tries every marriage in turn. `circle` is the later person's.
+fn plain_married(county: County, pair: Candidate, circle: [Size]) -> Candidate {
+  profiles = county.profiles
+  var best = pair
+  if pair.own_points < -6 { return best }
+  for at, couple in profiles.couples {
+    (a, b) =
+      (profiles.full(profiles.earlier[pair.earlier]), profiles.full(profiles.later[pair.later]))
+    bride =
+      (profiles.forenames.get(couple.bride_forename), profiles.surnames.get(couple.bride_surname))
+    groom =
+      (profiles.forenames.get(couple.groom_forename), profiles.surnames.get(couple.groom_surname))
+    if a.sex == :male or b.sex == :male { continue }
+    if agreed(bride.0, a.forename) is none or agreed(bride.0, b.forename) is none { continue }
+    (some(hers), some(his)) = (agreed(bride.1, a.surname), agreed(groom.1, b.surname)) else continue
+
+    today = score.pair(a, b) - score.pair(Profile { ..a, surname: none }, b)
+    if min(hers, his) <= today { continue }
+    grooms = circle
+      .filter(housemate => housemate != pair.later)
+      .map(housemate => profiles.full(profiles.later[housemate]))
+      .filter(housemate => agreed(groom.1, housemate.surname) is not none)
+      .filter_map(housemate => agreed(groom.0, housemate.forename))
+
+    points = min(hers, his) - today + (grooms.max() else 0) / 2
+    if points > best.from_marriage {
+      best = Candidate { ..pair, from_marriage: u8(points), marriage: u32(at) }
+    }
+  }
+
+  best
+}
+
+// Two names' score, if they agree. That's when they'd keep at least half of a weight of 28.
+fn agreed(first: Name?, second: Name?) -> Int? {
+  (a, b) = (try first, try second)
+  if name_score(Name { ..a, weight: 28 }, Name { ..b, weight: 28 }) < 14 { return none }
+  name_score(a, b)
+}
+
+fn name_score(a: Name, b: Name) -> Int { score.pair(only(a), only(b)) }
+
+fn only(name: Name) -> Profile {
+  Profile { forename: name, surname: none, birthplace: none, born: none, sex: none, bride: :no }
 }
 
 fn plain_comparison(county: County, decided: Decisions, all: [Candidate]) -> List<Candidate> {
@@ -206,18 +256,21 @@ fn expect_plain_candidates(both: County, made: Decisions) {
 
 test "an invented county has the plain version's candidates" {
   truth = invented.county(each(1, 2), 200)
-  both = County(census.parse(truth.earlier.text), census.parse(truth.later.text))
+  marriages = each(none, some(register.parse(truth.register)))
+  both = County(census.parse(truth.earlier.text), census.parse(truth.later.text), marriages)
   expect_plain_candidates(both, Decisions())
 }
 
 test "so do households of any size, with any decisions" (seed: Int) {
-  var rng = random.new(seed), made = Decisions()
+  var rng = random.new(seed)
   (earlier, later) = (helpers.any_rows(edit rng, 0), helpers.any_rows(edit rng, 10))
-  for _ in 0..rng.below(12) {
-    (a, b) = (rng.below(earlier.size), rng.below(later.size))
-    kinds: [Decision] = [:same(a, b), :different(a, b), :not_in_later(a), :not_in_earlier(b)]
-    _ = made.add(kinds[rng.below(kinds.size)])
-  }
+  both = county_of(earlier.map(row => row[..]), later.map(row => row[..]))
+  expect_plain_candidates(both, helpers.any_decisions(edit rng, both))
+}
 
-  expect_plain_candidates(county_of(earlier.map(row => row[..]), later.map(row => row[..])), made)
+test "and with any register" (seed: Int) {
+  set_time_limit(120s)
+  var rng = random.new(seed)
+  both = helpers.any_county(edit rng)
+  expect_plain_candidates(both, helpers.any_decisions(edit rng, both))
 }

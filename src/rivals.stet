@@ -109,4 +109,6 @@ pub inline fn Rivals.contest(self, pair: Candidate) -> Bool {
   best_rival > pair.points() - rival_margin
 }
 
-pub spec fn total(pair: Candidate) -> Int { pair.own_points + pair.family_points + pair.support }
+pub spec fn total(pair: Candidate) -> Int {
+  pair.own_points + pair.family_points + pair.support + pair.from_marriage
+}

@@ -83,7 +83,12 @@ spec fn are_bounded(households: Households, forenames: Ceilings) -> Bool {
   }
 }
 
-type Comparison { households: read Households, columns: read Columns, forenames: read Ceilings }
+type Comparison {
+  households: read Households,
+  brides: read Brides,
+  columns: read Columns,
+  forenames: read Ceilings,
+}
   claim are_bounded(@households, @forenames)
   claim @columns.are_of(
     @households.later.groups.everyone(),

@@ -119,7 +119,7 @@ inline fn supported(
   if pair.points() + most_support < needed { return none }
   if not decided.leave_open(pair.earlier, pair.later) { return none }
   support = if is_plausible(pair) { support_for(households, pair, matches) } else { 0 }
-  if pair.pair_points() + support >= needed { Candidate { ..pair, support } } else { none }
+  if pair.points() + support >= needed { Candidate { ..pair, support } } else { none }
 }
 
 spec fn most_lent(matches: [Candidate]) -> Int {
