@@ -61,6 +61,7 @@ pub fn candidates(households: Households) -> List<Candidate> {
   brides = Brides(county.profiles)
   var leads = hits
   leads.push(confirmed_leads(households.decided.confirmed))
+  leads.append(brides.leads(households))
 
   compare(households, brides, leads, forenames)
 }

@@ -113,6 +113,15 @@ test "confirmed housemates bring two households together, and lend support" {
     and pair.support == 2 * (confirmed_own_points / 2)
 }
 
+test "a marriage brings two households together" {
+  (earlier, later) = ("1,Keziah,Thackray,Wife,F,40,Ash", "1,Keziah,Pennifold,Head,F,52,Holt")
+  others: List<Str> = List.filled(14, "2,Job,Moss,Head,M,90,Wick")
+  both = helpers.county_with([earlier] + others, [later], ["Amos,Pennifold,Keziah,Thackray"])
+  expect candidates(Households(both, Decisions())) is [pair]
+    and pair.pair_points() < both.shortlist_points()
+    and pair.from_marriage == 8 + 12
+}
+
 // The plain version compares each two circles in full, and then asks whether it should have.
 fn plain_candidates(county: County, decided: Decisions) -> List<Candidate> {
   var found = List<Candidate>()
@@ -123,7 +132,7 @@ fn plain_candidates(county: County, decided: Decisions) -> List<Candidate> {
         a => later.map(b => plain_married(county, plain_pair(county, a, b), later))
       )
       is_lead = all.any(pair => {
-        pair.pair_points() >= county.shortlist_points()
+        pair.points() >= county.shortlist_points()
           or decided.confirmed.has(pair.earlier, pair.later)
       })
 
