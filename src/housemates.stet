@@ -43,6 +43,8 @@ pub data Candidate {
 pub fn Candidate.pair_points(self) -> Int { Int(@own_points) + @family_points }
 pub fn Candidate.points(self) -> Int { @pair_points() + @support + @from_marriage }
 
+pub inline fn Candidate.counts_marriage(self) -> Bool { @from_marriage > 0 }
+
 // A shared surname, birthplace and household aren't enough for a link, or a second wife would be
 // taken for the first.
 pub fn Candidate.is_borne_out(self) -> Bool { @own_points > 0 }
@@ -63,7 +65,20 @@ pub fn candidates(households: Households) -> List<Candidate> {
   leads.push(confirmed_leads(households.decided.confirmed))
   leads.append(brides.leads(households))
 
-  compare(households, brides, leads, forenames)
+  var found = compare(households, brides, leads, forenames)
+  add_confirmed_children(households, brides, edit found)
+  found
+}
+
+// Someone who seems to have been born since is in no circle, but a volunteer may still link them.
+fn add_confirmed_children(households: Households, brides: Brides, edit found: List<Candidate>) {
+  confirmed = households.decided.confirmed
+  for later in 0..confirmed.earlier_of.bound() {
+    earlier = confirmed.earlier_of.get(later) else continue
+    if households.later.of(u32(later)) is none {
+      found.push(brides.with_marriage(households, unsupported(households.county, earlier, later)))
+    }
+  }
 }
 
 // No pair that deserves to be a candidate is missing.

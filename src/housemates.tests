@@ -140,7 +140,10 @@ fn plain_candidates(county: County, decided: Decisions) -> List<Candidate> {
     }
   }
 
-  found
+  children = decided.confirmed
+    .map((a, b) => plain_married(county, plain_pair(county, a, b), []))
+    .filter(pair => is_born_since(county.later.people[pair.later]))
+  found + children
 }
 
 fn plain_circles(people: Census, is_included: fn(Person) -> Bool) -> List<List<Size>> {

@@ -245,7 +245,7 @@ fn settle(county: County, candidates: [Candidate], decided: Decisions) -> Linkag
   claim keep_the_rules(result.linked, decided)
 
   claim are_explained(result.links, candidates, county.link_points, decided)
-  claim every row in result.linked { is_scored(row, county, candidates) }
+  claim every row in result.linked { candidates.has(row) }
   claim every pair in candidates {
     if convinces(pair, county.link_points)
         and decided.leave_open(pair.earlier, pair.later)
@@ -274,15 +274,9 @@ fn settle(county: County, candidates: [Candidate], decided: Decisions) -> Linkag
   Linkage { links: chosen, linked, cases, moves }
 }
 
-// The row is its link's candidate. If the link has none, the row has its plain score.
-spec fn is_scored(row: Candidate, county: County, candidates: [Candidate]) -> Bool {
-  candidates.has(row)
-    or (has_plain_score(row, county.profiles) and not has_pair(candidates, row.earlier, row.later))
-}
-
 fn with_scores(county: County, chosen: Links, candidates: [Candidate]) -> List<Candidate> {
   claim are_rows_of(result, chosen)
-  claim every row in result { is_scored(row, county, candidates) }
+  claim every row in result { candidates.has(row) }
 
   var place_of = List<u32?>.filled(county.earlier.people.size, none)
   for place, pair in candidates {
@@ -311,16 +305,8 @@ fn with_scores(county: County, chosen: Links, candidates: [Candidate]) -> List<C
       }
     }
 
-    later = chosen.later_of.get(earlier) else continue
-
-    // A confirmed link isn't a candidate if its later person seemed too young.
-    rows.push(
-      if place_of[earlier] is some(place) {
-        candidates[place]
-      } else {
-        housemates.unsupported(county, earlier, later)
-      }
-    )
+    if not chosen.later_of.has(earlier) { continue }
+    rows.push(candidates[place_of[earlier] else panic("every link is a candidate")])
   }
 
   rows

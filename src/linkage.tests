@@ -142,3 +142,13 @@ test "initials and short forms don't hide that, but two different middle names s
     ["1,John T,Thackray,Head,M,40,Ash", "2,Ann Charlotte,Lee,Head,F,70,Wick"],
   ) == [(0, 0, 17)]
 }
+
+test "a confirmed link counts its marriage, though her later age is that of a child" {
+  both = helpers.county_with(
+    ["1,Keziah,Thackray,Daur,F,?,Ash"],
+    ["1,Keziah,Brown,Wife,F,2,Ash", "1,John,Brown,Head,M,30,Ash"],
+    ["John,Brown,Keziah,Thackray"],
+  )
+
+  expect link(both, decided([:same(0, 0)])).linked.map(pair => pair.from_marriage) == [2]
+}
