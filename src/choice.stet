@@ -2,18 +2,19 @@
 import ./decisions { Decisions, stands }
 import ./housemates { Candidate }
 import ./links { Links }
-import ./rivals { Rivals, is_alone, total }
+import ./rivals { Rivals, is_alone, share_a_marriage, total }
 
 // Starts from the links that volunteers have confirmed, and adds each convincing pair that has no
-// close rival. That's done in rounds, since a rival drops out once it has lost its other person to
-// a better link. A round's best link is worse than the last round's, so there can't be many.
+// close rival, unless its marriage is taken. That's done in rounds, since a rival drops out once it
+// has lost a person to a better link. A round's best link is worse than the last round's, so there
+// can't be many.
 pub fn choose(candidates: [Candidate], link_points: Int, decided: Decisions) -> Links {
   claim every decision in decided.made { stands(decision, result) }
 
   // Every other link is a convincing candidate, with no close rival left standing.
   claim are_explained(result, candidates, link_points, decided)
 
-  // A convincing pair is linked if nothing else is said about its people.
+  // A convincing pair is linked if nothing else is said about its people or its marriage.
   claim every pair in candidates {
     if convinces(pair, link_points)
         and decided.leave_open(pair.earlier, pair.later)
@@ -22,7 +23,7 @@ pub fn choose(candidates: [Candidate], link_points: Int, decided: Decisions) -> 
     }
   }
 
-  var links = decided.confirmed, rivals = Rivals([])
+  var links = decided.confirmed, rivals = Rivals([]), taken = Taken(candidates, decided.confirmed)
   var open = candidates.filter(pair => decided.leave_open(pair.earlier, pair.later))
   loop {
     // A rival is only left out of a round once a link or a decision has settled it.
@@ -34,10 +35,31 @@ pub fn choose(candidates: [Candidate], link_points: Int, decided: Decisions) -> 
 
     count = open.size
     rivals.refill(open)
-    add_clear_winners(open, rivals, candidates, link_points, decided, edit links)
+    add_clear_winners(open, rivals, candidates, link_points, decided, edit links, edit taken)
     open.retain(pair => links.are_free(pair.earlier, pair.later))
     if open.size == count { return links }
   }
+}
+
+// The marriages that links count.
+pub type Taken { marriages: Set<u32> = Set() }
+
+pub fn Taken.new(candidates: [Candidate], links: Links) -> Taken {
+  var taken = Taken {}
+  for pair in candidates {
+    if pair.counts_marriage() and links.has(pair.earlier, pair.later) { taken.add(pair) }
+  }
+
+  taken
+}
+
+inline fn Taken.add(edit self, pair: Candidate) {
+  if pair.counts_marriage() { @marriages.add(pair.marriage) }
+}
+
+// Returns true if the pair counts one of them.
+pub inline fn Taken.has(self, pair: Candidate) -> Bool {
+  pair.counts_marriage() and @marriages.has(pair.marriage)
 }
 
 // One round. `open` has every candidate that's still in question.
@@ -48,6 +70,7 @@ fn add_clear_winners(
   link_points: Int,
   decided: Decisions,
   edit links: Links,
+  edit taken: Taken,
 ) {
   proved require rivals.describe(open)
   proved require every decision in decided.made { stands(decision, links) }
@@ -86,8 +109,12 @@ fn add_clear_winners(
     }
 
     is_convincing = pair.points() >= link_points and pair.is_borne_out()
-    if is_convincing and not rivals.contest(pair) and links.are_free(pair.earlier, pair.later) {
+    if is_convincing
+        and not rivals.contest(pair)
+        and links.are_free(pair.earlier, pair.later)
+        and not taken.has(pair) {
       links.add(pair.earlier, pair.later)
+      taken.add(pair)
       prove is_clear(pair, candidates, link_points, decided, links)
     }
   }
@@ -116,7 +143,7 @@ pub spec fn convinces(pair: Candidate, link_points: Int) -> Bool {
 }
 
 // A rival that's less than 6 points behind has been ruled out by a volunteer, or its other person
-// is linked to someone else.
+// is linked to someone else. If they only share a marriage, that may be either of its people.
 pub spec fn is_clear(
   pair: Candidate,
   candidates: [Candidate],
@@ -128,6 +155,7 @@ pub spec fn is_clear(
     if total(pair) - total(other) < 6 and decided.leave_open(other.earlier, other.later) {
       (if other.earlier == pair.earlier { links.earlier_of.has(other.later) })
         and (if other.later == pair.later { links.later_of.has(other.earlier) })
+        and (if share_a_marriage(pair, other) { not links.are_free(other.earlier, other.later) })
     }
   }
 }

@@ -34,6 +34,11 @@ pub fn scoring(earlier: Size, later: Size, points: Int) -> Candidate {
   }
 }
 
+// The same, where 10 of the points are from a marriage.
+pub fn marrying(earlier: Size, later: Size, points: Int, marriage: u32) -> Candidate {
+  Candidate { ..scoring(earlier, later, points - 10), from_marriage: 10, marriage }
+}
+
 pub fn decided(made: [Decision]) -> Decisions {
   var decisions = Decisions()
   for decision in made { expect decisions.add(decision) }

@@ -1,6 +1,6 @@
 // Runs the stages of linking in turn.
 import parallel
-import ./choice { are_explained, convinces, is_clear }
+import ./choice { Taken, are_explained, convinces, is_clear }
 import ./circles { is_included }
 import ./county { County }
 import ./decisions { Decision, Decisions, stands }
@@ -264,7 +264,7 @@ fn settle(county: County, candidates: [Candidate], decided: Decisions) -> Linkag
 
   chosen = choice.choose(candidates, county.link_points, decided)
   (cases, (linked, moves)) = parallel.both_complete(
-    () => review.cases(review.open_pairs(candidates, chosen, decided)),
+    () => review.cases(review.open_pairs(candidates, chosen, decided), Taken(candidates, chosen)),
     () => parallel.both_complete(
       () => with_scores(county, chosen, candidates),
       () => splits.find(county, chosen),

@@ -152,3 +152,27 @@ test "a confirmed link counts its marriage, though her later age is that of a ch
 
   expect link(both, decided([:same(0, 0)])).linked.map(pair => pair.from_marriage) == [2]
 }
+
+test "no marriage counts for two links unless both are confirmed, and no score falls" (seed: Int) {
+  set_time_limit(120s)
+  var rng = random.new(seed)
+  both = helpers.any_county(edit rng)
+  made = helpers.any_decisions(edit rng, both)
+  found = link(both, made)
+  wed = found.linked.filter(pair => pair.from_marriage > 0)
+  for pair in wed {
+    expect made.confirmed.has(pair.earlier, pair.later)
+      or wed.count(other => other.marriage == pair.marriage) == 1
+  }
+
+  for question in found.cases.flatten() {
+    pair = question.pair
+    is_taken = pair.from_marriage > 0 and wed.any(other => other.marriage == pair.marriage)
+    expect (question.doubt == :taken) == is_taken
+  }
+
+  with_register = housemates.candidates(Households(both, made))
+  for pair in housemates.candidates(Households(County(both.earlier, both.later), made)) {
+    expect with_register.any(other => Candidate { ..other, from_marriage: 0, marriage: 0 } == pair)
+  }
+}

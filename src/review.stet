@@ -1,5 +1,6 @@
 // Gathers the pairs that are still in doubt into cases for a volunteer.
 import graph { UnionFind }
+import ./choice { Taken }
 import ./decisions { Decisions }
 import ./housemates { Candidate }
 import ./links { Links }
@@ -9,11 +10,12 @@ pub table Doubt | text: Str {
   close_rival   | "another pair is close or better"
   own_fields    | "forename, age and sex don't bear it out"
   weak          | "too little evidence"
+  taken         | "its marriage is taken"
 }
 
 pub data Question { pair: Candidate, doubt: Doubt, cluster: Size }
 
-// Pairs that are tied together by the people whom they share, best first.
+// Pairs that are tied together by the people and the marriages that they share, best first.
 pub type Case = List<Question>
 
 // Returns the candidates whose people are both unlinked, and that no volunteer has ruled out.
@@ -24,14 +26,14 @@ pub fn open_pairs(candidates: [Candidate], links: Links, decided: Decisions) -> 
 }
 
 // The cases are in order of their best pairs, so that the likeliest links are reviewed first.
-pub fn cases(open: [Candidate]) -> List<Case> {
+pub fn cases(open: [Candidate], taken: Taken) -> List<Case> {
   claim every pair in open { is_asked(pair, result) }
 
   clusters = clusters_of(open)
   open_rivals = Rivals(open)
   best_first = open.sorted_by(pair => (-pair.points(), pair.earlier, pair.later))
   questions = best_first.map(pair => {
-    Question { pair, doubt: doubt_about(pair, open_rivals), cluster: clusters[pair.earlier] }
+    Question { pair, doubt: doubt_about(pair, open_rivals, taken), cluster: clusters[pair.earlier] }
   })
 
   by_cluster(questions)
@@ -39,9 +41,15 @@ pub fn cases(open: [Candidate]) -> List<Case> {
 
 // Gives each earlier person a number, which is the same for those whom a chain of pairs joins.
 fn clusters_of(pairs: [Candidate]) -> Map<Size, Size> {
-  // An earlier person is an even number here, and a later person an odd one.
-  var people = UnionFind.new(), clusters = Map<Size, Size>()
-  for pair in pairs { _ = people.union(2 * pair.earlier, 2 * pair.later + 1) }
+  // An earlier person is an even number here, and a later person an odd one. A marriage is the
+  // first earlier person to count it.
+  var people = UnionFind.new(), bride_of = Map<u32, u32>(), clusters = Map<Size, Size>()
+  for pair in pairs {
+    _ = people.union(2 * pair.earlier, 2 * pair.later + 1)
+    if pair.counts_marriage() {
+      _ = people.union(2 * pair.earlier, 2 * bride_of.get_or_insert(pair.marriage, pair.earlier))
+    }
+  }
 
   for pair in pairs { clusters[pair.earlier] = people.find(2 * pair.earlier) }
 
@@ -62,7 +70,8 @@ pub spec fn is_asked(pair: Candidate, cases: [Case]) -> Bool {
   }
 }
 
-fn doubt_about(pair: Candidate, open_rivals: Rivals) -> Doubt {
+fn doubt_about(pair: Candidate, open_rivals: Rivals, taken: Taken) -> Doubt {
+  if taken.has(pair) { return :taken }
   if open_rivals.contest(pair) { return :close_rival }
   if pair.is_borne_out() { :weak } else { :own_fields }
 }

@@ -1,9 +1,9 @@
 import ./choice
-import ./helpers { scoring }
+import ./helpers { marrying, scoring }
 
 fn reviewed(candidates: [Candidate]) -> List<List<(Size, Size, Doubt)>> {
-  open = open_pairs(candidates, choice.choose(candidates, 30, Decisions()), Decisions())
-  cases(open)
+  links = choice.choose(candidates, 30, Decisions())
+  cases(open_pairs(candidates, links, Decisions()), Taken(candidates, links))
     .map(case => case.map(each => (Size(each.pair.earlier), Size(each.pair.later), each.doubt)))
 }
 
@@ -21,11 +21,22 @@ test "a pair that only its household supports is reviewed" {
     == [[(0, 0, :own_fields)]]
 }
 
+test "pairs that count one marriage share a case" {
+  expect reviewed([marrying(0, 0, 40, 7), marrying(1, 1, 29, 8), marrying(2, 2, 35, 7)])
+    == [[(0, 0, :close_rival), (2, 2, :close_rival)], [(1, 1, :weak)]]
+}
+
+test "a marriage that's taken comes before any other doubt" {
+  losers = [marrying(1, 1, 40, 0), marrying(2, 2, 24, 0), scoring(1, 3, 32)]
+  expect reviewed(losers + [marrying(0, 0, 46, 0)])
+    == [[(1, 1, :taken), (1, 3, :close_rival), (2, 2, :taken)]]
+}
+
 type Few = Int where 0 <= it < 6
 
 test "each open pair is in one case, and so is each person" (scores: Map<(Few, Few), u8>) {
   open = scores.map((people, points) => scoring(people.0, people.1, points))
-  found = cases(open)
+  found = cases(open, Taken([], Links()))
   expect found.sum(case => case.size) == open.size
   for pair in open {
     expect found.any(case => case.any(each => each.pair == pair))

@@ -1,11 +1,13 @@
-// Says quickly whether a pair has a close rival, by keeping each person's two best candidates.
+// Says quickly whether a pair has a close rival, by keeping the two best candidates of each person
+// and of each marriage.
 import ./county { rival_margin }
 import ./housemates { Candidate }
 
 // Far below any candidate's points.
 const nobody: i16 = -10_000
 
-// One person's best candidate is with `partner`. `runner_up` is the best with anyone else.
+// One person's best candidate is with `partner`. `runner_up` is the best with anyone else. A
+// marriage's partners are earlier people, since two pairs of one such person are rivals anyway.
 data Lead { partner: u32 = 0, best: i16 = nobody, runner_up: i16 = nobody }
 
 inline fn Lead.best_without(self, partner: u32) -> Int {
@@ -20,10 +22,10 @@ inline fn Lead.add(edit self, partner: u32, points: i16) {
   }
 }
 
-pub type Rivals { by_earlier: List<Lead>, by_later: List<Lead> }
+pub type Rivals { by_earlier: List<Lead>, by_later: List<Lead>, by_marriage: List<Lead> }
 
 pub fn Rivals.new(candidates: [Candidate]) -> Rivals {
-  var rivals = Rivals { by_earlier: [], by_later: [] }
+  var rivals = Rivals { by_earlier: [], by_later: [], by_marriage: [] }
   rivals.refill(candidates)
   rivals
 }
@@ -34,33 +36,46 @@ pub fn Rivals.refill(edit self, candidates: [Candidate]) {
 
   refill_side(edit @by_earlier, candidates, :earlier)
   refill_side(edit @by_later, candidates, :later)
+  refill_side(edit @by_marriage, candidates, :marriage)
 }
 
-// Every close rival is noticed, and a pair that shares its people with no other has none.
+// Every close rival is noticed, and a pair that shares nothing with any other has none.
 pub spec fn Rivals.describe(self, candidates: [Candidate]) -> Bool {
   every pair in candidates {
     pair.earlier < @by_earlier.size
       and pair.later < @by_later.size
+      and (pair.from_marriage == 0 or pair.marriage < @by_marriage.size)
       and (if is_alone(pair, candidates) { not @contest(pair) })
       and every other in candidates {
-        if (other.earlier == pair.earlier) != (other.later == pair.later)
-            and total(pair) - total(other) < 6 {
-          @contest(pair)
-        }
+        if are_rivals(pair, other) and total(pair) - total(other) < 6 { @contest(pair) }
       }
   }
 }
 
 pub spec fn is_alone(pair: Candidate, candidates: [Candidate]) -> Bool {
-  every other in candidates {
-    (other.earlier == pair.earlier) == (other.later == pair.later)
-  }
+  every other in candidates { not are_rivals(pair, other) }
 }
 
-type Side = earlier | later
+// Two different pairs are rivals if they share a person, or count the same marriage.
+pub spec fn are_rivals(a: Candidate, b: Candidate) -> Bool {
+  (a.earlier != b.earlier or a.later != b.later)
+    and (a.earlier == b.earlier or a.later == b.later or share_a_marriage(a, b))
+}
 
-inline fn Side.person(self, pair: Candidate) -> u32 {
-  if self == :earlier { pair.earlier } else { pair.later }
+pub spec fn share_a_marriage(a: Candidate, b: Candidate) -> Bool {
+  a.from_marriage > 0 and b.from_marriage > 0 and a.marriage == b.marriage
+}
+
+type Side = earlier | later | marriage
+
+inline fn Side.has(self, pair: Candidate) -> Bool { self != :marriage or pair.counts_marriage() }
+
+inline fn Side.holder(self, pair: Candidate) -> u32 {
+  match self {
+    :earlier => pair.earlier
+    :later => pair.later
+    :marriage => pair.marriage
+  }
 }
 
 inline fn Side.partner(self, pair: Candidate) -> u32 {
@@ -69,25 +84,34 @@ inline fn Side.partner(self, pair: Candidate) -> u32 {
 
 inline fn refill_side(edit leads: List<Lead>, candidates: [Candidate], side: Side) {
   claim every pair in candidates {
-    side.person(pair) < leads.size
-      and leads[side.person(pair)].counts(side.partner(pair), total(pair))
+    if side.has(pair) {
+      side.holder(pair) < leads.size
+        and leads[side.holder(pair)].counts(side.partner(pair), total(pair))
+    }
   }
 
   claim every pair in candidates {
-    if is_alone(pair, candidates) { leads[side.person(pair)].has_only(side.partner(pair)) }
+    if side.has(pair) and is_alone(pair, candidates) {
+      leads[side.holder(pair)].has_only(side.partner(pair))
+    }
   }
 
   for at, pair in candidates {
     invariant every done in candidates[..at] {
-      side.person(done) < leads.size and leads[side.person(done)] == Lead {}
+      if side.has(done) {
+        side.holder(done) < leads.size and leads[side.holder(done)] == Lead {}
+      }
     }
 
-    if side.person(pair) >= leads.size { leads.grow_to(Int(side.person(pair)) + 4096, Lead {}) }
-    leads[side.person(pair)] = Lead {}
+    if not side.has(pair) { continue }
+    if side.holder(pair) >= leads.size { leads.grow_to(Int(side.holder(pair)) + 4096, Lead {}) }
+    leads[side.holder(pair)] = Lead {}
   }
 
   for pair in candidates {
-    leads[side.person(pair)].add(side.partner(pair), i16(pair.points()))
+    if side.has(pair) {
+      leads[side.holder(pair)].add(side.partner(pair), i16(pair.points()))
+    }
   }
 }
 
@@ -101,10 +125,14 @@ spec fn Lead.has_only(self, partner: u32) -> Bool {
 
 // Returns true if one of the candidates, `pair`, has a close rival among them.
 pub inline fn Rivals.contest(self, pair: Candidate) -> Bool {
-  best_rival = max(
+  var best_rival = max(
     @by_earlier[pair.earlier].best_without(pair.later),
     @by_later[pair.later].best_without(pair.earlier),
   )
+
+  if pair.counts_marriage() {
+    best_rival = max(best_rival, @by_marriage[pair.marriage].best_without(pair.earlier))
+  }
 
   best_rival > pair.points() - rival_margin
 }
