@@ -451,3 +451,177 @@ test "a register isn't overwritten" with scenarios {
     expect read_file(name) == helpers.register_heading
   })
 }
+
+// Some columns of each row in a file of results.
+fn columns_in(path: Str, names: [Str]) -> List<Text> {
+  results = read_file(path) else panic("the command wrote it")
+  var reader = csv.named_reader(results, ','), rows = List<Text>()
+  while reader.next() {
+    rows.push(names.map(name => copy (reader.get(name) else panic("it's a column"))).join(" "))
+  }
+
+  rows
+}
+
+const marriage_columns: [Str] = ["from_marriage", "marriage_page", "marriage_line"]
+
+fn printed(people: Str, links: (Int, Int), splits: Int, cases: Int, last: Str) -> CommandResult {
+  CommandResult {
+    stdout: "people: {people} later, of whom 0 were born since\n"
+      + "links: {links.0} proposed, with a score of at least 14, and {links.1} confirmed\n"
+      + "households that split: {splits}\ncases for review: {cases}\n"
+      + if last.is_empty() { "" } else { "marriages: {last} counted in links\n" },
+  }
+}
+
+test "the register tells two Marys apart, and the results can be replaced without it"
+    with scenarios {
+  with_samples(() => {
+    write_county(
+      """
+        1,1,1,William,Thackray,Head,M,45,Ash
+        1,2,1,Mary,Thackray,Daur,F,14,Ash
+        1,3,2,Thomas,Pennifold,Head,M,50,Ash
+        1,4,2,Mary,Pennifold,Daur,F,14,Ash
+        """,
+      """
+        1,1,1,William,Thackray,Head,M,55,Ash
+        1,2,2,John,Brown,Head,M,26,Holt
+        1,3,2,Mary,Brown,Wife,F,24,Ash
+        1,4,3,George,Gedling,Head,M,27,Holt
+        1,5,3,Mary,Gedling,Wife,F,24,Ash
+        """,
+      "7,1,Jno,Brown,Mary,Thackray\n7,2,George,Gedling,Mary Ann,Pennifold\n",
+    )
+    expect run_command(with_register) == printed("4 earlier, 5", (3, 0), 1, 0, "2 read, 2")
+    expect columns_in("o/links.csv", marriage_columns) == ["0  ", "6 7 1", "7 7 2"]
+    expect columns_in("o/links.csv", ["pair_score", "from_housemates", "score"])
+      == ["19 0 19", "14 0 20", "14 0 21"]
+    expect read_file("o/links.csv") is some(links)
+      and links.contains("score,status,from_marriage,marriage_page,marriage_line\n")
+    expect read_file("o/review.csv") is some(review)
+      and review.ends_with("score,doubt,from_marriage,marriage_page,marriage_line\n")
+
+    expect run_command("a.csv b.csv --out o") == printed("4 earlier, 5", (1, 0), 0, 1, "")
+    expect results_in("o").all(results => results is some(text) and not text.contains("marriage"))
+    expect run_command(with_register).exit_code == 0
+  })
+}
+
+test "a widow who remarried is found, by the first of two equal marriages" with scenarios {
+  with_samples(() => {
+    write_county(
+      """
+        1,1,1,Peter,Thackray,Head,M,60,Ash
+        1,2,1,Keziah,Thackray,Wife,F,40,Ash
+        1,3,2,Samuel,Cox,Head,M,70,Holt
+        """,
+      """
+        1,1,1,Keziah,Pennifold,Head,F,50,?
+        1,2,2,David,Webb,Head,M,30,Dunby
+        1,3,2,Ruth,Webb,Wife,F,30,Dunby
+        """,
+      "7,1,Amos,Pennyfolde,Keziah,Thackray\n7,2,Amos,Pennyfolde,Keziah,Thackray\n",
+    )
+    expect run_command(with_register) == printed("3 earlier, 3", (1, 0), 0, 0, "2 read, 1")
+    expect columns_in("o/links.csv", marriage_columns) == ["15 7 1"]
+  })
+}
+
+fn write_two_mary_smiths() {
+  write_county(
+    "1,1,1,Mary,Smith,Servant,F,14,Ash\n1,2,2,Mary,Smith,Servant,F,30,Holt\n",
+    "1,1,1,Mary,Brown,Wife,F,24,Ash\n1,2,2,Mary,Brown,Wife,F,40,Holt\n",
+    "7,1,John,Brown,Mary,Smith\n",
+  )
+}
+
+test "only volunteers can give one marriage to two links" with scenarios {
+  with_samples(() => {
+    write_two_mary_smiths()
+    columns: [Str] = ["case", "score", "doubt", "from_marriage"]
+    expect run_command(with_register) == printed("2 earlier, 2", (0, 0), 0, 1, "1 read, 0")
+    expect columns_in("o/review.csv", columns)
+      == List.filled(2, "1 16 another pair is close or better 2")
+
+    write_file("d.csv", decisions_heading + "same,1,1,1,1\n")
+    expect run_command("{with_register} --decisions d.csv")
+      == printed("2 earlier, 2", (0, 1), 0, 1, "1 read, 1")
+    expect columns_in("o/links.csv", marriage_columns) == ["2 7 1"]
+    expect columns_in("o/review.csv", columns) == ["1 16 its marriage is taken 2"]
+
+    write_file("d.csv", decisions_heading + "same,1,1,1,1\nsame,1,2,1,2\n")
+    expect run_command("{with_register} --decisions d.csv")
+      == printed("2 earlier, 2", (0, 2), 0, 0, "1 read, 1")
+    expect columns_in("o/links.csv", marriage_columns) == ["2 7 1", "2 7 1"]
+  })
+}
+
+test "results with a register's columns are passed back and kept safe like any others"
+    with scenarios {
+  with_samples(() => {
+    write_two_mary_smiths()
+    _ = run_command(with_register)
+    edited = filled_in("o/review.csv", "same")
+    write_file("o/review.csv", edited)
+    command = each(with_register, "a.csv b.csv --out o")
+    expect run_command(command)
+      == refusal("o/review.csv may have decisions in it: rename it, and pass it with --decisions")
+
+    write_file("d.csv", edited)
+    expect run_command("{command} -d d.csv").stdout.contains("and 1 confirmed")
+    expect run_command(each(with_register, "a.csv b.csv --out o"))
+      == forgotten("o", "earlier page 1 line 1 as later page 1 line 1")
+  })
+}
+
+test "a man and an illegible surname count no marriage, but an illegible groom's forename may"
+    with scenarios {
+  with_samples(() => {
+    write_county(
+      """
+        1,1,1,Francis,Thackray,Lodger,M,14,Ash
+        1,2,2,Keziah,Pennifold,Servant,F,20,Holt
+        1,3,3,Ruth,Gedling,Servant,F,30,Dunby
+        """,
+      """
+        1,1,1,Francis,Brown,Head,M,24,Ash
+        1,2,2,Keziah,Webb,Wife,F,30,Holt
+        1,3,3,Ruth,Cox,Wife,F,40,Dunby
+        """,
+      """
+        7,1,John,Brown,Frances,Thackray
+        7,2,David,Webb,Keziah,Penn?fold
+        7,3,?,Cox,Ruth,Gedling
+        """,
+    )
+    expect run_command(with_register) == printed("3 earlier, 3", (2, 0), 0, 0, "3 read, 1")
+    expect columns_in("o/links.csv", marriage_columns) == ["0  ", "5 7 3"]
+  })
+}
+
+test "splits.csv notes a marriage that a link counts, whatever her relations" with scenarios {
+  with_samples(() => {
+    write_county(
+      "1,1,1,Silas,Thackray,Son,M,15,Ash\n1,2,1,Keziah,Thackray,Head,F,40,Ash\n",
+      "1,1,1,Silas,Thackray,Head,M,25,Ash\n1,2,2,Keziah,Webb,Head,F,50,Ash\n",
+      "3/4,1,Amos,Webb,Keziah,Thackray\n",
+    )
+    _ = run_command(with_register)
+    expect columns_in("o/splits.csv", ["earlier_line", "note"]) == ["1 ", "2 married"]
+    expect columns_in("o/links.csv", ["marriage_page"]) == ["", "'3/4"]
+  })
+}
+
+test "an empty register only adds the columns and the line" with scenarios {
+  with_samples(() => {
+    write_county("", "", "")
+    expect run_command("1851.csv 1861.csv -o o --marriages m.csv").stdout
+      == "{summary}marriages: 0 read, 0 counted in links\n"
+    for (name, expected) in expected_results {
+      results = read_file("o/{name}") else panic("the command wrote it")
+      expect results.replace(",0,,\n", "\n").replace(",{marriage_columns.join(",")}", "")
+        == expected.utf8()
+    }
+  })
+}

@@ -42,6 +42,9 @@ fn style_of(word: Str, place: Place) -> Style {
   if is_marked and written == "\"{cell}\",\"x\"\n" { :starts_quoting } else { :awkward }
 }
 
+// Returns true if a page is written just as it is, and does nothing to the rest of its row.
+pub fn is_plain_label(word: Str) -> Bool { style_of(word, :label) == :plain }
+
 // A page or a household such as 3/4 is marked as text, or a spreadsheet would make it a date.
 pub fn format_at(is_label: Bool) -> ColumnFormat {
   if is_label { :words } else { :general }
@@ -103,7 +106,7 @@ pub inline fn Styled.is_awkward(self, person: Person) -> Bool {
 }
 
 // What a row can be written to. A `text` is one of the program's own, which starts with a letter or
-// is empty, and has no quote.
+// is empty, and has no quote. Or it's a plain label.
 pub trait Cells {
   text(edit self, cell: Str)
   number(edit self, number: Int)

@@ -1,5 +1,6 @@
 // Writes the results as CSV files, for volunteers to open in a spreadsheet.
 import csv { Writer }
+import ./census { Reference }
 import ./county { County, is_born_since }
 import ./decisions { Decisions }
 import ./housemates { Candidate }
@@ -18,24 +19,25 @@ pub table Output | file_name: Str | takes_decisions: Bool {
   review         | "review.csv"   | true
 }
 
-fn Output.columns(self) -> List<Text> {
+fn Output.columns(self, has_register: Bool) -> List<Text> {
+  last: List<Text> = if has_register { marriage_columns } else { [] }
   match self {
-    :links => ["decision"] + pair_columns + ["status"]
+    :links => ["decision"] + pair_columns + ["status"] + last
     :splits => ["split", "branch"] + people_columns + ["note"]
-    :review => ["decision", "case"] + pair_columns + ["doubt"]
+    :review => ["decision", "case"] + pair_columns + ["doubt"] + last
   }
 }
 
-fn Output.library_pen(self) -> LibraryPen {
-  formats = @columns()
+fn Output.library_pen(self, has_register: Bool) -> LibraryPen {
+  formats = @columns(has_register)
     .map(column => pen.format_at(column.ends_with("_page") or column.ends_with("_household")))
   LibraryPen { writer: Writer.for_people(',', formats, line_ending: :lf) }
 }
 
 // Excel needs the byte-order mark to show accents.
-pub fn Output.heading(self) -> Text {
-  var out = @library_pen()
-  out.writer.write_row(@columns())
+pub fn Output.heading(self, has_register: Bool) -> Text {
+  var out = @library_pen(has_register)
+  out.writer.write_row(@columns(has_register))
   "\u{feff}{out.writer.take_text()}"
 }
 
@@ -73,7 +75,7 @@ const pen_count = 4
 pub fn Report.write<E>(self, output: Output, batch_size: Size = 1024, add: fn([u8]) fails E) {
   require batch_size > 0
 
-  add(output.heading())
+  add(output.heading(@has_register()))
   count = @row_count(output)
   var pens = List.filled(pen_count, Pen())
   for first in 0..count by pen_count * batch_size {
@@ -85,6 +87,8 @@ pub fn Report.write<E>(self, output: Output, batch_size: Size = 1024, add: fn([u
     for out in pens { add(out.written()) }
   }
 }
+
+fn Report.has_register(self) -> Bool { @county.register is not none }
 
 fn Report.row_count(self, output: Output) -> Size {
   match output {
@@ -102,9 +106,26 @@ inline fn Report.people_in(self, output: Output, row: Size) -> (u32, u32) {
   }
 }
 
+// Where the register has the marriage that a pair counts.
+inline fn Report.marriage_of(self, pair: Candidate) -> read Reference? {
+  if not pair.counts_marriage() { return none }
+  register = @county.register else panic("only a register gives a marriage")
+  register.references[pair.marriage]
+}
+
+inline fn Report.has_awkward_marriage(self, output: Output, row: Size) -> Bool {
+  marriage = match output {
+    :links => @marriage_of(@linkage.linked[row])
+    :splits => return false
+    :review => @marriage_of(@questions[row].1.pair)
+  }
+
+  marriage is some(reference) and not pen.is_plain_label(reference.page)
+}
+
 fn Report.write_rows(self, output: Output, start: Size, end: Size, edit out: Pen) {
   out.clear()
-  var library = output.library_pen()
+  var library = output.library_pen(@has_register())
   for row in start..end {
     if row + 12 < end {
       @later.prefetch(@county.later.people[@people_in(output, row + 4).1])
@@ -115,7 +136,8 @@ fn Report.write_rows(self, output: Output, start: Size, end: Size, edit out: Pen
 
     (earlier, later) = @people_in(output, row)
     if @earlier.is_awkward(@county.earlier.people[earlier])
-        or @later.is_awkward(@county.later.people[later]) {
+        or @later.is_awkward(@county.later.people[later])
+        or @has_awkward_marriage(output, row) {
       @write_row(output, row, edit library)
       out.add(library.writer.take_text())
     } else {
@@ -133,13 +155,14 @@ fn Report.write_row<T: Cells>(self, output: Output, row: Size, edit out: T) {
       out.text(
         if @decided.confirmed.has(pair.earlier, pair.later) { "confirmed" } else { "proposed" }
       )
+      @write_marriage(pair, edit out)
     }
     :splits => {
       move = @linkage.moves[row]
       out.number(move.split)
       out.number(move.branch)
       @write_people(move.earlier, move.later, edit out)
-      out.text(if has_married(@county, move) { "married" } else { "" })
+      out.text(if @counts_marriage(move) or has_married(@county, move) { "married" } else { "" })
     }
     :review => {
       (case, question) = @questions[row]
@@ -147,6 +170,7 @@ fn Report.write_row<T: Cells>(self, output: Output, row: Size, edit out: T) {
       out.number(case)
       @write_pair(question.pair, edit out)
       out.text(question.doubt.text)
+      @write_marriage(question.pair, edit out)
     }
   }
 
@@ -158,9 +182,27 @@ fn Report.write_pair<T: Cells>(self, pair: Candidate, edit out: T) {
   for points in [pair.pair_points(), pair.support, pair.points()] { out.number(points) }
 }
 
+inline fn Report.write_marriage<T: Cells>(self, pair: Candidate, edit out: T) {
+  if not @has_register() { return }
+  out.number(pair.from_marriage)
+  if @marriage_of(pair) is some(reference) {
+    out.text(reference.page)
+    out.number(reference.line)
+  } else {
+    out.text("")
+    out.text("")
+  }
+}
+
 fn Report.write_people<T: Cells>(self, earlier: Size, later: Size, edit out: T) {
   out.person(@earlier, @county.earlier.people[earlier])
   out.person(@later, @county.later.people[later])
+}
+
+fn Report.counts_marriage(self, move: Move) -> Bool {
+  links = @linkage.linked[..]
+  @has_register()
+    and links[links.partition_point(link => link.earlier < move.earlier)].counts_marriage()
 }
 
 fn has_married(county: County, move: Move) -> Bool {
@@ -180,12 +222,16 @@ pub fn summary(county: County, linkage: Linkage, decided: Decisions) -> Text {
 
   (earlier, later) = (county.earlier.people.size, county.later.people.size)
   confirmed = decided.made.count(decision => decision is :same(_, _))
-  """
+  usual = """
     people: {earlier} earlier, {later} later, of whom {born_since} were born since
     links: {linkage.linked.size - confirmed} proposed, with a score of at least {county.link_points}, and {confirmed} confirmed
     households that split: {linkage.moves.last()?.split else 0}
     cases for review: {linkage.cases.size}
     """
+
+  register = county.register else return usual
+  counted = Set.of(linkage.linked.filter(link => link.counts_marriage()).map(link => link.marriage))
+  "{usual}\nmarriages: {register.couples.size} read, {counted.size} counted in links"
 }
 
 const people_columns: List<Text> = [
@@ -194,3 +240,4 @@ const people_columns: List<Text> = [
 ]
 
 const pair_columns: List<Text> = people_columns + ["pair_score", "from_housemates", "score"]
+const marriage_columns: List<Text> = ["from_marriage", "marriage_page", "marriage_line"]

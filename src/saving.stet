@@ -57,14 +57,12 @@ fn is_safe_in_pieces(
 ) -> Bool {
   require piece_size > 0
 
-  heading = output.heading()
   {
     stat = io.stat(path) else return false
     if stat.kind != :file or stat.size <= piece_size { return false }
     file = io.open(path)
     file.fail_if_changed(() => {
-      first_line = file.read_exact(0, heading.size) else return false
-      if first_line != heading.bytes { return false }
+      heading = heading_in(file, output) else return false
       starts = List.filled_by(
         (file.size() - heading.size).ceil_div(piece_size),
         at => heading.size + at * piece_size,
@@ -79,6 +77,16 @@ fn is_safe_in_pieces(
   } catch _ {
     false
   }
+}
+
+// Returns the file's heading, if it's one that the program writes, with a register or without.
+fn heading_in(file: io.File, output: Output) -> Text? {
+  for has_register in [false, true] {
+    heading = output.heading(has_register)
+    if file.read_exact(0, heading.size) is some(start) and start == heading.bytes { return heading }
+  }
+
+  none
 }
 
 // Returns the heading, and then the lines that begin in `size` bytes of the file from `start`.

@@ -23,6 +23,15 @@ test "results with no new decision are found to be safe in pieces" {
   expect verdicts(text, each(50, 99, 100, 101, 700)) == (true, true)
 }
 
+test "so are results with a register's columns, and they're refused for the same reasons" {
+  (_, some(rows)) = links.cut('\n') else panic("it has a heading")
+  text = Output.links.heading(has_register: true) + rows.replace("\n", ",6,7,1\n")
+  size = each(50, 101, 700)
+  expect verdicts(text, size) == (true, true)
+  expect verdicts(text.replace("\n,4,8,", "\nsame,4,8,"), size) == (false, false)
+  expect verdicts(text.replace("43,proposed", "43,confirmed"), size) == (false, false)
+}
+
 test "a new decision in any row is noticed, wherever the file is cut" (row: u8, size: u8) {
   var lines = links.split('\n').map(line => copy line)
   lines[1 + row % 16].insert(0, "different")
