@@ -1,5 +1,6 @@
 // Writes the county that the program is timed on, as a.csv and b.csv, and runs $PROGRAM on it
-// twice. The second run is into the same folder, with the first one's review as filled.csv.
+// three times, into one folder. The second run has the register, m.csv, and the third has the first
+// one's review as filled.csv.
 import csv
 import error
 import exec
@@ -40,5 +41,7 @@ fn main() {
   print_timed(() => exec.output("{program} a.csv b.csv -o out", timeout: 5m))
 
   io.save("filled.csv", filled_in(io.read_text("out/review.csv"), truth))
+  io.save("m.csv", truth.register)
+  print_timed(() => exec.output("{program} a.csv b.csv -o out --marriages m.csv", timeout: 5m))
   print_timed(() => exec.output("{program} a.csv b.csv -o out -d filled.csv", timeout: 5m))
 }

@@ -1,5 +1,6 @@
 // Runs the built program, $PROGRAM, on an invented county, and marks its answers. Then a volunteer
-// who knows the truth answers the whole review, and it's run again.
+// who knows the truth answers the whole review, and it's run again. Last, it's run with the
+// register.
 import csv
 import error
 import exec
@@ -22,11 +23,16 @@ fn check(holds: Bool, rule: Str) {
 }
 
 // Returns the links.
-fn run_with(decisions: Str, truth: Transcripts) -> List<Pair> {
+fn run_with(decisions: Str, truth: Transcripts, has_register: Bool = false) -> List<Pair> {
   io.save("decisions.csv", "decision,earlier_page,earlier_line,later_page,later_line\n{decisions}")
   program = Env.get("PROGRAM") else fail error.other("PROGRAM isn't set")
   start = Clock.monotonic()
-  summary = exec.output("{program} a.csv b.csv -o out -d decisions.csv", timeout: 5m)
+  summary = if has_register {
+    exec.output("{program} a.csv b.csv -o out -d decisions.csv --marriages m.csv", timeout: 5m)
+  } else {
+    exec.output("{program} a.csv b.csv -o out -d decisions.csv", timeout: 5m)
+  }
+
   Console.print("{summary}in {Clock.monotonic() - start}")
 
   links = csv.decode<Pair>(io.read_text("out/links.csv"), ',')
@@ -64,4 +70,27 @@ pub fn run(population: Size) {
   linked = Set.of(reviewed)
   check(asked.all(pair => linked.has(pair) == pair.is_right(truth)), "every decision stands")
   check(100 * reviewed.count(link => link.is_right(truth)) >= 90 * still_here, "90% are found")
+
+  io.save("m.csv", truth.register)
+  io.remove("out/links.csv")
+  followed = run_with("", truth, has_register: true)
+  (before, after) = (brides_found(proposed, truth), brides_found(followed, truth))
+  Console.print("of {truth.brides.size} brides, {before} were found, and {after} with the register")
+  check(100 * after >= 70 * truth.brides.size, "70% of the brides are found")
+
+  counted =
+    csv.decode<Marriage>(io.read_text("out/links.csv"), ',').filter(each => each.from_marriage > 0)
+  check(
+    Set.of(counted.map(each => (each.marriage_page, each.marriage_line))).size == counted.size,
+    "no marriage counts for two links",
+  )
+}
+
+data Marriage { from_marriage: Int, marriage_page: Int?, marriage_line: Int? }
+
+Marriage is csv.Csv
+
+fn brides_found(links: [Pair], truth: Transcripts) -> Int {
+  brides = Set.of(truth.brides)
+  links.count(link => link.is_right(truth) and brides.has(truth.earlier.identities[link.earlier()]))
 }
