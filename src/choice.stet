@@ -9,10 +9,14 @@ import ./rivals { Rivals, is_alone, share_a_marriage, total }
 // has lost a person to a better link. A round's best link is worse than the last round's, so there
 // can't be many.
 pub fn choose(candidates: [Candidate], link_points: Int, decided: Decisions) -> Links {
+  proved require are_consistent(candidates)
+
   claim every decision in decided.made { stands(decision, result) }
 
   // Every other link is a convincing candidate, with no close rival left standing.
   claim are_explained(result, candidates, link_points, decided)
+
+  claim marry_once(result, candidates, decided)
 
   // A convincing pair is linked if nothing else is said about its people or its marriage.
   claim every pair in candidates {
@@ -44,7 +48,17 @@ pub fn choose(candidates: [Candidate], link_points: Int, decided: Decisions) -> 
 // The marriages that links count.
 pub type Taken { marriages: Set<u32> = Set() }
 
+spec fn Taken.is_of(self, candidates: [Candidate], links: Links) -> Bool {
+  every marriage: u32 {
+    @marriages.has(marriage) == any pair in candidates {
+      pair.from_marriage > 0 and pair.marriage == marriage and links.has(pair.earlier, pair.later)
+    }
+  }
+}
+
 pub fn Taken.new(candidates: [Candidate], links: Links) -> Taken {
+  claim result.is_of(candidates, links)
+
   var taken = Taken {}
   for pair in candidates {
     if pair.counts_marriage() and links.has(pair.earlier, pair.later) { taken.add(pair) }
@@ -72,7 +86,8 @@ fn add_clear_winners(
   edit links: Links,
   edit taken: Taken,
 ) {
-  proved require rivals.describe(open)
+  proved require rivals.describe(open) and are_consistent(candidates)
+  proved require taken.is_of(candidates, links) and marry_once(links, candidates, decided)
   proved require every decision in decided.made { stands(decision, links) }
   proved require are_explained(links, candidates, link_points, decided)
   proved require every pair in open {
@@ -87,6 +102,7 @@ fn add_clear_winners(
 
   claim every decision in decided.made { stands(decision, links) }
   claim are_explained(links, candidates, link_points, decided)
+  claim taken.is_of(candidates, links) and marry_once(links, candidates, decided)
   claim every pair in candidates {
     if links.are_free(pair.earlier, pair.later) { (old links).are_free(pair.earlier, pair.later) }
   }
@@ -108,6 +124,10 @@ fn add_clear_winners(
       }
     }
 
+    prove if taken.has(pair) and is_alone(pair, candidates) {
+      not links.are_free(pair.earlier, pair.later)
+    }
+
     is_convincing = pair.points() >= link_points and pair.is_borne_out()
     if is_convincing
         and not rivals.contest(pair)
@@ -116,6 +136,29 @@ fn add_clear_winners(
       links.add(pair.earlier, pair.later)
       taken.add(pair)
       prove is_clear(pair, candidates, link_points, decided, links)
+    }
+  }
+}
+
+// No two people are listed together with two different scores.
+pub spec fn are_consistent(candidates: [Candidate]) -> Bool {
+  every a in candidates {
+    every b in candidates {
+      if a.earlier == b.earlier and a.later == b.later { a == b }
+    }
+  }
+}
+
+// No marriage counts for two links, unless volunteers confirmed both.
+pub spec fn marry_once(links: Links, candidates: [Candidate], decided: Decisions) -> Bool {
+  every a in candidates {
+    every b in candidates {
+      if a.earlier != b.earlier
+          and share_a_marriage(a, b)
+          and links.has(a.earlier, a.later)
+          and links.has(b.earlier, b.later) {
+        decided.confirmed.has(a.earlier, a.later)
+      }
     }
   }
 }

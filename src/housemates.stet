@@ -72,13 +72,39 @@ pub fn candidates(households: Households) -> List<Candidate> {
 
 // Someone who seems to have been born since is in no circle, but a volunteer may still link them.
 fn add_confirmed_children(households: Households, brides: Brides, edit found: List<Candidate>) {
+  proved require brides.are_of(households.county.profiles)
+
+  claim every each in old found { found.has(each) }
+  claim every each in found { (old found).has(each) or is_right(households, each) }
+
   confirmed = households.decided.confirmed
   for later in 0..confirmed.earlier_of.bound() {
+    invariant every each in found { (old found).has(each) or is_right(households, each) }
+
     earlier = confirmed.earlier_of.get(later) else continue
     if households.later.of(u32(later)) is none {
-      found.push(brides.with_marriage(households, unsupported(households.county, earlier, later)))
+      pair = brides.with_marriage(households, unsupported(households.county, earlier, later))
+      proof children_have_no_support(households, pair.earlier, pair.later)
+      prove is_right(households, pair)
+      found.push(pair)
     }
   }
+}
+
+proof fn children_have_no_support(households: Households, a: u32, b: u32) {
+  require households.later.number(b) < 0
+
+  claim households.support(a, b) == 0
+
+  spec ours = households.earlier.groups.members_of(households.earlier.number(a))
+  nobody_is_a_witness(households, ours, ours.size)
+  prove households.witnesses(households.earlier.number(a), households.later.number(b)).size == 0
+}
+
+proof fn nobody_is_a_witness(households: Households, ours: [u32], end: Int) {
+  claim households.witnesses_up_to(ours, [], end).size == 0
+
+  if end > 0 { nobody_is_a_witness(households, ours, end - 1) }
 }
 
 // No pair that deserves to be a candidate is missing.
@@ -125,6 +151,7 @@ fn compare(
   forenames: Ceilings,
 ) -> List<Candidate> {
   proved require are_bounded(households, forenames) and has_leads(households, leads)
+  proved require brides.are_of(households.county.profiles)
 
   claim every candidate in result { is_right(households, candidate) }
   claim has_all(households, result)
@@ -258,7 +285,7 @@ inline fn Comparison.list_pairs(self, partners: [Partner]) -> Listed {
 }
 
 inline fn Listed.score(edit self, households: Households, brides: Brides, partners: [Partner]) {
-  proved require @is_of(households, partners)
+  proved require @is_of(households, partners) and brides.are_of(households.county.profiles)
   claim @is_of(households, partners) and are_scored(households, @pairs)
 
   county = households.county
@@ -346,6 +373,7 @@ inline fn Listed.candidates(self, households: Households, partners: [Partner]) -
 // Scores two people by their own entries alone.
 pub inline fn unsupported(county: County, earlier: Size, later: Size) -> Candidate {
   claim result.earlier == earlier and result.later == later and result.support == 0
+  claim result.from_marriage == 0 and result.marriage == 0
   claim has_plain_score(result, county.profiles)
 
   profiles = county.profiles
@@ -375,7 +403,7 @@ pub spec fn deserves(households: Households, a: u32, b: u32) -> Bool {
     or (households.is_open(a, b) and households.points(a, b) >= households.county.link_points - 6)
 }
 
-// The candidate deserves to be one, and has exactly the plain score and support.
+// The candidate deserves to be one, and has exactly the plain score, marriage and support.
 pub spec fn is_right(households: Households, candidate: Candidate) -> Bool {
   opaque
 

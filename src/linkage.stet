@@ -1,6 +1,6 @@
 // Runs the stages of linking in turn.
 import parallel
-import ./choice { Taken, are_explained, convinces, is_clear }
+import ./choice { Taken, are_consistent, are_explained, convinces, is_clear }
 import ./circles { is_included }
 import ./county { County }
 import ./decisions { Decision, Decisions, stands }
@@ -8,7 +8,7 @@ import ./households { Households }
 import ./housemates { Candidate, deserves, has_all, has_pair, has_plain_score, is_right }
 import ./links { Links }
 import ./review { Case, is_asked }
-import ./rivals { is_alone, total }
+import ./rivals { is_alone, share_a_marriage, total }
 import ./scan
 import ./score
 import ./splits { Move }
@@ -20,10 +20,18 @@ pub data Linkage {
   moves: List<Move>,
 }
 
-// The rules about the rows of links.csv: nobody is in two of them, and every decision stands.
+// The rules about the rows of links.csv: nobody is in two of them, no marriage is in two unless
+// both are confirmed, and every decision stands.
 pub spec fn keep_the_rules(rows: [Candidate], decided: Decisions) -> Bool {
   (every i, a in rows {
-    every b in rows[..i] { a.earlier != b.earlier and a.later != b.later }
+    every b in rows[..i] {
+      a.earlier != b.earlier
+        and a.later != b.later
+        and if share_a_marriage(a, b) {
+          decided.made.has(:same(a.earlier, a.later))
+            and decided.made.has(:same(b.earlier, b.later))
+        }
+    }
   }) and every decision in decided.made { stands_in(decision, rows) }
 }
 
@@ -50,14 +58,23 @@ spec fn are_rows_of(rows: [Candidate], links: Links) -> Bool {
 }
 
 // A rival of this pair is one that's open, is less than 6 points behind, and is in two circles that
-// are compared. It has been settled if its other person is linked to someone else.
+// are compared. It has been settled if its other person is linked to someone else. If it only
+// shares a marriage, that may be either of its people.
 spec fn has_no_rival_left(households: Households, a: u32, b: u32, links: Links) -> Bool {
   least = households.points(a, b) - 5
   (every other: u32 {
     if contends(households, a, other, least) { links.earlier_of.has(other) }
   })
-    and every other: u32 {
+    and (every other: u32 {
       if contends(households, other, b, least) { links.later_of.has(other) }
+    })
+    and every c: u32 {
+      every d: u32 {
+        if contends(households, c, d, least)
+            and share_a_marriage(households.pair(a, b), households.pair(c, d)) {
+          not links.are_free(c, d)
+        }
+      }
     }
 }
 
@@ -86,12 +103,20 @@ spec fn is_settled_or_asked(a: u32, b: u32, found: Linkage) -> Bool {
   }
 }
 
-// The pair scores enough and is borne out, and no other with one of its people is even near that.
+// The pair scores enough and is borne out, and no other with one of its people or its marriage is
+// even near that.
 spec fn is_obvious(households: Households, a: u32, b: u32) -> Bool {
   contends(households, a, b, households.county.link_points)
     and households.pair(a, b).own_points > 0
     and (every other: u32 { other == b or not deserves(households, a, other) })
-    and every other: u32 { other == a or not deserves(households, other, b) }
+    and (every other: u32 { other == a or not deserves(households, other, b) })
+    and every c: u32 {
+      every d: u32 {
+        if share_a_marriage(households.pair(a, b), households.pair(c, d)) {
+          c == a or not deserves(households, c, d)
+        }
+      }
+    }
 }
 
 pub fn link(county: County, decided: Decisions) -> Linkage {
@@ -102,6 +127,11 @@ pub fn link(county: County, decided: Decisions) -> Linkage {
   claim every row in result.linked {
     has_plain_score(row, county.profiles)
       and (decided.confirmed.has(row.earlier, row.later) or is_earned(row, plain, result.links))
+  }
+
+  // Every row, confirmed or not, has the plain version's marriage, which never lowers its score.
+  claim every row in result.linked {
+    is_right(plain, row) and total(row) >= row.own_points + row.family_points + row.support
   }
 
   claim every a: u32 {
@@ -240,6 +270,8 @@ proof fn obvious_pairs_are_alone(households: Households, candidates: [Candidate]
 }
 
 fn settle(county: County, candidates: [Candidate], decided: Decisions) -> Linkage {
+  proved require are_consistent(candidates)
+
   claim every decision in decided.made { stands(decision, result.links) }
   claim are_rows_of(result.linked, result.links)
   claim keep_the_rules(result.linked, decided)

@@ -162,6 +162,9 @@ pub data Brief {
 
 pub inline fn Brief.is_male(self) -> Bool { @sex == sex_code(:male) }
 
+// A marriage's position is a u32, as a person's is.
+pub type Couples = List<Couple> where it.size <= u32.max_value()
+
 // `earlier` and `later` are in the order of their censuses' people. `couples` are the register's,
 // in its order, with the numbers of names in place of words.
 pub type Profiles {
@@ -170,7 +173,7 @@ pub type Profiles {
   pub readonly birthplaces: Names,
   pub readonly earlier: List<Brief>,
   pub readonly later: List<Brief>,
-  pub readonly couples: List<Couple> = [],
+  pub readonly couples: Couples = [],
 }
   claim every brief in @earlier { brief.is_named_in(@forenames, @surnames, @birthplaces) }
   claim every brief in @later { brief.is_named_in(@forenames, @surnames, @birthplaces) }

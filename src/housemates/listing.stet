@@ -89,7 +89,7 @@ type Comparison {
   columns: read Columns,
   forenames: read Ceilings,
 }
-  claim are_bounded(@households, @forenames)
+  claim are_bounded(@households, @forenames) and @brides.are_of(@households.county.profiles)
   claim @columns.are_of(
     @households.later.groups.everyone(),
     @households.county.profiles,
