@@ -90,11 +90,12 @@ spec fn is_earned(row: Candidate, households: Households, links: Links) -> Bool 
     and has_no_rival_left(households, row.earlier, row.later, links)
 }
 
-// By their own entries alone, two people score at least `least`, and no volunteer has settled it.
-spec fn look_alike(county: County, decided: Decisions, a: u32, b: u32, least: Int) -> Bool {
-  scan.reaches(county.profiles, a, b, least)
-    and is_included(county.later, true, b)
-    and decided.leave_open(a, b)
+// By their own entries and their marriage, two people score at least `least`, and no volunteer has
+// settled it.
+spec fn look_alike(households: Households, a: u32, b: u32, least: Int) -> Bool {
+  scan.reaches(households.county.profiles, a, b, least - households.pair(a, b).from_marriage)
+    and is_included(households.county.later, true, b)
+    and households.decided.leave_open(a, b)
 }
 
 spec fn is_settled_or_asked(a: u32, b: u32, found: Linkage) -> Bool {
@@ -146,10 +147,10 @@ pub fn link(county: County, decided: Decisions) -> Linkage {
   claim every row in result.linked {
     every other: u32 {
       decided.confirmed.has(row.earlier, row.later)
-        or ((if look_alike(county, decided, row.earlier, other, total(row) - 5) {
+        or ((if look_alike(plain, row.earlier, other, total(row) - 5) {
           result.links.earlier_of.has(other)
         })
-          and if look_alike(county, decided, other, row.later, total(row) - 5) {
+          and if look_alike(plain, other, row.later, total(row) - 5) {
             result.links.later_of.has(other)
           })
     }
@@ -157,9 +158,7 @@ pub fn link(county: County, decided: Decisions) -> Linkage {
 
   claim every a: u32 {
     every b: u32 {
-      if look_alike(county, decided, a, b, county.link_points - 6) {
-        is_settled_or_asked(a, b, result)
-      }
+      if look_alike(plain, a, b, county.link_points - 6) { is_settled_or_asked(a, b, result) }
     }
   }
 
@@ -193,12 +192,13 @@ pub fn link(county: County, decided: Decisions) -> Linkage {
 
   prove every a: u32 {
     every b: u32 {
-      if look_alike(county, decided, a, b, county.link_points - 6) {
+      if look_alike(households, a, b, county.link_points - 6) {
         contends(
           households,
           a,
           b,
-          score.of_pair(county.profiles, county.profiles.earlier[a], county.profiles.later[b]),
+          score.of_pair(county.profiles, county.profiles.earlier[a], county.profiles.later[b])
+            + households.pair(a, b).from_marriage,
         )
       }
     }
@@ -216,11 +216,12 @@ pub fn link(county: County, decided: Decisions) -> Linkage {
 proof fn likely_pairs_are_compared(households: Households, a: u32, b: u32) {
   spec county = households.county
 
-  require look_alike(county, households.decided, a, b, county.link_points - 6)
+  require look_alike(households, a, b, county.link_points - 6)
 
   claim households.are_compared(a, b)
   claim households.points(a, b)
     >= score.of_pair(county.profiles, county.profiles.earlier[a], county.profiles.later[b])
+      + households.pair(a, b).from_marriage
 
   // Such a pair brings its own two circles together.
   prove households.is_lead(a, b)
