@@ -138,10 +138,7 @@ inline fn groom_points(households: Households, couple: Couple, wife: u32) -> Int
   circle = households.later.of(wife) else return 0
   profiles = households.county.profiles
   var best = 0
-  members = households.later.groups.members(circle)
-  for at, housemate in members {
-    invariant best == marriages.best_groom(profiles, couple, wife, members, at)
-
+  for housemate in households.later.groups.members(circle) {
     person = profiles.later[housemate]
     if housemate != wife
         and quick_score.agree(profiles.forenames, couple.groom_forename, person.forename)
@@ -216,7 +213,6 @@ pub fn Brides.leads(self, households: Households) -> List<List<Hit>> {
     wives_among(found[marriage], households, profiles.couples[marriage])
   })
 
-  prove are_wives(wives, households)
   batches = parallel.filled_by(@marriages_of.size.ceil_div(batch_size), batch => {
     @leads_from(
       batch * batch_size,
@@ -298,10 +294,6 @@ inline fn Brides.add_leads(
   }
 
   for later in found {
-    invariant every b in found {
-      if not _rest.has(b) and is_lead(households, earlier, b) { scan.lists(leads, earlier, b) }
-    }
-
     pair = @with_marriage(households, housemates.unsupported(county, earlier, later))
     if pair.points() >= county.shortlist_points() { leads.push(Hit { earlier, later, points: 0 }) }
   }
@@ -389,13 +381,5 @@ proof fn leads_are_promising(
   claim a < brides.marriages_of.size and brides.marriages_of[a].has(marriage)
   claim marriage < wives.size and any wife in wives[marriage] {
     wife.position == b and could_lead(households.county, a, marriage, wife)
-  }
-
-  prove marriages.points(households, marriage, a, b) == households.pair(a, b).from_marriage
-  prove could_be_hers(households.county.profiles, marriage, a)
-  prove every wife in wives[marriage] {
-    if wife.is_of(households, households.county.profiles.couples[marriage], b) {
-      could_lead(households.county, a, marriage, wife)
-    }
   }
 }

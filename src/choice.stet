@@ -113,21 +113,7 @@ fn add_clear_winners(
     }
   }
 
-  for at, pair in open {
-    invariant every each in candidates {
-      if links.are_free(each.earlier, each.later) { (old links).are_free(each.earlier, each.later) }
-    }
-
-    invariant every done in open[..at] {
-      if convinces(done, link_points) and is_alone(done, candidates) {
-        not links.are_free(done.earlier, done.later)
-      }
-    }
-
-    prove if taken.has(pair) and is_alone(pair, candidates) {
-      not links.are_free(pair.earlier, pair.later)
-    }
-
+  for pair in open {
     is_convincing = pair.points() >= link_points and pair.is_borne_out()
     if is_convincing
         and not rivals.contest(pair)

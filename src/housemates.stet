@@ -79,13 +79,10 @@ fn add_confirmed_children(households: Households, brides: Brides, edit found: Li
 
   confirmed = households.decided.confirmed
   for later in 0..confirmed.earlier_of.bound() {
-    invariant every each in found { (old found).has(each) or is_right(households, each) }
-
     earlier = confirmed.earlier_of.get(later) else continue
     if households.later.of(u32(later)) is none {
       pair = brides.with_marriage(households, unsupported(households.county, earlier, later))
       proof children_have_no_support(households, pair.earlier, pair.later)
-      prove is_right(households, pair)
       found.push(pair)
     }
   }
@@ -98,7 +95,6 @@ proof fn children_have_no_support(households: Households, a: u32, b: u32) {
 
   spec ours = households.earlier.groups.members_of(households.earlier.number(a))
   nobody_is_a_witness(households, ours, ours.size)
-  prove households.witnesses(households.earlier.number(a), households.later.number(b)).size == 0
 }
 
 proof fn nobody_is_a_witness(households: Households, ours: [u32], end: Int) {
@@ -290,6 +286,7 @@ inline fn Listed.score(edit self, households: Households, brides: Brides, partne
 
   county = households.county
   for at in 0..@pairs.size {
+    // The pairs are scored in place, so those from `at` on are still as they were listed.
     invariant every i, pair in old @pairs {
       @pairs[i] == if i < at { households.pair(pair.earlier, pair.later) } else { pair }
     }

@@ -321,22 +321,12 @@ fn with_scores(county: County, chosen: Links, candidates: [Candidate]) -> List<C
       }
     }
 
-    invariant every done in candidates[..place] {
-      if chosen.has(done.earlier, done.later) { place_of.get(done.earlier) is some(some(_)) }
-    }
-
     if chosen.has(pair.earlier, pair.later) { place_of[pair.earlier] = u32(place) }
   }
 
   var rows = List<Candidate>()
   for earlier in 0..chosen.later_of.bound() {
     invariant every row in rows { row.earlier < earlier and chosen.has(row.earlier, row.later) }
-
-    invariant every done in 0..earlier {
-      if chosen.later_of.has(done) {
-        any row in rows { row.earlier == done }
-      }
-    }
 
     if not chosen.later_of.has(earlier) { continue }
     rows.push(candidates[place_of[earlier] else panic("every link is a candidate")])

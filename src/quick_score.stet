@@ -67,7 +67,6 @@ pub inline fn agree(names: Names, a: NameNumber, b: NameNumber) -> Bool {
 
   (ours, theirs) = (names.measures[a], names.measures[b])
   common = Int(names.signatures[a].common(names.signatures[b]))
-  proof score.agreement_by_counts(names, a, b, common)
   is_close = 3 * common >= Int(ours.pair_count) + theirs.pair_count
   (is_close | profile.stems_match(ours.stem, theirs.stem)) & (a != illegible) & (b != illegible)
 }

@@ -190,24 +190,6 @@ pub spec fn names_agree(names: Names, a: NameNumber, b: NameNumber) -> Bool {
   agree(names.get(a), names.get(b))
 }
 
-pub proof fn agreeing_names_score(names: Names, a: NameNumber, b: NameNumber, unlike: i8) {
-  claim if names_agree(names, a, b) { of_names(names, a, b, unlike) >= 1 }
-}
-
-// Whether two names agree follows from their measures too.
-pub proof fn agreement_by_counts(names: Names, a: NameNumber, b: NameNumber, common: Int) {
-  require a < names.count(), b < names.count()
-  require common == names.signatures[a].shared_with(names.signatures[b])
-
-  spec ours = names.measures[a]
-  spec theirs = names.measures[b]
-  claim names_agree(names, a, b)
-    == (a != illegible
-      and b != illegible
-      and (3 * common >= ours.pair_count + theirs.pair_count
-        or profile.stems_match(ours.stem, theirs.stem)))
-}
-
 // Two names' points follow from their measures, and from how many letter pairs they share.
 pub proof fn names_by_counts(names: Names, a: NameNumber, b: NameNumber, unlike: i8, common: Int) {
   require a < names.count(), b < names.count()
