@@ -2,6 +2,7 @@
 
 ## Open questions
 - **Should a pair whose marriage is taken fall back on its next best?** It doesn't, since it "keeps its score". So if two Mary Smiths each married a John Brown, both count the first of those marriages, and at most one is proposed.
+- **Should the groom count when the marriage adds nothing for the surnames?** He doesn't, since it "counts only if that's above 0". So a Smith who married a Smith gets his points if she went from daughter to wife, but not if either relation is illegible, since her surname then counts already.
 
 ## Rules that must always hold
 1. Nobody is linked to two people in the other census.

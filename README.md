@@ -47,6 +47,28 @@ Nor does it replace a links.csv that has a `confirmed` row, unless the decisions
 
 The columns `earlier_entry` and `later_entry` are optional, and keep a decision with its people. If one isn't blank, it has to be the entry that the results would now show for that page and line. Otherwise the run stops, writes nothing, and reports every such row in that file. Correct the page and line of anyone who has moved, or clear the cell to accept the change. Rows with no decision aren't checked, and nor is the side that a `none` leaves out.
 
+## Marriages
+A bride's new surname hides her. To follow her through the marriage register, give it with `--marriages`:
+
+    tmp/households sample/1851.csv sample/1861.csv --out tmp/results --marriages sample/marriages.csv
+
+It's read like a census, and a page and a line name one marriage.
+
+    page,line,groom_forename,groom_surname,bride_forename,bride_surname
+    12,1,Silas,Thackray,Keziah,Smith
+
+That raises Keziah Smith's link to Keziah Thackray from 20 points to 26. She gets 3 for the lesser of her two surnames, and 3 since Silas is her housemate. NOTES.md has the rules for when a marriage fits a pair, and what it adds.
+
+links.csv and review.csv then end with `from_marriage,marriage_page,marriage_line`, which are `6,12,1` for her, and 0 and two blanks where no marriage counts. `score` includes those points. Files with or without those columns can be passed back as decisions. splits.csv notes `married` for any link that counts a marriage, and the summary gains a line:
+
+    marriages: 2 read, 1 counted in links
+
+Pairs that count the same marriage are rivals. Once a link counts it, no other such pair is proposed, and the review's doubt is `its marriage is taken`. A volunteer may still confirm one.
+
+There are two limits:
+- The register should hold only marriages between the two censuses, since dates aren't read.
+- A woman isn't followed through two marriages.
+
 ## Scores
 Two points double the odds that two entries are one person. An illegible field scores 0.
 
@@ -67,11 +89,14 @@ The tests invent a county, with deaths, marriages, misspellings and wrong ages. 
 
 In a county of 242,000 and 277,000 with fewer spellings, it found 86% of the people who were in both censuses, 99.7% of its links were right, and another 6% of those people were in the review. Real transcriptions may do worse, since the points weren't fitted to any. People who are all alike are all each other's rivals, so 1,500 copies of one entry make a review of 2 million rows.
 
+With a register of 19,000 marriages, the brides who were linked in that county rose from 9% to 75%, and another 12% were in the review. 99.8% of all the links were right. With 20,000 to 22,000 marriages, a county takes about twice as long as without, and 100 MB. Each marriage is tried on every two women who have its names, so it's slower where surnames are few: nearly three times as long with 2,000 of them, and over four times with 300. 1,500 copies of one bride, each with a copy of her marriage, take a minute and a half.
+
 ## What's proved, and what's tested
-These are proved of the code that the program runs, for every run that finishes. They start from the censuses and decisions as they were read, and end at the rows that are handed over to be written.
+These are proved of the code that the program runs, for every run that finishes. They start from the censuses, the register and the decisions as they were read, and end at the rows that are handed over to be written.
 
 **Links and decisions**
 - Nobody is in two rows of links.csv, and every decision that was accepted stands in those rows, whatever the scores are.
+- No marriage counts for two rows of links.csv, unless volunteers confirmed both.
 - A decision is refused as a contradiction just when it contradicts an earlier one, and only a `same` confirms a link.
 - A link that was confirmed before, between two people who are still in the censuses, counts as dealt with just when a decision repeats it or contradicts it. Finding those links in the old links.csv, and refusing to replace it, are only tested.
 - Each row of splits.csv is a link.
@@ -79,27 +104,29 @@ These are proved of the code that the program runs, for every run that finishes.
 **Scores**
 - The fast code gives every pair exactly the score of the plain version, src/score.stet. Apart from children born since, the scan lists every pair that scores enough, and it lists none that doesn't.
 - What housemates add to a proposed link is exactly what the plain rules in src/households.stet say, which is from 0 to 40.
+- Each link, proposed or confirmed, counts exactly the marriage and the points that the plain rules in src/marriages.stet say, and those points are never negative. That giving a register leaves the rest of a pair's score as it was is only tested.
 - An illegible forename, surname, birthplace, age or sex adds 0 to a pair's score, whatever the other census says. A name is illegible if it's blank, or has `?`, `_`, `*` or a square bracket in it. The other ways of marking one are only tested, and so is that an ordinary name is legible.
-- Making an age or a sex illegible changes no other field's points. The exception is a man beside someone who may be a later wife, since he may then be a bride.
+- Making an age or a sex illegible changes no other field's points in a pair's own score. The exception is a man beside someone who may be a later wife, since he may then be a bride.
 - Making a relation illegible never lowers a pair's own score, or raises it above what a legible relation could give.
 - A daughter or sister in law gives a pair the same score of its own as an illegible relation would.
 - A smaller count of people never gives a name less weight, and of two names with the same letter pairs, and the same first name if they have several, the heavier never scores less. Counting the people is only tested.
 
 **Rivals and review**
-- A link is only proposed if it scores enough, is borne out by its own fields, and every close rival has been settled by another link or by a volunteer. That covers anyone in the other census whose own entry comes close, unless they were born since, and anyone who comes close with the help of housemates, in two households that are compared.
+- A link is only proposed if it scores enough, is borne out by its own fields, and every close rival has been settled by another link or by a volunteer. That covers anyone in the other census whose own entry comes close, with any marriage, unless they were born since, and anyone who comes close with the help of housemates, in two households that are compared. A pair that counts the same marriage is a rival too, if its households are compared.
 - Any such pair that's within 6 points of a link is in the review, unless a link or a decision has settled it.
-- In two households that are compared, a pair that scores enough and is borne out is linked, unless a volunteer says otherwise or another candidate shares one of its people.
+- In two households that are compared, a pair that scores enough and is borne out is linked, unless a volunteer says otherwise or another candidate shares one of its people or its marriage.
 
 These are only tested:
 - Reading the files, which includes recognising an illegible age, sex, relation or household, and who is a wife or an in-law.
 - Checking the entries beside a decision.
 - Turning a name into its letter pairs, finding the first of several forenames, and counting the people who have it.
+- Reading and weighing the names in the register, and which two names agree. The fast code is proved to agree with the plain version on that.
 - The score that a link needs, who was born since, and who counts as a housemate or as one of the head's family. The proofs take these as the code gives them.
-- Which households split, how the review is put into cases, the doubt that's given for each pair, and the note that a woman married.
+- Which households split, how the review is put into cases, the doubt that's given for each pair, the note that a woman married, and the summary.
 - Writing the rows out, and never overwriting a volunteer's work.
 
-A few facts that the proofs use are checked as the program runs, and a bug that broke one would stop it. They are that indexes and numbers are in range, that only the first name in a list is the illegible one, that a name has at most 63 letter pairs, and that at most 40 people are each other's housemates.
+A few facts that the proofs use are checked as the program runs, and a bug that broke one would stop it. They are that indexes and numbers are in range, that every link is a candidate, that each of the register's surnames was looked up, that only the first name in a list is the illegible one, that a name has at most 63 letter pairs, and that at most 40 people are each other's housemates.
 
-The tests keep plain versions of the reading, the weighing of names, the scan, the housemates, the choice and the writing, and compare each with the fast one.
+The tests keep plain versions of the reading, the weighing of names, the scan, the housemates, the marriages, the choice and the writing, and compare each with the fast one.
 
-slow/county.stet is the test at full size, and slow/load.stet times the two runs above. Each runs the program whose path is in `PROGRAM`, and writes in the current folder.
+slow/county.stet is the test at full size, and slow/load.stet times the runs above, with decisions, with a register and with neither. Each runs the program whose path is in `PROGRAM`, and writes in the current folder.

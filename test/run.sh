@@ -19,6 +19,10 @@ rm results/links.csv
 "$PROGRAM" "$sample/1851.csv" "$sample/1861.csv" --out results
 diff -r "$sample/results" results
 
+"$PROGRAM" "$sample/1851.csv" "$sample/1861.csv" --out results --marriages "$sample/marriages.csv" > printed
+grep -q '^marriages: 2 read, 1 counted in links$' printed
+grep -q 'Keziah Thackray.*,20,0,26,proposed,6,12,1$' results/links.csv
+
 code=0
 "$PROGRAM" missing.csv "$sample/1861.csv" --out results 2> errors || code=$?
 [ "$code" = 2 ]
