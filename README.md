@@ -57,7 +57,7 @@ It's read like a census, and a page and a line name one marriage.
     page,line,groom_forename,groom_surname,bride_forename,bride_surname
     12,1,Silas,Thackray,Keziah,Smith
 
-That raises Keziah Smith's link to Keziah Thackray from 20 points to 26. She gets 3 for the lesser of her two surnames, and 3 since Silas is her housemate. NOTES.md has the rules for when a marriage fits a pair, and what it adds.
+That raises Keziah Smith's link to Keziah Thackray from 20 points to 26. She gets 2 for the lesser of her two surnames, and 4 since Silas is her housemate. NOTES.md has the rules for when a marriage fits a pair, and what it adds.
 
 links.csv and review.csv then end with `from_marriage,marriage_page,marriage_line`, which are `6,12,1` for her, and 0 and two blanks where no marriage counts. `score` includes those points. Files with or without those columns can be passed back as decisions. splits.csv notes `married` for any link that counts a marriage, and the summary gains a line:
 
