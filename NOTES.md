@@ -1,8 +1,7 @@
 # Notes
 
 ## Open questions
-- **Should a pair whose marriage is taken fall back on its next best?** It doesn't, since it "keeps its score". So if two Mary Smiths each married a John Brown, both count the first of those marriages, and at most one is proposed.
-- **Should the groom count when the marriage adds nothing for the surnames?** He doesn't, since it "counts only if that's above 0". So a Smith who married a Smith gets his points if she went from daughter to wife, but not if either relation is illegible, since her surname then counts already.
+None.
 
 ## Rules that must always hold
 1. Nobody is linked to two people in the other census.
@@ -43,7 +42,7 @@
 - Two names agree if they're the same, or drifted by the ¾ or ½ step, which takes in added middle names. An illegible name agrees with nothing.
 - A marriage fits a pair if neither entry is male, the bride's forename agrees with both forenames, her surname with the earlier surname, and the groom's with the later. Relations don't matter.
 - Its points start as the lesser of those two surname scores, minus what the pair's surname scores without it. It counts only if that's above 0, and the pair's forename, birth year and sex add up to -6 or more. That goes for a confirmed pair too.
-- If it counts, and both names of one of her later housemates agree with the groom's, it adds half of that forename's score, rounded down, for the best such housemate. She isn't her own housemate, and a child born since is nobody's.
+- If it counts, and both names of one of her later housemates agree with the groom's, it adds half of that forename's score, rounded down, for the best such housemate. She isn't her own housemate, and a child born since is nobody's. The groom adds nothing if the marriage gains nothing for the surnames, as when a Smith married a Smith and either of her relations is illegible.
 - A pair counts only its best marriage, and the first in the file on a tie. Its points change neither `pair_score` nor what housemates lend.
 - Once a link counts a marriage, no other pair that counts it is proposed. Such a candidate keeps its score, so it's still a rival to the other pairs of its people. It's reviewed unless a link or a decision settles it, and `its marriage is taken` comes before any other doubt.
 - Pairs in the review that count the same marriage share a case, even if it's taken.

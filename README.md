@@ -65,9 +65,10 @@ links.csv and review.csv then end with `from_marriage,marriage_page,marriage_lin
 
 Pairs that count the same marriage are rivals. Once a link counts it, no other such pair is proposed, and the review's doubt is `its marriage is taken`. A volunteer may still confirm one.
 
-There are two limits:
+There are three limits:
 - The register should hold only marriages between the two censuses, since dates aren't read.
 - A woman isn't followed through two marriages.
+- A pair whose marriage is taken doesn't fall back on its next best. If two Mary Smiths each married a John Brown, both may count the first of those marriages, and then at most one is proposed.
 
 ## Scores
 Two points double the odds that two entries are one person. An illegible field scores 0.
