@@ -1,7 +1,7 @@
 # Notes
 
 ## Open questions
-None.
+- **Should the review show a rival that scores too little to be reviewed?** With `--allow`, a pair may score enough and still have a close rival below the review's score. Rule 5 keeps the pair in the review, but the ticket says not to lower that score, so its rival is in no file. The volunteer is told `another pair is close or better`, and doesn't see that pair.
 
 ## Rules that must always hold
 1. Nobody is linked to two people in the other census.
@@ -15,6 +15,8 @@ None.
 9. No run drops a confirmed link from links.csv unless a decision overrules it. The old links.csv is matched to decisions by page and line alone. So after a page is renumbered, a decision about the newcomer on a line counts as repeating or overruling the link that was confirmed there.
 10. No marriage counts for two links, unless volunteers confirmed both.
 11. A marriage never lowers a pair's score.
+12. Every link that's made without `--allow` is made with it, with the same score.
+13. `--allow 0` gives the same results as leaving the option out.
 
 ## Other rules
 - Everyone is compared with everyone, but a pair's remaining fields are skipped once they couldn't bring it up to the shortlist. The results are those of scoring every pair in full.
@@ -32,7 +34,9 @@ None.
 - Someone under 9 in the later census was born since, and is only linked by a volunteer. Even then, the link lends nothing to their housemates.
 - A pair is only proposed if its forename, birth year and sex add up to more than 0. Below -6, it gets nothing from housemates either.
 - A close rival is one that's less than 6 points behind.
-- Two households are compared in full if a pair of their members is confirmed, or is within 14 points of a link by its own score and its marriage. A pair in them is a candidate if it's within 6 points of a link, once housemates are counted. No other pair is proposed, is reviewed or counts as a rival.
+- The usual score is what a link needs without `--allow`. Two households are compared in full if a pair of their members is confirmed, or is within 14 points of the usual score by its own score and its marriage.
+- A pair in them is a candidate if it's within 6 points of what a link needs, after any `--allow`, once housemates are counted. No other pair is proposed, is reviewed or counts as a rival.
+- A candidate is only reviewed if it's within 6 points of the usual score. One below that is still a rival, but it joins no cases together, and only changes the doubt about a pair that would be linked but for it.
 - Housemates are relatives if, in either census, they're both in the head's family or share a surname.
 - A household of more than 40 is an institution. There, only people with one surname who are listed together are housemates. Someone whose surname is illegible has none, and doesn't part the family around them.
 - A household's label may be a code such as `ED3_12`, `[12]` or `12*`. It's illegible if it has no letter or digit, has `?`, `__` or `...` in it, or says something like `unreadable`. With no digit, so is a ditto or anything in square brackets.
