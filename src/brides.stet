@@ -183,7 +183,7 @@ spec fn are_wives(wives: [List<Wife>], households: Households) -> Bool {
 // The pair counts a marriage, and with it is within 14 points of a link.
 spec fn is_lead(households: Households, a: u32, b: u32) -> Bool {
   pair = households.pair(a, b)
-  pair.from_marriage > 0 and rivals.total(pair) >= households.county.link_points - 14
+  pair.from_marriage > 0 and rivals.total(pair) >= households.county.usual_points - 14
 }
 
 // Each core takes this many earlier people at a time.
@@ -313,7 +313,7 @@ spec fn could_lead(county: County, a: u32, marriage: u32, wife: Wife) -> Bool {
       + score.of_years(ours.year, wife.brief.year)
       + score.of_sexes(ours.sex, wife.brief.sex)
       + score.of_birthplaces(profiles, ours, wife.brief)
-    >= county.link_points - 14
+    >= county.usual_points - 14
 }
 
 spec fn has_promising(

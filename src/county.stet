@@ -6,34 +6,47 @@ import ./register { Register }
 // A pair is a close rival of another unless it's at least this many points behind.
 pub const rival_margin = 6
 
+// How many points short of the usual score a link may be. Each such pair would have been reviewed.
+pub type Allowance = Int where 0 <= it <= 6
+
 pub type County {
   pub readonly earlier: Census,
   pub readonly later: Census,
   pub readonly register: Register?,
   pub readonly profiles: Profiles,
 
+  // What a link needs among this many people, with no allowance.
+  pub readonly usual_points: Int,
+
   // The least score for a link to be proposed.
   pub readonly link_points: Int,
 }
   claim @profiles.earlier.size == @earlier.people.size
     and @profiles.later.size == @later.people.size
-  claim 14 <= @link_points <= 100
+  claim 14 <= @usual_points <= 100
+  claim @usual_points - 6 <= @link_points <= @usual_points
 
 pub fn County.new(
   take earlier: Census,
   take later: Census,
   take register: Register? = none,
+  allowance: Allowance = 0,
 ) -> County {
+  claim result.link_points == result.usual_points - allowance
+
   profiles = Profiles(earlier, later, register)
-  link_points = link_points_among(max(earlier.people.size, later.people.size))
-  County { earlier, later, register, profiles, link_points }
+  usual_points = link_points_among(max(earlier.people.size, later.people.size))
+  County { earlier, later, register, profiles, usual_points, link_points: usual_points - allowance }
 }
 
-// The least score for a pair to go to review. Every close rival of a link has this much.
-pub fn County.review_points(self) -> Int { @link_points - rival_margin }
+// The least score for a pair to be a candidate. Every close rival of a link has this much.
+pub fn County.candidate_points(self) -> Int { @link_points - rival_margin }
+
+// The least score for a candidate to go to review, which an allowance doesn't lower.
+pub fn County.review_points(self) -> Int { @usual_points - rival_margin }
 
 // The least score that one pair needs, by itself, for two households to be compared.
-pub fn County.shortlist_points(self) -> Int { @link_points - 14 }
+pub fn County.shortlist_points(self) -> Int { @usual_points - 14 }
 
 // The positions of the later people who weren't born since.
 pub fn County.linkable(self) -> List<u32> {

@@ -1,6 +1,6 @@
 import random { Rng }
 import ./census { Census }
-import ./county { County }
+import ./county { Allowance, County }
 import ./decisions { Decision, Decisions }
 import ./housemates { Candidate }
 import ./register { Register }
@@ -23,6 +23,10 @@ pub fn census_of(rows: [Str]) -> Census { census.parse(census_text(rows)) }
 
 pub fn county_of(earlier: [Str], later: [Str]) -> County {
   County(census_of(earlier), census_of(later))
+}
+
+pub fn allowing(both: County, allowance: Allowance) -> County {
+  County(both.earlier, both.later, both.register, allowance)
 }
 
 pub fn scoring(earlier: Size, later: Size, points: Int) -> Candidate {

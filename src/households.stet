@@ -75,7 +75,7 @@ pub spec fn Households.are_compared(self, a: u32, b: u32) -> Bool {
 
 pub spec fn Households.is_lead(self, a: u32, b: u32) -> Bool {
   @is_confirmed(a, b)
-    or scan.reaches(@county.profiles, a, b, @county.link_points - 14 - @pair(a, b).from_marriage)
+    or scan.reaches(@county.profiles, a, b, @county.usual_points - 14 - @pair(a, b).from_marriage)
 }
 
 // A pair's whole score.

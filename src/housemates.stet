@@ -49,7 +49,7 @@ pub inline fn Candidate.counts_marriage(self) -> Bool { @from_marriage > 0 }
 // taken for the first.
 pub fn Candidate.is_borne_out(self) -> Bool { @own_points > 0 }
 
-// Returns the pairs that score enough for review, once their housemates are counted, and those that
+// Returns the pairs that come close to a link, once their housemates are counted, and those that
 // volunteers have confirmed.
 pub fn candidates(households: Households) -> List<Candidate> {
   claim every candidate in result { is_right(households, candidate) }

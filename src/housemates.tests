@@ -1,7 +1,7 @@
 import random
 import /test/invented
 import ./census { Census, Person }
-import ./county { is_born_since }
+import ./county { Allowance, is_born_since }
 import ./decisions { Decision, Decisions }
 import ./profile { Name, Profile }
 import ./register
@@ -132,8 +132,7 @@ fn plain_candidates(county: County, decided: Decisions) -> List<Candidate> {
         a => later.map(b => plain_married(county, plain_pair(county, a, b), later))
       )
       is_lead = all.any(pair => {
-        pair.points() >= county.shortlist_points()
-          or decided.confirmed.has(pair.earlier, pair.later)
+        pair.points() >= county.usual_points - 14 or decided.confirmed.has(pair.earlier, pair.later)
       })
 
       if is_lead { found.append(plain_comparison(county, decided, all)) }
@@ -240,7 +239,7 @@ fn plain_comparison(county: County, decided: Decisions, all: [Candidate]) -> Lis
     if pair.own_points >= -6 { plain_supported(county, pair, matches) } else { pair }
   })
 
-  supported.filter(pair => pair.points() >= county.review_points())
+  supported.filter(pair => pair.points() >= county.link_points - 6)
     + confirmed.map(pair => plain_supported(county, pair, matches))
 }
 
@@ -284,5 +283,12 @@ test "and with any register" (seed: Int) {
   set_time_limit(120s)
   var rng = random.new(seed)
   both = helpers.any_county(edit rng)
+  expect_plain_candidates(both, helpers.any_decisions(edit rng, both))
+}
+
+test "and with any allowance" (seed: Int, allowance: Allowance) {
+  set_time_limit(120s)
+  var rng = random.new(seed)
+  both = helpers.allowing(helpers.any_county(edit rng), allowance)
   expect_plain_candidates(both, helpers.any_decisions(edit rng, both))
 }

@@ -137,7 +137,7 @@ pub fn link(county: County, decided: Decisions) -> Linkage {
 
   claim every a: u32 {
     every b: u32 {
-      (if contends(plain, a, b, county.link_points - 6) { is_settled_or_asked(a, b, result) })
+      (if contends(plain, a, b, county.usual_points - 6) { is_settled_or_asked(a, b, result) })
         and if is_obvious(plain, a, b) { result.links.has(a, b) }
     }
   }
@@ -158,7 +158,7 @@ pub fn link(county: County, decided: Decisions) -> Linkage {
 
   claim every a: u32 {
     every b: u32 {
-      if look_alike(plain, a, b, county.link_points - 6) { is_settled_or_asked(a, b, result) }
+      if look_alike(plain, a, b, county.usual_points - 6) { is_settled_or_asked(a, b, result) }
     }
   }
 
@@ -184,7 +184,7 @@ pub fn link(county: County, decided: Decisions) -> Linkage {
 
   prove every a: u32 {
     every b: u32 {
-      if contends(households, a, b, county.link_points - 6) { is_settled_or_asked(a, b, found) }
+      if contends(households, a, b, county.usual_points - 6) { is_settled_or_asked(a, b, found) }
     }
   } by {
     prove has_pair(candidates, a, b)
@@ -287,9 +287,10 @@ fn settle(county: County, candidates: [Candidate], decided: Decisions) -> Linkag
     }
   }
 
-  // No candidate is dropped silently. It's reviewed unless a link or a decision has settled it.
+  // A candidate that scores enough for review is reviewed, unless a link or a decision settles it.
   claim every pair in candidates {
-    result.links.later_of.has(pair.earlier)
+    total(pair) < county.usual_points - 6
+      or result.links.later_of.has(pair.earlier)
       or result.links.earlier_of.has(pair.later)
       or not decided.leave_open(pair.earlier, pair.later)
       or is_asked(pair, result.cases)
@@ -297,7 +298,10 @@ fn settle(county: County, candidates: [Candidate], decided: Decisions) -> Linkag
 
   chosen = choice.choose(candidates, county.link_points, decided)
   (cases, (linked, moves)) = parallel.both_complete(
-    () => review.cases(review.open_pairs(candidates, chosen, decided), Taken(candidates, chosen)),
+    () => {
+      open = review.open_pairs(candidates, county.review_points(), chosen, decided)
+      review.cases(open, county.link_points, Taken(candidates, chosen))
+    },
     () => parallel.both_complete(
       () => with_scores(county, chosen, candidates),
       () => splits.find(county, chosen),

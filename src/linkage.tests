@@ -1,7 +1,9 @@
 import random
 import /test/invented
 import ./census
+import ./county { Allowance }
 import ./helpers { county_of, decided }
+import ./register
 
 fn expect_accuracy(truth: invented.Transcripts) {
   (earlier, later) = (truth.earlier.identities, truth.later.identities)
@@ -175,4 +177,42 @@ test "no marriage counts for two links unless both are confirmed, and no score f
   for pair in housemates.candidates(Households(County(both.earlier, both.later), made)) {
     expect with_register.any(other => Candidate { ..other, from_marriage: 0, marriage: 0 } == pair)
   }
+}
+
+// An allowance only moves pairs from the review to the links, and those that they settle out of it.
+fn expect_only_near_misses_gained(both: County, made: Decisions, allowance: Allowance) {
+  (usual, allowed) = (link(both, made), link(helpers.allowing(both, allowance), made))
+  for pair in usual.linked { expect allowed.linked.has(pair) }
+
+  asked = usual.cases.flatten().map(question => question.pair)
+  for pair in allowed.linked.filter(pair => not usual.linked.has(pair)) {
+    expect asked.has(pair) and pair.own_points > 0
+    expect both.link_points - allowance <= pair.points() < both.link_points
+  }
+
+  expect allowed.cases.flatten().map(question => question.pair).sorted_by(people_of)
+    == asked.filter(pair => allowed.links.are_free(pair.earlier, pair.later)).sorted_by(people_of)
+}
+
+fn people_of(pair: Candidate) -> (u32, u32) { (pair.earlier, pair.later) }
+
+test "an allowance loses no link, changes no score and adds nothing to the review" (
+  seed: Int,
+  allowance: Allowance,
+) {
+  set_time_limit(120s)
+  var rng = random.new(seed)
+  both = helpers.any_county(edit rng)
+  expect_only_near_misses_gained(both, helpers.any_decisions(edit rng, both), allowance)
+}
+
+test "nor does it in an invented county" {
+  set_time_limit(120s)
+  truth = invented.county(1, 1500)
+  both = County(
+    census.parse(truth.earlier.text),
+    census.parse(truth.later.text),
+    register.parse(truth.register),
+  )
+  expect_only_near_misses_gained(both, Decisions(), each(1, 6))
 }

@@ -18,22 +18,31 @@ pub data Question { pair: Candidate, doubt: Doubt, cluster: Size }
 // Pairs that are tied together by the people and the marriages that they share, best first.
 pub type Case = List<Question>
 
-// Returns the candidates whose people are both unlinked, and that no volunteer has ruled out.
-pub fn open_pairs(candidates: [Candidate], links: Links, decided: Decisions) -> List<Candidate> {
+// Returns the candidates that score enough for review, whose people are both unlinked, and that no
+// volunteer has ruled out.
+pub fn open_pairs(
+  candidates: [Candidate],
+  review_points: Int,
+  links: Links,
+  decided: Decisions,
+) -> List<Candidate> {
   candidates.filter(pair => {
-    links.are_free(pair.earlier, pair.later) and decided.leave_open(pair.earlier, pair.later)
+    pair.points() >= review_points
+      and links.are_free(pair.earlier, pair.later)
+      and decided.leave_open(pair.earlier, pair.later)
   })
 }
 
 // The cases are in order of their best pairs, so that the likeliest links are reviewed first.
-pub fn cases(open: [Candidate], taken: Taken) -> List<Case> {
+pub fn cases(open: [Candidate], link_points: Int, taken: Taken) -> List<Case> {
   claim every pair in open { is_asked(pair, result) }
 
   clusters = clusters_of(open)
   open_rivals = Rivals(open)
   best_first = open.sorted_by(pair => (-pair.points(), pair.earlier, pair.later))
   questions = best_first.map(pair => {
-    Question { pair, doubt: doubt_about(pair, open_rivals, taken), cluster: clusters[pair.earlier] }
+    doubt = doubt_about(pair, link_points, open_rivals, taken)
+    Question { pair, doubt, cluster: clusters[pair.earlier] }
   })
 
   by_cluster(questions)
@@ -70,8 +79,11 @@ pub spec fn is_asked(pair: Candidate, cases: [Case]) -> Bool {
   }
 }
 
-fn doubt_about(pair: Candidate, open_rivals: Rivals, taken: Taken) -> Doubt {
+fn doubt_about(pair: Candidate, link_points: Int, open_rivals: Rivals, taken: Taken) -> Doubt {
   if taken.has(pair) { return :taken }
   if open_rivals.contest(pair) { return :close_rival }
-  if pair.is_borne_out() { :weak } else { :own_fields }
+  if not pair.is_borne_out() { return :own_fields }
+
+  // If it scores enough, all that can have held it back is a rival that's too weak to be reviewed.
+  if pair.points() < link_points { :weak } else { :close_rival }
 }

@@ -1,9 +1,9 @@
 import ./choice
 import ./helpers { marrying, scoring }
 
-fn reviewed(candidates: [Candidate]) -> List<List<(Size, Size, Doubt)>> {
-  links = choice.choose(candidates, 30, Decisions())
-  cases(open_pairs(candidates, links, Decisions()), Taken(candidates, links))
+fn reviewed(candidates: [Candidate], link_points: Int = 30) -> List<List<(Size, Size, Doubt)>> {
+  links = choice.choose(candidates, link_points, Decisions())
+  cases(open_pairs(candidates, 24, links, Decisions()), link_points, Taken(candidates, links))
     .map(case => case.map(each => (Size(each.pair.earlier), Size(each.pair.later), each.doubt)))
 }
 
@@ -32,11 +32,22 @@ test "a marriage that's taken comes before any other doubt" {
     == [[(1, 1, :taken), (1, 3, :close_rival), (2, 2, :taken)]]
 }
 
+test "a rival that's too weak to be reviewed still keeps a pair in the review" {
+  expect reviewed([scoring(0, 0, 26), scoring(0, 1, 21)], 26) == [[(0, 0, :close_rival)]]
+  expect reviewed([marrying(0, 0, 26, 7), marrying(1, 1, 21, 7)], 26) == [[(0, 0, :close_rival)]]
+  expect reviewed([scoring(0, 0, 26), scoring(0, 1, 20)], 26) == []
+}
+
+test "it joins no cases, and doesn't change the doubt about a pair that falls short" {
+  expect reviewed([scoring(0, 0, 25), scoring(0, 1, 23), scoring(1, 1, 24)], 26)
+    == [[(0, 0, :weak)], [(1, 1, :weak)]]
+}
+
 type Few = Int where 0 <= it < 6
 
 test "each open pair is in one case, and so is each person" (scores: Map<(Few, Few), u8>) {
   open = scores.map((people, points) => scoring(people.0, people.1, points))
-  found = cases(open, Taken([], Links()))
+  found = cases(open, 30, Taken([], Links()))
   expect found.sum(case => case.size) == open.size
   for pair in open {
     expect found.any(case => case.any(each => each.pair == pair))

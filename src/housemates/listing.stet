@@ -141,7 +141,7 @@ inline fn Comparison.member(self, position: u32) -> Member {
 
   county = @households.county
   brief = county.profiles.earlier[position]
-  least_for_review = county.review_points() - best_family_points(county.profiles, brief)
+  least_for_candidate = county.candidate_points() - best_family_points(county.profiles, brief)
   Member {
     by_class: @forenames.of_name[brief.forename],
     by_gap: if brief.year == no_year { [i8(0); lanes] } else { score.points_by_gap },
@@ -149,7 +149,7 @@ inline fn Comparison.member(self, position: u32) -> Member {
     position,
     year: brief.year,
     confirmed_as: @households.decided.confirmed.later_of.get(position),
-    least_own_points: i8(min(least_plausible, least_for_review)),
+    least_own_points: i8(min(least_plausible, least_for_candidate)),
   }
 }
 

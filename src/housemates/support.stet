@@ -111,7 +111,7 @@ inline fn supported(
       }
   }
 
-  (decided, needed) = (households.decided, households.county.review_points())
+  (decided, needed) = (households.decided, households.county.candidate_points())
   if decided.confirmed.has(pair.earlier, pair.later) {
     return Candidate { ..pair, support: support_for(households, pair, matches) }
   }
@@ -152,13 +152,14 @@ inline fn is_hopeless(households: Households, scored: [Candidate]) -> Bool {
     is_any_confirmed = is_any_confirmed | households.decided.confirmed.later_of.has(pair.earlier)
   }
 
-  not is_any_confirmed and best < households.county.review_points() - all_support
+  not is_any_confirmed and best < households.county.candidate_points() - all_support
 }
 
 spec fn falls_short(households: Households, scored: [Candidate]) -> Bool {
   every pair in scored {
     not households.is_confirmed(pair.earlier, pair.later)
-      and pair.points() + all_lendable(scored) - lendable(pair) < households.county.review_points()
+      and pair.points() + all_lendable(scored) - lendable(pair)
+        < households.county.candidate_points()
   }
 }
 
