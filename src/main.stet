@@ -3,7 +3,7 @@ import cores
 import io
 import system
 import ./census { Census }
-import ./county { County }
+import ./county { Allowance, County }
 import ./decision_file
 import ./decisions { Decisions }
 import ./linkage
@@ -19,6 +19,7 @@ data Options {
   out: cli.File,              // the folder for the results
   decisions: List<cli.File>,  // a file of volunteers' decisions
   marriages: cli.File?,       // the register of marriages between the censuses
+  allow: Allowance = 0,       // propose links that are up to N points short
 }
 
 Options is cli.Cli {
@@ -26,7 +27,8 @@ Options is cli.Cli {
   later as "LATER",
   out as "-o --out FOLDER",
   decisions as "-d --decisions FILE",
-  marriages as "--marriages FILE"
+  marriages as "--marriages FILE",
+  allow as "--allow N"
 }
 
 // Why a run stopped, in words for the user.
@@ -50,10 +52,10 @@ fn read_register(path: Path) -> Register {
   register.parse(text) catch e { fail mistake_in(path, e) }
 }
 
-fn read_county(earlier: Path, later: Path, marriages: Path?) -> County {
+fn read_county(earlier: Path, later: Path, marriages: Path?, allowance: Allowance) -> County {
   var censuses = cores.map([earlier, later], path => read_census(path))
   second = censuses.remove(1)
-  County(censuses.remove(0), second, marriages.map(path => read_register(path)))
+  County(censuses.remove(0), second, marriages.map(path => read_register(path)), allowance)
 }
 
 fn read_decisions(files: [cli.File], county: County) -> Decisions {
@@ -90,7 +92,12 @@ fn refused(folder: Path, refusal: Refusal) -> Failure {
 }
 
 fn run(options: Options) {
-  county = read_county(options.earlier.path(), options.later.path(), options.marriages?.path())
+  county = read_county(
+    options.earlier.path(),
+    options.later.path(),
+    options.marriages?.path(),
+    options.allow,
+  )
   decided = read_decisions(options.decisions, county)
   found = linkage.link(county, decided)
   results = Report(county, found, decided)
