@@ -2,7 +2,7 @@
 import ./decisions { Decisions, stands }
 import ./housemates { Candidate }
 import ./links { Links }
-import ./rivals { Rivals, is_alone, share_a_marriage, total }
+import ./rivals { Rivals, is_alone, is_close_rival, share_a_marriage, total }
 
 // Starts from the links that volunteers have confirmed, and adds each convincing pair that has no
 // close rival, unless its marriage is taken. That's done in rounds, since a rival drops out once it
@@ -17,6 +17,8 @@ pub fn choose(candidates: [Candidate], link_points: Int, decided: Decisions) -> 
   claim are_explained(result, candidates, link_points, decided)
 
   claim marry_once(result, candidates, decided)
+  claim are_fair(result, candidates, decided)
+  claim are_complete(result, candidates, link_points, decided)
 
   // A convincing pair is linked if nothing else is said about its people or its marriage.
   claim every pair in candidates {
@@ -37,12 +39,46 @@ pub fn choose(candidates: [Candidate], link_points: Int, decided: Decisions) -> 
       }
     }
 
+    spec before = open
     count = open.size
     rivals.refill(open)
     add_clear_winners(open, rivals, candidates, link_points, decided, edit links, edit taken)
     open.retain(pair => links.are_free(pair.earlier, pair.later))
+    prove if open.size == count { are_complete(links, candidates, link_points, decided) } by {
+      prove every pair in before {
+        is_in_question(pair, links, decided) and candidates.has(pair)
+      }
+
+      stalled_round_is_complete(before, rivals, taken, candidates, link_points, decided, links)
+    }
+
     if open.size == count { return links }
   }
+}
+
+proof fn stalled_round_is_complete(
+  open: [Candidate],
+  rivals: Rivals,
+  taken: Taken,
+  candidates: [Candidate],
+  link_points: Int,
+  decided: Decisions,
+  links: Links,
+) {
+  require rivals.describe(open), taken.is_of(candidates, links)
+  require every pair in open {
+    is_in_question(pair, links, decided) and candidates.has(pair)
+  }
+
+  require every pair in candidates {
+    if is_in_question(pair, links, decided) { open.has(pair) }
+  }
+
+  require every pair in open {
+    if convinces(pair, link_points) { rivals.contest(pair) or taken.has(pair) }
+  }
+
+  claim are_complete(links, candidates, link_points, decided)
 }
 
 // The marriages that links count.
@@ -90,6 +126,7 @@ fn add_clear_winners(
   proved require taken.is_of(candidates, links) and marry_once(links, candidates, decided)
   proved require every decision in decided.made { stands(decision, links) }
   proved require are_explained(links, candidates, link_points, decided)
+  proved require are_fair(links, candidates, decided)
   proved require every pair in open {
     candidates.has(pair) and decided.leave_open(pair.earlier, pair.later)
   }
@@ -102,14 +139,15 @@ fn add_clear_winners(
 
   claim every decision in decided.made { stands(decision, links) }
   claim are_explained(links, candidates, link_points, decided)
+  claim are_fair(links, candidates, decided)
   claim taken.is_of(candidates, links) and marry_once(links, candidates, decided)
   claim every pair in candidates {
     if links.are_free(pair.earlier, pair.later) { (old links).are_free(pair.earlier, pair.later) }
   }
 
   claim every pair in open {
-    if convinces(pair, link_points) and is_alone(pair, candidates) {
-      not links.are_free(pair.earlier, pair.later)
+    if convinces(pair, link_points) and links.are_free(pair.earlier, pair.later) {
+      rivals.contest(pair) or taken.has(pair)
     }
   }
 
@@ -167,6 +205,42 @@ pub spec fn are_explained(
   }
 }
 
+// An open pair only loses a person to a link that's at least 6 points ahead of it.
+pub spec fn are_fair(links: Links, candidates: [Candidate], decided: Decisions) -> Bool {
+  every pair in candidates {
+    if decided.leave_open(pair.earlier, pair.later)
+        and not links.are_free(pair.earlier, pair.later) {
+      links.has(pair.earlier, pair.later) or any winner in candidates {
+        links.has(winner.earlier, winner.later)
+          and (winner.earlier == pair.earlier or winner.later == pair.later)
+          and total(winner) - total(pair) >= 6
+      }
+    }
+  }
+}
+
+// A convincing pair is only left in question if its marriage is taken, or a close rival is left
+// too.
+pub spec fn are_complete(
+  links: Links,
+  candidates: [Candidate],
+  link_points: Int,
+  decided: Decisions,
+) -> Bool {
+  every pair in candidates {
+    if convinces(pair, link_points) and is_in_question(pair, links, decided) {
+      any other in candidates {
+        (share_a_marriage(pair, other) and links.has(other.earlier, other.later))
+          or (is_close_rival(pair, other) and is_in_question(other, links, decided))
+      }
+    }
+  }
+}
+
+pub spec fn is_in_question(pair: Candidate, links: Links, decided: Decisions) -> Bool {
+  decided.leave_open(pair.earlier, pair.later) and links.are_free(pair.earlier, pair.later)
+}
+
 pub spec fn convinces(pair: Candidate, link_points: Int) -> Bool {
   total(pair) >= link_points and pair.own_points > 0
 }
@@ -185,6 +259,151 @@ pub spec fn is_clear(
       (if other.earlier == pair.earlier { links.earlier_of.has(other.later) })
         and (if other.later == pair.later { links.later_of.has(other.earlier) })
         and (if share_a_marriage(pair, other) { not links.are_free(other.earlier, other.later) })
+    }
+  }
+}
+
+// No link is lost by asking for fewer points, or to the weaker candidates that come with that.
+pub proof fn allowing_loses_no_link(
+  usual: [Candidate],
+  usual_points: Int,
+  more: [Candidate],
+  link_points: Int,
+  decided: Decisions,
+) {
+  require are_consistent(usual), are_consistent(more), link_points <= usual_points
+  require only_adds_weak(usual, more, usual_points, decided)
+
+  claim if choose(usual, usual_points, decided) returns before {
+    if choose(more, link_points, decided) returns after {
+      every earlier: Size {
+        if before.later_of.get(earlier) is some(later) { after.has(earlier, later) }
+      }
+    }
+  }
+
+  if choose(usual, usual_points, decided) returns before {
+    if choose(more, link_points, decided) returns after {
+      best_links_are_kept(
+        usual, usual_points, before, more, link_points, after, decided, usual_points,
+      )
+    }
+  }
+}
+
+// `more` has all the usual candidates. Its others are open, and more than 6 points short.
+pub spec fn only_adds_weak(
+  usual: [Candidate],
+  more: [Candidate],
+  usual_points: Int,
+  decided: Decisions,
+) -> Bool {
+  (every pair in usual { more.has(pair) }) and every pair in more {
+    usual.has(pair)
+      or (decided.leave_open(pair.earlier, pair.later) and total(pair) < usual_points - 6)
+  }
+}
+
+// All that `choose` claims.
+spec fn are_chosen(
+  links: Links,
+  candidates: [Candidate],
+  link_points: Int,
+  decided: Decisions,
+) -> Bool {
+  are_consistent(candidates)
+    and (every decision in decided.made { stands(decision, links) })
+    and are_explained(links, candidates, link_points, decided)
+    and marry_once(links, candidates, decided)
+    and are_fair(links, candidates, decided)
+    and are_complete(links, candidates, link_points, decided)
+}
+
+spec fn are_kept_from(least: Int, usual: [Candidate], before: Links, after: Links) -> Bool {
+  every pair in usual {
+    if total(pair) >= least and before.has(pair.earlier, pair.later) {
+      after.has(pair.earlier, pair.later)
+    }
+  }
+}
+
+// This works down from the highest score, since a link only depends on better ones.
+proof fn best_links_are_kept(
+  usual: [Candidate],
+  usual_points: Int,
+  before: Links,
+  more: [Candidate],
+  link_points: Int,
+  after: Links,
+  decided: Decisions,
+  least: Int,
+) {
+  require are_chosen(before, usual, usual_points, decided),
+    are_chosen(after, more, link_points, decided)
+  require link_points <= usual_points, only_adds_weak(usual, more, usual_points, decided)
+  decreases 1000 - least
+
+  claim are_kept_from(least, usual, before, after)
+
+  if least < 1000 {
+    best_links_are_kept(usual, usual_points, before, more, link_points, after, decided, least + 1)
+    prove every pair in usual {
+      if total(pair) == least and before.has(pair.earlier, pair.later) {
+        after.has(pair.earlier, pair.later)
+      }
+    } by {
+      link_is_kept(usual, usual_points, before, more, link_points, after, decided, pair)
+    }
+  }
+}
+
+proof fn link_is_kept(
+  usual: [Candidate],
+  usual_points: Int,
+  before: Links,
+  more: [Candidate],
+  link_points: Int,
+  after: Links,
+  decided: Decisions,
+  pair: Candidate,
+) {
+  require are_chosen(before, usual, usual_points, decided),
+    are_chosen(after, more, link_points, decided)
+  require link_points <= usual_points, only_adds_weak(usual, more, usual_points, decided)
+  require usual.has(pair), before.has(pair.earlier, pair.later)
+  require are_kept_from(total(pair) + 1, usual, before, after)
+
+  claim after.has(pair.earlier, pair.later)
+
+  if not decided.confirmed.has(pair.earlier, pair.later) {
+    prove is_clear(pair, usual, usual_points, decided, before)
+    prove decided.leave_open(pair.earlier, pair.later)
+
+    // Each close rival lost a person to a better link, which is kept.
+    prove every other in more {
+      if is_close_rival(pair, other) and decided.leave_open(other.earlier, other.later) {
+        not after.are_free(other.earlier, other.later) and not after.has(other.earlier, other.later)
+      }
+    } by {
+      prove usual.has(other)
+      prove not before.are_free(other.earlier, other.later)
+        and not before.has(other.earlier, other.later)
+    }
+
+    prove every other in more {
+      if after.has(other.earlier, other.later)
+          and not decided.confirmed.has(other.earlier, other.later) {
+        decided.leave_open(other.earlier, other.later)
+          and is_clear(other, more, link_points, decided, after)
+      }
+    }
+
+    prove more.has(pair)
+    prove after.has(pair.earlier, pair.later) or after.are_free(pair.earlier, pair.later)
+    prove if after.are_free(pair.earlier, pair.later) {
+      every other in more {
+        not (share_a_marriage(pair, other) and after.has(other.earlier, other.later))
+      }
     }
   }
 }

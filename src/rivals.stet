@@ -39,15 +39,17 @@ pub fn Rivals.refill(edit self, candidates: [Candidate]) {
   refill_side(edit @by_marriage, candidates, :marriage)
 }
 
-// Every close rival is noticed, and a pair that shares nothing with any other has none.
+// A pair is contested just when it has a close rival.
 pub spec fn Rivals.describe(self, candidates: [Candidate]) -> Bool {
   every pair in candidates {
     pair.earlier < @by_earlier.size
       and pair.later < @by_later.size
       and (pair.from_marriage == 0 or pair.marriage < @by_marriage.size)
-      and (if is_alone(pair, candidates) { not @contest(pair) })
+      and (if @contest(pair) {
+        any other in candidates { is_close_rival(pair, other) }
+      })
       and every other in candidates {
-        if are_rivals(pair, other) and total(pair) - total(other) < 6 { @contest(pair) }
+        if is_close_rival(pair, other) { @contest(pair) }
       }
   }
 }
@@ -60,6 +62,10 @@ pub spec fn is_alone(pair: Candidate, candidates: [Candidate]) -> Bool {
 pub spec fn are_rivals(a: Candidate, b: Candidate) -> Bool {
   (a.earlier != b.earlier or a.later != b.later)
     and (a.earlier == b.earlier or a.later == b.later or share_a_marriage(a, b))
+}
+
+pub spec fn is_close_rival(pair: Candidate, other: Candidate) -> Bool {
+  are_rivals(pair, other) and total(pair) - total(other) < 6
 }
 
 pub spec fn share_a_marriage(a: Candidate, b: Candidate) -> Bool {
@@ -91,8 +97,8 @@ inline fn refill_side(edit leads: List<Lead>, candidates: [Candidate], side: Sid
   }
 
   claim every pair in candidates {
-    if side.has(pair) and is_alone(pair, candidates) {
-      leads[side.holder(pair)].has_only(side.partner(pair))
+    if side.has(pair) {
+      leads[side.holder(pair)].is_from(candidates, side, side.holder(pair))
     }
   }
 
@@ -119,8 +125,20 @@ spec fn Lead.counts(self, partner: u32, points: Int) -> Bool {
   points <= @best and (partner == @partner or points <= @runner_up)
 }
 
-spec fn Lead.has_only(self, partner: u32) -> Bool {
-  @runner_up == nobody and (@best == nobody or @partner == partner)
+// Each of its two scores is that of one of the holder's candidates.
+spec fn Lead.is_from(self, candidates: [Candidate], side: Side, holder: u32) -> Bool {
+  (@best == nobody or any pair in candidates {
+    side.has(pair)
+      and side.holder(pair) == holder
+      and side.partner(pair) == @partner
+      and total(pair) == @best
+  })
+    and (@runner_up == nobody or any pair in candidates {
+      side.has(pair)
+        and side.holder(pair) == holder
+        and side.partner(pair) != @partner
+        and total(pair) == @runner_up
+    })
 }
 
 // Returns true if one of the candidates, `pair`, has a close rival among them.
