@@ -45,10 +45,6 @@ pub fn choose(candidates: [Candidate], link_points: Int, decided: Decisions) -> 
     add_clear_winners(open, rivals, candidates, link_points, decided, edit links, edit taken)
     open.retain(pair => links.are_free(pair.earlier, pair.later))
     prove if open.size == count { are_complete(links, candidates, link_points, decided) } by {
-      prove every pair in before {
-        is_in_question(pair, links, decided) and candidates.has(pair)
-      }
-
       stalled_round_is_complete(before, rivals, taken, candidates, link_points, decided, links)
     }
 
