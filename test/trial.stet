@@ -1,6 +1,6 @@
 // Runs the built program, $PROGRAM, on an invented county, and marks its answers. Then a volunteer
 // who knows the truth answers the whole review, and it's run again. Last, it's run with the
-// register.
+// register, and with `--allow 6` as well.
 import csv
 import error
 import exec
@@ -84,6 +84,32 @@ pub fn run(population: Size) {
     Set.of(counted.map(each => (each.marriage_page, each.marriage_line))).size == counted.size,
     "no marriage counts for two links",
   )
+
+  allow_near_misses(followed, truth)
+}
+
+// Follows the run with the register, which made the `usual` links.
+fn allow_near_misses(usual: [Pair], truth: Transcripts) {
+  rows = io.read_text("out/links.csv")
+  asked = Set.of(csv.decode<Pair>(io.read_text("out/review.csv"), ','))
+  program = Env.get("PROGRAM") else fail error.other("PROGRAM isn't set")
+  Console.print(
+    exec.output("{program} a.csv b.csv -o out --marriages m.csv --allow 6", timeout: 5m)
+  )
+
+  allowed = io.read_text("out/links.csv")
+  check(Set.of(allowed.lines()).has_all(Set.of(rows.lines())), "every link is kept, with its score")
+
+  gained = Set.of(csv.decode<Pair>(allowed, ',')).difference(Set.of(usual))
+  left = Set.of(csv.decode<Pair>(io.read_text("out/review.csv"), ','))
+  check(
+    asked.has_all(gained) and asked.has_all(left),
+    "only pairs from the review are linked or reviewed",
+  )
+  check(not gained.is_empty() and not left.has_any(gained), "some pairs leave the review as links")
+
+  right = gained.count(link => link.is_right(truth))
+  Console.print("of the {gained.size} links that were allowed, {right} are right")
 }
 
 data Marriage { from_marriage: Int, marriage_page: Int?, marriage_line: Int? }
