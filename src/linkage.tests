@@ -181,7 +181,15 @@ test "no marriage counts for two links unless both are confirmed, and no score f
 
 // An allowance only moves pairs from the review to the links, and those that they settle out of it.
 fn expect_only_near_misses_gained(both: County, made: Decisions, allowance: Allowance) {
-  (usual, allowed) = (link(both, made), link(helpers.allowing(both, allowance), made))
+  lenient = helpers.allowing(both, allowance)
+  few = Set.of(housemates.candidates(Households(both, made)))
+  more = Set.of(housemates.candidates(Households(lenient, made)))
+  expect more.has_all(few)
+  for pair in more.difference(few) {
+    expect made.leave_open(pair.earlier, pair.later) and pair.points() < both.link_points - 6
+  }
+
+  (usual, allowed) = (link(both, made), link(lenient, made))
   for pair in usual.linked { expect allowed.linked.has(pair) }
 
   asked = usual.cases.flatten().map(question => question.pair)
