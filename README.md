@@ -70,6 +70,15 @@ There are three limits:
 - A woman isn't followed through two marriages.
 - A pair whose marriage is taken doesn't fall back on its next best. If two Mary Smiths each married a John Brown, both may count the first of those marriages, and then at most one is proposed.
 
+## Accepting near misses
+Where volunteers are scarce, `--allow N` shortens the review. A pair then needs N fewer points to be proposed, where N is a whole number from 0 to 6. Any other value gives exit code 2, and nothing is written.
+
+    tmp/households sample/1851.csv sample/1861.csv --out tmp/results --allow 2
+
+**These links are wrong more often.** In a trial county, 94% of the pairs that were one point short were right, and only 73% of those six short. Nothing but their score marks them out. They're `proposed` like any other, and count in splits.csv and the summary, which gives the lowered score.
+
+Such a link still has to be borne out by forename, birth year and sex, and be 6 points ahead of every rival. Every link that's made without the option is made with it, and no score changes. Nor does the score that a pair needs to be reviewed, or that gets two households compared. So a pair may stay in the review, with the doubt `another pair is close or better`, for a rival that scores too little to be shown there.
+
 ## Scores
 Two points double the odds that two entries are one person. An illegible field scores 0.
 
@@ -91,6 +100,8 @@ The tests invent a county, with deaths, marriages, misspellings and wrong ages. 
 In a county of 242,000 and 277,000 with fewer spellings, it found 86% of the people who were in both censuses, 99.7% of its links were right, and another 6% of those people were in the review. Real transcriptions may do worse, since the points weren't fitted to any. People who are all alike are all each other's rivals, so 1,500 copies of one entry make a review of 2 million rows.
 
 With a register of 19,000 marriages, the brides who were linked in that county rose from 9% to 75%, and another 12% were in the review. 99.8% of all the links were right. With 20,000 to 22,000 marriages, a county takes about twice as long as without, and 100 MB. Each marriage is tried on every two women who have its names, so it's slower where surnames are few: nearly three times as long with 2,000 of them, and over four times with 300. 1,500 copies of one bride, each with a copy of her marriage, take a minute and a half.
+
+With that register, `--allow 6` moved 4,409 pairs from the review to links.csv, of which 90% were right, and cut the cases from 7,432 to 3,023. It takes about a tenth longer, and 10 MB more.
 
 ## What's proved, and what's tested
 These are proved of the code that the program runs, for every run that finishes. They start from the censuses, the register and the decisions as they were read, and end at the rows that are handed over to be written.
@@ -114,8 +125,10 @@ These are proved of the code that the program runs, for every run that finishes.
 
 **Rivals and review**
 - A link is only proposed if it scores enough, is borne out by its own fields, and every close rival has been settled by another link or by a volunteer. That covers anyone in the other census whose own entry comes close, with any marriage, unless they were born since, and anyone who comes close with the help of housemates, in two households that are compared. A pair that counts the same marriage is a rival too, if its households are compared.
-- Any such pair that's within 6 points of a link is in the review, unless a link or a decision has settled it.
+- That holds with `--allow` too, even of a rival that scores too little to be reviewed.
+- Any such pair that's within 6 points of what a link needs without `--allow` is in the review, unless a link or a decision has settled it.
 - In two households that are compared, a pair that scores enough and is borne out is linked, unless a volunteer says otherwise or another candidate shares one of its people or its marriage.
+- Choosing links with a lower score loses none of them, so long as the candidates keep their scores, and any new ones are undecided and too weak to be reviewed. That `--allow` changes the candidates in just that way is only tested.
 
 These are only tested:
 - Reading the files, which includes recognising an illegible age, sex, relation or household, and who is a wife or an in-law.
@@ -123,6 +136,7 @@ These are only tested:
 - Turning a name into its letter pairs, finding the first of several forenames, and counting the people who have it.
 - Reading and weighing the names in the register, and which two names agree. The fast code is proved to agree with the plain version on that.
 - The score that a link needs, who was born since, and who counts as a housemate or as one of the head's family. The proofs take these as the code gives them.
+- Reading `--allow`, and that it adds nothing to the review.
 - Which households split, how the review is put into cases, the doubt that's given for each pair, the note that a woman married, and the summary.
 - Writing the rows out, and never overwriting a volunteer's work.
 
