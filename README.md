@@ -107,33 +107,36 @@ With that register, `--allow 6` moved 4,409 pairs from the review to links.csv, 
 These are proved of the code that the program runs, for every run that finishes. They start from the censuses, the register and the decisions as they were read, and end at the rows that are handed over to be written.
 
 **Links and decisions**
-- Nobody is in two rows of links.csv, and every decision that was accepted stands in those rows, whatever the scores are.
+- Nobody is in two rows of links.csv, and every decision that the run was given stands in those rows, whatever the scores are.
 - No marriage counts for two rows of links.csv, unless volunteers confirmed both.
 - A decision is refused as a contradiction just when it contradicts an earlier one, and only a `same` confirms a link.
-- A link that was confirmed before, between two people who are still in the censuses, counts as dealt with just when a decision repeats it or contradicts it. Finding those links in the old links.csv, and refusing to replace it, are only tested.
+- A link that an earlier run confirmed counts as forgotten just when no decision repeats or contradicts it, if both its pages and lines are still in the censuses. Finding those links in the old links.csv, and refusing to replace it, are only tested.
 - Each row of splits.csv is a link.
 
 **Scores**
-- The fast code gives every pair exactly the score of the plain version, src/score.stet. Apart from children born since, the scan lists every pair that scores enough, and it lists none that doesn't.
+- The fast code gives every pair exactly the score of the plain version, src/score.stet. Apart from children born since, its search finds every pair whose own score is high enough to get their households compared, and none whose score isn't.
 - What housemates add to a proposed link is exactly what the plain rules in src/households.stet say, which is from 0 to 40.
 - Each link, proposed or confirmed, counts exactly the marriage and the points that the plain rules in src/marriages.stet say, and those points are never negative. That giving a register leaves the rest of a pair's score as it was is only tested.
 - An illegible forename, surname, birthplace, age or sex adds 0 to a pair's score, whatever the other census says. A name is illegible if it's blank, or has `?`, `_`, `*` or a square bracket in it. The other ways of marking one are only tested, and so is that an ordinary name is legible.
-- Making an age or a sex illegible changes no other field's points in a pair's own score. The exception is a man beside someone who may be a later wife, since he may then be a bride.
-- Making a relation illegible never lowers a pair's own score, or raises it above what a legible relation could give.
-- A daughter or sister in law gives a pair the same score of its own as an illegible relation would.
-- A smaller count of people never gives a name less weight, and of two names with the same letter pairs, and the same first name if they have several, the heavier never scores less. Counting the people is only tested.
+- Making an age or a sex illegible changes no other field's points in a pair's own score. The exception is a man in the earlier census. With his sex illegible, he's scored as a possible bride beside any later wife or in-law, or anyone whose relation is illegible.
+- In a pair's own score, someone whose relation is illegible counts as a wife or as not one, whichever scores more. In the later census, that goes even for a man.
+- In a pair's own score, a daughter or sister in law counts as if her relation were illegible.
+- A rarer name never has less weight, and more weight never lowers a name's points.
 
 **Rivals and review**
-- A link is only proposed if it scores enough, is borne out by its own fields, and every close rival has been settled by another link or by a volunteer. That covers anyone in the other census whose own entry comes close, with any marriage, unless they were born since, and anyone who comes close with the help of housemates, in two households that are compared. A pair that counts the same marriage is a rival too, if its households are compared.
-- That holds with `--allow` too, even of a rival that scores too little to be reviewed.
-- Any such pair that's within 6 points of what a link needs without `--allow` is in the review, unless a link or a decision has settled it.
-- In two households that are compared, a pair that scores enough and is borne out is linked, unless a volunteer says otherwise or another candidate shares one of its people or its marriage.
-- Choosing links with a lower score loses none of them, so long as the candidates keep their scores, and any new ones are undecided and too weak to be reviewed. That `--allow` changes the candidates in just that way is only tested.
+
+Two households are compared if a pair of their members is confirmed, or comes within 14 points of what a link needs without `--allow`, before housemates are counted. These rules only cover pairs in such households, and leave out children born since.
+- A link is only proposed if it scores enough, and its forename, birth year and sex bear it out.
+- Nor is it proposed while it has a close rival that no other link or decision has settled. That's a pair that shares one of its people or its marriage, and isn't at least 6 points behind. This holds with `--allow` too, even if the rival scores too little to be reviewed.
+- A rival that comes close without the help of housemates is never missed, since its households are always compared.
+- A pair that's within 6 points of what a link needs without `--allow` is in the review, unless a link or a decision has settled it.
+- A pair that scores enough and is borne out is linked, unless a volunteer says otherwise, or it shares a person or its marriage with another pair, in any households, that's within 6 points of what a link needs.
+- Asking for fewer points loses no link, so long as no score changes, and any further pairs that come into question are undecided and too weak to be reviewed. That `--allow` meets those conditions is only tested.
 
 These are only tested:
 - Reading the files, which includes recognising an illegible age, sex, relation or household, and who is a wife or an in-law.
 - Checking the entries beside a decision.
-- Turning a name into its letter pairs, finding the first of several forenames, and counting the people who have it.
+- Writing out short and pet forenames, turning a name into its letter pairs, finding the first of several forenames, and counting the people who have a name.
 - Reading and weighing the names in the register, and which two names agree. The fast code is proved to agree with the plain version on that.
 - The score that a link needs, who was born since, and who counts as a housemate or as one of the head's family. The proofs take these as the code gives them.
 - Reading `--allow`, and that it adds nothing to the review.
