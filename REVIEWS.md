@@ -82,3 +82,69 @@ Each of these was seen. They follow README.md and NOTES.md, or could be meant, b
 7. **Should two brides with the same names share out their marriages?** Two Mary Smiths, of different ages and birthplaces, each become a Mary Brown. Both are linked without a register. With one that has both marriages, each to a John Brown, neither is.
 8. **Should the review show a rival that scores too little?** That's the open question in NOTES.md. With `--allow 6`, John Smith, 30, beside two John Smiths of 43 and 45, gets one row, whose doubt is `another pair is close or better`.
 9. **Should more wordings of a relation be known?** `Lodger Wife` and `Wife (Lodger)` count as the head's family, while `Dtr` and `Neice` don't. If the surnames differ, that doubles or halves what she lends a housemate.
+
+## 2027-01-07, of 39e0435
+This looked where the review above didn't, and found three more bugs. The code hasn't changed since that review, so its bugs and questions are still open.
+
+What was tried, and held:
+- Censuses of 60,000, which are read in several pieces, and their register, in 20 layouts with shuffled columns, quotes, CR LF, blank rows and long notes of many lines. The results were the same each time. In 60 more with two mistakes each, the first was reported at its line.
+- A decision or a confirmed row at 144 places around the cuts by which a long links.csv is checked. None was overwritten.
+- 210,000 decisions, in one file, in 2,106 files, and against a renumbered census. Each run took under 2 seconds.
+- 120 runs that were sent a signal, and one with too little room for links.csv. Each file was wholly old or wholly new, though a run that's stopped may leave temporary files. Odd names for folders and files did no harm.
+- Counties of 250,000 with dittos for surnames, initials for forenames, no sexes, no birthplaces, addresses for birthplaces, many middle names, or a household for each page. Each took under 8 seconds, with a register or without. With no register, Welsh-style counties took a second or less, and 2.5 million people took 8 seconds. With one, those 2.5 million were stopped after 150 seconds.
+- About 100 pairs of odd spellings, and 18 wordings of a relation, which showed bugs 2 and 3. Accents, and letters such as `ß` and `Ł`, were read rightly.
+
+The rows and the command are as above.
+
+### Bug 1: renaming links.csv, as the program tells you to, lets a confirmed link be dropped without a word
+    a.csv  1,1,1,Tom,Brown,Son,M,20,Ash
+           1,2,2,Ann,Lee,Head,F,50,Wick
+    b.csv  1,1,1,Tom,Brown,Head,M,33,Holt
+           1,2,2,Ann,Lee,Head,F,60,Wick
+           1,3,3,Tom,Brown,Lodger,M,30,Ash
+    d.csv  decision,earlier_page,earlier_line,later_page,later_line
+           same,1,1,1,1
+
+1. Run with `-d d.csv`. Tom is `confirmed` as the man of Holt.
+2. Write `same` beside Ann in o/links.csv, and run with no `-d`. The program stops, and says only "rename it, and pass it with --decisions". README.md gives that way too.
+3. Do so: `mv o/links.csv e.csv`, and run with `-d e.csv`.
+
+**Right:** Tom's link stays, or the run stops and asks for the missing file, as it does if links.csv is copied to e.csv. By rule 9, no run drops a confirmed link unless a decision overrules it. README.md does say to give every file on every run, but that slip is what the rule is for. Nobody deleted links.csv to withdraw a decision, and e.csv, which the run reads, shows the link as `confirmed`.
+
+**Seen:** exit code 0, with no warning. Tom is proposed as the lodger, and the review is empty. The summary still says `1 confirmed`, which is now Ann.
+
+### Bug 2: a wife isn't a wife if her husband is mentioned after the word
+    a.csv  1,1,1,Keziah,Thackray,Wife (Husband at sea),F,24,Ash
+           1,2,2,Ann,Lee,Head,F,70,Wick
+           1,3,3,Ruth,Lee,Head,F,80,Wick
+           1,4,4,Jane,Hall,Head,F,80,Wick
+    b.csv  1,1,1,Keziah,Brown,Wife,F,34,Ash
+
+**Right:** no link and no review, as when her relation is `Wife`. NOTES.md only forgives the new surname of "a woman who isn't a wife in the earlier census", and her entry says that she is one.
+
+**Seen:** she's proposed as Keziah Brown, with 14. It goes wrong the other way too. As a `Daur` in a.csv, she's linked to a later `Wife`, but is in no file if that's `Wife (Husband at sea)`. `Wife, husband absent` and `Wife & Mother` do the same.
+
+### Bug 3: a non-breaking space or a curly quote hides a word, so an illegible field counts
+Text that's pasted from a web page or a word processor has these. Here, `~` stands for U+00A0.
+
+    a.csv  1,1,1,Not~Known,Not~Known,Lodger,M,30,?
+    b.csv  1,1,1,Not~Known,Not~Known,Lodger,M,40,?
+
+**Right:** a score of 10, and a row in the review, as with ordinary spaces. README.md lists `not known` as illegible, and an illegible field counts neither way (rule 4). The same space is trimmed from around a cell, and parts the names in `John~William`.
+
+**Seen:** the two nameless men are proposed as one, with 14. So they are with `“Unknown”`, though `"Unknown"` is illegible.
+
+It loses links too. A birthplace of `Kent~Do` or `Not~Known` scores -8 against `Ash`, in place of 0. In bug 2's files, with Keziah as a `Daur`, she's linked to a later `Son's Wife` or `Daughter in law`. She's in no file if those have non-breaking spaces or hyphens.
+
+### More on the earlier review's bug 1
+`Betsy Ann` and `Betsyann` also score -14, and `Sally Ann` and `Sallyann` score 0, though NOTES.md says that names are compared without spaces.
+
+### For the owner to decide
+Each of these was seen, and follows README.md and NOTES.md or could be meant. The numbers go on from those above.
+
+10. **Should strangers in a household of up to 40 vouch for each other?** To a county of 250,000, add 50 barracks to each census, of men with random names and birthplaces who are all of about one generation. Nobody in them is in both censuses. With 40 men in each, 104 are proposed as each other. With 41, which makes an institution, 5 are. Schools and ships are alike.
+11. **Should a child be able to count a marriage?** A widow, Mary Smith, 30, marries John Brown, and is 43 in the later census. Her daughter Mary, 1 and then 11, takes his surname. The child's link counts the marriage, and splits.csv notes that she `married`. The mother's pair is left in the review with `its marriage is taken`.
+12. **Should the censuses in the wrong order be noticed?** Swapped, a county that gives 202,255 links gives 6,463, with exit code 0 and no warning.
+13. **Should a birthplace keep its initials?** `N. Molton` and `S. Molton` score as the very same place, and so do `E. Ham` and `W. Ham`.
+14. **Should spaced dots and dashes be a gap?** `Sm...` is illegible, but `Sm. . .` and `Sm - - h` score -12 against `Smith`, which can leave the true pair in no file.
+15. **Should a file that isn't UTF-8 be reported with a line?** One Windows-1252 `é` in 60,000 rows gives only `it isn't UTF-8 text`.
