@@ -347,6 +347,56 @@ test "nor does a run that forgets it at the same moment" with scenarios {
   })
 }
 
+fn forgotten_in(place: Str, pair: Str) -> CommandResult {
+  refusal(
+    "{place}: this confirms {pair}, and no decision repeats or contradicts that: "
+      + "pass the missing file with --decisions, or delete that row to withdraw the decision"
+  )
+}
+
+// Tom is confirmed as the man of Holt by d.csv. Then Ann is confirmed in links.csv, which is kept
+// as e.csv.
+fn write_renamed_links() {
+  write_county(
+    "1,1,1,Tom,Brown,Son,M,20,Ash\n1,2,2,Ann,Lee,Head,F,50,Wick\n",
+    """
+      1,1,1,Tom,Brown,Head,M,33,Holt
+      1,2,2,Ann,Lee,Head,F,60,Wick
+      1,3,3,Tom,Brown,Lodger,M,30,Ash
+      """,
+    "",
+  )
+  write_file("d.csv", decisions_heading + "same,1,1,1,1\n")
+  expect run_command("a.csv b.csv -o first -d d.csv").exit_code == 0
+  links = read_file("first/links.csv") else panic("the command wrote it")
+  write_file("e.csv", links.replace("\n,1,2,", "\nsame,1,2,"))
+}
+
+test "nor does renaming links.csv, and passing it back alone" with scenarios {
+  with_samples(() => {
+    write_renamed_links()
+    expect run_command("a.csv b.csv -o o -d e.csv")
+      == forgotten_in("e.csv:2", "earlier page 1 line 1 as later page 1 line 1")
+    expect results_in("o") == [none, none, none]
+  })
+}
+
+test "a renamed links.csv is accepted once its confirmed row is repeated, overruled or deleted"
+    with scenarios {
+  with_samples(() => {
+    write_renamed_links()
+    both = "a.csv b.csv -o o {each("-d e.csv -d d.csv", "-d d.csv -d e.csv")}"
+    expect run_command(both) == printed("2 earlier, 3", (0, 2), 0, 0, "")
+
+    write_file("d.csv", decisions_heading + "different,1,1,1,1\n")
+    expect run_command(both) == printed("2 earlier, 3", (1, 1), 0, 0, "")
+
+    kept = read_file("e.csv") else panic("it was written")
+    write_file("e.csv", kept.lines().filter(row => not row.contains("confirmed")).join("\n"))
+    expect run_command("a.csv b.csv -o o -d e.csv") == printed("2 earlier, 3", (1, 1), 0, 0, "")
+  })
+}
+
 type Few = Int where 0 <= it < 3
 
 // A decision about the people on two lines. It's a `none` if only one line is given.
