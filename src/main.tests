@@ -437,37 +437,77 @@ fn write_lines(path: Str, age: Int, missing: Few?) -> List<Few> {
   lines
 }
 
-data Run { verdicts: List<Verdict>, missing_earlier: Few?, missing_later: Few? }
+// Returns the verdicts that aren't a mistake, given the people and the verdicts before them.
+fn without_mistakes(verdicts: [Verdict], earlier: [Few], later: [Few]) -> List<Verdict> {
+  var given = List<Verdict>()
+  for verdict in verdicts {
+    is_late = given.any(other => other is :same(a, b) and verdict.settles(a, b))
+      or (verdict is :same(a, b) and given.any(other => other.settles(a, b)))
+    if not is_late and verdict.is_about(earlier, later) { given.push(verdict) }
+  }
 
-test "no run drops a confirmed link, unless a decision overrules it" (runs: [Run; 4])
-    with scenarios {
+  given
+}
+
+// The links that some results confirm, in order, and the folder that they're in.
+data Confirmed { folder: Text, links: List<(Few, Few)> = [] }
+
+// Returns the first link that none of the verdicts settles, and its line in links.csv.
+fn Confirmed.first_lost(self, given: [Verdict]) -> (Text, Int)? {
+  (a, b) = try @links.first_where(((a, b)) => not given.any(verdict => verdict.settles(a, b)))
+  rows = columns_in("{@folder}/links.csv", ["earlier_line"])
+  ("earlier page 1 line {a} as later page 1 line {b}", 2 + (rows.find("{a}") else panic("a row")))
+}
+
+// Where a run is given the results that were moved away, among its files of decisions.
+type Passed = first | last | not_at_all
+
+data Run {
+  verdicts: List<Verdict>,
+  missing_earlier: Few?,
+  missing_later: Few?,
+  is_moved_first: Bool,  // the results so far are moved away
+  passed: Passed,
+}
+
+test "no run drops a confirmed link that it can see, unless a decision overrules it" (
+  runs: [Run; 4],
+) with scenarios {
   set_time_limit(120s)
   with_samples(() => {
-    var confirmed = List<(Few, Few)>()
+    var current = Confirmed { folder: "out0" }, moved = List<Confirmed>()
     for run in runs {
-      earlier = write_lines("a.csv", 30, run.missing_earlier)
-      later = write_lines("b.csv", 40, run.missing_later)
-
-      // Leave out any decision that would be a mistake.
-      var given = List<Verdict>(), links = List<(Few, Few)>()
-      for verdict in run.verdicts {
-        is_late = links.any(((a, b)) => verdict.settles(a, b))
-          or (verdict is :same(a, b) and given.any(other => other.settles(a, b)))
-        if is_late or not verdict.is_about(earlier, later) { continue }
-        given.push(verdict)
-        if verdict is :same(a, b) { links.push((a, b)) }
+      if run.is_moved_first and read_file("{current.folder}/links.csv") is not none {
+        moved.push(current)
+        current = Confirmed { folder: "out{moved.size}" }
       }
 
+      earlier = write_lines("a.csv", 30, run.missing_earlier)
+      later = write_lines("b.csv", 40, run.missing_later)
+      given = without_mistakes(run.verdicts, earlier, later)
       write_file("d.csv", decisions_heading + given.map(verdict => verdict.row()).join(""))
-      before = results_in("out")
-      outcome = run_command("a.csv b.csv -o out -d d.csv")
-      lost = confirmed.first_where(((a, b)) => not given.any(verdict => verdict.settles(a, b)))
-      if lost is some((a, b)) {
-        expect outcome == forgotten("out", "earlier page 1 line {a} as later page 1 line {b}")
-        expect results_in("out") == before
+
+      passed = moved.filter(_ => run.passed != :not_at_all)
+      options = passed.map(old_results => " -d {old_results.folder}/links.csv").join("")
+      files = if run.passed == :first { "{options} -d d.csv" } else { " -d d.csv{options}" }
+      var refusals = passed.filter_map(old_results => {
+        (pair, line) = try old_results.first_lost(given)
+        forgotten_in("{old_results.folder}/links.csv:{line}", pair)
+      })
+
+      if current.first_lost(given) is some((pair, _)) {
+        refusals.push(forgotten(current.folder, pair))
+      }
+
+      before = results_in(current.folder)
+      outcome = run_command("a.csv b.csv -o {current.folder}{files}")
+      if refusals.first() is some(expected) {
+        expect outcome == expected
+        expect results_in(current.folder) == before
       } else {
+        links = given.filter_map(verdict => if verdict is :same(a, b) { (a, b) } else { none })
         expect outcome.stdout.contains("and {links.size} confirmed")
-        confirmed = links.sorted()
+        current.links = links.sorted()
       }
     }
   })
