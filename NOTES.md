@@ -12,7 +12,7 @@
 6. Housemates only ever strengthen a link. One who was born, married or left is never held against it. There are two exceptions. A 41st member, even a baby, makes a household an institution. And housemates are paired off best first, so a newcomer can displace a match that lent a little more.
 7. A rare name never counts for less than a common one.
 8. A decision that shows its entry is never applied to a different entry.
-9. No run drops a confirmed link from links.csv unless a decision overrules it. The old links.csv is matched to decisions by page and line alone. So after a page is renumbered, a decision about the newcomer on a line counts as repeating or overruling the link that was confirmed there.
+9. No run drops a confirmed link that its old links.csv or any of its files of decisions shows, unless a decision overrules it. Those rows are matched to decisions by page and line alone. So after a page is renumbered, a decision about the newcomer on a line counts as repeating or overruling the link that was confirmed there.
 10. No marriage counts for two links, unless volunteers confirmed both.
 11. A marriage never lowers a pair's score.
 12. Every link that's made without `--allow` is made with it, with the same score.
@@ -54,5 +54,6 @@
 - A decision about someone who isn't in the census is a mistake, and stops the run. So do two decisions that contradict each other.
 - Entries are compared exactly, apart from spaces around the cell and a `'` that was added for a spreadsheet. A file's changed entries are reported before its other mistakes, and take in those whose page and line are no longer in the census. Neither entry's column may be there twice.
 - A confirmed link is contradicted by a `different` for its pair, or by a `none` or another `same` for either of its people, even if the other is no longer in the census. The decisions in old results are matched to those that are given by page and line alone.
+- Only the first confirmed row that no decision repeats or contradicts is reported, and one in a file of decisions comes before one in the old links.csv. A file of decisions may not have two `status` columns.
 - Each file of results is replaced whole, but a run that's interrupted, or can't save one of them, can leave some old and some new, such as a new review.csv beside an old links.csv. No input is overwritten, and nor is a links.csv or review.csv that can't be understood.
 - In the results, a cell that a spreadsheet would run as a formula, or a page or household that it would turn into a date, starts with a `'`.

@@ -43,9 +43,9 @@ Write in the `decision` column of review.csv or links.csv, rename the file, and 
 
 A decision is `same`, `different` or `none`. `none` says that someone isn't in the other census, so leave that side's page and line blank. Repeat `--decisions` for each file, and give them all on every run. A decision also counts as evidence about the housemates. The command refuses to overwrite results whose `decision` column holds a decision that it wasn't given.
 
-Nor does it replace a links.csv that has a `confirmed` row, unless the decisions that it's given repeat that `same` or contradict it. Pass the missing file, or delete links.csv to withdraw the decision. A forgotten `different` or `none` leaves no trace in links.csv, so it isn't noticed.
+Nor does it replace a links.csv that has a `confirmed` row, unless the decisions that it's given repeat that `same` or contradict it. Pass the missing file, or delete links.csv to withdraw the decision. A `confirmed` row in any file of decisions, such as a renamed links.csv, stops the run in the same way. There, delete that row to withdraw the decision. A forgotten `different` or `none` leaves no trace in links.csv, so it isn't noticed.
 
-The columns `earlier_entry` and `later_entry` are optional, and keep a decision with its people. If one isn't blank, it has to be the entry that the results would now show for that page and line. Otherwise the run stops, writes nothing, and reports every such row in that file. Correct the page and line of anyone who has moved, or clear the cell to accept the change. Rows with no decision aren't checked, and nor is the side that a `none` leaves out.
+The columns `earlier_entry` and `later_entry` are optional, and keep a decision with its people. If one isn't blank, it has to be the entry that the results would now show for that page and line. Otherwise the run stops, writes nothing, and reports every such row in that file. Correct the page and line of anyone who has moved, or clear the cell to accept the change. The entries in a row with no decision aren't checked, and nor is the side that a `none` leaves out.
 
 ## Marriages
 A bride's new surname hides her. To follow her through the marriage register, give it with `--marriages`:
@@ -110,7 +110,7 @@ These are proved of the code that the program runs, for every run that finishes.
 - Nobody is in two rows of links.csv, and every decision that the run was given stands in those rows, whatever the scores are.
 - No marriage counts for two rows of links.csv, unless volunteers confirmed both.
 - A decision is refused as a contradiction just when it contradicts an earlier one, and only a `same` confirms a link.
-- A link that an earlier run confirmed counts as forgotten just when no decision repeats or contradicts it, if both its pages and lines are still in the censuses. Finding those links in the old links.csv, and refusing to replace it, are only tested.
+- A link that an earlier run confirmed counts as forgotten just when no decision repeats or contradicts it, if both its pages and lines are still in the censuses. Finding those links in the old links.csv and the files of decisions, and stopping the run, are only tested.
 - Each row of splits.csv is a link.
 
 **Scores**

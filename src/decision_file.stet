@@ -88,18 +88,24 @@ fn change_in(sheet: Sheet, side: Side, county: County) -> Text? {
   "the {side.entry} is \"{shown}\", but {place_in(sheet, side)} is now \"{now}\""
 }
 
-// Returns the first pair that a links.csv confirms, and that no decision repeats or contradicts.
-pub fn first_forgotten(text: Str, county: County, given: Decisions) -> Text? {
-  rows = read_rows(text, ["status"], usual_piece_size, sheet => {
-    if not sheet.optional_cell(0).equals_no_case_ascii("confirmed")
-        or given.settle(find_person(sheet, :earlier, county), find_person(sheet, :later, county)) {
-      return none
-    }
+// A row whose status is `confirmed`. Either person is none if they're no longer in their census.
+pub data ConfirmedRow { earlier: Size?, later: Size?, pair: Text, file_line: Int }
 
-    some("earlier {place_in(sheet, :earlier)} as later {place_in(sheet, :later)}")
+// Returns the rows that confirm a link that none of these decisions repeats or contradicts.
+pub fn forgotten_rows(text: Str, county: County, given: Decisions) -> List<ConfirmedRow> {
+  rows = read_rows(text, ["status"], usual_piece_size, sheet => {
+    if not sheet.optional_cell(0).equals_no_case_ascii("confirmed") { return none }
+    (earlier, later) = (find_person(sheet, :earlier, county), find_person(sheet, :later, county))
+    if given.settle(earlier, later) { return none }
+    some((earlier, later, "earlier {place_in(sheet, :earlier)} as later {place_in(sheet, :later)}"))
   })
 
-  (try rows.first()).1
+  rows.map(((file_line, (earlier, later, pair))) => ConfirmedRow {
+    earlier,
+    later,
+    pair,
+    file_line,
+  })
 }
 
 // Adds the decisions in a file to those that are already made.

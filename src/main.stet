@@ -4,7 +4,7 @@ import io
 import system
 import ./census { Census }
 import ./county { Allowance, County }
-import ./decision_file
+import ./decision_file { ConfirmedRow }
 import ./decisions { Decisions }
 import ./linkage
 import ./register { Register }
@@ -59,7 +59,7 @@ fn read_county(earlier: Path, later: Path, marriages: Path?, allowance: Allowanc
 }
 
 fn read_decisions(files: [cli.File], county: County) -> Decisions {
-  var decided = Decisions()
+  var decided = Decisions(), waiting = List<(Path, ConfirmedRow)>()
   for file in files {
     text = read_text(file.path())
     changes = decision_file.changed_entries(text, county) catch e {
@@ -73,9 +73,28 @@ fn read_decisions(files: [cli.File], county: County) -> Decisions {
     decision_file.add_all(edit decided, decision_file.parse(text, county)) catch e {
       fail mistake_in(file.path(), e)
     }
+
+    rows = decision_file.forgotten_rows(text, county, decided) catch e {
+      fail mistake_in(file.path(), e)
+    }
+
+    waiting.append(rows.map(row => (file.path(), row)))
+  }
+
+  // The decision behind a confirmed row may be in a later file.
+  for (path, row) in waiting {
+    if not decided.settle(row.earlier, row.later) {
+      message = "this {confirms(row.pair, to_delete: "that row")}"
+      fail mistake_in(path, Mistake { file_line: row.file_line, message })
+    }
   }
 
   decided
+}
+
+fn confirms(pair: Str, to_delete: Str) -> Text {
+  "confirms {pair}, and no decision repeats or contradicts that: "
+    + "pass the missing file with --decisions, or delete {to_delete} to withdraw the decision"
 }
 
 fn refused(folder: Path, refusal: Refusal) -> Failure {
@@ -84,10 +103,7 @@ fn refused(folder: Path, refusal: Refusal) -> Failure {
     :has_decisions(name) => :bad_input(
       "{folder}/{name} may have decisions in it: rename it, and pass it with --decisions"
     )
-    :confirms(pair) => :bad_input(
-      "{folder}/links.csv confirms {pair}, and no decision repeats or contradicts that: "
-        + "pass the missing file with --decisions, or delete links.csv to withdraw the decision"
-    )
+    :confirms(pair) => :bad_input("{folder}/links.csv {confirms(pair, to_delete: "links.csv")}")
   }
 }
 

@@ -41,8 +41,8 @@ fn reason_to_keep(contents: [u8], output: Output, county: County, given: Decisio
   if not entries.all(entry => given.made.has(entry.decision)) { return has_decisions }
   if output != :links { return none }
 
-  forgotten = decision_file.first_forgotten(text, county, given) catch _ { return has_decisions }
-  Refusal.confirms(try forgotten)
+  forgotten = decision_file.forgotten_rows(text, county, given) catch _ { return has_decisions }
+  Refusal.confirms((try forgotten.first()).pair)
 }
 
 // A quicker way to find that a long file of results is safe, which never holds it all. It cuts the
