@@ -842,3 +842,36 @@ test "--allow only takes a whole number from 0 to 6" with scenarios {
     expect results_in("o") == [none, none, none]
   })
 }
+
+test "another spelling of her pet name is a girl's likeliest match" with scenarios {
+  with_samples(() => {
+    write_county(
+      "1,1,1,Betsy,Thackray,Daur,F,10,Ash\n",
+      "1,1,1,Betsey,Thackray,Daur,F,20,Ash\n1,2,2,Elizabeth,Thackray,Servant,F,21,Ash\n",
+      "",
+    )
+    expect run_command("a.csv b.csv --out o") == printed("1 earlier, 2", (0, 0), 0, 1, "")
+    expect columns_in("o/review.csv", ["later_line", "score"]) == ["1 16", "2 15"]
+  })
+}
+
+test "pet names are linked across their spellings" with scenarios {
+  with_samples(() => {
+    write_county(
+      """
+        1,1,1,Sally,Hall,Head,F,20,Ash
+        1,2,2,Harry,Lee,Head,M,35,Wick
+        1,3,3,Lissie,Brown,Head,F,50,Holt
+        1,4,4,Polly,Gray,Head,F,65,Denby
+        """,
+      """
+        1,1,1,Sallie,Hall,Head,F,30,Ash
+        1,2,2,Harrie,Lee,Head,M,45,Wick
+        1,3,3,Elizabeth,Brown,Head,F,60,Holt
+        1,4,4,Molley,Gray,Head,F,75,Denby
+        """,
+      "",
+    )
+    expect run_command("a.csv b.csv --out o") == printed("4 earlier, 4", (4, 0), 0, 0, "")
+  })
+}
