@@ -5,6 +5,55 @@ expect ["", "?", "Sm?th", "[illegible]", "J.", "J. H.", "123"].all(name => key(n
 expect forename_key("Wm. H.") == "william" and forename_key("Polly Anne") == "mary ann"
 expect key("Will") == "will"
 
+// Every spelling that swapping the letters that count as one can give.
+fn swaps_of(word: Str) -> List<Text> {
+  if word.is_empty() { return [""] }
+  alike: [Str] = ["ckqx", "iy", "sz"]
+  letters = alike.first_where(each => each.contains(word[..1])) else word[..1]
+  swaps_of(word[1..]).flat_map(rest => letters.chars.map(letter => "{letter}{rest}"))
+}
+
+// Every spelling that's read as a short or pet form, with its full name.
+fn plain_forms() -> Map<Text, Text> {
+  var forms = Map<Text, Text>()
+  endings: [Str] = ["ey", "ie", "y"]
+  for row in forename_forms {
+    names = row.words().list()
+    for form in names[1..] {
+      stem = endings.filter_map(ending => form.strip_suffix(ending)).first()
+      alike = if stem is some(start) { endings.map(end => "{start}{end}") } else { [copy form] }
+      for spelling in alike.flat_map(each => swaps_of(each)) { forms[spelling] = names[0] }
+    }
+  }
+
+  forms
+}
+
+test "a short or pet form is its full name in each of its spellings, wherever it stands" {
+  for spelling, full in plain_forms() {
+    expect forename_key(spelling) == full
+    expect forename_key("Ruth {spelling.upper_ascii()}.") == "ruth {full}"
+  }
+}
+
+test "a form with any other letter changed, dropped or added is taken as written" {
+  forms = plain_forms()
+  for form in forename_forms.flat_map(row => row.words().list()) {
+    for at in 0..form.size {
+      for letter in ["", "a", "e", "l", "y", "z", "б"] {
+        for rest in [form[at..], form[at + 1..]] {
+          word = "{form[..at]}{letter}{rest}"
+          if word.char_count() > 1 and not is_illegible(word) {
+            expect forename_key(word) == (forms.get(word) else word)
+          }
+        }
+      }
+    }
+  }
+}
+
+expect ["poly", "betsyann", "marie", "katie"].all(name => forename_key(name) == name)
+
 test "a name of one word has the key that any other would" (name: Text, letters: List<Letter>) {
   for word in [name, letters.map(c => "{Char(c)}").join("").upper_ascii(), "Do", "Unknown", "Wm"] {
     expect key(word) == joined(words_of(word), "")
