@@ -23,7 +23,7 @@
 - A partly legible field, such as `Sm?th`, is illegible, so that a guess never counts. So are `[Smith]` and `Smith [sic]`, since a guess there can't be told from a remark, and so is the forename `John N. K.`
 - Names are compared without case, accents, spaces, punctuation or initials, and by their first 62 letters. The letters c, k, q and x count as one, and so do i and y, and s and z.
 - A surname or a birthplace is compared whole, so `Ash` and `Somerset Ash` are quite different.
-- Common short and pet forenames, such as Wm and Polly, are read as the full name.
+- Only a short or pet form may change its ending. A full name doesn't, so `Marie` isn't read as Mary.
 - With initials left out and short forms in full, one forename may be a single name and the other several. If the first of those has the single name's letter pairs, they score ¾ of the commoner one's weight, unless they already score more. Spaces, hyphens, full stops and commas part names, so `Mary-Ann` is two and `Maryann` is one. Any other two forenames are compared whole, as `John William` is with `William` or `John Henry`.
 - A name's rarity is counted over both censuses, among the people for whom that field is legible. Whole names with the same letter pairs, such as Smith and Smyth, or Mary Ann and Maryann, are counted together. Where two names differ, the commoner sets the weight.
 - An age is from 0 to 130 years, or a number of months, weeks or days, such as `4m`.

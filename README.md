@@ -94,6 +94,37 @@ A forename with middle names added, such as `John William` for `John`, is the cl
 
 Each matching housemate adds half of their points for forename, birth year and sex, or a quarter if they aren't a relative, up to 40 in all. The score that a link needs grows with the county, from 14 among a handful of people to 40 among 270,000. A link also has to be 6 points ahead of every rival. NOTES.md has the finer rules.
 
+### Short and pet forenames
+These are read as the full name:
+
+| Full name | Forms |
+|-|-|
+| Ann | Anne, Annie, Nancy |
+| Benjamin | Ben, Benj, Benjn |
+| Catherine | Cath, Kate, Katherine, Kitty |
+| Charles | Chas, Charlie |
+| Daniel | Dan, Danl |
+| Edward | Edw, Edwd, Ned |
+| Elizabeth | Eliz, Elizth, Bessie, Bessy, Betsy, Betty, Lizzie |
+| Frances | Fanny |
+| Frederick | Fred, Fredk |
+| George | Geo |
+| Henry | Hy, Harry |
+| James | Jas, Jim |
+| John | Jno, Jack |
+| Joseph | Jos, Joe |
+| Margaret | Margt, Maggie, Peggy |
+| Martha | Patty |
+| Mary | Molly, Polly |
+| Richard | Richd, Dick |
+| Robert | Robt, Bob |
+| Samuel | Sam, Saml |
+| Sarah | Sally |
+| Thomas | Thos, Tom |
+| William | Wm, Willm, Will, Bill |
+
+A form is still read so if letters that count as one are swapped, as in `Lissie`. Those are c, k, q and x; i and y; and s and z. It may also have any of the endings `y`, `ie` and `ey` in place of another, as in `Sallie`, or both changes, as in `Betzey`. Any other spelling, such as `Poly` or `Betsyann`, is taken as written.
+
 ## Speed and accuracy
 The tests invent a county, with deaths, marriages, misspellings and wrong ages. With 251,000 and 287,000 people, which is 72 billion pairs, a run takes about 0.5 seconds and 80 MB on four cores with AVX-512, with or without 20,000 decisions. Every spelling is compared with every other, and a pair of people is only passed over once its score is sure to fall short.
 

@@ -28,7 +28,7 @@ pub fn forename_key(name: Str) -> Text? {
 }
 
 fn in_full(take word: Text) -> Text {
-  if full_forenames.get(word) is some(full) { full } else { word }
+  if full_forenames.get(merged(word)) is some(full) { full } else { word }
 }
 
 fn joined(words: [Text], separator: Str) -> Text? {
@@ -80,16 +80,38 @@ const forename_forms: [Str] = [
   "william wm willm will bill",
 ]
 
+// A form that has one of these endings may have any other. The longest come first.
+const pet_endings: [Str] = ["ey", "ie", "y"]
+
+// The forms' letters are merged.
 const full_forenames = forenames_by_form()
 
 fn forenames_by_form() -> Map<Text, Text> {
   var by_form = Map<Text, Text>()
   for row in forename_forms {
     words = row.words().list()
-    for form in words[1..] { by_form[form] = words[0] }
+    for form in words[1..] {
+      by_form[merged(form)] = words[0]
+      stem = pet_endings.filter_map(ending => form.strip_suffix(ending)).first() else continue
+      for ending in pet_endings { by_form[merged(stem + ending)] = words[0] }
+    }
   }
 
   by_form
+}
+
+// Spells the letters that count as one alike.
+fn merged(word: Str) -> Text {
+  var letters = ""
+  for letter in word.chars {
+    if letter is 'a'..='z' {
+      letters.push(symbols[symbol_of(letter)][0])
+    } else {
+      letters.push_char(letter)
+    }
+  }
+
+  letters
 }
 
 const symbol_count = 22

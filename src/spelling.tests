@@ -54,6 +54,15 @@ test "a form with any other letter changed, dropped or added is taken as written
 
 expect ["poly", "betsyann", "marie", "katie"].all(name => forename_key(name) == name)
 
+const readme: Str = embed "../README.md"
+
+test "README.md lists every form" {
+  for row in forename_forms {
+    names = row.words().list()
+    expect readme.lower_ascii().contains("| {names[0]} | {names[1..].join(", ")} |")
+  }
+}
+
 test "a name of one word has the key that any other would" (name: Text, letters: List<Letter>) {
   for word in [name, letters.map(c => "{Char(c)}").join("").upper_ascii(), "Do", "Unknown", "Wm"] {
     expect key(word) == joined(words_of(word), "")
