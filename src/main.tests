@@ -875,3 +875,54 @@ test "pet names are linked across their spellings" with scenarios {
     expect run_command("a.csv b.csv --out o") == printed("4 earlier, 4", (4, 0), 0, 0, "")
   })
 }
+
+test "a wife whose husband is at sea isn't another man's bride" with scenarios {
+  with_samples(() => {
+    write_county(
+      """
+        1,1,1,Keziah,Thackray,Wife (Husband at sea),F,24,Ash
+        1,2,2,Ann,Lee,Head,F,70,Wick
+        1,3,3,Ruth,Lee,Head,F,80,Wick
+        1,4,4,Jane,Hall,Head,F,80,Wick
+        """,
+      "1,1,1,Keziah,Brown,Wife,F,34,Ash\n",
+      "",
+    )
+    expect run_command("a.csv b.csv --out o") == printed("4 earlier, 1", (0, 0), 0, 0, "")
+  })
+}
+
+// Five daughters, and five women of other surnames who have these relations.
+fn write_five_brides(relations: [Str; 5]) {
+  write_county(
+    """
+      1,1,1,Keziah,Thackray,Daur,F,14,Ash
+      1,2,2,Ruth,Lee,Daur,F,19,Wick
+      1,3,3,Jane,Hall,Daur,F,24,Holt
+      1,4,4,Dorcas,Gray,Daur,F,29,Denby
+      1,5,5,Phoebe,Cook,Daur,F,34,Marton
+      """,
+    """
+      1,1,1,Keziah,Brown,"{relations[0]}",F,24,Ash
+      1,2,2,Ruth,Smith,{relations[1]},F,29,Wick
+      1,3,3,Jane,Fox,{relations[2]},F,34,Holt
+      1,4,4,Dorcas,Bell,{relations[3]},F,39,Denby
+      1,5,5,Phoebe,Wood,{relations[4]},F,44,Marton
+      """,
+    "",
+  )
+}
+
+test "a bride is found whatever is noted after the word Wife" with scenarios {
+  with_samples(() => {
+    write_five_brides([
+      "Wife, husband absent",
+      "Wife & Mother",
+      "Son's Wife",
+      "Daughter-in-law",
+      "Wife Sister",
+    ])
+    expect run_command("a.csv b.csv --out o") == printed("5 earlier, 5", (4, 0), 0, 0, "")
+    expect columns_in("o/links.csv", ["later_line"]) == ["1", "2", "3", "4"]
+  })
+}
