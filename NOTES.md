@@ -29,8 +29,10 @@
 - An age is from 0 to 130 years, or a number of months, weeks or days, such as `4m`.
 - A woman who isn't a wife in the earlier census, and is one in the later, may have married. Her surname then scores 0, whether or not it has changed. The same goes for someone whose earlier sex is illegible. A wife who remarries is charged for her new surname, unless a marriage in the register makes up for it.
 - A relation earns no points. If whether a woman married turns on an illegible one, a surname that she has kept counts for her, and a new one doesn't count against her.
-- In either census, a daughter or sister "in law" has her surname scored as if her relation were illegible. Her word starts with `dau`, `dtr` or `sis`, after any `step`, and is joined to `in law` or `inlaw` by spaces or hyphens. A granddaughter in law isn't one, and nor is `Sister in law's daughter`. She isn't a wife for the note in splits.csv.
+- In either census, a daughter or sister "in law" has her surname scored as if her relation were illegible. Her word starts with `dau`, `dtr` or `sis`, after any `step`, and is joined to `in law` or `inlaw` by spaces or hyphens. A granddaughter in law isn't one, and nor is `Sister in law's daughter`. She isn't a wife for the note in splits.csv, unless she's also called one, as in `Son's Wife (Daughter in law)`.
 - A wife may be anybody's, as in `Son's Wife` or `Wife of Lodger`. The relatives of a lodger, boarder, visitor or servant aren't in the head's family.
+- If a comma, a `(` or an `&` comes between the word `Wife` and the next, or the next is `and` or `husband`, the rest is a note that doesn't change whether she's a wife. Otherwise the last word for a relative says who she is. So `Wife (Husband at sea)` is a wife, and `Wife Sister` and `Mother of Wife (widow)` aren't.
+- Such a note still counts towards who's an in-law or in the head's family. It can also make the relation illegible, as in `Wife (husband missing)`.
 - Someone under 9 in the later census was born since, and is only linked by a volunteer. Even then, the link lends nothing to their housemates.
 - A pair is only proposed if its forename, birth year and sex add up to more than 0. Below -6, it gets nothing from housemates either.
 - A close rival is one that's less than 6 points behind.

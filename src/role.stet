@@ -1,4 +1,5 @@
 // Reads what an enumerator wrote in the column for the relation to the head of the household.
+import unicode
 import ./legibility { is_illegible }
 
 // A wife may be anybody's, and so may an in-law, who is a daughter or a sister "in law". The family
@@ -8,25 +9,39 @@ pub data Role { is_wife: Bool, is_in_family: Bool, is_in_law: Bool = false }
 // Returns none if the relation is illegible.
 pub fn Role.of(relation: Str) -> Role? {
   if is_illegible(relation) { return none }
-  Wording { who, whose, is_in_law } = take Wording(relation)
-
-  // In "Wife Sister", it's the last word that says who she is.
-  kinship = who.last_where(word => word == "wife" or is_kin(word))
-  is_outsiders = whose.any(word => outsider_words.any(each => word.starts_with(each)))
+  plain = relation.lower_ascii().replace("'", "").replace("’", "")
+  wording = Wording(plain)
+  is_outsiders = wording.whose.any(word => outsider_words.any(each => word.starts_with(each)))
   Role {
-    is_wife: kinship is some(word) and word == "wife",
-    is_in_family: who == ["head"] or (kinship is not none and not is_outsiders),
-    is_in_law,
+    is_wife: Wording(without_note(plain)).kinship() == "wife",
+    is_in_family: wording.who == ["head"] or (wording.kinship() is not none and not is_outsiders),
+    is_in_law: wording.is_in_law,
   }
 }
+
+// Leaves out a note after the word "wife", as in "wife (husband at sea)" or "wife & mother".
+fn without_note(plain: Str) -> Str {
+  var previous: Str = "", rest = plain
+  while not rest.is_empty() {
+    (marks, from_word) = unicode.split_prefix_where(rest, char => not is_in_word(char))
+    (word, after) = unicode.split_prefix_where(from_word, char => is_in_word(char))
+    starts_note = marks.find_in(ascii_set(",(&")) is not none or word is "and" | "husband"
+    if previous == "wife" and starts_note { return plain[..plain.size - rest.size] }
+    (previous, rest) = (word, after)
+  }
+
+  plain
+}
+
+fn is_in_word(char: Char) -> Bool { unicode.is_letter(char) or char.is_digit() }
 
 // In both "Lodger's Wife" and "Wife of Lodger", `who` is the wife and `whose` is the lodger.
 data Wording { who: List<Text> = [], whose: List<Text> = [], is_in_law: Bool }
 
 const word_breaks = ascii_set(" -.,()/\"")
 
-fn Wording.new(relation: Str) -> Wording {
-  plain = relation.lower_ascii().replace("'", "").replace("’", "")
+// `plain` is in lower case, and has no apostrophes.
+fn Wording.new(plain: Str) -> Wording {
   words = plain.split_in(word_breaks).filter(word => not word.is_empty())
   end = words.find_where(word => word is "of" | "to") else words.size
   var wording = Wording { is_in_law: says_in_law(words[..end]) }
@@ -37,6 +52,9 @@ fn Wording.new(relation: Str) -> Wording {
 
   wording
 }
+
+// In "Wife Sister", it's the last word for a relative that says who she is.
+fn Wording.kinship(self) -> Text? { @who.last_where(word => word == "wife" or is_kin(word)) }
 
 // The words for a daughter or a sister start like this.
 const in_law_words: [Str] = ["dau", "dtr", "sis"]
