@@ -913,16 +913,35 @@ fn write_five_brides(relations: [Str; 5]) {
   )
 }
 
-test "a bride is found whatever is noted after the word Wife" with scenarios {
+test "a bride is found whatever is noted after the word Wife, typed or pasted" with scenarios {
   with_samples(() => {
-    write_five_brides([
-      "Wife, husband absent",
-      "Wife & Mother",
-      "Son's Wife",
-      "Daughter-in-law",
-      "Wife Sister",
-    ])
+    (sons_wife, in_law) =
+      each(("Son's Wife", "Daughter-in-law"), ("Son’s\u{a0}Wife", "Daughter\u{2011}in\u{2011}law"))
+
+    write_five_brides(["Wife, husband absent", "Wife & Mother", sons_wife, in_law, "Wife Sister"])
     expect run_command("a.csv b.csv --out o") == printed("5 earlier, 5", (4, 0), 0, 0, "")
     expect columns_in("o/links.csv", ["later_line"]) == ["1", "2", "3", "4"]
+  })
+}
+
+test "nameless lodgers aren't linked for a pasted placeholder, which is shown as typed"
+    with scenarios {
+  with_samples(() => {
+    (his, hers) = ("Not\u{a0}Known", "“Unknown”")
+    write_county(
+      "1,1,1,{his},{his},Lodger,M,30,?\n1,2,2,{hers},{hers},Lodger,F,60,?\n",
+      "1,1,1,{his},{his},Lodger,M,40,?\n1,2,2,{hers},{hers},Lodger,F,70,?\n",
+      "",
+    )
+    expect run_command("a.csv b.csv --out o") == printed("2 earlier, 2", (0, 0), 0, 2, "")
+    expect columns_in("o/review.csv", ["earlier_entry", "score"])
+      == ["{his} {his}, Lodger, M, 30, ? 10", "{hers} {hers}, Lodger, F, 60, ? 10"]
+
+    // An entry beside a decision is matched as typed too.
+    decided = filled_in("o/review.csv", "same")
+    write_file("d.csv", decided.replace("\u{a0}", " "))
+    expect run_command("a.csv b.csv --out o -d d.csv").stderr.ends_with(advice)
+    write_file("d.csv", decided)
+    expect run_command("a.csv b.csv --out o -d d.csv") == printed("2 earlier, 2", (0, 1), 0, 1, "")
   })
 }
