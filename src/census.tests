@@ -88,6 +88,13 @@ test "so a non-breaking space doesn't make a label another household's" {
   expect census_of(["1,,,,,,", "1\u{a0},,,,,,"]).members() == [[0, 1]]
 }
 
+test "but inside a label or a page, a pasted space or hyphen isn't a plain one" {
+  (typed, pasted) = each(("A 1", "A\u{a0}1"), ("A-1", "A\u{2013}1"))
+  census = parse("{heading}{typed},1,{typed},,,,,,\n{pasted},1,{pasted},,,,,,\n")
+  expect census.members() == [[0], [1]]
+  expect census.find(Reference { page: pasted, line: 1 }) == 1
+}
+
 test "illegible fields" {
   field = each("", "?", "4?", "[illegible]", "---", "N.K.", "Unknown", "Do.", "[unreadable]", "_4")
   person = census_of(["1,Ann,Lee,{field},{field},{field},Wick"]).rows()[0]
