@@ -17,10 +17,12 @@
 11. A marriage never lowers a pair's score.
 12. Every link that's made without `--allow` is made with it, with the same score.
 13. `--allow 0` gives the same results as leaving the option out.
+14. A field scores the same with any kind of space, the hyphens U+2010, U+2011 and U+2013, and curly quotes as with plain ones.
 
 ## Other rules
 - Everyone is compared with everyone, but a pair's remaining fields are skipped once they couldn't bring it up to the shortlist. The results are those of scoring every pair in full.
 - A partly legible field, such as `Sm?th`, is illegible, so that a guess never counts. So are `[Smith]` and `Smith [sic]`, since a guess there can't be told from a remark, and so is the forename `John N. K.`
+- The spaces that are read as plain ones are Unicode's white space, which takes in tabs and line breaks, but no zero-width character. The curly quotes are U+2018 to U+201F. They and the hyphens are read plainly in a sex and an age too, and in deciding whether a label is illegible.
 - Names are compared without case, accents, spaces, punctuation or initials, and by their first 62 letters. The letters c, k, q and x count as one, and so do i and y, and s and z.
 - A surname or a birthplace is compared whole, so `Ash` and `Somerset Ash` are quite different.
 - Only a short or pet form may change its ending. A full name doesn't, so `Marie` isn't read as Mary.

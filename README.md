@@ -24,6 +24,8 @@ Each is a UTF-8 CSV file with these columns, in any order. Other columns are ign
 
 A page and a line number name one person. A household's rows go together, and each has its label, which no other household in that census may use.
 
+Text may be pasted in. Every kind of space is read as a plain one, the hyphens U+2010, U+2011 and U+2013 as `-`, and curly quotes as straight ones. The results still show each entry as it was typed, and pages, labels and the entries beside decisions are matched that way.
+
 Any field but the page and line is illegible if it has no letter or digit, or has any of these, in capitals or not:
 
 | What | All of them |
@@ -31,7 +33,7 @@ Any field but the page and line is illegible if it has no letter or digit, or ha
 | A gap or a bracket, as in `Sm?th` or `[Smith]` | `?`, `_`, `*`, `[`, `]`, `..`, `--`, `…`, `—`, `�` |
 | A remark, as a word | `illegible`, `illeg`, `unreadable`, `indecipherable`, `undecipherable`, `unclear`, `unknown`, `obscured`, `missing`, `faded`, `smudged`, `blot`, `blotted`, `torn`, `damage`, `damaged` |
 | A placeholder, as a word or two | `not known`, `not stated`, `not given`, `nk`, `n k` (as in `N.K.`), `unk`, `unkn` |
-| A ditto, as a word | `ditto`, `do`, `"`, `''`, `”`, `〃` |
+| A ditto, as a word | `ditto`, `do`, `"`, `''`, `〃` |
 | The whole field | `n/a` |
 
 No other word does it, so `blank` is taken for a name, though `[blank]` isn't. A name that's only initials or digits leaves nothing to compare, and scores 0 too. Write dittos out, since even one, as in `Kent Do`, makes its field illegible. A label may be a code such as `ED3_12` or `[12]`, so fewer marks make it illegible, as NOTES.md says.

@@ -2,6 +2,7 @@
 import parallel
 import ./grouping { Groups }
 import ./legibility { is_illegible, is_illegible_label }
+import ./pasted { plainly }
 import ./role { Role }
 import ./sheet { Headings, Mistake, Sheet, count_bytes, line_at, unescaped }
 import ./words { Index, Words }
@@ -319,12 +320,12 @@ inline fn read_sex(sheet: Sheet) -> Sex? {
 }
 
 fn read_any_sex(sheet: Sheet) -> Sex? {
-  field = cell(sheet, :sex)
+  field = unescaped(cell(sheet, :sex))
   if is_illegible(field) { return none }
   match field.lower_ascii()[..] {
     "m" | "male" => :male
     "f" | "female" => :female
-    else => fail sheet.mistake("the sex \"{unescaped(field)}\" isn't M, F or ?")
+    else => fail sheet.mistake("the sex \"{field}\" isn't M, F or ?")
   }
 }
 
@@ -338,11 +339,10 @@ inline fn read_age(sheet: Sheet) -> Age? {
 }
 
 fn read_any_age(sheet: Sheet) -> Age? {
-  field = cell(sheet, :age)
+  field = unescaped(cell(sheet, :age))
   if is_illegible(field) { return none }
-  age = parse_age(field) else fail sheet.mistake(
-    "the age \"{unescaped(field)}\" isn't 0 to {max_age}, a baby's such as 4m, or ?"
-  )
+  age = parse_age(field)
+    else fail sheet.mistake("the age \"{field}\" isn't 0 to {max_age}, a baby's such as 4m, or ?")
   age
 }
 
@@ -352,7 +352,7 @@ const digits = ascii_set("0123456789")
 fn parse_age(field: Str) -> Age? {
   end = field.skip(0, digits)
   number = try field[..end].parse_digits(10)
-  per_year = match field[end..].trim().lower_ascii()[..] {
+  per_year = match plainly(field[end..]).trim().lower_ascii()[..] {
     "" => 1
     "m" | "mo" | "month" | "months" => 12
     "w" | "wk" | "week" | "weeks" => 52

@@ -1,5 +1,6 @@
 // Recognises the fields that a transcriber couldn't read, in whole or in part.
 import unicode
+import ./pasted { plainly }
 
 // What stands for missing letters in a field, or sets off a transcriber's guess or remark.
 const gap_marks = ascii_set("?_*[]")
@@ -11,7 +12,7 @@ const placeholders: [Str] = [
   "not known", "not stated", "not given", "nk", "n k", "unk", "unkn", "ditto", "do",
 ]
 
-const ditto_marks: [Str] = ["\"", "''", "”", "\u{3003}"]
+const ditto_marks: [Str] = ["\"", "''", "\u{3003}"]
 
 // Words that say that something couldn't be read, wherever they are in a field.
 const remarks: [Str] = [
@@ -23,19 +24,19 @@ pub fn is_illegible(field: Str) -> Bool {
   claim if field.bytes.any(byte => byte is '?' | '_' | '*' | '[' | ']') { result }
   claim if field.is_empty() { result }
 
-  field.bytes.any(byte => gap_marks.has(byte))
-    or long_gap_marks.any(mark => field.contains(mark))
-    or has_remark(field)
-    or says_nothing(field)
+  if field.is_empty() or field.bytes.any(byte => gap_marks.has(byte)) { return true }
+  plain = plainly(field)
+  long_gap_marks.any(mark => plain.contains(mark)) or has_remark(plain) or says_nothing(plain)
 }
 
 // A household's label is only ever matched exactly, and may be a code such as ED3_12 or [12]. So
 // fewer marks make it illegible.
 pub fn is_illegible_label(label: Str) -> Bool {
   if not label.is_empty() and label.bytes.all(byte => byte.is_digit()) { return false }
-  if label_gap_marks.any(mark => label.contains(mark)) or has_remark(label) { return true }
-  if label.chars.any(char => unicode.is_digit(char)) { return false }
-  label.has('[') or says_nothing(label)
+  plain = plainly(label)
+  if label_gap_marks.any(mark => plain.contains(mark)) or has_remark(plain) { return true }
+  if plain.chars.any(char => unicode.is_digit(char)) { return false }
+  plain.has('[') or says_nothing(plain)
 }
 
 fn says_nothing(field: Str) -> Bool {

@@ -12,6 +12,7 @@ test "what's illegible by itself is still so beside other words" {
     "Do",
     "ditto",
     "\"",
+    "”",
     "\u{3003}",
     "N.K.",
     "NK",

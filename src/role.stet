@@ -1,6 +1,7 @@
 // Reads what an enumerator wrote in the column for the relation to the head of the household.
 import unicode
 import ./legibility { is_illegible }
+import ./pasted { plainly }
 
 // A wife may be anybody's, and so may an in-law, who is a daughter or a sister "in law". The family
 // is the head's.
@@ -9,7 +10,7 @@ pub data Role { is_wife: Bool, is_in_family: Bool, is_in_law: Bool = false }
 // Returns none if the relation is illegible.
 pub fn Role.of(relation: Str) -> Role? {
   if is_illegible(relation) { return none }
-  plain = relation.lower_ascii().replace("'", "").replace("’", "")
+  plain = plainly(relation).lower_ascii().replace("'", "")
   wording = Wording(plain)
   is_outsiders = wording.whose.any(word => outsider_words.any(each => word.starts_with(each)))
   Role {

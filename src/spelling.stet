@@ -3,6 +3,7 @@ import masks
 import text_search
 import unicode
 import ./legibility { is_illegible }
+import ./pasted { plainly }
 
 // Returns the letters of a surname or a birthplace, or none if it's illegible.
 pub fn key(name: Str) -> Text? {
@@ -35,13 +36,13 @@ fn joined(words: [Text], separator: Str) -> Text? {
   if words.is_empty() { none } else { words.join(separator) }
 }
 
-const word_breaks = ascii_set(" \t\r\n.,-")
+const word_breaks = ascii_set(" .,-")
 
 // Initials are left out, since one letter is too little to compare.
 fn words_of(name: Str) -> List<Text> {
   var words = List<Text>()
   if is_illegible(name) { return words }
-  for word in text_search.fold(name).split_in(word_breaks) {
+  for word in text_search.fold(plainly(name)).split_in(word_breaks) {
     var letters = ""
     for char in word.chars {
       if unicode.is_letter(char) { letters.push_char(char) }
