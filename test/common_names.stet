@@ -2,11 +2,28 @@
 // three times as long, and the limit leaves room for a busy machine.
 import error
 import ./timing
-import ./welsh
+import ./welsh { Shape }
 
 fn main() {
-  times = timing.times_for("a Welsh county", welsh.county(1, 25_000))
-  if times.with_register > times.without_register * 7 {
-    fail error.other("the register made it over 7 times as long")
+  // The more people share a name, the fewer it takes to show a slow register.
+  counties: [(Str, Size, Shape)] = [
+    ("a Welsh county", 25_000, Shape {}),
+    ("three surnames", 10_000, Shape { shares: [34, 33, 33] }),
+    ("one surname", 3000, Shape { shares: [100] }),
+    (
+      "many spellings",
+      10_000,
+      Shape { shares: [50, 20], middle_name_chance: 0.2, slip_chance: 0.3 },
+    ),
+  ]
+
+  var slow = List<Text>()
+  for (name, family_count, shape) in counties {
+    times = timing.times_for(name, welsh.county(1, family_count, shape))
+    if times.with_register > times.without_register * 7 { slow.push(name) }
+  }
+
+  if not slow.is_empty() {
+    fail error.other("the register made these over 7 times as long: {slow.join(", ")}")
   }
 }

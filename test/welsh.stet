@@ -21,20 +21,22 @@ fn Pool.draw(self, edit rng: Rng) -> Text {
   @common.get(rng.below(100)) else @rare[rng.below(@rare.size)]
 }
 
-const surname_shares: [(Str, Int)] = [
-  ("Jones", 20),
-  ("Williams", 10),
-  ("Davies", 8),
-  ("Thomas", 7),
-  ("Evans", 6),
-  ("Roberts", 6),
-  ("Hughes", 4),
-  ("Lewis", 3),
+// How many families in a hundred have each of the common surnames, and how often a daughter has a
+// middle name or a groom's surname is misspelled in the register.
+pub data Shape {
+  shares: List<Int> = [20, 10, 8, 7, 6, 6, 4, 3],
+  middle_name_chance: F64 = 0.0,
+  slip_chance: F64 = 0.0,
+}
+
+const common_surnames: [Str] = [
+  "Jones", "Williams", "Davies", "Thomas", "Evans", "Roberts", "Hughes", "Lewis",
 ]
 
-pub fn county(seed: Int, family_count: Size) -> Files {
+pub fn county(seed: Int, family_count: Size, shape: Shape = Shape {}) -> Files {
   var rng = random.new(seed)
-  surnames = Pool(edit rng, surname_shares, 5000)
+  shares = List.filled_by(shape.shares.size, at => (common_surnames[at], shape.shares[at]))
+  surnames = Pool(edit rng, shares, 5000)
   men = Pool(edit rng, [("John", 22), ("William", 16), ("Thomas", 12), ("David", 10)], 40)
   women = Pool(edit rng, [("Mary", 25), ("Elizabeth", 15), ("Ann", 14), ("Margaret", 11)], 30)
   parishes = Pool(edit rng, [], 1300)
@@ -42,7 +44,10 @@ pub fn county(seed: Int, family_count: Size) -> Files {
   var earlier = List<Text>(), later = List<Text>(), marriages = List<Text>()
   for home in 0..family_count {
     (surname, parish) = (surnames.draw(edit rng), parishes.draw(edit rng))
-    (age, bride, brides_age) = (rng.between(35, 60), women.draw(edit rng), rng.between(10, 20))
+    (age, brides_age) = (rng.between(35, 60), rng.between(10, 20))
+    var bride = women.draw(edit rng)
+    if rng.chance(shape.middle_name_chance) { bride.add(" {women.draw(edit rng)}") }
+
     family = [
       (men.draw(edit rng), "Head,M", age),
       (women.draw(edit rng), "Wife,F", age - 2),
@@ -57,7 +62,8 @@ pub fn county(seed: Int, family_count: Size) -> Files {
 
     if home % 3 != 0 { continue }
     (groom, new_surname) = (men.draw(edit rng), surnames.draw(edit rng))
-    marriages.push("{groom},{new_surname},{bride},{surname}")
+    slip = if rng.chance(shape.slip_chance) { "{Char("aeiouynrsl"[rng.below(10)])}" } else { "" }
+    marriages.push("{groom},{new_surname}{slip},{bride},{surname}")
     _ = later.pop()
     later.push("{home}a,{groom},{new_surname},Head,M,{brides_age + 10},{parishes.draw(edit rng)}")
     later.push("{home}a,{bride},{new_surname},Wife,F,{brides_age + 10},{parish}")
