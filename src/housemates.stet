@@ -57,13 +57,13 @@ pub fn candidates(households: Households) -> List<Candidate> {
 
   county = households.county
   linkable = county.linkable()
-  Shortlist { hits, forenames } =
+  Shortlist { hits, forenames, birthplaces } =
     take scan.shortlist(county.profiles, county.shortlist_points(), linkable)
 
   brides = Brides(county.profiles)
   var leads = hits
   leads.push(confirmed_leads(households.decided.confirmed))
-  leads.append(brides.leads(households))
+  leads.append(brides.leads(households, birthplaces))
 
   var found = compare(households, brides, leads, forenames)
   add_confirmed_children(households, brides, edit found)

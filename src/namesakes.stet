@@ -3,8 +3,7 @@ import parallel
 import cpu/simd512
 import ./grouping { Groups }
 import ./likeness { Probes }
-import ./marriages { is_namesake }
-import ./profile { Brief, NameNumber, Names, Profiles }
+import ./profile { Brief, NameNumber, Names, Profiles, illegible }
 import ./quick_score
 import ./register { Couple }
 import ./scan
@@ -21,76 +20,115 @@ pub inline fn Side.surname(self, couple: Couple) -> NameNumber {
   if self == :earlier { couple.bride_surname } else { couple.groom_surname }
 }
 
-// `found` has every namesake of each marriage's bride on that side, and nobody else.
-pub spec fn are_all(found: [List<u32>], profiles: Profiles, side: Side) -> Bool {
-  found.size == profiles.couples.size
-    and every at, couple in profiles.couples { are_namesakes(found[at], profiles, couple, side) }
+pub data FullName { forename: NameNumber, surname: NameNumber }
+
+// A man is no bride's namesake, so he counts as having illegible names, which agree with none.
+pub inline fn FullName.of(person: Brief) -> FullName {
+  if person.is_male() { return FullName { forename: illegible, surname: illegible } }
+  FullName { forename: person.forename, surname: person.surname }
 }
 
-pub spec fn are_namesakes(women: [u32], profiles: Profiles, couple: Couple, side: Side) -> Bool {
-  every position: u32 {
-    women.has(position)
-      == is_namesake(profiles, couple, side.surname(couple), side.people(profiles).get(position))
-  }
+pub spec fn FullName.agrees(self, profiles: Profiles, couple: Couple, side: Side) -> Bool {
+  names_agree(profiles.forenames, couple.bride_forename, @forename)
+    and names_agree(profiles.surnames, side.surname(couple), @surname)
 }
 
-// Returns, for each marriage, everyone on that side who isn't male and has the bride's names.
-pub fn find(profiles: Profiles, side: Side) -> List<List<u32>> {
-  claim are_all(result, profiles, side)
+// Thousands of women may have one full name, so each name is only looked at once. Its number is its
+// position in `names`.
+pub data Namesakes {
+  names: List<FullName>,
+  of_person: List<u32>,
+  of_marriage: List<List<u32>>,  // the names that agree with its bride's
+}
 
-  people = side.people(profiles)
-  women = by_surname(people, profiles.surnames.count())
-  forenames = women.everyone().map(position => people[position].forename)
+pub spec fn Namesakes.are_of(self, profiles: Profiles, side: Side) -> Bool {
+  are_numbered(side.people(profiles), @names, @of_person)
+    and @of_marriage.size == profiles.couples.size
+    and every at, couple in profiles.couples {
+      every number: u32 {
+        @of_marriage[at].has(number)
+          == (number < @names.size and @names[number].agrees(profiles, couple, side))
+      }
+    }
+}
+
+pub spec fn are_numbered(people: [Brief], names: [FullName], numbers: [u32]) -> Bool {
+  numbers.size == people.size
+    and every at, person in people { names.get(numbers[at]) == FullName.of(person) }
+}
+
+pub fn find(profiles: Profiles, side: Side) -> Namesakes {
+  claim result.are_of(profiles, side)
+
+  (names, of_person) = numbered(side.people(profiles))
+  women = by_surname(names, profiles.surnames.count())
+  forenames = women.everyone().map(number => names[number].forename)
   wanted = Set.of(profiles.couples.map(couple => side.surname(couple))).keys()
   agreeing = agreeing_with(wanted, profiles.surnames, women)
-  parallel.map(profiles.couples, couple => {
+  of_marriage = parallel.map(profiles.couples, couple => {
     surnames = agreeing.get(side.surname(couple)) else panic("it was wanted")
-    called(couple.bride_forename, surnames, people, profiles.forenames, women, forenames)
+    called(couple.bride_forename, surnames, names, profiles.forenames, women, forenames)
   })
+
+  Namesakes { names, of_person, of_marriage }
 }
 
-spec fn are_by_surname(women: Groups, people: [Brief]) -> Bool {
-  every position: u32 {
+// Returns the distinct full names, and the number of each person's.
+fn numbered(people: [Brief]) -> (List<FullName>, List<u32>) {
+  claim are_numbered(people, result.0, result.1)
+
+  var names = List<FullName>(), known = Map<FullName, u32>(), numbers = List<u32>()
+  for at, person in people {
+    invariant are_numbered(people[..at], names, numbers)
+    invariant every name, number in known { names.get(number) == name }
+
+    name = FullName.of(person)
+    number = copy known.get_or_insert(name, u32(names.size))
+    if number == names.size { names.push(name) }
+    numbers.push(number)
+  }
+
+  (names, numbers)
+}
+
+spec fn are_by_surname(women: Groups, full_names: [FullName]) -> Bool {
+  every number: u32 {
     every surname: NameNumber {
-      women.members_of(surname).has(position)
-        == (position < people.size
-          and not people[position].is_male()
-          and people[position].surname == surname)
+      women.members_of(surname).has(number)
+        == (number < full_names.size and full_names[number].surname == surname)
     }
   }
 }
 
-fn by_surname(people: [Brief], surname_count: Size) -> Groups {
-  claim are_by_surname(result, people) and result.count() == surname_count
+fn by_surname(full_names: [FullName], surname_count: Size) -> Groups {
+  claim are_by_surname(result, full_names) and result.count() == surname_count
 
-  Groups(people.size, surname_count, at => {
-    if people[at].is_male() { none } else { some(Size(people[at].surname)) }
-  })
+  Groups(full_names.size, surname_count, at => Size(full_names[at].surname))
 }
 
-// `women` are grouped by surname, and `forenames` are theirs, in that order.
+// `women` are the numbers of full names, grouped by surname. `forenames` are theirs, in that order.
 simd fn called(
   forename: NameNumber,
   surnames: [NameNumber],
-  people: [Brief],
+  full_names: [FullName],
   names: Names,
   women: Groups,
   forenames: [NameNumber],
 ) -> List<u32> {
-  proved require are_forenames(forenames, women.everyone(), people)
+  proved require are_forenames(forenames, women.everyone(), full_names)
 
-  claim every position: u32 {
-    result.has(position)
-      == (position < people.size
-        and names_agree(names, forename, people[position].forename)
-        and any surname in surnames { women.members_of(surname).has(position) })
+  claim every number: u32 {
+    result.has(number)
+      == (number < full_names.size
+        and names_agree(names, forename, full_names[number].forename)
+        and any surname in surnames { women.members_of(surname).has(number) })
   }
 
   simd512.enable()
   var found = List<u32>()
   for surname in surnames {
     theirs = forenames[women.start(surname)..women.start(Int(surname) + 1)]
-    add_called(forename, women.members(surname), theirs, people, names, edit found)
+    add_called(forename, women.members(surname), theirs, full_names, names, edit found)
   }
 
   found
@@ -100,28 +138,28 @@ inline fn add_called(
   forename: NameNumber,
   women: [u32],
   forenames: [NameNumber],
-  people: [Brief],
+  full_names: [FullName],
   names: Names,
   edit found: List<u32>,
 ) {
-  proved require are_forenames(forenames, women, people)
+  proved require are_forenames(forenames, women, full_names)
 
-  claim every position: u32 {
-    found.has(position)
-      == ((old found).has(position)
-        or (women.has(position)
-          and position < people.size
-          and names_agree(names, forename, people[position].forename)))
+  claim every number: u32 {
+    found.has(number)
+      == ((old found).has(number)
+        or (women.has(number)
+          and number < full_names.size
+          and names_agree(names, forename, full_names[number].forename)))
   }
 
-  for at, position in women {
-    if quick_score.agree(names, forename, forenames[at]) { found.push(position) }
+  for at, number in women {
+    if quick_score.agree(names, forename, forenames[at]) { found.push(number) }
   }
 }
 
-spec fn are_forenames(forenames: [NameNumber], women: [u32], people: [Brief]) -> Bool {
-  forenames.size == women.size and every at, position in women {
-    position < people.size and forenames[at] == people[position].forename
+spec fn are_forenames(forenames: [NameNumber], women: [u32], full_names: [FullName]) -> Bool {
+  forenames.size == women.size and every at, number in women {
+    number < full_names.size and forenames[at] == full_names[number].forename
   }
 }
 

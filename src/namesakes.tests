@@ -4,6 +4,13 @@ import ./census
 import ./county { County }
 import ./helpers { county_with }
 
+// For each marriage, the people whose names were found.
+fn women_found(profiles: Profiles, side: Side) -> List<List<u32>> {
+  found = find(profiles, side)
+  everyone = List.filled_by(found.of_person.size, at => u32(at))
+  found.of_marriage.map(names => everyone.filter(at => names.has(found.of_person[at])))
+}
+
 test "a namesake has both names, and may be a woman" {
   people: [Str] = [
     "1,Polly,Smyth,Daur,F,20,Wick",
@@ -16,8 +23,8 @@ test "a namesake has both names, and may be a woman" {
   ]
 
   both = county_with(people, people, ["John,Brown,Mary,Smith", "John,?,?,Smith"])
-  expect find(both.profiles, :earlier).map(found => found.sorted()) == [[0, 1], []]
-  expect find(both.profiles, :later) == [[6], []]
+  expect women_found(both.profiles, :earlier) == [[0, 1], []]
+  expect women_found(both.profiles, :later) == [[6], []]
 }
 
 fn expect_plain_namesakes(profiles: Profiles, side: Side) {
@@ -32,7 +39,7 @@ fn expect_plain_namesakes(profiles: Profiles, side: Side) {
     })
   })
 
-  expect find(profiles, side).map(found => found.sorted()) == expected
+  expect women_found(profiles, side) == expected
 }
 
 test "asking everyone about every marriage finds the same people" (seed: Int, side: Side) {

@@ -28,7 +28,7 @@ part scan/passes, scan/plan, scan/queue, scan/sieve, scan/ceilings, scan/search
 // Two people, by their positions in their censuses.
 pub data Hit { earlier: u32, later: u32, points: i8 }
 
-pub data Shortlist { hits: List<List<Hit>>, forenames: Ceilings }
+pub data Shortlist { hits: List<List<Hit>>, forenames: Ceilings, birthplaces: Ceilings }
 
 pub spec fn lists(hits: [Hit], earlier: u32, later: u32) -> Bool {
   any hit in hits { hit.earlier == earlier and hit.later == later }
@@ -68,6 +68,21 @@ pub spec fn bound_forenames(ceilings: Ceilings, profiles: Profiles, later: [u32]
   }
 }
 
+// The same for birthplaces.
+pub spec fn bound_birthplaces(ceilings: Ceilings, profiles: Profiles, later: [u32]) -> Bool {
+  every a in profiles.earlier {
+    a.birthplace < ceilings.of_name.size and every position in later {
+      position < profiles.later.size
+        and is_ceiling(
+          ceilings.of_name[a.birthplace],
+          ceilings.class_of,
+          profiles.later[position].birthplace,
+          score.of_birthplaces(profiles, a, profiles.later[position]),
+        )
+    }
+  }
+}
+
 pub spec fn is_ceiling(row: Row, class_of: [Class], name: NameNumber, points: Int) -> Bool {
   name < class_of.size and points <= row[class_of[name]] <= profile.max_weight
 }
@@ -87,6 +102,7 @@ pub fn shortlist(profiles: Profiles, floor: Int, later: [u32]) -> Shortlist {
   }
 
   claim bound_forenames(result.forenames, profiles, later)
+  claim bound_birthplaces(result.birthplaces, profiles, later)
 
   classes = parallel.map([Pass.forename, Pass.birthplace], pass => pass.classes(profiles, later))
   job = Job {
@@ -103,9 +119,15 @@ pub fn shortlist(profiles: Profiles, floor: Int, later: [u32]) -> Shortlist {
   birthplaces = job.run(plans.remove(0), forenames, [], edit hits)
   _ = job.run(plans.remove(0), forenames, birthplaces, edit hits)
   proof three_passes_find_all(job, hits)
-  ceilings = Ceilings { class_of: job.forename_classes, of_name: forenames }
-  proof forenames_are_bounded(job, ceilings)
-  Shortlist { hits, forenames: ceilings }
+  found = Shortlist {
+    hits,
+    forenames: Ceilings { class_of: job.forename_classes, of_name: forenames },
+    birthplaces: Ceilings { class_of: job.birthplace_classes, of_name: birthplaces },
+  }
+
+  proof forenames_are_bounded(job, found.forenames)
+  proof birthplaces_are_bounded(job, found.birthplaces)
+  found
 }
 
 // The pair reaches the floor, and is this pass's to find.

@@ -176,6 +176,7 @@ pub spec fn of_names(names: Names, a: NameNumber, b: NameNumber, unlike: i8) -> 
   claim if a == illegible or b == illegible { result == 0 }
   claim result == unlike or 0 <= result <= profile.max_weight
   claim if a < names.count() { result == unlike or result <= names.measures[a].weight }
+  claim if b < names.count() { result == unlike or result <= names.measures[b].weight }
 
   name_points(names.get(a), names.get(b), unlike)
 }

@@ -44,6 +44,13 @@ proof fn forenames_are_bounded(job: Job, ceilings: Ceilings) {
   claim bound_forenames(ceilings, job.profiles, job.later)
 }
 
+proof fn birthplaces_are_bounded(job: Job, ceilings: Ceilings) {
+  require job.are_ceilings(:birthplace, ceilings.of_name),
+    ceilings.class_of == job.birthplace_classes
+
+  claim bound_birthplaces(ceilings, job.profiles, job.later)
+}
+
 // Each later person is in the plan.
 proof fn is_planned(scan: Scan, position: u32) {
   require scan.job.later.has(position)
