@@ -6,7 +6,7 @@ import ./grouping { Groups }
 import ./households { Households }
 import ./housemates { Candidate, MarriagePoints }
 import ./likeness { Ceilings, Class }
-import ./marriages { is_namesake }
+import ./marriages { is_first, is_namesake }
 import ./namesakes { FullName }
 import ./profile { Brief, NameNumber, Profiles }
 import ./quick_score
@@ -17,7 +17,8 @@ import ./score
 
 part brides/wives, brides/leads
 
-// Both lists are empty if there are no marriages.
+// Both lists are empty if there are no marriages. One that has all four names of an earlier one is
+// left out, since it could only tie with that.
 pub type Brides {
   name_of: List<u32>,             // for each earlier person, the number of her full name
   marriages_of: List<List<u32>>,  // for each such name, the marriages whose bride has it
@@ -27,7 +28,9 @@ pub spec fn Brides.are_of(self, profiles: Profiles) -> Bool {
   opaque
 
   every a: u32 {
-    every marriage: u32 { @has(a, marriage) == could_be_hers(profiles, marriage, a) }
+    every marriage: u32 {
+      @has(a, marriage) == (could_be_hers(profiles, marriage, a) and is_first(profiles, marriage))
+    }
   }
 }
 
@@ -50,15 +53,20 @@ pub fn Brides.new(profiles: Profiles) -> Brides {
   if profiles.couples.is_empty() { return Brides { name_of: [], marriages_of: [] } }
 
   found = namesakes.find(profiles, :earlier)
-  var marriages_of = List.filled(found.names.size, List<u32>())
+  var marriages_of = List.filled(found.names.size, List<u32>()), seen = Set<Couple>()
   for marriage, names in found.of_marriage {
     invariant every name: u32 {
       every done: u32 {
-        has(marriages_of, name, done) == (done < marriage and found.of_marriage[done].has(name))
+        has(marriages_of, name, done)
+          == (done < marriage and found.of_marriage[done].has(name) and is_first(profiles, done))
       }
     }
 
-    add_marriage(u32(marriage), names, edit marriages_of)
+    invariant every couple: Couple { seen.has(couple) == profiles.couples[..marriage].has(couple) }
+
+    if seen.add(profiles.couples[marriage]) {
+      add_marriage(u32(marriage), names, edit marriages_of)
+    }
   }
 
   Brides { name_of: found.of_person, marriages_of }
@@ -83,6 +91,7 @@ pub inline fn Brides.with_marriage(self, households: Households, pair: Candidate
   var best = pair
   spec right = marriages.best(households, pair.earlier, pair.later)
   spec most = marriages.points(households, right, pair.earlier, pair.later)
+  proof marriages.best_is_first(households, pair.earlier, pair.later)
   prove most == 0 or (pair.own_points >= -6 and @has(pair.earlier, u32(right)))
   prove most > 0 or right == 0
   if pair.earlier >= @name_of.size or pair.own_points < least_own_points { return best }

@@ -50,6 +50,8 @@ pub fn Brides.leads(self, households: Households, birthplaces: Ceilings) -> List
     every b: u32 {
       if is_lead(households, a, b) { @has(a, households.pair(a, b).marriage) }
     }
+  } by {
+    marriages.best_is_first(households, a, b)
   }
 
   if @name_of.is_empty() { return [] }
@@ -120,13 +122,15 @@ spec fn Search.has_joins(self, joins: JoinsByName, marriage: u32, surname: NameN
     and every name in @wives.of_marriage[marriage] { has_join(joins, marriage, hers, name) }
 }
 
-// The joins have every marriage whose bride has this name, and no other.
+// The joins have each marriage whose bride has this name, unless it repeats one, and no other.
 spec fn Search.are_joins(self, joins: JoinsByName, name: FullName) -> Bool {
   opaque
 
   profiles = @households.county.profiles
   (every marriage: u32 {
-    if is_brides_name(profiles, marriage, name) { @has_joins(joins, marriage, name.surname) }
+    if is_brides_name(profiles, marriage, name) and is_first(profiles, marriage) {
+      @has_joins(joins, marriage, name.surname)
+    }
   })
     and every _, found in joins {
       every marriage in found.marriages { is_brides_name(profiles, marriage, name) }
@@ -338,4 +342,6 @@ proof fn leads_are_joined(search: Search, joins: JoinsByName, a: u32, b: u32) {
     and any wife in wives.by_name[wives.name_of[b]] {
       wife.position == b and search.is_found(a, found, wife)
     }
+
+  marriages.best_is_first(households, a, b)
 }
