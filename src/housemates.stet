@@ -57,10 +57,12 @@ pub fn candidates(households: Households) -> List<Candidate> {
 
   county = households.county
   linkable = county.linkable()
-  Shortlist { hits, forenames, birthplaces } =
-    take scan.shortlist(county.profiles, county.shortlist_points(), linkable)
+  (shortlist, brides) = parallel.both_complete(
+    () => scan.shortlist(county.profiles, county.shortlist_points(), linkable),
+    () => Brides(county.profiles),
+  )
 
-  brides = Brides(county.profiles)
+  Shortlist { hits, forenames, birthplaces } = take shortlist
   var leads = hits
   leads.push(confirmed_leads(households.decided.confirmed))
   leads.append(brides.leads(households, birthplaces))

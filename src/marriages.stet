@@ -50,6 +50,9 @@ pub spec fn for_groom(households: Households, couple: Couple, b: u32) -> Int {
   opaque
 
   claim 0 <= result <= 14
+  claim if households.county.profiles.forenames.measures.get(couple.groom_forename) is some(groom) {
+    result <= groom.weight / 2
+  }
 
   circle = households.later.groups.members_of(households.later.number(b))
   best_groom(households.county.profiles, couple, b, circle, circle.size) / 2
@@ -57,6 +60,9 @@ pub spec fn for_groom(households: Households, couple: Couple, b: u32) -> Int {
 
 pub spec fn best_groom(profiles: Profiles, couple: Couple, b: u32, circle: [u32], end: Int) -> Int {
   claim 0 <= result <= 28
+  claim if profiles.forenames.measures.get(couple.groom_forename) is some(groom) {
+    result <= groom.weight
+  }
 
   if not (0 < end <= circle.size) { return 0 }
   before = best_groom(profiles, couple, b, circle, end - 1)

@@ -100,26 +100,35 @@ type Search {
     and bound_birthplaces(@birthplaces, @households)
     and @wives.are_of(@households, @birthplaces)
 
-// The marriages that join an earlier full name to a later one, and the most that the lesser of
-// their two surnames scores.
-type Joins { marriages: List<u32> = [], for_surname: i8 = 0 }
+// The marriages that join an earlier full name to a later one, the most that the lesser of their
+// two surnames scores, and the most that any of their grooms could add.
+type Joins { marriages: List<u32> = [], for_surname: i8 = 0, for_groom: i8 = 0 }
 
 // All the joins from one earlier name, by the number of the later.
 type JoinsByName = Map<u32, Joins>
 
-// `hers` is what the bride's surname scores.
-spec fn has_join(joins: JoinsByName, marriage: u32, hers: Int, name: MarriedName) -> Bool {
+// `hers` is what the bride's surname scores, and `for_groom` the most that the groom could add.
+spec fn has_join(
+  joins: JoinsByName,
+  marriage: u32,
+  hers: Int,
+  for_groom: Int,
+  name: MarriedName,
+) -> Bool {
   joins.get(name.number) is some(found)
     and found.marriages.has(marriage)
     and found.for_surname >= min(hers, name.for_surname)
+    and found.for_groom >= for_groom
 }
 
 spec fn Search.has_joins(self, joins: JoinsByName, marriage: u32, surname: NameNumber) -> Bool {
   profiles = @households.county.profiles
   couple = profiles.couples.get(marriage) else return false
   hers = score.of_names(profiles.surnames, couple.bride_surname, surname, score.unlike_surname)
-  marriage < @wives.of_marriage.size
-    and every name in @wives.of_marriage[marriage] { has_join(joins, marriage, hers, name) }
+  groom = profiles.forenames.measures.get(couple.groom_forename) else return false
+  marriage < @wives.of_marriage.size and every name in @wives.of_marriage[marriage] {
+    has_join(joins, marriage, hers, groom.weight / 2, name)
+  }
 }
 
 // The joins have each marriage whose bride has this name, unless it repeats one, and no other.
@@ -154,23 +163,32 @@ inline fn Search.joins_from(self, earlier: u32) -> JoinsByName {
       every each in found.marriages { hers.has(each) }
     }
 
-    for_surname = surname_points(profiles, profiles.couples[marriage].bride_surname, surname)
-    add_joins(marriage, i8(for_surname), @wives.of_marriage[marriage], edit joins)
+    couple = profiles.couples[marriage]
+    for_surname = i8(surname_points(profiles, couple.bride_surname, surname))
+    for_groom = i8(profiles.forenames.measures[couple.groom_forename].weight / 2)
+    add_joins(marriage, for_surname, for_groom, @wives.of_marriage[marriage], edit joins)
   }
 
   joins
 }
 
-inline fn add_joins(marriage: u32, hers: i8, names: [MarriedName], edit joins: JoinsByName) {
-  claim every name in names { has_join(joins, marriage, hers, name) }
+inline fn add_joins(
+  marriage: u32,
+  hers: i8,
+  for_groom: i8,
+  names: [MarriedName],
+  edit joins: JoinsByName,
+) {
+  claim every name in names { has_join(joins, marriage, hers, for_groom, name) }
   claim only_adds(old joins, joins, marriage)
 
   for at, name in names {
-    invariant every done in names[..at] { has_join(joins, marriage, hers, done) }
+    invariant every done in names[..at] { has_join(joins, marriage, hers, for_groom, done) }
     invariant only_adds(old joins, joins, marriage)
 
     edit found = joins.get_or_insert(name.number, Joins {})
     found.marriages.push(marriage)
+    found.for_groom = max(found.for_groom, for_groom)
     found.for_surname = max(found.for_surname, min(hers, name.for_surname))
   }
 }
@@ -179,6 +197,7 @@ spec fn only_adds(before: JoinsByName, after: JoinsByName, marriage: u32) -> Boo
   (every number, was in before {
     after.get(number) is some(now)
       and now.for_surname >= was.for_surname
+      and now.for_groom >= was.for_groom
       and every each in was.marriages { now.marriages.has(each) }
   })
     and every number, now in after {
@@ -256,7 +275,7 @@ spec fn Search.is_found(self, a: u32, joins: Joins, wife: Wife) -> Bool {
     and score.of_own_fields(profiles, ours, wife.brief)
         + score.of_birthplaces(profiles, ours, wife.brief)
         + joins.for_surname
-        + wife.for_groom
+        + min(wife.for_groom, joins.for_groom)
       >= @households.county.usual_points - 14
 }
 
@@ -292,7 +311,7 @@ inline fn Search.add_leads_among(
     invariant every lead in old leads { leads.has(lead) }
     invariant @has_found(leads, earlier, joins, wives[..at])
 
-    rest = wife.for_groom + quick_score.vitals(ours, wife.brief)
+    rest = min(wife.for_groom, joins.for_groom) + quick_score.vitals(ours, wife.brief)
     if rest + best_forename + by_birthplace[wife.birthplace] >= needed
         and rest
             + quick_score.forename(profiles, ours, wife.brief)
