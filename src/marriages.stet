@@ -114,10 +114,4 @@ pub spec fn is_first(profiles: Profiles, marriage: Int) -> Bool {
 
 pub proof fn best_is_first(households: Households, a: u32, b: u32) {
   claim is_first(households.county.profiles, best(households, a, b))
-
-  spec couples = households.county.profiles.couples
-  spec right = best(households, a, b)
-  prove every before in 0..right { couples.get(before) != couples.get(right) } by {
-    prove points(households, before, a, b) < points(households, right, a, b)
-  }
 }

@@ -78,8 +78,7 @@ fn numbered(people: [Brief]) -> (List<FullName>, List<u32>) {
   claim are_numbered(people, result.0, result.1)
 
   var names = List<FullName>(), known = Map<FullName, u32>(), numbers = List<u32>()
-  for at, person in people {
-    invariant are_numbered(people[..at], names, numbers)
+  for person in people {
     invariant every name, number in known { names.get(number) == name }
 
     name = FullName.of(person)

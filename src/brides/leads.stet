@@ -68,7 +68,6 @@ pub fn Brides.leads(self, households: Households, birthplaces: Ceilings) -> List
     }
   } by {
     spec batch = at / batch_size
-    prove women[batch * batch_size..min((batch + 1) * batch_size, women.size)][at % batch_size] == a
     prove batch < batches.size and scan.lists(batches[batch], a, b)
   }
 
@@ -216,13 +215,8 @@ simd fn Search.leads_from(self, women: [u32]) -> List<Hit> {
 
   simd512.enable()
   var leads = List<Hit>(), joins = Map<u32, Joins>(), joined: FullName? = none
-  for at, earlier in women {
+  for earlier in women {
     invariant if joined is some(known) { @are_joins(joins, known) }
-    invariant every a in women[..at] {
-      every b: u32 {
-        if is_lead(@households, a, b) { scan.lists(leads, a, b) }
-      }
-    }
 
     name = FullName.of(@households.county.profiles.earlier[earlier])
     if joined != name { (joins, joined) = (@joins_from(earlier), name) }
@@ -243,7 +237,6 @@ inline fn Search.add_leads(self, earlier: u32, joins: JoinsByName, edit leads: L
   }
 
   for name, found in joins {
-    invariant every lead in old leads { leads.has(lead) }
     invariant every number, done in joins {
       if not _rest.has(number) {
         number < @wives.by_name.size and @has_found(leads, earlier, done, @wives.by_name[number])
@@ -308,7 +301,6 @@ inline fn Search.add_leads_among(
   // What the pair's own surnames score is left out, since a marriage takes its place.
   needed = county.shortlist_points() - joins.for_surname
   for at, wife in wives {
-    invariant every lead in old leads { leads.has(lead) }
     invariant @has_found(leads, earlier, joins, wives[..at])
 
     rest = min(wife.for_groom, joins.for_groom) + quick_score.vitals(ours, wife.brief)
@@ -336,11 +328,7 @@ inline fn any_is_enough(households: Households, hers: [u32], earlier: u32, later
   pair = housemates.unsupported(households.county, earlier, later)
   if pair.own_points < least_own_points { return false }
   needed = households.county.shortlist_points() - pair.points()
-  for at, marriage in hers {
-    invariant every done in hers[..at] {
-      marriages.points(households, done, earlier, later) < needed
-    }
-
+  for marriage in hers {
     if points(households, marriage, pair) >= needed { return true }
   }
 

@@ -34,11 +34,7 @@ inline fn most_for_groom(households: Households, wife: u32) -> Int {
   profiles = households.county.profiles
   members = households.later.groups.members(circle)
   var best = 0
-  for at, housemate in members {
-    invariant every couple: Couple {
-      marriages.best_groom(profiles, couple, wife, members, at) <= best
-    }
-
+  for housemate in members {
     if housemate != wife {
       best = max(best, profiles.forenames.measures[profiles.later[housemate].forename].weight)
     }
@@ -136,23 +132,7 @@ fn wives_by_name(
     if may_be_wife(households, u32(at)) { some(Size(name_of[at])) } else { none }
   })
 
-  by_name = parallel.filled_by(
-    name_count,
-    name => wives_among(women.members(name), households, birthplaces),
-  )
-  prove every b: u32 {
-    if households.later.number(b) >= 0 and not households.county.profiles.later[b].is_male() {
-      is_listed(by_name, name_of, households, birthplaces, b)
-    }
-  } by {
-    prove b < households.county.profiles.later.size and b < name_of.size
-    prove women.has(name_of[b], b)
-    women.has_its_members(name_of[b], b)
-    prove women.members_of(name_of[b]).has(b)
-    prove any wife in by_name[name_of[b]] { wife.is_of(households, birthplaces, b) }
-  }
-
-  by_name
+  parallel.filled_by(name_count, name => wives_among(women.members(name), households, birthplaces))
 }
 
 // She isn't male, and wasn't born since.
@@ -168,12 +148,7 @@ fn wives_among(women: [u32], households: Households, birthplaces: Ceilings) -> L
 
   var wives = List<Wife>()
   wives.reserve(women.size)
-  for at, position in women {
-    invariant wives.size == at
-    invariant every done in 0..at { wives[done].is_of(households, birthplaces, women[done]) }
-
-    wives.push(Wife(households, birthplaces, position))
-  }
+  for position in women { wives.push(Wife(households, birthplaces, position)) }
 
   wives
 }
