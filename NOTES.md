@@ -1,7 +1,7 @@
 # Notes
 
 ## Open questions
-- **Should the review show a rival that scores too little to be reviewed?** With `--allow`, a pair may score enough and still have a close rival below the review's score. Rule 5 keeps the pair in the review, but the ticket says not to lower that score, so its rival is in no file. The volunteer is told `another pair is close or better`, and doesn't see that pair.
+- **Should `Wife (husband missing)` be a wife?** A note after `Wife` doesn't change whether she's one, but a remark such as `missing` or `unknown` makes any field illegible. Rule 4 comes first, so that relation is illegible, and she may still be taken for a bride.
 
 ## Rules that must always hold
 1. Nobody is linked to two people in the other census.
@@ -34,13 +34,13 @@
 - In either census, a daughter or sister "in law" has her surname scored as if her relation were illegible. Her word starts with `dau`, `dtr` or `sis`, after any `step`, and is joined to `in law` or `inlaw` by spaces or hyphens. A granddaughter in law isn't one, and nor is `Sister in law's daughter`. She isn't a wife for the note in splits.csv, unless she's also called one, as in `Son's Wife (Daughter in law)`.
 - A wife may be anybody's, as in `Son's Wife` or `Wife of Lodger`. The relatives of a lodger, boarder, visitor or servant aren't in the head's family.
 - If a comma, a `(` or an `&` comes between the word `Wife` and the next, or the next is `and` or `husband`, the rest is a note that doesn't change whether she's a wife. Otherwise the last word for a relative says who she is. So `Wife (Husband at sea)` is a wife, and `Wife Sister` and `Mother of Wife (widow)` aren't.
-- Such a note still counts towards who's an in-law or in the head's family. It can also make the relation illegible, as in `Wife (husband missing)`.
+- Such a note still counts towards who's an in-law or in the head's family. It can also make the relation illegible.
 - Someone under 9 in the later census was born since, and is only linked by a volunteer. Even then, the link lends nothing to their housemates.
 - A pair is only proposed if its forename, birth year and sex add up to more than 0. Below -6, it gets nothing from housemates either.
 - A close rival is one that's less than 6 points behind.
 - The usual score is what a link needs without `--allow`. Two households are compared in full if a pair of their members is confirmed, or is within 14 points of the usual score by its own score and its marriage.
 - A pair in them is a candidate if it's within 6 points of what a link needs, after any `--allow`, once housemates are counted. No other pair is proposed, is reviewed or counts as a rival.
-- A candidate is only reviewed if it's within 6 points of the usual score. One below that is still a rival, but it joins no cases together, and only changes the doubt about a pair that would be linked but for it.
+- A candidate is only reviewed if it's within 6 points of the usual score. One below that is still a rival, but it's in no file, joins no cases together, and only changes the doubt about a pair that would be linked but for it.
 - Housemates are relatives if, in either census, they're both in the head's family or share a surname.
 - A household of more than 40 is an institution. There, only people with one surname who are listed together are housemates. Someone whose surname is illegible has none, and doesn't part the family around them.
 - A household's label may be a code such as `ED3_12`, `[12]` or `12*`. It's illegible if it has no letter or digit, has `?`, `__` or `...` in it, or says something like `unreadable`. With no digit, so is a ditto or anything in square brackets.

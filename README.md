@@ -128,13 +128,25 @@ These are read as the full name:
 A form is still read so if letters that count as one are swapped, as in `Lissie`. Those are c, k, q and x; i and y; and s and z. It may also have any of the endings `y`, `ie` and `ey` in place of another, as in `Sallie`, or both changes, as in `Betzey`. Any other spelling, such as `Poly` or `Betsyann`, is taken as written.
 
 ## Speed and accuracy
-The tests invent a county, with deaths, marriages, misspellings and wrong ages. With 251,000 and 287,000 people, which is 72 billion pairs, a run takes about 0.5 seconds and 80 MB on four cores with AVX-512, with or without 20,000 decisions. Every spelling is compared with every other, and a pair of people is only passed over once its score is sure to fall short.
+The tests invent a county, with deaths, marriages, misspellings and wrong ages. With 251,000 and 287,000 people, which is 72 billion pairs, a run takes about 0.4 seconds and 80 MB on four cores with AVX-512, with or without 20,000 decisions. Every spelling is compared with every other, and a pair of people is only passed over once its score is sure to fall short.
 
 In a county of 242,000 and 277,000 with fewer spellings, it found 86% of the people who were in both censuses, 99.7% of its links were right, and another 6% of those people were in the review. Real transcriptions may do worse, since the points weren't fitted to any. People who are all alike are all each other's rivals, so 1,500 copies of one entry make a review of 2 million rows.
 
-With a register of 19,000 marriages, the brides who were linked in that county rose from 9% to 75%, and another 12% were in the review. 99.8% of all the links were right. With 20,000 to 22,000 marriages, a county takes about twice as long as without, and 100 MB. Each marriage is tried on every two women who have its names, so it's slower where surnames are few: nearly three times as long with 2,000 of them, and over four times with 300. 1,500 copies of one bride, each with a copy of her marriage, take a minute and a half.
+With a register of 19,000 marriages, the brides who were linked in that county rose from 9% to 75%, and another 12% were in the review. 99.8% of all the links were right. With 20,000 to 22,000 marriages, a county takes about twice as long as without, and 95 MB. It's slower where many women have the same names, and most of all if their birthplaces don't tell them apart. These counties all have about 250,000 people:
 
-With that register, `--allow 6` moved 4,409 pairs from the review to links.csv, of which 90% were right, and cut the cases from 7,432 to 3,023. It takes about a tenth longer, and 10 MB more.
+| County | With its register |
+|-|-|
+| 2,000 surnames | 0.7 seconds, 95 MB |
+| 300 surnames | 1.3 seconds, 105 MB |
+| 20 surnames | 8 seconds, 190 MB |
+| Welsh, where a fifth of the families are called Jones | 2 seconds, 125 MB |
+| Welsh, with middle names and misspellings | 5 seconds, 150 MB |
+| Welsh, with 60 birthplaces in place of 1,300 | 5 seconds, 220 MB |
+| Welsh, with no legible birthplace | 30 seconds, 570 MB |
+
+A busy machine can take twice as long.
+
+With that register, `--allow 6` moved 4,409 pairs from the review to links.csv, of which 90% were right, and cut the cases from 7,435 to 3,026. It takes about a tenth longer, and 13 MB more.
 
 ## What's proved, and what's tested
 These are proved of the code that the program runs, for every run that finishes. They start from the censuses, the register and the decisions as they were read, and end at the rows that are handed over to be written.
@@ -167,7 +179,7 @@ Two households are compared if a pair of their members is confirmed, or comes wi
 - Asking for fewer points loses no link, so long as no score changes, and any further pairs that come into question are undecided and too weak to be reviewed. That `--allow` meets those conditions is only tested.
 
 These are only tested:
-- Reading the files, which includes recognising an illegible age, sex, relation or household, and who is a wife or an in-law.
+- Reading the files, which includes pasted spaces, hyphens and quotes, recognising an illegible age, sex, relation or household, and who is a wife or an in-law.
 - Checking the entries beside a decision.
 - Writing out short and pet forenames, turning a name into its letter pairs, finding the first of several forenames, and counting the people who have a name.
 - Reading and weighing the names in the register, and which two names agree. The fast code is proved to agree with the plain version on that.
@@ -180,4 +192,4 @@ A few facts that the proofs use are checked as the program runs, and a bug that 
 
 The tests keep plain versions of the reading, the weighing of names, the scan, the housemates, the marriages, the choice and the writing, and compare each with the fast one.
 
-slow/county.stet is the test at full size, and slow/load.stet times the runs above, with decisions, with a register and with neither. Each runs the program whose path is in `PROGRAM`, and writes in the current folder.
+test/common_names.stet checks that a register stays quick where many women have one name. slow/county.stet is the test at full size, slow/load.stet times the first county above, with decisions, with a register and with neither, and slow/welsh.stet gives the Welsh one ten seconds. Each runs the program whose path is in `PROGRAM`, and writes in the current folder.
