@@ -1,5 +1,5 @@
-// A register mustn't be slow where many women have the same names. It should make a run two or
-// three times as long, and the limit leaves room for a busy machine.
+// A register mustn't be slow where many women have the same names. It should make a run two to four
+// times as long, and the limit leaves room for a busy machine.
 import error
 import ./timing
 import ./welsh { Shape }
