@@ -1,5 +1,5 @@
 // A register mustn't be slow where many women have the same names. It should make a run two to four
-// times as long, and the limit leaves room for a busy machine.
+// times as long, or six on one core, and the limit leaves room for a busy machine.
 import error
 import ./timing
 import ./welsh { Shape }
@@ -20,10 +20,10 @@ fn main() {
   var slow = List<Text>()
   for (name, family_count, shape) in counties {
     times = timing.times_for(name, welsh.county(1, family_count, shape))
-    if times.with_register > times.without_register * 7 { slow.push(name) }
+    if times.with_register > times.without_register * 10 { slow.push(name) }
   }
 
   if not slow.is_empty() {
-    fail error.other("the register made these over 7 times as long: {slow.join(", ")}")
+    fail error.other("the register made these over 10 times as long: {slow.join(", ")}")
   }
 }
