@@ -6,13 +6,43 @@ import ./helpers { census_text, decisions_heading, sample_1851, sample_1861 }
 
 const expected_results = embed "../sample/results/"
 
-const summary = "people: 20 earlier, 20 later, of whom 2 were born since\n"
-  + "links: 16 proposed, with a score of at least 14, and 0 confirmed\n"
-  + "households that split: 1\ncases for review: 1\n"
+// Runs `scene` on a machine whose disk has only these files.
+fn with_files(files: [(Str, Str)], scene: fn()) {
+  scenarios.run(main, autostart: false, files: files.map(file => (file.0, file.1.bytes)), scene)
+}
+
+fn with_empty_disk(scene: fn()) { with_files([], scene) }
 
 fn with_samples(scene: fn()) {
-  files = [("1851.csv", sample_1851), ("1861.csv", sample_1861)]
-  scenarios.run(main, autostart: false, files: files.map(x => (x.0, x.1.bytes)), scene)
+  with_files([("1851.csv", sample_1851), ("1861.csv", sample_1861)], scene)
+}
+
+// What a run that succeeds prints. `people` are the earlier and the later, `least` is the score
+// that a link needs, and `marriages` are those read and those counted.
+fn summary(
+  people: (Int, Int),
+  born_since: Int = 0,
+  proposed: Int = 0,
+  least: Int = 14,
+  confirmed: Int = 0,
+  splits: Int = 0,
+  cases: Int = 0,
+  marriages: (Int, Int)? = none,
+) -> CommandResult {
+  var stdout =
+    "people: {people.0} earlier, {people.1} later, of whom {born_since} were born since\n"
+      + "links: {proposed} proposed, with a score of at least {least}, and {confirmed} confirmed\n"
+      + "households that split: {splits}\ncases for review: {cases}\n"
+
+  if marriages is some((listed, counted)) {
+    stdout.add("marriages: {listed} read, {counted} counted in links\n")
+  }
+
+  CommandResult { stdout }
+}
+
+fn sample_summary(marriages: (Int, Int)? = none) -> CommandResult {
+  summary(people: (20, 20), born_since: 2, proposed: 16, splits: 1, cases: 1, marriages: marriages)
 }
 
 fn refusal(message: Str) -> CommandResult {
@@ -21,7 +51,7 @@ fn refusal(message: Str) -> CommandResult {
 
 test "the samples" with scenarios {
   with_samples(() => {
-    expect run_command("1851.csv 1861.csv -o out") == CommandResult { stdout: summary }
+    expect run_command("1851.csv 1861.csv -o out") == sample_summary()
     for (name, expected) in expected_results { expect read_file("out/{name}") == expected.utf8() }
   })
 }
@@ -35,7 +65,7 @@ test "censuses with nobody in them" with scenarios {
 }
 
 test "a name can't run as a formula in a spreadsheet" with scenarios {
-  with_samples(() => {
+  with_empty_disk(() => {
     write_file("a.csv", census_text(["3/4,=Ann,Lee,Head,F,30,Wick"]))
     write_file("b.csv", census_text(["1,Ann,Lee,Head,F,40,Wick"]))
     expect run_command("a.csv b.csv -o out").exit_code == 0
@@ -60,9 +90,11 @@ test "a census that can't be read is refused" with scenarios {
   })
 }
 
+fn written(path: Str) -> Text { read_file(path) else panic("it was written") }
+
 // Returns a file of results with a decision written in its first row.
 fn filled_in(path: Str, decision: Str) -> Text {
-  results = read_file(path) else panic("the command wrote it")
+  results = written(path)
   (heading, some(rows)) = results.cut('\n') else panic("it has a heading")
   "{heading}\n{decision}{rows}"
 }
@@ -75,7 +107,7 @@ test "filled-in copies of the results are decisions" with scenarios {
     printed = run_command("1851.csv 1861.csv -o out -d a.csv -d b.csv").stdout
     expect printed.contains("15 proposed") and printed.contains("1 confirmed")
 
-    links = read_file("out/links.csv") else panic("the command wrote it")
+    links = written("out/links.csv")
     expect links.contains("Thos Brown, Head, M, 30, Ashcombe\",26,0,26,confirmed")
     expect not links.contains("John Smith, Head, M, 41")
     expect read_file("out/review.csv") is some(review) and not review.contains("Brown")
@@ -83,7 +115,7 @@ test "filled-in copies of the results are decisions" with scenarios {
 }
 
 test "a page that's marked as text for a spreadsheet is read back" with scenarios {
-  with_samples(() => {
+  with_empty_disk(() => {
     page = each("007", "3/4", "=1", "'5", "HO107, f. 9")
     write_file("a.csv", helpers.heading + "\"{page}\",1,1,Ann,Lee,Head,F,30,Wick\n")
     write_file("b.csv", census_text(["1,Ann,Lee,Head,F,40,Wick"]))
@@ -139,7 +171,7 @@ test "a census isn't overwritten" with scenarios {
 
 test "two runs into one folder don't mix their results" with scenarios {
   set_time_limit(120s)
-  with_samples(() => {
+  with_empty_disk(() => {
     write_file("a.csv", census_text(["1,Ann,Lee,Head,F,30,Wick"]))
     write_file("b.csv", census_text(["1,Ann,Lee,Head,F,40,Wick", "2,Ann,Lee,Head,F,40,Wick"]))
     write_file("c.csv", census_text(["1,Ann,Lee,Head,F,40,Wick"]))
@@ -148,7 +180,7 @@ test "two runs into one folder don't mix their results" with scenarios {
 }
 
 test "splits.csv doesn't say that a woman married because her surname is illegible" with scenarios {
-  with_samples(() => {
+  with_empty_disk(() => {
     write_file("a.csv", census_text(["1,Mary,Lee,Head,F,38,Wick", "1,Silas,Lee,Son,M,15,Wick"]))
     write_file("b.csv", census_text(["1,Mary,L?e,Wife,F,48,Wick", "2,Silas,Lee,Head,M,25,Wick"]))
     expect run_command("a.csv b.csv -o out").stdout.contains("households that split: 1")
@@ -179,7 +211,7 @@ const advice = "households: correct the page and line of anyone who has moved. "
   + "If it's still the same person, clearing the cell accepts the change\n"
 
 test "a decision doesn't pass to a stranger when a page is renumbered" with scenarios {
-  with_samples(() => {
+  with_empty_disk(() => {
     write_renumbered_censuses()
     write_file("d.csv", entries_heading + "same,4,9,{thomas},8,9,{thos}\n")
     expect run_command("a.csv b.csv --out o --decisions d.csv") == CommandResult {
@@ -192,17 +224,9 @@ test "a decision doesn't pass to a stranger when a page is renumbered" with scen
   })
 }
 
-fn summary_with(confirmed: Int) -> CommandResult {
-  CommandResult {
-    stdout: "people: 3 earlier, 1 later, of whom 0 were born since\n"
-      + "links: 0 proposed, with a score of at least 14, and {confirmed} confirmed\n"
-      + "households that split: 0\ncases for review: 0\n",
-  }
-}
-
 test "a blank entry, an undecided row and the side that a none leaves out aren't checked"
     with scenarios {
-  with_samples(() => {
+  with_empty_disk(() => {
     write_renumbered_censuses()
     write_file(
       "d.csv",
@@ -212,7 +236,8 @@ test "a blank entry, an undecided row and the side that a none leaves out aren't
         ,4,9,"Somebody Else, Son, M, 5, Ash",8,9,
         """,
     )
-    expect run_command("a.csv b.csv --out o --decisions d.csv") == summary_with(confirmed: 1)
+    expect run_command("a.csv b.csv --out o --decisions d.csv")
+      == summary(people: (3, 1), confirmed: 1)
   })
 }
 
@@ -221,44 +246,29 @@ fn write_census(path: Str, entries: [Text]) {
   write_file(path, census_text(rows.map(row => row[..])))
 }
 
-// Confirms each person as the one on the same line, and returns links.csv.
-fn confirmed_by_line(count: Size) -> Text {
+// Confirms each person as the one on the same line, and returns the entries in by_line/links.csv.
+fn confirm_by_line(count: Size) -> List<Row> {
   rows = List.filled_by(count, line => "same,1,{line},1,{line}\n")
   write_file("by_line.csv", decisions_heading + rows.join(""))
   expect run_command("a.csv b.csv -o by_line -d by_line.csv").exit_code == 0
-  read_file("by_line/links.csv") else panic("the command wrote it")
-}
-
-// Each row's line in the file, and its two entries.
-fn entries_in(results: Str) -> List<(Size, List<Text?>)> {
-  var reader = csv.named_reader(results, ','), rows = List<(Size, List<Text?>)>()
-  while reader.next() {
-    rows.push(
-      (
-        reader.line,
-        ["earlier_entry", "later_entry"].map(name => reader.get(name).map(cell => copy cell)),
-      )
-    )
-  }
-
-  rows
+  rows_in("by_line/links.csv", ["earlier_entry", "later_entry"])
 }
 
 test "filled-in results are refused for just the entries that have changed" (seed: Int)
     with scenarios {
   set_time_limit(120s)
-  with_samples(() => {
+  with_empty_disk(() => {
     var rng = random.new(seed)
     count = 6
     var censuses = List.filled_by(2, _ => List.filled_by(count, _ => helpers.any_entry(edit rng)))
     write_census("a.csv", censuses[0])
     write_census("b.csv", censuses[1])
-    before = confirmed_by_line(count)
+    before = confirm_by_line(count)
     decision = helpers.one_of(edit rng, ["same", "different"])
     write_file(
       "d.csv",
       csv.with_changes(
-        before,
+        written("by_line/links.csv"),
         csv.Writer.for_programs(',', line_ending: :lf),
         List.filled_by(count, row => csv.Change.set(row + 2, 0, decision)),
       ),
@@ -278,12 +288,12 @@ test "filled-in results are refused for just the entries that have changed" (see
 
     write_census("a.csv", censuses[0])
     write_census("b.csv", censuses[1])
-    now = entries_in(confirmed_by_line(count))
+    now = confirm_by_line(count)
     var expected = List<Text>()
-    for row, (line, shown) in entries_in(before) {
+    for row, shown in before {
       for at, side in ["earlier", "later"] {
-        if shown[at] != now[row].1[at] {
-          expected.push("households: d.csv:{line}: the {side}_entry")
+        if shown.cells[at] != now[row].cells[at] {
+          expected.push("households: d.csv:{shown.file_line}: the {side}_entry")
         }
       }
     }
@@ -312,10 +322,14 @@ test "clearing the cell accepts a corrected entry, though the old results still 
   })
 }
 
-fn forgotten(folder: Str, pair: Str) -> CommandResult {
+// The refusal to drop a link that's confirmed in the old links.csv at `path`, or on a `line` of the
+// file of decisions there.
+fn forgotten(pair: Str, path: Str, line: Int? = none) -> CommandResult {
+  place = if line is some(number) { "{path}:{number}: this" } else { "{path}" }
+  to_delete = if line is none { "links.csv" } else { "that row" }
   refusal(
-    "{folder}/links.csv confirms {pair}, and no decision repeats or contradicts that: "
-      + "pass the missing file with --decisions, or delete links.csv to withdraw the decision"
+    "{place} confirms {pair}, and no decision repeats or contradicts that: "
+      + "pass the missing file with --decisions, or delete {to_delete} to withdraw the decision"
   )
 }
 
@@ -324,34 +338,28 @@ fn results_in(folder: Str) -> List<Text?> {
 }
 
 test "leaving out a file of decisions doesn't undo a confirmed link" with scenarios {
-  with_samples(() => {
+  with_empty_disk(() => {
     write_renumbered_censuses()
     write_file("d.csv", decisions_heading + "same,4,10,8,9\n")
-    expect run_command("a.csv b.csv --out o --decisions d.csv") == summary_with(confirmed: 1)
+    expect run_command("a.csv b.csv --out o --decisions d.csv")
+      == summary(people: (3, 1), confirmed: 1)
     before = results_in("o")
     expect run_command("a.csv b.csv --out o")
-      == forgotten("o", "earlier page 4 line 10 as later page 8 line 9")
+      == forgotten("earlier page 4 line 10 as later page 8 line 9", "o/links.csv")
     expect results_in("o") == before
 
     write_file("e.csv", decisions_heading + "different,4,10,8,9\n")
-    expect run_command("a.csv b.csv --out o --decisions e.csv") == summary_with(confirmed: 0)
+    expect run_command("a.csv b.csv --out o --decisions e.csv") == summary(people: (3, 1))
   })
 }
 
 test "nor does a run that forgets it at the same moment" with scenarios {
   set_time_limit(120s)
-  with_samples(() => {
+  with_empty_disk(() => {
     write_renumbered_censuses()
     write_file("d.csv", decisions_heading + "same,4,10,8,9\n")
     check_concurrent("a.csv b.csv -o out", "a.csv b.csv -o out -d d.csv")
   })
-}
-
-fn forgotten_in(place: Str, pair: Str) -> CommandResult {
-  refusal(
-    "{place}: this confirms {pair}, and no decision repeats or contradicts that: "
-      + "pass the missing file with --decisions, or delete that row to withdraw the decision"
-  )
 }
 
 // Tom is confirmed as the man of Holt by d.csv. Then Ann is confirmed in links.csv, which is kept
@@ -364,36 +372,36 @@ fn write_renamed_links() {
       1,2,2,Ann,Lee,Head,F,60,Wick
       1,3,3,Tom,Brown,Lodger,M,30,Ash
       """,
-    "",
   )
   write_file("d.csv", decisions_heading + "same,1,1,1,1\n")
   expect run_command("a.csv b.csv -o first -d d.csv").exit_code == 0
-  links = read_file("first/links.csv") else panic("the command wrote it")
+  links = written("first/links.csv")
   write_file("e.csv", links.replace("\n,1,2,", "\nsame,1,2,"))
 }
 
 test "nor does renaming links.csv, and passing it back alone" with scenarios {
-  with_samples(() => {
+  with_empty_disk(() => {
     write_renamed_links()
     expect run_command("a.csv b.csv -o o -d e.csv")
-      == forgotten_in("e.csv:2", "earlier page 1 line 1 as later page 1 line 1")
+      == forgotten("earlier page 1 line 1 as later page 1 line 1", "e.csv", line: 2)
     expect results_in("o") == [none, none, none]
   })
 }
 
 test "a renamed links.csv is accepted once its confirmed row is repeated, overruled or deleted"
     with scenarios {
-  with_samples(() => {
+  with_empty_disk(() => {
     write_renamed_links()
     both = "a.csv b.csv -o o {each("-d e.csv -d d.csv", "-d d.csv -d e.csv")}"
-    expect run_command(both) == printed("2 earlier, 3", (0, 2), 0, 0, "")
+    expect run_command(both) == summary(people: (2, 3), confirmed: 2)
 
     write_file("d.csv", decisions_heading + "different,1,1,1,1\n")
-    expect run_command(both) == printed("2 earlier, 3", (1, 1), 0, 0, "")
+    expect run_command(both) == summary(people: (2, 3), proposed: 1, confirmed: 1)
 
-    kept = read_file("e.csv") else panic("it was written")
+    kept = written("e.csv")
     write_file("e.csv", kept.lines().filter(row => not row.contains("confirmed")).join("\n"))
-    expect run_command("a.csv b.csv -o o -d e.csv") == printed("2 earlier, 3", (1, 1), 0, 0, "")
+    expect run_command("a.csv b.csv -o o -d e.csv")
+      == summary(people: (2, 3), proposed: 1, confirmed: 1)
   })
 }
 
@@ -474,7 +482,7 @@ test "no run drops a confirmed link that it can see, unless a decision overrules
   runs: [Run; 4],
 ) with scenarios {
   set_time_limit(120s)
-  with_samples(() => {
+  with_empty_disk(() => {
     var current = Confirmed { folder: "out0" }, moved = List<Confirmed>()
     for run in runs {
       if run.is_moved_first and read_file("{current.folder}/links.csv") is not none {
@@ -492,11 +500,11 @@ test "no run drops a confirmed link that it can see, unless a decision overrules
       files = if run.passed == :first { "{options} -d d.csv" } else { " -d d.csv{options}" }
       var refusals = passed.filter_map(old_results => {
         (pair, line) = try old_results.first_lost(given)
-        forgotten_in("{old_results.folder}/links.csv:{line}", pair)
+        forgotten(pair, "{old_results.folder}/links.csv", line)
       })
 
       if current.first_lost(given) is some((pair, _)) {
-        refusals.push(forgotten(current.folder, pair))
+        refusals.push(forgotten(pair, "{current.folder}/links.csv"))
       }
 
       before = results_in(current.folder)
@@ -514,7 +522,7 @@ test "no run drops a confirmed link that it can see, unless a decision overrules
 }
 
 // The rows of these three files are given without their headings.
-fn write_county(earlier: Str, later: Str, marriages: Str) {
+fn write_county(earlier: Str, later: Str, marriages: Str = "") {
   write_file("a.csv", helpers.heading + earlier)
   write_file("b.csv", helpers.heading + later)
   write_file("m.csv", helpers.register_heading + marriages)
@@ -523,7 +531,7 @@ fn write_county(earlier: Str, later: Str, marriages: Str) {
 const with_register = "a.csv b.csv --out o --marriages m.csv"
 
 test "a register that can't be read is refused" with scenarios {
-  with_samples(() => {
+  with_empty_disk(() => {
     write_county("", "", "7,1,John,Brown,Frances,Thackray\n7,1,David,Webb,Keziah,Pennifold\n")
     expect run_command(with_register) == refusal("m.csv:3: page 7 line 1 appears twice")
     expect run_command("a.csv b.csv -o o --marriages x.csv")
@@ -542,31 +550,30 @@ test "a register isn't overwritten" with scenarios {
   })
 }
 
-// Some columns of each row in a file of results.
-fn columns_in(path: Str, names: [Str]) -> List<Text> {
-  results = read_file(path) else panic("the command wrote it")
-  var reader = csv.named_reader(results, ','), rows = List<Text>()
+// Some cells of a row of results, and the line of the file that it starts on.
+data Row { file_line: Size, cells: List<Text> }
+
+fn rows_in(path: Str, columns: [Str]) -> List<Row> {
+  results = written(path)
+  var reader = csv.named_reader(results, ','), rows = List<Row>()
   while reader.next() {
-    rows.push(names.map(name => copy (reader.get(name) else panic("it's a column"))).join(" "))
+    cells = columns.map(name => copy (reader.get(name) else panic("it's a column")))
+    rows.push(Row { file_line: reader.line, cells })
   }
 
   rows
 }
 
-const marriage_columns: [Str] = ["from_marriage", "marriage_page", "marriage_line"]
-
-fn printed(people: Str, links: (Int, Int), splits: Int, cases: Int, last: Str) -> CommandResult {
-  CommandResult {
-    stdout: "people: {people} later, of whom 0 were born since\n"
-      + "links: {links.0} proposed, with a score of at least 14, and {links.1} confirmed\n"
-      + "households that split: {splits}\ncases for review: {cases}\n"
-      + if last.is_empty() { "" } else { "marriages: {last} counted in links\n" },
-  }
+// The same cells, with spaces between each row's.
+fn columns_in(path: Str, columns: [Str]) -> List<Text> {
+  rows_in(path, columns).map(row => row.cells.join(" "))
 }
+
+const marriage_columns: [Str] = ["from_marriage", "marriage_page", "marriage_line"]
 
 test "the register tells two Marys apart, and the results can be replaced without it"
     with scenarios {
-  with_samples(() => {
+  with_empty_disk(() => {
     write_county(
       """
         1,1,1,William,Thackray,Head,M,45,Ash
@@ -583,7 +590,8 @@ test "the register tells two Marys apart, and the results can be replaced withou
         """,
       "7,1,Jno,Brown,Mary,Thackray\n7,2,George,Gedling,Mary Ann,Pennifold\n",
     )
-    expect run_command(with_register) == printed("4 earlier, 5", (3, 0), 1, 0, "2 read, 2")
+    expect run_command(with_register)
+      == summary(people: (4, 5), proposed: 3, splits: 1, marriages: (2, 2))
     expect columns_in("o/links.csv", marriage_columns) == ["0  ", "6 7 1", "7 7 2"]
     expect columns_in("o/links.csv", ["pair_score", "from_housemates", "score"])
       == ["19 0 19", "14 0 20", "14 0 21"]
@@ -592,14 +600,14 @@ test "the register tells two Marys apart, and the results can be replaced withou
     expect read_file("o/review.csv") is some(review)
       and review.ends_with("score,doubt,from_marriage,marriage_page,marriage_line\n")
 
-    expect run_command("a.csv b.csv --out o") == printed("4 earlier, 5", (1, 0), 0, 1, "")
+    expect run_command("a.csv b.csv --out o") == summary(people: (4, 5), proposed: 1, cases: 1)
     expect results_in("o").all(results => results is some(text) and not text.contains("marriage"))
     expect run_command(with_register).exit_code == 0
   })
 }
 
 test "a widow who remarried is found, by the first of two equal marriages" with scenarios {
-  with_samples(() => {
+  with_empty_disk(() => {
     write_county(
       """
         1,1,1,Peter,Thackray,Head,M,60,Ash
@@ -613,7 +621,7 @@ test "a widow who remarried is found, by the first of two equal marriages" with 
         """,
       "7,1,Amos,Pennyfolde,Keziah,Thackray\n7,2,Amos,Pennyfolde,Keziah,Thackray\n",
     )
-    expect run_command(with_register) == printed("3 earlier, 3", (1, 0), 0, 0, "2 read, 1")
+    expect run_command(with_register) == summary(people: (3, 3), proposed: 1, marriages: (2, 1))
     expect columns_in("o/links.csv", marriage_columns) == ["15 7 1"]
   })
 }
@@ -627,29 +635,29 @@ fn write_two_mary_smiths() {
 }
 
 test "only volunteers can give one marriage to two links" with scenarios {
-  with_samples(() => {
+  with_empty_disk(() => {
     write_two_mary_smiths()
     columns: [Str] = ["case", "score", "doubt", "from_marriage"]
-    expect run_command(with_register) == printed("2 earlier, 2", (0, 0), 0, 1, "1 read, 0")
+    expect run_command(with_register) == summary(people: (2, 2), cases: 1, marriages: (1, 0))
     expect columns_in("o/review.csv", columns)
       == List.filled(2, "1 16 another pair is close or better 2")
 
     write_file("d.csv", decisions_heading + "same,1,1,1,1\n")
     expect run_command("{with_register} --decisions d.csv")
-      == printed("2 earlier, 2", (0, 1), 0, 1, "1 read, 1")
+      == summary(people: (2, 2), confirmed: 1, cases: 1, marriages: (1, 1))
     expect columns_in("o/links.csv", marriage_columns) == ["2 7 1"]
     expect columns_in("o/review.csv", columns) == ["1 16 its marriage is taken 2"]
 
     write_file("d.csv", decisions_heading + "same,1,1,1,1\nsame,1,2,1,2\n")
     expect run_command("{with_register} --decisions d.csv")
-      == printed("2 earlier, 2", (0, 2), 0, 0, "1 read, 1")
+      == summary(people: (2, 2), confirmed: 2, marriages: (1, 1))
     expect columns_in("o/links.csv", marriage_columns) == ["2 7 1", "2 7 1"]
   })
 }
 
 test "results with a register's columns are passed back and kept safe like any others"
     with scenarios {
-  with_samples(() => {
+  with_empty_disk(() => {
     write_two_mary_smiths()
     _ = run_command(with_register)
     edited = filled_in("o/review.csv", "same")
@@ -661,13 +669,13 @@ test "results with a register's columns are passed back and kept safe like any o
     write_file("d.csv", edited)
     expect run_command("{command} -d d.csv").stdout.contains("and 1 confirmed")
     expect run_command(each(with_register, "a.csv b.csv --out o"))
-      == forgotten("o", "earlier page 1 line 1 as later page 1 line 1")
+      == forgotten("earlier page 1 line 1 as later page 1 line 1", "o/links.csv")
   })
 }
 
 test "a man and an illegible surname count no marriage, but an illegible groom's forename may"
     with scenarios {
-  with_samples(() => {
+  with_empty_disk(() => {
     write_county(
       """
         1,1,1,Francis,Thackray,Lodger,M,14,Ash
@@ -685,13 +693,13 @@ test "a man and an illegible surname count no marriage, but an illegible groom's
         7,3,?,Cox,Ruth,Gedling
         """,
     )
-    expect run_command(with_register) == printed("3 earlier, 3", (2, 0), 0, 0, "3 read, 1")
+    expect run_command(with_register) == summary(people: (3, 3), proposed: 2, marriages: (3, 1))
     expect columns_in("o/links.csv", marriage_columns) == ["0  ", "5 7 3"]
   })
 }
 
 test "splits.csv notes a marriage that a link counts, whatever her relations" with scenarios {
-  with_samples(() => {
+  with_empty_disk(() => {
     write_county(
       "1,1,1,Silas,Thackray,Son,M,15,Ash\n1,2,1,Keziah,Thackray,Head,F,40,Ash\n",
       "1,1,1,Silas,Thackray,Head,M,25,Ash\n1,2,2,Keziah,Webb,Head,F,50,Ash\n",
@@ -705,24 +713,15 @@ test "splits.csv notes a marriage that a link counts, whatever her relations" wi
 
 test "an empty register only adds the columns and the line" with scenarios {
   with_samples(() => {
-    write_county("", "", "")
-    expect run_command("1851.csv 1861.csv -o o --marriages m.csv").stdout
-      == "{summary}marriages: 0 read, 0 counted in links\n"
+    write_file("m.csv", helpers.register_heading)
+    expect run_command("1851.csv 1861.csv -o o --marriages m.csv")
+      == sample_summary(marriages: (0, 0))
     for (name, expected) in expected_results {
-      results = read_file("o/{name}") else panic("the command wrote it")
+      results = written("o/{name}")
       expect results.replace(",0,,\n", "\n").replace(",{marriage_columns.join(",")}", "")
         == expected.utf8()
     }
   })
-}
-
-// The summary, if nobody was born since or confirmed, and no household split.
-fn allowed(people: Str, links: Int, least: Int, cases: Int) -> CommandResult {
-  CommandResult {
-    stdout: "people: {people} later, of whom 0 were born since\n"
-      + "links: {links} proposed, with a score of at least {least}, and 0 confirmed\n"
-      + "households that split: 0\ncases for review: {cases}\n",
-  }
 }
 
 const john_at_30 = "1,1,1,John,Smith,Head,M,30,Ash\n"
@@ -730,77 +729,72 @@ const john_at_42 = "1,1,1,John,Smith,Head,M,42,Ash\n"
 
 test "a pair that's two points short is linked if two are allowed, but not if one is"
     with scenarios {
-  with_samples(() => {
-    write_county(john_at_30, john_at_42, "")
+  with_empty_disk(() => {
+    write_county(john_at_30, john_at_42)
     expect run_command("a.csv b.csv --out o --allow 2")
-      == allowed("1 earlier, 1", links: 1, least: 12, cases: 0)
+      == summary(people: (1, 1), proposed: 1, least: 12)
     expect columns_in("o/links.csv", ["score", "status"]) == ["12 proposed"]
 
     expect run_command("a.csv b.csv --out o --allow 1")
-      == allowed("1 earlier, 1", links: 0, least: 13, cases: 1)
+      == summary(people: (1, 1), least: 13, cases: 1)
     expect columns_in("o/review.csv", ["score", "doubt"]) == ["12 too little evidence"]
   })
 }
 
 test "--allow doesn't lower the score that a pair needs to be reviewed" with scenarios {
-  with_samples(() => {
+  with_empty_disk(() => {
     write_county(
       john_at_30 + "1,2,2,Ruth,Gedling,Servant,F,60,Holt\n",
       "1,1,1,John,Smith,Head,?,42,?\n1,2,2,Ruth,Gedling,Servant,F,74,Holt\n",
-      "",
     )
     expect run_command("a.csv b.csv --out o --allow 6")
-      == allowed("2 earlier, 2", links: 1, least: 8, cases: 0)
+      == summary(people: (2, 2), proposed: 1, least: 8)
     expect columns_in("o/links.csv", ["earlier_line", "score"]) == ["1 8"]
     expect results_in("o").all(results => results is some(text) and not text.contains("Ruth"))
   })
 }
 
 test "a close rival holds back a near miss, even if it's too weak to be reviewed" with scenarios {
-  with_samples(() => {
-    write_county(john_at_30, john_at_42 + "1,2,2,John,Smith,Head,M,43,?\n", "")
+  with_empty_disk(() => {
+    write_county(john_at_30, john_at_42 + "1,2,2,John,Smith,Head,M,43,?\n")
     expect run_command("a.csv b.csv --out o").exit_code == 0
     expect columns_in("o/review.csv", ["score", "doubt"]) == ["12 too little evidence"]
 
     expect run_command("a.csv b.csv --out o --allow 2")
-      == allowed("1 earlier, 2", links: 0, least: 12, cases: 1)
+      == summary(people: (1, 2), least: 12, cases: 1)
     expect columns_in("o/review.csv", ["score", "doubt"]) == ["12 another pair is close or better"]
 
     write_file("d.csv", decisions_heading + "none,,,1,2\n")
     expect run_command("a.csv b.csv --out o --allow 2 -d d.csv")
-      == allowed("1 earlier, 2", links: 1, least: 12, cases: 0)
+      == summary(people: (1, 2), proposed: 1, least: 12)
   })
 }
 
 test "a decision against a near miss stands" with scenarios {
-  with_samples(() => {
-    write_county(john_at_30, john_at_42, "")
+  with_empty_disk(() => {
+    write_county(john_at_30, john_at_42)
     write_file("d.csv", decisions_heading + "different,1,1,1,1\n")
     expect run_command("a.csv b.csv --out o --decisions d.csv --allow 2")
-      == allowed("1 earlier, 1", links: 0, least: 12, cases: 0)
+      == summary(people: (1, 1), least: 12)
   })
 }
 
 test "a near miss counts its marriage, and splits its household" with scenarios {
-  with_samples(() => {
+  with_empty_disk(() => {
     write_county(
       "1,1,1,William,Thackray,Head,M,45,Ash\n1,2,1,Mary,Thackray,Daur,F,14,Ash\n",
       "1,1,1,William,Thackray,Head,M,55,Ash\n1,2,2,Mary,Brown,Wife,F,26,Ash\n",
       "7,1,John,Brown,Mary,Thackray\n",
     )
-    expect run_command("{with_register} --allow 2") == CommandResult {
-      stdout: "people: 2 earlier, 2 later, of whom 0 were born since\n"
-        + "links: 2 proposed, with a score of at least 12, and 0 confirmed\n"
-        + "households that split: 1\ncases for review: 0\nmarriages: 1 read, 1 counted in links\n",
-    }
-
+    expect run_command("{with_register} --allow 2")
+      == summary(people: (2, 2), proposed: 2, least: 12, splits: 1, marriages: (1, 1))
     expect columns_in("o/links.csv", ["score", "from_marriage"])[1] == "12 2"
     expect columns_in("o/splits.csv", ["earlier_line", "note"]) == ["1 ", "2 married"]
   })
 }
 
 test "a near miss still has to be borne out by forename, birth year and sex" with scenarios {
-  with_samples(() => {
+  with_empty_disk(() => {
     write_county(
       """
         1,1,1,?,Thackray,Head,?,?,Ash
@@ -814,28 +808,23 @@ test "a near miss still has to be borne out by forename, birth year and sex" wit
         1,3,2,Luke,Pike,Son,M,4,Holt
         1,4,2,Noah,Pike,Son,M,6,Holt
         """,
-      "",
     )
-    expect run_command("a.csv b.csv --out o --allow 6") == CommandResult {
-      stdout: "people: 4 earlier, 4 later, of whom 3 were born since\n"
-        + "links: 0 proposed, with a score of at least 8, and 0 confirmed\n"
-        + "households that split: 0\ncases for review: 1\n",
-    }
-
+    expect run_command("a.csv b.csv --out o --allow 6")
+      == summary(people: (4, 4), born_since: 3, least: 8, cases: 1)
     expect columns_in("o/review.csv", ["doubt"]) == ["forename, age and sex don't bear it out"]
   })
 }
 
 test "--allow 0 changes nothing" with scenarios {
   with_samples(() => {
-    expect run_command("1851.csv 1861.csv -o o --allow 0") == CommandResult { stdout: summary }
+    expect run_command("1851.csv 1861.csv -o o --allow 0") == sample_summary()
     for (name, expected) in expected_results { expect read_file("o/{name}") == expected.utf8() }
   })
 }
 
 test "--allow only takes a whole number from 0 to 6" with scenarios {
-  with_samples(() => {
-    write_county(john_at_30, john_at_42, "")
+  with_empty_disk(() => {
+    write_county(john_at_30, john_at_42)
     value = each("7", "two", "-1", "1.5", "99999999999999999999", "")
     outcome = run_command("a.csv b.csv --out o --allow {value}")
     expect outcome.exit_code == 2 and outcome.stdout == "" and outcome.stderr.contains("--allow")
@@ -844,19 +833,18 @@ test "--allow only takes a whole number from 0 to 6" with scenarios {
 }
 
 test "another spelling of her pet name is a girl's likeliest match" with scenarios {
-  with_samples(() => {
+  with_empty_disk(() => {
     write_county(
       "1,1,1,Betsy,Thackray,Daur,F,10,Ash\n",
       "1,1,1,Betsey,Thackray,Daur,F,20,Ash\n1,2,2,Elizabeth,Thackray,Servant,F,21,Ash\n",
-      "",
     )
-    expect run_command("a.csv b.csv --out o") == printed("1 earlier, 2", (0, 0), 0, 1, "")
+    expect run_command("a.csv b.csv --out o") == summary(people: (1, 2), cases: 1)
     expect columns_in("o/review.csv", ["later_line", "score"]) == ["1 16", "2 15"]
   })
 }
 
 test "pet names are linked across their spellings" with scenarios {
-  with_samples(() => {
+  with_empty_disk(() => {
     write_county(
       """
         1,1,1,Sally,Hall,Head,F,20,Ash
@@ -870,14 +858,13 @@ test "pet names are linked across their spellings" with scenarios {
         1,3,3,Elizabeth,Brown,Head,F,60,Holt
         1,4,4,Molley,Gray,Head,F,75,Denby
         """,
-      "",
     )
-    expect run_command("a.csv b.csv --out o") == printed("4 earlier, 4", (4, 0), 0, 0, "")
+    expect run_command("a.csv b.csv --out o") == summary(people: (4, 4), proposed: 4)
   })
 }
 
 test "a wife whose husband is at sea isn't another man's bride" with scenarios {
-  with_samples(() => {
+  with_empty_disk(() => {
     write_county(
       """
         1,1,1,Keziah,Thackray,Wife (Husband at sea),F,24,Ash
@@ -886,9 +873,8 @@ test "a wife whose husband is at sea isn't another man's bride" with scenarios {
         1,4,4,Jane,Hall,Head,F,80,Wick
         """,
       "1,1,1,Keziah,Brown,Wife,F,34,Ash\n",
-      "",
     )
-    expect run_command("a.csv b.csv --out o") == printed("4 earlier, 1", (0, 0), 0, 0, "")
+    expect run_command("a.csv b.csv --out o") == summary(people: (4, 1))
   })
 }
 
@@ -909,31 +895,29 @@ fn write_five_brides(relations: [Str; 5]) {
       1,4,4,Dorcas,Bell,{relations[3]},F,39,Denby
       1,5,5,Phoebe,Wood,{relations[4]},F,44,Marton
       """,
-    "",
   )
 }
 
 test "a bride is found whatever is noted after the word Wife, typed or pasted" with scenarios {
-  with_samples(() => {
+  with_empty_disk(() => {
     (sons_wife, in_law) =
       each(("Son's Wife", "Daughter-in-law"), ("Son’s\u{a0}Wife", "Daughter\u{2011}in\u{2011}law"))
 
     write_five_brides(["Wife, husband absent", "Wife & Mother", sons_wife, in_law, "Wife Sister"])
-    expect run_command("a.csv b.csv --out o") == printed("5 earlier, 5", (4, 0), 0, 0, "")
+    expect run_command("a.csv b.csv --out o") == summary(people: (5, 5), proposed: 4)
     expect columns_in("o/links.csv", ["later_line"]) == ["1", "2", "3", "4"]
   })
 }
 
 test "nameless lodgers aren't linked for a pasted placeholder, which is shown as typed"
     with scenarios {
-  with_samples(() => {
+  with_empty_disk(() => {
     (his, hers) = ("Not\u{a0}Known", "“Unknown”")
     write_county(
       "1,1,1,{his},{his},Lodger,M,30,?\n1,2,2,{hers},{hers},Lodger,F,60,?\n",
       "1,1,1,{his},{his},Lodger,M,40,?\n1,2,2,{hers},{hers},Lodger,F,70,?\n",
-      "",
     )
-    expect run_command("a.csv b.csv --out o") == printed("2 earlier, 2", (0, 0), 0, 2, "")
+    expect run_command("a.csv b.csv --out o") == summary(people: (2, 2), cases: 2)
     expect columns_in("o/review.csv", ["earlier_entry", "score"])
       == ["{his} {his}, Lodger, M, 30, ? 10", "{hers} {hers}, Lodger, F, 60, ? 10"]
 
@@ -942,6 +926,7 @@ test "nameless lodgers aren't linked for a pasted placeholder, which is shown as
     write_file("d.csv", decided.replace("\u{a0}", " "))
     expect run_command("a.csv b.csv --out o -d d.csv").stderr.ends_with(advice)
     write_file("d.csv", decided)
-    expect run_command("a.csv b.csv --out o -d d.csv") == printed("2 earlier, 2", (0, 1), 0, 1, "")
+    expect run_command("a.csv b.csv --out o -d d.csv")
+      == summary(people: (2, 2), confirmed: 1, cases: 1)
   })
 }
