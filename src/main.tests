@@ -1,52 +1,17 @@
-// These tests run the real main on a simulated machine.
+// These tests run the real main on a simulated machine. Those of each feature are in end_to_end/.
 import csv
 import random
 import server/scenarios { CommandResult, check_concurrent, read_file, run_command, write_file }
-import ./helpers { census_text, decisions_heading, sample_1851, sample_1861 }
-
-const expected_results = embed "../sample/results/"
+import ./helpers { census_text, decisions_heading, sample_1851 }
+import ./end_to_end/runs {
+  Row, advice, columns_in, expected_results, filled_in, forgotten, refusal, results_in, rows_in,
+  sample_summary, summary, with_empty_disk, with_register, with_samples, write_county,
+  write_renumbered_censuses, written,
+}
 
 // Runs `scene` on a machine whose disk has only these files.
-fn with_files(files: [(Str, Str)], scene: fn()) {
+pub fn with_files(files: [(Str, Str)], scene: fn()) {
   scenarios.run(main, autostart: false, files: files.map(file => (file.0, file.1.bytes)), scene)
-}
-
-fn with_empty_disk(scene: fn()) { with_files([], scene) }
-
-fn with_samples(scene: fn()) {
-  with_files([("1851.csv", sample_1851), ("1861.csv", sample_1861)], scene)
-}
-
-// What a run that succeeds prints. `people` are the earlier and the later, `least` is the score
-// that a link needs, and `marriages` are those read and those counted.
-fn summary(
-  people: (Int, Int),
-  born_since: Int = 0,
-  proposed: Int = 0,
-  least: Int = 14,
-  confirmed: Int = 0,
-  splits: Int = 0,
-  cases: Int = 0,
-  marriages: (Int, Int)? = none,
-) -> CommandResult {
-  var stdout =
-    "people: {people.0} earlier, {people.1} later, of whom {born_since} were born since\n"
-      + "links: {proposed} proposed, with a score of at least {least}, and {confirmed} confirmed\n"
-      + "households that split: {splits}\ncases for review: {cases}\n"
-
-  if marriages is some((listed, counted)) {
-    stdout.add("marriages: {listed} read, {counted} counted in links\n")
-  }
-
-  CommandResult { stdout }
-}
-
-fn sample_summary(marriages: (Int, Int)? = none) -> CommandResult {
-  summary(people: (20, 20), born_since: 2, proposed: 16, splits: 1, cases: 1, marriages: marriages)
-}
-
-fn refusal(message: Str) -> CommandResult {
-  CommandResult { exit_code: 2, stderr: "households: {message}\n" }
 }
 
 test "the samples" with scenarios {
@@ -64,39 +29,12 @@ test "censuses with nobody in them" with scenarios {
   })
 }
 
-test "a name can't run as a formula in a spreadsheet" with scenarios {
-  with_empty_disk(() => {
-    write_file("a.csv", census_text(["3/4,=Ann,Lee,Head,F,30,Wick"]))
-    write_file("b.csv", census_text(["1,Ann,Lee,Head,F,40,Wick"]))
-    expect run_command("a.csv b.csv -o out").exit_code == 0
-    expect read_file("out/links.csv") is some(links)
-      and links.contains("'3/4")
-      and links.contains("'=Ann")
-  })
-}
-
-test "results that can't be saved are reported" with scenarios {
-  with_samples(() => {
-    write_file("out", "a file")
-    expect run_command("1851.csv 1861.csv -o out").exit_code == 3
-  })
-}
-
 test "a census that can't be read is refused" with scenarios {
   with_samples(() => {
     expect run_command("1851.csv x.csv -o out") == refusal("\"x.csv\": no such file or folder")
     write_file("x.csv", census_text(["1,Ann,Lee,Head,Q,30,Wick"]))
     expect run_command("1851.csv x.csv -o out") == refusal("x.csv:2: the sex \"Q\" isn't M, F or ?")
   })
-}
-
-fn written(path: Str) -> Text { read_file(path) else panic("it was written") }
-
-// Returns a file of results with a decision written in its first row.
-fn filled_in(path: Str, decision: Str) -> Text {
-  results = written(path)
-  (heading, some(rows)) = results.cut('\n') else panic("it has a heading")
-  "{heading}\n{decision}{rows}"
 }
 
 test "filled-in copies of the results are decisions" with scenarios {
@@ -135,50 +73,6 @@ test "decisions that contradict each other across files are refused" with scenar
   })
 }
 
-test "results that a volunteer has written in aren't overwritten" with scenarios {
-  with_samples(() => {
-    _ = run_command("1851.csv 1861.csv -o out")
-    path = each("out/review.csv", "out/links.csv")
-    edited = filled_in(path, each("same", "smae"))
-    write_file(path, edited)
-    expect run_command("1851.csv 1861.csv -o out")
-      == refusal("{path} may have decisions in it: rename it, and pass it with --decisions")
-    expect read_file(path) == edited
-  })
-}
-
-test "they're overwritten once the decisions are kept elsewhere" with scenarios {
-  with_samples(() => {
-    _ = run_command("1851.csv 1861.csv -o out")
-    edited = filled_in("out/review.csv", "same")
-    write_file("out/review.csv", edited)
-    expect run_command("1851.csv 1861.csv -o out -d out/review.csv")
-      == refusal("out/review.csv is an input: move it, or choose another folder")
-
-    write_file("kept.csv", edited)
-    expect run_command("1851.csv 1861.csv -o out -d kept.csv").exit_code == 0
-  })
-}
-
-test "a census isn't overwritten" with scenarios {
-  with_samples(() => {
-    write_file("splits.csv", sample_1851)
-    expect run_command("splits.csv 1861.csv -o .")
-      == refusal("./splits.csv is an input: move it, or choose another folder")
-    expect read_file("links.csv") is none
-  })
-}
-
-test "two runs into one folder don't mix their results" with scenarios {
-  set_time_limit(120s)
-  with_empty_disk(() => {
-    write_file("a.csv", census_text(["1,Ann,Lee,Head,F,30,Wick"]))
-    write_file("b.csv", census_text(["1,Ann,Lee,Head,F,40,Wick", "2,Ann,Lee,Head,F,40,Wick"]))
-    write_file("c.csv", census_text(["1,Ann,Lee,Head,F,40,Wick"]))
-    check_concurrent("a.csv b.csv -o out", "a.csv c.csv -o out")
-  })
-}
-
 test "splits.csv doesn't say that a woman married because her surname is illegible" with scenarios {
   with_empty_disk(() => {
     write_file("a.csv", census_text(["1,Mary,Lee,Head,F,38,Wick", "1,Silas,Lee,Son,M,15,Wick"]))
@@ -188,27 +82,11 @@ test "splits.csv doesn't say that a woman married because her surname is illegib
   })
 }
 
-// Thomas Brown was on line 9, until the page was renumbered.
-fn write_renumbered_censuses() {
-  write_file(
-    "a.csv",
-    helpers.heading + """
-      4,9,14,Jane,Pennifold,Daur,F,2,Wick
-      4,10,14,Thomas,Brown,Lodger,M,20,Ash
-      4,11,15,Dorcas,Yelland,Head,F,78,Saltby
-      """,
-  )
-  write_file("b.csv", helpers.heading + "8,9,26,Thos,Brown,Head,M,30,Ash\n")
-}
-
 const entries_heading =
   "decision,earlier_page,earlier_line,earlier_entry,later_page,later_line,later_entry\n"
 
 const thomas = "\"Thomas Brown, Lodger, M, 20, Ash\""
 const thos = "\"Thos Brown, Head, M, 30, Ash\""
-
-const advice = "households: correct the page and line of anyone who has moved. "
-  + "If it's still the same person, clearing the cell accepts the change\n"
 
 test "a decision doesn't pass to a stranger when a page is renumbered" with scenarios {
   with_empty_disk(() => {
@@ -320,21 +198,6 @@ test "clearing the cell accepts a corrected entry, though the old results still 
     write_file("d.csv", edited.replace("Thomas Brown, Lodger, M, 20, Ashcombe", ""))
     expect run_command("1851.csv 1861.csv -o out -d d.csv").stdout.contains("1 confirmed")
   })
-}
-
-// The refusal to drop a link that's confirmed in the old links.csv at `path`, or on a `line` of the
-// file of decisions there.
-fn forgotten(pair: Str, path: Str, line: Int? = none) -> CommandResult {
-  place = if line is some(number) { "{path}:{number}: this" } else { "{path}" }
-  to_delete = if line is none { "links.csv" } else { "that row" }
-  refusal(
-    "{place} confirms {pair}, and no decision repeats or contradicts that: "
-      + "pass the missing file with --decisions, or delete {to_delete} to withdraw the decision"
-  )
-}
-
-fn results_in(folder: Str) -> List<Text?> {
-  ["links", "splits", "review"].map(name => read_file("{folder}/{name}.csv"))
 }
 
 test "leaving out a file of decisions doesn't undo a confirmed link" with scenarios {
@@ -521,15 +384,6 @@ test "no run drops a confirmed link that it can see, unless a decision overrules
   })
 }
 
-// The rows of these three files are given without their headings.
-fn write_county(earlier: Str, later: Str, marriages: Str = "") {
-  write_file("a.csv", helpers.heading + earlier)
-  write_file("b.csv", helpers.heading + later)
-  write_file("m.csv", helpers.register_heading + marriages)
-}
-
-const with_register = "a.csv b.csv --out o --marriages m.csv"
-
 test "a register that can't be read is refused" with scenarios {
   with_empty_disk(() => {
     write_county("", "", "7,1,John,Brown,Frances,Thackray\n7,1,David,Webb,Keziah,Pennifold\n")
@@ -538,35 +392,6 @@ test "a register that can't be read is refused" with scenarios {
       == refusal("\"x.csv\": no such file or folder")
     expect results_in("o") == [none, none, none]
   })
-}
-
-test "a register isn't overwritten" with scenarios {
-  with_samples(() => {
-    name = each("links.csv", "splits.csv", "review.csv")
-    write_file(name, helpers.register_heading)
-    expect run_command("1851.csv 1861.csv -o . --marriages {name}")
-      == refusal("./{name} is an input: move it, or choose another folder")
-    expect read_file(name) == helpers.register_heading
-  })
-}
-
-// Some cells of a row of results, and the line of the file that it starts on.
-data Row { file_line: Size, cells: List<Text> }
-
-fn rows_in(path: Str, columns: [Str]) -> List<Row> {
-  results = written(path)
-  var reader = csv.named_reader(results, ','), rows = List<Row>()
-  while reader.next() {
-    cells = columns.map(name => copy (reader.get(name) else panic("it's a column")))
-    rows.push(Row { file_line: reader.line, cells })
-  }
-
-  rows
-}
-
-// The same cells, with spaces between each row's.
-fn columns_in(path: Str, columns: [Str]) -> List<Text> {
-  rows_in(path, columns).map(row => row.cells.join(" "))
 }
 
 const marriage_columns: [Str] = ["from_marriage", "marriage_page", "marriage_line"]
