@@ -22,7 +22,7 @@ test "a marriage is worth the lesser of its two surnames" {
   expect counted(maid, wife, ["Francis,Pennefolde,Frances,Thackray"]) == (5, 0)
 }
 
-test "it doesn't fit if a name disagrees or is illegible, unless it's the groom's forename" {
+test "a marriage doesn't fit if a name disagrees or is illegible, except the groom's forename" {
   name = each("Ruth", "?")
   expect counted(maid, wife, ["Francis,{name},Frances,Thackray"]) == (0, 0)
   expect counted(maid, wife, ["Francis,Pennifold,{name},Thackray"]) == (0, 0)
@@ -32,7 +32,7 @@ test "it doesn't fit if a name disagrees or is illegible, unless it's the groom'
   expect counted(maid, wife, ["{name},Pennifold,Frances,Thackray"]) == (10, 0)
 }
 
-test "nor if either entry is male" {
+test "a marriage doesn't fit if either entry is male" {
   (before, after) = (each("F", "M", "?"), each("F", "M", "?"))
   gain = counted(
     ["1,Frances,Thackray,Head,{before},14,Ash"],
@@ -43,16 +43,16 @@ test "nor if either entry is male" {
   expect gain == if before == "M" or after == "M" { 0 } else { 10 + 12 }
 }
 
-test "it makes up for the surname that a wife who remarries is charged for" {
+test "a marriage makes up for the surname that a wife who remarries is charged for" {
   expect counted(["1,Frances,Thackray,Wife,F,14,Ash"], wife, wedding) == (10 + 12, 0)
 }
 
-test "it doesn't count for a surname that already does, even with the groom at home" {
+test "a marriage doesn't count for a surname that already does, even with the groom at home" {
   later: [Str] = ["1,Frances,Thackray,Sister,F,24,Ash", "1,Amos,Thackray,Head,M,24,Ash"]
   expect counted(maid, later, ["Amos,Thackray,Frances,Thackray"]) == (0, 0)
 }
 
-test "it counts while forename, birth year and sex add up to -6" {
+test "a marriage counts while forename, birth year and sex add up to -6" {
   expect counted(maid, ["1,Frances,Pennifold,Wife,F,34,Ash"], wedding) == (10, 0)
   expect counted(maid, ["1,Frances,Pennifold,Wife,F,35,Ash"], wedding) == (0, 0)
   expect counted(
@@ -62,7 +62,7 @@ test "it counts while forename, birth year and sex add up to -6" {
   ) == (10, 0)
 }
 
-test "the best groom among her housemates adds half of his forename" {
+test "the best groom among a wife's housemates adds half of his forename" {
   (amos, with_middle_name) = ("1,Amos,Pennefold,Head,M,30,?", "1,Amos John,Pennefold,Son,M,9,?")
   marriage: [Str] = ["Amos,Pennifold,Frances,Thackray"]
   expect counted(maid, wife + [with_middle_name], marriage) == (10 + 8 / 2, 0)
@@ -70,7 +70,7 @@ test "the best groom among her housemates adds half of his forename" {
     == (10 + 8 / 2 + 1, 0)
 }
 
-test "he isn't a neighbour, a baby, a man of another surname or the bride herself" {
+test "the groom isn't a neighbour, a baby, a man of another surname or the bride herself" {
   other = each(
     "2,Francis,Pennefold,Head,M,30,?",
     "1,Francis,Pennefold,Son,M,8,?",

@@ -41,7 +41,7 @@ fn mistake_in(text: Str) -> Text {
   "none"
 }
 
-test "reads people and their households" {
+test "a census gives its people and their households" {
   census = parse(sample_1851)
   expect census.people.size == 20
   expect census.members().map(members => members.size) == [6, 4, 4, 5, 1]
@@ -61,7 +61,7 @@ test "reads people and their households" {
   }
 }
 
-test "reads a spreadsheet's export, with its own order of columns and empty rows" {
+test "a spreadsheet's export is read, with its own order of columns and empty rows" {
   census = parse(
     "\u{feff}Age, Sex ,Notes,Relation,Surname,Forename,Birthplace,Household,Line,Page\r\n"
       + "7,f,blot,Daur, Lee ,Ann,\"Wick, Wessex\",1,2,9a\r\n,,,,,,,,,\r\n"
@@ -84,18 +84,18 @@ test "a space of any kind around a cell is ignored" {
     == parse("{heading}1,1,1,John,Lee,Head,M,30,Wick\n{cells.join(",")}\n").rows()
 }
 
-test "so a non-breaking space doesn't make a label another household's" {
+test "a non-breaking space doesn't make a label another household's" {
   expect census_of(["1,,,,,,", "1\u{a0},,,,,,"]).members() == [[0, 1]]
 }
 
-test "but inside a label or a page, a pasted space or hyphen isn't a plain one" {
+test "inside a label or a page, a pasted space or hyphen isn't a plain one" {
   (typed, pasted) = each(("A 1", "A\u{a0}1"), ("A-1", "A\u{2013}1"))
   census = parse("{heading}{typed},1,{typed},,,,,,\n{pasted},1,{pasted},,,,,,\n")
   expect census.members() == [[0], [1]]
   expect census.find(Reference { page: pasted, line: 1 }) == 1
 }
 
-test "illegible fields" {
+test "a relation, sex or age that's marked as illegible is read as none" {
   field = each("", "?", "4?", "[illegible]", "---", "N.K.", "Unknown", "Do.", "[unreadable]", "_4")
   person = census_of(["1,Ann,Lee,{field},{field},{field},Wick"]).rows()[0]
   expect person.role is none and person.sex is none and person.age is none
@@ -115,7 +115,7 @@ test "a label may have marks that a name couldn't" {
 expect parse_age("130") == 130 and parse_age("18 months") == 1 and parse_age("3W") == 0
 expect ["131", "-1", "m", "4 score", "99999999999999999999"].all(age => parse_age(age) is none)
 
-test "a mistake is reported with its line in the file" {
+test "a mistake in a census is reported with its line in the file" {
   ann = "1,1,1,Ann,Lee,Head,F,30,Wick\n"
   expect mistake_in("page,line\n") == "1: there's no column called household"
   expect mistake_in(heading + ann + ann) == "3: page 1 line 1 appears twice"
@@ -219,7 +219,10 @@ fn any_census(edit rng: Rng) -> Text {
   text
 }
 
-test "any pieces give the plain version's people, or its first mistake" (seed: Int, size: u8) {
+test "a census read in any pieces gives the plain version's people, or its first mistake" (
+  seed: Int,
+  size: u8,
+) {
   var rng = random.new(seed)
   text = any_census(edit rng)
   expected = plain_parse(text) catch Mistake(first) {

@@ -84,13 +84,17 @@ fn is_clear_winner(pair: Candidate, open: [Candidate], taken: [u32]) -> Bool {
   pair.points() >= 30 and others.all(other => other.points() + 6 <= pair.points())
 }
 
-test "matches a plain choice, in any order" (scores: Map<(Few, Few), Points>) {
+test "the links are the plain version's, with the candidates in any order" (
+  scores: Map<(Few, Few), Points>,
+) {
   candidates = scores.map((people, points) => scoring(people.0, people.1, points))
   expect chosen(candidates) == plain_choice(candidates)
   expect chosen(candidates.reversed()) == plain_choice(candidates)
 }
 
-test "so it does with marriages" (scores: Map<(Few, Few), (Points, Few?)>) {
+test "the links are the plain version's when candidates count marriages" (
+  scores: Map<(Few, Few), (Points, Few?)>,
+) {
   candidates = scores.map((people, score) => {
     (earlier, later) = people
     marriage = score.1 else return scoring(earlier, later, score.0)

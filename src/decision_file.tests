@@ -13,7 +13,7 @@ fn mistake_in(rows: Str) -> Text {
   "none"
 }
 
-test "each kind of decision, a repeated one, and a row that isn't decided" {
+test "each kind of decision is read, and a repeated or undecided row adds nothing" {
   expect decisions_in(
     "Same,3,1,7,5\ndifferent,3,2,7,2\nnone,4,10,,\nnone,,,7,11\n,9,9,9,9\nsame,3,1,7,5"
   ) == [:same(0, 4), :different(1, 1), :not_in_later(19), :not_in_earlier(10)]

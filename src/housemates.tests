@@ -272,21 +272,24 @@ test "an invented county has the plain version's candidates" {
   expect_plain_candidates(both, Decisions())
 }
 
-test "so do households of any size, with any decisions" (seed: Int) {
+test "households of any size, with any decisions, have the plain version's candidates" (seed: Int) {
   var rng = random.new(seed)
   (earlier, later) = (helpers.any_rows(edit rng, 0), helpers.any_rows(edit rng, 10))
   both = county_of(earlier.map(row => row[..]), later.map(row => row[..]))
   expect_plain_candidates(both, helpers.any_decisions(edit rng, both))
 }
 
-test "and with any register" (seed: Int) {
+test "a county with any register has the plain version's candidates" (seed: Int) {
   set_time_limit(120s)
   var rng = random.new(seed)
   both = helpers.any_county(edit rng)
   expect_plain_candidates(both, helpers.any_decisions(edit rng, both))
 }
 
-test "and with any allowance" (seed: Int, allowance: Allowance) {
+test "a county with any allowance has the plain version's candidates" (
+  seed: Int,
+  allowance: Allowance,
+) {
   set_time_limit(120s)
   var rng = random.new(seed)
   both = helpers.allowing(helpers.any_county(edit rng), allowance)

@@ -27,7 +27,7 @@ test "what's illegible by itself is still so beside other words" {
   }
 }
 
-test "so is anything in square brackets, which is the transcriber's and not the enumerator's" {
+test "anything in square brackets is the transcriber's, and makes a field illegible" {
   expect is_illegible(each("[unreadable]", "[can't make it out]", "[Smith]", "Sm[i]th"))
 }
 
@@ -46,12 +46,12 @@ test "a label with no letter or digit names no household" (marks: List<Char>) {
   expect is_illegible_label(label) and is_illegible(label)
 }
 
-test "nor does a remark in brackets, or a number that trails off" {
+test "a remark in brackets, or a number that trails off, names no household" {
   expect is_illegible_label(each("[water stain]", "[can't make it out]", "[blank]"))
   expect is_illegible_label("1{each("...", "…", "\u{fffd}", "?", "__")}{each("", "2")}")
 }
 
-test "but a code does" {
+test "a label that's a code names a household" {
   expect not is_illegible_label(each("ED3_12", "[12]", "[12a]", "12*", "NK-12", "3—4", "A_B", "Б"))
 }
 

@@ -21,7 +21,7 @@ test "an invented county's people are mostly found, and seldom mistaken" {
   expect_accuracy(invented.county(each(1, 2), 1500))
 }
 
-test "that's still so if half of them have a middle name in only one census" {
+test "people are mostly found even if half of them have a middle name in only one census" {
   set_time_limit(120s)
   expect_accuracy(invented.varied_county(1, 1500, invented.Variety {
     surnames: 200,
@@ -51,13 +51,13 @@ test "a bride whose sex is illegible isn't charged for her new surname" {
   expect found.cases.flatten().map(question => question.pair.points()) == [12]
 }
 
-test "nor is one whose relation is illegible, in either census" {
+test "a bride whose relation is illegible in either census isn't charged for her new surname" {
   (before, after) = each(("?", "Wife"), ("Daur", "?"), ("?", "?"))
   expect links_between(["1,Keziah,Thackray,{before},F,14,Ash"], ["1,Keziah,Brown,{after},F,24,Ash"])
     == [(0, 0, 14)]
 }
 
-test "nor is one who is written as somebody's wife" {
+test "a bride who is written as somebody's wife isn't charged for her new surname" {
   after = each("Son's Wife", "Wife of Head", "Lodger's wife")
   expect links_between(["1,Keziah,Thackray,Daur,F,14,Ash"], ["1,Keziah,Brown,{after},F,24,Ash"])
     == [(0, 0, 14)]
@@ -65,7 +65,7 @@ test "nor is one who is written as somebody's wife" {
 
 const neighbours: [Str] = ["2,John,Lee,Head,M,70,Wick", "2,Ann,Lee,Wife,F,71,Wick"]
 
-test "nor is one who lives in her father-in-law's house" {
+test "a bride in her father-in-law's house isn't charged for her new surname" {
   earlier: List<Str> = ["1,Keziah,Thackray,Daur,F,14,Ash"]
   expect links_between(earlier + neighbours, ["1,Keziah,Brown,Daughter in law,F,24,Ash"])
     == [(0, 0, 14)]
@@ -138,7 +138,7 @@ test "a middle name in only one census doesn't lose the link" {
     == [(0, 0, 16)]
 }
 
-test "initials and short forms don't hide that, but two different middle names still count" {
+test "initials and short forms don't hide an added middle name, but two different ones count" {
   expect links_between(
     ["1,Jno Frederick,Thackray,Head,M,30,Ash", "2,Ann Elizabeth,Lee,Head,F,60,Wick"],
     ["1,John T,Thackray,Head,M,40,Ash", "2,Ann Charlotte,Lee,Head,F,70,Wick"],
@@ -214,7 +214,7 @@ test "an allowance loses no link, changes no score and adds nothing to the revie
   expect_only_near_misses_gained(both, helpers.any_decisions(edit rng, both), allowance)
 }
 
-test "nor does it in an invented county" {
+test "in an invented county, an allowance only turns near misses into links" {
   set_time_limit(120s)
   truth = invented.county(1, 1500)
   both = County(

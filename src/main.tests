@@ -10,14 +10,14 @@ pub fn with_files(files: [(Str, Str)], scene: fn()) {
   scenarios.run(main, autostart: false, files: files.map(file => (file.0, file.1.bytes)), scene)
 }
 
-test "the samples" with scenarios {
+test "the samples give their summary and the files in sample/results" with scenarios {
   with_samples(() => {
     expect run_command("1851.csv 1861.csv -o out") == sample_summary()
     for (name, expected) in expected_results { expect read_file("out/{name}") == expected.utf8() }
   })
 }
 
-test "censuses with nobody in them" with scenarios {
+test "a census with nobody in it gives no links" with scenarios {
   with_samples(() => {
     write_file("empty.csv", census_text([]))
     files = each("empty.csv 1861.csv", "1851.csv empty.csv", "empty.csv empty.csv")

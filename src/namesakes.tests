@@ -42,12 +42,15 @@ fn expect_plain_namesakes(profiles: Profiles, side: Side) {
   expect women_found(profiles, side) == expected
 }
 
-test "asking everyone about every marriage finds the same people" (seed: Int, side: Side) {
+test "the namesakes are those found by asking everyone about every marriage" (
+  seed: Int,
+  side: Side,
+) {
   var rng = random.new(seed)
   expect_plain_namesakes(helpers.any_county(edit rng).profiles, side)
 }
 
-test "that's still so with more surnames than a vector has lanes" {
+test "every namesake is found with more surnames than a vector has lanes" {
   truth = invented.county(1, 1500)
   marriages = register.parse(truth.register)
   both = County(census.parse(truth.earlier.text), census.parse(truth.later.text), marriages)

@@ -88,7 +88,7 @@ test "a relation is understood whoever it's to, and however it's worded" {
   }
 }
 
-test "so is one with a word to spare" {
+test "a relation with a word to spare is understood" {
   expect read_from(each("His Wife", "2nd wife", "Wife (2nd)", "Wife to the head")) == (true, true)
   expect read_from(each("Head of Family", "Visitor (Sister)")) == (false, true)
   expect read_from(each("Midwife", "Head Nurse", "Housekeeper")) == (false, false)

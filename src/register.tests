@@ -9,7 +9,7 @@ fn names_in(register: Register) -> List<Text> {
   })
 }
 
-test "columns are in any order and case, and the others and blank rows are ignored" {
+test "a register's columns are in any order and case, and others and blank rows are ignored" {
   register = parse(
     "\u{feff}Bride_Surname,bride_forename,year,groom_surname,groom_forename,line,Page\r\n"
       + "Lee, Mary Ann ,1855,Moss,\"John \"\"Jack\"\"\",01,7a\r\n,,,,,,\r\n"
@@ -26,7 +26,7 @@ fn mistake_in(text: Str) -> Mistake? {
   none
 }
 
-test "a mistake is reported with its line" {
+test "a mistake in a register is reported with its line" {
   (row, message) = each(
     ("7,01,Job,Lee,Ann,Moss", "page 7 line 1 appears twice"),
     (",2,Job,Lee,Ann,Moss", "the page is missing"),
@@ -39,7 +39,7 @@ test "a mistake is reported with its line" {
     == Mistake { file_line: 1, message: "there's no column called bride_surname" }
 }
 
-test "pages, lines and malformed rows are refused just as they are in a census" (seed: Int) {
+test "a register's pages, lines and malformed rows are refused as a census's are" (seed: Int) {
   var rng = random.new(seed), marriages: Text = register_heading, people: Text = helpers.heading
   for _ in 0..4 {
     page = helpers.any_cell(edit rng, ["1", "2", "3", " 1", "01"])

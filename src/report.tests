@@ -104,7 +104,7 @@ test "a new surname shows a marriage, and a slip or a blot in the old one doesn'
   expect is_noted_as_married(copied, "Thackray") == (slip != "?")
 }
 
-test "an in-law isn't a wife for that note, though she may become one" {
+test "an in-law isn't a wife for the note of a marriage, though she may become one" {
   relations: [Str] = ["Daur", "Daughter in law", "Sister-in-law", "Wife", "?"]
   (before, after, sex) = (each(relations), each(relations), each("F", "M", "?"))
   both = helpers.county_of(["1,Ann,Lee,{before},{sex},15,Wick"], ["1,Ann,Moss,{after},F,25,Wick"])

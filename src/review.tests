@@ -38,7 +38,7 @@ test "a rival that's too weak to be reviewed still keeps a pair in the review" {
   expect reviewed([scoring(0, 0, 26), scoring(0, 1, 20)], 26) == []
 }
 
-test "it joins no cases, and doesn't change the doubt about a pair that falls short" {
+test "a rival too weak for review joins no cases, nor changes a weak pair's doubt" {
   expect reviewed([scoring(0, 0, 25), scoring(0, 1, 23), scoring(1, 1, 24)], 26)
     == [[(0, 0, :weak)], [(1, 1, :weak)]]
 }

@@ -46,7 +46,7 @@ expect [
   "Mother of Wife (widow)",
 ].all(relation => not role_of(relation).is_wife)
 
-test "the note still says who's an in-law, and who's in the head's family" {
+test "a note after the word Wife still says who's an in-law, and who's in the head's family" {
   expect role_of("Son's Wife (Daughter in law)").is_in_law
   expect not role_of("Daughter in law (Son's Wife)").is_in_law
   expect not role_of("Wife (of Lodger)").is_in_family

@@ -23,7 +23,7 @@ test "results with no new decision are found to be safe in pieces" {
   expect verdicts(text, each(50, 99, 100, 101, 700)) == (true, true)
 }
 
-test "so are results with a register's columns, and they're refused for the same reasons" {
+test "results with a register's columns are checked in pieces like any others" {
   (_, some(rows)) = links.cut('\n') else panic("it has a heading")
   text = Output.links.heading(has_register: true) + rows.replace("\n", ",6,7,1\n")
   size = each(50, 101, 700)
@@ -38,7 +38,7 @@ test "a new decision in any row is noticed, wherever the file is cut" (row: u8, 
   expect verdicts(lines.join("\n"), 20 + Int(size)) == (false, false)
 }
 
-test "so is a confirmed link, unless it's the one that was decided again" (row: u8, size: u8) {
+test "a confirmed link in any row is noticed, unless it was decided again" (row: u8, size: u8) {
   var lines = links.split('\n').map(line => copy line)
   lines[1 + row % 16] = lines[1 + row % 16].replace("proposed", "confirmed")
   is_decided = row % 16 == 0

@@ -82,17 +82,17 @@ test "a pair is listed just when it reaches the floor" (seed: Int, floor: i8) {
   expect in_order(profiles, floor) == plain_shortlist(profiles, floor)
 }
 
-test "empty censuses, and ones that end at or near the edge of a tile" {
+test "the scan is exact for empty censuses, and ones that end at or near the edge of a tile" {
   profiles = any_county(7, each(0, 5), each(0, 1, 255, 256, 257, 600))
   expect in_order(profiles, no_floor) == plain_shortlist(profiles, no_floor)
 }
 
-test "a long census, where each name has many people" {
+test "the scan is exact for a long census, where each name has many people" {
   profiles = any_county(8, 3, 17_920)
   expect in_order(profiles, no_floor) == plain_shortlist(profiles, no_floor)
 }
 
-test "more names than a tile or the classes have room for" {
+test "the scan is exact for more names than a tile or the classes have room for" {
   set_time_limit(120s)
   profiles = any_county(each(1, 2), 150, 150, 600)
   everyone = plain_shortlist(profiles, no_floor)
@@ -101,7 +101,7 @@ test "more names than a tile or the classes have room for" {
   }
 }
 
-test "a name that's common enough to be shared out among the cores" {
+test "the scan is exact for a name that's common enough to be shared out among the cores" {
   set_time_limit(120s)
   varied = any_county(3, 61, 9000)
   profiles = Profiles.made_up(
@@ -139,12 +139,12 @@ test "the highest and lowest scores fit in a byte" {
   expect hits.map(hit => hit.points) == [94, -78, -78, 94]
 }
 
-test "the samples" {
+test "the scan is exact for the samples" {
   profiles = Profiles(census.parse(sample_1851), census.parse(sample_1861))
   expect in_order(profiles, no_floor) == plain_shortlist(profiles, no_floor)
 }
 
-test "an invented county, with and without middle names" {
+test "the scan is exact for an invented county, with and without middle names" {
   variety = invented.Variety {
     surnames: 120,
     parishes: 20,

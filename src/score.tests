@@ -57,7 +57,7 @@ test "if a relation is illegible, a woman's surname can count for her but not ag
   expect score_of("Ann,Lee,{before},F,15,Wick", "Ann,Lee,{after},F,25,Wick") == 2 + 2 + 2 + 8 + 2
 }
 
-test "unless her other relation shows that she's no bride" {
+test "a new surname counts against a woman whose one legible relation shows that she's no bride" {
   (before, after) = each(("?", "Daur"), ("Wife", "?"))
   expect score_of("Ann,Lee,{before},F,15,Wick", "Ann,Moss,{after},F,25,Wick") == 2 - 12 + 2 + 8 + 2
 }
@@ -96,12 +96,12 @@ test "a daughter or sister in law scores as if her relation were illegible, howe
   }
 }
 
-test "no other in-law does" {
+test "any in-law but a daughter or a sister scores as an ordinary relative" {
   other = each("Son", "Mother", "Brother", "Niece", "Granddaughter", "Grand-daughter")
   expect scores_as("{other} in law") == scores_as("Daur")
 }
 
-test "and nor does an in-law's relative" {
+test "an in-law's wife or daughter scores as any wife or daughter does" {
   (who, whose) = (each("Wife", "Daur"), each("Son in law", "Sister-in-law"))
   expect scores_as(each("{whose}'s {who}", "{whose} {who}", "{who} of {whose}")) == scores_as(who)
 }

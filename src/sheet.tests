@@ -66,13 +66,13 @@ fn any_sheet(edit rng: Rng, row_count: Size) -> Text {
   text + one_of(edit rng, ["", "\n", "\r\n", "\n\n"])
 }
 
-test "reads what the csv library does" (seed: Int, piece_size: u8) {
+test "a sheet has the rows that the csv library reads" (seed: Int, piece_size: u8) {
   var rng = random.new(seed)
   text = any_sheet(edit rng, rng.below(30))
   expect rows_of(text, piece_size) == plain_rows_of(text)
 }
 
-test "and finds the same first fault" (seed: Int, piece_size: u8) {
+test "a damaged sheet has the first fault that the csv library finds" (seed: Int, piece_size: u8) {
   var rng = random.new(seed), text = any_sheet(edit rng, 1 + rng.below(20))
   for _ in 0..1 + rng.below(2) {
     at = if rng.chance(0.2) { text.size } else { rng.between(min(16, text.size), text.size) }
@@ -84,7 +84,7 @@ test "and finds the same first fault" (seed: Int, piece_size: u8) {
   expect rows_of(text, piece_size) == plain_rows_of(text)
 }
 
-test "every way to end, at each place in a block" {
+test "a row may end in any way, at any place in a block" {
   ending = each("", "\n", "\r", "\r\n", "\"", ",", "\"\"", "\"\"x", "\n ", "\n\"\"", "\n\r")
   for padding in 55..70 {
     text = "a,b\n{"x".repeat(padding)},{ending}"
@@ -92,7 +92,7 @@ test "every way to end, at each place in a block" {
   }
 }
 
-test "rows and cells that are longer than one scan" {
+test "rows and cells may be longer than one scan" {
   var rng = random.new(1)
   text = each(
     any_sheet(edit rng, 800),
@@ -110,6 +110,6 @@ test "the headings of other columns make no difference" (seed: Int) {
   expect rows_of("a,{others},b{rows}", 1000) == plain_rows_of("a,c,d,b{rows}")
 }
 
-test "but a required column can't be there twice" {
+test "a required column can't be there twice" {
   expect rows_of("a,b,{each("b", " B")}\n1,2,3", 1000) == ["1: two columns are called b"]
 }

@@ -20,7 +20,7 @@ test "a member who wasn't found, or whose household is illegible, doesn't make a
   expect splits_into(["7", "7"]) == [] and splits_into(["7", "?", "7"]) == []
 }
 
-test "nor does one whose household is a dash or a remark" {
+test "a member whose household is a dash or a remark doesn't make a split" {
   expect splits_into(["7", each("—", "[water stain]", "1…"), "7"]) == []
 }
 

@@ -13,7 +13,7 @@ test "words are numbered as they're first seen" (texts: List<Text>) {
   expect_plain_numbers(texts + texts)
 }
 
-test "words that differ in one byte, at any place" {
+test "words that differ in one byte, at any place, have different numbers" {
   var texts = List<Text>()
   for size in 0..27 {
     texts.push("a".repeat(size))

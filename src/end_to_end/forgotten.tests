@@ -22,7 +22,7 @@ test "leaving out a file of decisions doesn't undo a confirmed link" with scenar
   })
 }
 
-test "nor does a run that forgets it at the same moment" with scenarios {
+test "a confirmed link isn't undone by a run that forgets it at the same moment" with scenarios {
   set_time_limit(120s)
   with_empty_disk(() => {
     write_renumbered_censuses()
@@ -48,7 +48,7 @@ fn write_renamed_links() {
   write_file("e.csv", links.replace("\n,1,2,", "\nsame,1,2,"))
 }
 
-test "nor does renaming links.csv, and passing it back alone" with scenarios {
+test "renaming links.csv, and passing it back alone, doesn't undo a confirmed link" with scenarios {
   with_empty_disk(() => {
     write_renamed_links()
     expect run_command("a.csv b.csv -o o -d e.csv")

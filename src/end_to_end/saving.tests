@@ -33,7 +33,7 @@ test "results that a volunteer has written in aren't overwritten" with scenarios
   })
 }
 
-test "they're overwritten once the decisions are kept elsewhere" with scenarios {
+test "filled-in results are overwritten once their decisions are kept elsewhere" with scenarios {
   with_samples(() => {
     _ = run_command("1851.csv 1861.csv -o out")
     edited = filled_in("out/review.csv", "same")
