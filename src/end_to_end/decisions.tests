@@ -4,8 +4,8 @@ import random
 import server/scenarios { CommandResult, read_file, run_command, write_file }
 import /src/helpers { census_text, decisions_heading, sample_1851 }
 import ./runs {
-  Row, advice, filled_in, refusal, rows_in, summary, with_empty_disk, with_samples,
-  write_renumbered_censuses, written,
+  Row, advice, filled_in, refusal, results_in, write_tom_and_ann, rows_in, summary, with_empty_disk,
+  with_samples, write_renumbered_censuses, written,
 }
 
 test "filled-in copies of the results are decisions" with scenarios {
@@ -78,6 +78,27 @@ test "a blank entry, an undecided row and the side that a none leaves out aren't
     )
     expect run_command("a.csv b.csv --out o --decisions d.csv")
       == summary(people: (3, 1), confirmed: 1)
+  })
+}
+
+test "a changed entry is reported before a misspelled decision above it" with scenarios {
+  with_empty_disk(() => {
+    write_tom_and_ann()
+    write_file(
+      "d.csv",
+      """
+        decision,earlier_page,earlier_line,earlier_entry,later_page,later_line
+        smae,1,1,,1,1
+        same,1,2,"Ann Lee, Head, F, 51, Wick",1,2
+        """,
+    )
+    expect run_command("a.csv b.csv --out o --decisions d.csv") == CommandResult {
+      exit_code: 2,
+      stderr: "households: d.csv:3: the earlier_entry is \"Ann Lee, Head, F, 51, Wick\", "
+        + "but page 1 line 2 is now \"Ann Lee, Head, F, 50, Wick\"\n{advice}",
+    }
+
+    expect results_in("o") == [none, none, none]
   })
 }
 

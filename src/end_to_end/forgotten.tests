@@ -2,7 +2,7 @@
 import server/scenarios { check_concurrent, read_file, run_command, write_file }
 import /src/helpers { decisions_heading }
 import ./runs {
-  columns_in, forgotten, results_in, summary, with_empty_disk, write_county,
+  columns_in, forgotten, refusal, results_in, summary, with_empty_disk, write_county,
   write_renumbered_censuses, written,
 }
 
@@ -71,6 +71,16 @@ test "a renamed links.csv is accepted once its confirmed row is repeated, overru
     write_file("e.csv", kept.lines().filter(row => not row.contains("confirmed")).join("\n"))
     expect run_command("a.csv b.csv -o o -d e.csv")
       == summary(people: (2, 3), proposed: 1, confirmed: 1)
+  })
+}
+
+test "a second status column is reported before a later file's mistake or a forgotten link"
+    with scenarios {
+  with_empty_disk(() => {
+    write_renamed_links()
+    write_file("f.csv", "status,status,{decisions_heading}")
+    expect run_command("a.csv b.csv -o o -d e.csv -d f.csv -d x.csv")
+      == refusal("f.csv:1: two columns are called status")
   })
 }
 

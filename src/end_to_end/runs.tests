@@ -21,6 +21,13 @@ pub fn write_county(earlier: Str, later: Str, marriages: Str = "") {
 
 pub const with_register = "a.csv b.csv --out o --marriages m.csv"
 
+pub fn write_tom_and_ann() {
+  write_county(
+    "1,1,1,Tom,Brown,Son,M,20,Ash\n1,2,2,Ann,Lee,Head,F,50,Wick\n",
+    "1,1,1,Tom,Brown,Head,M,33,Holt\n1,2,2,Ann,Lee,Head,F,60,Wick\n",
+  )
+}
+
 // Thomas Brown was on line 9, until the page was renumbered.
 pub fn write_renumbered_censuses() {
   write_file(

@@ -1,7 +1,7 @@
 // Saving the results, and what they may not overwrite.
 import server/scenarios { check_concurrent, read_file, run_command, write_file }
 import /src/helpers { census_text, sample_1851 }
-import ./runs { filled_in, refusal, with_empty_disk, with_samples }
+import ./runs { filled_in, refusal, results_in, with_empty_disk, with_samples, write_tom_and_ann }
 
 test "a name can't run as a formula in a spreadsheet" with scenarios {
   with_empty_disk(() => {
@@ -17,7 +17,9 @@ test "a name can't run as a formula in a spreadsheet" with scenarios {
 test "results that can't be saved are reported" with scenarios {
   with_samples(() => {
     write_file("out", "a file")
-    expect run_command("1851.csv 1861.csv -o out").exit_code == 3
+    outcome = run_command("1851.csv 1861.csv -o out")
+    expect outcome.exit_code == 3 and outcome.stdout == ""
+    expect read_file("out") == "a file"
   })
 }
 
@@ -30,6 +32,17 @@ test "results that a volunteer has written in aren't overwritten" with scenarios
     expect run_command("1851.csv 1861.csv -o out")
       == refusal("{path} may have decisions in it: rename it, and pass it with --decisions")
     expect read_file(path) == edited
+  })
+}
+
+test "a review.csv that a volunteer has cut down to a few columns is kept" with scenarios {
+  with_empty_disk(() => {
+    write_tom_and_ann()
+    kept = "decision,case,earlier_page,earlier_line,later_page,later_line\ndifferent,1,1,1,1,1\n"
+    write_file("o/review.csv", kept)
+    expect run_command("a.csv b.csv --out o")
+      == refusal("o/review.csv may have decisions in it: rename it, and pass it with --decisions")
+    expect results_in("o") == [none, none, kept]
   })
 }
 

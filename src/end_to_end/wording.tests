@@ -33,18 +33,31 @@ test "pet names are linked across their spellings" with scenarios {
   })
 }
 
+// Keziah has this relation, and there's a later wife who differs only in her surname.
+fn write_keziah_as(relation: Str) {
+  write_county(
+    """
+      1,1,1,Keziah,Thackray,{relation},F,24,Ash
+      1,2,2,Ann,Lee,Head,F,70,Wick
+      1,3,3,Ruth,Lee,Head,F,80,Wick
+      1,4,4,Jane,Hall,Head,F,80,Wick
+      """,
+    "1,1,1,Keziah,Brown,Wife,F,34,Ash\n",
+  )
+}
+
 test "a wife whose husband is at sea isn't another man's bride" with scenarios {
   with_empty_disk(() => {
-    write_county(
-      """
-        1,1,1,Keziah,Thackray,Wife (Husband at sea),F,24,Ash
-        1,2,2,Ann,Lee,Head,F,70,Wick
-        1,3,3,Ruth,Lee,Head,F,80,Wick
-        1,4,4,Jane,Hall,Head,F,80,Wick
-        """,
-      "1,1,1,Keziah,Brown,Wife,F,34,Ash\n",
-    )
+    write_keziah_as("Wife (Husband at sea)")
     expect run_command("a.csv b.csv --out o") == summary(people: (4, 1))
+  })
+}
+
+test "a wife whose husband is missing has an illegible relation, and may be a bride"
+    with scenarios {
+  with_empty_disk(() => {
+    write_keziah_as("Wife (husband missing)")
+    expect run_command("a.csv b.csv --out o") == summary(people: (4, 1), proposed: 1)
   })
 }
 
