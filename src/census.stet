@@ -12,6 +12,9 @@ pub const max_age = 130
 pub type Age = u8 where it <= max_age
 pub type Sex = male | female
 
+// One of the two censuses.
+pub type Side = earlier | later
+
 // Where someone is written in the enumerator's book.
 pub data Reference { page: Text, line: Int }
 

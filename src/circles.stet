@@ -1,5 +1,5 @@
 // Says who counts as whose housemate.
-import ./census { Census }
+import ./census { Census, Side }
 import ./county { is_born_since }
 import ./grouping { Groups }
 import ./spelling { Signature }
@@ -42,34 +42,34 @@ const left_out = u32.max_value()
 type CircleNumber = u32 where it < left_out
 
 // Everyone is in a circle, except for children born since, if it's the later census.
-pub fn Circles.new(census: Census, is_later: Bool) -> Circles {
+pub fn Circles.new(census: Census, side: Side) -> Circles {
   claim every person: u32 {
-    (result.number(person) >= 0) == is_included(census, is_later, person)
+    (result.number(person) >= 0) == is_included(census, side, person)
   }
 
   var of_person = List.filled(census.people.size, left_out), count: Size = 0
   for household in 0..census.households.count() {
     invariant every done in 0..household {
       every member in census.households.members_of(done) {
-        if is_included(census, is_later, member) { of_person[member] != left_out }
+        if is_included(census, side, member) { of_person[member] != left_out }
       }
     }
 
     members = census.households.members(household)
     if members.size <= max_circle_size {
       for member in members {
-        if is_included(census, is_later, member) { of_person[member] = CircleNumber(count) }
+        if is_included(census, side, member) { of_person[member] = CircleNumber(count) }
       }
 
       count += 1
     } else {
-      included = members.filter(member => is_included(census, is_later, member))
+      included = members.filter(member => is_included(census, side, member))
       add_families(census, included, edit of_person, edit count)
     }
   }
 
   prove every person: u32 {
-    if is_included(census, is_later, person) { of_person[person] != left_out }
+    if is_included(census, side, person) { of_person[person] != left_out }
   }
 
   groups = Groups(of_person.size, count, person => circle_number(of_person[person]))
@@ -83,8 +83,8 @@ pub fn Circles.new(census: Census, is_later: Bool) -> Circles {
   Circles { groups, of_person }
 }
 
-pub inline fn is_included(census: Census, is_later: Bool, person: Size) -> Bool {
-  person < census.people.size and not (is_later and is_born_since(census.people[person]))
+pub inline fn is_included(census: Census, side: Side, person: Size) -> Bool {
+  person < census.people.size and not (side == :later and is_born_since(census.people[person]))
 }
 
 // Gives each run of an institution's members who have one surname a circle, or several if it's

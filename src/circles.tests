@@ -4,7 +4,7 @@ import ./helpers { census_of, one_of }
 // For each two of these people in one household, whether they're housemates.
 fn housemates_among(surnames: [Text], people: [u32]) -> List<Bool> {
   rows: List<Text> = surnames.map(surname => "1,Ann,{surname},Inmate,F,30,Wick")
-  circles = Circles(census_of(rows.map(row => row[..])), is_later: false)
+  circles = Circles(census_of(rows.map(row => row[..])), :earlier)
   people.flat_map(a => people.map(b => circles.of(a) == circles.of(b)))
 }
 

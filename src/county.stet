@@ -1,5 +1,5 @@
 // Both censuses, any marriage register, and how much evidence a link needs among that many people.
-import ./census { Census, Person }
+import ./census { Census, Person, Side }
 import ./profile { Profiles, years_apart }
 import ./register { Register }
 
@@ -37,6 +37,10 @@ pub fn County.new(
   profiles = Profiles(earlier, later, register)
   usual_points = link_points_among(max(earlier.people.size, later.people.size))
   County { earlier, later, register, profiles, usual_points, link_points: usual_points - allowance }
+}
+
+pub fn County.census(self, side: Side) -> read Census {
+  if side == :earlier { @earlier } else { @later }
 }
 
 // The least score for a pair to be a candidate. Every close rival of a link has this much.

@@ -1,7 +1,7 @@
 // Reads volunteers' decisions, from a copy of the results that they've filled in or their own file.
 import csv
 import parallel
-import ./census { Census, Reference }
+import ./census { Reference, Side }
 import ./county { County }
 import ./decisions { Decision, Decisions, contradict }
 import ./pen
@@ -14,15 +14,17 @@ type Column = decision | earlier_page | earlier_line | later_page | later_line
 
 inline fn cell(sheet: Sheet, column: Column) -> Str { sheet.cell(Int(column)) }
 
-// Each census has its own columns, of which the entry is optional.
-table Side | page: Column  | line: Column  | entry: Str {
-  earlier  | :earlier_page | :earlier_line | "earlier_entry"
-  later    | :later_page   | :later_line   | "later_entry"
+// Each census has its own columns for a person's page and line, and an optional one for their
+// entry.
+inline fn page_cell(sheet: Sheet, side: Side) -> Str {
+  cell(sheet, if side == :earlier { :earlier_page } else { :later_page })
 }
 
-fn Side.people(self, county: County) -> read Census {
-  if self == :earlier { county.earlier } else { county.later }
+inline fn line_cell(sheet: Sheet, side: Side) -> Str {
+  cell(sheet, if side == :earlier { :earlier_line } else { :later_line })
 }
+
+const entry_columns: [Str] = ["earlier_entry", "later_entry"]
 
 const usual_piece_size = 384 << 10
 
@@ -67,7 +69,7 @@ pub fn parse(text: Str, county: County, piece_size: Size = usual_piece_size) -> 
 // Returns a mistake for each entry beside a decision that isn't the one that the results would now
 // show for its page and line.
 pub fn changed_entries(text: Str, county: County) -> List<Mistake> {
-  rows = read_rows(text, Side.all.map(side => side.entry), usual_piece_size, sheet => {
+  rows = read_rows(text, entry_columns, usual_piece_size, sheet => {
     if cell(sheet, :decision).is_empty() { return none }
     some(Side.all.filter_map(side => change_in(sheet, side, county)))
   })
@@ -79,13 +81,13 @@ fn change_in(sheet: Sheet, side: Side, county: County) -> Text? {
   shown = as_meant(sheet.optional_cell(Int(side)))
   if shown.is_empty() or is_left_out(sheet, side) { return none }
 
-  people = side.people(county)
+  people = county.census(side)
   position = find_person(sheet, side, county)
-    else return "the {side.entry} is \"{shown}\", but the {side} census has no {place_in(sheet, side)}"
+    else return "the {side}_entry is \"{shown}\", but the {side} census has no {place_in(sheet, side)}"
 
   now = pen.entry_of(people, people.people[position])
   if now == shown { return none }
-  "the {side.entry} is \"{shown}\", but {place_in(sheet, side)} is now \"{now}\""
+  "the {side}_entry is \"{shown}\", but {place_in(sheet, side)} is now \"{now}\""
 }
 
 // A row whose status is `confirmed`. Either person is none if they're no longer in their census.
@@ -158,18 +160,18 @@ fn read_person(sheet: Sheet, side: Side, county: County) -> Size? {
   if is_left_out(sheet, side) { return none }
   if find_person(sheet, side, county) is some(position) { return position }
 
-  (page, line) = (as_meant(cell(sheet, side.page)), unescaped(cell(sheet, side.line)))
+  (page, line) = (as_meant(page_cell(sheet, side)), unescaped(line_cell(sheet, side)))
   fail sheet.mistake("the {side} census has no {census.read_reference(sheet, page, line)}")
 }
 
 fn is_left_out(sheet: Sheet, side: Side) -> Bool {
-  cell(sheet, side.page).is_empty() and cell(sheet, side.line).is_empty()
+  page_cell(sheet, side).is_empty() and line_cell(sheet, side).is_empty()
 }
 
 // Returns none if the census has nobody at that side's page and line.
 fn find_person(sheet: Sheet, side: Side, county: County) -> Size? {
-  people = side.people(county)
-  (page, line) = (cell(sheet, side.page), cell(sheet, side.line))
+  people = county.census(side)
+  (page, line) = (page_cell(sheet, side), line_cell(sheet, side))
 
   // A page and a line are nearly always written just as the census has them.
   if not page.has('\'')
@@ -182,7 +184,7 @@ fn find_person(sheet: Sheet, side: Side, county: County) -> Size? {
 }
 
 fn place_in(sheet: Sheet, side: Side) -> Text {
-  "page {as_meant(cell(sheet, side.page))} line {unescaped(cell(sheet, side.line))}"
+  "page {as_meant(page_cell(sheet, side))} line {unescaped(line_cell(sheet, side))}"
 }
 
 // Returns a cell of the results without what was added for a spreadsheet.

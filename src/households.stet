@@ -19,18 +19,18 @@ pub type Households {
   pub readonly later: Circles,
 }
   claim every a: u32 {
-    (@earlier.number(a) >= 0) == is_included(@county.earlier, false, a)
+    (@earlier.number(a) >= 0) == is_included(@county.earlier, :earlier, a)
   }
   claim every b: u32 {
-    (@later.number(b) >= 0) == is_included(@county.later, true, b)
+    (@later.number(b) >= 0) == is_included(@county.later, :later, b)
   }
 
 pub fn Households.new(county: County, decided: Decisions) -> Households {
   claim identical(result.county, county) and identical(result.decided, decided)
 
   (earlier, later) = parallel.both_complete(
-    () => Circles(county.earlier, is_later: false),
-    () => Circles(county.later, is_later: true),
+    () => Circles(county.earlier, :earlier),
+    () => Circles(county.later, :later),
   )
 
   Households { county, decided, earlier, later }

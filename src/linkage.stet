@@ -94,7 +94,7 @@ spec fn is_earned(row: Candidate, households: Households, links: Links) -> Bool 
 // settled it.
 spec fn look_alike(households: Households, a: u32, b: u32, least: Int) -> Bool {
   scan.reaches(households.county.profiles, a, b, least - households.pair(a, b).from_marriage)
-    and is_included(households.county.later, true, b)
+    and is_included(households.county.later, :later, b)
     and households.decided.leave_open(a, b)
 }
 

@@ -1,6 +1,7 @@
 // Finds the women of a census whose names agree with those in each marriage.
 import parallel
 import cpu/simd512
+import ./census { Side }
 import ./grouping { Groups }
 import ./likeness { Probes }
 import ./profile { Brief, NameNumber, Names, Profiles, illegible }
@@ -8,17 +9,6 @@ import ./quick_score
 import ./register { Couple }
 import ./scan
 import ./score { names_agree }
-
-// A bride has her own surname in the earlier census, and the groom's in the later.
-pub type Side = earlier | later
-
-pub inline fn Side.people(self, profiles: Profiles) -> [Brief] {
-  if self == :earlier { profiles.earlier } else { profiles.later }
-}
-
-pub inline fn Side.surname(self, couple: Couple) -> NameNumber {
-  if self == :earlier { couple.bride_surname } else { couple.groom_surname }
-}
 
 pub data FullName { forename: NameNumber, surname: NameNumber }
 
@@ -30,7 +20,7 @@ pub inline fn FullName.of(person: Brief) -> FullName {
 
 pub spec fn FullName.agrees(self, profiles: Profiles, couple: Couple, side: Side) -> Bool {
   names_agree(profiles.forenames, couple.bride_forename, @forename)
-    and names_agree(profiles.surnames, side.surname(couple), @surname)
+    and names_agree(profiles.surnames, couple.surname_in(side), @surname)
 }
 
 // Thousands of women may have one full name, so each name is only looked at once. Its number is its
@@ -42,7 +32,7 @@ pub data Namesakes {
 }
 
 pub spec fn Namesakes.are_of(self, profiles: Profiles, side: Side) -> Bool {
-  are_numbered(side.people(profiles), @names, @of_person)
+  are_numbered(profiles.people(side), @names, @of_person)
     and @of_marriage.size == profiles.couples.size
     and every at, couple in profiles.couples {
       every number: u32 {
@@ -60,13 +50,13 @@ pub spec fn are_numbered(people: [Brief], names: [FullName], numbers: [u32]) -> 
 pub fn find(profiles: Profiles, side: Side) -> Namesakes {
   claim result.are_of(profiles, side)
 
-  (names, of_person) = numbered(side.people(profiles))
+  (names, of_person) = numbered(profiles.people(side))
   women = by_surname(names, profiles.surnames.count())
   forenames = women.everyone().map(number => names[number].forename)
-  wanted = Set.of(profiles.couples.map(couple => side.surname(couple))).keys()
+  wanted = Set.of(profiles.couples.map(couple => couple.surname_in(side))).keys()
   agreeing = agreeing_with(wanted, profiles.surnames, women)
   of_marriage = parallel.map(profiles.couples, couple => {
-    surnames = agreeing.get(side.surname(couple)) else panic("it was wanted")
+    surnames = agreeing.get(couple.surname_in(side)) else panic("it was wanted")
     called(couple.bride_forename, surnames, names, profiles.forenames, women, forenames)
   })
 

@@ -28,10 +28,10 @@ test "a namesake has both names, and may be a woman" {
 }
 
 fn expect_plain_namesakes(profiles: Profiles, side: Side) {
-  people = side.people(profiles).map(brief => profiles.full(brief))
+  people = profiles.people(side).map(brief => profiles.full(brief))
   expected = profiles.couples.map(couple => {
     forename = profiles.forenames.get(couple.bride_forename)
-    surname = profiles.surnames.get(side.surname(couple))
+    surname = profiles.surnames.get(couple.surname_in(side))
     List.filled_by(people.size, at => u32(at)).filter(at => {
       people[at].sex != :male
         and score.agree(people[at].forename, forename)

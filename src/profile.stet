@@ -1,6 +1,6 @@
 // What is compared about each person, with each name weighed by how rare it is in the county.
 import parallel
-import ./census { Census, Person, Sex, max_age }
+import ./census { Census, Person, Sex, Side, max_age }
 import ./legibility { is_illegible }
 import ./register { Couple, Register }
 import ./role { Role }
@@ -196,6 +196,10 @@ pub fn Profiles.made_up(
   Profiles { forenames: names, surnames: names, birthplaces: names, earlier, later }
 }
 
+pub inline fn Profiles.people(self, side: Side) -> [Brief] {
+  if side == :earlier { @earlier } else { @later }
+}
+
 pub fn Profiles.full(self, brief: Brief) -> Profile {
   Profile {
     forename: @forenames.get(brief.forename),
@@ -228,8 +232,10 @@ pub fn Profiles.new(earlier: Census, later: Census, register: Register? = none) 
   claim every at, person in later.people { result.later[at].keeps_gaps(person, later) }
 
   fields = parallel.map(Field.all, field => names_in(field, earlier, later, register))
-  (earlier_briefs, later_briefs) =
-    parallel.both_complete(() => briefs_of(earlier, fields, 0), () => briefs_of(later, fields, 1))
+  (earlier_briefs, later_briefs) = parallel.both_complete(
+    () => briefs_of(earlier, fields, :earlier),
+    () => briefs_of(later, fields, :later),
+  )
 
   Profiles {
     forenames: fields[Int(Field.forename)].names,
@@ -252,13 +258,10 @@ fn couples_of(register: Register, fields: [FieldNames]) -> List<Couple> {
   })
 }
 
-// `side` is 0 for the earlier census, and 1 for the later.
-type Side = Int where 0 <= it <= 1
-
 fn briefs_of(people: Census, fields: [FieldNames], side: Side) -> List<Brief> {
   proved require fields.size == Field.all.size and every at, field in Field.all {
-    side < fields[at].by_spelling.size
-      and keep_illegible(fields[at].by_spelling[side], field.spellings(people))
+    Int(side) < fields[at].by_spelling.size
+      and keep_illegible(fields[at].by_spelling[Int(side)], field.spellings(people))
   }
 
   claim result.size == people.people.size
@@ -271,23 +274,29 @@ fn briefs_of(people: Census, fields: [FieldNames], side: Side) -> List<Brief> {
     )
   }
 
-  forenames = fields[Int(Field.forename)].by_spelling[side]
-  surnames = fields[Int(Field.surname)].by_spelling[side]
-  birthplaces = fields[Int(Field.birthplace)].by_spelling[side]
+  forenames = fields[Int(Field.forename)].by_spelling[Int(side)]
+  surnames = fields[Int(Field.surname)].by_spelling[Int(side)]
+  birthplaces = fields[Int(Field.birthplace)].by_spelling[Int(side)]
   parallel.map(people.people, person => {
-    names = (forenames[person.forename], surnames[person.surname], birthplaces[person.birthplace])
+    names = NameNumbers {
+      forename: forenames[person.forename],
+      surname: surnames[person.surname],
+      birthplace: birthplaces[person.birthplace],
+    }
+
     Brief(person, people.role(person), names, side)
   })
 }
 
-type FullName = (NameNumber, NameNumber, NameNumber)
+data NameNumbers { forename: NameNumber, surname: NameNumber, birthplace: NameNumber }
 
-inline fn Brief.new(person: Person, role: Role?, names: FullName, side: Side) -> Brief {
+inline fn Brief.new(person: Person, role: Role?, names: NameNumbers, side: Side) -> Brief {
+  now = if side == :earlier { max_age } else { max_age + years_apart }
   Brief {
-    forename: names.0,
-    surname: names.1,
-    birthplace: names.2,
-    year: if person.age is some(age) { Year(max_age + side * years_apart - age) } else { no_year },
+    forename: names.forename,
+    surname: names.surname,
+    birthplace: names.birthplace,
+    year: if person.age is some(age) { Year(now - age) } else { no_year },
     sex: sex_code(person.sex),
     bride: Bride.of(person.sex, role, side),
     is_in_family: role is some(known) and known.is_in_family,
@@ -301,7 +310,7 @@ pub proof fn a_blot_changes_only_its_own_field(
   profiles: Profiles,
   person: Person,
   role: Role?,
-  names: FullName,
+  names: NameNumbers,
   side: Side,
   other: Brief,
 ) {
@@ -310,7 +319,7 @@ pub proof fn a_blot_changes_only_its_own_field(
   spec sexless = Brief(Person { ..person, sex: none }, role, names, side)
   claim points_with(profiles, ageless, side, other)
     == points_with(profiles, whole, side, other) - score.of_years(whole.year, other.year)
-  claim if not (side == 0 and person.sex == :male and other.bride != :no) {
+  claim if not (side == :earlier and person.sex == :male and other.bride != :no) {
     points_with(profiles, sexless, side, other)
       == points_with(profiles, whole, side, other) - score.of_sexes(whole.sex, other.sex)
   }
@@ -322,7 +331,7 @@ pub proof fn a_blotted_relation_costs_nothing(
   profiles: Profiles,
   person: Person,
   role: Role,
-  names: FullName,
+  names: NameNumbers,
   side: Side,
   other: Brief,
 ) {
@@ -338,7 +347,7 @@ pub proof fn an_in_law_scores_as_a_blot_does(
   profiles: Profiles,
   person: Person,
   role: Role,
-  names: FullName,
+  names: NameNumbers,
   side: Side,
   other: Brief,
 ) {
@@ -349,7 +358,7 @@ pub proof fn an_in_law_scores_as_a_blot_does(
 }
 
 spec fn points_with(profiles: Profiles, ours: Brief, side: Side, other: Brief) -> Int {
-  if side == 0 {
+  if side == :earlier {
     score.of_pair(profiles, ours, other)
   } else {
     score.of_pair(profiles, other, ours)
@@ -358,10 +367,10 @@ spec fn points_with(profiles: Profiles, ours: Brief, side: Side, other: Brief) -
 
 // Someone whose sex is illegible may be a woman, so she isn't charged for a new surname either.
 inline fn Bride.of(sex: Sex?, role: Role?, side: Side) -> Bride {
-  if side == 0 and sex == :male { return :no }
+  if side == :earlier and sex == :male { return :no }
   known = role else return :unclear
   if known.is_in_law { return :unclear }
-  if known.is_wife == (side == 1) { :fits } else { :no }
+  if known.is_wife == (side == :later) { :fits } else { :no }
 }
 
 fn Field.spellings(self, people: Census) -> read Words {

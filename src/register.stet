@@ -1,10 +1,15 @@
 // The marriage register: who married whom between the two censuses.
-import ./census { Reference }
+import ./census { Reference, Side }
 import ./sheet { Headings, Sheet, unescaped }
 import ./words { Index, Words }
 
 // The names in one marriage, by their numbers.
 pub data Couple { groom_forename: u32, groom_surname: u32, bride_forename: u32, bride_surname: u32 }
+
+// A bride has her own surname in the earlier census, and the groom's in the later.
+pub inline fn Couple.surname_in(self, side: Side) -> u32 {
+  if side == :earlier { @bride_surname } else { @groom_surname }
+}
 
 // Both lists are in the order of the file. The couples' numbers are those of the register's words,
 // which are as they were transcribed.

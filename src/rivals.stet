@@ -34,9 +34,9 @@ pub fn Rivals.new(candidates: [Candidate]) -> Rivals {
 pub fn Rivals.refill(edit self, candidates: [Candidate]) {
   claim @describe(candidates)
 
-  refill_side(edit @by_earlier, candidates, :earlier)
-  refill_side(edit @by_later, candidates, :later)
-  refill_side(edit @by_marriage, candidates, :marriage)
+  refill_for(edit @by_earlier, candidates, :earlier)
+  refill_for(edit @by_later, candidates, :later)
+  refill_for(edit @by_marriage, candidates, :marriage)
 }
 
 // A pair is contested just when it has a close rival.
@@ -72,11 +72,12 @@ pub spec fn share_a_marriage(a: Candidate, b: Candidate) -> Bool {
   a.from_marriage > 0 and b.from_marriage > 0 and a.marriage == b.marriage
 }
 
-type Side = earlier | later | marriage
+// What two rivals have in common.
+type Stake = earlier | later | marriage
 
-inline fn Side.has(self, pair: Candidate) -> Bool { self != :marriage or pair.counts_marriage() }
+inline fn Stake.has(self, pair: Candidate) -> Bool { self != :marriage or pair.counts_marriage() }
 
-inline fn Side.holder(self, pair: Candidate) -> u32 {
+inline fn Stake.holder(self, pair: Candidate) -> u32 {
   match self {
     :earlier => pair.earlier
     :later => pair.later
@@ -84,39 +85,39 @@ inline fn Side.holder(self, pair: Candidate) -> u32 {
   }
 }
 
-inline fn Side.partner(self, pair: Candidate) -> u32 {
+inline fn Stake.partner(self, pair: Candidate) -> u32 {
   if self == :earlier { pair.later } else { pair.earlier }
 }
 
-inline fn refill_side(edit leads: List<Lead>, candidates: [Candidate], side: Side) {
+inline fn refill_for(edit leads: List<Lead>, candidates: [Candidate], stake: Stake) {
   claim every pair in candidates {
-    if side.has(pair) {
-      side.holder(pair) < leads.size
-        and leads[side.holder(pair)].counts(side.partner(pair), total(pair))
+    if stake.has(pair) {
+      stake.holder(pair) < leads.size
+        and leads[stake.holder(pair)].counts(stake.partner(pair), total(pair))
     }
   }
 
   claim every pair in candidates {
-    if side.has(pair) {
-      leads[side.holder(pair)].is_from(candidates, side, side.holder(pair))
+    if stake.has(pair) {
+      leads[stake.holder(pair)].is_from(candidates, stake, stake.holder(pair))
     }
   }
 
   for at, pair in candidates {
     invariant every done in candidates[..at] {
-      if side.has(done) {
-        side.holder(done) < leads.size and leads[side.holder(done)] == Lead {}
+      if stake.has(done) {
+        stake.holder(done) < leads.size and leads[stake.holder(done)] == Lead {}
       }
     }
 
-    if not side.has(pair) { continue }
-    if side.holder(pair) >= leads.size { leads.grow_to(Int(side.holder(pair)) + 4096, Lead {}) }
-    leads[side.holder(pair)] = Lead {}
+    if not stake.has(pair) { continue }
+    if stake.holder(pair) >= leads.size { leads.grow_to(Int(stake.holder(pair)) + 4096, Lead {}) }
+    leads[stake.holder(pair)] = Lead {}
   }
 
   for pair in candidates {
-    if side.has(pair) {
-      leads[side.holder(pair)].add(side.partner(pair), i16(pair.points()))
+    if stake.has(pair) {
+      leads[stake.holder(pair)].add(stake.partner(pair), i16(pair.points()))
     }
   }
 }
@@ -126,17 +127,17 @@ spec fn Lead.counts(self, partner: u32, points: Int) -> Bool {
 }
 
 // Each of its two scores is that of one of the holder's candidates.
-spec fn Lead.is_from(self, candidates: [Candidate], side: Side, holder: u32) -> Bool {
+spec fn Lead.is_from(self, candidates: [Candidate], stake: Stake, holder: u32) -> Bool {
   (@best == nobody or any pair in candidates {
-    side.has(pair)
-      and side.holder(pair) == holder
-      and side.partner(pair) == @partner
+    stake.has(pair)
+      and stake.holder(pair) == holder
+      and stake.partner(pair) == @partner
       and total(pair) == @best
   })
     and (@runner_up == nobody or any pair in candidates {
-      side.has(pair)
-        and side.holder(pair) == holder
-        and side.partner(pair) != @partner
+      stake.has(pair)
+        and stake.holder(pair) == holder
+        and stake.partner(pair) != @partner
         and total(pair) == @runner_up
     })
 }
