@@ -1,10 +1,11 @@
 // Follows brides through the marriage register. marriages.stet has the plain rules.
 import parallel
 import cpu/simd512
+import ./candidate { Candidate, MarriagePoints }
 import ./county { County }
 import ./grouping { Groups }
 import ./households { Households }
-import ./housemates { Candidate, MarriagePoints }
+import ./housemates
 import ./likeness { Ceilings, Class }
 import ./marriages { is_first, is_namesake }
 import ./namesakes { FullName }
@@ -94,7 +95,7 @@ pub inline fn Brides.with_marriage(self, households: Households, pair: Candidate
   proof marriages.best_is_first(households, pair.earlier, pair.later)
   prove most == 0 or (pair.own_points >= -6 and @has(pair.earlier, u32(right)))
   prove most > 0 or right == 0
-  if pair.earlier >= @name_of.size or pair.own_points < least_own_points { return best }
+  if pair.earlier >= @name_of.size or not pair.is_plausible() { return best }
   hers = @marriages_of[@name_of[pair.earlier]]
   for at, marriage in hers {
     invariant best
@@ -112,8 +113,6 @@ pub inline fn Brides.with_marriage(self, households: Households, pair: Candidate
 
   best
 }
-
-const least_own_points = -6
 
 spec fn is_unsupported(pair: Candidate, households: Households) -> Bool {
   housemates.has_plain_score(pair, households.county.profiles)

@@ -1,6 +1,6 @@
 // Chooses the links from among the candidates.
+import ./candidate { Candidate }
 import ./decisions { Decisions, stands }
-import ./housemates { Candidate }
 import ./links { Links }
 import ./rivals { Rivals, is_alone, is_close_rival, share_a_marriage, total }
 

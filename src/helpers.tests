@@ -1,8 +1,8 @@
 import random { Rng }
+import ./candidate { Candidate }
 import ./census { Census }
 import ./county { Allowance, County }
 import ./decisions { Decision, Decisions }
-import ./housemates { Candidate }
 import ./register { Register }
 
 pub const heading = "page,line,household,forename,surname,relation,sex,age,birthplace\n"

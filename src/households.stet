@@ -3,10 +3,10 @@
 // The rules are only for claims. housemates.stet works them out quickly, and is proved to follow
 // them. They use none of its helpers or constants, so that one slip can't change both.
 import parallel
+import ./candidate { Candidate }
 import ./circles { Circles, is_included }
 import ./county { County }
 import ./decisions { Decisions }
-import ./housemates { Candidate }
 import ./marriages
 import ./profile { Brief, illegible }
 import ./scan

@@ -6,6 +6,7 @@ import masks
 import parallel
 import cpu/simd512
 import ./brides { Brides }
+import ./candidate { Candidate, Support, least_plausible, max_support }
 import ./circles { Circles, max_circle_size }
 import ./county { County }
 import ./grouping { Groups }
@@ -18,36 +19,6 @@ import ./scan { Hit, Shortlist }
 import ./score
 
 part housemates/partners, housemates/listing, housemates/support
-
-const max_support = 40
-
-// Housemates can only add to a score. One who was born, died or left adds nothing.
-pub type Support = u8 where it <= max_support
-
-// Nor can a marriage take anything away.
-pub type MarriagePoints = u8 where it <= 54
-
-pub type FamilyPoints = i16 where -256 <= it <= 256
-
-// Two people who may be the same, by their positions in their censuses.
-pub data Candidate {
-  earlier: u32,
-  later: u32,
-  family_points: FamilyPoints,
-  own_points: i8,
-  support: Support = 0,
-  from_marriage: MarriagePoints = 0,
-  marriage: u32 = 0,  // its position in the register, if it has points
-}
-
-pub fn Candidate.pair_points(self) -> Int { Int(@own_points) + @family_points }
-pub fn Candidate.points(self) -> Int { @pair_points() + @support + @from_marriage }
-
-pub inline fn Candidate.counts_marriage(self) -> Bool { @from_marriage > 0 }
-
-// A shared surname, birthplace and household aren't enough for a link, or a second wife would be
-// taken for the first.
-pub fn Candidate.is_borne_out(self) -> Bool { @own_points > 0 }
 
 // Returns the pairs that come close to a link, once their housemates are counted, and those that
 // volunteers have confirmed.

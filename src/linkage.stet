@@ -1,11 +1,12 @@
 // Runs the stages of linking in turn.
 import parallel
+import ./candidate { Candidate }
 import ./choice { Taken, are_consistent, are_explained, convinces, is_clear }
 import ./circles { is_included }
 import ./county { County }
 import ./decisions { Decision, Decisions, stands }
 import ./households { Households }
-import ./housemates { Candidate, deserves, has_all, has_pair, has_plain_score, is_right }
+import ./housemates { deserves, has_all, has_pair, has_plain_score, is_right }
 import ./links { Links }
 import ./review { Case, is_asked }
 import ./rivals { is_alone, share_a_marriage, total }

@@ -1,9 +1,9 @@
 // Writes the results as CSV files, for volunteers to open in a spreadsheet.
 import csv { Writer }
+import ./candidate { Candidate }
 import ./census { Reference }
 import ./county { County, is_born_since }
 import ./decisions { Decisions }
-import ./housemates { Candidate }
 import ./linkage { Linkage, keep_the_rules }
 import ./pen { Cells, LibraryPen, Pen, Styled }
 import ./quick_score

@@ -1,8 +1,8 @@
 // Gathers the pairs that are still in doubt into cases for a volunteer.
 import graph { UnionFind }
+import ./candidate { Candidate }
 import ./choice { Taken }
 import ./decisions { Decisions }
-import ./housemates { Candidate }
 import ./links { Links }
 import ./rivals { Rivals }
 

@@ -1,7 +1,7 @@
 // Says quickly whether a pair has a close rival, by keeping the two best candidates of each person
 // and of each marriage.
+import ./candidate { Candidate }
 import ./county { rival_margin }
-import ./housemates { Candidate }
 
 // Far below any candidate's points.
 const nobody: i16 = -10_000

@@ -326,7 +326,7 @@ inline fn any_is_enough(households: Households, hers: [u32], earlier: u32, later
   claim if result { rivals.total(right) >= households.county.usual_points - 14 }
 
   pair = housemates.unsupported(households.county, earlier, later)
-  if pair.own_points < least_own_points { return false }
+  if not pair.is_plausible() { return false }
   needed = households.county.shortlist_points() - pair.points()
   for marriage in hers {
     if points(households, marriage, pair) >= needed { return true }

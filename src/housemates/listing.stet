@@ -107,7 +107,7 @@ type Member {
 
   // With fewer points for forename, birth year and sex, a pair can't be a candidate or lend
   // support.
-  least_own_points: i8,
+  points_to_matter: i8,
 }
 
 // The sum wraps only so that it needs no guards.
@@ -126,8 +126,8 @@ spec fn Comparison.is_member(self, member: Member) -> Bool {
     and member.by_vitals == points_by_vitals[vitals_code(brief)]
     and member.year == brief.year
     and member.confirmed_as == @households.decided.confirmed.later_of.get(member.position)
-    and member.least_own_points <= -6
-    and member.least_own_points + best_family_points(county.profiles, brief)
+    and member.points_to_matter <= -6
+    and member.points_to_matter + best_family_points(county.profiles, brief)
       <= county.link_points - 6
 }
 
@@ -149,7 +149,7 @@ inline fn Comparison.member(self, position: u32) -> Member {
     position,
     year: brief.year,
     confirmed_as: @households.decided.confirmed.later_of.get(position),
-    least_own_points: i8(min(least_plausible, least_for_candidate)),
+    points_to_matter: i8(min(least_plausible, least_for_candidate)),
   }
 }
 
@@ -181,7 +181,7 @@ spec fn matters(households: Households, a: u32, b: u32) -> Bool {
 spec fn Comparison.is_promising(self, member: Member, lane: Int) -> Bool {
   opaque
 
-  member.least_own_points <= member.ceiling(
+  member.points_to_matter <= member.ceiling(
     @columns.forename_classes.get(lane) else 0,
     @columns.years.get(lane) else 0,
     @columns.vitals.get(lane) else 0,
@@ -199,7 +199,7 @@ inline fn Comparison.promising(self, member: Member, first: Size) -> u16 {
   var ceiling = [i8(0); lanes]
   for k in 0..lanes { ceiling[k] = member.ceiling(classes[k], years[k], vitals[k]) }
 
-  masks.bitmask_x16(k => ceiling[k] >= member.least_own_points)
+  masks.bitmask_x16(k => ceiling[k] >= member.points_to_matter)
 }
 
 proof fn pairs_that_matter_are_promising(

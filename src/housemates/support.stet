@@ -1,11 +1,6 @@
 // Works out what housemates add to the pairs of two circles.
 part of housemates
 
-const least_plausible = -6
-
-// Returns false if a pair's own fields say that they're different people, whoever they live with.
-fn is_plausible(pair: Candidate) -> Bool { pair.own_points >= least_plausible }
-
 inline fn is_good(pair: Candidate) -> Bool { (pair.own_points >= 6) & (pair.pair_points() >= 10) }
 
 // A pair that a volunteer has confirmed vouches for its housemates at least as a typical match
@@ -118,7 +113,7 @@ inline fn supported(
 
   if pair.points() + most_support < needed { return none }
   if not decided.leave_open(pair.earlier, pair.later) { return none }
-  support = if is_plausible(pair) { support_for(households, pair, matches) } else { 0 }
+  support = if pair.is_plausible() { support_for(households, pair, matches) } else { 0 }
   if pair.points() + support >= needed { Candidate { ..pair, support } } else { none }
 }
 
