@@ -8,8 +8,9 @@ import ./households { Households }
 import ./housemates
 import ./likeness { Ceilings, Class }
 import ./marriages { is_first, is_namesake }
+import ./name_table { NameNumber }
 import ./namesakes { FullName }
-import ./profile { Brief, NameNumber, Profiles }
+import ./profile { Brief, Profiles }
 import ./quick_score
 import ./register { Couple }
 import ./rivals

@@ -8,7 +8,8 @@ import ./circles { Circles, is_included }
 import ./county { County }
 import ./decisions { Decisions }
 import ./marriages
-import ./profile { Brief, illegible }
+import ./name_table { illegible }
+import ./profile { Brief }
 import ./scan
 import ./score
 

@@ -13,7 +13,8 @@ import ./grouping { Groups }
 import ./households { Households, best_of, left_after_best, paired_off }
 import ./likeness { Ceilings, Class }
 import ./links { Links }
-import ./profile { Brief, Profiles, illegible, no_year, sexes }
+import ./name_table { illegible }
+import ./profile { Brief, Profiles, no_year, sexes }
 import ./quick_score
 import ./scan { Hit, Shortlist }
 import ./score

@@ -3,7 +3,8 @@ import /test/invented
 import ./census { Census, Person }
 import ./county { Allowance, is_born_since }
 import ./decisions { Decision, Decisions }
-import ./profile { Name, Profile }
+import ./name_table { Name }
+import ./profile { Profile }
 import ./register
 import ./spelling
 import ./helpers { county_of, decided }

@@ -5,7 +5,7 @@
 import masks
 import parallel
 import cpu/simd512
-import ./profile { Measures, NameNumber, Names, PairCount, Stem, stems_match }
+import ./name_table { Measures, NameNumber, Names, PairCount, Stem, stems_match }
 import ./score
 import ./spelling { Signature, Slot, slot_count, spare_slot }
 
@@ -495,7 +495,7 @@ inline fn Query.note(
 const batch_size = 64
 
 inline fn lane_points(common: u8, together: u8, has_stem: Bool, weight: u8, unlike: i8) -> i8 {
-  claim if 2 * common <= together <= 2 * spelling.max_pairs and weight <= profile.max_weight {
+  claim if 2 * common <= together <= 2 * spelling.max_pairs and weight <= name_table.max_weight {
     result == score.of_counts(common, together, has_stem, weight, unlike)
   }
 
@@ -524,7 +524,7 @@ const classes_for_several = 16
 // results, but these keep the ceilings low.
 pub fn classes(names: Names, common: [NameNumber]) -> List<Class> {
   claim result.size == names.count()
-  claim every name, class in result { (class == 0) == (name == profile.illegible) }
+  claim every name, class in result { (class == 0) == (name == name_table.illegible) }
 
   singles = common.filter(number => names.get(number)?.first is none)
   reserved = if singles.size < common.size { classes_for_several } else { 0 }
@@ -537,7 +537,7 @@ pub fn classes(names: Names, common: [NameNumber]) -> List<Class> {
     }
   })
 
-  class_of[profile.illegible] = 0
+  class_of[name_table.illegible] = 0
   class_of
 }
 

@@ -3,7 +3,8 @@
 // They're only for claims. brides.stet works them out quickly, and is proved to follow them.
 // Marriages are given by their positions in the register, and people by theirs in the censuses.
 import ./households { Households }
-import ./profile { NameNumber, Profiles }
+import ./name_table { NameNumber }
+import ./profile { Profiles }
 import ./register { Couple }
 import ./score { names_agree }
 

@@ -4,7 +4,8 @@ import cpu/simd512
 import ./census { Side }
 import ./grouping { Groups }
 import ./likeness { Probes }
-import ./profile { Brief, NameNumber, Names, Profiles, illegible }
+import ./name_table { NameNumber, Names, illegible }
+import ./profile { Brief, Profiles }
 import ./quick_score
 import ./register { Couple }
 import ./scan

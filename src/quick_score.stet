@@ -1,7 +1,8 @@
 // The parts of a pair's score, for people as they're stored. score.stet is the plain version.
 //
 // Whether two names are alike can't be predicted, so nothing here branches on it.
-import ./profile { Brief, NameNumber, Names, Profiles, both_fit, both_may_fit, illegible, no_year }
+import ./name_table { NameNumber, Names, illegible }
+import ./profile { Brief, Profiles, both_fit, both_may_fit, no_year }
 import ./score
 import ./spelling
 
@@ -68,7 +69,7 @@ pub inline fn agree(names: Names, a: NameNumber, b: NameNumber) -> Bool {
   (ours, theirs) = (names.measures[a], names.measures[b])
   common = Int(names.signatures[a].common(names.signatures[b]))
   is_close = 3 * common >= Int(ours.pair_count) + theirs.pair_count
-  (is_close | profile.stems_match(ours.stem, theirs.stem)) & (a != illegible) & (b != illegible)
+  (is_close | name_table.stems_match(ours.stem, theirs.stem)) & (a != illegible) & (b != illegible)
 }
 
 pub inline fn name_points(names: Names, a: NameNumber, b: NameNumber, unlike: i8) -> Int {
@@ -80,7 +81,7 @@ pub inline fn name_points(names: Names, a: NameNumber, b: NameNumber, unlike: i8
   together = Int(ours.pair_count) + theirs.pair_count
   step = steps.starts[together * pair_counts + common]
   prove step == weights * step_of(together, common)
-  least_step = weights * closest_drift * Int(profile.stems_match(ours.stem, theirs.stem))
+  least_step = weights * closest_drift * Int(name_table.stems_match(ours.stem, theirs.stem))
   points = points_by_step[max(Int(step), least_step) + min(ours.weight, theirs.weight)]
   if points < 0 { unlike } else { points }
 }

@@ -19,7 +19,8 @@ import ./census { Sex }
 import ./counting
 import ./grouping { Groups }
 import ./likeness { Ceilings, Class, Likeness, Probes, Row, lanes }
-import ./profile { Brief, NameNumber, Names, Profiles, both_fit, both_may_fit, illegible, no_year }
+import ./name_table { NameNumber, Names, illegible }
+import ./profile { Brief, Profiles, both_fit, both_may_fit, no_year }
 import ./quick_score
 import ./score
 
@@ -84,7 +85,7 @@ pub spec fn bound_birthplaces(ceilings: Ceilings, profiles: Profiles, later: [u3
 }
 
 pub spec fn is_ceiling(row: Row, class_of: [Class], name: NameNumber, points: Int) -> Bool {
-  name < class_of.size and points <= row[class_of[name]] <= profile.max_weight
+  name < class_of.size and points <= row[class_of[name]] <= name_table.max_weight
 }
 
 // Returns each pair of an earlier person and one of `later` that scores at least `floor`, once.

@@ -2,7 +2,8 @@ import random { Rng }
 import /test/invented
 import ./census
 import ./helpers { sample_1851, sample_1861 }
-import ./profile { Bride, Name, Weight, Year }
+import ./name_table { Name, Weight }
+import ./profile { Bride, Year }
 import ./spelling { Signature }
 
 fn plain_shortlist(profiles: Profiles, floor: Int) -> List<Hit> {

@@ -1,6 +1,7 @@
 // The score of one pair of entries, in points. It's the sum of a part for each field.
 import ./census { Sex }
-import ./profile { Brief, Name, NameNumber, Names, Profile, Profiles, Year, illegible }
+import ./name_table { Name, NameNumber, Names, illegible }
+import ./profile { Brief, Profile, Profiles, Year }
 import ./spelling { Overlap }
 
 // What it costs when a field is legible in both censuses, and quite different.
@@ -174,7 +175,7 @@ pub spec fn of_names(names: Names, a: NameNumber, b: NameNumber, unlike: i8) -> 
   opaque
 
   claim if a == illegible or b == illegible { result == 0 }
-  claim result == unlike or 0 <= result <= profile.max_weight
+  claim result == unlike or 0 <= result <= name_table.max_weight
   claim if a < names.count() { result == unlike or result <= names.measures[a].weight }
   claim if b < names.count() { result == unlike or result <= names.measures[b].weight }
 
@@ -202,7 +203,7 @@ pub proof fn names_by_counts(names: Names, a: NameNumber, b: NameNumber, unlike:
   claim of_names(names, a, b, unlike) == of_counts(
     common,
     ours.pair_count + theirs.pair_count,
-    profile.stems_match(ours.stem, theirs.stem),
+    name_table.stems_match(ours.stem, theirs.stem),
     min(ours.weight, theirs.weight),
     unlike,
   )

@@ -232,7 +232,7 @@ proof fn pairs_that_matter_are_promising(
 proof fn ceiling_is_enough(member: Member, a: Brief, b: Brief, class: Class) {
   require member.by_gap == if a.year == no_year { [i8(0); lanes] } else { score.points_by_gap }
   require member.by_vitals == points_by_vitals[vitals_code(a)], member.year == a.year
-  require score.unlike_forename <= member.by_class[class] <= profile.max_weight
+  require score.unlike_forename <= member.by_class[class] <= name_table.max_weight
 
   claim member.ceiling(class, b.year, vitals_code(b))
     == member.by_class[class] + score.of_years(a.year, b.year) + score.of_sexes(a.sex, b.sex)

@@ -7,9 +7,9 @@ spec fn is_best_first(alike: [Likeness]) -> Bool {
   }
 }
 
-const rank_count = profile.max_weight - score.unlike_forename + 1
+const rank_count = name_table.max_weight - score.unlike_forename + 1
 
-inline fn rank_of(each: Likeness) -> Int { profile.max_weight - Int(each.points) }
+inline fn rank_of(each: Likeness) -> Int { name_table.max_weight - Int(each.points) }
 
 // Sorts by counting, since there are few possible points.
 fn sort_best_first(alike: [Likeness], edit sorted: List<Likeness>) {
