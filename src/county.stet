@@ -1,6 +1,7 @@
 // Both censuses, any marriage register, and how much evidence a link needs among that many people.
 import ./census { Census, Person, Side }
 import ./profile { Profiles, years_apart }
+import ./rarity
 import ./register { Register }
 
 // A pair is a close rival of another unless it's at least this many points behind.
@@ -70,7 +71,7 @@ pub fn County.linkable(self) -> List<u32> {
 // A link has to overcome the odds against two people picked at random, with 4 to 1 to spare. Even
 // among a handful of people, an age and a sex aren't enough.
 fn link_points_among(population: Size) -> Int {
-  max(profile.points_for_odds(max(population, 1), 1) + 4, 14)
+  max(rarity.points_for_odds(max(population, 1), 1) + 4, 14)
 }
 
 // For someone in the later census. A year is allowed for a baby's age to have drifted.

@@ -2,12 +2,12 @@
 import parallel
 import ./census { Census, Person, Sex, Side, max_age }
 import ./legibility { is_illegible }
-import ./name_table { Name, NameNumber, Names, Weight, illegible, max_weight, min_weight }
+import ./name_table { Name, NameNumber, Names, illegible }
+import ./rarity { Field, FieldNames, keep_illegible }
 import ./register { Couple, Register }
 import ./role { Role }
 import ./score
-import ./words { Index, Words }
-import ./spelling { Signature, Signatures }
+import ./words { Words }
 
 pub const years_apart = 10
 
@@ -108,8 +108,6 @@ pub fn Profiles.full(self, brief: Brief) -> Profile {
   }
 }
 
-type Field = forename | surname | birthplace
-
 // What's illegible in someone's entry is illegible in their profile.
 spec fn Brief.keeps_gaps(self, person: Person, people: Census) -> Bool {
   (if is_gap(people.forenames, person.forename) { @forename == illegible })
@@ -128,7 +126,7 @@ pub fn Profiles.new(earlier: Census, later: Census, register: Register? = none) 
   claim every at, person in earlier.people { result.earlier[at].keeps_gaps(person, earlier) }
   claim every at, person in later.people { result.later[at].keeps_gaps(person, later) }
 
-  fields = parallel.map(Field.all, field => names_in(field, earlier, later, register))
+  fields = parallel.map(Field.all, field => rarity.names_in(field, earlier, later, register))
   (earlier_briefs, later_briefs) = parallel.both_complete(
     () => briefs_of(earlier, fields, :earlier),
     () => briefs_of(later, fields, :later),
@@ -157,8 +155,7 @@ fn couples_of(register: Register, fields: [FieldNames]) -> List<Couple> {
 
 fn briefs_of(people: Census, fields: [FieldNames], side: Side) -> List<Brief> {
   proved require fields.size == Field.all.size and every at, field in Field.all {
-    Int(side) < fields[at].by_spelling.size
-      and keep_illegible(fields[at].by_spelling[Int(side)], field.spellings(people))
+    keep_illegible(fields[at].in_census(side), field.spellings(people))
   }
 
   claim result.size == people.people.size
@@ -171,9 +168,9 @@ fn briefs_of(people: Census, fields: [FieldNames], side: Side) -> List<Brief> {
     )
   }
 
-  forenames = fields[Int(Field.forename)].by_spelling[Int(side)]
-  surnames = fields[Int(Field.surname)].by_spelling[Int(side)]
-  birthplaces = fields[Int(Field.birthplace)].by_spelling[Int(side)]
+  forenames = fields[Int(Field.forename)].in_census(side)
+  surnames = fields[Int(Field.surname)].in_census(side)
+  birthplaces = fields[Int(Field.birthplace)].in_census(side)
   parallel.map(people.people, person => {
     names = NameNumbers {
       forename: forenames[person.forename],
@@ -268,148 +265,4 @@ inline fn Bride.of(sex: Sex?, role: Role?, side: Side) -> Bride {
   known = role else return :unclear
   if known.is_in_law { return :unclear }
   if known.is_wife == (side == :later) { :fits } else { :no }
-}
-
-fn Field.spellings(self, people: Census) -> read Words {
-  match self {
-    :forename => people.forenames
-    :surname => people.surnames
-    :birthplace => people.birthplaces
-  }
-}
-
-inline fn Field.of(self, person: Person) -> u32 {
-  match self {
-    :forename => person.forename
-    :surname => person.surname
-    :birthplace => person.birthplace
-  }
-}
-
-// The distinct names in one field, and for each census and the register, the number of each of its
-// spellings.
-type FieldNames { names: Names, by_spelling: List<List<NameNumber>>, in_register: List<NameNumber> }
-  claim every numbers in @by_spelling {
-    every number in numbers { number < @names.count() }
-  }
-
-// Each illegible spelling has the illegible name's number.
-spec fn keep_illegible(numbers: [NameNumber], spellings: Words) -> Bool {
-  numbers.size == spellings.count() and every at, number in numbers {
-    if is_illegible(spellings.at(at)) { number == illegible }
-  }
-}
-
-fn names_in(field: Field, earlier: Census, later: Census, register: Register?) -> FieldNames {
-  claim result.by_spelling.size == 2
-  claim keep_illegible(result.by_spelling[0], field.spellings(earlier))
-  claim keep_illegible(result.by_spelling[1], field.spellings(later))
-
-  // No legible name has an empty key, so that stands for the illegible one.
-  var keys = Index(), counts = List<Int>()
-  _ = keys.number("")
-  earlier_keys = count_keys(field, earlier, edit keys, edit counts)
-  later_keys = count_keys(field, later, edit keys, edit counts)
-
-  // The register's names aren't counted.
-  register_keys = match (register, field) {
-    (some(given), :forename) => number_keys(field, given.forenames, edit keys)
-    (some(given), :surname) => number_keys(field, given.surnames, edit keys)
-    else => List<u32>()
-  }
-
-  counts.grow_to(keys.words.count(), 0)
-  signatures = parallel.filled_by(counts.size, key => {
-    if key == illegible { none } else { some(Signatures(keys.words.at(key))) }
-  })
-
-  // Keys that have the same signatures, as smith and smyth do, are one name. Rarity only goes by
-  // the whole, so Mary Ann and Maryann are counted together.
-  var numbers = Map<Signatures?, NameNumber>(), name_of_key = List<NameNumber>()
-  var bearers = Map<Signature, Int>()
-  for at, signature in signatures {
-    invariant every _, number in numbers { number < numbers.size }
-    invariant every number in name_of_key { number < numbers.size }
-    invariant if at == 0 { numbers.is_empty() } else { name_of_key[0] == illegible }
-
-    next = u32(numbers.size)
-    name = copy numbers.get_or_insert(signature, next)
-    name_of_key.push(name)
-    if signature is some(legible) { bearers.get_or_insert(legible.whole, 0) += counts[at] }
-  }
-
-  // An illegible name could be any, so it says nothing about how rare the others are.
-  population = Size(earlier.people.size + later.people.size - counts[illegible])
-  names = numbers.map((signature, _) => {
-    signature.map(legible => Name {
-      signature: legible.whole,
-      weight: weight_of(bearers.get(legible.whole) else panic("it was counted"), population),
-      first: legible.first,
-    })
-  })
-
-  FieldNames {
-    names: Names(names),
-    by_spelling: [
-      earlier_keys.map(key => name_of_key[key]),
-      later_keys.map(key => name_of_key[key]),
-    ],
-    in_register: register_keys.map(key => name_of_key[key]),
-  }
-}
-
-// Returns the number of each spelling's key, and adds the people who have it to its count.
-fn count_keys(field: Field, people: Census, edit keys: Index, edit counts: List<Int>) -> List<u32> {
-  claim keep_illegible(result, field.spellings(people))
-
-  numbers = number_keys(field, field.spellings(people), edit keys)
-  counts.grow_to(keys.words.count(), 0)
-  for person in people.people { counts[numbers[field.of(person)]] += 1 }
-  numbers
-}
-
-fn number_keys(field: Field, spellings: Words, edit keys: Index) -> List<u32> {
-  claim keep_illegible(result, spellings)
-
-  spelling_keys = parallel.filled_by(spellings.count(), at => field.key(spellings.at(at)))
-  var numbers = List<u32>()
-  for at, key in spelling_keys {
-    invariant numbers.size == at
-
-    numbers.push(if key is some(legible) { keys.number(legible) } else { illegible })
-  }
-
-  numbers
-}
-
-fn Field.key(self, name: Str) -> Text? {
-  claim if is_illegible(name) { result is none }
-
-  if self == :forename { spelling.forename_key(name) } else { spelling.key(name) }
-}
-
-// Returns the weight of a name that `count` of `population` people have. Only the register can have
-// one that nobody does.
-fn weight_of(count: Int, population: Size) -> Weight {
-  require 0 <= count <= population
-
-  if count == 0 { return max_weight }
-  Weight(points_for_odds(population, count).clamp(min_weight, max_weight))
-}
-
-pub proof fn rarer_names_weigh_no_less(rare: Int, common: Int, population: Size) {
-  require 0 <= rare <= common <= population, population * population <= Int.max_value()
-
-  claim weight_of(rare, population) >= weight_of(common, population)
-
-  // The squared counts are in order, and so the odds are too.
-  mul_monotonic(rare, common, rare)
-}
-
-// Evidence is counted in points, and two points double the odds that two entries are one person.
-// Returns the points for odds of `many` to `few`, rounded down.
-pub fn points_for_odds(many: Size, few: Size) -> Int {
-  require 1 <= few <= many
-
-  (many * many / (few * few)).bit_width() - 1
 }

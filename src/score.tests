@@ -2,6 +2,7 @@ import random
 import ./helpers { census_of }
 import ./profile { Profiles }
 import ./quick_score
+import ./rarity
 import ./spelling { Signature }
 
 fn named(key: Str) -> Name { Name { signature: Signature(key), weight: 20 } }
@@ -153,7 +154,7 @@ test "a forename scores as a whole, or as the closest drift if it only has names
       if not both[0].is_empty() {
         (short, long) = (Signature(both[0].join("")), Signature(both[1].join("")))
         bearers = max(wholes.count(each => each == short), wholes.count(each => each == long))
-        weight = max(profile.points_for_odds(wholes.size, bearers), 2)
+        weight = max(rarity.points_for_odds(wholes.size, bearers), 2)
         expected = likeness_points(short.overlap(long), weight, unlike_forename)
         if both[0].size == 1 and both[1].size > 1 and Signature(both[1][0]) == short {
           expected = max(expected, weight - weight / 4)
