@@ -1,8 +1,9 @@
 // The parts of a pair's score, for people as they're stored. score.stet is the plain version.
 //
 // Whether two names are alike can't be predicted, so nothing here branches on it.
+import ./bride_rule { both_fit, both_may_fit }
 import ./name_table { NameNumber, Names, illegible }
-import ./profile { Brief, Profiles, both_fit, both_may_fit, no_year }
+import ./profile { Brief, Profiles, no_year }
 import ./score
 import ./spelling
 

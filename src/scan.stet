@@ -15,12 +15,13 @@
 import masks
 import parallel
 import cpu/simd512
+import ./bride_rule { both_fit, both_may_fit }
 import ./census { Sex }
 import ./counting
 import ./grouping { Groups }
 import ./likeness { Ceilings, Class, Likeness, Probes, Row, lanes }
 import ./name_table { NameNumber, Names, illegible }
-import ./profile { Brief, Profiles, both_fit, both_may_fit, no_year }
+import ./profile { Brief, Profiles, no_year }
 import ./quick_score
 import ./score
 

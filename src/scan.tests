@@ -1,9 +1,10 @@
 import random { Rng }
 import /test/invented
+import ./bride_rule { Bride }
 import ./census
 import ./helpers { sample_1851, sample_1861 }
 import ./name_table { Name, Weight }
-import ./profile { Bride, Year }
+import ./profile { Year }
 import ./spelling { Signature }
 
 fn plain_shortlist(profiles: Profiles, floor: Int) -> List<Hit> {
