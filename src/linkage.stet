@@ -305,7 +305,7 @@ fn settle(county: County, candidates: [Candidate], decided: Decisions) -> Linkag
     },
     () => parallel.both_complete(
       () => with_scores(county, chosen, candidates),
-      () => splits.find(county, chosen),
+      () => splits.find(county, chosen, candidates),
     ),
   )
 

@@ -6,10 +6,7 @@ import ./county { County, is_born_since }
 import ./decisions { Decisions }
 import ./linkage { Linkage, keep_the_rules }
 import ./pen { Cells, LibraryPen, Pen, Styled }
-import ./quick_score
 import ./review { Question }
-import ./score
-import ./splits { Move }
 
 // The links and the review start with an empty column, for a volunteer's decision. The splits have
 // a row for each member of a household that split, grouped by where they went.
@@ -129,9 +126,7 @@ fn Report.write_rows(self, output: Output, start: Size, end: Size, edit out: Pen
   for row in start..end {
     if row + 12 < end {
       @later.prefetch(@county.later.people[@people_in(output, row + 4).1])
-      ahead = @people_in(output, row + 12).1
-      @county.later.people.prefetch(ahead)
-      if output == :splits { @county.profiles.later.prefetch(ahead) }
+      @county.later.people.prefetch(@people_in(output, row + 12).1)
     }
 
     (earlier, later) = @people_in(output, row)
@@ -162,7 +157,7 @@ fn Report.write_row<T: Cells>(self, output: Output, row: Size, edit out: T) {
       out.number(move.split)
       out.number(move.branch)
       @write_people(move.earlier, move.later, edit out)
-      out.text(if @counts_marriage(move) or has_married(@county, move) { "married" } else { "" })
+      out.text(if move.has_married { "married" } else { "" })
     }
     :review => {
       (case, question) = @questions[row]
@@ -197,21 +192,6 @@ inline fn Report.write_marriage<T: Cells>(self, pair: Candidate, edit out: T) {
 fn Report.write_people<T: Cells>(self, earlier: Size, later: Size, edit out: T) {
   out.person(@earlier, @county.earlier.people[earlier])
   out.person(@later, @county.later.people[later])
-}
-
-fn Report.counts_marriage(self, move: Move) -> Bool {
-  links = @linkage.linked[..]
-  @has_register()
-    and links[links.partition_point(link => link.earlier < move.earlier)].counts_marriage()
-}
-
-fn has_married(county: County, move: Move) -> Bool {
-  (before, after) = (county.earlier.people[move.earlier], county.later.people[move.later])
-  (earlier, later) = (county.profiles.earlier[move.earlier], county.profiles.later[move.later])
-  before.sex != :male
-    and county.earlier.role(before)?.is_wife == false
-    and county.later.role(after)?.is_wife == true
-    and quick_score.surname_as_written(county.profiles, earlier, later) == score.unlike_surname
 }
 
 pub fn summary(county: County, linkage: Linkage, decided: Decisions) -> Text {

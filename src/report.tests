@@ -4,6 +4,7 @@ import ./helpers { any_cell, any_entry, heading }
 import ./links { Links }
 import ./register
 import ./review { Doubt }
+import ./splits { Move }
 
 fn written(results: Report, output: Output, batch_size: Size) -> Text {
   var bytes = List<u8>()
@@ -81,6 +82,7 @@ test "every row is as the csv library would write it" (
       branch: 1,
       earlier: pair.earlier,
       later: pair.later,
+      has_married: rng.chance(0.5),
     }),
   }
 
@@ -89,25 +91,4 @@ test "every row is as the csv library would write it" (
   for output in Output.all {
     expect written(results, output, 1 + batch_size % 8) == plainly_written(results, output)
   }
-}
-
-fn is_noted_as_married(before: Str, after: Str) -> Bool {
-  both = helpers.county_of(["1,Ann,{before},Daur,F,15,Wick"], ["1,Ann,{after},Wife,F,25,Wick"])
-  has_married(both, Move { split: 1, branch: 1, earlier: 0, later: 0 })
-}
-
-test "a new surname shows a marriage, and a slip or a blot in the old one doesn't" {
-  (at, slip) = (each(0..9), each("", "e", "r", "?"))
-  surname = "Pennifold"
-  copied = "{surname[..at]}{slip}{surname[at + 1..]}"
-  expect not is_noted_as_married(surname, copied) and not is_noted_as_married(copied, surname)
-  expect is_noted_as_married(copied, "Thackray") == (slip != "?")
-}
-
-test "an in-law isn't a wife for the note of a marriage, though she may become one" {
-  relations: [Str] = ["Daur", "Daughter in law", "Sister-in-law", "Wife", "?"]
-  (before, after, sex) = (each(relations), each(relations), each("F", "M", "?"))
-  both = helpers.county_of(["1,Ann,Lee,{before},{sex},15,Wick"], ["1,Ann,Moss,{after},F,25,Wick"])
-  expect has_married(both, Move { split: 1, branch: 1, earlier: 0, later: 0 })
-    == (sex != "M" and before is not "Wife" | "?" and after == "Wife")
 }
