@@ -26,11 +26,11 @@ inline fn line_cell(sheet: Sheet, side: Side) -> Str {
 
 const entry_columns: [Str] = ["earlier_entry", "later_entry"]
 
-const usual_piece_size = 384 << 10
+pub const usual_piece_size = 384 << 10
 
 // Returns whatever `read_row` finds in each row, with its line. The file is read in pieces of about
 // `piece_size` bytes, side by side.
-fn read_rows<T: Copy + Owned>(
+pub fn read_rows<T: Copy + Owned>(
   text: Str,
   optional: [Str],
   piece_size: Size,
@@ -88,26 +88,6 @@ fn change_in(sheet: Sheet, side: Side, county: County) -> Text? {
   now = pen.entry_of(people, people.people[position])
   if now == shown { return none }
   "the {side}_entry is \"{shown}\", but {place_in(sheet, side)} is now \"{now}\""
-}
-
-// A row whose status is `confirmed`. Either person is none if they're no longer in their census.
-pub data ConfirmedRow { earlier: Size?, later: Size?, pair: Text, file_line: Int }
-
-// Returns the rows that confirm a link that none of these decisions repeats or contradicts.
-pub fn forgotten_rows(text: Str, county: County, given: Decisions) -> List<ConfirmedRow> {
-  rows = read_rows(text, ["status"], usual_piece_size, sheet => {
-    if not sheet.optional_cell(0).equals_no_case_ascii("confirmed") { return none }
-    (earlier, later) = (find_person(sheet, :earlier, county), find_person(sheet, :later, county))
-    if given.settle(earlier, later) { return none }
-    some((earlier, later, "earlier {place_in(sheet, :earlier)} as later {place_in(sheet, :later)}"))
-  })
-
-  rows.map(((file_line, (earlier, later, pair))) => ConfirmedRow {
-    earlier,
-    later,
-    pair,
-    file_line,
-  })
 }
 
 // Adds the decisions in a file to those that are already made.
@@ -169,7 +149,7 @@ fn is_left_out(sheet: Sheet, side: Side) -> Bool {
 }
 
 // Returns none if the census has nobody at that side's page and line.
-fn find_person(sheet: Sheet, side: Side, county: County) -> Size? {
+pub fn find_person(sheet: Sheet, side: Side, county: County) -> Size? {
   people = county.census(side)
   (page, line) = (page_cell(sheet, side), line_cell(sheet, side))
 
@@ -183,7 +163,7 @@ fn find_person(sheet: Sheet, side: Side, county: County) -> Size? {
   people.find(Reference { page: as_meant(page), line: try line.parse_digits(10) })
 }
 
-fn place_in(sheet: Sheet, side: Side) -> Text {
+pub fn place_in(sheet: Sheet, side: Side) -> Text {
   "page {as_meant(page_cell(sheet, side))} line {unescaped(line_cell(sheet, side))}"
 }
 

@@ -102,21 +102,6 @@ pub inline fn Decisions.leave_open(self, earlier: Size, later: Size) -> Bool {
   @confirmed.are_free(earlier, later) and not (may_be_ruled_out and @rule_out(earlier, later))
 }
 
-// Returns true if a decision repeats or contradicts a `same` that was once made of these two.
-// Either is none if they're no longer in their census.
-pub fn Decisions.settle(self, earlier: Size?, later: Size?) -> Bool {
-  claim if (earlier, later) is (some(a), some(b)) {
-    result == any decision in @made { decision == :same(a, b) or contradict(decision, :same(a, b)) }
-  }
-
-  match (earlier, later) {
-    (some(a), some(b)) => not @leave_open(a, b)
-    (some(a), none) => @confirmed.later_of.has(a) or @made.has(:not_in_later(a))
-    (none, some(b)) => @confirmed.earlier_of.has(b) or @made.has(:not_in_earlier(b))
-    (none, none) => false
-  }
-}
-
 pub fn Decisions.rule_out(self, earlier: Size, later: Size) -> Bool {
   @made.has(:different(earlier, later))
     or @made.has(:not_in_later(earlier))

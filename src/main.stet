@@ -1,11 +1,13 @@
+// Reads the command line and the files, runs the linking, and says what happened.
 import cli
 import cores
 import io
 import system
 import ./census { Census }
 import ./county { Allowance, County }
-import ./decision_file { ConfirmedRow }
+import ./decision_file
 import ./decisions { Decisions }
+import ./forgotten { Forgotten }
 import ./linkage
 import ./register { Register }
 import ./report { Report }
@@ -58,43 +60,28 @@ fn read_county(earlier: Path, later: Path, marriages: Path?, allowance: Allowanc
   County(censuses.remove(0), second, marriages.map(path => read_register(path)), allowance)
 }
 
-fn read_decisions(files: [cli.File], county: County) -> Decisions {
-  var decided = Decisions(), waiting = List<(Path, ConfirmedRow)>()
-  for file in files {
-    text = read_text(file.path())
-    changes = decision_file.changed_entries(text, county) catch e {
-      fail mistake_in(file.path(), e)
-    }
-
-    if not changes.is_empty() {
-      fail Failure.changed_entries(changes.map(change => located(file.path(), change)))
-    }
-
-    decision_file.add_all(edit decided, decision_file.parse(text, county)) catch e {
-      fail mistake_in(file.path(), e)
-    }
-
-    rows = decision_file.forgotten_rows(text, county, decided) catch e {
-      fail mistake_in(file.path(), e)
-    }
-
-    waiting.append(rows.map(row => (file.path(), row)))
+fn check_entries(path: Path, text: Str, county: County) {
+  changes = decision_file.changed_entries(text, county) catch e { fail mistake_in(path, e) }
+  if not changes.is_empty() {
+    fail Failure.changed_entries(changes.map(change => located(path, change)))
   }
-
-  // The decision behind a confirmed row may be in a later file.
-  for (path, row) in waiting {
-    if not decided.settle(row.earlier, row.later) {
-      message = "this {confirms(row.pair, to_delete: "that row")}"
-      fail mistake_in(path, Mistake { file_line: row.file_line, message })
-    }
-  }
-
-  decided
 }
 
-fn confirms(pair: Str, to_delete: Str) -> Text {
-  "confirms {pair}, and no decision repeats or contradicts that: "
-    + "pass the missing file with --decisions, or delete {to_delete} to withdraw the decision"
+fn read_decisions(files: [cli.File], county: County) -> Decisions {
+  var decided = Decisions(), watch = forgotten.Watch()
+  for file in files {
+    (path, text) = (file.path(), read_text(file.path()))
+    check_entries(path, text, county)
+    {
+      decision_file.add_all(edit decided, decision_file.parse(text, county))
+      watch.add_file(path, text, county, decided)
+    } catch e {
+      fail mistake_in(path, e)
+    }
+  }
+
+  if watch.first_forgotten(decided) is some(link) { fail Failure.bad_input(link.message()) }
+  decided
 }
 
 fn refused(folder: Path, refusal: Refusal) -> Failure {
@@ -103,7 +90,7 @@ fn refused(folder: Path, refusal: Refusal) -> Failure {
     :has_decisions(name) => :bad_input(
       "{folder}/{name} may have decisions in it: rename it, and pass it with --decisions"
     )
-    :confirms(pair) => :bad_input("{folder}/links.csv {confirms(pair, to_delete: "links.csv")}")
+    :forgets(row) => :bad_input(Forgotten.in_old_links(folder, row).message())
   }
 }
 

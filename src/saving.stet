@@ -1,12 +1,13 @@
 // Saves the results without losing anything that a volunteer has written.
 import cores
 import io
-import ./report { Output, Report }
+import ./forgotten { ConfirmedRow }
 import ./county { County }
 import ./decision_file
 import ./decisions { Decisions }
+import ./report { Output, Report }
 
-pub type Refusal = is_input(name: Text) | has_decisions(name: Text) | confirms(pair: Text)
+pub type Refusal = is_input(name: Text) | has_decisions(name: Text) | forgets(ConfirmedRow)
 
 // Each file is replaced whole. None is replaced if one is an input, may hold a decision that isn't
 // among those that were given, or confirms a link that they say nothing of.
@@ -41,8 +42,8 @@ fn reason_to_keep(contents: [u8], output: Output, county: County, given: Decisio
   if not entries.all(entry => given.made.has(entry.decision)) { return has_decisions }
   if output != :links { return none }
 
-  forgotten = decision_file.forgotten_rows(text, county, given) catch _ { return has_decisions }
-  Refusal.confirms((try forgotten.first()).pair)
+  rows = forgotten.rows_in(text, county, given) catch _ { return has_decisions }
+  Refusal.forgets(try rows.first())
 }
 
 // A quicker way to find that a long file of results is safe, which never holds it all. It cuts the
