@@ -6,6 +6,7 @@ import ./county { County }
 import ./grouping { Groups }
 import ./households { Households }
 import ./housemates
+import ./lead { Lead }
 import ./likeness { Ceilings, Class }
 import ./marriages { is_first, is_namesake }
 import ./name_table { NameNumber }
@@ -14,7 +15,7 @@ import ./profile { Brief, Profiles }
 import ./quick_score
 import ./register { Couple }
 import ./rivals
-import ./scan { Hit }
+import ./scan
 import ./score
 
 part brides/wives, brides/leads

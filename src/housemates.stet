@@ -11,12 +11,12 @@ import ./circles { Circles, max_circle_size }
 import ./county { County }
 import ./grouping { Groups }
 import ./households { Households, best_of, left_after_best, paired_off }
+import ./lead { Lead }
 import ./likeness { Ceilings, Class }
-import ./links { Links }
 import ./name_table { illegible }
 import ./profile { Brief, Profiles, no_year, sexes }
 import ./quick_score
-import ./scan { Hit, Shortlist }
+import ./scan { Shortlist }
 import ./score
 
 part housemates/partners, housemates/listing, housemates/support
@@ -35,8 +35,8 @@ pub fn candidates(households: Households) -> List<Candidate> {
   )
 
   Shortlist { hits, forenames, birthplaces } = take shortlist
-  var leads = hits
-  leads.push(confirmed_leads(households.decided.confirmed))
+  var leads = lead.from_hits(hits)
+  leads.push(lead.from_links(households.decided.confirmed))
   leads.append(brides.leads(households, birthplaces))
 
   var found = compare(households, brides, leads, forenames)
@@ -86,38 +86,21 @@ pub spec fn has_all(households: Households, found: [Candidate]) -> Bool {
   }
 }
 
-spec fn has_leads(households: Households, leads: [List<Hit>]) -> Bool {
+spec fn has_leads(households: Households, leads: [List<Lead>]) -> Bool {
   every a: u32 {
     every b: u32 {
       if households.later.number(b) >= 0 and households.is_lead(a, b) {
-        scan.any_lists(leads, a, b)
+        lead.any_lists(leads, a, b)
       }
     }
   }
-}
-
-fn confirmed_leads(confirmed: Links) -> List<Hit> {
-  claim every a: u32 {
-    every b: u32 {
-      if confirmed.has(a, b) { scan.lists(result, a, b) }
-    }
-  }
-
-  var leads = List<Hit>()
-  for earlier in 0..confirmed.later_of.bound() {
-    if confirmed.later_of.get(earlier) is some(later) {
-      leads.push(Hit { earlier: u32(earlier), later: u32(later), points: 0 })
-    }
-  }
-
-  leads
 }
 
 // Compares each two circles that a lead brings together.
 fn compare(
   households: Households,
   brides: Brides,
-  take leads: List<List<Hit>>,
+  take leads: List<List<Lead>>,
   forenames: Ceilings,
 ) -> List<Candidate> {
   proved require are_bounded(households, forenames) and has_leads(households, leads)
@@ -128,17 +111,13 @@ fn compare(
 
   circle_count = households.earlier.groups.count()
   bits = BatchBits((circle_count / most_batches).bit_width())
-  leads.parallel_each((at, edit list) => {
-    invariant every left in at..leads.size { leads[left] == (old leads)[left] }
-
-    to_circles(households, edit list, bits)
-  })
-
+  meetings = all_meetings(households, leads, bits)
   columns =
     Columns(households.later.groups.everyone(), households.county.profiles, forenames.class_of)
   comparison = Comparison { households, brides, columns, forenames }
   batch_count = batch_of(u32(circle_count), bits) + 1
-  batches = parallel.filled_by(batch_count, batch => comparison.compare_batch(batch, bits, leads))
+  batches =
+    parallel.filled_by(batch_count, batch => comparison.compare_batch(batch, bits, meetings))
   found = batches.flatten()
   prove every batch in batches {
     every candidate in batch { found.has(candidate) }
@@ -149,7 +128,7 @@ fn compare(
       if households.are_compared(a, b) and deserves(households, a, b) { has_pair(found, a, b) }
     }
   } by {
-    compared_circles_have_a_lead(households, old leads, leads, bits, a, b)
+    compared_circles_meet(households, old leads, meetings, bits, a, b)
     spec batch = batch_of(u32(households.earlier.number(a)), bits)
     prove batch < batch_count and has_pair(batches[batch], a, b)
   }
@@ -157,33 +136,32 @@ fn compare(
   found
 }
 
-// Some sorted list has a lead between the circles of these two people.
-spec fn are_led(
+// Some sorted list has the meeting of these two people's circles.
+spec fn do_meet(
   households: Households,
-  leads: [List<Hit>],
+  meetings: [List<Meeting>],
   bits: BatchBits,
   a: u32,
   b: u32,
 ) -> Bool {
-  any list in leads {
-    are_in_batches(list, bits) and any lead in list {
-      lead.earlier == households.earlier.number(a) and lead.later == households.later.number(b)
-    }
+  any list in meetings {
+    are_in_batches(list, bits)
+      and has_meeting(list, households.earlier.number(a), households.later.number(b))
   }
 }
 
-proof fn compared_circles_have_a_lead(
+proof fn compared_circles_meet(
   households: Households,
-  leads: [List<Hit>],
-  circles: [List<Hit>],
+  leads: [List<Lead>],
+  meetings: [List<Meeting>],
   bits: BatchBits,
   a: u32,
   b: u32,
 ) {
-  require has_leads(households, leads), households.are_compared(a, b), circles.size == leads.size
-  require every at, list in leads { are_circles_of(households, circles[at], list, bits) }
+  require has_leads(households, leads), households.are_compared(a, b), meetings.size == leads.size
+  require every at, list in leads { are_meetings_of(households, meetings[at], list, bits) }
 
-  claim are_led(households, circles, bits, a, b)
+  claim do_meet(households, meetings, bits, a, b)
   claim 0 <= households.earlier.number(a) < households.earlier.groups.count()
 
   households.earlier.has_its_members(u32(households.earlier.number(a)), a)
@@ -200,12 +178,12 @@ simd fn Comparison.compare_batch(
   self,
   batch: Size,
   bits: BatchBits,
-  leads: [List<Hit>],
+  meetings: [List<Meeting>],
 ) -> List<Candidate> {
   claim every candidate in result { is_right(@households, candidate) }
   claim every a: u32 {
     every b: u32 {
-      if are_led(@households, leads, bits, a, b)
+      if do_meet(@households, meetings, bits, a, b)
           and batch_of(u32(@households.earlier.number(a)), bits) == batch
           and deserves(@households, a, b) {
         has_pair(result, a, b)
@@ -214,7 +192,7 @@ simd fn Comparison.compare_batch(
   }
 
   simd512.enable()
-  partners = partners_in(batch, bits, leads, @households.later)
+  partners = partners_in(batch, bits, meetings, @households.later)
   var listed = @list_pairs(partners)
   listed.score(@households, @brides, partners)
   listed.candidates(@households, partners)

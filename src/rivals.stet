@@ -8,21 +8,21 @@ const nobody: i16 = -10_000
 
 // One person's best candidate is with `partner`. `runner_up` is the best with anyone else. A
 // marriage's partners are earlier people, since two pairs of one such person are rivals anyway.
-data Lead { partner: u32 = 0, best: i16 = nobody, runner_up: i16 = nobody }
+data TopTwo { partner: u32 = 0, best: i16 = nobody, runner_up: i16 = nobody }
 
-inline fn Lead.best_without(self, partner: u32) -> Int {
+inline fn TopTwo.best_without(self, partner: u32) -> Int {
   if partner == @partner { @runner_up } else { @best }
 }
 
-inline fn Lead.add(edit self, partner: u32, points: i16) {
+inline fn TopTwo.add(edit self, partner: u32, points: i16) {
   if points > @best {
-    self = Lead { partner, best: points, runner_up: i16(@best_without(partner)) }
+    self = TopTwo { partner, best: points, runner_up: i16(@best_without(partner)) }
   } else if partner != @partner {
     @runner_up = max(@runner_up, points)
   }
 }
 
-pub type Rivals { by_earlier: List<Lead>, by_later: List<Lead>, by_marriage: List<Lead> }
+pub type Rivals { by_earlier: List<TopTwo>, by_later: List<TopTwo>, by_marriage: List<TopTwo> }
 
 pub fn Rivals.new(candidates: [Candidate]) -> Rivals {
   var rivals = Rivals { by_earlier: [], by_later: [], by_marriage: [] }
@@ -89,45 +89,45 @@ inline fn Stake.partner(self, pair: Candidate) -> u32 {
   if self == :earlier { pair.later } else { pair.earlier }
 }
 
-inline fn refill_for(edit leads: List<Lead>, candidates: [Candidate], stake: Stake) {
+inline fn refill_for(edit tops: List<TopTwo>, candidates: [Candidate], stake: Stake) {
   claim every pair in candidates {
     if stake.has(pair) {
-      stake.holder(pair) < leads.size
-        and leads[stake.holder(pair)].counts(stake.partner(pair), total(pair))
+      stake.holder(pair) < tops.size
+        and tops[stake.holder(pair)].counts(stake.partner(pair), total(pair))
     }
   }
 
   claim every pair in candidates {
     if stake.has(pair) {
-      leads[stake.holder(pair)].is_from(candidates, stake, stake.holder(pair))
+      tops[stake.holder(pair)].is_from(candidates, stake, stake.holder(pair))
     }
   }
 
   for at, pair in candidates {
     invariant every done in candidates[..at] {
       if stake.has(done) {
-        stake.holder(done) < leads.size and leads[stake.holder(done)] == Lead {}
+        stake.holder(done) < tops.size and tops[stake.holder(done)] == TopTwo {}
       }
     }
 
     if not stake.has(pair) { continue }
-    if stake.holder(pair) >= leads.size { leads.grow_to(Int(stake.holder(pair)) + 4096, Lead {}) }
-    leads[stake.holder(pair)] = Lead {}
+    if stake.holder(pair) >= tops.size { tops.grow_to(Int(stake.holder(pair)) + 4096, TopTwo {}) }
+    tops[stake.holder(pair)] = TopTwo {}
   }
 
   for pair in candidates {
     if stake.has(pair) {
-      leads[stake.holder(pair)].add(stake.partner(pair), i16(pair.points()))
+      tops[stake.holder(pair)].add(stake.partner(pair), i16(pair.points()))
     }
   }
 }
 
-spec fn Lead.counts(self, partner: u32, points: Int) -> Bool {
+spec fn TopTwo.counts(self, partner: u32, points: Int) -> Bool {
   points <= @best and (partner == @partner or points <= @runner_up)
 }
 
 // Each of its two scores is that of one of the holder's candidates.
-spec fn Lead.is_from(self, candidates: [Candidate], stake: Stake, holder: u32) -> Bool {
+spec fn TopTwo.is_from(self, candidates: [Candidate], stake: Stake, holder: u32) -> Bool {
   (@best == nobody or any pair in candidates {
     stake.has(pair)
       and stake.holder(pair) == holder

@@ -27,7 +27,7 @@ import ./score
 
 part scan/passes, scan/plan, scan/queue, scan/sieve, scan/ceilings, scan/search
 
-// Two people, by their positions in their censuses.
+// Two people, by their positions in their censuses, and the points of their own entries.
 pub data Hit { earlier: u32, later: u32, points: i8 }
 
 pub data Shortlist { hits: List<List<Hit>>, forenames: Ceilings, birthplaces: Ceilings }

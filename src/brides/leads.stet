@@ -5,7 +5,8 @@
 // once, and are only tried on those marriages if their ceiling is high enough.
 part of brides
 
-// The pair counts a marriage, and with it is within 14 points of a link. She wasn't born since.
+// The pair counts a marriage, and with it is within 14 points of the usual score, which is what a
+// link needs without `--allow`. She wasn't born since.
 spec fn is_lead(households: Households, a: u32, b: u32) -> Bool {
   pair = households.pair(a, b)
   households.later.number(b) >= 0
@@ -37,12 +38,12 @@ pub spec fn bound_birthplaces(birthplaces: Ceilings, households: Households) -> 
 const batch_size = 256
 
 // Returns pairs that score enough for the shortlist, including all that count a marriage and do.
-pub fn Brides.leads(self, households: Households, birthplaces: Ceilings) -> List<List<Hit>> {
+pub fn Brides.leads(self, households: Households, birthplaces: Ceilings) -> List<List<Lead>> {
   proved require @are_of(households.county.profiles) and bound_birthplaces(birthplaces, households)
 
   claim every a: u32 {
     every b: u32 {
-      if is_lead(households, a, b) { scan.any_lists(result, a, b) }
+      if is_lead(households, a, b) { lead.any_lists(result, a, b) }
     }
   }
 
@@ -64,11 +65,11 @@ pub fn Brides.leads(self, households: Households, birthplaces: Ceilings) -> List
 
   prove every at, a in women {
     every b: u32 {
-      if is_lead(households, a, b) { scan.any_lists(batches, a, b) }
+      if is_lead(households, a, b) { lead.any_lists(batches, a, b) }
     }
   } by {
     spec batch = at / batch_size
-    prove batch < batches.size and scan.lists(batches[batch], a, b)
+    prove batch < batches.size and lead.lists(batches[batch], a, b)
   }
 
   batches
@@ -206,15 +207,15 @@ spec fn only_adds(before: JoinsByName, after: JoinsByName, marriage: u32) -> Boo
     }
 }
 
-simd fn Search.leads_from(self, women: [u32]) -> List<Hit> {
+simd fn Search.leads_from(self, women: [u32]) -> List<Lead> {
   claim every a in women {
     every b: u32 {
-      if is_lead(@households, a, b) { scan.lists(result, a, b) }
+      if is_lead(@households, a, b) { lead.lists(result, a, b) }
     }
   }
 
   simd512.enable()
-  var leads = List<Hit>(), joins = Map<u32, Joins>(), joined: FullName? = none
+  var leads = List<Lead>(), joins = Map<u32, Joins>(), joined: FullName? = none
   for earlier in women {
     invariant if joined is some(known) { @are_joins(joins, known) }
 
@@ -226,14 +227,14 @@ simd fn Search.leads_from(self, women: [u32]) -> List<Hit> {
   leads
 }
 
-inline fn Search.add_leads(self, earlier: u32, joins: JoinsByName, edit leads: List<Hit>) {
+inline fn Search.add_leads(self, earlier: u32, joins: JoinsByName, edit leads: List<Lead>) {
   spec profiles = @households.county.profiles
   proved require earlier < profiles.earlier.size
     and @are_joins(joins, FullName.of(profiles.earlier[earlier]))
 
   claim every lead in old leads { leads.has(lead) }
   claim every b: u32 {
-    if is_lead(@households, earlier, b) { scan.lists(leads, earlier, b) }
+    if is_lead(@households, earlier, b) { lead.lists(leads, earlier, b) }
   }
 
   for name, found in joins {
@@ -247,7 +248,7 @@ inline fn Search.add_leads(self, earlier: u32, joins: JoinsByName, edit leads: L
   }
 
   prove every b: u32 {
-    if is_lead(@households, earlier, b) { scan.lists(leads, earlier, b) }
+    if is_lead(@households, earlier, b) { lead.lists(leads, earlier, b) }
   } by {
     leads_are_joined(self, joins, earlier, b)
   }
@@ -272,9 +273,9 @@ spec fn Search.is_found(self, a: u32, joins: Joins, wife: Wife) -> Bool {
       >= @households.county.usual_points - 14
 }
 
-spec fn Search.has_found(self, leads: [Hit], a: u32, joins: Joins, wives: [Wife]) -> Bool {
+spec fn Search.has_found(self, leads: [Lead], a: u32, joins: Joins, wives: [Wife]) -> Bool {
   every wife in wives {
-    if @is_found(a, joins, wife) { scan.lists(leads, a, wife.position) }
+    if @is_found(a, joins, wife) { lead.lists(leads, a, wife.position) }
   }
 }
 
@@ -283,7 +284,7 @@ inline fn Search.add_leads_among(
   wives: [Wife],
   earlier: u32,
   joins: Joins,
-  edit leads: List<Hit>,
+  edit leads: List<Lead>,
 ) {
   proved require every marriage in joins.marriages {
     could_be_hers(@households.county.profiles, marriage, earlier)
@@ -310,7 +311,7 @@ inline fn Search.add_leads_among(
             + quick_score.birthplace(profiles, ours, wife.brief)
           >= needed
         and any_is_enough(@households, joins.marriages, earlier, wife.position) {
-      leads.push(Hit { earlier, later: wife.position, points: 0 })
+      leads.push(Lead { earlier, later: wife.position })
     }
   }
 }

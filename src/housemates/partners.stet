@@ -9,56 +9,63 @@ type BatchBits = Int where 0 <= it <= 32
 
 inline fn batch_of(circle: u32, bits: BatchBits) -> Int { Int(circle) >> bits }
 
-spec fn are_in_batches(leads: [Hit], bits: BatchBits) -> Bool {
-  every j in 0..leads.size {
+// The two circles that a lead brings together. Several leads may give the same meeting.
+data Meeting { earlier_circle: u32, later_circle: u32 }
+
+spec fn has_meeting(meetings: [Meeting], ours: Int, theirs: Int) -> Bool {
+  any meeting in meetings {
+    meeting.earlier_circle == ours and meeting.later_circle == theirs
+  }
+}
+
+spec fn are_in_batches(meetings: [Meeting], bits: BatchBits) -> Bool {
+  every j in 0..meetings.size {
     every i in 0..j {
-      batch_of(leads[i].earlier, bits) <= batch_of(leads[j].earlier, bits)
+      batch_of(meetings[i].earlier_circle, bits) <= batch_of(meetings[j].earlier_circle, bits)
     }
   }
 }
 
-// `circles` is sorted into batches, and has the two circles of each lead whose people have them.
-spec fn are_circles_of(
+// The meetings are sorted into batches, and there's one for each lead whose people have circles.
+spec fn are_meetings_of(
   households: Households,
-  circles: [Hit],
-  leads: [Hit],
+  meetings: [Meeting],
+  leads: [Lead],
   bits: BatchBits,
 ) -> Bool {
   opaque
 
-  are_in_batches(circles, bits) and every lead in leads {
+  are_in_batches(meetings, bits) and every lead in leads {
     (a, b) = (households.earlier.number(lead.earlier), households.later.number(lead.later))
-    if a >= 0 and b >= 0 {
-      any each in circles { each.earlier == a and each.later == b }
-    }
+    if a >= 0 and b >= 0 { has_meeting(meetings, a, b) }
   }
 }
 
-// Replaces the people in each lead with their circles, and sorts the leads into batches.
-fn to_circles(households: Households, edit leads: List<Hit>, bits: BatchBits) {
-  claim are_circles_of(households, leads, old leads, bits)
+// This takes the leads, so that their memory is free before the circles are compared.
+fn all_meetings(
+  households: Households,
+  take leads: List<List<Lead>>,
+  bits: BatchBits,
+) -> List<List<Meeting>> {
+  claim result.size == old leads.size
+  claim every at, list in old leads { are_meetings_of(households, result[at], list, bits) }
 
-  (earlier, later) = (households.earlier, households.later)
-  var kept: Size = 0
-  for at in 0..leads.size {
-    invariant kept <= at and leads.size == old leads.size
-    invariant every left in at..leads.size { leads[left] == (old leads)[left] }
-    invariant every lead in (old leads)[..at] {
-      if earlier.number(lead.earlier) >= 0 and later.number(lead.later) >= 0 {
-        any i in 0..kept {
-          leads[i].earlier == earlier.number(lead.earlier)
-            and leads[i].later == later.number(lead.later)
-        }
-      }
-    }
+  parallel.map(leads, list => meetings_of(households, list, bits))
+}
 
-    (some(a), some(b)) = (earlier.of(leads[at].earlier), later.of(leads[at].later)) else continue
-    leads[kept] = Hit { earlier: u32(a), later: u32(b), points: 0 }
-    kept += 1
+fn meetings_of(households: Households, leads: [Lead], bits: BatchBits) -> List<Meeting> {
+  claim are_meetings_of(households, result, leads, bits)
+
+  var meetings = List<Meeting>()
+  meetings.reserve(leads.size)
+  for lead in leads {
+    (some(a), some(b)) =
+      (households.earlier.of(lead.earlier), households.later.of(lead.later)) else continue
+    meetings.push(Meeting { earlier_circle: u32(a), later_circle: u32(b) })
   }
 
-  leads.truncate(kept)
-  leads.sort_by_int(lead => batch_of(lead.earlier, bits))
+  meetings.sort_by_int(meeting => batch_of(meeting.earlier_circle, bits))
+  meetings
 }
 
 // Two circles that are compared. The later one's members are `size` lanes from `first`.
@@ -74,29 +81,36 @@ spec fn Partner.is_placed(self, later: Circles) -> Bool {
     and @first + @size == later.groups.start(@later + 1)
 }
 
-spec fn has_partner(partners: [Partner], lead: Hit) -> Bool {
+spec fn has_partner(partners: [Partner], meeting: Meeting) -> Bool {
   any partner in partners {
-    partner.earlier == lead.earlier and partner.later == lead.later
+    partner.earlier == meeting.earlier_circle and partner.later == meeting.later_circle
   }
 }
 
-// Returns each two circles of a batch that a lead brings together, once and in order of the
+// Returns each two circles of a batch that meet, once and in order of the
 // earlier.
-fn partners_in(batch: Size, bits: BatchBits, leads: [List<Hit>], later: Circles) -> List<Partner> {
+fn partners_in(
+  batch: Size,
+  bits: BatchBits,
+  meetings: [List<Meeting>],
+  later: Circles,
+) -> List<Partner> {
   claim every partner in result { partner.is_placed(later) }
-  claim every list in leads {
-    every lead in list {
-      if are_in_batches(list, bits) and batch_of(lead.earlier, bits) == batch {
-        has_partner(result, lead)
+  claim every list in meetings {
+    every meeting in list {
+      if are_in_batches(list, bits) and batch_of(meeting.earlier_circle, bits) == batch {
+        has_partner(result, meeting)
       }
     }
   }
 
-  var ours = List<Hit>()
-  for at, list in leads {
-    invariant every done in leads[..at] {
-      every lead in done {
-        if are_in_batches(done, bits) and batch_of(lead.earlier, bits) == batch { ours.has(lead) }
+  var ours = List<Meeting>()
+  for at, list in meetings {
+    invariant every done in meetings[..at] {
+      every meeting in done {
+        if are_in_batches(done, bits) and batch_of(meeting.earlier_circle, bits) == batch {
+          ours.has(meeting)
+        }
       }
     }
 
@@ -113,31 +127,38 @@ fn partners_in(batch: Size, bits: BatchBits, leads: [List<Hit>], later: Circles)
   placed
 }
 
-inline fn in_batch(leads: [Hit], batch: Size, bits: BatchBits) -> [Hit] {
-  claim every lead in leads {
-    if are_in_batches(leads, bits) and batch_of(lead.earlier, bits) == batch { result.has(lead) }
+inline fn in_batch(meetings: [Meeting], batch: Size, bits: BatchBits) -> [Meeting] {
+  claim every meeting in meetings {
+    if are_in_batches(meetings, bits) and batch_of(meeting.earlier_circle, bits) == batch {
+      result.has(meeting)
+    }
   }
 
-  start = leads.partition_point(lead => batch_of(lead.earlier, bits) < batch)
-  end = leads.partition_point(lead => batch_of(lead.earlier, bits) <= batch)
+  start = meetings.partition_point(meeting => batch_of(meeting.earlier_circle, bits) < batch)
+  end = meetings.partition_point(meeting => batch_of(meeting.earlier_circle, bits) <= batch)
 
-  leads[start..end]
+  meetings[start..end]
 }
 
-// The leads' earlier circles are `count` from `first` on.
-fn without_repeats(leads: [Hit], first: Size, count: Size, later_count: Size) -> List<Partner> {
-  claim every lead in leads { has_partner(result, lead) }
+// The meetings' earlier circles are `count` from `first` on.
+fn without_repeats(
+  meetings: [Meeting],
+  first: Size,
+  count: Size,
+  later_count: Size,
+) -> List<Partner> {
+  claim every meeting in meetings { has_partner(result, meeting) }
 
-  by_circle = Groups(leads.size, count, at => Size(leads[at].earlier - first))
+  by_circle = Groups(meetings.size, count, at => Size(meetings[at].earlier_circle - first))
 
   // For each later circle, which partner it was last in.
   var partners = List<Partner>(), latest = List.filled(later_count, u32(0))
   for place, at in by_circle.everyone() {
     invariant every done in by_circle.everyone()[..place] {
-      done < leads.size and has_partner(partners, leads[done])
+      done < meetings.size and has_partner(partners, meetings[done])
     }
 
-    partner = Partner { earlier: leads[at].earlier, later: leads[at].later }
+    partner = Partner { earlier: meetings[at].earlier_circle, later: meetings[at].later_circle }
     if partners.get(latest[partner.later]) != partner {
       latest[partner.later] = u32(partners.size)
       partners.push(partner)

@@ -434,11 +434,11 @@ simd fn Scan.settle(self, edit haul: Haul) {
       if @wants(done.seeker, done.later) { lists(haul.hits, done.seeker, done.later) }
     }
 
+    // A pair can turn up in several passes, and only its own has scored it rightly.
     suspect = haul.suspects[at]
     if pass.has(profiles, profiles.earlier[suspect.seeker], profiles.later[suspect.later]) {
-      hit = Hit { earlier: suspect.seeker, later: suspect.later, points: suspect.points }
-      haul.hits.push(hit)
-    } else {}
+      haul.hits.push(Hit { earlier: suspect.seeker, later: suspect.later, points: suspect.points })
+    }
   }
 
   haul.suspects.clear()
