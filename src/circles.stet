@@ -16,7 +16,7 @@ spec fn agree(groups: Groups, of_person: [u32]) -> Bool {
   opaque
 
   every person: u32 {
-    every circle: u32 {
+    every circle: Int {
       groups.members_of(circle).has(person)
         == (circle != left_out and of_person.get(person) == circle)
     }
@@ -35,6 +35,13 @@ pub spec fn Circles.number(self, person: u32) -> Int {
 
 pub proof fn Circles.has_its_members(self, circle: u32, person: u32) {
   claim @groups.members_of(circle).has(person) == (@number(person) == circle)
+}
+
+pub proof fn Circles.has_everyone(self, person: u32) {
+  claim @groups.everyone().has(person) == (@number(person) >= 0)
+
+  @groups.has_a_group_for(person)
+  if @number(person) >= 0 { @has_its_members(u32(@number(person)), person) }
 }
 
 const left_out = u32.max_value()
@@ -74,7 +81,7 @@ pub fn Circles.new(census: Census, side: Side) -> Circles {
 
   groups = Groups(of_person.size, count, person => circle_number(of_person[person]))
   prove every person: u32 {
-    every circle: u32 {
+    every circle: Int {
       groups.members_of(circle).has(person)
         == (circle != left_out and of_person.get(person) == circle)
     }

@@ -7,9 +7,11 @@ import ./candidate { Candidate }
 import ./circles { Circles, is_included }
 import ./county { County }
 import ./decisions { Decisions }
+import ./likeness { Ceilings }
 import ./marriages
 import ./name_table { illegible }
 import ./profile { Brief }
+import ./rarity { Field }
 import ./scan
 import ./score
 
@@ -77,6 +79,11 @@ pub spec fn Households.are_compared(self, a: u32, b: u32) -> Bool {
 pub spec fn Households.is_lead(self, a: u32, b: u32) -> Bool {
   @is_confirmed(a, b)
     or scan.reaches(@county.profiles, a, b, @county.usual_points - 14 - @pair(a, b).from_marriage)
+}
+
+// The scan's ceilings hold against everyone in a later circle.
+pub spec fn Households.is_bounded(self, field: Field, ceilings: Ceilings) -> Bool {
+  scan.is_bounded(field, ceilings, @county.profiles, @later.groups.everyone())
 }
 
 // A pair's whole score.

@@ -34,6 +34,10 @@ pub fn candidates(households: Households) -> List<Candidate> {
     () => Brides(county.profiles),
   )
 
+  prove every b in households.later.groups.everyone() { linkable.has(b) } by {
+    households.later.has_everyone(b)
+  }
+
   Shortlist { hits, forenames, birthplaces } = take shortlist
   var leads = lead.from_hits(hits)
   leads.push(lead.from_links(households.decided.confirmed))
@@ -103,7 +107,7 @@ fn compare(
   take leads: List<List<Lead>>,
   forenames: Ceilings,
 ) -> List<Candidate> {
-  proved require are_bounded(households, forenames) and has_leads(households, leads)
+  proved require households.is_bounded(:forename, forenames) and has_leads(households, leads)
   proved require brides.are_of(households.county.profiles)
 
   claim every candidate in result { is_right(households, candidate) }

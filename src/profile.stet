@@ -50,6 +50,14 @@ pub data Brief {
 
 pub inline fn Brief.is_male(self) -> Bool { @sex == sex_code(:male) }
 
+pub spec fn Brief.name_in(self, field: Field) -> NameNumber {
+  match field {
+    :forename => @forename
+    :surname => @surname
+    :birthplace => @birthplace
+  }
+}
+
 // A marriage's position is a u32, as a person's is.
 pub type Couples = List<Couple> where it.size <= u32.max_value()
 

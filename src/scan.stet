@@ -23,6 +23,7 @@ import ./likeness { Ceilings, Class, Likeness, Probes, Row, lanes }
 import ./name_table { NameNumber, Names, illegible }
 import ./profile { Brief, Profiles, no_year }
 import ./quick_score
+import ./rarity { Field }
 import ./score
 
 part scan/passes, scan/plan, scan/queue, scan/sieve, scan/ceilings, scan/search
@@ -55,37 +56,24 @@ pub spec fn Hit.is_right(self, profiles: Profiles, floor: Int) -> Bool {
     and @points == score.of_pair(profiles, profiles.earlier[@earlier], profiles.later[@later])
 }
 
-// No forename of an earlier person scores more than its ceiling against that of one of `later`.
-pub spec fn bound_forenames(ceilings: Ceilings, profiles: Profiles, later: [u32]) -> Bool {
+// In this field, no earlier person's name scores more than its ceiling against one of `later`.
+pub spec fn is_bounded(field: Field, ceilings: Ceilings, profiles: Profiles, later: [u32]) -> Bool {
+  opaque
+
   every a in profiles.earlier {
-    a.forename < ceilings.of_name.size and every position in later {
+    a.name_in(field) < ceilings.of_name.size and every position in later {
       position < profiles.later.size
         and is_ceiling(
-          ceilings.of_name[a.forename],
+          ceilings.of_name[a.name_in(field)],
           ceilings.class_of,
-          profiles.later[position].forename,
-          score.of_forenames(profiles, a, profiles.later[position]),
+          profiles.later[position].name_in(field),
+          score.of_field(field, profiles, a, profiles.later[position]),
         )
     }
   }
 }
 
-// The same for birthplaces.
-pub spec fn bound_birthplaces(ceilings: Ceilings, profiles: Profiles, later: [u32]) -> Bool {
-  every a in profiles.earlier {
-    a.birthplace < ceilings.of_name.size and every position in later {
-      position < profiles.later.size
-        and is_ceiling(
-          ceilings.of_name[a.birthplace],
-          ceilings.class_of,
-          profiles.later[position].birthplace,
-          score.of_birthplaces(profiles, a, profiles.later[position]),
-        )
-    }
-  }
-}
-
-pub spec fn is_ceiling(row: Row, class_of: [Class], name: NameNumber, points: Int) -> Bool {
+spec fn is_ceiling(row: Row, class_of: [Class], name: NameNumber, points: Int) -> Bool {
   name < class_of.size and points <= row[class_of[name]] <= name_table.max_weight
 }
 
@@ -103,8 +91,8 @@ pub fn shortlist(profiles: Profiles, floor: Int, later: [u32]) -> Shortlist {
     every hit in list { hit.is_right(profiles, floor) }
   }
 
-  claim bound_forenames(result.forenames, profiles, later)
-  claim bound_birthplaces(result.birthplaces, profiles, later)
+  claim is_bounded(:forename, result.forenames, profiles, later)
+  claim is_bounded(:birthplace, result.birthplaces, profiles, later)
 
   classes = parallel.map([Pass.forename, Pass.birthplace], pass => pass.classes(profiles, later))
   job = Job {

@@ -2,6 +2,7 @@
 import ./census { Sex }
 import ./name_table { Name, NameNumber, Names, illegible }
 import ./profile { Brief, Profile, Profiles, Year }
+import ./rarity { Field }
 import ./spelling { Overlap }
 
 // What it costs when a field is legible in both censuses, and quite different.
@@ -161,6 +162,14 @@ pub spec fn of_surnames(profiles: Profiles, a: Brief, b: Brief) -> Int {
 
 pub spec fn of_birthplaces(profiles: Profiles, a: Brief, b: Brief) -> Int {
   of_names(profiles.birthplaces, a.birthplace, b.birthplace, unlike_birthplace)
+}
+
+pub spec fn of_field(field: Field, profiles: Profiles, a: Brief, b: Brief) -> Int {
+  match field {
+    :forename => of_forenames(profiles, a, b)
+    :surname => of_surnames(profiles, a, b)
+    :birthplace => of_birthplaces(profiles, a, b)
+  }
 }
 
 pub spec fn of_years(a: u8, b: u8) -> Int { year_points(Year.of(a), Year.of(b)) }

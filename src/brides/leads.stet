@@ -14,32 +14,13 @@ spec fn is_lead(households: Households, a: u32, b: u32) -> Bool {
     and rivals.total(pair) >= households.county.usual_points - 14
 }
 
-// No birthplace scores more than its ceiling, against anyone in a later circle.
-pub spec fn bound_birthplaces(birthplaces: Ceilings, households: Households) -> Bool {
-  opaque
-
-  profiles = households.county.profiles
-  every a in profiles.earlier {
-    a.birthplace < birthplaces.of_name.size and every b: u32 {
-      if households.later.number(b) >= 0 {
-        b < profiles.later.size
-          and scan.is_ceiling(
-            birthplaces.of_name[a.birthplace],
-            birthplaces.class_of,
-            profiles.later[b].birthplace,
-            score.of_birthplaces(profiles, a, profiles.later[b]),
-          )
-      }
-    }
-  }
-}
-
 // Each core takes this many earlier women at a time.
 const batch_size = 256
 
 // Returns pairs that score enough for the shortlist, including all that count a marriage and do.
 pub fn Brides.leads(self, households: Households, birthplaces: Ceilings) -> List<List<Lead>> {
-  proved require @are_of(households.county.profiles) and bound_birthplaces(birthplaces, households)
+  proved require @are_of(households.county.profiles)
+    and households.is_bounded(:birthplace, birthplaces)
 
   claim every a: u32 {
     every b: u32 {
@@ -97,7 +78,7 @@ type Search {
   wives: Wives,
 }
   claim @brides.are_of(@households.county.profiles)
-    and bound_birthplaces(@birthplaces, @households)
+    and @households.is_bounded(:birthplace, @birthplaces)
     and @wives.are_of(@households, @birthplaces)
 
 // The marriages that join an earlier full name to a later one, the most that the lesser of their
@@ -352,4 +333,5 @@ proof fn leads_are_joined(search: Search, joins: JoinsByName, a: u32, b: u32) {
     }
 
   marriages.best_is_first(households, a, b)
+  households.later.has_everyone(b)
 }

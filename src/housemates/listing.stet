@@ -63,33 +63,14 @@ const points_by_vitals = List.filled_by(6, ours => {
   row
 })
 
-// No forename scores more than its ceiling, against anyone in a later circle.
-spec fn are_bounded(households: Households, forenames: Ceilings) -> Bool {
-  opaque
-
-  profiles = households.county.profiles
-  every a in profiles.earlier {
-    a.forename < forenames.of_name.size and every b: u32 {
-      if households.later.number(b) >= 0 {
-        b < profiles.later.size
-          and scan.is_ceiling(
-            forenames.of_name[a.forename],
-            forenames.class_of,
-            profiles.later[b].forename,
-            score.of_forenames(profiles, a, profiles.later[b]),
-          )
-      }
-    }
-  }
-}
-
 type Comparison {
   households: read Households,
   brides: read Brides,
   columns: read Columns,
   forenames: read Ceilings,
 }
-  claim are_bounded(@households, @forenames) and @brides.are_of(@households.county.profiles)
+  claim @households.is_bounded(:forename, @forenames)
+    and @brides.are_of(@households.county.profiles)
   claim @columns.are_of(
     @households.later.groups.everyone(),
     @households.county.profiles,

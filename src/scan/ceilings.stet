@@ -41,14 +41,14 @@ spec fn Job.is_ready(self, pass: Pass, forenames: [Row], birthplaces: [Row]) -> 
 proof fn forenames_are_bounded(job: Job, ceilings: Ceilings) {
   require job.are_ceilings(:forename, ceilings.of_name), ceilings.class_of == job.forename_classes
 
-  claim bound_forenames(ceilings, job.profiles, job.later)
+  claim is_bounded(:forename, ceilings, job.profiles, job.later)
 }
 
 proof fn birthplaces_are_bounded(job: Job, ceilings: Ceilings) {
   require job.are_ceilings(:birthplace, ceilings.of_name),
     ceilings.class_of == job.birthplace_classes
 
-  claim bound_birthplaces(ceilings, job.profiles, job.later)
+  claim is_bounded(:birthplace, ceilings, job.profiles, job.later)
 }
 
 // Each later person is in the plan.
