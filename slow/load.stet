@@ -1,11 +1,8 @@
-// Writes the county that the program is timed on, as a.csv and b.csv, and runs $PROGRAM on it
-// three times, into one folder. The second run has the register, m.csv, and the third has the first
-// one's review as filled.csv.
+// Times the built program three times on one county: by itself, with its register, and with the
+// first run's review filled in.
 import csv
-import error
-import exec
-import io
 import /test/invented { Transcripts, Variety }
+import /test/program { Options }
 import /test/trial { Pair }
 
 const variety = Variety { surnames: 10_500, parishes: 1300, middle_name_chance: 0.055 }
@@ -26,22 +23,12 @@ fn filled_in(review: Str, truth: Transcripts) -> Text {
   filled
 }
 
-fn print_timed<E>(run: fn() -> Text fails E) {
-  start = Clock.monotonic()
-  summary = run()
-  Console.print("{summary}in {Clock.monotonic() - start}")
-}
-
 fn main() {
-  program = Env.get("PROGRAM") else fail error.other("PROGRAM isn't set")
   truth = invented.varied_county(1, 258_000, variety)
-  io.save("a.csv", truth.earlier.text)
-  io.save("b.csv", truth.later.text)
-  io.remove("out/links.csv")  // An earlier trial may have confirmed links there.
-  print_timed(() => exec.output("{program} a.csv b.csv -o out", timeout: 5m))
+  program.write_county(truth.earlier.text, truth.later.text, truth.register)
+  program.run().print()
 
-  io.save("filled.csv", filled_in(io.read_text("out/review.csv"), truth))
-  io.save("m.csv", truth.register)
-  print_timed(() => exec.output("{program} a.csv b.csv -o out --marriages m.csv", timeout: 5m))
-  print_timed(() => exec.output("{program} a.csv b.csv -o out -d filled.csv", timeout: 5m))
+  decisions = filled_in(program.review(), truth)
+  program.run(Options { has_register: true }).print()
+  program.run(Options { decisions }).print()
 }

@@ -2,9 +2,9 @@
 // optimized.
 import error
 import /test/timing
-import /test/welsh as invented
+import /test/welsh
 
 fn main() {
-  times = timing.times_for("a Welsh county", invented.county(1, 62_500))
+  times = timing.times_for("a Welsh county", welsh.county(1, 62_500))
   if times.with_register > 10s { fail error.other("it took over ten seconds") }
 }
