@@ -1,11 +1,21 @@
 # Households across two censuses
 
-A command that links the people of two transcribed censuses, taken ten years apart. It compares everyone with everyone, strengthens the pairs whose housemates also match, and leaves the doubtful ones to a volunteer.
+This command is for volunteers who have transcribed two censuses of one county, taken ten years apart, and want to know who is who. Names, spellings and ages drift between censuses, so it compares everyone in one with everyone in the other, and strengthens the pairs whose housemates also match. It proposes the links that are clear, lists the households that split, and leaves the doubtful pairs for a volunteer to decide.
+
+## Linking two censuses
+Build the program, and give it the earlier census, the later one and a folder for the results:
 
     stet build -o tmp/households
     tmp/households sample/1851.csv sample/1861.csv --out tmp/results
 
-That prints a summary, and writes three files, like those in sample/results. Every row has both people's pages and lines.
+It prints this summary:
+
+    people: 20 earlier, 20 later, of whom 2 were born since
+    links: 16 proposed, with a score of at least 14, and 0 confirmed
+    households that split: 1
+    cases for review: 1
+
+It also writes three files, like those in sample/results. Every row has both people's pages and lines.
 
 | File | What it has |
 |-|-|
@@ -16,7 +26,7 @@ That prints a summary, and writes three files, like those in sample/results. Eve
 The exit code is 2 for a mistake in the input, which is reported with its line, and 3 if the results can't be saved.
 
 ## The censuses
-Each is a UTF-8 CSV file with these columns, in any order. Other columns are ignored.
+Each census is a UTF-8 CSV file with these columns, in any order. Other columns are ignored.
 
     page,line,household,forename,surname,relation,sex,age,birthplace
     3,1,11,John,Smith,Head,M,41,Ashcombe
@@ -39,22 +49,22 @@ Any field but the page and line is illegible if it has no letter or digit, or ha
 No other word does it, so `blank` is taken for a name, though `[blank]` isn't. A name that's only initials or digits leaves nothing to compare, and scores 0 too. Write dittos out, since even one, as in `Kent Do`, makes its field illegible. A label may be a code such as `ED3_12` or `[12]`, so fewer marks make it illegible, as NOTES.md says.
 
 ## Decisions
-Write in the `decision` column of review.csv or links.csv, rename the file, and pass it back. Or keep a file of your own, like this one:
+To settle a pair, write in the `decision` column of review.csv or links.csv, rename the file, and pass it back with `--decisions`. You can also keep a file of your own. The one in this example confirms the Thomas Brown who was a lodger, which empties the review:
 
-    tmp/households sample/1851.csv sample/1861.csv --out tmp/results --decisions sample/decisions.csv
+    tmp/households sample/1851.csv sample/1861.csv --out tmp/decided --decisions sample/decisions.csv
 
 A decision is `same`, `different` or `none`. `none` says that someone isn't in the other census, so leave that side's page and line blank. Repeat `--decisions` for each file, and give them all on every run. A decision also counts as evidence about the housemates. The command refuses to overwrite results whose `decision` column holds a decision that it wasn't given.
 
-Nor does it replace a links.csv that has a `confirmed` row, unless the decisions that it's given repeat that `same` or contradict it. Pass the missing file, or delete links.csv to withdraw the decision. A `confirmed` row in any file of decisions, such as a renamed links.csv, stops the run in the same way. There, delete that row to withdraw the decision. A forgotten `different` or `none` leaves no trace in links.csv, so it isn't noticed.
+It also refuses to replace a links.csv that has a `confirmed` row, unless the decisions that it's given repeat that `same` or contradict it. Pass the missing file, or delete links.csv to withdraw the decision. A `confirmed` row in any file of decisions, such as a renamed links.csv, stops the run in the same way, and there you withdraw the decision by deleting that row. A forgotten `different` or `none` leaves no trace in links.csv, so it isn't noticed.
 
 The columns `earlier_entry` and `later_entry` are optional, and keep a decision with its people. If one isn't blank, it has to be the entry that the results would now show for that page and line. Otherwise the run stops, writes nothing, and reports every such row in that file. Correct the page and line of anyone who has moved, or clear the cell to accept the change. The entries in a row with no decision aren't checked, and nor is the side that a `none` leaves out.
 
 ## Marriages
 A bride's new surname hides her. To follow her through the marriage register, give it with `--marriages`:
 
-    tmp/households sample/1851.csv sample/1861.csv --out tmp/results --marriages sample/marriages.csv
+    tmp/households sample/1851.csv sample/1861.csv --out tmp/married --marriages sample/marriages.csv
 
-It's read like a census, and a page and a line name one marriage.
+The register is read like a census, and a page and a line name one marriage.
 
     page,line,groom_forename,groom_surname,bride_forename,bride_surname
     12,1,Silas,Thackray,Keziah,Smith
@@ -75,7 +85,7 @@ There are three limits:
 ## Accepting near misses
 Where volunteers are scarce, `--allow N` shortens the review. A pair then needs N fewer points to be proposed, where N is a whole number from 0 to 6. Any other value gives exit code 2, and nothing is written.
 
-    tmp/households sample/1851.csv sample/1861.csv --out tmp/results --allow 2
+    tmp/households sample/1851.csv sample/1861.csv --out tmp/allowed --allow 2
 
 **These links are wrong more often.** In a trial county, 94% of the pairs that were one point short were right, and only 73% of those six short. Nothing but their score marks them out. They're `proposed` like any other, and count in splits.csv and the summary, which gives the lowered score.
 
