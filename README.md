@@ -55,7 +55,7 @@ To settle a pair, write in the `decision` column of review.csv or links.csv, ren
 
 A decision is `same`, `different` or `none`. `none` says that someone isn't in the other census, so leave that side's page and line blank. Repeat `--decisions` for each file, and give them all on every run. A decision also counts as evidence about the housemates. The command refuses to overwrite results whose `decision` column holds a decision that it wasn't given.
 
-It also refuses to replace a links.csv that has a `confirmed` row, unless the decisions that it's given repeat that `same` or contradict it. Pass the missing file, or delete links.csv to withdraw the decision. A `confirmed` row in any file of decisions, such as a renamed links.csv, stops the run in the same way, and there you withdraw the decision by deleting that row. A forgotten `different` or `none` leaves no trace in links.csv, so it isn't noticed.
+It also refuses to replace a links.csv that has a `confirmed` row, unless the decisions that it's given repeat that `same` or contradict it. Pass the missing file, or delete links.csv to withdraw the decision. A `confirmed` row in any file of decisions, such as a renamed links.csv, stops the run in the same way, and there you withdraw the decision by deleting that row.
 
 The columns `earlier_entry` and `later_entry` are optional, and keep a decision with its people. If one isn't blank, it has to be the entry that the results would now show for that page and line. Otherwise the run stops, writes nothing, and reports every such row in that file. Correct the page and line of anyone who has moved, or clear the cell to accept the change. The entries in a row with no decision aren't checked, and nor is the side that a `none` leaves out.
 
@@ -76,11 +76,6 @@ links.csv and review.csv then end with `from_marriage,marriage_page,marriage_lin
     marriages: 2 read, 1 counted in links
 
 Pairs that count the same marriage are rivals. Once a link counts it, no other such pair is proposed, and the review's doubt is `its marriage is taken`. A volunteer may still confirm one.
-
-There are three limits:
-- The register should hold only marriages between the two censuses, since dates aren't read.
-- A woman isn't followed through two marriages.
-- A pair whose marriage is taken doesn't fall back on its next best. If two Mary Smiths each married a John Brown, both may count the first of those marriages, and then at most one is proposed.
 
 ## Accepting near misses
 Where volunteers are scarce, `--allow N` shortens the review. A pair then needs N fewer points to be proposed, where N is a whole number from 0 to 6. Any other value gives exit code 2, and nothing is written.
@@ -140,9 +135,9 @@ A form is still read so if letters that count as one are swapped, as in `Lissie`
 ## Speed and accuracy
 The tests invent a county, with deaths, marriages, misspellings and wrong ages. With 251,000 and 287,000 people, which is 72 billion pairs, a run takes about 0.4 seconds and 80 MB on four cores with AVX-512, with or without 20,000 decisions. Every spelling is compared with every other, and a pair of people is only passed over once its score is sure to fall short.
 
-In a county of 242,000 and 277,000 with fewer spellings, it found 86% of the people who were in both censuses, 99.7% of its links were right, and another 6% of those people were in the review. Real transcriptions may do worse, since the points weren't fitted to any. People who are all alike are all each other's rivals, so 1,500 copies of one entry make a review of 2 million rows.
+In a county of 242,000 and 277,000 with fewer spellings, it found 86% of the people who were in both censuses, 99.7% of its links were right, and another 6% of those people were in the review.
 
-With a register of 19,000 marriages, the brides who were linked in that county rose from 9% to 75%, and another 12% were in the review. 99.8% of all the links were right. With 20,000 to 22,000 marriages, a county takes about twice as long as without, and 95 MB. It's slower where many women have the same names, and most of all if their birthplaces don't tell them apart. These counties all have about 250,000 people:
+With a register of 19,000 marriages, the brides who were linked in that county rose from 9% to 75%, and another 12% were in the review. 99.8% of all the links were right. With 20,000 to 22,000 marriages, a county takes about twice as long as without, and 95 MB. It's slower where many women have the same names. These counties all have about 250,000 people:
 
 | County | With its register |
 |-|-|
@@ -157,6 +152,35 @@ With a register of 19,000 marriages, the brides who were linked in that county r
 A busy machine can take twice as long.
 
 With that register, `--allow 6` moved 4,409 pairs from the review to links.csv, of which 90% were right, and cut the cases from 7,435 to 3,026. It takes about a tenth longer, and 13 MB more.
+
+## Limits
+**Reading the censuses**
+- Censuses that are given in the wrong order aren't noticed, so the run succeeds with very few links.
+- A ditto that's typed as a bare `"` opens a quoted cell, so two of them can join their rows into one, and lose those people's links with no warning.
+- Spaced dots and dashes aren't a gap, so `Sm. . .` and `Sm - - h` count as different names from `Smith`, which can leave the true pair in no file.
+- Birthplaces are compared whole, so a county's name makes `Gloucestershire Ash` look like `Gloucestershire Wick`, which can give wrong links, a far longer review and a slow run.
+- A birthplace loses its initials, so `N. Molton` and `S. Molton` score as the same place.
+- `Elis` is read as `Eliz`, and so as Elizabeth.
+
+**Brides and the register**
+- `Wife (husband missing)` is illegible, because of the word `missing`, so she may be taken for a bride.
+- A man whose relation is illegible in the later census may be taken for a bride too, so if John Smith's earlier sex is illegible, he can be linked to such a John Brown.
+- If `--marriages` is given twice, only the last register is read, with no warning.
+- The register should hold only marriages between the two censuses, since dates aren't read.
+- A woman isn't followed through two marriages.
+- A child can count a marriage, so a girl who has her mother's names and takes her stepfather's surname may be noted as `married`, while her mother is left in the review.
+- A pair whose marriage is taken doesn't fall back on its next best. If two Mary Smiths each married a John Brown, both may count the first of those marriages, and then at most one is proposed.
+
+**The review and decisions**
+- With a register, women who share a common name can chain into one case of thousands of rows.
+- People who are all alike are all each other's rivals, so 1,500 copies of one entry make a review of 2 million rows.
+- A column that a volunteer adds to the results, such as `notes`, is lost when they're replaced, since only a decision keeps a file from being overwritten.
+- A forgotten `different` or `none` leaves no trace in links.csv, so it isn't noticed.
+- A confirmed link is only known by its pages and lines. After a page is renumbered, a decision about the newcomer on a line counts as repeating or overruling the link that was confirmed there.
+
+**Accuracy and speed**
+- Real transcriptions may do worse than the invented ones above, since the points weren't fitted to any.
+- A register is slow where many women have the same names and their birthplaces don't tell them apart, as the table above shows.
 
 ## What's proved, and what's tested
 These are proved of the code that the program runs, for every run that finishes. They start from the censuses, the register and the decisions as they were read, and end at the rows that are handed over to be written.
