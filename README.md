@@ -183,6 +183,17 @@ With that register, `--allow 6` moved 4,409 pairs from the review to links.csv, 
 - A register is slow where many women have the same names and their birthplaces don't tell them apart, as the table above shows.
 
 ## What's proved, and what's tested
+Stet's prover checks the linking itself, for every input. In short, it proves that:
+- Nobody is linked to two people, and every decision that a run is given stands.
+- The fast code gives exactly the scores of a plain version, which is short enough to read.
+- An illegible name, birthplace, age or sex scores 0.
+- Among the households that are compared, a pair with a close rival isn't proposed, and a pair that comes near a link goes to review unless it's settled.
+
+The work before and after the linking is only tested. That includes reading the files, most ways of marking a field illegible, finding the splits, writing the results and keeping a volunteer's work from being overwritten. No proof says that a link is true to life. The invented counties above are the only measure of that.
+
+To check it all, run `stet prove --thorough` and then `stet test --thorough --scripts`.
+
+### Exactly what's proved
 These are proved of the code that the program runs, for every run that finishes. They start from the censuses, the register and the decisions as they were read, and end at the rows that are handed over to be written.
 
 **Links and decisions**
@@ -212,7 +223,10 @@ Two households are compared if a pair of their members is confirmed, or comes wi
 - A pair that scores enough and is borne out is linked, unless a volunteer says otherwise, or it shares a person or its marriage with another pair, in any households, that's within 6 points of what a link needs.
 - Asking for fewer points loses no link, so long as no score changes, and any further pairs that come into question are undecided and too weak to be reviewed. That `--allow` meets those conditions is only tested.
 
-These are only tested:
+A few facts that the proofs use are checked as the program runs, and a bug that broke one would stop it. They are that indexes and numbers are in range, that every link is a candidate, that each of the register's surnames was looked up, that only the first name in a list is the illegible one, that a name has at most 63 letter pairs, and that at most 40 people are each other's housemates.
+
+### What's only tested
+These parts have tests, but no proof:
 - Reading the files, which includes pasted spaces, hyphens and quotes, recognising an illegible age, sex, relation or household, and who is a wife or an in-law.
 - Checking the entries beside a decision.
 - Writing out short and pet forenames, turning a name into its letter pairs, finding the first of several forenames, and counting the people who have a name.
@@ -222,8 +236,29 @@ These are only tested:
 - Which households split, how the review is put into cases, the doubt that's given for each pair, the note that a woman married, and the summary.
 - Writing the rows out, and never overwriting a volunteer's work.
 
-A few facts that the proofs use are checked as the program runs, and a bug that broke one would stop it. They are that indexes and numbers are in range, that every link is a candidate, that each of the register's surnames was looked up, that only the first name in a list is the illegible one, that a name has at most 63 letter pairs, and that at most 40 people are each other's housemates.
+## A map of the code
+A run starts in src/main.stet, and passes through these stages in src/. linkage.stet runs the four from the scan to the choice, and states the main claims.
 
-The tests keep plain versions of the reading, the weighing of names, the scan, the housemates, the marriages, the choice and the writing, and compare each with the fast one.
+| Stage | Files |
+|-|-|
+| Reading | sheet reads CSV for census, register and decision_file, with help from words, pasted, legibility and role. forgotten notices a confirmed link whose decision is missing. |
+| Profiles | spelling turns a name into letter pairs, rarity weighs it, and name_table stores it. bride_rule says who may have married, profile describes each person, and county holds it all. |
+| The scan | scan finds the pairs that look alike, with likeness comparing their names. |
+| Marriages | brides follows women through the register, with help from namesakes. |
+| Housemates | circles says who lives together. housemates compares the households that a lead brings together, and returns the candidates. |
+| The choice | choice makes the links, going by rivals and decisions. review and splits then gather what's doubtful and who moved. |
+| Writing | report lays the rows out, pen writes them, and saving replaces the files. |
 
-test/common_names.stet checks that a register stays quick where many women have one name. slow/county.stet is the test at full size, slow/load.stet times the first county above, with decisions, with a register and with neither, and slow/welsh.stet gives the Welsh one ten seconds. Each runs the program whose path is in `PROGRAM`, and writes in the current folder.
+candidate, lead, links and grouping hold types that several stages use, and counting helps to prove the sorts. A folder such as scan/ has more parts of the file that it's named after.
+
+The fast code is checked against plain versions, which are kept apart from it so that one slip can't change both:
+
+| The fast code | Its plain version | How they're compared |
+|-|-|-|
+| quick_score.stet, likeness.stet and scan.stet | score.stet | By proof, and in scan.tests |
+| housemates.stet | households.stet | By proof, and with a second plain version in housemates.tests |
+| brides.stet and namesakes.stet | marriages.stet | By proof, and with second plain versions in housemates.tests and namesakes.tests |
+| sheet.stet, census.stet, rarity.stet and choice.stet | The `plain_` functions in each one's .tests file | By tests |
+| pen.stet | The csv library, in report.tests | By tests |
+
+A file's tests are beside it, and those in src/end_to_end/ run the whole command on a simulated machine. The scripts in test/ and slow/ run the built program, whose path is in `PROGRAM`, and write in the current folder. `stet test --scripts` runs those in test/, which try the samples, an invented town, and a register where many women have one name. Those in slow/ are run by hand. slow/county.stet is the test at full size, slow/load.stet times the first county above, and slow/welsh.stet gives the Welsh one ten seconds.
