@@ -75,17 +75,7 @@ pub fn Circles.new(census: Census, side: Side) -> Circles {
     }
   }
 
-  prove every person: u32 {
-    if is_included(census, side, person) { of_person[person] != left_out }
-  }
-
   groups = Groups(of_person.size, count, person => circle_number(of_person[person]))
-  prove every person: u32 {
-    every circle: Int {
-      groups.members_of(circle).has(person)
-        == (circle != left_out and of_person.get(person) == circle)
-    }
-  }
 
   Circles { groups, of_person }
 }

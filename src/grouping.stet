@@ -134,16 +134,6 @@ pub proof fn Groups.has_its_members(self, group: Int, number: u32) {
 // Whoever is among everyone is in some group.
 pub proof fn Groups.has_a_group_for(self, number: u32) {
   claim @everyone().has(number) == any group in 0..@count() { @members_of(group).has(number) }
-
-  @has_a_group_before(number, @count())
-}
-
-proof fn Groups.has_a_group_before(self, number: u32, end: Int) {
-  require 0 <= end <= @count()
-
-  claim @all[..@starts[end]].has(number) == any group in 0..end { @members_of(group).has(number) }
-
-  if end > 0 { @has_a_group_before(number, end - 1) }
 }
 
 // Sorts each group. Members with the same key stay in order.

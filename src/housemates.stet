@@ -34,6 +34,7 @@ pub fn candidates(households: Households) -> List<Candidate> {
     () => Brides(county.profiles),
   )
 
+  // So the scan's ceilings hold for everyone in a later circle.
   prove every b in households.later.groups.everyone() { linkable.has(b) } by {
     households.later.has_everyone(b)
   }
