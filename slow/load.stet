@@ -2,7 +2,7 @@
 // first run's review filled in.
 import csv
 import /test/invented { Transcripts, Variety }
-import /test/program { Options }
+import /test/program
 import /test/trial { Pair }
 
 const variety = Variety { surnames: 10_500, parishes: 1300, middle_name_chance: 0.055 }
@@ -26,9 +26,9 @@ fn filled_in(review: Str, truth: Transcripts) -> Text {
 fn main() {
   truth = invented.varied_county(1, 258_000, variety)
   program.write_county(truth.earlier.text, truth.later.text, truth.register)
-  program.run().print()
+  program.run(:nothing).print()
 
   decisions = filled_in(program.review(), truth)
-  program.run(Options { has_register: true }).print()
-  program.run(Options { decisions }).print()
+  program.run(:register).print()
+  program.run(:decisions(decisions)).print()
 }

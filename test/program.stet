@@ -1,7 +1,7 @@
 // How the scripts run the built program, $PROGRAM. The county and the results are in the current
 // folder.
 import error
-import exec { Command, any_argument }
+import exec { Command }
 import io
 
 // Writes a.csv, b.csv and m.csv, for the runs that follow.
@@ -15,27 +15,29 @@ pub fn write_county(earlier: Str, later: Str, register: Str) {
 // An earlier run may have confirmed links, and would stop any that isn't given its decisions.
 pub fn withdraw_decisions() { io.remove("out/links.csv") }
 
-// `decisions` is the text of a file of them.
-pub data Options { decisions: Text? = none, has_register: Bool = false, allow: Int? = none }
+// What a run is given besides the censuses.
+pub type Given = nothing | decisions(file_text: Text) | register | register_and_allowance(Int)
 
 pub data Run { summary: Text, time: Duration }
 
 // Fails unless the program succeeds.
-pub fn run(options: Options = Options {}) -> Run {
-  if options.decisions is some(text) { io.save("d.csv", text) }
-  command = command_for(options)
+pub fn run(given: Given) -> Run {
+  if given is :decisions(text) { io.save("d.csv", text) }
+  command = command_for(given)
   start = Clock.monotonic()
   summary = exec.output(command, timeout: 5m)
   Run { summary, time: Clock.monotonic() - start }
 }
 
-// An option whose value is none is left out.
-fn command_for(options: Options) -> Command {
+fn command_for(given: Given) -> Command {
   program = Env.get("PROGRAM") else fail error.other("PROGRAM isn't set")
-  decisions = any_argument(options.decisions.map(_ => "d.csv"))
-  register = any_argument(if options.has_register { some("m.csv") } else { none })
-  allow = any_argument(options.allow.map(points => "{points}"))
-  "{program} a.csv b.csv -o out --decisions={decisions} --marriages={register} --allow={allow}"
+  match given {
+    :nothing => "{program} a.csv b.csv -o out"
+    :decisions(_) => "{program} a.csv b.csv -o out -d d.csv"
+    :register => "{program} a.csv b.csv -o out --marriages m.csv"
+    :register_and_allowance(points) =>
+      "{program} a.csv b.csv -o out --marriages m.csv --allow {points}"
+  }
 }
 
 pub fn Run.print(self) { Console.print("{@summary}in {@time}") }

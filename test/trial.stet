@@ -2,7 +2,7 @@
 import csv
 import error
 import ./invented { Transcripts, lines_per_page }
-import ./program { Options }
+import ./program { Given }
 
 pub data Pair { earlier_page: Int, earlier_line: Int, later_page: Int, later_line: Int }
 
@@ -34,8 +34,8 @@ pub fn run(population: Size) {
 // What a run wrote. `rows` is the whole of links.csv.
 data Results { rows: Text, links: List<Pair>, asked: List<Pair> }
 
-fn results_with(options: Options) -> Results {
-  program.run(options).print()
+fn results_with(given: Given) -> Results {
+  program.run(given).print()
   rows = program.links()
   Results {
     rows,
@@ -65,7 +65,7 @@ fn check_links(links: [Pair], truth: Transcripts) {
 }
 
 fn link_unaided(truth: Transcripts) -> Results {
-  results = results_with(Options {})
+  results = results_with(:nothing)
   check_links(results.links, truth)
   check(100 * count_right(results.links, truth) >= 85 * still_here(truth), "85% are found")
   results
@@ -79,7 +79,7 @@ fn answer_the_review(first: Results, truth: Transcripts) {
     decisions.add(",{pair.earlier_page},{pair.earlier_line},{pair.later_page},{pair.later_line}\n")
   }
 
-  links = results_with(Options { decisions }).links
+  links = results_with(:decisions(decisions)).links
   check_links(links, truth)
   linked = Set.of(links)
   check(first.asked.all(pair => linked.has(pair) == pair.is_right(truth)), "every decision stands")
@@ -96,7 +96,7 @@ fn brides_found(links: [Pair], truth: Transcripts) -> Int {
 }
 
 fn follow_the_brides(first: Results, truth: Transcripts) -> Results {
-  results = results_with(Options { has_register: true })
+  results = results_with(:register)
   check_links(results.links, truth)
   (before, after) = (brides_found(first.links, truth), brides_found(results.links, truth))
   Console.print("of {truth.brides.size} brides, {before} were found, and {after} with the register")
@@ -113,7 +113,7 @@ fn follow_the_brides(first: Results, truth: Transcripts) -> Results {
 
 // `usual` are the results with the register, and no allowance.
 fn allow_near_misses(usual: Results, truth: Transcripts) {
-  allowed = results_with(Options { has_register: true, allow: 6 })
+  allowed = results_with(:register_and_allowance(6))
   check(
     Set.of(allowed.rows.lines()).has_all(Set.of(usual.rows.lines())),
     "every link is kept, with its score",
