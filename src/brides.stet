@@ -2,7 +2,6 @@
 import parallel
 import cpu/simd512
 import ./candidate { Candidate, MarriagePoints }
-import ./county { County }
 import ./grouping { Groups }
 import ./households { Households }
 import ./housemates
@@ -15,7 +14,6 @@ import ./profile { Brief, Profiles }
 import ./quick_score
 import ./register { Couple }
 import ./rivals
-import ./scan
 import ./score
 
 part brides/wives, brides/leads

@@ -87,8 +87,7 @@ spec fn has_partner(partners: [Partner], meeting: Meeting) -> Bool {
   }
 }
 
-// Returns each two circles of a batch that meet, once and in order of the
-// earlier.
+// Returns each two circles of a batch that meet, once and in order of the earlier.
 fn partners_in(
   batch: Size,
   bits: BatchBits,
