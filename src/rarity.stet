@@ -66,8 +66,13 @@ pub fn names_in(field: Field, earlier: Census, later: Census, register: Register
   })
 
   (distinct, name_of_key) = number_names(of_key)
+  names = Names(weighed(distinct, of_key, counts))
+
+  // Without this step, the proof takes a minute.
+  prove every number in name_of_key { number < names.count() }
+
   FieldNames {
-    names: Names(weighed(distinct, of_key, counts)),
+    names,
     in_earlier: earlier_keys.map(key => name_of_key[key]),
     in_later: later_keys.map(key => name_of_key[key]),
     in_register: register_keys.map(key => name_of_key[key]),
