@@ -61,15 +61,19 @@ pub fn names_in(field: Field, earlier: Census, later: Census, register: Register
   register_keys = uncounted_keys(field, register, edit keys)
   counts.grow_to(keys.words.count(), 0)
 
-  of_key = parallel.filled_by(counts.size, key => {
-    if key == illegible { none } else { some(Signatures(keys.words.at(key))) }
-  })
+  (names, name_of_key) = gather_names(keys.words, counts)
+  FieldNames(names, name_of_key, earlier_keys, later_keys, register_keys)
+}
 
-  (distinct, name_of_key) = number_names(of_key)
-  names = Names(weighed(distinct, of_key, counts))
-
-  // Without this step, the proof takes a minute.
-  prove every number in name_of_key { number < names.count() }
+// The last three have the key of each spelling.
+fn FieldNames.new(
+  take names: Names,
+  name_of_key: [NameNumber],
+  earlier_keys: [u32],
+  later_keys: [u32],
+  register_keys: [u32],
+) -> FieldNames {
+  proved require every number in name_of_key { number < names.count() }
 
   FieldNames {
     names,
@@ -118,6 +122,19 @@ fn Field.key(self, name: Str) -> Text? {
   if self == :forename { spelling.forename_key(name) } else { spelling.key(name) }
 }
 
+// Returns the names, and the number of each key's. `counts` has how many people have each key.
+fn gather_names(keys: Words, counts: [Int]) -> (Names, List<NameNumber>) {
+  claim every number in result.1 { number < result.0.count() }
+  claim result.1.is_empty() or result.1[0] == illegible
+
+  of_key = parallel.filled_by(counts.size, key => {
+    if key == illegible { none } else { some(Signatures(keys.at(key))) }
+  })
+
+  (distinct, name_of_key) = number_names(of_key)
+  (Names(weighed(distinct, of_key, counts)), name_of_key)
+}
+
 // Keys that have the same signatures, as smith and smyth do, are one name. Returns those names in
 // order of their numbers, and the number of each key's.
 fn number_names(of_key: [Signatures?]) -> (List<Signatures?>, List<NameNumber>) {
@@ -137,8 +154,7 @@ fn number_names(of_key: [Signatures?]) -> (List<Signatures?>, List<NameNumber>) 
   (numbers.keys(), name_of_key)
 }
 
-// `counts` has how many people have each key. Rarity only goes by the whole of a name, so Mary Ann
-// and Maryann are counted together.
+// Rarity only goes by the whole of a name, so Mary Ann and Maryann are counted together.
 fn weighed(distinct: [Signatures?], of_key: [Signatures?], counts: [Int]) -> List<Name?> {
   claim result.size == distinct.size
 
